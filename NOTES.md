@@ -1,0 +1,30 @@
+# Notes
+
+## Open questions
+- **May a trainee take a second course on the same samples?** They've seen those samples' reference grades in their first results, which stay open to them. Today they may, once the first course has closed, and it's for the buyer to choose other samples.
+- **What is the mill's grade scale?** The brief gives none. Today it's five even steps, from A (prime) to E (reject), in share/grades.stet.
+- **How far out is too far?** Today the line is half a grade on average, both for disagreeing with yourself and for leaning away from the reference.
+- **May a colleague take over a course?** Today a buyer's samples and courses are hers alone, so a course stays open if she leaves.
+
+## Rules that must always hold
+There are trainees, senior buyers and admins. An admin is a senior buyer who can also give out roles.
+
+**Who may see what**
+1. Until a course closes, its trainees can't tell which numbers are repeats, which sample is under a number, or any reference grade.
+2. Only the buyer who keeps a sample can see it, or her record of which number is which. Not even an admin can. Closing a course hands a copy of its key to its trainees.
+3. A trainee sees only the courses that they're on, and only their own grades, notes and results. The course's buyer sees everyone's.
+4. Nobody is on two of a buyer's open courses at once, since closing one would give away the other's samples.
+
+**Who may do what**
+
+5. Only a senior buyer keeps samples and runs courses, and only her own. She can't be a trainee on her own course.
+6. Nobody enters or changes a grade but the trainee whose grade it is, and only while that bale's session is open.
+7. A number is used only once in a course.
+8. Once trainees have been shown a number, it stays in its session, and the sample under it never changes.
+9. A closed course never reopens, and its key and its grades never change.
+
+**How trainees are judged**
+
+10. Consistency compares only a trainee's own grades for the same sample. Reference grades and other trainees play no part in it.
+11. A sample that a trainee graded once is left out of their consistency.
+12. Nobody who always gave the same sample the same grade is called inconsistent, and nobody is called steady without having graded a sample twice.
