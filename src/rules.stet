@@ -1,0 +1,26 @@
+// The rules that every change to the State has to follow, whichever mutation makes it. If one is
+// broken, nothing is saved. Those that are followed by `proved require` are proved as well.
+part of state
+
+pub State is saved_state.Stored {
+  keeps_members = true
+  keeps_jobs = true
+  staff_role = Role.buyer.rank()
+
+  fn rules(before: State, after: State, edit tx: saved_state.Tx) {
+    // A new table won't compile until it's listed here.
+    State { names, samples } = after
+    is_buyer = tx.role >= Role.buyer.rank()
+
+    only_own_name = names.all_changes(before.names, (id, _, _) => id == tx.user_id)
+    tx.guard_rule("only a buyer can set someone else's name", only_own_name or is_buyer)
+
+    // A sample is retired and never removed, so whatever refers to one can always find it.
+    only_own_samples = samples.all_changes(before.samples, (key, _, sample) => {
+      is_buyer and key.0 == tx.user_id and sample?.owner == tx.user_id
+    })
+
+    kept_samples = tx.keeps_rule("only its buyer adds or edits a sample", only_own_samples)
+    proved require kept_samples
+  }
+}

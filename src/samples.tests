@@ -1,0 +1,53 @@
+import test_tabs { css }
+import server/scenarios { TestClient }
+import ./account { joined, signed_in }
+import ./main { play }
+import ./people { invited }
+
+with scenarios
+
+pub fn add_sample(buyer: TestClient, name: Title, reference: Grade, reasons: Note = "") -> Text {
+  buyer.send(Server.samples.add(SampleDetails { name, reference, reasons }))
+}
+
+test "a buyer adds several samples, and they're listed by name" with test_tabs {
+  play(() => {
+    tab = invited("meg", :buyer).0.open_tab("/samples")
+    tab.click("Add samples")
+    for (name, grade) in [("Wet news", "poor"), ("Cartons", "prime")] {
+      tab.type("Name on the shelf", name)
+      tab.type("Reference grade", grade)
+      tab.click("Add")
+      expect tab.is_visible("Added {name}.")
+    }
+
+    tab.click("Done")
+    expect tab.texts(css("tbody b")) == ["Cartons", "Wet news"]
+    expect tab.texts(css("tbody .grade")) == ["A", "D"]
+  })
+}
+
+test "a buyer can't give two samples one name, though a colleague can use it" with test_tabs {
+  play(() => {
+    meg = invited("meg", :buyer).0
+    _ = add_sample(meg, "Cartons", :good)
+    _ = add_sample(signed_in("admin"), "Cartons", :good)
+    tab = meg.open_tab("/samples")
+    tab.click("Add samples")
+    tab.type("Name on the shelf", " cartons")
+    tab.type("Reference grade", "fair")
+    tab.click("Add")
+    expect tab.is_visible("You already have a sample with that name.")
+    expect meg.send(Server.samples.list()).size == 1
+  })
+}
+
+test "nobody else sees a buyer's samples, and a trainee can't keep any" {
+  play(() => {
+    _ = add_sample(invited("meg", :buyer).0, "Cartons", :good)
+    ann = joined("ann")
+    expect signed_in("admin").send(Server.samples.list()).is_empty()
+    expect ann.send(Server.samples.list()) fails e and e.kind is :forbidden
+    expect add_sample(ann, "News", :fair) fails e and e.kind is :forbidden
+  })
+}
