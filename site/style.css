@@ -14,6 +14,7 @@
 fieldset[name=code] { display: contents }
 
 .me { color: inherit; text-decoration: none; --gap: 0.5rem; flex-wrap: nowrap }
+.row-buttons { display: flex; justify-content: flex-end; gap: 0.25rem }
 
 /* A grade always has its letter, so its color is only a second cue. */
 .grade-prime { --grade: light-dark(#1d6b45, #7fd6a4); --grade-tint: light-dark(#d7efe0, #173a28) }

@@ -27,3 +27,8 @@ pub fn Buyer.samples(self, db: State) -> Map<Text, Sample> {
 
   samples
 }
+
+pub fn Buyer.sample(self, db: State, id: Str) -> Sample {
+  stored = db.samples.get((@id, id)) else fail calls.not_found("You have no such sample.")
+  stored.read(@reader) else panic("a sample is kept under its owner")
+}

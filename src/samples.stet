@@ -1,5 +1,5 @@
 // The samples that a senior buyer keeps, each with its reference grade.
-import calls
+import calls { Edit }
 import fields
 import unicode
 import server/backend { Tx, User }
@@ -33,6 +33,28 @@ export mutation add(user: User, edit db: State, edit tx: Tx, details: SampleDeta
   SampleDetails { name, reference, reasons } = details
   db.samples.insert((buyer.id, id), Private(buyer.id, Sample { name, reference, reasons }))
   id
+}
+
+export mutation update(
+  user: User,
+  edit db: State,
+  id: Text,
+  change: Edit<SampleDetails>,
+) -> SampleDetails {
+  buyer = access.as_buyer(user)
+  saved = buyer.sample(db, id)
+  details = change.over(SampleDetails(saved))
+  check_name_is_free(db, buyer, id, details.name)
+  SampleDetails { name, reference, reasons } = details
+  db.samples.put((buyer.id, id), Private(buyer.id, Sample { ..saved, name, reference, reasons }))
+  details
+}
+
+// A sample that has spoiled or been pulped is retired, so that it isn't laid out again.
+export mutation set_retired(user: User, edit db: State, id: Text, is_retired: Bool) {
+  buyer = access.as_buyer(user)
+  saved = buyer.sample(db, id)
+  db.samples.put((buyer.id, id), Private(buyer.id, Sample { ..saved, is_retired }))
 }
 
 // The buyer finds a sample on the shelf by its name, so two with one name would get mixed up.

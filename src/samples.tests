@@ -51,3 +51,38 @@ test "nobody else sees a buyer's samples, and a trainee can't keep any" {
     expect add_sample(ann, "News", :fair) fails e and e.kind is :forbidden
   })
 }
+
+test "a buyer corrects a reference grade, retires the sample and brings it back" with test_tabs {
+  play(() => {
+    meg = invited("meg", :buyer).0
+    _ = add_sample(meg, "Cartons", :good)
+    tab = meg.open_tab("/samples")
+    tab.click("Edit Cartons")
+    tab.type("Reference grade", "reject")
+    tab.click("Save")
+    expect tab.texts(css("tbody .grade")) == ["E"]
+    tab.click("Retire Cartons")
+    expect tab.is_visible("Retired")
+    tab.click("Bring back Cartons")
+    expect not tab.is_visible("Retired")
+  })
+}
+
+test "an edit is refused if it's out of date, takes another's name or isn't the owner's" {
+  play(() => {
+    (meg, admin) = (invited("meg", :buyer).0, signed_in("admin"))
+    (id, _) = (add_sample(meg, "Cartons", :good), add_sample(meg, "News", :good))
+    seen = SampleDetails { name: "Cartons", reference: :good, reasons: "" }
+    renaming = Server.samples.update(id, Edit.of(seen, SampleDetails { ..seen, name: "News" }))
+    expect meg.send(renaming) fails e and e.message.contains("already have a sample")
+    expect admin.send(renaming) fails e and e.kind is :not_found
+    expect admin.send(Server.samples.set_retired(id, true)) fails e and e.kind is :not_found
+
+    _ = meg.send(Server.samples.update(id, Edit.of(seen, SampleDetails {
+      ..seen,
+      reference: :fair,
+    })))
+
+    expect meg.send(renaming) fails e and e.code == "changed_elsewhere"
+  })
+}

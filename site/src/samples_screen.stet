@@ -1,12 +1,10 @@
 // The buyer's shelf of samples.
-import editing { Draft }
 import icons { Icon }
 import extra/data_table
-import widgets/dialog
-import ../../share/grades { Grade }
-import ../../src/samples { ListedSample, SampleDetails }
+import ../../src/samples { ListedSample }
 import ./grade_views { NamedGrade }
-import ./layout { Field, Shell }
+import ./layout { Shell }
+import ./sample_forms { EditSampleDialog, NewSampleDialog }
 
 view SamplesScreen() at "/samples" in Shell {
   live shelf = await Server.samples.list()
@@ -35,67 +33,44 @@ view SampleTable(shelf: List<ListedSample>) {
     data_table.column("details.name", "Sample", cell_class: "wrap"),
     data_table.column("details.reference", "Reference"),
     data_table.column("details.reasons", "Why", sortable: false, cell_class: "wrap"),
+    data_table.actions_column("Actions", width: 170),
   ]
   live table = data_table.table(shelf, sample => sample.id, @columns, default_sort: "details.name")
+  var edited_id: Text? = none
 
   <data_table.Search table={@table}/>
   <data_table.Table table={@table} label="Samples">
     view cell(sample, field) {
       match field {
-        "details.name" => <b>{sample.details.name}</b>
+        "details.name" => {
+          <b class.muted={sample.is_retired}>{sample.details.name}</b>
+          if sample.is_retired { " " <span class="badge">"Retired"</span> }
+        }
+        "actions" => <SampleButtons sample={sample} on.edit={@edited_id = sample.id}/>
         "details.reference" => <NamedGrade grade={sample.details.reference}/>
         else => <span class="muted">{sample.details.reasons}</span>
       }
     }
   </data_table.Table>
   <data_table.Footer table={@table}/>
+  if shelf.first_where(sample => sample.id == @edited_id) is some(edited) {
+    <EditSampleDialog sample={edited} on.close={@edited_id = none}/>
+  }
 }
 
-// This stays open, since a buyer usually enters a whole shelf at once.
-view NewSampleDialog(on.close) {
-  var draft = Draft<SampleDetails>.blank()
-  var last_added: Text? = none
+view SampleButtons(sample: ListedSample, on.edit) {
+  live verb = if sample.is_retired { "Bring back" } else { "Retire" }
 
-  <dialog.Dialog aria-label="Add samples" on.close={on.close()}>
-    <h2>"Add samples"</h2>
-    <form
-      edits={edit @draft}
-      key={1}
-      on.submit={
-        name = @draft.name.text()
-        _ = await Server.samples.add(form)
-        @last_added = name
-        form.reset()
-        Window.focus("sample-name")
-      }
+  <div class="row-buttons">
+    <button class="ghost small" aria-label="Edit {sample.details.name}" on.click={on.edit()}>
+      "Edit"
+    </button>
+    <button
+      class="ghost small"
+      aria-label="{@verb} {sample.details.name}"
+      on.click={await Server.samples.set_retired(sample.id, not sample.is_retired)}
     >
-      <SampleFields sample={edit @draft}/>
-      <p role="status" class="success">
-        if @last_added is some(name) { "Added {name}." }
-      </p>
-      <footer>
-        <button type="button" on.click={on.close()}>"Done"</button>
-        <button class="primary">"Add"</button>
-      </footer>
-    </form>
-  </dialog.Dialog>
-}
-
-view SampleFields(edit sample: Draft<SampleDetails>) {
-  <Field label="Name on the shelf" id="sample-name" value={edit @sample.name} required autofocus/>
-  <div>
-    <label>
-      "Reference grade"
-      <select value={edit @sample.reference} required>
-        <option value="">"Choose a grade"</option>
-        for grade in Grade.all {
-          <option value={grade.name}>{grade.label()}</option>
-        }
-      </select>
-    </label>
-  </div>
-  <div>
-    <label>"Why it has that grade" <textarea value={edit @sample.reasons}></textarea></label>
-    <small class="muted">"Trainees read this with their results."</small>
+      {@verb}
+    </button>
   </div>
 }

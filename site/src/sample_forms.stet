@@ -1,0 +1,78 @@
+// The dialogs that add samples and edit one.
+import editing { Draft }
+import widgets/dialog
+import ../../share/grades { Grade }
+import ../../src/samples { ListedSample, SampleDetails }
+import ./layout { Field }
+
+// This stays open, since a buyer usually enters a whole shelf at once.
+pub view NewSampleDialog(on.close) {
+  var draft = Draft<SampleDetails>.blank()
+  var last_added: Text? = none
+
+  <dialog.Dialog aria-label="Add samples" on.close={on.close()}>
+    <h2>"Add samples"</h2>
+    <form
+      edits={edit @draft}
+      key={1}
+      on.submit={
+        name = @draft.name.text()
+        _ = await Server.samples.add(form)
+        @last_added = name
+        form.reset()
+        Window.focus("sample-name")
+      }
+    >
+      <SampleFields sample={edit @draft}/>
+      <p role="status" class="success">
+        if @last_added is some(name) { "Added {name}." }
+      </p>
+      <footer>
+        <button type="button" on.click={on.close()}>"Done"</button>
+        <button class="primary">"Add"</button>
+      </footer>
+    </form>
+  </dialog.Dialog>
+}
+
+pub view EditSampleDialog(sample: ListedSample, on.close) {
+  var draft = Draft.of(sample.details)
+
+  <dialog.Dialog aria-label="Edit sample" on.close={on.close()}>
+    <h2>"Edit sample"</h2>
+    <form
+      edits={edit @draft}
+      key={sample.id}
+      on.submit={
+        await Server.samples.update(sample.id, form)
+        on.close()
+      }
+    >
+      <SampleFields sample={edit @draft}/>
+      <p class="muted">"A change applies to your open courses. Closed ones keep their results."</p>
+      <footer>
+        <button type="button" on.click={on.close()}>"Cancel"</button>
+        <button class="primary">"Save"</button>
+      </footer>
+    </form>
+  </dialog.Dialog>
+}
+
+view SampleFields(edit sample: Draft<SampleDetails>) {
+  <Field label="Name on the shelf" id="sample-name" value={edit @sample.name} required autofocus/>
+  <div>
+    <label>
+      "Reference grade"
+      <select value={edit @sample.reference} required>
+        <option value="">"Choose a grade"</option>
+        for grade in Grade.all {
+          <option value={grade.name}>{grade.label()}</option>
+        }
+      </select>
+    </label>
+  </div>
+  <div>
+    <label>"Why it has that grade" <textarea value={edit @sample.reasons}></textarea></label>
+    <small class="muted">"Trainees read this with their results."</small>
+  </div>
+}
