@@ -4,7 +4,7 @@ import calls
 import server/backend { User }
 import server/private_rows { Reader }
 import ./roles { Role }
-import ./state { Sample, State }
+import ./state { Course, Sample, State }
 
 // A senior buyer. It takes one of these to look inside a private row, and it only opens her own.
 pub check Buyer { pub readonly id: Text, reader: Reader }
@@ -31,4 +31,24 @@ pub fn Buyer.samples(self, db: State) -> Map<Text, Sample> {
 pub fn Buyer.sample(self, db: State, id: Str) -> Sample {
   stored = db.samples.get((@id, id)) else fail calls.not_found("You have no such sample.")
   stored.read(@reader) else panic("a sample is kept under its owner")
+}
+
+// Her courses and their ids, oldest first.
+pub fn Buyer.courses(self, db: State) -> List<(Text, Course)> {
+  db.courses.all_with_key(it => it.buyer, @id).to_list()
+}
+
+pub fn Buyer.course(self, db: State, id: Str) -> Course {
+  if db.courses.get(id) is some(course) and course.buyer_id == @id { return course }
+  fail calls.not_found("You don't run that course.")
+}
+
+// A course that she may still change.
+pub fn Buyer.open_course(self, db: State, id: Str) -> Course {
+  course = @course(db, id)
+  if course.phase is :closed {
+    fail calls.invalid("This course has closed, so it can't be changed.")
+  }
+
+  course
 }

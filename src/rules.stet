@@ -9,7 +9,7 @@ pub State is saved_state.Stored {
 
   fn rules(before: State, after: State, edit tx: saved_state.Tx) {
     // A new table won't compile until it's listed here.
-    State { names, samples } = after
+    State { names, samples, courses } = after
     is_buyer = tx.role >= Role.buyer.rank()
 
     only_own_name = names.all_changes(before.names, (id, _, _) => id == tx.user_id)
@@ -22,5 +22,30 @@ pub State is saved_state.Stored {
 
     kept_samples = tx.keeps_rule("only its buyer adds or edits a sample", only_own_samples)
     proved require kept_samples
+
+    only_own_courses = courses.all_changes(before.courses, (_, old_course, new_course) => {
+      is_buyer
+        and (old_course is none or old_course?.buyer_id == tx.user_id)
+        and (new_course is none or new_course?.buyer_id == tx.user_id)
+    })
+
+    kept_courses = tx.keeps_rule("only its buyer runs a course", only_own_courses)
+    proved require kept_courses
+
+    stays_closed = courses.all_old_rows(before.courses, course => course.phase != :closed)
+    kept_closed = tx.keeps_rule("a closed course never changes", stays_closed)
+    proved require kept_closed
+
+    are_trainees_eligible = courses.all_changes(before.courses, (_, _, new_course) => {
+      course = new_course else return true
+      course.trainee_ids.all(id => {
+        id != course.buyer_id and after.open_courses_of(id, course.buyer_id).size <= 1
+      })
+    })
+
+    tx.guard_rule(
+      "nobody is a trainee on their own course, or on two of a buyer's open courses",
+      are_trainees_eligible,
+    )
   }
 }

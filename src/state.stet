@@ -20,15 +20,44 @@ pub type Note = Text where it.char_count() <= 500, "Keep this to 500 characters.
 // A bale of wastepaper that a buyer keeps. `reasons` says why it has its reference grade.
 pub data Sample { name: Title, reference: Grade, reasons: Note, is_retired: Bool = false }
 
+pub type Phase = between_sessions | grading | closed
+
+// A course holds nothing that gives away a sample, so its trainees' screens are made from it.
+pub data Course {
+  buyer_id: Text,
+  title: Title,
+  trainee_ids: List<Text> = [],
+  phase: Phase = :between_sessions,
+}
+
+pub data CourseIndexes { buyer: store.Index<Text>, trainee: store.Index<Text> }
+
+pub CourseIndexes is store.Indexes<Text, Course> {
+  fn add_keys(edit self, _id: Text, course: Course) {
+    @buyer.add(course.buyer_id)
+    for id in course.trainee_ids { @trainee.add(id) }
+  }
+}
+
 pub type State {
   // By user id. These are shown to others, and email addresses aren't.
   pub names: store.Table<Text, UserName> = store.Table(),
 
   // By buyer and sample id.
   pub samples: store.Table<(Text, Text), Private<Sample>> = store.Table(),
+
+  // By id.
+  pub courses: store.Table<Text, Course, store.InMemory, CourseIndexes> = store.Table(),
 }
 
 pub State is store.Tables
+
+pub fn State.open_courses_of(self, trainee_id: Str, buyer_id: Str) -> List<Course> {
+  @courses
+    .all_with_key(it => it.trainee, trainee_id)
+    .values()
+    .filter(course => course.buyer_id == buyer_id and course.phase != :closed)
+}
 
 pub const database = saved_state.Database<State>.new()
 

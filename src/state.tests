@@ -7,10 +7,25 @@ fn sample_of(owner: Str, reference: Grade = :good) -> Private<Sample> {
   Private(owner, Sample { name: "Cartons", reference, reasons: "" })
 }
 
-// Meg keeps one sample.
+fn course_of(buyer_id: Str, take trainee_ids: List<Text>) -> Course {
+  Course { buyer_id, title: "A course", trainee_ids }
+}
+
+fn change_course(edit db: State, change: fn(edit Course)) {
+  expect db.courses.update("spring", change)
+}
+
+// Meg keeps one sample, and runs a course for Ann and Bo.
 fn mill() -> State {
   var db = State {}
   db.samples.insert(("meg", "cartons"), sample_of("meg"))
+  db.courses.insert("spring", course_of("meg", ["ann", "bo"]))
+  db
+}
+
+fn mill_in(phase: Phase) -> State {
+  var db = mill()
+  change_course(edit db, course => course.phase = phase)
   db
 }
 
@@ -34,4 +49,26 @@ test "only its buyer adds or edits a sample, and nobody removes one" {
   expect not is_allowed("meg", db => db.samples.put(key, sample_of("ida")))
   expect not is_allowed("ann", db => db.samples.put(("ann", "news"), sample_of("ann")))
   expect not is_allowed("meg", db => db.samples.remove(key))
+}
+
+test "only its buyer runs a course" {
+  expect is_allowed("meg", db => change_course(edit db, course => course.title = "Spring"))
+  expect not is_allowed("ida", db => change_course(edit db, course => course.title = "Spring"))
+  expect not is_allowed(each("meg", "ida"), db => db.courses.put("spring", course_of("ida", [])))
+  expect not is_allowed("ann", db => db.courses.put("mine", course_of("ann", [])))
+  expect not is_allowed("ida", db => db.courses.remove("spring"))
+}
+
+test "a closed course never changes" {
+  closed = mill_in(:closed)
+  expect not is_allowed("meg", closed, db => change_course(edit db, it => it.phase = :grading))
+  expect not is_allowed("meg", closed, db => db.courses.remove("spring"))
+}
+
+test "nobody is a trainee on their own course, or on two of a buyer's open courses" {
+  expect not is_allowed("meg", db => db.courses.put("fall", course_of("meg", [each("meg", "ann")])))
+  expect is_allowed("meg", mill_in(:closed), db => db.courses.put("fall", course_of("meg", [
+    "ann",
+  ])))
+  expect is_allowed("ida", db => db.courses.put("fall", course_of("ida", ["ann", "meg"])))
 }

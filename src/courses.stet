@@ -1,0 +1,74 @@
+// A buyer's courses, and who is on them.
+import calls { Edit }
+import unicode
+import server/backend { Tx, User }
+import ./access
+import ./account
+import ./state { Course, Phase, State, Title }
+
+pub data ListedCourse { key id: Text, title: Title, phase: Phase, trainee_count: Int }
+pub data Trainee { key id: Text, name: Text }
+
+pub data Overview { id: Text, title: Title, phase: Phase, trainees: List<Trainee> }
+
+// The courses that she runs, newest first.
+export query list(user: User, db: State) -> List<ListedCourse> {
+  access.as_buyer(user).courses(db).reversed().map(((id, course)) => ListedCourse {
+    id,
+    title: course.title,
+    phase: course.phase,
+    trainee_count: trainees_of(db, course).size,
+  })
+}
+
+export query overview(user: User, db: State, id: Text) -> Overview {
+  course = access.as_buyer(user).course(db, id)
+  Overview { id, title: course.title, phase: course.phase, trainees: trainees_of(db, course) }
+}
+
+// Someone whose invitation was withdrawn no longer has a name, and is left out.
+pub fn trainees_of(db: State, course: Course) -> List<Trainee> {
+  course.trainee_ids
+    .filter_map(id => db.names.get(id).map(name => Trainee { id, name }))
+    .sorted_by(trainee => unicode.name_key(trainee.name))
+}
+
+export mutation add(user: User, edit db: State, edit tx: Tx, title: Title) -> Text {
+  buyer = access.as_buyer(user)
+  id = tx.new_id()
+  db.courses.insert(id, Course { buyer_id: buyer.id, title })
+  id
+}
+
+export mutation rename(user: User, edit db: State, id: Text, change: Edit<Title>) -> Title {
+  course = access.as_buyer(user).open_course(db, id)
+  title = change.over(course.title)
+  db.courses.put(id, Course { ..course, title })
+  title
+}
+
+export mutation enroll(user: User, edit db: State, edit tx: Tx, id: Text, trainee_id: Text) {
+  var course = access.as_buyer(user).open_course(db, id)
+  if course.trainee_ids.has(trainee_id) { return }
+  if trainee_id == course.buyer_id {
+    fail calls.invalid("You know the answers, so you can't be a trainee on your own course.")
+  }
+
+  if tx.members.get(trainee_id)?.disabled != false {
+    fail calls.invalid("That person's account has been disabled or removed.")
+  }
+
+  if db.open_courses_of(trainee_id, course.buyer_id).first() is some(other) {
+    name = account.name_of(db, trainee_id)
+    fail calls.invalid("{name} is still on {other.title}. Close it, or take them off it, first.")
+  }
+
+  course.trainee_ids.push(trainee_id)
+  db.courses.put(id, course)
+}
+
+export mutation unenroll(user: User, edit db: State, id: Text, trainee_id: Text) {
+  var course = access.as_buyer(user).open_course(db, id)
+  course.trainee_ids.retain(other => other != trainee_id)
+  db.courses.put(id, course)
+}

@@ -1,0 +1,65 @@
+import server/scenarios { TestClient }
+import ./account { signed_in }
+import ./main { play }
+import ./people { invited }
+
+with scenarios
+
+fn names_on(buyer: TestClient, id: Str) -> List<Text> {
+  buyer.send(Server.courses.overview(id)).trainees.map(trainee => trainee.name)
+}
+
+test "a trainee is on a course once, and on only one of a buyer's open courses" {
+  play(() => {
+    ((meg, _), (_, ann)) = (invited("meg", :buyer), invited("ann"))
+    (spring, fall) = (meg.send(Server.courses.add("Spring")), meg.send(Server.courses.add("Fall")))
+    for _ in 0..2 { meg.send(Server.courses.enroll(spring, ann)) }
+    expect names_on(meg, spring) == ["ann"]
+    expect meg.send(Server.courses.enroll(fall, ann)) fails e
+      and e.message.starts_with("ann is still on Spring.")
+
+    meg.send(Server.courses.unenroll(spring, ann))
+    meg.send(Server.courses.enroll(fall, ann))
+    expect names_on(meg, spring).is_empty() and names_on(meg, fall) == ["ann"]
+  })
+}
+
+test "a buyer can't enroll herself, or someone who has no working account" {
+  play(() => {
+    ((meg, meg_id), (_, ann)) = (invited("meg", :buyer), invited("ann"))
+    spring = meg.send(Server.courses.add("Spring"))
+    meg.send(Server.people.set_disabled(ann, true))
+    expect meg.send(Server.courses.enroll(spring, meg_id)) fails e
+      and e.message.contains("your own course")
+    for id in [ann, "nobody"] {
+      expect meg.send(Server.courses.enroll(spring, id)) fails e
+        and e.message.contains("disabled or removed")
+    }
+  })
+}
+
+test "someone can be enrolled before they accept an invitation, and goes if it's withdrawn" {
+  play(() => {
+    meg = invited("meg", :buyer).0
+    spring = meg.send(Server.courses.add("Spring"))
+    meg.send(Server.people.invite("cy", "cy@example.com", :trainee))
+    cy = meg.send(Server.people.list()).filter(person => person.is_invited)[0].id
+    meg.send(Server.courses.enroll(spring, cy))
+    expect names_on(meg, spring) == ["cy"]
+    meg.send(Server.people.withdraw(cy))
+    expect names_on(meg, spring).is_empty()
+  })
+}
+
+test "not even an admin can see or change another buyer's course" {
+  play(() => {
+    (meg, admin, (_, ann)) = (invited("meg", :buyer).0, signed_in("admin"), invited("ann"))
+    id = meg.send(Server.courses.add("Spring"))
+    expect admin.send(Server.courses.list()).is_empty()
+    expect admin.send(Server.courses.overview(id)) fails e and e.kind is :not_found
+    expect admin.send(Server.courses.enroll(id, ann)) fails e and e.kind is :not_found
+    expect admin.send(Server.courses.unenroll(id, ann)) fails e and e.kind is :not_found
+    expect admin.send(Server.courses.rename(id, Edit.of("Spring", "Mine"))) fails e
+      and e.kind is :not_found
+  })
+}
