@@ -15,6 +15,9 @@ fieldset[name=code] { display: contents }
 
 .me { color: inherit; text-decoration: none; --gap: 0.5rem; flex-wrap: nowrap }
 .row-buttons { display: flex; justify-content: flex-end; gap: 0.25rem }
+.back { display: inline-flex; align-items: center; gap: 0.35rem; color: var(--muted-foreground); text-decoration: none }
+.back:hover { color: var(--primary-text) }
+main > .back + * { margin-top: 0.5rem }
 
 /* A grade always has its letter, so its color is only a second cue. */
 .grade-prime { --grade: light-dark(#1d6b45, #7fd6a4); --grade-tint: light-dark(#d7efe0, #173a28) }

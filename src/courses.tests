@@ -1,3 +1,4 @@
+import test_tabs { css }
 import server/scenarios { TestClient }
 import ./account { signed_in }
 import ./main { play }
@@ -61,5 +62,30 @@ test "not even an admin can see or change another buyer's course" {
     expect admin.send(Server.courses.unenroll(id, ann)) fails e and e.kind is :not_found
     expect admin.send(Server.courses.rename(id, Edit.of("Spring", "Mine"))) fails e
       and e.kind is :not_found
+  })
+}
+
+test "a buyer starts a course, renames it, and changes who is on it" with test_tabs {
+  play(() => {
+    (_, _, tab) = (invited("Bo"), invited("ann"), invited("meg", :buyer).0.open_tab("/"))
+    tab.type("New course", "Sprung")
+    tab.click("Start course")
+    tab.click("Rename")
+    tab.type("Course name", "Spring")
+    tab.click("Save")
+    tab.type("Add a trainee", "example")
+    expect tab.texts(css("[role=option] small"))
+      == ["admin@example.com", "bo@example.com", "ann@example.com"]
+    for name in ["bo", "ann"] {
+      tab.type("Add a trainee", name)
+      tab.press("enter")
+    }
+
+    expect tab.texts(css(".roster b")) == ["ann", "Bo"]
+    tab.click("Take Bo off the course")
+    tab.click("Take off")
+    expect tab.texts(css(".roster b")) == ["ann"]
+    tab.visit("/")
+    expect tab.texts(css(".course-cards h2")) == ["Spring"] and tab.is_visible("1 trainee")
   })
 }

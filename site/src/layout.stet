@@ -37,6 +37,9 @@ pub view Shell(children: view()) in Layout {
       <a class="brand" href="/"><Icon name={icons.boxes}/>"The Same Bale Twice"</a>
       if @is_buyer {
         <nav>
+          <a href="/" aria-current={if @section is "" | "courses" | "training" { "page" }}>
+            <Icon name={icons.clipboard_list}/>"Courses"
+          </a>
           <a href="/samples" aria-current={if @section == "samples" { "page" }}>
             <Icon name={icons.package}/>"Samples"
           </a>
