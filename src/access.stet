@@ -4,7 +4,7 @@ import calls
 import server/backend { User }
 import server/private_rows { Reader }
 import ./roles { Role }
-import ./state { Course, Sample, State }
+import ./state { Bale, Course, Number, Sample, State }
 
 // A senior buyer. It takes one of these to look inside a private row, and it only opens her own.
 pub check Buyer { pub readonly id: Text, reader: Reader }
@@ -51,4 +51,15 @@ pub fn Buyer.open_course(self, db: State, id: Str) -> Course {
   }
 
   course
+}
+
+// What's under each number of one of her courses, in the order of the numbers.
+pub fn Buyer.bales(self, db: State, course_id: Str) -> Map<Number, Bale> {
+  var bales = Map<Number, Bale>()
+  for row in db.bales.all().under(course_id) {
+    stored = row.value()
+    bales[row.key().1] = stored.read(@reader) else fail calls.not_found()
+  }
+
+  bales
 }

@@ -4,6 +4,7 @@ import server/http
 import ./account
 import ./account_mail
 import ./courses
+import ./laying_out
 import ./people
 import ./reset
 import ./samples
@@ -20,6 +21,7 @@ pub fn config() -> http.Config {
 pub fn add(edit router: backend.Router) {
   account.add_routes(edit router)
   courses.add_routes(edit router)
+  laying_out.add_routes(edit router)
   people.add_routes(edit router)
   reset.add_routes(edit router)
   samples.add_routes(edit router)

@@ -9,7 +9,7 @@ pub State is saved_state.Stored {
 
   fn rules(before: State, after: State, edit tx: saved_state.Tx) {
     // A new table won't compile until it's listed here.
-    State { names, samples, courses } = after
+    State { names, samples, courses, bales } = after
     is_buyer = tx.role >= Role.buyer.rank()
 
     only_own_name = names.all_changes(before.names, (id, _, _) => id == tx.user_id)
@@ -47,5 +47,18 @@ pub State is saved_state.Stored {
       "nobody is a trainee on their own course, or on two of a buyer's open courses",
       are_trainees_eligible,
     )
+
+    only_unshown_bales = bales.all_changes(before.bales, (key, _, bale) => {
+      course = before.courses.get(key.0) else return false
+      course.buyer_id == tx.user_id
+        and (bale is none or bale?.owner == tx.user_id)
+        and not course.has_shown(key.1)
+    })
+
+    kept_bales = tx.keeps_rule(
+      "only the buyer puts a sample under a number, and only until trainees are shown it",
+      only_unshown_bales,
+    )
+    proved require kept_bales
   }
 }

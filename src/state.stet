@@ -20,6 +20,16 @@ pub type Note = Text where it.char_count() <= 500, "Keep this to 500 characters.
 // A bale of wastepaper that a buyer keeps. `reasons` says why it has its reference grade.
 pub data Sample { name: Title, reference: Grade, reasons: Note, is_retired: Bool = false }
 
+// What's on a bale's tag.
+pub type Number = Int where 100 <= it <= 999
+
+// What's under a number. The buyer alone may know this.
+pub data Bale { sample_id: Text }
+
+// A session that has been opened. Its numbers are in ascending order.
+pub data Session { opened_at: Moment, numbers: List<Number> }
+
+// While a course is `grading`, its latest session is open. No earlier one ever is.
 pub type Phase = between_sessions | grading | closed
 
 // A course holds nothing that gives away a sample, so its trainees' screens are made from it.
@@ -27,7 +37,19 @@ pub data Course {
   buyer_id: Text,
   title: Title,
   trainee_ids: List<Text> = [],
+  sessions: List<Session> = [],
   phase: Phase = :between_sessions,
+}
+
+// People count sessions from 1.
+pub fn Course.next_session(self) -> Int { @sessions.size + 1 }
+
+pub fn Course.session_of(self, number: Number) -> Int? {
+  @sessions.find_where(session => session.numbers.has(number)).map(index => index + 1)
+}
+
+pub fn Course.has_shown(self, number: Number) -> Bool {
+  @sessions.any(session => session.numbers.has(number))
 }
 
 pub data CourseIndexes { buyer: store.Index<Text>, trainee: store.Index<Text> }
@@ -48,6 +70,9 @@ pub type State {
 
   // By id.
   pub courses: store.Table<Text, Course, store.InMemory, CourseIndexes> = store.Table(),
+
+  // By course and number. One that's in none of the course's sessions is waiting for the next.
+  pub bales: store.Table<(Text, Number), Private<Bale>> = store.Table(),
 }
 
 pub State is store.Tables

@@ -12,14 +12,27 @@ fn course_of(buyer_id: Str, take trainee_ids: List<Text>) -> Course {
 }
 
 fn change_course(edit db: State, change: fn(edit Course)) {
-  expect db.courses.update("spring", change)
+  if not db.courses.update("spring", change) { panic("the course is there") }
 }
 
-// Meg keeps one sample, and runs a course for Ann and Bo.
+fn bale_of(owner: Str) -> Private<Bale> { Private(owner, Bale { sample_id: "news" }) }
+
+fn add_session(edit db: State, take numbers: List<Number>) {
+  session = Session { opened_at: Moment.epoch(), numbers }
+  change_course(edit db, course => course.sessions.push(session))
+}
+
+// Meg keeps one sample, and runs a course for Ann and Bo. The sample was 111 in session 1 and 222
+// in session 2, and is waiting as 333 for session 3.
 fn mill() -> State {
   var db = State {}
   db.samples.insert(("meg", "cartons"), sample_of("meg"))
   db.courses.insert("spring", course_of("meg", ["ann", "bo"]))
+  for number in [111, 222, 333] {
+    db.bales.insert(("spring", number), Private("meg", Bale { sample_id: "cartons" }))
+  }
+
+  for number in [111, 222] { add_session(edit db, [number]) }
   db
 }
 
@@ -71,4 +84,12 @@ test "nobody is a trainee on their own course, or on two of a buyer's open cours
     "ann",
   ])))
   expect is_allowed("ida", db => db.courses.put("fall", course_of("ida", ["ann", "meg"])))
+}
+
+test "only the buyer puts a sample under a number, and only until trainees are shown it" {
+  expect is_allowed("meg", db => db.bales.put(("spring", each(333, 444)), bale_of("meg")))
+  expect not is_allowed("meg", db => db.bales.put(("spring", each(111, 222)), bale_of("meg")))
+  expect not is_allowed("meg", db => db.bales.remove(("spring", 111)))
+  expect not is_allowed("meg", db => db.bales.put(("spring", 444), bale_of("ann")))
+  expect not is_allowed("ida", db => db.bales.put(("spring", 444), bale_of("ida")))
 }

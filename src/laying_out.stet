@@ -1,0 +1,135 @@
+// Laying samples out under fresh numbers, and the buyer's private record of which is which.
+import calls
+import fields
+import server/backend { After, Tx, User }
+import server/private_rows { Private }
+import ../share/grades { Grade }
+import ./access { Buyer }
+import ./state { Bale, Course, Number, State }
+
+// One time that a sample was laid out.
+pub data Showing { session: Int, key number: Number }
+
+// One of the buyer's samples, and where it comes in a course. That includes the next session.
+pub data KeyRow {
+  key sample_id: Text,
+  name: Text,
+  reference: Grade,
+  is_retired: Bool,
+  showings: List<Showing>,
+}
+
+pub KeyRow is fields.Fields
+
+export query key(user: User, db: State, id: Text) -> List<KeyRow> {
+  buyer = access.as_buyer(user)
+  showings = showings_by_sample(db, buyer, id)
+  buyer.samples(db).map((sample_id, sample) => KeyRow {
+    sample_id,
+    name: sample.name,
+    reference: sample.reference,
+    is_retired: sample.is_retired,
+    showings: showings.get(sample_id) else [],
+  })
+}
+
+// Each sample's showings are in the order of their sessions.
+pub fn showings_by_sample(db: State, buyer: Buyer, id: Str) -> Map<Text, List<Showing>> {
+  course = buyer.course(db, id)
+  var showings = Map<Text, List<Showing>>()
+  for number, bale in buyer.bales(db, id) {
+    session = course.session_of(number) else course.next_session()
+    edit earlier = showings.get_or_insert(bale.sample_id, [])
+    earlier.push(Showing { session, number })
+    earlier.sort_by(showing => showing.session)
+  }
+
+  showings
+}
+
+// Adds samples to the next session. Their numbers are drawn at random, and before anything is known
+// about the samples, so neither a number nor its place in the order hints at a repeat.
+export mutation add(
+  _user: User,
+  id: Text,
+  session: Int,
+  sample_ids: List<Text>,
+) -> After<Addition, ()> {
+  After(Addition { id, session, sample_ids, draw: shuffled_numbers() })
+}
+
+fn shuffled_numbers() -> List<Number> {
+  var numbers = List<Number>()
+  for number in 100..=999 {
+    numbers.push(number)
+    numbers.swap(Random.below(numbers.size), numbers.size - 1)
+  }
+
+  numbers
+}
+
+data Addition { id: Text, session: Int, sample_ids: List<Text>, draw: List<Number> }
+
+Addition is backend.Change {
+  fn save(self, user: User, edit db: State, edit tx: Tx) {
+    // The proof of the rules doesn't know this by itself in a `save`.
+    if user.id != tx.user_id { panic("a change is made for the user who asked for it") }
+
+    buyer = access.as_buyer(user)
+    course = buyer.open_course(db, @id)
+    check_is_next(course, @session)
+
+    // A sample can only be in one place at a time, so it's in a session at most once.
+    var on_the_floor = Set.of(waiting_bales(db, buyer, @id).values().map(bale => bale.sample_id))
+    for sample_id in @sample_ids {
+      // Only numbers that no trainee has seen are touched.
+      invariant every key: (Text, Number) {
+        identical(db.bales.row(key), (old db).bales.row(key))
+          or (key.0 == @id and not course.has_shown(key.1) and db.bales.row(key)?.owner == buyer.id)
+      }
+
+      if on_the_floor.has(sample_id) { continue }
+      sample = buyer.sample(db, sample_id)
+      if sample.is_retired { fail calls.invalid("{sample.name} has been retired.") }
+
+      number = fresh_number(db, @id, course, @draw)
+      db.bales.insert((@id, number), Private(buyer.id, Bale { sample_id }))
+      on_the_floor.add(sample_id)
+    }
+  }
+}
+
+fn fresh_number(db: State, id: Str, course: Course, draw: [Number]) -> Number {
+  claim if succeeds {
+    not course.has_shown(result) and not db.bales.has((id, result))
+  }
+
+  for number in draw {
+    if not course.has_shown(number) and not db.bales.has((id, number)) { return number }
+  }
+
+  fail calls.invalid("This course has used every number. Start another to go on.")
+}
+
+export mutation put_back(user: User, edit db: State, id: Text, number: Number) {
+  course = access.as_buyer(user).open_course(db, id)
+  if course.has_shown(number) {
+    fail calls.invalid("Trainees have already been shown bale {number}, so it has to stay.")
+  }
+
+  db.bales.remove((id, number))
+}
+
+// The bales that are laid out for the next session, which no trainee knows about yet.
+pub fn waiting_bales(db: State, buyer: Buyer, id: Str) -> Map<Number, Bale> {
+  course = buyer.course(db, id)
+  var bales = buyer.bales(db, id)
+  bales.retain((number, _) => not course.has_shown(number))
+  bales
+}
+
+pub fn check_is_next(course: Course, session: Int) {
+  if session != course.next_session() {
+    fail calls.invalid("The next session is now session {course.next_session()}.")
+  }
+}

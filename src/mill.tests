@@ -1,0 +1,39 @@
+// A small mill for scenes to start from.
+import server/scenarios { TestClient }
+import ../share/grades { Grade }
+import ./courses
+import ./laying_out { KeyRow }
+import ./people { invited }
+import ./samples { add_sample }
+import ./state { Number }
+
+// Meg is a senior buyer, and Ann and Bo are on her course, whose id is `id`.
+pub data Mill { meg: TestClient, ann: TestClient, bo: TestClient, id: Text }
+
+pub const shelf: List<(Text, Grade)> = [
+  ("Cartons", :good), ("News", :fair), ("Office", :prime), ("Wet", :poor),
+]
+
+pub fn new_mill() -> Mill {
+  (meg, (ann, ann_id), (bo, bo_id)) = (invited("Meg", :buyer).0, invited("Ann"), invited("Bo"))
+  for (name, grade) in shelf {
+    _ = add_sample(meg, name, grade, "Why {name} is {grade.letter}.")
+  }
+
+  id = meg.send(Server.courses.add("Spring"))
+  for trainee_id in [ann_id, bo_id] { meg.send(Server.courses.enroll(id, trainee_id)) }
+  Mill { meg, ann, bo, id }
+}
+
+pub fn Mill.key_row(self, name: Str) -> KeyRow {
+  copy @meg.send(Server.laying_out.key(@id)).filter(row => row.name == name)[0]
+}
+
+// The number that a sample was last given.
+pub fn Mill.number_of(self, name: Str) -> Number {
+  @key_row(name).showings.last()?.number else panic("{name} hasn't been laid out")
+}
+
+pub fn Mill.lay_out(self, session: Int, names: [Str]) {
+  @meg.send(Server.laying_out.add(@id, session, names.map(name => copy @key_row(name).sample_id)))
+}
