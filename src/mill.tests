@@ -1,10 +1,12 @@
 // A small mill for scenes to start from.
+import calls { Seen }
 import server/scenarios { TestClient }
 import ../share/grades { Grade }
 import ./courses
 import ./laying_out { KeyRow }
 import ./people { invited }
 import ./samples { add_sample }
+import ./sessions { Floor }
 import ./state { Number }
 
 // Meg is a senior buyer, and Ann and Bo are on her course, whose id is `id`.
@@ -36,4 +38,23 @@ pub fn Mill.number_of(self, name: Str) -> Number {
 
 pub fn Mill.lay_out(self, session: Int, names: [Str]) {
   @meg.send(Server.laying_out.add(@id, session, names.map(name => copy @key_row(name).sample_id)))
+}
+
+pub fn Mill.floor(self, session: Int) -> Floor {
+  showings = @meg.send(Server.laying_out.key(@id)).flat_map(row => copy row.showings)
+  numbers = showings.filter(showing => showing.session == session).map(showing => showing.number)
+  Floor { course_id: @id, session, numbers: numbers.sorted() }
+}
+
+pub fn Mill.open_session(self, session: Int) {
+  @meg.send(Server.sessions.open(Seen.of(@floor(session))))
+}
+
+pub fn Mill.start_session(self, session: Int, names: [Str]) {
+  @lay_out(session, names)
+  @open_session(session)
+}
+
+pub fn Mill.finish_session(self, session: Int) {
+  @meg.send(Server.sessions.set_open(@id, session, false))
 }

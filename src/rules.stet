@@ -48,6 +48,22 @@ pub State is saved_state.Stored {
       are_trainees_eligible,
     )
 
+    are_sessions_only_added = courses.all_changes(before.courses, (_, old_course, new_course) => {
+      held = old_course?.sessions else return true
+      kept = new_course?.sessions else return held.is_empty()
+      held.size <= kept.size and kept[..held.size] == held
+    })
+
+    kept_sessions = tx.keeps_rule("an opened session keeps its numbers", are_sessions_only_added)
+    proved require kept_sessions
+
+    are_numbers_fresh = courses.all_changes(before.courses, (id, _, new_course) => {
+      numbers = new_course?.shown_numbers() else return true
+      Set.of(numbers).size == numbers.size and numbers.all(number => bales.has((id, number)))
+    })
+
+    tx.guard_rule("a number is shown once in a course, and has a sample", are_numbers_fresh)
+
     only_unshown_bales = bales.all_changes(before.bales, (key, _, bale) => {
       course = before.courses.get(key.0) else return false
       course.buyer_id == tx.user_id

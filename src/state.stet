@@ -52,6 +52,10 @@ pub fn Course.has_shown(self, number: Number) -> Bool {
   @sessions.any(session => session.numbers.has(number))
 }
 
+pub fn Course.shown_numbers(self) -> List<Number> {
+  @sessions.flat_map(session => copy session.numbers)
+}
+
 pub data CourseIndexes { buyer: store.Index<Text>, trainee: store.Index<Text> }
 
 pub CourseIndexes is store.Indexes<Text, Course> {

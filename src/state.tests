@@ -93,3 +93,14 @@ test "only the buyer puts a sample under a number, and only until trainees are s
   expect not is_allowed("meg", db => db.bales.put(("spring", 444), bale_of("ann")))
   expect not is_allowed("ida", db => db.bales.put(("spring", 444), bale_of("ida")))
 }
+
+test "an opened session keeps its numbers" {
+  expect not is_allowed("meg", db => change_course(edit db, it => it.sessions.truncate(1)))
+  expect not is_allowed("meg", db => change_course(edit db, it => it.sessions[1].numbers = [333]))
+  expect not is_allowed("meg", db => db.courses.remove("spring"))
+}
+
+test "a number is shown once in a course, and has a sample" {
+  expect is_allowed("meg", db => add_session(edit db, [333]))
+  expect not is_allowed("meg", db => add_session(edit db, [333, each(111, 333, 444)]))
+}

@@ -1,0 +1,43 @@
+// Opening a session to the trainees, and finishing it.
+import calls { Seen }
+import server/backend { Now, User }
+import ./access
+import ./laying_out
+import ./state { Number, Session, State }
+
+// The next session as the buyer saw it. She has tagged the bales by that, so it mustn't open with
+// any others. Its numbers are in ascending order.
+pub data Floor { course_id: Text, session: Int, numbers: List<Number> }
+
+export mutation open(user: User, now: Now, edit db: State, seen: Seen<Floor>) {
+  (buyer, id) = (access.as_buyer(user), seen.value.course_id)
+  var course = buyer.open_course(db, id)
+  laying_out.check_is_next(course, seen.value.session)
+  if course.phase is :grading {
+    fail calls.invalid("Finish session {course.sessions.size} first.")
+  }
+
+  numbers = laying_out.waiting_bales(db, buyer, id).keys().sorted()
+  seen.check_unchanged(Floor { course_id: id, session: course.next_session(), numbers })
+  if numbers.is_empty() { fail calls.invalid("Lay out at least one sample first.") }
+
+  course.sessions.push(Session { opened_at: now, numbers })
+  course.phase = :grading
+  db.courses.put(id, course)
+}
+
+// Finishes the latest session, or reopens it for someone who was missed. An earlier one can't be
+// reopened, since trainees may have met its samples again.
+export mutation set_open(user: User, edit db: State, id: Text, session: Int, is_open: Bool) {
+  var course = access.as_buyer(user).open_course(db, id)
+  if not (1 <= session <= course.sessions.size) {
+    fail calls.invalid("Session {session} hasn't been opened.")
+  }
+
+  if session < course.sessions.size {
+    fail calls.invalid("Session {session} is over, since a later one has been opened.")
+  }
+
+  course.phase = if is_open { :grading } else { :between_sessions }
+  db.courses.put(id, course)
+}

@@ -1,0 +1,86 @@
+import server/scenarios
+import ./account { signed_in }
+import ./courses
+import ./main { play }
+import ./mill { new_mill, shelf }
+import ./samples
+
+with scenarios
+
+test "a repeat comes back under a new number, and the key says where it has been" {
+  play(() => {
+    mill = new_mill()
+    mill.start_session(1, ["News", "Wet"])
+    first = mill.number_of("News")
+    mill.finish_session(1)
+    mill.start_session(2, ["News", "Office"])
+    showings = mill.key_row("News").showings
+    expect showings.map(showing => showing.session) == [1, 2]
+    expect showings[0].number == first and showings[1].number != first
+    expect mill.meg.send(Server.laying_out.put_back(mill.id, first)) fails e
+      and e.message.contains("already been shown")
+  })
+}
+
+test "a session opens once, with the bales that the buyer saw, after the last has finished" {
+  play(() => {
+    mill = new_mill()
+    expect mill.open_session(1) fails e and e.message == "Lay out at least one sample first."
+    mill.lay_out(1, ["News"])
+    out_of_date = Server.sessions.open(Seen.of(mill.floor(1)))
+    mill.lay_out(1, ["Wet"])
+    expect mill.meg.send(out_of_date) fails e and e.code == "changed_elsewhere"
+    mill.open_session(1)
+    expect mill.open_session(1) fails e and e.message == "The next session is now session 2."
+    expect mill.start_session(2, ["News"]) fails e and e.message == "Finish session 1 first."
+  })
+}
+
+test "only the latest session can be reopened or finished" {
+  play(() => {
+    mill = new_mill()
+    expect mill.finish_session(each(0, 1)) fails e and e.message.contains("hasn't been opened")
+    mill.start_session(1, ["News"])
+    mill.finish_session(1)
+    mill.meg.send(Server.sessions.set_open(mill.id, 1, true))
+    expect mill.meg.send(Server.courses.overview(mill.id)).phase is :grading
+    mill.finish_session(1)
+    mill.start_session(2, ["News"])
+    for is_open in [true, false] {
+      expect mill.meg.send(Server.sessions.set_open(mill.id, 1, is_open)) fails e
+        and e.message.contains("is over")
+    }
+  })
+}
+
+test "only the course's buyer opens or finishes a session" {
+  play(() => {
+    mill = new_mill()
+    mill.start_session(1, ["News"])
+    for call in [
+      Server.sessions.open(Seen.of(mill.floor(2))),
+      Server.sessions.set_open(mill.id, 1, false),
+    ] {
+      expect mill.ann.send(call) fails e and e.kind is :forbidden
+      expect signed_in("admin").send(call) fails e and e.kind is :not_found
+    }
+  })
+}
+
+test "a course uses each of the 900 numbers once, and then says that they've run out" {
+  set_time_limit(2m)
+  play(() => {
+    mill = new_mill()
+    for i in shelf.size..100 { _ = samples.add_sample(mill.meg, "Sample {i}", :fair) }
+    ids = mill.meg.send(Server.laying_out.key(mill.id)).map(row => copy row.sample_id)
+    for session in 1..=9 {
+      mill.meg.send(Server.laying_out.add(mill.id, session, ids))
+      mill.open_session(session)
+      mill.finish_session(session)
+    }
+
+    showings = mill.meg.send(Server.laying_out.key(mill.id)).flat_map(row => copy row.showings)
+    expect Set.of(showings.map(showing => showing.number)).size == 900
+    expect mill.lay_out(10, ["News"]) fails e and e.message.contains("used every number")
+  })
+}
