@@ -36,3 +36,21 @@ main > .back + * { margin-top: 0.5rem }
   font-weight: 700;
 }
 .named-grade { display: inline-flex; align-items: center; gap: 0.45rem; white-space: nowrap }
+
+/* A bale's number, drawn as the manila tag that's tied to it. */
+.tag {
+  display: inline-block;
+  flex: none;
+  padding: 0.15em 0.5em 0.15em 1.1em;
+  background:
+    radial-gradient(circle at 0.55em 50%, var(--background) 0.13em, transparent 0.16em),
+    light-dark(#e9cf9f, #d2b27a);
+  color: #33210c;
+  font-weight: 700;
+  font-variant-numeric: tabular-nums;
+  clip-path: polygon(0.5em 0, 100% 0, 100% 100%, 0.5em 100%, 0 70%, 0 30%);
+}
+.floor .tag { font-size: 1.15rem }
+.floor .named-grade { min-width: 5.25rem }
+.repeat { color: var(--primary-text); font-weight: 600 }
+.halves { --column-width: 24rem }

@@ -6,10 +6,25 @@ import ./access
 import ./account
 import ./state { Course, Phase, State, Title }
 
-pub data ListedCourse { key id: Text, title: Title, phase: Phase, trainee_count: Int }
+pub data ListedCourse {
+  key id: Text,
+  title: Title,
+  phase: Phase,
+  trainee_count: Int,
+  session_count: Int,
+}
+
 pub data Trainee { key id: Text, name: Text }
 
-pub data Overview { id: Text, title: Title, phase: Phase, trainees: List<Trainee> }
+pub data HeldSession { key number: Int, opened_at: Moment, is_open: Bool, bale_count: Int }
+
+pub data Overview {
+  id: Text,
+  title: Title,
+  phase: Phase,
+  trainees: List<Trainee>,
+  sessions: List<HeldSession>,
+}
 
 // The courses that she runs, newest first.
 export query list(user: User, db: State) -> List<ListedCourse> {
@@ -18,12 +33,33 @@ export query list(user: User, db: State) -> List<ListedCourse> {
     title: course.title,
     phase: course.phase,
     trainee_count: trainees_of(db, course).size,
+    session_count: course.sessions.size,
   })
 }
 
 export query overview(user: User, db: State, id: Text) -> Overview {
   course = access.as_buyer(user).course(db, id)
-  Overview { id, title: course.title, phase: course.phase, trainees: trainees_of(db, course) }
+  Overview {
+    id,
+    title: course.title,
+    phase: course.phase,
+    trainees: trainees_of(db, course),
+    sessions: sessions_of(course),
+  }
+}
+
+fn sessions_of(course: Course) -> List<HeldSession> {
+  var held = List<HeldSession>()
+  for index, session in course.sessions {
+    held.push(HeldSession {
+      number: index + 1,
+      opened_at: session.opened_at,
+      is_open: course.phase is :grading and index + 1 == course.sessions.size,
+      bale_count: session.numbers.size,
+    })
+  }
+
+  held
 }
 
 // Someone whose invitation was withdrawn no longer has a name, and is left out.

@@ -86,6 +86,7 @@ test "a buyer starts a course, renames it, and changes who is on it" with test_t
     tab.click("Take off")
     expect tab.texts(css(".roster b")) == ["ann"]
     tab.visit("/")
-    expect tab.texts(css(".course-cards h2")) == ["Spring"] and tab.is_visible("1 trainee")
+    expect tab.texts(css(".course-cards h2")) == ["Spring"]
+      and tab.is_visible("1 trainee · 0 sessions")
   })
 }

@@ -1,4 +1,5 @@
-import server/scenarios
+import test_tabs { css }
+import server/scenarios { becomes_true }
 import ./account { signed_in }
 import ./courses
 import ./main { play }
@@ -82,5 +83,38 @@ test "a course uses each of the 900 numbers once, and then says that they've run
     showings = mill.meg.send(Server.laying_out.key(mill.id)).flat_map(row => copy row.showings)
     expect Set.of(showings.map(showing => showing.number)).size == 900
     expect mill.lay_out(10, ["News"]) fails e and e.message.contains("used every number")
+  })
+}
+
+// ## Through the page
+
+test "a buyer lays out a session with a repeat, opens it and finishes it" with test_tabs {
+  play(() => {
+    mill = new_mill()
+    mill.start_session(1, ["News", "Wet"])
+    (first, tab) = (mill.number_of("News"), mill.meg.open_tab("/courses/{mill.id}"))
+    tab.click("Lay out session 2")
+    expect tab.texts(css("tbody td:nth-child(3)")) == ["0", "1", "0", "1"]
+    for name in ["News", "Office", "Cartons", "Wet"] { tab.click("Lay out {name}") }
+    tab.click("Put back Wet")
+    expect tab.texts(css("tbody td:first-child")) == ["Wet"]
+    expect tab.is_visible("3 bales: 1 repeat, 2 new") and tab.is_disabled("Open for grading")
+    expect tab.texts(css(".floor .tag")) == mill.floor(2).numbers.map(number => "{number}")
+    news = css(".floor li", showing: "{mill.number_of("News")}")
+    expect tab.has_text(news, "News") and tab.has_text(news, "Repeat of {first} in session 1")
+    expect tab.has_text(news, "Fair")
+
+    mill.finish_session(1)
+    expect becomes_true(15s, () => tab.is_enabled("Open for grading"))
+    tab.click("Open for grading")
+    tab.click("Open")
+    tab.click("Finish session")
+    expect tab.is_visible("Reopen session")
+    tab.click("Spring")
+    expect tab.texts(css(".sessions small")) == [
+      "Mar 1, 2027 · 2 bales: 0 repeats, 2 new",
+      "Mar 1, 2027 · 3 bales: 1 repeat, 2 new",
+      "Not laid out yet",
+    ]
   })
 }

@@ -8,6 +8,7 @@ import ./home_screen
 import ./people_screen
 import ./reset_screens
 import ./samples_screen
+import ./session_screen
 import ./sign_in { SignInForm }
 
 // The page's settings, which an ordinary app leaves as they are.

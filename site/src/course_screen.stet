@@ -1,13 +1,17 @@
 // A course, as the buyer who runs it sees it.
 import editing { Draft }
+import locale
 import widgets/dialog
 import ../../src/courses { Overview }
+import ../../src/laying_out { KeyRow }
 import ./course_parts { BackLink, PhaseBadge }
+import ./floor
 import ./layout { Field, Shell }
 import ./roster { Roster }
 
 view CourseScreen(id: Text) at "/courses/{id}" in Shell {
   live course = await Server.courses.overview(id)
+  live rows = await Server.laying_out.key(id)
   var is_renaming = false
 
   <title>{@course.title}</title>
@@ -21,11 +25,52 @@ view CourseScreen(id: Text) at "/courses/{id}" in Shell {
     }
   </header>
   <div class="columns">
+    <SessionList course={@course} rows={@rows}/>
     <Roster course={@course}/>
   </div>
   if @is_renaming {
     <RenameDialog course={@course} on.close={@is_renaming = false}/>
   }
+}
+
+view SessionList(course: Overview, rows: List<KeyRow>) {
+  live next = course.sessions.size + 1
+  live waiting = floor.bales_in(rows, @next)
+
+  <section class="wide">
+    <h2>"Sessions"</h2>
+    <ul class="list sessions">
+      for held in course.sessions {
+        <li>
+          <div>
+            <a href="/courses/{course.id}/sessions/{held.number}">"Session {held.number}"</a>
+            <small>
+              "{locale.moment_date(held.opened_at)} · "
+              {floor.describe_mix(floor.bales_in(rows, held.number))}
+            </small>
+          </div>
+          if held.is_open { <span class="status success">"Open"</span> }
+        </li>
+      }
+      if course.phase != :closed {
+        <li>
+          <div>
+            "Session {@next}"
+            <small>
+              if @waiting.is_empty() { "Not laid out yet" } else { {floor.describe_mix(@waiting)} }
+            </small>
+          </div>
+          <a
+            class="button"
+            class.primary={course.phase != :grading}
+            href="/courses/{course.id}/sessions/{@next}"
+          >
+            "Lay out session {@next}"
+          </a>
+        </li>
+      }
+    </ul>
+  </section>
 }
 
 view RenameDialog(course: Overview, on.close) {

@@ -42,7 +42,10 @@ view CourseCard(course: ListedCourse) {
   <li>
     <a class="card" href="/courses/{course.id}" aria-label={course.title}>
       <h2>{course.title}</h2>
-      <p class="muted">{course.trainee_count.with_noun("trainee", "trainees")}</p>
+      <p class="muted">
+        {course.trainee_count.with_noun("trainee", "trainees")}
+        " · {course.session_count.with_noun("session", "sessions")}"
+      </p>
       <PhaseBadge phase={course.phase}/>
     </a>
   </li>
