@@ -20,11 +20,18 @@ fieldset[name=code] { display: contents }
 main > .back + * { margin-top: 0.5rem }
 
 /* A grade always has its letter, so its color is only a second cue. */
-.grade-prime { --grade: light-dark(#1d6b45, #7fd6a4); --grade-tint: light-dark(#d7efe0, #173a28) }
-.grade-good { --grade: light-dark(#55690f, #c3dc73); --grade-tint: light-dark(#e9f1c9, #2e3712) }
-.grade-fair { --grade: light-dark(#7d5c00, #f0cd62); --grade-tint: light-dark(#fbeebb, #40340e) }
-.grade-poor { --grade: light-dark(#a04408, #ffab70); --grade-tint: light-dark(#fde0c8, #4a2810) }
-.grade-reject { --grade: light-dark(#a8261f, #ff9d94); --grade-tint: light-dark(#fbd9d5, #4d1d1a) }
+.grade-prime { --grade: #1d6b45; --grade-tint: #d7efe0 }
+.grade-good { --grade: #55690f; --grade-tint: #e9f1c9 }
+.grade-fair { --grade: #7d5c00; --grade-tint: #fbeebb }
+.grade-poor { --grade: #a04408; --grade-tint: #fde0c8 }
+.grade-reject { --grade: #a8261f; --grade-tint: #fbd9d5 }
+@media screen and (prefers-color-scheme: dark) {
+  .grade-prime { --grade: #7fd6a4; --grade-tint: #173a28 }
+  .grade-good { --grade: #c3dc73; --grade-tint: #2e3712 }
+  .grade-fair { --grade: #f0cd62; --grade-tint: #40340e }
+  .grade-poor { --grade: #ffab70; --grade-tint: #4a2810 }
+  .grade-reject { --grade: #ff9d94; --grade-tint: #4d1d1a }
+}
 .grade {
   display: inline-grid;
   place-items: center;
@@ -44,7 +51,7 @@ main > .back + * { margin-top: 0.5rem }
   padding: 0.15em 0.5em 0.15em 1.1em;
   background:
     radial-gradient(circle at 0.55em 50%, var(--background) 0.13em, transparent 0.16em),
-    light-dark(#e9cf9f, #d2b27a);
+    #e6ca97;
   color: #33210c;
   font-weight: 700;
   font-variant-numeric: tabular-nums;
