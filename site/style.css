@@ -61,3 +61,7 @@ main > .back + * { margin-top: 0.5rem }
 .floor .named-grade { min-width: 5.25rem }
 .repeat { color: var(--primary-text); font-weight: 600 }
 .halves { --column-width: 24rem }
+.pick { align-items: end; padding: 0.75rem; border-radius: var(--radius); background: var(--muted) }
+.pick > div { flex: 0 0 5.5rem }
+
+@media print { .screen-only { display: none } }

@@ -118,3 +118,22 @@ test "a buyer lays out a session with a repeat, opens it and finishes it" with t
     ]
   })
 }
+
+test "the app picks repeats and new samples, and the tags show only their numbers" with test_tabs {
+  play(() => {
+    mill = new_mill()
+    mill.start_session(1, ["News", "Wet"])
+    mill.meg.send(Server.samples.set_retired(mill.key_row("Office").sample_id, true))
+    tab = mill.meg.open_tab("/courses/{mill.id}/sessions/2")
+    tab.type("Repeats", "1")
+    tab.click("Pick for me")
+    expect tab.is_visible("2 bales: 1 repeat, 1 new")
+    tab.type("Repeats", "0")
+    tab.click("Pick for me")
+    expect tab.is_visible("There are none of those left on the shelf.")
+
+    tab.click("Print tags")
+    expect tab.texts(css(".tags b")) == mill.floor(2).numbers.map(number => "{number}")
+    expect shelf.all(((name, _)) => not tab.has_text(css("main"), name))
+  })
+}

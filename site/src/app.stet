@@ -10,6 +10,7 @@ import ./reset_screens
 import ./samples_screen
 import ./session_screen
 import ./sign_in { SignInForm }
+import ./tags_screen
 
 // The page's settings, which an ordinary app leaves as they are.
 const config = site.Config {}

@@ -11,5 +11,11 @@ pub view PhaseBadge(phase: Phase) {
 }
 
 pub view BackLink(children: view(), ...a) {
-  <a class="back" ...><Icon name={icons.arrow_left}/>children()</a>
+  <a class="back screen-only" ...><Icon name={icons.arrow_left}/>children()</a>
+}
+
+pub view TagsLink(course_id: Str, session: Int) {
+  <a class="button" href="/courses/{course_id}/sessions/{session}/tags">
+    <Icon name={icons.tag}/>"Print tags"
+  </a>
 }

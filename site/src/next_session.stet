@@ -5,6 +5,7 @@ import widgets/dialog
 import ../../src/courses { Overview }
 import ../../src/laying_out { KeyRow }
 import ../../src/sessions { Floor }
+import ./course_parts { TagsLink }
 import ./floor { BaleRow, FloorBale }
 import ./shelf { Shelf }
 
@@ -16,7 +17,10 @@ pub view NextSession(course: Overview, rows: List<KeyRow>, session: Int) {
       <h1>"Lay out session {session}"</h1>
       <p>"Trainees see nothing until you open it, and then only the numbers."</p>
     </hgroup>
-    <div class="row"><OpenButton course={course} session={session} bales={@bales}/></div>
+    <div class="row">
+      if not @bales.is_empty() { <TagsLink course_id={course.id} session={session}/> }
+      <OpenButton course={course} session={session} bales={@bales}/>
+    </div>
   </header>
   if course.phase is :grading {
     <p class="alert">"You can open this once you've finished session {session - 1}."</p>

@@ -2,7 +2,7 @@
 import locale
 import ../../src/courses { HeldSession, Overview }
 import ../../src/laying_out { KeyRow }
-import ./course_parts { BackLink }
+import ./course_parts { BackLink, TagsLink }
 import ./floor { BaleRow }
 import ./layout { Shell }
 import ./next_session { NextSession }
@@ -36,6 +36,7 @@ view OpenedSession(course: Overview, rows: List<KeyRow>, held: HeldSession) {
     </hgroup>
     <div class="row">
       if held.is_open {
+        <TagsLink course_id={course.id} session={held.number}/>
         <button
           class="primary"
           on.click={await Server.sessions.set_open(course.id, held.number, false)}

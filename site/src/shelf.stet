@@ -1,27 +1,15 @@
 // The samples that could still go into the next session.
-import fields
+import calls
+import icons { Icon }
+import random
 import extra/data_table
-import ../../share/grades { Grade }
 import ../../src/laying_out { KeyRow }
 import ./grade_views { GradeChip }
-
-data ShelfRow { sample_id: Text, name: Text, reference: Grade, times_out: Int }
-
-ShelfRow is fields.Fields
-
-fn still_on_shelf(rows: [KeyRow], session: Int) -> List<ShelfRow> {
-  rows
-    .filter(row => not row.is_retired and row.showings.all(showing => showing.session < session))
-    .map(row => ShelfRow {
-      sample_id: row.sample_id,
-      name: row.name,
-      reference: row.reference,
-      times_out: row.showings.size,
-    })
-}
+import ./layout { Field }
+import ./picking { Count, ShelfRow }
 
 pub view Shelf(course_id: Str, rows: List<KeyRow>, session: Int) {
-  live available = still_on_shelf(rows, session)
+  live available = picking.still_on_shelf(rows, session)
   live columns = [
     data_table.column("name", "Sample", cell_class: "wrap"),
     data_table.column("reference", "Reference"),
@@ -39,6 +27,7 @@ pub view Shelf(course_id: Str, rows: List<KeyRow>, session: Int) {
         </span>
       </p>
     } else {
+      <PickForm course_id={course_id} available={@available} session={session}/>
       <data_table.Table table={@table} label="On the shelf">
         view cell(row, field) {
           match field {
@@ -58,4 +47,27 @@ pub view Shelf(course_id: Str, rows: List<KeyRow>, session: Int) {
       if @table.page_count > 1 { <data_table.Footer table={@table}/> }
     }
   </section>
+}
+
+view PickForm(course_id: Str, available: List<ShelfRow>, session: Int) {
+  action pick(repeats: Count = 0, newcomers: Count = 0) {
+    skip if running
+
+    var shuffled = copy available, dice = random.new(Random.below(1 << 50))
+    dice.shuffle(edit shuffled)
+    ids = picking.pick(shuffled, repeats, newcomers)
+    if ids.is_empty() {
+      fail calls.invalid("There are none of those left on the shelf.")
+    }
+
+    await Server.laying_out.add(course_id, session, ids)
+  }
+
+  <form class="row pick" on.submit={pick(form)}>
+    if session > 1 {
+      <Field label="Repeats" name="repeats" type="number" min="0" value="4"/>
+    }
+    <Field label="New" name="newcomers" type="number" min="0" value="4"/>
+    <button><Icon name={icons.shuffle}/>"Pick for me"</button>
+  </form>
 }
