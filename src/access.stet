@@ -4,7 +4,9 @@ import calls
 import server/backend { User }
 import server/private_rows { Reader }
 import ./roles { Role }
-import ./state { Bale, Course, Number, Sample, State }
+import ./state { Bale, Course, Mark, Number, Sample, State }
+
+// ## Buyers
 
 // A senior buyer. It takes one of these to look inside a private row, and it only opens her own.
 pub check Buyer { pub readonly id: Text, reader: Reader }
@@ -62,4 +64,41 @@ pub fn Buyer.bales(self, db: State, course_id: Str) -> Map<Number, Bale> {
   }
 
   bales
+}
+
+// ## Trainees
+
+// A trainee, and a course that they're on. It has no Reader, so it opens no private row.
+pub check Enrolled {
+  pub readonly trainee_id: Text,
+  pub readonly course_id: Text,
+  pub readonly course: Course,
+}
+
+pub fn as_trainee(db: State, user: User, course_id: Str) -> Enrolled {
+  if db.courses.get(course_id) is some(course) and course.trainee_ids.has(user.id) {
+    return Enrolled { trainee_id: user.id, course_id, course }
+  }
+
+  fail calls.not_found("You aren't on that course.")
+}
+
+// The courses that someone is on and their ids, oldest first.
+pub fn courses_taken(db: State, user: User) -> List<(Text, Course)> {
+  db.courses.all_with_key(it => it.trainee, user.id).to_list()
+}
+
+pub fn Enrolled.key(self, number: Number) -> (Text, Text, Number) {
+  (@course_id, @trainee_id, number)
+}
+
+pub fn Enrolled.mark(self, db: State, number: Number) -> Mark {
+  db.marks.get(@key(number)) else Mark {}
+}
+
+// A number that's waiting for the next session is refused just as an unused one is.
+pub fn Enrolled.mark_to_change(self, db: State, number: Number) -> Mark {
+  if @course.is_grading(number) { return @mark(db, number) }
+  session = @course.session_of(number) else fail calls.not_found("There's no bale {number}.")
+  fail calls.invalid("Session {session} has finished, so that wasn't saved.")
 }

@@ -3,7 +3,11 @@ import server/scenarios { anonymous }
 import server/two_worlds
 import ./account { joined, signed_in }
 import ./main { play }
+import ./mill { Mill }
 import ./people { invited }
+import ./samples { add_sample }
+import ./courses
+import ./training
 
 // This fails if a user can see or change what's another's, or use what's only for staff. It finds
 // each export by itself.
@@ -12,6 +16,10 @@ test "each route keeps users apart" with scenarios {
   access_test.run(play, set_up_users, [
     :shared("/_calls/account/join"),
     :shared("/_calls/reset/*"),
+
+    // Buyers work at one mill, so any of them may look after anyone's account, or enroll them.
+    :shared("/_calls/people/*"),
+    :shared_input("/_calls/courses/*", "trainee_id"),
   ])
 }
 
@@ -36,21 +44,36 @@ const only_for_admins = """
   /_calls/people/set_disabled
   """
 
-// This is called for each of two users, on one server. If the test can't make an export work, it
-// prints a line to add here, and a release waits for that.
+const only_for_buyers = """
+  /_calls/* except /_calls/training/* /_calls/account/* /_calls/reset/* /_calls/session
+  /_calls/sign_out
+  """
+
+// A customer is a buyer and her trainee, halfway through a course. This is called for each of two,
+// on one server.
 fn set_up_users(name: Str) -> Customer {
-  (user, signed_out, admin) = (joined(name), joined("old-{name}"), signed_in("admin"))
+  (signed_out, admin) = (joined("old-{name}"), signed_in("admin"))
   expect signed_out.post("/_calls/sign_out", "").status() == 204
-  ((clerk, _), (leaver, leaver_id)) =
-    (invited("clerk-{name}", :buyer), invited("left-{name}", :buyer))
+  ((buyer, _), (trainee, trainee_id)) = (invited("buyer-{name}", :buyer), invited(name))
+  (leaver, leaver_id) = invited("left-{name}", :buyer)
+
+  id = buyer.send(Server.courses.add("{name}'s course"))
+  for member in [trainee_id, copy leaver_id] { buyer.send(Server.courses.enroll(id, member)) }
+  _ = add_sample(buyer, "{name}'s sample", :good)
+  mill = Mill { meg: copy buyer, ann: copy trainee, bo: copy leaver, id }
+  mill.start_session(1, ["{name}'s sample"])
+  bale = mill.bale("{name}'s sample")
+  trainee.send(Server.training.set_grade(bale, :fair))
+  _ = trainee.send(Server.training.set_note(bale, calls.Edit.of("", "{name}'s note")))
+
   Customer {
-    people: [user],
-    staff: [copy admin, copy clerk],  // They may see every user's data.
-    staff_only: [
-      "/_calls/people/*", "/_calls/samples/*", "/_calls/courses/*", "/_calls/laying_out/*",
-      "/_calls/sessions/*",
+    people: [copy buyer, copy trainee],
+    staff: [copy admin],
+    refused: [
+      (signed_out, "/_calls/account/my_name"),
+      (trainee, only_for_buyers),
+      (buyer, only_for_admins),
     ],
-    refused: [(signed_out, "/_calls/account/my_name"), (clerk, only_for_admins)],
     leavers: [(leaver, admin.new_call(Server.people.set_disabled(leaver_id, true)))],
   }
 }

@@ -54,7 +54,7 @@ fn sessions_of(course: Course) -> List<HeldSession> {
     held.push(HeldSession {
       number: index + 1,
       opened_at: session.opened_at,
-      is_open: course.phase is :grading and index + 1 == course.sessions.size,
+      is_open: course.is_open(index + 1),
       bale_count: session.numbers.size,
     })
   }

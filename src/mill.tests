@@ -8,6 +8,7 @@ import ./people { invited }
 import ./samples { add_sample }
 import ./sessions { Floor }
 import ./state { Number }
+import ./training { BaleId }
 
 // Meg is a senior buyer, and Ann and Bo are on her course, whose id is `id`.
 pub data Mill { meg: TestClient, ann: TestClient, bo: TestClient, id: Text }
@@ -57,4 +58,10 @@ pub fn Mill.start_session(self, session: Int, names: [Str]) {
 
 pub fn Mill.finish_session(self, session: Int) {
   @meg.send(Server.sessions.set_open(@id, session, false))
+}
+
+pub fn Mill.bale(self, name: Str) -> BaleId { BaleId { course_id: @id, number: @number_of(name) } }
+
+pub fn Mill.grade(self, trainee: TestClient, grades: [(Str, Grade)]) {
+  for (name, grade) in grades { trainee.send(Server.training.set_grade(@bale(name), grade)) }
 }

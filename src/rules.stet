@@ -9,7 +9,7 @@ pub State is saved_state.Stored {
 
   fn rules(before: State, after: State, edit tx: saved_state.Tx) {
     // A new table won't compile until it's listed here.
-    State { names, samples, courses, bales } = after
+    State { names, samples, courses, bales, marks } = after
     is_buyer = tx.role >= Role.buyer.rank()
 
     only_own_name = names.all_changes(before.names, (id, _, _) => id == tx.user_id)
@@ -76,5 +76,14 @@ pub State is saved_state.Stored {
       only_unshown_bales,
     )
     proved require kept_bales
+
+    only_own_marks = marks.all_changes(before.marks, ((course_id, trainee_id, number), _, _) => {
+      course = before.courses.get(course_id) else return false
+      trainee_id == tx.user_id and course.trainee_ids.has(trainee_id) and course.is_grading(number)
+    })
+
+    kept_marks =
+      tx.keeps_rule("only its trainee changes a grade, while its session is open", only_own_marks)
+    proved require kept_marks
   }
 }

@@ -44,6 +44,14 @@ pub data Course {
 // People count sessions from 1.
 pub fn Course.next_session(self) -> Int { @sessions.size + 1 }
 
+pub fn Course.is_open(self, session: Int) -> Bool {
+  @phase is :grading and session == @sessions.size
+}
+
+pub fn Course.is_grading(self, number: Number) -> Bool {
+  @phase is :grading and @sessions.last() is some(latest) and latest.numbers.has(number)
+}
+
 pub fn Course.session_of(self, number: Number) -> Int? {
   @sessions.find_where(session => session.numbers.has(number)).map(index => index + 1)
 }
@@ -65,6 +73,9 @@ pub CourseIndexes is store.Indexes<Text, Course> {
   }
 }
 
+// What a trainee made of one bale.
+pub data Mark { grade: Grade? = none, note: Note = "" }
+
 pub type State {
   // By user id. These are shown to others, and email addresses aren't.
   pub names: store.Table<Text, UserName> = store.Table(),
@@ -77,6 +88,9 @@ pub type State {
 
   // By course and number. One that's in none of the course's sessions is waiting for the next.
   pub bales: store.Table<(Text, Number), Private<Bale>> = store.Table(),
+
+  // By course, trainee and number.
+  pub marks: store.Table<(Text, Text, Number), Mark> = store.Table(),
 }
 
 pub State is store.Tables

@@ -104,3 +104,18 @@ test "a number is shown once in a course, and has a sample" {
   expect is_allowed("meg", db => add_session(edit db, [333]))
   expect not is_allowed("meg", db => add_session(edit db, [333, each(111, 333, 444)]))
 }
+
+test "only its trainee changes a grade, while its session is open" {
+  (grading, mark) = (mill_in(:grading), Mark { grade: :fair })
+  expect is_allowed("ann", grading, db => db.marks.put(("spring", "ann", 222), mark))
+  expect not is_allowed(
+    each("bo", "meg"),
+    grading,
+    db => db.marks.put(("spring", "ann", 222), mark),
+  )
+  expect not is_allowed("cy", grading, db => db.marks.put(("spring", "cy", 222), mark))
+  expect not is_allowed("ann", grading, db => db.marks.put(("spring", "ann", each(111, 333)), mark))
+
+  over = mill_in(each(:between_sessions, :closed))
+  expect not is_allowed("ann", over, db => db.marks.put(("spring", "ann", 222), mark))
+}
