@@ -11,6 +11,7 @@ import ./samples_screen
 import ./session_screen
 import ./sign_in { SignInForm }
 import ./tags_screen
+import ./training_screen
 
 // The page's settings, which an ordinary app leaves as they are.
 const config = site.Config {}

@@ -2,16 +2,31 @@
 import icons { Icon }
 import router
 import ../../src/account
-import ../../src/courses { ListedCourse }
+import ../../src/courses
+import ../../src/state { Phase }
+import ../../src/training
 import ./course_parts { PhaseBadge }
 import ./layout { Shell }
 
 view HomeScreen() at "/" in Shell {
   live is_buyer = await Server.account.is_buyer()
+  live taken = await Server.training.my_courses()
 
   <title>"Courses"</title>
   <h1>"Courses"</h1>
-  if @is_buyer { <CoursesToRun/> }
+  if @is_buyer {
+    <CoursesToRun/>
+    if not @taken.is_empty() { <h2>"As a trainee"</h2> }
+  } else if @taken.is_empty() {
+    <p class="empty">"You aren't on a course yet. Ask your senior buyer to add you to one."</p>
+  }
+  <ul class="course-cards">
+    for course in @taken {
+      <CourseCard href="/training/{course.id}" title={course.title} phase={course.phase}>
+        "With {course.buyer}"
+      </CourseCard>
+    }
+  </ul>
 }
 
 view CoursesToRun() {
@@ -33,20 +48,22 @@ view CoursesToRun() {
   if @listed is some(listed) {
     if listed.is_empty() { <HowItWorks/> }
     <ul class="course-cards">
-      for course in listed { <CourseCard course={course}/> }
+      for course in listed {
+        <CourseCard href="/courses/{course.id}" title={course.title} phase={course.phase}>
+          {course.trainee_count.with_noun("trainee", "trainees")}
+          " · {course.session_count.with_noun("session", "sessions")}"
+        </CourseCard>
+      }
     </ul>
   }
 }
 
-view CourseCard(course: ListedCourse) {
+view CourseCard(href: Href, title: Str, phase: Phase, children: view()) {
   <li>
-    <a class="card" href="/courses/{course.id}" aria-label={course.title}>
-      <h2>{course.title}</h2>
-      <p class="muted">
-        {course.trainee_count.with_noun("trainee", "trainees")}
-        " · {course.session_count.with_noun("session", "sessions")}"
-      </p>
-      <PhaseBadge phase={course.phase}/>
+    <a class="card" href={href} aria-label={title}>
+      <h2>{title}</h2>
+      <p class="muted">children()</p>
+      <PhaseBadge phase={phase}/>
     </a>
   </li>
 }
