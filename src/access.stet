@@ -66,6 +66,19 @@ pub fn Buyer.bales(self, db: State, course_id: Str) -> Map<Number, Bale> {
   bales
 }
 
+// What a trainee made of each bale in one of her courses.
+pub fn Buyer.marks(self, db: State, course_id: Str, trainee_id: Str) -> Map<Number, Mark> {
+  _ = @course(db, course_id)
+  marks_of(db, course_id, trainee_id)
+}
+
+fn marks_of(db: State, course_id: Str, trainee_id: Str) -> Map<Number, Mark> {
+  Map.of(
+    db.marks.all().under((course_id, trainee_id)).to_list(),
+    ((key, mark)) => (key.2, copy mark),
+  )
+}
+
 // ## Trainees
 
 // A trainee, and a course that they're on. It has no Reader, so it opens no private row.

@@ -1,7 +1,10 @@
-// Opening a session to the trainees, and finishing it.
+// Opening a session to the trainees, following their progress, and finishing it.
 import calls { Seen }
+import fields
 import server/backend { Now, User }
+import ../share/grades { Grade }
 import ./access
+import ./courses
 import ./laying_out
 import ./state { Number, Session, State }
 
@@ -40,4 +43,26 @@ export mutation set_open(user: User, edit db: State, id: Text, session: Int, is_
 
   course.phase = if is_open { :grading } else { :between_sessions }
   db.courses.put(id, course)
+}
+
+pub data GivenGrade { number: Number, grade: Grade }
+pub data Progress { key id: Text, name: Text, graded: Int, grades: List<GivenGrade> }
+
+pub GivenGrade is fields.Fields
+pub Progress is fields.Fields
+
+// Each trainee's grades in one session.
+export query progress(user: User, db: State, id: Text, session: Int) -> List<Progress> {
+  buyer = access.as_buyer(user)
+  course = buyer.course(db, id)
+  if not (1 <= session <= course.sessions.size) { return [] }
+
+  courses.trainees_of(db, course).map(trainee => {
+    marks = buyer.marks(db, id, trainee.id)
+    grades = course.sessions[session - 1].numbers.filter_map(number => {
+      GivenGrade { number, grade: try marks.get(number)?.grade }
+    })
+
+    Progress { id: trainee.id, name: trainee.name, graded: grades.size, grades }
+  })
 }

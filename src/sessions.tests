@@ -109,6 +109,7 @@ test "a buyer lays out a session with a repeat, opens it and finishes it" with t
     tab.click("Open for grading")
     tab.click("Open")
     tab.click("Finish session")
+    tab.click("Finish")
     expect tab.is_visible("Reopen session")
     tab.click("Spring")
     expect tab.texts(css(".sessions small")) == [
@@ -135,5 +136,30 @@ test "the app picks repeats and new samples, and the tags show only their number
     tab.click("Print tags")
     expect tab.texts(css(".tags b")) == mill.floor(2).numbers.map(number => "{number}")
     expect shelf.all(((name, _)) => not tab.has_text(css("main"), name))
+  })
+}
+
+test "the buyer watches grades come in, and is warned if someone hasn't finished" with test_tabs {
+  play(() => {
+    mill = new_mill()
+    mill.start_session(1, ["News"])
+    mill.grade(mill.bo, [("News", :prime)])
+    mill.finish_session(1)
+    mill.start_session(2, ["News", "Wet"])
+    tab = mill.meg.open_tab("/courses/{mill.id}/sessions/2")
+    mill.grade(mill.ann, [("News", :good), ("Wet", :poor)])
+    mill.grade(mill.bo, [("Wet", :reject)])
+    expect becomes_true(15s, () => tab.texts(css("tbody td:nth-child(2)")) == ["2 of 2", "1 of 2"])
+
+    (news, wet) = if mill.number_of("News") < mill.number_of("Wet") { (3, 4) } else { (4, 3) }
+    expect tab.texts(css("tbody td:nth-child({news})")) == ["✓", "–"] and not tab.is_visible("News")
+    tab.click("Show the grades")
+    expect tab.texts(css("tbody td:nth-child({news})")) == ["B", "–"]
+    expect tab.texts(css("tbody td:nth-child({wet})")) == ["D", "E"]
+
+    tab.click("Finish session")
+    expect tab.is_visible("There are still bales to be graded by Bo.")
+    tab.click("Finish")
+    expect tab.is_visible("News")
   })
 }

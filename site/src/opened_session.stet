@@ -1,0 +1,103 @@
+// A session that's open or finished: who has graded what, and which bale is which.
+import locale
+import extra/data_table
+import widgets/dialog
+import ../../src/courses { HeldSession, Overview }
+import ../../src/laying_out { KeyRow }
+import ../../src/sessions { Progress }
+import ./course_parts { TagsLink }
+import ./floor { BaleRow, FloorBale }
+import ./grade_views { GradeChip }
+
+pub view OpenedSession(
+  course: Overview,
+  rows: List<KeyRow>,
+  held: HeldSession,
+  progress: List<Progress>,
+) {
+  live bales = floor.bales_in(rows, held.number)
+
+  <header>
+    <hgroup>
+      <h1>"Session {held.number}"</h1>
+      <p>
+        if held.is_open { "Open for grading" } else { "Finished" }
+        " · {locale.moment_date(held.opened_at)}"
+      </p>
+    </hgroup>
+    <div class="row">
+      if held.is_open {
+        <TagsLink course_id={course.id} session={held.number}/>
+        <FinishButton course_id={course.id} held={held} progress={progress}/>
+      } else if held.number == course.sessions.size and course.phase != :closed {
+        <button on.click={await Server.sessions.set_open(course.id, held.number, true)}>
+          "Reopen session"
+        </button>
+      }
+    </div>
+  </header>
+
+  // Trainees are in the room while a session is open, so nothing shows until the buyer asks.
+  <ProgressTable progress={progress} bales={@bales} hides_grades={held.is_open}/>
+  <details class="key" open={not held.is_open}>
+    <summary>"Which is which"</summary>
+    <p class="muted">{floor.describe_mix(@bales)}</p>
+    <ul class="list floor">
+      for bale in @bales { <BaleRow bale={bale}></BaleRow> }
+    </ul>
+  </details>
+}
+
+view FinishButton(course_id: Str, held: HeldSession, progress: List<Progress>) {
+  <button
+    class="primary"
+    on.click={
+      behind = progress.filter(row => row.graded < held.bale_count).map(row => copy row.name)
+      detail: Text = "There are still bales to be graded by {locale.list(behind)}."
+      if behind.is_empty()
+          or await dialog.confirm("Finish already?", detail: detail, accept: "Finish") {
+        await Server.sessions.set_open(course_id, held.number, false)
+      }
+    }
+  >
+    "Finish session"
+  </button>
+}
+
+view ProgressTable(progress: List<Progress>, bales: List<FloorBale>, hides_grades: Bool) {
+  var is_peeking = false
+  live columns = [data_table.column("name", "Trainee"), data_table.column("graded", "Graded")]
+    + bales.map(bale => data_table.column("{bale.number}", "{bale.number}", has_data: false))
+  live table = data_table.table(progress, row => row.id, @columns)
+
+  <section>
+    <header>
+      <h2>"Grades"</h2>
+      if hides_grades {
+        <label>
+          <input type="checkbox" role="switch" checked={edit @is_peeking}/>"Show the grades"
+        </label>
+      }
+    </header>
+    <data_table.Table
+      table={@table}
+      label="Grades"
+      empty="Nobody is on this course."
+      cards={false}
+      class="pin-first progress"
+    >
+      view cell(row, field) {
+        if field == "name" {
+          <b>{row.name}</b>
+        } else if field == "graded" {
+          <span class.success={row.graded == bales.size}>"{row.graded} of {bales.size}"</span>
+        } else if row.grades.first_where(given => "{given.number}" == field) is some(given) {
+          if hides_grades and not @is_peeking { "✓" } else { <GradeChip grade={given.grade}/> }
+        } else {
+          <span class="muted">"–"</span>
+        }
+      }
+    </data_table.Table>
+    if @table.page_count > 1 { <data_table.Footer table={@table}/> }
+  </section>
+}
