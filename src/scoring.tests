@@ -1,0 +1,70 @@
+fn grade_of(letter: Char) -> Grade {
+  Grade.all.first_where(grade => grade.letter == "{letter}") else panic("there's no such grade")
+}
+
+// "B:AC" is a sample whose reference is B, and that was graded A and then C.
+fn score_of(sheet: Str) -> Score {
+  score(sheet.words().list().map(word => {
+    letters = word.replace(":", "").chars.list().map(grade_of)
+    Graded { reference: letters[0], grades: letters[1..] }
+  }))
+}
+
+test "steady trainees are told apart by which way they miss" {
+  expect score_of("A:AA C:CC D:E").verdict is :on_the_mark
+  expect score_of("A:BB C:DD E:E").verdict is :strict
+  expect score_of("B:AA D:CC A:A").verdict is :generous
+}
+
+test "someone who gives every bale the same grade isn't on the mark, though their misses cancel" {
+  expect score_of("A:CC E:CC").verdict is :scattered
+}
+
+test "someone who wavers is inconsistent, even if they're right on average or always low" {
+  expect score_of(each("C:BD B:AC", "A:BD A:CE")).verdict is :inconsistent
+}
+
+test "one wild miss doesn't make someone strict or generous" {
+  expect score_of(each("A:E B:BB C:CC", "E:A B:BB C:CC")).verdict is :scattered
+}
+
+test "each line is at exactly half a grade" {
+  expect score_of("B:BB C:CD").verdict is :inconsistent
+  expect score_of("B:BB C:CD A:AA").verdict is :on_the_mark
+  expect score_of("B:BB C:DD").verdict is :strict
+  expect score_of("B:BB C:BB").verdict is :generous
+  expect score_of("B:BB C:DD A:A").verdict is :on_the_mark
+  expect score_of("B:BB C:D C:B").verdict is :scattered
+}
+
+test "a sample that was graded once counts toward the lean, and not toward consistency" {
+  expect score_of("B:BBD A:E C:") == Score {
+    consistency: Consistency { samples: 1, pairs: 3, differing: 2, total_gap: 4 },
+    lean: Lean { below: 2, equal: 2, above: 0, steps_below: 6, steps_above: 0 },
+    verdict: :inconsistent,
+  }
+
+  expect score_of(each("", "A:", "A:E B:E")).verdict is :untested
+}
+
+// This goes by a grade's place in the scale, and not by its points.
+test "the figures match a plain count over every grade and every two grades" (
+  samples: List<Graded>,
+) {
+  var gaps = List<Int>(), misses = List<Int>()
+  for sample in samples {
+    for i, grade in sample.grades {
+      misses.push(Int(sample.reference) - Int(grade))
+      for earlier in sample.grades[..i] { gaps.push((Int(grade) - Int(earlier)).abs()) }
+    }
+  }
+
+  Score { consistency, lean, .. } = score(samples)
+  expect consistency.pairs == gaps.size and consistency.total_gap == gaps.sum()
+  expect consistency.differing == gaps.count(gap => gap > 0)
+  expect lean.below == misses.count(miss => miss < 0)
+    and lean.above == misses.count(miss => miss > 0)
+  expect lean.equal == misses.count(miss => miss == 0)
+  expect lean.steps_above - lean.steps_below == misses.sum()
+  expect lean.steps_above + lean.steps_below == misses.sum(miss => miss.abs())
+}
