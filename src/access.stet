@@ -4,7 +4,7 @@ import calls
 import server/backend { User }
 import server/private_rows { Reader }
 import ./roles { Role }
-import ./state { Bale, Course, Mark, Number, Sample, State }
+import ./state { AnswerKey, Bale, Course, Mark, Number, Sample, State }
 
 // ## Buyers
 
@@ -72,11 +72,8 @@ pub fn Buyer.marks(self, db: State, course_id: Str, trainee_id: Str) -> Map<Numb
   marks_of(db, course_id, trainee_id)
 }
 
-fn marks_of(db: State, course_id: Str, trainee_id: Str) -> Map<Number, Mark> {
-  Map.of(
-    db.marks.all().under((course_id, trainee_id)).to_list(),
-    ((key, mark)) => (key.2, copy mark),
-  )
+pub fn Buyer.answer_key(self, db: State, course_id: Str) -> AnswerKey {
+  answer_key_of(db, course_id, @course(db, course_id))
 }
 
 // ## Trainees
@@ -114,4 +111,27 @@ pub fn Enrolled.mark_to_change(self, db: State, number: Number) -> Mark {
   if @course.is_grading(number) { return @mark(db, number) }
   session = @course.session_of(number) else fail calls.not_found("There's no bale {number}.")
   fail calls.invalid("Session {session} has finished, so that wasn't saved.")
+}
+
+pub fn Enrolled.marks(self, db: State) -> Map<Number, Mark> {
+  marks_of(db, @course_id, @trainee_id)
+}
+
+pub fn Enrolled.answer_key(self, db: State) -> AnswerKey { answer_key_of(db, @course_id, @course) }
+
+// ## Both
+
+fn marks_of(db: State, course_id: Str, trainee_id: Str) -> Map<Number, Mark> {
+  Map.of(
+    db.marks.all().under((course_id, trainee_id)).to_list(),
+    ((key, mark)) => (key.2, copy mark),
+  )
+}
+
+fn answer_key_of(db: State, course_id: Str, course: Course) -> AnswerKey {
+  if course.phase != :closed {
+    fail calls.forbidden("There are no results until the course closes.")
+  }
+
+  db.answer_keys.get(course_id) else panic("closing a course writes its key")
 }

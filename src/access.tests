@@ -46,7 +46,7 @@ const only_for_admins = """
 
 const only_for_buyers = """
   /_calls/* except /_calls/training/* /_calls/account/* /_calls/reset/* /_calls/session
-  /_calls/sign_out
+  /_calls/sign_out /_calls/results/mine
   """
 
 // A customer is a buyer and her trainee, halfway through a course. This is called for each of two,

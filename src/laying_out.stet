@@ -5,10 +5,7 @@ import server/backend { After, Tx, User }
 import server/private_rows { Private }
 import ../share/grades { Grade }
 import ./access { Buyer }
-import ./state { Bale, Course, Number, State }
-
-// One time that a sample was laid out.
-pub data Showing { session: Int, key number: Number }
+import ./state { Bale, Course, Number, Showing, State }
 
 // One of the buyer's samples, and where it comes in a course. That includes the next session.
 pub data KeyRow {

@@ -1,11 +1,12 @@
 // A small mill for scenes to start from.
-import calls { Seen }
+import calls { Edit, Seen }
 import server/scenarios { TestClient }
 import ../share/grades { Grade }
+import ./closing
 import ./courses
 import ./laying_out { KeyRow }
 import ./people { invited }
-import ./samples { add_sample }
+import ./samples { SampleDetails, add_sample }
 import ./sessions { Floor }
 import ./state { Number }
 import ./training { BaleId }
@@ -64,4 +65,44 @@ pub fn Mill.bale(self, name: Str) -> BaleId { BaleId { course_id: @id, number: @
 
 pub fn Mill.grade(self, trainee: TestClient, grades: [(Str, Grade)]) {
   for (name, grade) in grades { trainee.send(Server.training.set_grade(@bale(name), grade)) }
+}
+
+pub fn Mill.trainee_id(self, name: Str) -> Text {
+  copy @meg.send(Server.courses.overview(@id)).trainees.filter(it => it.name == name)[0].id
+}
+
+pub fn Mill.set_reference(self, name: Str, reference: Grade) {
+  sample = copy @meg.send(Server.samples.list()).filter(it => it.details.name == name)[0]
+  change = Edit.of(sample.details, SampleDetails { ..sample.details, reference })
+  _ = @meg.send(Server.samples.update(sample.id, change))
+}
+
+pub fn Mill.close(self) {
+  @meg.send(Server.closing.close(Seen.of(@meg.send(Server.closing.readiness(@id)))))
+}
+
+// Three sessions have been graded, and the course is ready to close.
+//
+//              Reference   Ann      Bo
+//     Cartons  B           C C      A C
+//     News     C           D D D    C - B
+//     Office   A           A        E
+//     Wet      D           -        D
+pub fn graded_mill() -> Mill {
+  mill = new_mill()
+  mill.start_session(1, ["Cartons", "News"])
+  mill.grade(mill.ann, [("Cartons", :fair), ("News", :poor)])
+  mill.grade(mill.bo, [("Cartons", :prime), ("News", :fair)])
+  mill.finish_session(1)
+
+  mill.start_session(2, ["News", "Office", "Wet"])
+  mill.grade(mill.ann, [("News", :poor), ("Office", :prime)])
+  mill.grade(mill.bo, [("Office", :reject), ("Wet", :poor)])
+  mill.finish_session(2)
+
+  mill.start_session(3, ["Cartons", "News"])
+  mill.grade(mill.ann, [("Cartons", :fair), ("News", :poor)])
+  mill.grade(mill.bo, [("Cartons", :fair), ("News", :good)])
+  mill.finish_session(3)
+  mill
 }

@@ -3,10 +3,12 @@ import server/backend
 import server/http
 import ./account
 import ./account_mail
+import ./closing
 import ./courses
 import ./laying_out
 import ./people
 import ./reset
+import ./results
 import ./samples
 import ./sessions
 import ./state { database }
@@ -22,10 +24,12 @@ pub fn config() -> http.Config {
 // A file's add_routes serves its queries and mutations.
 pub fn add(edit router: backend.Router) {
   account.add_routes(edit router)
+  closing.add_routes(edit router)
   courses.add_routes(edit router)
   laying_out.add_routes(edit router)
   people.add_routes(edit router)
   reset.add_routes(edit router)
+  results.add_routes(edit router)
   samples.add_routes(edit router)
   sessions.add_routes(edit router)
   training.add_routes(edit router)

@@ -9,7 +9,7 @@ pub State is saved_state.Stored {
 
   fn rules(before: State, after: State, edit tx: saved_state.Tx) {
     // A new table won't compile until it's listed here.
-    State { names, samples, courses, bales, marks } = after
+    State { names, samples, courses, bales, marks, answer_keys } = after
     is_buyer = tx.role >= Role.buyer.rank()
 
     only_own_name = names.all_changes(before.names, (id, _, _) => id == tx.user_id)
@@ -85,5 +85,19 @@ pub State is saved_state.Stored {
     kept_marks =
       tx.keeps_rule("only its trainee changes a grade, while its session is open", only_own_marks)
     proved require kept_marks
+
+    only_at_closing = answer_keys.all_changes(before.answer_keys, (id, _, _) => {
+      before.courses.get(id)?.phase != :closed and courses.get(id)?.phase == :closed
+    })
+
+    always_at_closing = courses.all_changes(before.courses, (id, _, course) => {
+      course?.phase != :closed or answer_keys.has(id)
+    })
+
+    kept_keys = tx.keeps_rule(
+      "an answer key is written as its course closes, and at no other time",
+      only_at_closing and always_at_closing,
+    )
+    proved require kept_keys
   }
 }

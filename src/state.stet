@@ -76,6 +76,14 @@ pub CourseIndexes is store.Indexes<Text, Course> {
 // What a trainee made of one bale.
 pub data Mark { grade: Grade? = none, note: Note = "" }
 
+// One time that a sample was laid out.
+pub data Showing { session: Int, number: Number }
+
+// A sample as it stood when a course closed, and the numbers that it had there.
+pub data Revealed { name: Text, reference: Grade, reasons: Text, showings: List<Showing> }
+
+pub data AnswerKey { closed_at: Moment, samples: List<Revealed> }
+
 pub type State {
   // By user id. These are shown to others, and email addresses aren't.
   pub names: store.Table<Text, UserName> = store.Table(),
@@ -91,6 +99,9 @@ pub type State {
 
   // By course, trainee and number.
   pub marks: store.Table<(Text, Text, Number), Mark> = store.Table(),
+
+  // By course. Only a closed course has one.
+  pub answer_keys: store.Table<Text, AnswerKey> = store.Table(),
 }
 
 pub State is store.Tables

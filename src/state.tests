@@ -119,3 +119,18 @@ test "only its trainee changes a grade, while its session is open" {
   over = mill_in(each(:between_sessions, :closed))
   expect not is_allowed("ann", over, db => db.marks.put(("spring", "ann", 222), mark))
 }
+
+test "an answer key is written as its course closes, and at no other time" {
+  key = AnswerKey { closed_at: Moment.epoch(), samples: [] }
+  expect is_allowed("meg", db => {
+    change_course(edit db, course => course.phase = :closed)
+    db.answer_keys.put("spring", key)
+  })
+
+  expect not is_allowed("meg", db => change_course(edit db, course => course.phase = :closed))
+  expect not is_allowed(
+    "meg",
+    mill_in(each(:grading, :closed)),
+    db => db.answer_keys.put("spring", key),
+  )
+}

@@ -1,8 +1,8 @@
 // The bales of one session, as the buyer knows them.
 import locale
 import ../../share/grades { Grade }
-import ../../src/laying_out { KeyRow, Showing }
-import ../../src/state { Number }
+import ../../src/laying_out { KeyRow }
+import ../../src/state { Number, Showing }
 import ./grade_views { NamedGrade }
 
 // `earlier` has the times that the same sample was out before this session.

@@ -1,0 +1,65 @@
+// Closing a course. That copies the buyer's private key to where its trainees can read it, and is
+// the only way that anything about a sample reaches them.
+import calls { Seen }
+import unicode
+import server/backend { Now, User }
+import ./access { Buyer }
+import ./courses
+import ./laying_out
+import ./results
+import ./state { AnswerKey, Revealed, State }
+
+// What the buyer weighs before she closes. `untested` names those who haven't graded any sample
+// twice, and so would get no verdict.
+pub data Readiness { course_id: Text, session_count: Int, untested: List<Text> }
+
+export query readiness(user: User, db: State, id: Text) -> Readiness {
+  readiness_of(db, access.as_buyer(user), id)
+}
+
+fn readiness_of(db: State, buyer: Buyer, id: Str) -> Readiness {
+  (course, samples) = (buyer.course(db, id), samples_shown(db, buyer, id))
+  untested = courses.trainees_of(db, course).filter(trainee => {
+    results.score(samples, buyer.marks(db, id, trainee.id)).verdict is :untested
+  })
+
+  Readiness {
+    course_id: id,
+    session_count: course.sessions.size,
+    untested: untested.map(trainee => copy trainee.name),
+  }
+}
+
+export mutation close(user: User, now: Now, edit db: State, seen: Seen<Readiness>) {
+  (buyer, id) = (access.as_buyer(user), seen.value.course_id)
+  var course = buyer.open_course(db, id)
+  if course.sessions.is_empty() { fail calls.invalid("Hold at least one session first.") }
+  if course.phase is :grading {
+    fail calls.invalid("Finish session {course.sessions.size} first.")
+  }
+
+  seen.check_unchanged(readiness_of(db, buyer, id))
+
+  db.answer_keys.put(id, AnswerKey { closed_at: now, samples: samples_shown(db, buyer, id) })
+  course.phase = :closed
+  db.courses.put(id, course)
+}
+
+// A sample that trainees never saw stays private, even if it was waiting for the next session.
+fn samples_shown(db: State, buyer: Buyer, id: Str) -> List<Revealed> {
+  course = buyer.course(db, id)
+  var shown = List<Revealed>()
+  for sample_id, laid_out in laying_out.showings_by_sample(db, buyer, id) {
+    showings = laid_out.filter(showing => showing.session < course.next_session())
+    if showings.is_empty() { continue }
+    sample = buyer.sample(db, sample_id)
+    shown.push(Revealed {
+      name: sample.name,
+      reference: sample.reference,
+      reasons: sample.reasons,
+      showings,
+    })
+  }
+
+  shown.sorted_by(sample => unicode.name_key(sample.name))
+}

@@ -1,0 +1,84 @@
+import server/scenarios { kill, start }
+import ./account { signed_in }
+import ./main { play }
+import ./mill { graded_mill, new_mill }
+import ./sessions
+
+with scenarios
+
+test "there are no results until the course closes, and then each trainee gets their own" {
+  play(() => {
+    mill = graded_mill()
+    ann_id = mill.trainee_id("Ann")
+    expect mill.ann.send(Server.results.mine(mill.id)) fails e
+      and e.message == "There are no results until the course closes."
+    expect mill.meg.send(Server.results.of_class(mill.id)) fails e and e.kind is :forbidden
+
+    mill.close()
+    kill()
+    start([])
+    anns = mill.ann.send(Server.results.mine(mill.id))
+    expect anns.score.verdict is :strict
+    expect anns == mill.meg.send(Server.results.of_trainee(mill.id, ann_id))
+    expect mill.bo.send(Server.results.mine(mill.id)).score.verdict is :inconsistent
+
+    for (other, kind) in [
+      (copy mill.bo, calls.CallErrorKind.forbidden),
+      (signed_in("admin"), calls.CallErrorKind.not_found),
+    ] {
+      expect other.send(Server.results.of_trainee(mill.id, ann_id)) fails e and e.kind == kind
+      expect other.send(Server.results.of_class(mill.id)) fails e and e.kind == kind
+    }
+  })
+}
+
+test "only its buyer closes a course, between sessions, and as she last saw it" {
+  play(() => {
+    mill = new_mill()
+    expect mill.close() fails e and e.message == "Hold at least one session first."
+    mill.start_session(1, ["News"])
+    expect mill.close() fails e and e.message == "Finish session 1 first."
+    mill.finish_session(1)
+
+    closing = Server.closing.close(Seen.of(mill.meg.send(Server.closing.readiness(mill.id))))
+    expect mill.ann.send(closing) fails e and e.kind is :forbidden
+    expect signed_in("admin").send(closing) fails e and e.kind is :not_found
+    mill.start_session(2, ["News"])
+    mill.finish_session(2)
+    expect mill.meg.send(closing) fails e and e.code == "changed_elsewhere"
+  })
+}
+
+test "nothing changes a closed course's results" {
+  play(() => {
+    mill = graded_mill()
+    mill.close()
+    before = mill.meg.send(Server.results.of_class(mill.id))
+
+    expect mill.grade(mill.bo, [("News", :fair)]) fails e and e.message.contains("has finished")
+    for call in [
+      Server.sessions.set_open(mill.id, 3, true),
+      Server.laying_out.add(mill.id, 4, [mill.key_row("News").sample_id]),
+      Server.courses.unenroll(mill.id, mill.trainee_id("Bo")),
+      Server.closing.close(Seen.of(mill.meg.send(Server.closing.readiness(mill.id)))),
+    ] {
+      expect mill.meg.send(call) fails e and e.message.contains("This course has closed")
+    }
+
+    mill.set_reference("News", :reject)
+    expect mill.meg.send(Server.results.of_class(mill.id)) == before
+  })
+}
+
+test "the key has the references as they were at the close, and only the samples that were shown" {
+  play(() => {
+    mill = new_mill()
+    mill.start_session(1, ["News"])
+    mill.finish_session(1)
+    mill.lay_out(2, ["News", "Wet"])
+    mill.set_reference("News", :good)
+    mill.close()
+    revealed = mill.ann.send(Server.results.mine(mill.id)).samples
+    expect revealed.map(it => (copy it.name, it.reference, it.looks.size)) == [("News", :good, 1)]
+  })
+}

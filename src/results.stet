@@ -1,0 +1,92 @@
+// The results of a closed course. They're made from its answer key, so they stay the same whatever
+// becomes of the samples.
+import calls
+import fields
+import server/backend { User }
+import ../share/grades { Grade }
+import ./access
+import ./account
+import ./courses
+import ./scoring { Graded, Score }
+import ./state { AnswerKey, Mark, Number, Revealed, State }
+
+// One time that a sample was in front of a trainee.
+pub data Look { session: Int, key number: Number, grade: Grade?, note: Text }
+
+pub data SampleReport { key name: Text, reference: Grade, reasons: Text, looks: List<Look> }
+pub data Report { trainee: Text, score: Score, samples: List<SampleReport> }
+
+export query mine(user: User, db: State, id: Text) -> Report {
+  me = access.as_trainee(db, user, id)
+  report(account.name_of(db, user.id), me.answer_key(db), me.marks(db))
+}
+
+export query of_trainee(user: User, db: State, id: Text, trainee_id: Text) -> Report {
+  buyer = access.as_buyer(user)
+  trainee = courses.trainees_of(db, buyer.course(db, id)).first_where(it => it.id == trainee_id)
+    else fail calls.not_found("That person wasn't on this course.")
+  report(trainee.name, buyer.answer_key(db, id), buyer.marks(db, id, trainee_id))
+}
+
+fn report(trainee: Str, key: AnswerKey, marks: Map<Number, Mark>) -> Report {
+  samples = key.samples.map(sample => SampleReport {
+    name: sample.name,
+    reference: sample.reference,
+    reasons: sample.reasons,
+    looks: sample.showings.map(showing => {
+      mark = marks.get(showing.number) else Mark {}
+      Look { session: showing.session, number: showing.number, grade: mark.grade, note: mark.note }
+    }),
+  })
+
+  Report { trainee, score: score(key.samples, marks), samples }
+}
+
+// `marks` are one trainee's.
+pub fn score(samples: [Revealed], marks: Map<Number, Mark>) -> Score {
+  scoring.score(samples.map(it => Graded {
+    reference: it.reference,
+    grades: grades_for(it, marks),
+  }))
+}
+
+fn grades_for(sample: Revealed, marks: Map<Number, Mark>) -> List<Grade> {
+  sample.showings.filter_map(showing => marks.get(showing.number)?.grade)
+}
+
+// ## The whole class
+
+pub data Standing { key id: Text, name: Text, score: Score }
+
+// `given` has every grade that anyone gave the sample.
+pub data SampleTally { key name: Text, reference: Grade, times_out: Int, given: List<Grade> }
+
+pub data ClassResults { closed_at: Moment, standings: List<Standing>, samples: List<SampleTally> }
+
+pub Standing is fields.Fields
+pub SampleTally is fields.Fields
+
+export query of_class(user: User, db: State, id: Text) -> ClassResults {
+  buyer = access.as_buyer(user)
+  key = buyer.answer_key(db, id)
+  var standings = List<Standing>()
+  var samples = key.samples.map(it => SampleTally {
+    name: it.name,
+    reference: it.reference,
+    times_out: it.showings.size,
+    given: [],
+  })
+
+  for trainee in courses.trainees_of(db, buyer.course(db, id)) {
+    marks = buyer.marks(db, id, trainee.id)
+    standings.push(Standing {
+      id: trainee.id,
+      name: trainee.name,
+      score: score(key.samples, marks),
+    })
+
+    for i, sample in key.samples { samples[i].given.extend(grades_for(sample, marks)) }
+  }
+
+  ClassResults { closed_at: key.closed_at, standings, samples }
+}
