@@ -8,6 +8,8 @@ import ./people { invited }
 import ./samples { add_sample }
 import ./courses
 import ./training
+import ./results
+import ./sessions
 
 // This fails if a user can see or change what's another's, or use what's only for staff. It finds
 // each export by itself.
@@ -35,6 +37,9 @@ test "only a buyer can tell what a trainee's email address is" with scenarios {
       () => admin.post_call(Server.people.invite("Ann", "ann@example.com", :trainee)),
       () => admin.post_call(Server.people.invite("Ann", "amy@example.com", :trainee)),
     )
+
+    // The test can't make up arguments for this call by itself.
+    _ = bo.post_call(Server.sessions.set_open("none", 1, true))
   })
 }
 
@@ -49,22 +54,40 @@ const only_for_buyers = """
   /_calls/sign_out /_calls/results/mine
   """
 
-// A customer is a buyer and her trainee, halfway through a course. This is called for each of two,
-// on one server.
+// A customer is a buyer and her trainee, with one course closed and one under way. This is called
+// for each of two, on one server.
 fn set_up_users(name: Str) -> Customer {
   (signed_out, admin) = (joined("old-{name}"), signed_in("admin"))
   expect signed_out.post("/_calls/sign_out", "").status() == 204
   ((buyer, _), (trainee, trainee_id)) = (invited("buyer-{name}", :buyer), invited(name))
   (leaver, leaver_id) = invited("left-{name}", :buyer)
 
-  id = buyer.send(Server.courses.add("{name}'s course"))
-  for member in [trainee_id, copy leaver_id] { buyer.send(Server.courses.enroll(id, member)) }
-  _ = add_sample(buyer, "{name}'s sample", :good)
-  mill = Mill { meg: copy buyer, ann: copy trainee, bo: copy leaver, id }
-  mill.start_session(1, ["{name}'s sample"])
-  bale = mill.bale("{name}'s sample")
-  trainee.send(Server.training.set_grade(bale, :fair))
-  _ = trainee.send(Server.training.set_note(bale, calls.Edit.of("", "{name}'s note")))
+  admin.send(Server.people.invite("{name}'s guest", "guest-{name}@example.com", :trainee))
+  guest = admin.send(Server.people.list()).filter(person => person.is_invited)[0].id
+  admin.send(Server.people.withdraw(guest))
+
+  sample: Text = "{name}'s sample"
+  _ = add_sample(buyer, sample, :good)
+  for is_closed in [true, false] {
+    id = buyer.send(Server.courses.add("{name}'s course"))
+    for member in [copy trainee_id, copy leaver_id] {
+      buyer.send(Server.courses.enroll(id, member))
+    }
+
+    mill = Mill { meg: copy buyer, ann: copy trainee, bo: copy leaver, id }
+    mill.start_session(1, [sample])
+    mill.grade(trainee, [(sample, :fair)])
+    _ = trainee.send(
+      Server.training.set_note(mill.bale(sample), calls.Edit.of("", "{name}'s note"))
+    )
+    if not is_closed { continue }
+
+    mill.finish_session(1)
+    mill.close()
+    _ = trainee.send(Server.results.mine(id))
+    _ = buyer.send(Server.results.of_class(id))
+    _ = buyer.send(Server.results.of_trainee(id, trainee_id))
+  }
 
   Customer {
     people: [copy buyer, copy trainee],

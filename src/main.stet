@@ -15,6 +15,7 @@ import server/saved_state
 import ./access
 import ./people
 import ./routes
+import ./secrecy  // so that its claims are proved
 import ./state { database }
 
 // The only way into a private row is as the buyer who owns it.

@@ -1,0 +1,82 @@
+// Each of these plays a scene twice, changing only a secret. The outsiders then try every route,
+// and the test fails if any of them is sent something different.
+import server/scenarios { TestClient, anonymous }
+import server/two_worlds
+import ./account { signed_in }
+import ./closing { Readiness }
+import ./laying_out
+import ./main { play }
+import ./mill { Mill, new_mill }
+import ./samples { SampleDetails }
+import ./training { BaleId }
+import ./courses
+
+with scenarios
+
+// The test can't make up arguments for these calls by itself.
+fn try_the_rest(mill: Mill, outsider: TestClient) {
+  news = mill.key_row("News").sample_id
+  bale = BaleId { course_id: mill.id, number: mill.floor(1).numbers[0] }
+  guess = SampleDetails { name: "News", reference: :fair, reasons: "Why News is C." }
+  readiness = Readiness { course_id: mill.id, session_count: 1, untested: [] }
+  _ = outsider.post_call(Server.samples.update(news, Edit.of(guess, guess)))
+  _ = outsider.post_call(Server.courses.rename(mill.id, Edit.of("Spring", "Mine")))
+  _ = outsider.post_call(Server.closing.close(calls.Seen.of(readiness)))
+  _ = outsider.post_call(Server.training.set_note(bale, Edit.of("", "Dry")))
+}
+
+test "nobody but the buyer can tell whether a number is a repeat" {
+  set_time_limit(5m)
+  two_worlds.run(play, worlds => {
+    (mill, admin) = (new_mill(), signed_in("admin"))
+    mill.start_session(1, ["News"])
+    mill.grade(mill.ann, [("News", :good)])
+    mill.finish_session(1)
+    (repeat, newcomer) = (mill.key_row("News").sample_id, mill.key_row("Wet").sample_id)
+    _ = worlds.secretly_either(
+      owner: mill.meg,
+      outsiders: [mill.ann, admin, anonymous()],
+      () => mill.meg.post_call(Server.laying_out.add(mill.id, 2, [repeat])),
+      () => mill.meg.post_call(Server.laying_out.add(mill.id, 2, [newcomer])),
+    )
+
+    mill.open_session(2)
+    bale = BaleId { course_id: mill.id, number: mill.floor(2).numbers[0] }
+    mill.ann.send(Server.training.set_grade(bale, :poor))
+    _ = mill.ann.send(Server.training.set_note(bale, Edit.of("", "Damp")))
+    for outsider in [copy mill.ann, admin] { try_the_rest(mill, outsider) }
+  })
+}
+
+test "nobody but the buyer can tell a reference grade before the course closes" {
+  set_time_limit(5m)
+  two_worlds.run(play, worlds => {
+    (mill, admin) = (new_mill(), signed_in("admin"))
+    mill.start_session(1, ["News"])
+    mill.grade(mill.ann, [("News", :good)])
+    news = copy mill.meg.send(Server.samples.list())[1]
+    change = Edit.of(news.details, SampleDetails { ..news.details, reference: :good })
+    _ = worlds.secretly(owner: mill.meg, outsiders: [mill.ann, admin], () => {
+      mill.meg.post_call(Server.samples.update(news.id, change))
+    })
+
+    for outsider in [copy mill.ann, admin] { try_the_rest(mill, outsider) }
+    mill.finish_session(1)
+  })
+}
+
+test "a trainee can't tell another's grade, even once the course has closed" {
+  set_time_limit(5m)
+  two_worlds.run(play, worlds => {
+    mill = new_mill()
+    mill.start_session(1, ["News"])
+    bale = mill.bale("News")
+    _ = worlds.secretly(owner: mill.bo, outsiders: [mill.ann], () => {
+      mill.bo.post_call(Server.training.set_grade(bale, :reject))
+    })
+
+    mill.grade(mill.ann, [("News", :good)])
+    mill.finish_session(1)
+    mill.close()
+  })
+}
