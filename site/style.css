@@ -65,3 +65,16 @@ main > .back + * { margin-top: 0.5rem }
 .pick > div { flex: 0 0 5.5rem }
 
 @media print { .screen-only { display: none } }
+
+.verdict-on_the_mark { --verdict: var(--success); --verdict-tint: var(--success-soft) }
+.verdict-strict { --verdict: #1f5aa6; --verdict-tint: #e3eefb }
+.verdict-generous { --verdict: var(--warning); --verdict-tint: var(--warning-soft) }
+.verdict-scattered { --verdict: #6c44a8; --verdict-tint: #eee7fa }
+.verdict-inconsistent { --verdict: var(--destructive); --verdict-tint: var(--destructive-soft) }
+.verdict-untested { --verdict: var(--muted-foreground); --verdict-tint: var(--secondary) }
+@media screen and (prefers-color-scheme: dark) {
+  .verdict-strict { --verdict: #94bff7; --verdict-tint: #1a2a40 }
+  .verdict-scattered { --verdict: #c4a8f3; --verdict-tint: #2d2340 }
+}
+.verdict { background: var(--verdict-tint); color: var(--verdict) }
+.method { max-width: 46rem }

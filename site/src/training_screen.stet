@@ -1,9 +1,11 @@
 // A course, as one of its trainees sees it.
 import locale
+import ../../src/results
 import ../../src/training { PastSession }
 import ./course_parts { BackLink }
 import ./grading_sheet { GradingSheet }
 import ./layout { Shell }
+import ./report { TraineeReport }
 
 view TrainingScreen(id: Text) at "/training/{id}" in Shell {
   live sheet = await Server.training.sheet(id)
@@ -11,12 +13,22 @@ view TrainingScreen(id: Text) at "/training/{id}" in Shell {
   <title>{@sheet.course.title}</title>
   <BackLink href="/">"Courses"</BackLink>
   <hgroup><h1>{@sheet.course.title}</h1><p>"With {@sheet.course.buyer}"</p></hgroup>
-  if @sheet.open is some(open) {
+  if @sheet.course.phase is :closed {
+    <MyResults id={id}/>
+  } else if @sheet.open is some(open) {
     <GradingSheet course_id={id} session={open}/>
   } else {
     <p class="empty">"No session is open. The bales will appear here as soon as one is."</p>
   }
-  if not @sheet.past.is_empty() { <PastSessions past={@sheet.past}/> }
+  if @sheet.course.phase != :closed and not @sheet.past.is_empty() {
+    <PastSessions past={@sheet.past}/>
+  }
+}
+
+view MyResults(id: Text) {
+  live report = Server.results.mine(id)
+
+  if @report is some(report) { <TraineeReport report={report}/> }
 }
 
 view PastSessions(past: List<PastSession>) {

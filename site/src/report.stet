@@ -1,0 +1,109 @@
+// One trainee's results. They and their buyer see the same.
+import ../../src/results { Look, Report, SampleReport }
+import ../../src/scoring { Score }
+import ./floor { Tag }
+import ./grade_views { GradeChip, NamedGrade }
+import ./verdicts { Method }
+
+pub view TraineeReport(report: Report) {
+  live repeated = report.samples.filter(sample => spread(sample) is not none)
+  live others = report.samples.filter(sample => spread(sample) is none)
+
+  <Summary score={report.score}/>
+  if not @repeated.is_empty() {
+    <section>
+      <hgroup><h2>"The same bale twice"</h2><p>"The widest differences come first."</p></hgroup>
+      <ul class="samples repeated">
+        for sample in @repeated.sorted_by(it => -(spread(it) else 0)) {
+          <SampleCard sample={sample}/>
+        }
+      </ul>
+    </section>
+  }
+  if not @others.is_empty() {
+    <section>
+      <hgroup>
+        <h2>"Graded once, or not at all"</h2><p>"These are left out of consistency."</p>
+      </hgroup>
+      <ul class="samples others">
+        for sample in @others { <SampleCard sample={sample}/> }
+      </ul>
+    </section>
+  }
+  <Method/>
+}
+
+// How far apart a sample's highest and lowest grades are. It's none unless there are two.
+fn spread(sample: SampleReport) -> Int? {
+  points = sample.looks.filter_map(look => look.grade?.points)
+  if points.size < 2 { return none }
+  (try points.max()) - (try points.min())
+}
+
+view Summary(score: Score) {
+  live lean = score.lean
+
+  <div class="summary verdict-{score.verdict.name}">
+    <h2>{verdicts.title(score.verdict)}</h2>
+    <p>{verdicts.meaning(score.verdict)}</p>
+    if verdicts.is_thin(score.consistency) {
+      <small>
+        "Only {score.consistency.samples.with_noun("sample was", "samples were")} graded more than once, so take this as a hint."
+      </small>
+    }
+  </div>
+  <dl class="stats">
+    <div>
+      <dt>"Pairs that matched"</dt>
+      <dd>{verdicts.matches_text(score.consistency)}</dd>
+      <dd>"from {score.consistency.samples.with_noun("repeated sample", "repeated samples")}"</dd>
+    </div>
+    <div>
+      <dt>"Average gap"</dt>
+      <dd>{verdicts.gap_text(score.consistency)}</dd>
+      <dd>"grades between two looks at one sample"</dd>
+    </div>
+    <div>
+      <dt>"Lean from the reference"</dt>
+      <dd>{verdicts.lean_text(@lean)}</dd>
+      <dd>"{@lean.below} below, {@lean.equal} equal, {@lean.above} above"</dd>
+    </div>
+  </dl>
+}
+
+view SampleCard(sample: SampleReport) {
+  <li class="card">
+    <div class="heading">
+      <h3>{sample.name}</h3>
+      match spread(sample) {
+        none => {}
+        some(0) => <span class="badge success">"Same grade"</span>
+        some(steps) => <span class="badge danger">
+          "{steps.with_noun("grade", "grades")} apart"
+        </span>
+      }
+    </div>
+    <ol class="looks">
+      for look in sample.looks { <LookRow look={look}/> }
+    </ol>
+    <div class="reference">
+      <p><span class="muted">"Reference "</span><NamedGrade grade={sample.reference}/></p>
+      if not sample.reasons.is_blank() { <small class="muted">{sample.reasons}</small> }
+    </div>
+  </li>
+}
+
+view LookRow(look: Look) {
+  <li>
+    <Tag number={look.number}/>
+    <div>
+      "Session {look.session}"
+      if not look.note.is_blank() { <q>{look.note}</q> }
+    </div>
+    if look.grade is some(grade) {
+      <GradeChip grade={grade}/>
+    } else {
+      <span class="muted">"Not graded"</span>
+    }
+  </li>
+}

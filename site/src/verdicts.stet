@@ -1,0 +1,71 @@
+// A score in words.
+import ../../src/scoring { Consistency, Lean, Verdict }
+
+pub table title(verdict: Verdict) -> Str {
+  :on_the_mark  => "On the mark"
+  :strict       => "Steadily too strict"
+  :generous     => "Steadily too generous"
+  :scattered    => "Steady, but off both ways"
+  :inconsistent => "Inconsistent"
+  :untested     => "No repeats graded"
+}
+
+pub table meaning(verdict: Verdict) -> Str {
+  :on_the_mark  => "Repeats got much the same grade, close to the reference."
+  :strict       => "Repeats got much the same grade, but below the reference. The eye is reliable, and only the bar needs lowering."
+  :generous     => "Repeats got much the same grade, but above the reference. The eye is reliable, and only the bar needs raising."
+  :scattered    => "Repeats got much the same grade, but it missed the reference with no steady lean. Go over the samples that were furthest out."
+  :inconsistent => "The same sample got different grades. Moving the bar won't help, so work on a fixed routine for inspecting a bale."
+  :untested     => "No sample was graded twice, so there's no telling how steady the grades are."
+}
+
+pub view VerdictBadge(verdict: Verdict) {
+  <span class="badge verdict verdict-{verdict.name}">{title(verdict)}</span>
+}
+
+pub fn grade_count(lean: Lean) -> Int { lean.below + lean.equal + lean.above }
+
+// In grades. It's negative for someone who is strict.
+pub fn average_lean(lean: Lean) -> F64? {
+  average(lean.steps_above - lean.steps_below, grade_count(lean))
+}
+
+pub fn average_gap(consistency: Consistency) -> F64? {
+  average(consistency.total_gap, consistency.pairs)
+}
+
+fn average(total: Int, count: Int) -> F64? {
+  if count == 0 { none } else { F64(total) / F64(count) }
+}
+
+pub fn lean_text(lean: Lean) -> Text {
+  steps = average_lean(lean) else return "–"
+  if steps == 0.0 { return "Level" }
+  "{steps.abs().to_fixed(2)} {if steps < 0.0 { "below" } else { "above" }}"
+}
+
+pub fn gap_text(consistency: Consistency) -> Text { average_gap(consistency)?.to_fixed(2) else "–" }
+
+pub fn matches_text(consistency: Consistency) -> Text {
+  if consistency.pairs == 0 { return "–" }
+  "{consistency.pairs - consistency.differing} of {consistency.pairs}"
+}
+
+// A verdict that rests on so few repeats could be luck.
+pub fn is_thin(consistency: Consistency) -> Bool { 1 <= consistency.samples < 3 }
+
+pub view Method() {
+  <details>
+    <summary>"How this is worked out"</summary>
+    <div class="stack method">
+      <p>
+        <b>"Consistency"</b>
+        " compares only a trainee's own grades. Every two that they gave the same sample are a pair, and a sample that they graded once is left out. If their pairs are half a grade apart or more on average, they're inconsistent."
+      </p>
+      <p>
+        <b>"Lean"</b>
+        " compares each of their grades with its reference. A steady trainee is too strict if they average half a grade or more below it, and at least half of their grades are below. Too generous is the same, but above. Anyone else who is steady is on the mark, if they miss by under half a grade on average."
+      </p>
+    </div>
+  </details>
+}

@@ -1,0 +1,62 @@
+// The figures here are worked out by hand from the table above `graded_mill`.
+import calls { Edit }
+import test_tabs { css }
+import server/scenarios { becomes_true }
+import ./main { play }
+import ./mill { graded_mill, new_mill }
+import ./training
+
+with scenarios, test_tabs
+
+test "a steady trainee's screen turns into their results when the course closes" {
+  play(() => {
+    mill = graded_mill()
+    tab = mill.ann.open_tab("/training/{mill.id}")
+    expect not tab.received_text().contains("Cartons")
+    mill.close()
+    expect becomes_true(15s, () => tab.is_visible("Steadily too strict"))
+    expect tab.texts(css(".stats dd")) == [
+      "4 of 4", "from 2 repeated samples",
+      "0.00", "grades between two looks at one sample",
+      "0.83 below", "5 below, 1 equal, 0 above",
+    ]
+    expect tab.is_visible("Only 2 samples were graded more than once, so take this as a hint.")
+    expect tab.texts(css(".repeated h3")) == ["Cartons", "News"]
+    expect tab.texts(css(".repeated .badge")) == ["Same grade", "Same grade"]
+    expect tab.texts(css(".others h3")) == ["Office", "Wet"]
+  })
+}
+
+test "an inconsistent trainee sees each number that a sample had, and what they gave it" {
+  play(() => {
+    mill = graded_mill()
+    mill.close()
+    tab = mill.bo.open_tab("/training/{mill.id}")
+    expect tab.texts(css(".summary h2")) == ["Inconsistent"]
+    expect tab.texts(css(".stats dd:nth-of-type(1)")) == ["0 of 2", "1.50", "0.50 below"]
+    expect tab.is_visible("2 below, 2 equal, 2 above")
+    expect tab.texts(css(".repeated .badge")) == ["2 grades apart", "1 grade apart"]
+    expect tab.texts(css(".repeated .looks li > :last-child")) == ["A", "C", "C", "Not graded", "B"]
+    expect tab.texts(css(".repeated .reference .grade")) == ["B", "C"]
+    showings = mill.key_row("Cartons").showings + mill.key_row("News").showings
+    expect tab.texts(css(".repeated .tag")) == showings.map(showing => "{showing.number}")
+    expect tab.texts(css(".repeated .looks div")) == [1, 3, 1, 2, 3].map(n => "Session {n}")
+  })
+}
+
+test "a trainee who graded no repeat gets no verdict, but has their note and the buyer's reasons" {
+  play(() => {
+    mill = new_mill()
+    mill.start_session(1, ["News"])
+    mill.grade(mill.ann, [("News", :good)])
+    _ = mill.ann.send(Server.training.set_note(mill.bale("News"), Edit.of("", "Looks dry")))
+    mill.finish_session(1)
+    mill.close()
+    (anns, bos) =
+      (mill.ann.open_tab("/training/{mill.id}"), mill.bo.open_tab("/training/{mill.id}"))
+    expect anns.is_visible("No repeats graded") and anns.is_visible("Why News is C.")
+    expect anns.texts(css("q")) == ["Looks dry"] and bos.count(css("q")) == 0
+    expect anns.texts(css(".stats dd:nth-of-type(1)")) == ["–", "–", "1.00 above"]
+    expect bos.texts(css(".stats dd:nth-of-type(1)")) == ["–", "–", "–"]
+  })
+}
