@@ -1,9 +1,11 @@
 // The figures here are worked out by hand from the table above `graded_mill`.
 import calls { Edit }
-import test_tabs { css }
+import test_tabs { BrowserTab, css }
 import server/scenarios { becomes_true }
+import ./courses
 import ./main { play }
 import ./mill { graded_mill, new_mill }
+import ./people { invited }
 import ./training
 
 with scenarios, test_tabs
@@ -59,4 +61,39 @@ test "a trainee who graded no repeat gets no verdict, but has their note and the
     expect anns.texts(css(".stats dd:nth-of-type(1)")) == ["–", "–", "1.00 above"]
     expect bos.texts(css(".stats dd:nth-of-type(1)")) == ["–", "–", "–"]
   })
+}
+
+test "the buyer closes a course, and sees who is strict and who is inconsistent" {
+  play(() => {
+    mill = graded_mill()
+    mill.meg.send(Server.courses.enroll(mill.id, invited("Cy").1))
+    tab = mill.meg.open_tab("/courses/{mill.id}")
+    tab.click("Close course")
+    expect tab.is_visible("There will be no verdict for Cy, who graded no sample twice.")
+    tab.click("Close and reveal")
+
+    for (verdict, name) in [("strict", "Ann"), ("inconsistent", "Bo"), ("untested", "Cy")] {
+      expect tab.texts(css(".group.verdict-{verdict} li")) == [name]
+    }
+
+    expect tab.count(css(".group li")) == 3
+    expect column(tab, "standings", 3) == ["4 of 4", "0 of 2", "–"]
+    expect column(tab, "standings", 4) == ["0.00", "1.50", "–"]
+    expect column(tab, "standings", 5) == ["0.83 below", "0.50 below", "–"]
+    expect column(tab, "standings", 6) == ["6", "6", "0"]
+
+    expect column(tab, "tallies", 1) == ["Cartons", "News", "Office", "Wet"]
+    expect column(tab, "tallies", 2) == ["B", "C", "A", "D"]
+    expect column(tab, "tallies", 3) == ["2", "3", "1", "1"]
+    expect tab.texts(css(".counts span"))
+      == ["A×1", "C×3", "B×1", "C×1", "D×3", "A×1", "E×1", "D×1"]
+    expect column(tab, "tallies", 5) == ["Mostly graded lower", "Mostly graded lower", "", ""]
+
+    tab.click(css(".group a", text: "Bo"))
+    expect tab.texts(css("h1")) == ["Bo"] and tab.texts(css(".summary h2")) == ["Inconsistent"]
+  })
+}
+
+fn column(tab: BrowserTab, table: Str, position: Int) -> List<Text> {
+  tab.texts(css(".{table} tbody td:nth-child({position})"))
 }

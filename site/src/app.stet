@@ -7,6 +7,7 @@ import ./course_screen
 import ./home_screen
 import ./people_screen
 import ./reset_screens
+import ./results_screens
 import ./samples_screen
 import ./session_screen
 import ./sign_in { SignInForm }

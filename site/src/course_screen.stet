@@ -2,8 +2,10 @@
 import editing { Draft }
 import locale
 import widgets/dialog
+import ../../src/closing
 import ../../src/courses { Overview }
 import ../../src/laying_out { KeyRow }
+import ./close_dialog { CloseDialog }
 import ./course_parts { BackLink, PhaseBadge }
 import ./floor
 import ./layout { Field, Shell }
@@ -12,15 +14,22 @@ import ./roster { Roster }
 view CourseScreen(id: Text) at "/courses/{id}" in Shell {
   live course = await Server.courses.overview(id)
   live rows = await Server.laying_out.key(id)
+  live readiness = await Server.closing.readiness(id)
   var is_renaming = false
+  var is_closing = false
 
   <title>{@course.title}</title>
   <BackLink href="/">"Courses"</BackLink>
   <header>
     <div class="row"><h1>{@course.title}</h1><PhaseBadge phase={@course.phase}/></div>
-    if @course.phase != :closed {
+    if @course.phase is :closed {
+      <a class="button primary" href="/courses/{id}/results">"See the results"</a>
+    } else {
       <div class="row">
         <button class="ghost" on.click={@is_renaming = true}>"Rename"</button>
+        if @course.phase is :between_sessions and not @course.sessions.is_empty() {
+          <button on.click={@is_closing = true}>"Close course"</button>
+        }
       </div>
     }
   </header>
@@ -28,6 +37,9 @@ view CourseScreen(id: Text) at "/courses/{id}" in Shell {
     <SessionList course={@course} rows={@rows}/>
     <Roster course={@course}/>
   </div>
+  if @is_closing {
+    <CloseDialog readiness={@readiness} on.close={@is_closing = false}/>
+  }
   if @is_renaming {
     <RenameDialog course={@course} on.close={@is_renaming = false}/>
   }

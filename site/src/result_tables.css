@@ -1,0 +1,11 @@
+.counts { display: flex; gap: 2px; width: min(22rem, 55vw) }
+.counts span {
+  flex-basis: 0;
+  padding: 0.15rem 0.3rem;
+  border-radius: 3px;
+  background: var(--grade-tint);
+  color: var(--grade);
+  font-size: 0.85em;
+  font-weight: 600;
+  text-align: center;
+}
