@@ -77,6 +77,11 @@ test "the buyer closes a course, and sees who is strict and who is inconsistent"
     }
 
     expect tab.count(css(".group li")) == 3
+
+    // The map reaches 1.5 grades to each side in 220 units, and 1.8 grades up in 250.
+    expect tab.texts(css(".map .name")) == ["Ann", "Bo"]
+    expect dot(tab, "strict") == (118.0, 270.0) and dot(tab, "inconsistent") == (167.0, 62.0)
+
     expect column(tab, "standings", 3) == ["4 of 4", "0 of 2", "–"]
     expect column(tab, "standings", 4) == ["0.00", "1.50", "–"]
     expect column(tab, "standings", 5) == ["0.83 below", "0.50 below", "–"]
@@ -96,4 +101,10 @@ test "the buyer closes a course, and sees who is strict and who is inconsistent"
 
 fn column(tab: BrowserTab, table: Str, position: Int) -> List<Text> {
   tab.texts(css(".{table} tbody td:nth-child({position})"))
+}
+
+fn dot(tab: BrowserTab, verdict: Str) -> (F64?, F64?) {
+  circle = css(".map .verdict-{verdict} circle")
+  place = ["cx", "cy"].map(name => tab.attribute(circle, name)?.to_float()?.round())
+  (place[0], place[1])
 }

@@ -1,8 +1,10 @@
 // A closed course's results, as its buyer sees them.
+import icons { Icon }
 import locale
 import ../../src/courses
 import ../../src/results { Standing }
 import ../../src/scoring { Verdict }
+import ./class_map { ClassMap }
 import ./course_parts { BackLink }
 import ./layout { Shell }
 import ./report { TraineeReport }
@@ -22,14 +24,20 @@ view ClassScreen(id: Text) at "/courses/{id}/results" in Shell {
         "Closed on {locale.moment_date(@class.closed_at)}. Each trainee can see only their own."
       </p>
     </hgroup>
+    <button class="screen-only" on.click={Window.print()}>
+      <Icon name={icons.printer}/>"Print"
+    </button>
   </header>
-  <div class="groups">
-    for verdict in Verdict.all {
-      members = @class.standings.filter(standing => standing.score.verdict == verdict)
-      if not members.is_empty() or verdict is not (:scattered | :untested) {
-        <Group course_id={id} verdict={verdict} members={members}/>
+  <div class="picture">
+    <div class="groups">
+      for verdict in Verdict.all {
+        members = @class.standings.filter(standing => standing.score.verdict == verdict)
+        if not members.is_empty() or verdict is not (:scattered | :untested) {
+          <Group course_id={id} verdict={verdict} members={members}/>
+        }
       }
-    }
+    </div>
+    <ClassMap standings={@class.standings}/>
   </div>
   <StandingTable course_id={id} standings={@class.standings}/>
   <SampleTable samples={@class.samples}/>
