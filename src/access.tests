@@ -80,6 +80,7 @@ fn set_up_users(name: Str) -> Customer {
     _ = trainee.send(
       Server.training.set_note(mill.bale(sample), calls.Edit.of("", "{name}'s note"))
     )
+    buyer.send(Server.sessions.set_left_out(id, mill.number_of(sample), false))
     if not is_closed { continue }
 
     mill.finish_session(1)

@@ -45,12 +45,16 @@ export mutation close(user: User, now: Now, edit db: State, seen: Seen<Readiness
   db.courses.put(id, course)
 }
 
-// A sample that trainees never saw stays private, even if it was waiting for the next session.
+// A sample that trainees never saw stays private, even if it was waiting for the next session. So
+// does what was under a number that's been left out.
 fn samples_shown(db: State, buyer: Buyer, id: Str) -> List<Revealed> {
   course = buyer.course(db, id)
   var shown = List<Revealed>()
   for sample_id, laid_out in laying_out.showings_by_sample(db, buyer, id) {
-    showings = laid_out.filter(showing => showing.session < course.next_session())
+    showings = laid_out.filter(showing => {
+      course.has_shown(showing.number) and not course.left_out.has(showing.number)
+    })
+
     if showings.is_empty() { continue }
     sample = buyer.sample(db, sample_id)
     shown.push(Revealed {

@@ -58,6 +58,7 @@ test "nothing changes a closed course's results" {
     expect mill.grade(mill.bo, [("News", :fair)]) fails e and e.message.contains("has finished")
     for call in [
       Server.sessions.set_open(mill.id, 3, true),
+      Server.sessions.set_left_out(mill.id, mill.number_of("News"), true),
       Server.laying_out.add(mill.id, 4, [mill.key_row("News").sample_id]),
       Server.courses.unenroll(mill.id, mill.trainee_id("Bo")),
       Server.closing.close(Seen.of(mill.meg.send(Server.closing.readiness(mill.id)))),

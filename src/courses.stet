@@ -4,7 +4,7 @@ import unicode
 import server/backend { Tx, User }
 import ./access
 import ./account
-import ./state { Course, Phase, State, Title }
+import ./state { Course, Number, Phase, State, Title }
 
 pub data ListedCourse {
   key id: Text,
@@ -24,6 +24,7 @@ pub data Overview {
   phase: Phase,
   trainees: List<Trainee>,
   sessions: List<HeldSession>,
+  left_out: List<Number>,
 }
 
 // The courses that she runs, newest first.
@@ -45,6 +46,7 @@ export query overview(user: User, db: State, id: Text) -> Overview {
     phase: course.phase,
     trainees: trainees_of(db, course),
     sessions: sessions_of(course),
+    left_out: course.left_out,
   }
 }
 

@@ -8,27 +8,28 @@ import ./access
 import ./account
 import ./courses
 import ./scoring { Graded, Score }
-import ./state { AnswerKey, Mark, Number, Revealed, State }
+import ./state { AnswerKey, Course, Mark, Number, Revealed, State }
 
 // One time that a sample was in front of a trainee.
 pub data Look { session: Int, key number: Number, grade: Grade?, note: Text }
 
 pub data SampleReport { key name: Text, reference: Grade, reasons: Text, looks: List<Look> }
-pub data Report { trainee: Text, score: Score, samples: List<SampleReport> }
+pub data Report { trainee: Text, score: Score, samples: List<SampleReport>, left_out: List<Number> }
 
 export query mine(user: User, db: State, id: Text) -> Report {
   me = access.as_trainee(db, user, id)
-  report(account.name_of(db, user.id), me.answer_key(db), me.marks(db))
+  report(account.name_of(db, user.id), me.course, me.answer_key(db), me.marks(db))
 }
 
 export query of_trainee(user: User, db: State, id: Text, trainee_id: Text) -> Report {
   buyer = access.as_buyer(user)
-  trainee = courses.trainees_of(db, buyer.course(db, id)).first_where(it => it.id == trainee_id)
+  course = buyer.course(db, id)
+  trainee = courses.trainees_of(db, course).first_where(it => it.id == trainee_id)
     else fail calls.not_found("That person wasn't on this course.")
-  report(trainee.name, buyer.answer_key(db, id), buyer.marks(db, id, trainee_id))
+  report(trainee.name, course, buyer.answer_key(db, id), buyer.marks(db, id, trainee_id))
 }
 
-fn report(trainee: Str, key: AnswerKey, marks: Map<Number, Mark>) -> Report {
+fn report(trainee: Str, course: Course, key: AnswerKey, marks: Map<Number, Mark>) -> Report {
   samples = key.samples.map(sample => SampleReport {
     name: sample.name,
     reference: sample.reference,
@@ -39,7 +40,7 @@ fn report(trainee: Str, key: AnswerKey, marks: Map<Number, Mark>) -> Report {
     }),
   })
 
-  Report { trainee, score: score(key.samples, marks), samples }
+  Report { trainee, score: score(key.samples, marks), samples, left_out: course.left_out.sorted() }
 }
 
 // `marks` are one trainee's.

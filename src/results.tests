@@ -99,6 +99,21 @@ test "the buyer closes a course, and sees who is strict and who is inconsistent"
   })
 }
 
+test "a bale that had the wrong tag is left out of everyone's results" {
+  play(() => {
+    mill = graded_mill()
+    (cartons, news) = (mill.number_of("Cartons"), mill.number_of("News"))
+    tab = mill.meg.open_tab("/courses/{mill.id}/sessions/3")
+    for label in ["Leave out {cartons}", "Leave out {news}", "Count {news}"] { tab.click(label) }
+    expect tab.count(css(".badge", text: "Left out")) == 1
+    mill.close()
+
+    bos = mill.bo.open_tab("/training/{mill.id}")
+    expect bos.texts(css(".stats dd:nth-of-type(1)")) == ["0 of 1", "1.00", "0.40 below"]
+    expect bos.is_visible("The buyer left {cartons} out of everyone's results.")
+  })
+}
+
 fn column(tab: BrowserTab, table: Str, position: Int) -> List<Text> {
   tab.texts(css(".{table} tbody td:nth-child({position})"))
 }

@@ -45,6 +45,21 @@ export mutation set_open(user: User, edit db: State, id: Text, session: Int, is_
   db.courses.put(id, course)
 }
 
+// If a bale had the wrong tag or got wet, its grades would wrong whoever gave them.
+export mutation set_left_out(
+  user: User,
+  edit db: State,
+  id: Text,
+  number: Number,
+  is_left_out: Bool,
+) {
+  var course = access.as_buyer(user).open_course(db, id)
+  if not course.has_shown(number) { fail calls.not_found("No session has had a bale {number}.") }
+  course.left_out.retain(other => other != number)
+  if is_left_out { course.left_out.push(number) }
+  db.courses.put(id, course)
+}
+
 pub data GivenGrade { number: Number, grade: Grade }
 pub data Progress { key id: Text, name: Text, graded: Int, grades: List<GivenGrade> }
 

@@ -54,13 +54,14 @@ test "only the latest session can be reopened or finished" {
   })
 }
 
-test "only the course's buyer opens or finishes a session" {
+test "only the course's buyer opens or finishes a session, or leaves a bale out" {
   play(() => {
     mill = new_mill()
     mill.start_session(1, ["News"])
     for call in [
       Server.sessions.open(Seen.of(mill.floor(2))),
       Server.sessions.set_open(mill.id, 1, false),
+      Server.sessions.set_left_out(mill.id, mill.number_of("News"), true),
     ] {
       expect mill.ann.send(call) fails e and e.kind is :forbidden
       expect signed_in("admin").send(call) fails e and e.kind is :not_found

@@ -39,6 +39,7 @@ pub data Course {
   trainee_ids: List<Text> = [],
   sessions: List<Session> = [],
   phase: Phase = :between_sessions,
+  left_out: List<Number> = [],  // bales whose grades aren't to count
 }
 
 // People count sessions from 1.

@@ -5,6 +5,7 @@ import widgets/dialog
 import ../../src/courses { HeldSession, Overview }
 import ../../src/laying_out { KeyRow }
 import ../../src/sessions { Progress }
+import ../../src/state { Number }
 import ./course_parts { TagsLink }
 import ./floor { BaleRow, FloorBale }
 import ./grade_views { GradeChip }
@@ -41,11 +42,34 @@ pub view OpenedSession(
   <ProgressTable progress={progress} bales={@bales} hides_grades={held.is_open}/>
   <details class="key" open={not held.is_open}>
     <summary>"Which is which"</summary>
-    <p class="muted">{floor.describe_mix(@bales)}</p>
+    <p class="muted">
+      "{floor.describe_mix(@bales)}."
+      if course.phase != :closed {
+        " If one had the wrong tag or got damaged, leave it out of the results."
+      }
+    </p>
     <ul class="list floor">
-      for bale in @bales { <BaleRow bale={bale}></BaleRow> }
+      for bale in @bales {
+        <BaleRow bale={bale}><LeaveOut course={course} number={bale.number}/></BaleRow>
+      }
     </ul>
   </details>
+}
+
+view LeaveOut(course: Overview, number: Number) {
+  live is_left_out = course.left_out.has(number)
+  live verb = if @is_left_out { "Count" } else { "Leave out" }
+
+  if @is_left_out { <span class="badge warning">"Left out"</span> }
+  if course.phase != :closed {
+    <button
+      class="ghost small"
+      aria-label="{@verb} {number}"
+      on.click={await Server.sessions.set_left_out(course.id, number, not @is_left_out)}
+    >
+      {@verb}
+    </button>
+  }
 }
 
 view FinishButton(course_id: Str, held: HeldSession, progress: List<Progress>) {

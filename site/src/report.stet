@@ -1,4 +1,5 @@
 // One trainee's results. They and their buyer see the same.
+import locale
 import ../../src/results { Look, Report, SampleReport }
 import ../../src/scoring { Score }
 import ./floor { Tag }
@@ -29,6 +30,10 @@ pub view TraineeReport(report: Report) {
         for sample in @others { <SampleCard sample={sample}/> }
       </ul>
     </section>
+  }
+  if not report.left_out.is_empty() {
+    numbers = report.left_out.map(number => "{number}")
+    <p class="muted">"The buyer left {locale.list(numbers)} out of everyone's results."</p>
   }
   <Method/>
 }
