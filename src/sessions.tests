@@ -164,3 +164,22 @@ test "the buyer watches grades come in, and is warned if someone hasn't finished
     expect tab.is_visible("News")
   })
 }
+
+test "the course's key has each sample's number in each session that's been held" with test_tabs {
+  play(() => {
+    mill = new_mill()
+    mill.start_session(1, ["News", "Wet"])
+    (first_news, wet) = (mill.number_of("News"), mill.number_of("Wet"))
+    mill.finish_session(1)
+    mill.start_session(2, ["News"])
+    mill.lay_out(3, ["Wet", "Office"])
+
+    tab = mill.meg.open_tab("/courses/{mill.id}")
+    expect tab.is_visible("Out so far: 2 samples, 1 more than once.") and not tab.is_visible("News")
+    tab.click("Show the key")
+    expect tab.texts(css(".key tbody td")) == [
+      "News", "C", "{first_news}", "{mill.number_of("News")}",
+      "Wet", "D", "{wet}", "",
+    ]
+  })
+}

@@ -8,6 +8,7 @@ import ../../src/laying_out { KeyRow }
 import ./close_dialog { CloseDialog }
 import ./course_parts { BackLink, PhaseBadge }
 import ./floor
+import ./key_table { KeyTable }
 import ./layout { Field, Shell }
 import ./roster { Roster }
 
@@ -37,6 +38,7 @@ view CourseScreen(id: Text) at "/courses/{id}" in Shell {
     <SessionList course={@course} rows={@rows}/>
     <Roster course={@course}/>
   </div>
+  if not @course.sessions.is_empty() { <KeyTable course={@course} rows={@rows}/> }
   if @is_closing {
     <CloseDialog readiness={@readiness} on.close={@is_closing = false}/>
   }

@@ -1,0 +1,53 @@
+// The buyer's record of a whole course: each sample, and its number in each session.
+import icons { Icon }
+import extra/data_table
+import ../../src/courses { Overview }
+import ../../src/laying_out { KeyRow }
+import ./floor { Tag }
+import ./grade_views { GradeChip }
+
+pub view KeyTable(course: Overview, rows: List<KeyRow>) {
+  var is_shown = false
+  live held = course.sessions.size
+  live used = rows.filter(row => row.showings.any(showing => showing.session <= @held))
+  live columns = [data_table.column("name", "Sample"), data_table.column("reference", "Reference")]
+    + course.sessions.map(it => {
+      data_table.column("{it.number}", "Session {it.number}", has_data: false)
+    })
+
+  live table = data_table.table(@used, row => row.sample_id, @columns, default_sort: "name")
+  live repeated = @used.count(row => row.showings.count(showing => showing.session <= @held) > 1)
+
+  <section class="key">
+    <header>
+      <hgroup>
+        <h2>"Which is which"</h2>
+        <p>
+          "Out so far: {@used.size.with_noun("sample", "samples")}, {@repeated} more than once."
+        </p>
+      </hgroup>
+      <button aria-expanded={@is_shown} on.click={@is_shown = not @is_shown}>
+        if @is_shown {
+          <Icon name={icons.eye_off}/>"Hide the key"
+        } else {
+          <Icon name={icons.eye}/>"Show the key"
+        }
+      </button>
+    </header>
+    if @is_shown {
+      <data_table.Table table={@table} label="Which is which" cards={false} class="pin-first">
+        view cell(row, field) {
+          if field == "name" {
+            "{row.name}"
+          } else if field == "reference" {
+            <GradeChip grade={row.reference}/>
+          } else if row.showings.first_where(it => "{it.session}" == field) is some(showing) {
+            <Tag number={showing.number}/>
+            if course.left_out.has(showing.number) { <small class="muted">" left out"</small> }
+          }
+        }
+      </data_table.Table>
+      if @table.page_count > 1 { <data_table.Footer table={@table}/> }
+    }
+  </section>
+}
