@@ -85,6 +85,27 @@ export mutation rename(user: User, edit db: State, id: Text, change: Edit<Title>
   title
 }
 
+// This is for a course that was started by mistake. Once there could be grades, it has to stay.
+export mutation delete(user: User, edit db: State, id: Text) {
+  buyer = access.as_buyer(user)
+  course = buyer.open_course(db, id)
+  if not course.sessions.is_empty() {
+    fail calls.invalid("This course has held a session, so it can only be closed.")
+  }
+
+  for number in buyer.bales(db, id).keys() {
+    // No other course's bales are touched.
+    invariant every key: (Text, Number) {
+      identical(db.bales.row(key), (old db).bales.row(key))
+        or (key.0 == id and db.bales.row(key) is none)
+    }
+
+    db.bales.remove((id, number))
+  }
+
+  db.courses.remove(id)
+}
+
 export mutation enroll(user: User, edit db: State, edit tx: Tx, id: Text, trainee_id: Text) {
   var course = access.as_buyer(user).open_course(db, id)
   if course.trainee_ids.has(trainee_id) { return }

@@ -2,6 +2,7 @@ import test_tabs { css }
 import server/scenarios { TestClient }
 import ./account { signed_in }
 import ./main { play }
+import ./mill { new_mill }
 import ./people { invited }
 
 with scenarios
@@ -58,6 +59,7 @@ test "not even an admin can see or change another buyer's course" {
     id = meg.send(Server.courses.add("Spring"))
     expect admin.send(Server.courses.list()).is_empty()
     expect admin.send(Server.courses.overview(id)) fails e and e.kind is :not_found
+    expect admin.send(Server.courses.delete(id)) fails e and e.kind is :not_found
     expect admin.send(Server.courses.enroll(id, ann)) fails e and e.kind is :not_found
     expect admin.send(Server.courses.unenroll(id, ann)) fails e and e.kind is :not_found
     expect admin.send(Server.courses.rename(id, Edit.of("Spring", "Mine"))) fails e
@@ -88,5 +90,23 @@ test "a buyer starts a course, renames it, and changes who is on it" with test_t
     tab.visit("/")
     expect tab.texts(css(".course-cards h2")) == ["Spring"]
       and tab.is_visible("1 trainee · 0 sessions")
+  })
+}
+
+test "a course can be deleted until its first session opens" with test_tabs {
+  play(() => {
+    mill = new_mill()
+    mill.lay_out(1, ["News"])
+    if each(true, false) {
+      mill.open_session(1)
+      expect mill.meg.send(Server.courses.delete(mill.id)) fails e
+        and e.message == "This course has held a session, so it can only be closed."
+      return
+    }
+
+    tab = mill.meg.open_tab("/courses/{mill.id}")
+    tab.click("Delete course")
+    tab.click("Delete")
+    expect tab.address() == "/" and mill.meg.send(Server.courses.list()).is_empty()
   })
 }

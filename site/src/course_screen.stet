@@ -1,6 +1,7 @@
 // A course, as the buyer who runs it sees it.
 import editing { Draft }
 import locale
+import router
 import widgets/dialog
 import ../../src/closing
 import ../../src/courses { Overview }
@@ -28,6 +29,7 @@ view CourseScreen(id: Text) at "/courses/{id}" in Shell {
     } else {
       <div class="row">
         <button class="ghost" on.click={@is_renaming = true}>"Rename"</button>
+        if @course.sessions.is_empty() { <DeleteButton course={@course}/> }
         if @course.phase is :between_sessions and not @course.sessions.is_empty() {
           <button on.click={@is_closing = true}>"Close course"</button>
         }
@@ -85,6 +87,20 @@ view SessionList(course: Overview, rows: List<KeyRow>) {
       }
     </ul>
   </section>
+}
+
+view DeleteButton(course: Overview) {
+  <button
+    class="ghost"
+    on.click={
+      if await dialog.confirm("Delete {course.title}?", accept: "Delete", is_destructive: true) {
+        await Server.courses.delete(course.id)
+        router.replace("/")
+      }
+    }
+  >
+    "Delete course"
+  </button>
 }
 
 view RenameDialog(course: Overview, on.close) {
