@@ -59,9 +59,15 @@ main > .back + * { margin-top: 0.5rem }
 }
 .floor .tag { font-size: 1.15rem }
 .floor .named-grade { min-width: 5.25rem }
+.floor small { white-space: normal }
 .repeat { color: var(--primary-text); font-weight: 600 }
+.beside { --column-width: 19rem }
+.row.heading { flex: 1 1 auto; overflow-wrap: anywhere }
+.picker { display: grid; gap: 0.4rem }
+.picker input { width: 100% }
 .halves { --column-width: 24rem }
 .pick { align-items: end; padding: 0.75rem; border-radius: var(--radius); background: var(--muted) }
+.pick > button { align-self: end }
 .pick > div { flex: 0 0 5.5rem }
 
 @media print { .screen-only { display: none } }

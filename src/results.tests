@@ -87,12 +87,12 @@ test "the buyer closes a course, and sees who is strict and who is inconsistent"
     expect column(tab, "standings", 5) == ["0.83 below", "0.50 below", "–"]
     expect column(tab, "standings", 6) == ["6", "6", "0"]
 
-    expect column(tab, "tallies", 1) == ["Cartons", "News", "Office", "Wet"]
+    expect column(tab, "tallies", 1)
+      == ["Cartons Mostly graded lower", "News Mostly graded lower", "Office", "Wet"]
     expect column(tab, "tallies", 2) == ["B", "C", "A", "D"]
     expect column(tab, "tallies", 3) == ["2", "3", "1", "1"]
     expect tab.texts(css(".counts span"))
       == ["A×1", "C×3", "B×1", "C×1", "D×3", "A×1", "E×1", "D×1"]
-    expect column(tab, "tallies", 5) == ["Mostly graded lower", "Mostly graded lower", "", ""]
 
     tab.click(css(".group a", text: "Bo"))
     expect tab.texts(css("h1")) == ["Bo"] and tab.texts(css(".summary h2")) == ["Inconsistent"]

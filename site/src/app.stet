@@ -13,6 +13,7 @@ import ./session_screen
 import ./sign_in { SignInForm }
 import ./tags_screen
 import ./training_screen
+import ./welcome { Welcome }
 
 // The page's settings, which an ordinary app leaves as they are.
 const config = site.Config {}
@@ -22,6 +23,7 @@ const config = site.Config {}
 view ErrorPage(error: CallError) at else in Lobby {
   // If a session has just ended, the layout is already offering a sign-in.
   if error.kind is :signed_out and not Server.session_ended {
+    <Welcome/>
     <SignInForm/>
   } else {
     <h1>{error.message}</h1>

@@ -23,7 +23,7 @@ view CourseScreen(id: Text) at "/courses/{id}" in Shell {
   <title>{@course.title}</title>
   <BackLink href="/">"Courses"</BackLink>
   <header>
-    <div class="row"><h1>{@course.title}</h1><PhaseBadge phase={@course.phase}/></div>
+    <div class="row heading"><h1>{@course.title}</h1><PhaseBadge phase={@course.phase}/></div>
     if @course.phase is :closed {
       <a class="button primary" href="/courses/{id}/results">"See the results"</a>
     } else {
@@ -36,7 +36,7 @@ view CourseScreen(id: Text) at "/courses/{id}" in Shell {
       </div>
     }
   </header>
-  <div class="columns">
+  <div class="columns beside">
     <SessionList course={@course} rows={@rows}/>
     <Roster course={@course}/>
   </div>

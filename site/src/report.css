@@ -1,5 +1,6 @@
 .summary { display: grid; gap: 0.4rem; padding: 1.5rem; border-radius: var(--radius); background: var(--verdict-tint) }
-.summary h2 { color: var(--verdict); font-size: 1.9rem }
+.summary h2 { color: var(--verdict); font: 700 1.9rem/1.2 var(--font-heading) }
+.summary p, .reference small { margin: 0 }
 .summary p { max-width: 46rem }
 
 .samples { display: grid; grid-template-columns: repeat(auto-fill, minmax(min(19rem, 100%), 1fr)); gap: 1rem; padding: 0; list-style: none }

@@ -1,4 +1,4 @@
-.counts { display: flex; gap: 2px; width: min(22rem, 55vw) }
+.counts { display: flex; gap: 2px; width: min(26rem, 85vw) }
 .counts span {
   flex-basis: 0;
   padding: 0.15rem 0.3rem;
@@ -8,4 +8,7 @@
   font-size: 0.85em;
   font-weight: 600;
   text-align: center;
+  white-space: nowrap;
 }
+
+@media (min-width: 40rem) { .counts { width: min(26rem, 36vw) } }

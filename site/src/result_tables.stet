@@ -61,7 +61,6 @@ pub view SampleTable(samples: List<SampleTally>) {
     data_table.column("reference", "Reference"),
     data_table.column("times_out", "Times out"),
     data_table.column("given", "Grades given", has_data: false),
-    data_table.column("drift", "Worth a look", has_data: false),
   ]
   live table = data_table.table(samples, sample => sample.name, @columns, default_sort: "name")
 
@@ -73,11 +72,13 @@ pub view SampleTable(samples: List<SampleTally>) {
     <data_table.Table table={@table} label="Samples">
       view cell(sample, field) {
         match field {
-          "name" => "{sample.name}"
+          "name" => {
+            {sample.name}
+            if drift(sample) is some(warning) { " " <span class="badge warning">{warning}</span> }
+          }
           "reference" => <GradeChip grade={sample.reference}/>
           "times_out" => "{sample.times_out}"
-          "given" => <GradeCounts given={sample.given}/>
-          else => if drift(sample) is some(warning) { <span class="badge warning">{warning}</span> }
+          else => <GradeCounts given={sample.given}/>
         }
       }
     </data_table.Table>

@@ -53,6 +53,9 @@ view Group(course_id: Str, verdict: Verdict, members: List<Standing>) {
         <li><a href="/courses/{course_id}/results/{member.id}">{member.name}</a></li>
       }
     </ul>
+    if not members.is_empty() {
+      <small class="muted wide-only">{verdicts.meaning(verdict)}</small>
+    }
   </div>
 }
 

@@ -16,7 +16,7 @@ pub view Roster(course: Overview) {
     <ul class="list roster" tabindex="-1">
       for trainee in course.trainees { <TraineeRow course={course} trainee={trainee}/> }
     </ul>
-    if course.phase != :closed { <TraineePicker course={course}/> }
+    if course.phase != :closed { <div class="picker"><TraineePicker course={course}/></div> }
   </section>
 }
 

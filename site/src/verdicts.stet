@@ -5,7 +5,7 @@ pub table title(verdict: Verdict) -> Str {
   :on_the_mark  => "On the mark"
   :strict       => "Steadily too strict"
   :generous     => "Steadily too generous"
-  :scattered    => "Steady, but off both ways"
+  :scattered    => "Steady, but off the mark"
   :inconsistent => "Inconsistent"
   :untested     => "No repeats graded"
 }
