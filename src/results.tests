@@ -104,6 +104,7 @@ test "a bale that had the wrong tag is left out of everyone's results" {
     mill = graded_mill()
     (cartons, news) = (mill.number_of("Cartons"), mill.number_of("News"))
     tab = mill.meg.open_tab("/courses/{mill.id}/sessions/3")
+    tab.click("Which is which")
     for label in ["Leave out {cartons}", "Leave out {news}", "Count {news}"] { tab.click(label) }
     expect tab.count(css(".badge", text: "Left out")) == 1
     mill.close()

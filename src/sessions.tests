@@ -161,6 +161,8 @@ test "the buyer watches grades come in, and is warned if someone hasn't finished
     tab.click("Finish session")
     expect tab.is_visible("There are still bales to be graded by Bo.")
     tab.click("Finish")
+    expect tab.is_visible("Reopen session") and not tab.is_visible("News")
+    tab.click("Which is which")
     expect tab.is_visible("News")
   })
 }

@@ -38,9 +38,9 @@ pub view OpenedSession(
     </div>
   </header>
 
-  // Trainees are in the room while a session is open, so nothing shows until the buyer asks.
-  <ProgressTable progress={progress} bales={@bales} hides_grades={held.is_open}/>
-  <details class="key" open={not held.is_open}>
+  // Trainees may be looking over her shoulder, so until the course closes she has to ask for these.
+  <ProgressTable progress={progress} bales={@bales} hides_grades={course.phase != :closed}/>
+  <details class="key" open={course.phase is :closed}>
     <summary>"Which is which"</summary>
     <p class="muted">
       "{floor.describe_mix(@bales)}."
