@@ -68,6 +68,7 @@ test "nothing changes a closed course's results" {
 
     mill.set_reference("News", :reject)
     expect mill.meg.send(Server.results.of_class(mill.id)) == before
+    expect mill.key_row("News").reference is :fair
   })
 }
 

@@ -5,7 +5,7 @@ import server/backend { After, Tx, User }
 import server/private_rows { Private }
 import ../share/grades { Grade }
 import ./access { Buyer }
-import ./state { Bale, Course, Number, Showing, State }
+import ./state { AnswerKey, Bale, Course, Number, Showing, State }
 
 // One of the buyer's samples, and where it comes in a course. That includes the next session.
 pub data KeyRow {
@@ -21,13 +21,25 @@ pub KeyRow is fields.Fields
 export query key(user: User, db: State, id: Text) -> List<KeyRow> {
   buyer = access.as_buyer(user)
   showings = showings_by_sample(db, buyer, id)
-  buyer.samples(db).map((sample_id, sample) => KeyRow {
+  rows = buyer.samples(db).map((sample_id, sample) => KeyRow {
     sample_id,
     name: sample.name,
     reference: sample.reference,
     is_retired: sample.is_retired,
     showings: showings.get(sample_id) else [],
   })
+
+  if buyer.course(db, id).phase != :closed { return rows }
+  answers = buyer.answer_key(db, id)
+  rows.map(row => as_it_closed(row, answers))
+}
+
+// A sample may have been edited since, but a closed course's key should agree with its results.
+fn as_it_closed(row: KeyRow, answers: AnswerKey) -> KeyRow {
+  revealed = answers.samples.first_where(
+    it => it.showings.any(showing => row.showings.has(showing))
+  ) else return row
+  KeyRow { ..row, name: revealed.name, reference: revealed.reference }
 }
 
 // Each sample's showings are in the order of their sessions.
