@@ -49,15 +49,26 @@ pub fn Course.is_open(self, session: Int) -> Bool {
   @phase is :grading and session == @sessions.size
 }
 
-pub fn Course.is_grading(self, number: Number) -> Bool {
-  @phase is :grading and @sessions.last() is some(latest) and latest.numbers.has(number)
-}
-
 pub fn Course.session_of(self, number: Number) -> Int? {
   @sessions.find_where(session => session.numbers.has(number)).map(index => index + 1)
 }
 
+// The rules and the mutations both call this and `has_shown`, so only these two claims would
+// notice a mistake in either.
+pub fn Course.is_grading(self, number: Number) -> Bool {
+  claim result
+    == (@phase == :grading
+      and @sessions.size > 0
+      and @sessions[@sessions.size - 1].numbers.has(number))
+
+  @phase is :grading and @sessions.last() is some(latest) and latest.numbers.has(number)
+}
+
 pub fn Course.has_shown(self, number: Number) -> Bool {
+  claim result == (any session in @sessions {
+    any shown in session.numbers { shown == number }
+  })
+
   @sessions.any(session => session.numbers.has(number))
 }
 
