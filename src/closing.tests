@@ -3,6 +3,7 @@ import ./account { signed_in }
 import ./main { play }
 import ./mill { graded_mill, new_mill }
 import ./sessions
+import ./training
 
 with scenarios
 
@@ -41,6 +42,8 @@ test "only its buyer closes a course, between sessions, and as she last saw it" 
     mill.finish_session(1)
 
     closing = Server.closing.close(Seen.of(mill.meg.send(Server.closing.readiness(mill.id))))
+    expect signed_in("admin").send(Server.closing.readiness(mill.id)) fails e
+      and e.kind is :not_found
     expect mill.ann.send(closing) fails e and e.kind is :forbidden
     expect signed_in("admin").send(closing) fails e and e.kind is :not_found
     mill.start_session(2, ["News"])
@@ -82,5 +85,21 @@ test "the key has the references as they were at the close, and only the samples
     mill.close()
     revealed = mill.ann.send(Server.results.mine(mill.id)).samples
     expect revealed.map(it => (copy it.name, it.reference, it.looks.size)) == [("News", :good, 1)]
+  })
+}
+
+test "a course closes whole or not at all, even if the server crashes or its disk fails" {
+  play(() => {
+    mill = new_mill()
+    mill.start_session(1, ["News"])
+    mill.finish_session(1)
+    closing = Server.closing.close(Seen.of(mill.meg.send(Server.closing.readiness(mill.id))))
+    same_call = mill.meg.with_header("idempotency-key", "closing")
+    _ = simulate(() => same_call.post_call(closing))
+    is_closed = mill.ann.send(Server.training.sheet(mill.id)).course.phase is :closed
+    expect is_closed != (mill.ann.send(Server.results.mine(mill.id)) fails _)
+
+    same_call.send(closing)
+    expect mill.ann.send(Server.results.mine(mill.id)).samples.size == 1
   })
 }

@@ -1,5 +1,5 @@
 import test_tabs { css }
-import server/scenarios { becomes_true }
+import server/scenarios { becomes_true, wait }
 import ./account { signed_in }
 import ./courses
 import ./main { play }
@@ -54,7 +54,7 @@ test "only the latest session can be reopened or finished" {
   })
 }
 
-test "only the course's buyer opens or finishes a session, or leaves a bale out" {
+test "only the course's buyer opens, watches or finishes a session, or leaves a bale out" {
   play(() => {
     mill = new_mill()
     mill.start_session(1, ["News"])
@@ -66,6 +66,10 @@ test "only the course's buyer opens or finishes a session, or leaves a bale out"
       expect mill.ann.send(call) fails e and e.kind is :forbidden
       expect signed_in("admin").send(call) fails e and e.kind is :not_found
     }
+
+    watching = Server.sessions.progress(mill.id, 1)
+    expect mill.ann.send(watching) fails e and e.kind is :forbidden
+    expect signed_in("admin").send(watching) fails e and e.kind is :not_found
   })
 }
 
@@ -183,5 +187,38 @@ test "the course's key has each sample's number in each session that's been held
       "News", "C", "{first_news}", "{mill.number_of("News")}",
       "Wet", "D", "{wet}", "",
     ]
+  })
+}
+
+test "a session opens once if the reply is lost, and not if its bales changed meanwhile"
+    with test_tabs {
+  play(() => {
+    mill = new_mill()
+    mill.lay_out(1, ["News"])
+    tab = mill.meg.open_tab("/courses/{mill.id}/sessions/1")
+    tab.click("Open for grading")
+    mill.lay_out(1, ["Wet"])
+    wait(15s)
+    tab.click("Open")
+    expect tab.has_text(css("body"), "changed since")
+    expect mill.meg.send(Server.courses.overview(mill.id)).sessions.is_empty()
+
+    tab.click("Open for grading")
+    tab.set_network(:lost_reply(1))
+    tab.click("Open")
+    expect becomes_true(45s, () => tab.is_visible("Finish session"))
+    expect mill.meg.send(Server.courses.overview(mill.id)).sessions.map(it => it.bale_count) == [2]
+  })
+}
+
+test "a trainee who opens the buyer's address is told why they can't see it" with test_tabs {
+  play(() => {
+    mill = new_mill()
+    mill.start_session(1, ["News"])
+    tab = mill.ann.open_tab("/courses/{mill.id}/sessions/1")
+    expect tab.is_visible("Only a senior buyer can do that.")
+    expect not tab.received_text().contains("News")
+    expect mill.meg.open_tab("/courses/{mill.id}/sessions/3")
+      .is_visible("This course has no session 3.")
   })
 }
