@@ -2,7 +2,7 @@ import test_tabs { css }
 import server/scenarios { TestClient }
 import ./account { signed_in }
 import ./main { play }
-import ./mill { new_mill }
+import ./mill { graded_mill, new_mill }
 import ./people { invited }
 
 with scenarios
@@ -108,5 +108,21 @@ test "a course can be deleted until its first session opens" with test_tabs {
     tab.click("Delete course")
     tab.click("Delete")
     expect tab.address() == "/" and mill.meg.send(Server.courses.list()).is_empty()
+  })
+}
+
+test "a closed course's trainee can take another, and the newest is listed first" with test_tabs {
+  play(() => {
+    mill = graded_mill()
+    mill.close()
+    fall = mill.meg.send(Server.courses.add("Fall"))
+    mill.meg.send(Server.courses.enroll(fall, mill.trainee_id("Ann")))
+    (megs, anns) = (mill.meg.open_tab("/"), mill.ann.open_tab("/"))
+    expect megs.texts(css(".course-cards .card > *")) == [
+      "Fall", "1 trainee · 0 sessions", "Open",
+      "Spring", "2 trainees · 3 sessions", "Closed",
+    ]
+    expect anns.texts(css(".course-cards .card > *"))
+      == ["Fall", "With Meg", "Open", "Spring", "With Meg", "Closed"]
   })
 }

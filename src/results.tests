@@ -7,6 +7,7 @@ import ./main { play }
 import ./mill { graded_mill, new_mill }
 import ./people { invited }
 import ./training
+import ./sessions
 
 with scenarios, test_tabs
 
@@ -43,6 +44,19 @@ test "an inconsistent trainee sees each number that a sample had, and what they 
     showings = mill.key_row("Cartons").showings + mill.key_row("News").showings
     expect tab.texts(css(".repeated .tag")) == showings.map(showing => "{showing.number}")
     expect tab.texts(css(".repeated .looks div")) == [1, 3, 1, 2, 3].map(n => "Session {n}")
+  })
+}
+
+test "the sample with the widest difference comes first" {
+  play(() => {
+    mill = graded_mill()
+    mill.meg.send(Server.sessions.set_open(mill.id, 3, true))
+    mill.grade(mill.ann, [("News", :reject)])
+    mill.finish_session(3)
+    mill.close()
+    tab = mill.ann.open_tab("/training/{mill.id}")
+    expect tab.texts(css(".repeated .heading > *"))
+      == ["News", "1 grade apart", "Cartons", "Same grade"]
   })
 }
 

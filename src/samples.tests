@@ -52,16 +52,16 @@ test "nobody else sees a buyer's samples, and a trainee can't keep any" {
   })
 }
 
-test "a buyer corrects a reference grade, retires the sample and brings it back" with test_tabs {
+test "a buyer retires a sample, corrects its reference grade and brings it back" with test_tabs {
   play(() => {
     meg = invited("meg", :buyer).0
     _ = add_sample(meg, "Cartons", :good)
     tab = meg.open_tab("/samples")
+    tab.click("Retire Cartons")
     tab.click("Edit Cartons")
     tab.type("Reference grade", "reject")
     tab.click("Save")
     expect tab.texts(css("tbody .grade")) == ["E"]
-    tab.click("Retire Cartons")
     expect tab.is_visible("Retired")
     tab.click("Bring back Cartons")
     expect not tab.is_visible("Retired")

@@ -113,6 +113,7 @@ test "a trainee sees a session open, grades it, and finds it sealed afterward" w
     tab.click("Note on {news}")
     tab.type("What did you notice?", "Damp corner")
     tab.click("Save note")
+    for label in ["C, Fair, for {news}", "B, Good, for {news}"] { tab.click(label) }
     expect tab.texts(css("[aria-pressed=true] b")) == ["B"] and tab.is_visible("Damp corner")
     expect grades_of(mill, mill.ann, ["News", "Wet"]) == [some(:good), none]
 
