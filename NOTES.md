@@ -28,3 +28,29 @@ There are trainees, senior buyers and admins. An admin is a senior buyer who can
 10. Consistency compares only a trainee's own grades for the same sample. Reference grades and other trainees play no part in it.
 11. A sample that a trainee graded once is left out of their consistency.
 12. Nobody who always gave the same sample the same grade is called inconsistent, and nobody is called steady without having graded a sample twice.
+
+## Other rules
+**Samples**
+- A buyer's samples have different names, ignoring case.
+- A sample is never deleted. A retired one can't be laid out, but stays wherever it already is.
+- A corrected reference grade applies to every session of an open course. A closed course keeps the one that it closed with.
+
+**Sessions**
+- Numbers are drawn at random from 100 to 999, so a course has room for 900 bales. Another course may use the same numbers.
+- A sample is in a session at most once.
+- A course has one session open at most, and only the next one can be laid out. The latest can be reopened until another opens or the course closes.
+- "Pick for me" takes the repeats that have been out least, and as many as there are if the shelf runs short.
+- A trainee can skip a bale, and change or clear a grade while the session is open. They can't see a finished session's grades or notes until the course closes.
+- Until a course closes, the buyer can leave a bale out of everyone's results, as when it had the wrong tag. Trainees are told its number, but not its sample.
+
+**Courses**
+- A trainee who is taken off a course loses sight of it and is left out of its results. Their grades come back if they're added again before it closes.
+- A course can be deleted until its first session opens. After that it can only be closed, between sessions.
+- Closing reveals only the samples that were out in an opened session, with the buyer's reasons for each.
+
+**Verdicts**
+- Every two grades that a trainee gave one sample are a pair. They're *inconsistent* if their pairs are half a grade apart or more on average, whatever their lean.
+- Otherwise they're *steadily too strict* if they average half a grade or more below the reference, and at least half of their grades are below it. *Steadily too generous* is the same, but above. Samples that were graded once do count here.
+- Anyone else is *on the mark* if they miss by under half a grade on average, and otherwise *steady, but off the mark*.
+- Someone who graded no sample twice gets no verdict. One that rests on fewer than three repeated samples is marked as a hint.
+- A sample is flagged to the buyer if it got three grades or more, and over half of them were on one side of its reference.
