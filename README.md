@@ -12,7 +12,7 @@ Anyone can also join by themselves, unless share/joining.stet says otherwise, an
 ## What's proved, and what's tested
 [NOTES.md](NOTES.md) has the rules and the open questions. `stet prove` proves these, taking Stet's own libraries on trust:
 
-- **No answer to a trainee depends on the samples or on what's under a number,** and they get results only for a closed course that they're on (src/secrecy.stet). That covers the five calls that a trainee has, and their refusals. That the numbers themselves give no hint rests on their being drawn at random, which is only tested.
+- **Nothing that a trainee is told about a course comes from the buyer's private samples or her record of the numbers** (src/secrecy.stet). Their results come from a copy, and they get those only for a closed course that they're on. That covers their five calls about courses, and the refusals. That the numbers themselves give no hint rests on their being drawn at random, which is only tested.
 - **Only the buyer who owns a sample, or the record of a number, can look inside it** (src/main.stet, src/access.stet). The one copy that leaves her is the key that's written at closing.
 - **No mutation breaks these** (src/rules.stet): only its buyer changes a sample or a course; only its trainee changes a grade, and only while its session is open; a number that trainees have seen keeps its session and its sample; a closed course, its key and its grades never change.
 - **Consistency depends only on the grades given to samples that were graded twice or more** (src/scoring.stet), and not on any reference. Nobody who never wavered is called inconsistent, nobody gets a verdict without a repeat, and nobody is called strict or generous without a grade on that side. Gathering one trainee's grades by sample, the figures themselves, and where the lines between verdicts fall are only tested.
