@@ -1,5 +1,7 @@
 // How a trainee is judged. There are two separate questions: whether they agree with themselves,
 // and whether they agree with the reference.
+part proofs/scoring
+
 import fields
 import ../share/grades { Grade }
 
@@ -23,6 +25,11 @@ pub Lean is fields.Fields
 pub Score is fields.Fields
 
 pub fn score(samples: [Graded]) -> Score {
+  // The verdict is just the one that's due, and so are the figures that it rests on.
+  claim result.verdict == verdict_due(samples)
+  claim result.consistency.pairs == pairs_in(samples)
+  claim result.consistency.total_gap == gaps_in(samples)
+
   // Nobody is called inconsistent who always gave the same sample the same grade.
   claim if every sample in samples { is_unwavering(sample.grades) } {
     result.verdict != :inconsistent
@@ -42,8 +49,56 @@ pub fn score(samples: [Graded]) -> Score {
 
   (consistency, lean) =
     (consistency_of(samples.map(sample => copy sample.grades)), lean_of(samples))
+  proof misses_add_up(samples)
+  proof pairs_add_up(samples)
+  prove consistency.pairs == pairs_in(samples)
+  prove consistency.total_gap == gaps_in(samples)
+  prove (consistency.samples == 0) == (pairs_in(samples) == 0)
+  prove (consistency.samples == 0) == (every sample in samples { sample.grades.size < 2 })
+  prove if consistency.samples > 0 { misses_in(samples).size > 0 }
+  prove pairs_in(samples) >= 0
+  prove misses_in(samples).size == lean.below + lean.equal + lean.above
+  prove misses_in(samples).count(miss => miss < 0) == lean.below
+  prove misses_in(samples).count(miss => miss > 0) == lean.above
+  prove misses_in(samples).sum() == lean.steps_above - lean.steps_below
+  prove misses_in(samples).sum(miss => miss.abs()) == lean.steps_above + lean.steps_below
   Score { consistency, lean, verdict: verdict_for(consistency, lean) }
 }
+
+// "Verdicts" in NOTES.md, written a second time. It shares no helper with the code.
+pub spec fn verdict_due(samples: [Graded]) -> Verdict {
+  if pairs_in(samples) == 0 { return :untested }
+  if 2 * gaps_in(samples) >= pairs_in(samples) { return :inconsistent }
+
+  misses = misses_in(samples)
+  if 2 * misses.sum() <= -misses.size and 2 * misses.count(miss => miss < 0) >= misses.size {
+    return :strict
+  }
+
+  if 2 * misses.sum() >= misses.size and 2 * misses.count(miss => miss > 0) >= misses.size {
+    return :generous
+  }
+
+  if 2 * misses.sum(miss => miss.abs()) < misses.size { :on_the_mark } else { :scattered }
+}
+
+spec fn pairs_in(samples: [Graded]) -> Int { samples.sum(it => gaps_between(it.grades).size) }
+spec fn gaps_in(samples: [Graded]) -> Int { samples.sum(it => gaps_between(it.grades).sum()) }
+
+// How far apart every two of these grades are.
+spec fn gaps_between(grades: [Grade]) -> [Int] {
+  latest = grades.last() else return []
+  earlier = grades[..grades.size - 1]
+  gaps_between(earlier) + earlier.map(grade => steps_over(grade, latest).abs())
+}
+
+// How far each grade is above its reference.
+spec fn misses_in(samples: [Graded]) -> [Int] {
+  samples.flat_map(it => it.grades.map(grade => steps_over(grade, it.reference)))
+}
+
+// This goes by a grade's place in the scale, which starts with the best, and not by its points.
+spec fn steps_over(grade: Grade, other: Grade) -> Int { Int(other) - Int(grade) }
 
 spec fn is_unwavering(grades: [Grade]) -> Bool {
   every a in grades {
@@ -62,6 +117,8 @@ spec fn has_grade_above(sample: Graded) -> Bool {
 // This is given nothing but a trainee's own grades, in a list for each sample.
 fn consistency_of(samples: [List<Grade>]) -> Consistency {
   claim if every grades in samples { is_unwavering(grades) } { result.total_gap == 0 }
+  claim result.total_gap
+    == samples.filter(grades => grades.size >= 2).sum(grades => gap_from_above(grades))
 
   repeated = samples.filter(grades => grades.size >= 2)
   Consistency {
@@ -79,6 +136,7 @@ fn differing_pairs(grades: List<Grade>) -> Int {
 
 fn total_gap(grades: List<Grade>) -> Int {
   claim if is_unwavering(grades) { result == 0 }
+  claim result == gap_from_above(grades)
 
   grades.sum(high => grades.sum(low => steps_down(high, low)))
 }
@@ -131,4 +189,31 @@ pub proof fn only_own_repeats_count(these: [Graded], those: [Graded]) {
     == those.map(it => it.grades).filter(grades => grades.size >= 2)
   claim score(these).consistency == score(those).consistency
   claim (score(these).verdict == :inconsistent) == (score(those).verdict == :inconsistent)
+}
+
+// Wherever the lines are drawn, the plain cases must never be taken for one another.
+pub proof fn plain_cases_are_told_apart(samples: [Graded]) {
+  require any sample in samples { sample.grades.size >= 2 }
+
+  spec verdict = score(samples).verdict
+  spec is_steady = every sample in samples { is_unwavering(sample.grades) }
+  spec misses = misses_in(samples)
+  claim if every miss in misses { miss == 0 } { verdict == :on_the_mark }
+  claim if is_steady and every miss in misses { miss < 0 } { verdict == :strict }
+  claim if is_steady and every miss in misses { miss > 0 } { verdict == :generous }
+  claim if every sample in samples { never_agrees(sample.grades) } { verdict == :inconsistent }
+
+  prove every sample in samples {
+    if never_agrees(sample.grades) {
+      gaps_between(sample.grades).sum() >= gaps_between(sample.grades).size
+    }
+  } by {
+    disagreement_shows(sample.grades)
+  }
+}
+
+spec fn never_agrees(grades: [Grade]) -> Bool {
+  every j in 0..grades.size {
+    every i in 0..j { grades[i] != grades[j] }
+  }
 }
