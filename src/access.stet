@@ -57,8 +57,23 @@ pub fn Buyer.open_course(self, db: State, id: Str) -> Course {
 
 // What's under each number of one of her courses, in the order of the numbers.
 pub fn Buyer.bales(self, db: State, course_id: Str) -> Map<Number, Bale> {
+  claim if succeeds {
+    every number: Number {
+      result.get(number)?.sample_id == db.sample_under(course_id, number)
+    }
+  }
+
   var bales = Map<Number, Bale>()
   for row in db.bales.all().under(course_id) {
+    invariant every number: Number {
+      bales.get(number)?.sample_id
+        == if _rest.rows_left().has((course_id, number)) {
+          none
+        } else {
+          db.sample_under(course_id, number)
+        }
+    }
+
     stored = row.value()
     bales[row.key().1] = stored.read(@reader) else fail calls.not_found()
   }
@@ -122,6 +137,10 @@ pub fn Enrolled.answer_key(self, db: State) -> AnswerKey { answer_key_of(db, @co
 // ## Both
 
 fn marks_of(db: State, course_id: Str, trainee_id: Str) -> Map<Number, Mark> {
+  claim every number: Number {
+    result.get(number) == db.marks.row((course_id, trainee_id, number))
+  }
+
   Map.of(
     db.marks.all().under((course_id, trainee_id)).to_list(),
     ((key, mark)) => (key.2, copy mark),

@@ -7,7 +7,7 @@ import ./access { Buyer }
 import ./courses
 import ./laying_out
 import ./results
-import ./state { AnswerKey, Revealed, State }
+import ./state { AnswerKey, Number, Revealed, State }
 
 // What the buyer weighs before she closes. `untested` names those who haven't graded any sample
 // twice, and so would get no verdict.
@@ -48,14 +48,39 @@ export mutation close(user: User, now: Now, edit db: State, seen: Seen<Readiness
 // A sample that trainees never saw stays private, even if it was waiting for the next session. So
 // does what was under a number that's been left out.
 fn samples_shown(db: State, buyer: Buyer, id: Str) -> List<Revealed> {
+  claim if succeeds { db.is_true_key(id, result) }
+
   course = buyer.course(db, id)
+  showings_of = laying_out.showings_by_sample(db, buyer, id)
   var shown = List<Revealed>()
-  for sample_id, laid_out in laying_out.showings_by_sample(db, buyer, id) {
+  for sample_id, laid_out in showings_of {
+    invariant every entry in shown { db.is_true_entry(id, course, entry) }
+    invariant every entry in shown {
+      db.sample_of(id, entry) is some(done) and not _rest.has(done)
+    }
+
+    invariant every j in 0..shown.size {
+      every i in 0..j { db.sample_of(id, shown[i]) != db.sample_of(id, shown[j]) }
+    }
+
+    invariant every number: Number {
+      if state.counts(course, number) and db.sample_under(id, number) is some(under) {
+        _rest.has(under) or any entry in shown { db.sample_of(id, entry) == under }
+      }
+    }
+
     showings = laid_out.filter(showing => {
       course.has_shown(showing.number) and not course.left_out.has(showing.number)
     })
 
+    prove every number: Number {
+      state.times_listed(showings, number)
+        == if state.counts(course, number) { state.times_listed(laid_out, number) } else { 0 }
+    }
+
     if showings.is_empty() { continue }
+    prove state.times_listed(showings, showings[0].number) > 0
+    prove db.sample_under(id, showings[0].number) == sample_id
     sample = buyer.sample(db, sample_id)
     shown.push(Revealed {
       name: sample.name,
@@ -63,6 +88,9 @@ fn samples_shown(db: State, buyer: Buyer, id: Str) -> List<Revealed> {
       reasons: sample.reasons,
       showings,
     })
+
+    prove db.sample_of(id, shown[shown.size - 1]) == sample_id
+    prove db.is_true_entry(id, course, shown[shown.size - 1])
   }
 
   shown.sorted_by(sample => unicode.name_key(sample.name))

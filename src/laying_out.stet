@@ -5,7 +5,9 @@ import server/backend { After, Tx, User }
 import server/private_rows { Private }
 import ../share/grades { Grade }
 import ./access { Buyer }
-import ./state { AnswerKey, Bale, Course, Number, Showing, State }
+import ./state {
+  AnswerKey, Bale, Course, Number, Showing, State, are_in_their_sessions, times_listed,
+}
 
 // One of the buyer's samples, and where it comes in a course. That includes the next session.
 pub data KeyRow {
@@ -44,9 +46,46 @@ fn as_it_closed(row: KeyRow, answers: AnswerKey) -> KeyRow {
 
 // Each sample's showings are in the order of their sessions.
 pub fn showings_by_sample(db: State, buyer: Buyer, id: Str) -> Map<Text, List<Showing>> {
+  // Each number is listed once, under its own sample and with its own session.
+  claim if succeeds {
+    every sample_id, showings in result {
+      every number: Number {
+        times_listed(showings, number)
+          == if db.sample_under(id, number) == sample_id { 1 } else { 0 }
+      }
+    }
+  }
+
+  claim if succeeds {
+    every number: Number {
+      if db.sample_under(id, number) is some(sample_id) { result.has(sample_id) }
+    }
+  }
+
+  claim if succeeds {
+    db.courses.row(id) is some(held)
+      and every _, showings in result { are_in_their_sessions(held, showings) }
+  }
+
   course = buyer.course(db, id)
+  bales = buyer.bales(db, id)
   var showings = Map<Text, List<Showing>>()
-  for number, bale in buyer.bales(db, id) {
+  for number, bale in bales {
+    invariant every sample_id, listed in showings {
+      every other: Number {
+        times_listed(listed, other)
+          == if db.sample_under(id, other) == sample_id and not _rest.has(other) { 1 } else { 0 }
+      }
+    }
+
+    invariant every other: Number {
+      if db.sample_under(id, other) is some(sample_id) {
+        _rest.has(other) or showings.has(sample_id)
+      }
+    }
+
+    invariant every _, listed in showings { are_in_their_sessions(course, listed) }
+
     session = course.session_of(number) else course.next_session()
     edit earlier = showings.get_or_insert(bale.sample_id, [])
     earlier.push(Showing { session, number })

@@ -53,6 +53,11 @@ pub State is saved_state.Stored {
       keys_only_at_closing(before, after),
     )
     proved require kept_keys
+
+    // What follows is proved of every change, and never runs.
+    if not tx.skips_proof {
+      proved require are_new_keys_true(before, after)
+    }
   }
 }
 
@@ -104,6 +109,14 @@ fn keys_only_at_closing(before: State, after: State) -> Bool {
   })
 
   is_closing and has_key
+}
+
+spec fn are_new_keys_true(before: State, after: State) -> Bool {
+  every id: Text {
+    if after.answer_keys.row(id) is some(key) and before.answer_keys.row(id) != key {
+      after.is_true_key(id, key.samples)
+    }
+  }
 }
 
 // ## Sessions

@@ -1,5 +1,6 @@
 // What the server saves. rules.stet says how it may change, and access.stet says who may see it.
 part rules
+part true_key
 
 import server/members
 import server/private_rows { Private }

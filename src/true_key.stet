@@ -1,0 +1,70 @@
+// What it takes for an answer key to be true. Only proofs can use this file, so it may look inside
+// any private row.
+part of state
+
+// Whether `samples` say just what the buyer's record of the course does.
+pub spec fn State.is_true_key(self, id: Str, samples: [Revealed]) -> Bool {
+  course = @courses.row(id) else return false
+
+  is_each_right = every sample in samples { @is_true_entry(id, course, sample) }
+
+  // No sample is split over two entries, where its repeats wouldn't be compared.
+  is_each_whole = every j in 0..samples.size {
+    every i in 0..j { @sample_of(id, samples[i]) != @sample_of(id, samples[j]) }
+  }
+
+  is_complete = every number: Number {
+    if counts(course, number) and @sample_under(id, number) is some(sample_id) {
+      any sample in samples { @sample_of(id, sample) == sample_id }
+    }
+  }
+
+  is_each_right and is_each_whole and is_complete
+}
+
+// An entry describes one sample, and has just the numbers that count and were on that sample. It
+// has none twice, or a single grade would pass for a repeat.
+pub spec fn State.is_true_entry(self, id: Str, course: Course, entry: Revealed) -> Bool {
+  sample_id = @sample_of(id, entry) else return false
+  sample = @kept_sample(course.buyer_id, sample_id) else return false
+  entry.name == sample.name
+    and entry.reference == sample.reference
+    and entry.reasons == sample.reasons
+    and are_in_their_sessions(course, entry.showings)
+    and every number: Number {
+      times_listed(entry.showings, number)
+        == if counts(course, number) and @sample_under(id, number) == sample_id { 1 } else { 0 }
+    }
+}
+
+pub spec fn are_in_their_sessions(course: Course, showings: [Showing]) -> Bool {
+  every showing in showings {
+    if course.has_shown(showing.number) {
+      1 <= showing.session <= course.sessions.size
+        and course.sessions[showing.session - 1].numbers.has(showing.number)
+    }
+  }
+}
+
+pub spec fn counts(course: Course, number: Number) -> Bool {
+  course.has_shown(number) and not course.left_out.has(number)
+}
+
+pub spec fn times_listed(showings: [Showing], number: Number) -> Int {
+  showings.count(showing => showing.number == number)
+}
+
+pub spec fn State.sample_of(self, id: Str, entry: Revealed) -> Text? {
+  @sample_under(id, try entry.showings.first()?.number)
+}
+
+// The id of the sample that's under a number.
+pub spec fn State.sample_under(self, id: Str, number: Number) -> Text? {
+  stored = try @bales.row((id, number))
+  stored.read(private_rows.read_as(stored.owner))?.sample_id
+}
+
+pub spec fn State.kept_sample(self, buyer_id: Str, sample_id: Str) -> Sample? {
+  stored = try @samples.row((buyer_id, sample_id))
+  stored.read(private_rows.read_as(stored.owner))
+}
