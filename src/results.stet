@@ -1,5 +1,8 @@
 // The results of a closed course. They're made from its answer key, so they stay the same whatever
 // becomes of the samples.
+part true_results
+part proofs/results
+
 import calls
 import fields
 import server/backend { User }
@@ -8,7 +11,7 @@ import ./access
 import ./account
 import ./courses
 import ./scoring { Graded, Score }
-import ./state { AnswerKey, Course, Mark, Number, Revealed, State }
+import ./state { AnswerKey, Course, Mark, Number, Revealed, Showing, State }
 
 // One time that a sample was in front of a trainee.
 pub data Look { session: Int, key number: Number, grade: Grade?, note: Text }
@@ -17,16 +20,24 @@ pub data SampleReport { key name: Text, reference: Grade, reasons: Text, looks: 
 pub data Report { trainee: Text, score: Score, samples: List<SampleReport>, left_out: List<Number> }
 
 export query mine(user: User, db: State, id: Text) -> Report {
+  claim if succeeds { is_report_of(db, id, user.id, result) }
+
   me = access.as_trainee(db, user, id)
-  report(account.name_of(db, user.id), me.course, me.answer_key(db), me.marks(db))
+  (key, marks) = (me.answer_key(db), me.marks(db))
+  proof gathers_own_grades(db, id, user.id, key.samples, marks)
+  report(account.name_of(db, user.id), me.course, key, marks)
 }
 
 export query of_trainee(user: User, db: State, id: Text, trainee_id: Text) -> Report {
+  claim if succeeds { is_report_of(db, id, trainee_id, result) }
+
   buyer = access.as_buyer(user)
   course = buyer.course(db, id)
   trainee = courses.trainees_of(db, course).first_where(it => it.id == trainee_id)
     else fail calls.not_found("That person wasn't on this course.")
-  report(trainee.name, course, buyer.answer_key(db, id), buyer.marks(db, id, trainee_id))
+  (key, marks) = (buyer.answer_key(db, id), buyer.marks(db, id, trainee_id))
+  proof gathers_own_grades(db, id, trainee_id, key.samples, marks)
+  report(trainee.name, course, key, marks)
 }
 
 fn report(trainee: Str, course: Course, key: AnswerKey, marks: Map<Number, Mark>) -> Report {
@@ -45,6 +56,8 @@ fn report(trainee: Str, course: Course, key: AnswerKey, marks: Map<Number, Mark>
 
 // `marks` are one trainee's.
 pub fn score(samples: [Revealed], marks: Map<Number, Mark>) -> Score {
+  claim result == scoring.score(gathered(samples, marks))
+
   scoring.score(samples.map(it => Graded {
     reference: it.reference,
     grades: grades_for(it, marks),
@@ -68,6 +81,18 @@ pub Standing is fields.Fields
 pub SampleTally is fields.Fields
 
 export query of_class(user: User, db: State, id: Text) -> ClassResults {
+  // Each trainee is listed, with the score that their own grades earn.
+  claim if succeeds {
+    db.answer_keys.row(id) is some(published) and every standing in result.standings {
+      is_score_of(db, id, standing.id, published.samples, standing.score)
+    }
+  }
+
+  claim if succeeds {
+    db.courses.row(id) is some(course)
+      and result.standings.map(it => it.id) == courses.trainees_of(db, course).map(it => it.id)
+  }
+
   buyer = access.as_buyer(user)
   key = buyer.answer_key(db, id)
   var standings = List<Standing>()
@@ -79,7 +104,12 @@ export query of_class(user: User, db: State, id: Text) -> ClassResults {
   })
 
   for trainee in courses.trainees_of(db, buyer.course(db, id)) {
+    invariant every standing in standings {
+      is_score_of(db, id, standing.id, key.samples, standing.score)
+    }
+
     marks = buyer.marks(db, id, trainee.id)
+    proof gathers_own_grades(db, id, trainee.id, key.samples, marks)
     standings.push(Standing {
       id: trainee.id,
       name: trainee.name,

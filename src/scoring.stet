@@ -100,7 +100,7 @@ spec fn misses_in(samples: [Graded]) -> [Int] {
 // This goes by a grade's place in the scale, which starts with the best, and not by its points.
 spec fn steps_over(grade: Grade, other: Grade) -> Int { Int(other) - Int(grade) }
 
-spec fn is_unwavering(grades: [Grade]) -> Bool {
+pub spec fn is_unwavering(grades: [Grade]) -> Bool {
   every a in grades {
     every b in grades { a == b }
   }

@@ -1,0 +1,84 @@
+// Why the grades that results.stet gathers are those that its claims speak of.
+part of results
+
+spec fn gathered(key: [Revealed], marks: Map<Number, Mark>) -> [Graded] {
+  key.map(sample => Graded {
+    reference: sample.reference,
+    grades: sample.showings.filter_map(it => marks.get(it.number)?.grade),
+  })
+}
+
+proof fn gathers_own_grades(
+  db: State,
+  id: Str,
+  trainee_id: Str,
+  key: [Revealed],
+  marks: Map<Number, Mark>,
+) {
+  require every number: Number { marks.get(number) == db.marks.row((id, trainee_id, number)) }
+  claim gathered(key, marks) == own_grades(db, id, trainee_id, key)
+}
+
+proof fn repeats_are_real(db: State, id: Str, trainee_id: Str, entry: Revealed) {
+  require db.courses.row(id) is some(course) and db.is_true_entry(id, course, entry)
+
+  spec grades = grades_at(db, id, trainee_id, entry.showings)
+  claim if grades.size >= 2 { has_repeated(db, id, trainee_id) }
+  claim if not scoring.is_unwavering(grades) { has_wavered(db, id, trainee_id) }
+
+  spec showings = entry.showings
+  prove every showing in showings { state.times_listed(showings, showing.number) > 0 }
+  prove every j in 0..showings.size {
+    every i in 0..j {
+      if grade_at(db, id, trainee_id, showings[i].number) is not none
+          and grade_at(db, id, trainee_id, showings[j].number) is not none {
+        graded_twice(db, id, trainee_id, showings[i].number, showings[j].number)
+      }
+    }
+  }
+
+  two_grades_take_two_showings(db, id, trainee_id, showings)
+}
+
+proof fn two_grades_take_two_showings(db: State, id: Str, trainee_id: Str, showings: [Showing]) {
+  spec grades = grades_at(db, id, trainee_id, showings)
+  claim every grade in grades {
+    any showing in showings { grade_at(db, id, trainee_id, showing.number) == grade }
+  }
+
+  claim every showing in showings {
+    if grade_at(db, id, trainee_id, showing.number) is not none { grades.size >= 1 }
+  }
+
+  claim (grades.size >= 2) == any j in 0..showings.size {
+    any i in 0..j {
+      grade_at(db, id, trainee_id, showings[i].number) is not none
+        and grade_at(db, id, trainee_id, showings[j].number) is not none
+    }
+  }
+
+  if showings.size > 0 {
+    two_grades_take_two_showings(db, id, trainee_id, showings[..showings.size - 1])
+  }
+}
+
+proof fn no_repeat_is_missed(
+  db: State,
+  id: Str,
+  trainee_id: Str,
+  key: [Revealed],
+  a: Number,
+  b: Number,
+) {
+  require db.is_true_key(id, key) and graded_twice(db, id, trainee_id, a, b)
+  claim any sample in own_grades(db, id, trainee_id, key) { sample.grades.size >= 2 }
+
+  if key.find_where(entry => db.sample_of(id, entry) == db.sample_under(id, a)) is some(at) {
+    spec showings = key[at].showings
+    prove state.times_listed(showings, a) == 1 and state.times_listed(showings, b) == 1
+    prove any showing in showings { showing.number == a }
+    prove any showing in showings { showing.number == b }
+    two_grades_take_two_showings(db, id, trainee_id, showings)
+    prove own_grades(db, id, trainee_id, key)[at].grades.size >= 2
+  }
+}

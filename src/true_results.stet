@@ -1,0 +1,110 @@
+// What it takes for a trainee's results to be true. Only proofs can use this file.
+part of results
+
+// Whether a report has a trainee's own grade and note at each number of the key, and their score.
+spec fn is_report_of(db: State, id: Str, trainee_id: Str, report: Report) -> Bool {
+  key = db.answer_keys.row(id) else return false
+  is_score_of(db, id, trainee_id, key.samples, report.score)
+    and report.samples.size == key.samples.size
+    and every i, sample in key.samples {
+      shown = report.samples[i]
+      shown.name == sample.name
+        and shown.reference == sample.reference
+        and shown.reasons == sample.reasons
+        and shown.looks.size == sample.showings.size
+        and every j, showing in sample.showings {
+          mark = db.marks.row((id, trainee_id, showing.number))
+          look = shown.looks[j]
+          look.session == showing.session
+            and look.number == showing.number
+            and look.grade == mark?.grade
+            and look.note == (mark?.note else "")
+        }
+    }
+}
+
+// Whether a score comes from just this trainee's saved grades, gathered by the samples of a key.
+spec fn is_score_of(db: State, id: Str, trainee_id: Str, key: [Revealed], score: Score) -> Bool {
+  score == scoring.score(own_grades(db, id, trainee_id, key))
+}
+
+spec fn own_grades(db: State, id: Str, trainee_id: Str, key: [Revealed]) -> [Graded] {
+  key.map(sample => Graded {
+    reference: sample.reference,
+    grades: grades_at(db, id, trainee_id, sample.showings),
+  })
+}
+
+spec fn grades_at(db: State, id: Str, trainee_id: Str, showings: [Showing]) -> [Grade] {
+  showings.filter_map(it => grade_at(db, id, trainee_id, it.number))
+}
+
+// Rules 10 to 12 from end to end, in terms of the buyer's record and the saved grades. A trainee
+// gets a verdict just when they graded two numbers that were on one sample, and is only called
+// inconsistent if they gave two such numbers different grades.
+pub proof fn only_true_repeats_count(
+  db: State,
+  id: Str,
+  trainee_id: Str,
+  key: [Revealed],
+  graded: [Graded],
+) {
+  require db.is_true_key(id, key) and graded == own_grades(db, id, trainee_id, key)
+
+  spec verdict = scoring.score(graded).verdict
+  claim (verdict != :untested) == has_repeated(db, id, trainee_id)
+  claim if verdict == :inconsistent { has_wavered(db, id, trainee_id) }
+
+  prove every i in 0..key.size {
+    if graded[i].grades.size >= 2 { has_repeated(db, id, trainee_id) }
+  } by {
+    repeats_are_real(db, id, trainee_id, key[i])
+  }
+
+  prove every i in 0..key.size {
+    if not scoring.is_unwavering(graded[i].grades) { has_wavered(db, id, trainee_id) }
+  } by {
+    repeats_are_real(db, id, trainee_id, key[i])
+  }
+
+  prove every a: Number {
+    every b: Number {
+      if graded_twice(db, id, trainee_id, a, b) {
+        any sample in graded { sample.grades.size >= 2 }
+      }
+    }
+  } by {
+    no_repeat_is_missed(db, id, trainee_id, key, a, b)
+  }
+}
+
+spec fn has_repeated(db: State, id: Str, trainee_id: Str) -> Bool {
+  any a: Number {
+    any b: Number { graded_twice(db, id, trainee_id, a, b) }
+  }
+}
+
+spec fn has_wavered(db: State, id: Str, trainee_id: Str) -> Bool {
+  any a: Number {
+    any b: Number {
+      graded_twice(db, id, trainee_id, a, b)
+        and grade_at(db, id, trainee_id, a) != grade_at(db, id, trainee_id, b)
+    }
+  }
+}
+
+spec fn grade_at(db: State, id: Str, trainee_id: Str, number: Number) -> Grade? {
+  db.marks.row((id, trainee_id, number))?.grade
+}
+
+// Whether two numbers that count were on one sample, and this trainee graded both.
+spec fn graded_twice(db: State, id: Str, trainee_id: Str, a: Number, b: Number) -> Bool {
+  course = db.courses.row(id) else return false
+  a != b
+    and state.counts(course, a)
+    and state.counts(course, b)
+    and db.sample_under(id, a) is not none
+    and db.sample_under(id, a) == db.sample_under(id, b)
+    and grade_at(db, id, trainee_id, a) is not none
+    and grade_at(db, id, trainee_id, b) is not none
+}
