@@ -117,7 +117,7 @@ export mutation enroll(user: User, edit db: State, edit tx: Tx, id: Text, traine
     fail calls.invalid("That person's account has been disabled or removed.")
   }
 
-  if db.open_courses_of(trainee_id, course.buyer_id).first() is some(other) {
+  if db.open_courses_of(trainee_id, course.buyer_id).first() is some((_, other)) {
     name = account.name_of(db, trainee_id)
     fail calls.invalid("{name} is still on {other.title}. Close it, or take them off it, first.")
   }

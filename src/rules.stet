@@ -11,7 +11,11 @@ pub State is saved_state.Stored {
     // A new table won't compile until it's listed here. Give it a rule too.
     State { names: _, samples: _, courses: _, bales: _, marks: _, answer_keys: _ } = after
 
-    tx.guard_rule("only a buyer can set someone else's name", only_own_name(before, after, tx))
+    kept_names =
+      tx.keeps_rule("only a buyer can set someone else's name", only_own_name(before, after, tx))
+    proved require kept_names
+
+    // These two are proved at the end of this function.
     tx.guard_rule(
       "nobody is a trainee on their own course, or on two of a buyer's open courses",
       are_trainees_eligible(before, after),
@@ -57,8 +61,25 @@ pub State is saved_state.Stored {
     // What follows is proved of every change, and never runs.
     if not tx.skips_proof {
       proved require are_new_keys_true(before, after)
+      proved require if before.keeps_trainees_apart() { after.keeps_trainees_apart() }
+      proved require if before.uses_numbers_once() { after.uses_numbers_once() }
     }
   }
+
+  // The proofs of rules 4 and 7 start from rows that already obey them. So a new build tests all
+  // the saved courses as it starts, which is when `before` is empty.
+  fn invariants(before: State, after: State, edit checks: saved_state.Checks) {
+    are_sound = before.courses.size() > 0 or are_all_courses_sound(after)
+    checks.guard_rule("every saved course has eligible trainees and fresh numbers", are_sound)
+  }
+}
+
+fn are_all_courses_sound(db: State) -> Bool {
+  claim if result { db.keeps_trainees_apart() and db.uses_numbers_once() }
+
+  db.courses.all().to_list().all(((id, course)) => {
+    has_eligible_trainees(db, course) and has_fresh_numbers(db, id, course)
+  })
 }
 
 // ## People
@@ -72,10 +93,59 @@ fn only_own_name(before: State, after: State, tx: saved_state.Tx) -> Bool {
 fn are_trainees_eligible(before: State, after: State) -> Bool {
   after.courses.all_changes(before.courses, (_, _, new_course) => {
     course = new_course else return true
-    course.trainee_ids.all(id => {
-      id != course.buyer_id and after.open_courses_of(id, course.buyer_id).size <= 1
-    })
+    has_eligible_trainees(after, course)
   })
+}
+
+fn has_eligible_trainees(db: State, course: Course) -> Bool {
+  course.trainee_ids.all(id => id != course.buyer_id and is_on_one_at_most(db, id, course.buyer_id))
+}
+
+fn is_on_one_at_most(db: State, trainee_id: Str, buyer_id: Str) -> Bool {
+  claim if result {
+    every a: Text {
+      every b: Text {
+        if db.is_taking(trainee_id, buyer_id, a) and db.is_taking(trainee_id, buyer_id, b) {
+          a == b
+        }
+      }
+    }
+  }
+
+  open = db.open_courses_of(trainee_id, buyer_id)
+  prove every id: Text {
+    if db.is_taking(trainee_id, buyer_id, id) {
+      any row in open { row.0 == id }
+    }
+  }
+
+  open.size <= 1
+}
+
+// Whether someone is on a course that's open, and is this buyer's.
+spec fn State.is_taking(self, trainee_id: Str, buyer_id: Str, id: Str) -> Bool {
+  @courses.row(id) is some(course)
+    and course.buyer_id == buyer_id
+    and course.phase != :closed
+    and course.trainee_ids.has(trainee_id)
+}
+
+// Nobody is a trainee on their own course, or on two of a buyer's open ones.
+spec fn State.keeps_trainees_apart(self) -> Bool {
+  every id: Text {
+    if @courses.row(id) is some(course) {
+      not course.trainee_ids.has(course.buyer_id) and every other_id: Text {
+        if other_id != id and @courses.row(other_id) is some(other) { are_apart(course, other) }
+      }
+    }
+  }
+}
+
+spec fn are_apart(course: Course, other: Course) -> Bool {
+  course.buyer_id != other.buyer_id
+    or course.phase == :closed
+    or other.phase == :closed
+    or every trainee_id in course.trainee_ids { not other.trainee_ids.has(trainee_id) }
 }
 
 // ## Samples and courses
@@ -131,9 +201,38 @@ fn are_sessions_only_added(before: State, after: State) -> Bool {
 
 fn are_numbers_fresh(before: State, after: State) -> Bool {
   after.courses.all_changes(before.courses, (id, _, new_course) => {
-    numbers = new_course?.shown_numbers() else return true
-    Set.of(numbers).size == numbers.size and numbers.all(number => after.bales.has((id, number)))
+    course = new_course else return true
+    has_fresh_numbers(after, id, course)
   })
+}
+
+fn has_fresh_numbers(db: State, id: Str, course: Course) -> Bool {
+  claim if result {
+    every number: Number {
+      times_shown(course, number) <= 1
+        and if course.has_shown(number) { db.bales.row((id, number)) is not none }
+    }
+  }
+
+  numbers = course.shown_numbers()
+  prove every number: Number { times_shown(course, number) == numbers.count_of(number) }
+  Set.of(numbers).size == numbers.size and numbers.all(number => db.bales.has((id, number)))
+}
+
+// Each number that a course has shown was in one session, once, and has a sample under it.
+spec fn State.uses_numbers_once(self) -> Bool {
+  every id: Text {
+    if @courses.row(id) is some(course) {
+      every number: Number {
+        times_shown(course, number) <= 1
+          and if course.has_shown(number) { @bales.row((id, number)) is not none }
+      }
+    }
+  }
+}
+
+pub spec fn times_shown(course: Course, number: Number) -> Int {
+  course.sessions.sum(session => session.numbers.count_of(number))
 }
 
 fn only_unshown_bales(before: State, after: State, tx: saved_state.Tx) -> Bool {

@@ -13,6 +13,12 @@ import ./state { Number, Session, State }
 pub data Floor { course_id: Text, session: Int, numbers: List<Number> }
 
 export mutation open(user: User, now: Now, edit db: State, seen: Seen<Floor>) {
+  // The order of a session's numbers says nothing about how they were laid out.
+  claim if succeeds {
+    db.courses.row(seen.value.course_id)?.sessions.last() is some(opened)
+      and every i in 1..opened.numbers.size { opened.numbers[i - 1] <= opened.numbers[i] }
+  }
+
   (buyer, id) = (access.as_buyer(user), seen.value.course_id)
   var course = buyer.open_course(db, id)
   laying_out.check_is_next(course, seen.value.session)
@@ -21,6 +27,12 @@ export mutation open(user: User, now: Now, edit db: State, seen: Seen<Floor>) {
   }
 
   numbers = laying_out.waiting_bales(db, buyer, id).keys().sorted()
+  prove every number: Number { numbers.count_of(number) <= 1 }
+  prove every number in numbers {
+    not course.has_shown(number) and db.bales.row((id, number)) is not none
+  }
+
+  prove every number in numbers { state.times_shown(course, number) == 0 }
   seen.check_unchanged(Floor { course_id: id, session: course.next_session(), numbers })
   if numbers.is_empty() { fail calls.invalid("Lay out at least one sample first.") }
 

@@ -81,6 +81,14 @@ pub data CourseIndexes { buyer: store.Index<Text>, trainee: store.Index<Text> }
 
 pub CourseIndexes is store.Indexes<Text, Course> {
   fn add_keys(edit self, _id: Text, course: Course) {
+    claim every id: Text {
+      @trainee.has(id) == ((old @trainee).has(id) or course.trainee_ids.has(id))
+    }
+
+    claim every id: Text {
+      @buyer.has(id) == ((old @buyer).has(id) or id == course.buyer_id)
+    }
+
     @buyer.add(course.buyer_id)
     for id in course.trainee_ids { @trainee.add(id) }
   }
@@ -119,11 +127,11 @@ pub type State {
 
 pub State is store.Tables
 
-pub fn State.open_courses_of(self, trainee_id: Str, buyer_id: Str) -> List<Course> {
+pub fn State.open_courses_of(self, trainee_id: Str, buyer_id: Str) -> List<(Text, Course)> {
   @courses
     .all_with_key(it => it.trainee, trainee_id)
-    .values()
-    .filter(course => course.buyer_id == buyer_id and course.phase != :closed)
+    .to_list()
+    .filter(((_, course)) => course.buyer_id == buyer_id and course.phase != :closed)
 }
 
 pub const database = saved_state.Database<State>.new()

@@ -105,6 +105,19 @@ test "a number is shown once in a course, and has a sample" {
   expect not is_allowed("meg", db => add_session(edit db, [333, each(111, 333, 444)]))
 }
 
+test "saved courses that break either of those rules are noticed, as they would be at a start" {
+  var db = mill()
+  db.courses.put("idas", course_of("ida", ["ann", "meg"]))
+  expect are_all_courses_sound(db)
+  if each(true, false) {
+    db.courses.put("fall", course_of("meg", [each("meg", "ann")]))
+  } else {
+    add_session(edit db, [333, each(111, 333, 444)])
+  }
+
+  expect not are_all_courses_sound(db)
+}
+
 test "only its trainee changes a grade, while its session is open" {
   (grading, mark) = (mill_in(:grading), Mark { grade: :fair })
   expect is_allowed("ann", grading, db => db.marks.put(("spring", "ann", 222), mark))
