@@ -1,4 +1,6 @@
 // Laying samples out under fresh numbers, and the buyer's private record of which is which.
+part true_draw
+
 import calls
 import fields
 import server/backend { After, Tx, User }
@@ -103,12 +105,22 @@ export mutation add(
   session: Int,
   sample_ids: List<Text>,
 ) -> After<Addition, ()> {
+  // The draw reaches `save` as it was made.
+  claim succeeds and any shuffled_numbers(last) returned draw {
+    last == 999 and result.value == Addition { id, session, sample_ids, draw }
+  }
+
   After(Addition { id, session, sample_ids, draw: shuffled_numbers() })
 }
 
-fn shuffled_numbers() -> List<Number> {
+// A test passes a lower `last`, so that it can try every throw of the dice.
+fn shuffled_numbers(last: Number = 999) -> List<Number> {
+  claim every number: Number { result.count_of(number) == Int(number <= last) }
+
   var numbers = List<Number>()
-  for number in 100..=999 {
+  for number in 100..last + 1 {
+    invariant every other: Number { numbers.count_of(other) == Int(other < number) }
+
     numbers.push(number)
     numbers.swap(Random.below(numbers.size), numbers.size - 1)
   }
@@ -120,6 +132,9 @@ data Addition { id: Text, session: Int, sample_ids: List<Text>, draw: List<Numbe
 
 Addition is backend.Change {
   fn save(self, user: User, edit db: State, edit tx: Tx) {
+    claim if succeeds { follows_the_draw(old db, db, @id, @draw, @sample_ids) }
+    claim if succeeds { adds_only(old db, db, @id, @sample_ids, @sample_ids.size) }
+
     // The proof of the rules doesn't know this by itself in a `save`.
     if user.id != tx.user_id { panic("a change is made for the user who asked for it") }
 
@@ -129,19 +144,31 @@ Addition is backend.Change {
 
     // A sample can only be in one place at a time, so it's in a session at most once.
     var on_the_floor = Set.of(waiting_bales(db, buyer, @id).values().map(bale => bale.sample_id))
-    for sample_id in @sample_ids {
+    for done, sample_id in @sample_ids {
       // Only numbers that no trainee has seen are touched.
       invariant every key: (Text, Number) {
         identical(db.bales.row(key), (old db).bales.row(key))
           or (key.0 == @id and not course.has_shown(key.1) and db.bales.row(key)?.owner == buyer.id)
       }
 
+      invariant every number: Number {
+        if (old db).bales.row((@id, number)) is not none {
+          identical(db.bales.row((@id, number)), (old db).bales.row((@id, number)))
+        }
+      }
+
+      invariant every i in 0..done { on_the_floor.has(@sample_ids[i]) }
+      invariant adds_only(old db, db, @id, @sample_ids, done)
+      invariant follows_the_draw(old db, db, @id, @draw, @sample_ids)
+
       if on_the_floor.has(sample_id) { continue }
+      prove @sample_ids.find(sample_id) == done
       sample = buyer.sample(db, sample_id)
       if sample.is_retired { fail calls.invalid("{sample.name} has been retired.") }
 
       number = fresh_number(db, @id, course, @draw)
       db.bales.insert((@id, number), Private(buyer.id, Bale { sample_id }))
+      prove db.sample_under(@id, number) == sample_id
       on_the_floor.add(sample_id)
     }
   }
@@ -150,6 +177,10 @@ Addition is backend.Change {
 fn fresh_number(db: State, id: Str, course: Course, draw: [Number]) -> Number {
   claim if succeeds {
     not course.has_shown(result) and not db.bales.has((id, result))
+  }
+
+  claim if succeeds {
+    draw.find(result) is some(place) and every i in 0..place { is_used(db, id, course, draw[i]) }
   }
 
   for number in draw {

@@ -13,6 +13,63 @@ test "every number is in the draw once, in a different order each time" {
   expect draw != shuffled_numbers()
 }
 
+// Gives the throws that the digits of `left` stand for, where each die's sides are one digit's
+// base.
+type CountedDice { left: Int, outcomes: Int = 1 }
+
+CountedDice is Random {
+  fn below(edit self, sides: Int) -> Int {
+    throw = @left % sides
+    @left /= sides
+    @outcomes *= sides
+    throw
+  }
+
+  forward bytes
+}
+
+test "every order of a draw is as likely as any other" {
+  var orders = Set<List<Number>>()
+  for outcome in 0..120 {
+    var dice = CountedDice { left: outcome }
+    with Random = edit dice { orders.add(shuffled_numbers(last: 104)) }
+    expect dice.outcomes == 120
+  }
+
+  expect orders.size == 120
+}
+
+// Of the 2,500 pairs, chance gives 1,250, give or take 145. These limits are five times that away.
+fn are_well_mixed(these: [Number], those: [Number]) -> Bool {
+  lower = these.sum(a => those.count(b => a < b))
+  these.size == 50 and those.size == 50 and 525 < lower < 1975
+}
+
+test "repeats that are asked for first, as Pick for me does, get no lower or higher numbers" {
+  set_time_limit(2m)
+  play(() => {
+    mill = new_mill()
+    ids = List.filled_by(100, i => add_sample(mill.meg, "Sample {i}", :fair))
+    mill.meg.send(Server.laying_out.add(mill.id, 1, ids[..50]))
+    mill.open_session(1)
+    mill.meg.send(Server.laying_out.add(mill.id, 2, ids))
+
+    rows = mill.meg.send(Server.laying_out.key(mill.id))
+    repeats = rows.filter(row => row.showings.size == 2)
+    were = repeats.map(row => row.showings[0].number)
+    are = repeats.map(row => row.showings[1].number)
+    expect are_well_mixed(
+      are,
+      rows.filter(row => row.showings.size == 1).map(row => row.showings[0].number),
+    )
+
+    // Nor do they keep the order that they had last time.
+    expect are_well_mixed(are, were)
+    places = List.filled_by(50, i => i)
+    expect places.sorted_by(i => were[i]) != places.sorted_by(i => are[i])
+  })
+}
+
 test "a sample is in a session once, even if it's added from several tabs at the same time" {
   play(() => {
     mill = new_mill()
