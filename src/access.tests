@@ -6,6 +6,7 @@ import ./main { play }
 import ./mill { Mill }
 import ./people { invited }
 import ./samples { add_sample }
+import ./secrecy { TraineeCall }
 import ./courses
 import ./training
 import ./results
@@ -49,22 +50,62 @@ const only_for_admins = """
   /_calls/people/set_disabled
   """
 
-const only_for_buyers = """
-  /_calls/* except /_calls/training/* /_calls/account/* /_calls/reset/* /_calls/session
-  /_calls/sign_out /_calls/results/mine
+// These aren't given the State, so they have nothing of a course to give away.
+const account_calls: [Str] = [
+  "account/join", "account/sign_in", "account/change_password", "account/is_buyer",
+  "account/is_admin", "reset/send_link", "reset/set_password", "session", "sign_out",
+]
+
+// There's no * among the exceptions. So a trainee has to be refused any new call, until it has been
+// added to the proofs in secrecy.stet.
+fn only_for_buyers() -> Text {
+  allowed = TraineeCall.all.map(call => call.route) + account_calls
+  "/_calls/* except {allowed.map(route => "/_calls/{route}").join(" ")}"
+}
+
+const buyer_calls = """
+  closing/readiness closing/close
+  courses/list courses/overview courses/add courses/rename courses/delete courses/enroll courses/unenroll
+  laying_out/key laying_out/add laying_out/put_back
+  people/list people/invite people/withdraw people/set_role people/set_disabled
+  results/of_trainee results/of_class
+  samples/list samples/add samples/update samples/set_retired
+  sessions/open sessions/set_open sessions/set_left_out sessions/progress
   """
+
+// The first test only prints a note about a route that it can't get to work, so this one makes
+// sure that no new route goes unnoticed.
+test "every route is a buyer's, or is in the secrecy proofs, or has no data" with scenarios {
+  play(() => {
+    names = buyer_calls.words().list() + TraineeCall.all.map(call => call.route) + account_calls
+    known = names.map(name => "POST /_calls/{name}")
+      + ["POST /_calls/live", "GET /*", "GET /assets/*", "GET /healthz"]
+    served = scenarios.served_routes().map(((method, path)) => "{method} {path}")
+    expect served.filter(route => not known.has(route)) == []
+    expect served.size == known.size
+  })
+}
 
 // A customer is a buyer and her trainee, with one course closed and one under way. This is called
 // for each of two, on one server.
 fn set_up_users(name: Str) -> Customer {
   (signed_out, admin) = (joined("old-{name}"), signed_in("admin"))
   expect signed_out.post("/_calls/sign_out", "").status() == 204
-  ((buyer, _), (trainee, trainee_id)) = (invited("buyer-{name}", :buyer), invited(name))
+  ((buyer, buyer_id), (trainee, trainee_id)) = (invited("buyer-{name}", :buyer), invited(name))
   (leaver, leaver_id) = invited("left-{name}", :buyer)
 
   admin.send(Server.people.invite("{name}'s guest", "guest-{name}@example.com", :trainee))
   guest = admin.send(Server.people.list()).filter(person => person.is_invited)[0].id
   admin.send(Server.people.withdraw(guest))
+
+  // She also takes a colleague's course, so that a trainee's calls have something to show her.
+  colleague = invited("colleague-{name}", :buyer).0
+  taken = colleague.send(Server.courses.add("{name}'s refresher"))
+  colleague.send(Server.courses.enroll(taken, buyer_id))
+
+  // Opening a session works only once, and the test only has someone try that first if the set-up
+  // is done with them. The trainee has yet to grade, so this one stands in.
+  onlooker = invited("onlooker-{name}").0
 
   sample: Text = "{name}'s sample"
   _ = add_sample(buyer, sample, :good)
@@ -91,11 +132,12 @@ fn set_up_users(name: Str) -> Customer {
   }
 
   Customer {
-    people: [copy buyer, copy trainee],
+    people: [copy buyer, colleague, copy trainee],
     staff: [copy admin],
     refused: [
       (signed_out, "/_calls/account/my_name"),
-      (trainee, only_for_buyers),
+      (trainee, "{only_for_buyers()} /_calls/sessions/open"),
+      (onlooker, only_for_buyers()),
       (buyer, only_for_admins),
     ],
     leavers: [(leaver, admin.new_call(Server.people.set_disabled(leaver_id, true)))],

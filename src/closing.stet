@@ -11,7 +11,7 @@ import ./state { AnswerKey, Number, Revealed, State }
 
 // What the buyer weighs before she closes. `untested` names those who haven't graded any sample
 // twice, and so would get no verdict.
-pub data Readiness { course_id: Text, session_count: Int, untested: List<Text> }
+pub data Readiness { course_id: Text, title: Text, session_count: Int, untested: List<Text> }
 
 export query readiness(user: User, db: State, id: Text) -> Readiness {
   readiness_of(db, access.as_buyer(user), id)
@@ -25,6 +25,7 @@ fn readiness_of(db: State, buyer: Buyer, id: Str) -> Readiness {
 
   Readiness {
     course_id: id,
+    title: course.title,
     session_count: course.sessions.size,
     untested: untested.map(trainee => copy trainee.name),
   }

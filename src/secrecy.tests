@@ -18,7 +18,7 @@ fn try_the_rest(mill: Mill, outsider: TestClient) {
   news = mill.key_row("News").sample_id
   bale = BaleId { course_id: mill.id, number: mill.floor(1).numbers[0] }
   guess = SampleDetails { name: "News", reference: :fair, reasons: "Why News is C." }
-  readiness = Readiness { course_id: mill.id, session_count: 1, untested: [] }
+  readiness = Readiness { course_id: mill.id, title: "Spring", session_count: 1, untested: [] }
   _ = outsider.post_call(Server.samples.update(news, Edit.of(guess, guess)))
   _ = outsider.post_call(Server.courses.rename(mill.id, Edit.of("Spring", "Mine")))
   _ = outsider.post_call(Server.closing.close(calls.Seen.of(readiness)))
