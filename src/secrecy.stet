@@ -98,3 +98,71 @@ pub fn no_results_before_closing(user: User, db: State, id: Text) -> Bool fails 
   _ = results.mine(user, db, id) catch _ { return true }
   db.courses.get(id) is some(course) and course.phase is :closed and course.trainee_ids.has(user.id)
 }
+
+// Take the grades, the notes and the answer keys from any other State, as long as it agrees on the
+// little that this trainee may see. They get the same answer or the same refusal.
+pub fn hidden_marks_make_no_difference(
+  user: User,
+  db: State,
+  other: State,
+  call: TraineeCall,
+  given: Arguments,
+) -> ProofOnly<Bool> fails nothing {
+  claim result
+
+  var real = copy db, swapped = copy db
+
+  // allow(lost-edit): both States are only for comparing.
+  swapped.marks = copy other.marks
+  swapped.answer_keys = copy other.answer_keys
+
+  proof results.only_own_marks_matter(real, swapped, given.course_id, user.id)
+  proof training.only_open_marks_matter(real, swapped, given.course_id, user.id)
+
+  // allow(lost-edit): the same goes here.
+  (in_real, in_swapped) =
+    (reply_to(user, edit real, call, given), reply_to(user, edit swapped, call, given))
+  proof_only(if look_alike(db, other, user.id, given.course_id) { identical(in_real, in_swapped) })
+}
+
+// A trainee may see their own grades and notes in the open session, and whether they graded each
+// earlier bale. Once the course has closed they may see all of their own, and its key. This calls
+// nothing in access.stet, or a mistake there would change the rule along with the code.
+spec fn look_alike(db: State, other: State, trainee_id: Str, id: Str) -> Bool {
+  course = db.courses.row(id) else return true
+  if not course.trainee_ids.has(trainee_id) { return true }
+
+  has_same_marks = every number: Number {
+    (here, there) =
+      (db.marks.row((id, trainee_id, number)), other.marks.row((id, trainee_id, number)))
+    if course.phase == :closed or course.is_grading(number) {
+      here == there
+    } else {
+      (here?.grade is none) == (there?.grade is none)
+    }
+  }
+
+  has_same_marks
+    and if course.phase == :closed { db.answer_keys.row(id) == other.answer_keys.row(id) }
+}
+
+// Someone who isn't on a course is refused just as if there were no courses at all.
+pub fn outsiders_learn_nothing(
+  user: User,
+  db: State,
+  call: TraineeCall,
+  given: Arguments,
+) -> ProofOnly<Bool> fails nothing {
+  claim result
+
+  // These aren't about one course. `training.my_courses` has a claim of its own.
+  if call is :my_courses | :my_name | :set_name { return proof_only(true) }
+  if db.courses.get(given.course_id)?.trainee_ids.has(user.id) == true { return proof_only(true) }
+
+  var real = copy db, empty = State {}
+
+  // allow(lost-edit): both States are only for comparing.
+  (in_real, in_empty) =
+    (reply_to(user, edit real, call, given), reply_to(user, edit empty, call, given))
+  proof_only(in_real is :refused(_) and identical(in_real, in_empty))
+}

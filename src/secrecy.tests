@@ -1,6 +1,6 @@
 // Each of these plays a scene twice, changing only a secret. The outsiders then try every route,
 // and the test fails if any of them is sent something different.
-import server/scenarios { TestClient, anonymous }
+import server/scenarios { Reply, TestClient, anonymous }
 import server/two_worlds
 import ./account { signed_in }
 import ./closing { Readiness }
@@ -78,5 +78,49 @@ test "a trainee can't tell another's grade, even once the course has closed" {
     mill.grade(mill.ann, [("News", :good)])
     mill.finish_session(1)
     mill.close()
+  })
+}
+
+test "a trainee can't tell another's note, whether or not the course has closed" {
+  set_time_limit(5m)
+  two_worlds.run(play, worlds => {
+    mill = new_mill()
+    mill.start_session(1, ["News"])
+    bale = mill.bale("News")
+    _ = worlds.secretly(owner: mill.bo, outsiders: [mill.ann], () => {
+      mill.bo.post_call(Server.training.set_note(bale, Edit.of("", "Damp corner")))
+    })
+
+    _ = mill.ann.send(Server.training.sheet(mill.id))
+    try_the_rest(mill, mill.ann)
+    mill.finish_session(1)
+    mill.close()
+  })
+}
+
+fn mark(trainee: TestClient, bale: BaleId, grade: Grade, note: Note) -> Reply {
+  _ = trainee.send(Server.training.set_note(bale, Edit.of("", note)))
+  trainee.post_call(Server.training.set_grade(bale, grade))
+}
+
+test "a trainee can't look up their own grade or note from a finished session" {
+  set_time_limit(5m)
+  two_worlds.run(play, worlds => {
+    mill = new_mill()
+    mill.start_session(1, ["News"])
+    bale = mill.bale("News")
+    _ = worlds.secretly_either(
+      owner: mill.meg,
+      outsiders: [mill.ann],
+      () => mark(mill.ann, bale, :prime, "Dry"),
+      () => mark(mill.ann, bale, :reject, "Wet"),
+    )
+
+    mill.finish_session(1)
+    mill.start_session(2, ["News"])
+
+    // An edit that began from the right note mustn't be refused differently from a wrong guess.
+    _ = mill.ann.post_call(Server.training.set_note(bale, Edit.of("Dry", "Damp")))
+    try_the_rest(mill, mill.ann)
   })
 }

@@ -5,22 +5,19 @@ part of results
 spec fn is_report_of(db: State, id: Str, trainee_id: Str, report: Report) -> Bool {
   key = db.answer_keys.row(id) else return false
   is_score_of(db, id, trainee_id, key.samples, report.score)
-    and report.samples.size == key.samples.size
-    and every i, sample in key.samples {
-      shown = report.samples[i]
-      shown.name == sample.name
-        and shown.reference == sample.reference
-        and shown.reasons == sample.reasons
-        and shown.looks.size == sample.showings.size
-        and every j, showing in sample.showings {
-          mark = db.marks.row((id, trainee_id, showing.number))
-          look = shown.looks[j]
-          look.session == showing.session
-            and look.number == showing.number
-            and look.grade == mark?.grade
-            and look.note == (mark?.note else "")
-        }
-    }
+    and report.samples == own_looks(db, id, trainee_id, key.samples)
+}
+
+pub spec fn own_looks(db: State, id: Str, trainee_id: Str, key: [Revealed]) -> [SampleReport] {
+  key.map(sample => SampleReport {
+    name: sample.name,
+    reference: sample.reference,
+    reasons: sample.reasons,
+    looks: sample.showings.map(showing => {
+      mark = db.marks.row((id, trainee_id, showing.number)) else Mark {}
+      Look { session: showing.session, number: showing.number, grade: mark.grade, note: mark.note }
+    }),
+  })
 }
 
 // Whether a score comes from just this trainee's saved grades, gathered by the samples of a key.
@@ -28,7 +25,7 @@ spec fn is_score_of(db: State, id: Str, trainee_id: Str, key: [Revealed], score:
   score == scoring.score(own_grades(db, id, trainee_id, key))
 }
 
-spec fn own_grades(db: State, id: Str, trainee_id: Str, key: [Revealed]) -> [Graded] {
+pub spec fn own_grades(db: State, id: Str, trainee_id: Str, key: [Revealed]) -> [Graded] {
   key.map(sample => Graded {
     reference: sample.reference,
     grades: grades_at(db, id, trainee_id, sample.showings),

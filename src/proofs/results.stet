@@ -82,3 +82,37 @@ proof fn no_repeat_is_missed(
     prove own_grades(db, id, trainee_id, key)[at].grades.size >= 2
   }
 }
+
+// For secrecy.stet.
+pub proof fn only_own_marks_matter(db: State, other: State, id: Str, trainee_id: Str) {
+  spec has_same_marks = every number: Number {
+    db.marks.row((id, trainee_id, number)) == other.marks.row((id, trainee_id, number))
+  }
+
+  claim if has_same_marks and db.answer_keys.row(id) is some(key) {
+    own_grades(db, id, trainee_id, key.samples) == own_grades(other, id, trainee_id, key.samples)
+      and own_looks(db, id, trainee_id, key.samples)
+        == own_looks(other, id, trainee_id, key.samples)
+  }
+
+  if has_same_marks and db.answer_keys.row(id) is some(key) {
+    prove every sample in key.samples {
+      grades_at(db, id, trainee_id, sample.showings)
+        == grades_at(other, id, trainee_id, sample.showings)
+    } by {
+      same_grades_at(db, other, id, trainee_id, sample.showings)
+    }
+  }
+}
+
+proof fn same_grades_at(db: State, other: State, id: Str, trainee_id: Str, showings: [Showing]) {
+  require every number: Number {
+    grade_at(db, id, trainee_id, number) == grade_at(other, id, trainee_id, number)
+  }
+
+  claim grades_at(db, id, trainee_id, showings) == grades_at(other, id, trainee_id, showings)
+
+  if showings.size > 0 {
+    same_grades_at(db, other, id, trainee_id, showings[..showings.size - 1])
+  }
+}
