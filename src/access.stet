@@ -19,6 +19,11 @@ pub fn as_buyer(user: User) -> Buyer {
   Buyer { id: user.id, reader: private_rows.read_as(user.id) }
 }
 
+// Each of a buyer's queries about a course claims that it answers nobody else.
+pub spec fn runs_course(db: State, user: User, id: Str) -> Bool {
+  user.role >= Role.buyer.rank() and db.courses.row(id)?.buyer_id == user.id
+}
+
 // Her samples, by id.
 pub fn Buyer.samples(self, db: State) -> Map<Text, Sample> {
   var samples = Map<Text, Sample>()

@@ -14,6 +14,8 @@ import ./state { AnswerKey, Number, Revealed, State }
 pub data Readiness { course_id: Text, title: Text, session_count: Int, untested: List<Text> }
 
 export query readiness(user: User, db: State, id: Text) -> Readiness {
+  claim if succeeds { access.runs_course(db, user, id) }
+
   readiness_of(db, access.as_buyer(user), id)
 }
 

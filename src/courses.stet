@@ -29,6 +29,10 @@ pub data Overview {
 
 // The courses that she runs, newest first.
 export query list(user: User, db: State) -> List<ListedCourse> {
+  claim if succeeds {
+    every listed in result { access.runs_course(db, user, listed.id) }
+  }
+
   access.as_buyer(user).courses(db).reversed().map(((id, course)) => ListedCourse {
     id,
     title: course.title,
@@ -39,6 +43,8 @@ export query list(user: User, db: State) -> List<ListedCourse> {
 }
 
 export query overview(user: User, db: State, id: Text) -> Overview {
+  claim if succeeds { access.runs_course(db, user, id) }
+
   course = access.as_buyer(user).course(db, id)
   Overview {
     id,

@@ -23,6 +23,8 @@ pub data KeyRow {
 pub KeyRow is fields.Fields
 
 export query key(user: User, db: State, id: Text) -> List<KeyRow> {
+  claim if succeeds { access.runs_course(db, user, id) }
+
   buyer = access.as_buyer(user)
   showings = showings_by_sample(db, buyer, id)
   rows = buyer.samples(db).map((sample_id, sample) => KeyRow {

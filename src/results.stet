@@ -29,6 +29,7 @@ export query mine(user: User, db: State, id: Text) -> Report {
 }
 
 export query of_trainee(user: User, db: State, id: Text, trainee_id: Text) -> Report {
+  claim if succeeds { access.runs_course(db, user, id) }
   claim if succeeds { is_report_of(db, id, trainee_id, result) }
 
   buyer = access.as_buyer(user)
@@ -81,6 +82,8 @@ pub Standing is fields.Fields
 pub SampleTally is fields.Fields
 
 export query of_class(user: User, db: State, id: Text) -> ClassResults {
+  claim if succeeds { access.runs_course(db, user, id) }
+
   // Each trainee is listed, with the score that their own grades earn.
   claim if succeeds {
     db.answer_keys.row(id) is some(published) and every standing in result.standings {

@@ -80,6 +80,8 @@ pub Progress is fields.Fields
 
 // Each trainee's grades in one session.
 export query progress(user: User, db: State, id: Text, session: Int) -> List<Progress> {
+  claim if succeeds { access.runs_course(db, user, id) }
+
   buyer = access.as_buyer(user)
   course = buyer.course(db, id)
   if not (1 <= session <= course.sessions.size) { return [] }
