@@ -1,0 +1,196 @@
+// Plays generated courses on the server and on a plain model, which is written from NOTES.md and
+// shares no code with it. They have to agree on what's refused, on each sheet, and on the results.
+import calls
+import server/scenarios { TestClient, kill, start }
+import ../share/grades { Grade }
+import ./courses
+import ./laying_out
+import ./main { play }
+import ./mill { Mill, new_mill, shelf }
+import ./results
+import ./sessions
+import ./state { Number }
+import ./training { BaleId }
+
+// Places on the mill's shelf, and of Ann and Bo.
+type Sample = Int where 0 <= it < 4
+type Trainee = Int where 0 <= it < 2
+
+// `back` counts the bales that have been laid out, from the latest.
+type Back = Int where 0 <= it < 6
+
+type Step =
+  | grade(trainee: Trainee, back: Back, grade: Grade?)
+  | leave_out(back: Back, is_left_out: Bool)
+  | set_open(Bool)
+  | set_enrolled(trainee: Trainee, is_enrolled: Bool)
+  | set_reference(sample: Sample, reference: Grade)
+  | lay_out(Sample)
+  | put_back(Back)
+  | crash
+
+// Steps alone would seldom get as far as a repeat. So each round holds a session, in which both
+// trainees try to grade everything, and then takes its steps.
+data Round { samples: [Sample; 3], grades: [Grade; 6], steps: List<Step> } where steps.size <= 5
+
+// `session` is past the last that was held if the bale is still waiting.
+data Bale { number: Number, sample: Sample, session: Int, grades: [Grade?; 2], is_left_out: Bool }
+
+data Model {
+  bales: List<Bale> = [],
+  references: List<Grade> = shelf.map(it => it.1),
+  is_enrolled: [Bool; 2] = [true, true],
+  held: Int = 0,
+  is_open: Bool = false,
+  is_closed: Bool = false,
+}
+
+test "the server agrees with a plain model of a course" (rounds: [Round; 3], late: [Step; 3])
+    with scenarios {
+  set_time_limit(5m)
+  play(() => {
+    mill = new_mill()
+    ids = ["Ann", "Bo"].map(name => mill.trainee_id(name))
+    var model = Model {}
+    for round in rounds {
+      for sample in round.samples { model.take_step(mill, ids, :lay_out(sample)) }
+      mill.open_session(model.held + 1)
+      (model.held, model.is_open) = (model.held + 1, true)
+      for i, grade in round.grades { model.take_step(mill, ids, :grade(i % 2, i / 2, grade)) }
+      for step in round.steps + [Step.set_open(false)] {
+        model.take_step(mill, ids, step)
+        for trainee in 0..2 { model.check_sheet(mill, trainee) }
+      }
+    }
+
+    mill.close()
+    model.is_closed = true
+    for step in late { model.take_step(mill, ids, step) }
+    for trainee in 0..2 { model.check_results(mill, trainee) }
+    expect mill.meg.send(Server.results.of_class(mill.id)).standings.map(it => copy it.id)
+      == [0, 1].filter(trainee => model.is_enrolled[trainee]).map(trainee => copy ids[trainee])
+  })
+}
+
+fn client(mill: Mill, trainee: Trainee) -> TestClient {
+  if trainee == 0 { copy mill.ann } else { copy mill.bo }
+}
+
+// Makes a call, which has to work if it's allowed, and otherwise be refused without a 500.
+fn attempt(caller: TestClient, call: calls.ExportCall<()>, is_allowed: Bool) -> Bool {
+  status = caller.post_call(call).status()
+  expect if is_allowed { status == 200 } else { status is 400 | 404 }
+  is_allowed
+}
+
+fn Model.take_step(edit self, mill: Mill, ids: [Text], step: Step) {
+  may_change = not @is_closed
+  match step {
+    :grade(trainee, back, grade) => {
+      at = @find(back) else return
+      call =
+        Server.training.set_grade(BaleId { course_id: mill.id, number: @bales[at].number }, grade)
+      is_allowed = @is_enrolled[trainee] and @is_open and @bales[at].session == @held
+      if attempt(client(mill, trainee), call, is_allowed) { @bales[at].grades[trainee] = grade }
+    }
+    :leave_out(back, is_left_out) => {
+      at = @find(back) else return
+      call = Server.sessions.set_left_out(mill.id, @bales[at].number, is_left_out)
+      if attempt(mill.meg, call, may_change and @bales[at].session <= @held) {
+        @bales[at].is_left_out = is_left_out
+      }
+    }
+    :set_open(is_open) => {
+      if attempt(mill.meg, Server.sessions.set_open(mill.id, @held, is_open), may_change) {
+        @is_open = is_open
+      }
+    }
+    :set_enrolled(trainee, is_enrolled) => {
+      call = if is_enrolled {
+        Server.courses.enroll(mill.id, ids[trainee])
+      } else {
+        Server.courses.unenroll(mill.id, ids[trainee])
+      }
+
+      if attempt(mill.meg, call, may_change) { @is_enrolled[trainee] = is_enrolled }
+    }
+    :set_reference(sample, reference) => {
+      mill.set_reference(shelf[sample].0, reference)
+      if may_change { @references[sample] = reference }
+    }
+    :lay_out(sample) => {
+      (name, session) = (shelf[sample].0, @held + 1)
+      call = Server.laying_out.add(mill.id, session, [mill.key_row(name).sample_id])
+      if not attempt(mill.meg, call, may_change) { return }
+      if @bales.any(it => it.sample == sample and it.session == session) { return }
+
+      number = mill.number_of(name)
+      expect @bales.all(it => it.number != number)
+      @bales.push(Bale { number, sample, session, grades: [none, none], is_left_out: false })
+    }
+    :put_back(back) => {
+      at = @find(back) else return
+      call = Server.laying_out.put_back(mill.id, @bales[at].number)
+      if attempt(mill.meg, call, may_change and @bales[at].session > @held) { @bales.remove(at) }
+    }
+    :crash => {
+      kill()
+      start([])
+    }
+  }
+}
+
+fn Model.find(self, back: Back) -> Int? {
+  if back < @bales.size { @bales.size - 1 - back } else { none }
+}
+
+fn Model.check_sheet(self, mill: Mill, trainee: Trainee) {
+  call = Server.training.sheet(mill.id)
+  if not @is_enrolled[trainee] {
+    expect client(mill, trainee).send(call) fails e and e.kind is :not_found
+    return
+  }
+
+  sheet = client(mill, trainee).send(call)
+  on_floor = @bales.filter(it => @is_open and it.session == @held).sorted_by(it => it.number)
+  expect (sheet.open?.bales else []).map(it => (it.number, it.grade))
+    == on_floor.map(it => (it.number, it.grades[trainee]))
+  expect sheet.past.map(it => (it.number, it.graded, it.bale_count))
+    == List.filled_by(@held - Int(@is_open), i => {
+      bales = @bales.filter(it => it.session == i + 1)
+      (i + 1, bales.count(it => it.grades[trainee] is not none), bales.size)
+    })
+}
+
+fn Model.check_results(self, mill: Mill, trainee: Trainee) {
+  call = Server.results.mine(mill.id)
+  if not @is_enrolled[trainee] {
+    expect client(mill, trainee).send(call) fails e and e.kind is :not_found
+    return
+  }
+
+  report = client(mill, trainee).send(call)
+  counted = @bales.filter(it => it.session <= @held and not it.is_left_out)
+  expect report.left_out == @bales.filter(it => it.is_left_out).map(it => it.number).sorted()
+  expect report.samples.flat_map(sample => {
+    sample.looks.map(
+      look => (copy sample.name, sample.reference, look.session, look.number, look.grade)
+    )
+  })
+    == counted.sorted_by(it => it.sample).map(it => {
+      (copy shelf[it.sample].0, @references[it.sample], it.session, it.number, it.grades[trainee])
+    })
+
+  var gaps = List<Int>(), misses = List<Int>()
+  for i, bale in counted {
+    grade = bale.grades[trainee] else continue
+    misses.push(Int(@references[bale.sample]) - Int(grade))
+    for earlier in counted[..i].filter(it => it.sample == bale.sample) {
+      if earlier.grades[trainee] is some(other) { gaps.push((Int(other) - Int(grade)).abs()) }
+    }
+  }
+
+  (consistency, lean) = (report.score.consistency, report.score.lean)
+  expect (consistency.pairs, consistency.total_gap) == (gaps.size, gaps.sum())
+  expect lean.steps_above - lean.steps_below == misses.sum()
+}
