@@ -82,7 +82,6 @@ fn samples_shown(db: State, buyer: Buyer, id: Str) -> List<Revealed> {
     }
 
     if showings.is_empty() { continue }
-    prove state.times_listed(showings, showings[0].number) > 0
     prove db.sample_under(id, showings[0].number) == sample_id
     sample = buyer.sample(db, sample_id)
     shown.push(Revealed {

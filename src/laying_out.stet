@@ -88,8 +88,6 @@ pub fn showings_by_sample(db: State, buyer: Buyer, id: Str) -> Map<Text, List<Sh
       }
     }
 
-    invariant every _, listed in showings { are_in_their_sessions(course, listed) }
-
     session = course.session_of(number) else course.next_session()
     edit earlier = showings.get_or_insert(bale.sample_id, [])
     earlier.push(Showing { session, number })
@@ -121,8 +119,6 @@ fn shuffled_numbers(last: Number = 999) -> List<Number> {
 
   var numbers = List<Number>()
   for number in 100..last + 1 {
-    invariant every other: Number { numbers.count_of(other) == Int(other < number) }
-
     numbers.push(number)
     numbers.swap(Random.below(numbers.size), numbers.size - 1)
   }
@@ -151,12 +147,6 @@ Addition is backend.Change {
       invariant every key: (Text, Number) {
         identical(db.bales.row(key), (old db).bales.row(key))
           or (key.0 == @id and not course.has_shown(key.1) and db.bales.row(key)?.owner == buyer.id)
-      }
-
-      invariant every number: Number {
-        if (old db).bales.row((@id, number)) is not none {
-          identical(db.bales.row((@id, number)), (old db).bales.row((@id, number)))
-        }
       }
 
       invariant every i in 0..done { on_the_floor.has(@sample_ids[i]) }

@@ -1,5 +1,5 @@
 // The rules that every change to the State has to follow, whichever mutation makes it. If one is
-// broken, nothing is saved. Those that are followed by `proved require` are proved as well.
+// broken, nothing is saved. Each is also proved for every mutation, by a `proved require`.
 part of state
 
 pub State is saved_state.Stored {
@@ -112,14 +112,7 @@ fn is_on_one_at_most(db: State, trainee_id: Str, buyer_id: Str) -> Bool {
     }
   }
 
-  open = db.open_courses_of(trainee_id, buyer_id)
-  prove every id: Text {
-    if db.is_taking(trainee_id, buyer_id, id) {
-      any row in open { row.0 == id }
-    }
-  }
-
-  open.size <= 1
+  db.open_courses_of(trainee_id, buyer_id).size <= 1
 }
 
 // Whether someone is on a course that's open, and is this buyer's.

@@ -49,6 +49,8 @@ pub fn score(samples: [Graded]) -> Score {
 
   (consistency, lean) =
     (consistency_of(samples.map(sample => copy sample.grades)), lean_of(samples))
+
+  // Each figure is the one that `verdict_due` goes by.
   proof misses_add_up(samples)
   proof pairs_add_up(samples)
   prove consistency.pairs == pairs_in(samples)

@@ -1,5 +1,5 @@
-// Proves that a trainee's calls give away nothing that they may not see. Only tests and proofs use
-// this code.
+// Proves that a trainee's calls give away nothing that they may not see. Only tests and proofs
+// use this code.
 import calls { CallError, Edit }
 import error
 import server/backend { User }

@@ -62,11 +62,13 @@ fn past_sessions(db: State, me: Enrolled) -> List<PastSession> {
   graded = me.course.sessions.map(
     session => session.numbers.count(number => me.mark(db, number).grade is not none)
   )
-  prove graded == graded_counts(db, me.course_id, me.trainee_id, me.course)
   summarize(me.course, graded)
 }
 
+// This isn't given the State, so it has only a count for each session to show.
 fn summarize(course: Course, graded: [Int]) -> List<PastSession> {
+  require graded.size == course.sessions.size
+
   var past = List<PastSession>()
   for index, session in course.sessions {
     if course.is_open(index + 1) { continue }

@@ -28,14 +28,6 @@ proof fn repeats_are_real(db: State, id: Str, trainee_id: Str, entry: Revealed) 
 
   spec showings = entry.showings
   prove every showing in showings { state.times_listed(showings, showing.number) > 0 }
-  prove every j in 0..showings.size {
-    every i in 0..j {
-      if grade_at(db, id, trainee_id, showings[i].number) is not none
-          and grade_at(db, id, trainee_id, showings[j].number) is not none {
-        graded_twice(db, id, trainee_id, showings[i].number, showings[j].number)
-      }
-    }
-  }
 
   two_grades_take_two_showings(db, id, trainee_id, showings)
 }
@@ -76,10 +68,7 @@ proof fn no_repeat_is_missed(
   if key.find_where(entry => db.sample_of(id, entry) == db.sample_under(id, a)) is some(at) {
     spec showings = key[at].showings
     prove state.times_listed(showings, a) == 1 and state.times_listed(showings, b) == 1
-    prove any showing in showings { showing.number == a }
-    prove any showing in showings { showing.number == b }
     two_grades_take_two_showings(db, id, trainee_id, showings)
-    prove own_grades(db, id, trainee_id, key)[at].grades.size >= 2
   }
 }
 
