@@ -50,7 +50,7 @@ const only_for_admins = """
   /_calls/people/set_disabled
   """
 
-// These aren't given the State, so they have nothing of a course to give away.
+// These are about signing in and roles, and read nothing of a course.
 const account_calls: [Str] = [
   "account/join", "account/sign_in", "account/change_password", "account/is_buyer",
   "account/is_admin", "reset/send_link", "reset/set_password", "session", "sign_out",
@@ -65,7 +65,8 @@ fn only_for_buyers() -> Text {
 
 const buyer_calls = """
   closing/readiness closing/close
-  courses/list courses/overview courses/add courses/rename courses/delete courses/enroll courses/unenroll
+  courses/list courses/overview courses/add courses/rename courses/delete
+  courses/enroll courses/unenroll
   laying_out/key laying_out/add laying_out/put_back
   people/list people/invite people/withdraw people/set_role people/set_disabled
   results/of_trainee results/of_class
@@ -75,7 +76,7 @@ const buyer_calls = """
 
 // The first test only prints a note about a route that it can't get to work, so this one makes
 // sure that no new route goes unnoticed.
-test "every route is a buyer's, or is in the secrecy proofs, or has no data" with scenarios {
+test "every route is a buyer's, or is in the secrecy proofs, or reads no course" with scenarios {
   play(() => {
     names = buyer_calls.words().list() + TraineeCall.all.map(call => call.route) + account_calls
     known = names.map(name => "POST /_calls/{name}")

@@ -46,8 +46,13 @@ test "only its buyer closes a course, between sessions, and as she last saw it" 
       and e.kind is :not_found
     expect mill.ann.send(closing) fails e and e.kind is :forbidden
     expect signed_in("admin").send(closing) fails e and e.kind is :not_found
-    mill.start_session(2, ["News"])
-    mill.finish_session(2)
+    if each(true, false) {
+      mill.start_session(2, ["News"])
+      mill.finish_session(2)
+    } else {
+      _ = mill.meg.send(Server.courses.rename(mill.id, calls.Edit.of("Spring", "Fall")))
+    }
+
     expect mill.meg.send(closing) fails e and e.code == "changed_elsewhere"
   })
 }

@@ -9,8 +9,8 @@ import ./results { Report }
 import ./state { Note, Number, State, UserName }
 import ./training { BaleId, MyCourse, Sheet }
 
-// Every call that's given the State and doesn't need a buyer. access.tests fails if a trainee can
-// make any other.
+// Every call that a trainee can make, apart from those about signing in and roles. access.tests
+// fails if there's any other.
 pub table TraineeCall | route: Str {
   my_courses          | "training/my_courses"
   sheet               | "training/sheet"
