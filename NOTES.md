@@ -1,7 +1,7 @@
 # Notes
 
 ## Open questions
-- **May a trainee take a second course on the same samples?** They've seen those samples' reference grades in their first results, which stay open to them. Today they may, once the first course has closed, and it's for the buyer to choose other samples.
+- **May a trainee take a second course on the same samples?** They've seen those samples' reference grades in their first results, which stay open to them. Today they may, once the first course has closed, and it's for the buyer to choose other samples. The same goes for someone whom she takes off an open course, puts through another, and then adds back. Rule 4 allows that, though they return knowing the references of any samples that the two share.
 - **What is the mill's grade scale?** The brief gives none. Today it's five even steps, from A (prime) to E (reject), in share/grades.stet.
 - **How far out is too far?** Today the line is half a grade on average, both for disagreeing with yourself and for leaning away from the reference.
 - **May a colleague take over a course?** Today a buyer's samples and courses are hers alone, so a course stays open if she leaves.
@@ -12,7 +12,7 @@ There are trainees, senior buyers and admins. An admin is a senior buyer who can
 **Who may see what**
 1. Until a course closes, its trainees can't tell which numbers are repeats, which sample is under a number, or any reference grade.
 2. Only the buyer who keeps a sample can see it, or her record of which number is which. Not even an admin can. Closing a course hands a copy of its key to its trainees.
-3. A trainee sees only the courses that they're on, and only their own grades, notes and results. The course's buyer sees everyone's.
+3. A trainee sees only the courses that they're on, and only their own grades, notes and results. Their own from a finished session stay sealed until it's reopened or the course closes. The course's buyer sees everyone's.
 4. Nobody is on two of a buyer's open courses at once, since closing one would give away the other's samples.
 
 **Who may do what**
@@ -40,12 +40,13 @@ There are trainees, senior buyers and admins. An admin is a senior buyer who can
 - A sample is in a session at most once.
 - A course has one session open at most, and only the next one can be laid out. The latest can be reopened until another opens or the course closes.
 - "Pick for me" takes the repeats that have been out least, and as many as there are if the shelf runs short.
-- A trainee can skip a bale, and change or clear a grade while the session is open. They can't see a finished session's grades or notes until the course closes.
+- A trainee can skip a bale, and change or clear a grade while the session is open.
 - Until a course closes, the buyer can leave a bale out of everyone's results, as when it had the wrong tag. Trainees are told its number, but not its sample.
 
 **Courses**
 - A trainee who is taken off a course loses sight of it and is left out of its results. Their grades come back if they're added again before it closes.
 - A course can be deleted until its first session opens. After that it can only be closed, between sessions.
+- Closing asks the buyer again if the course's name, its count of sessions or who would get no verdict has changed since she looked.
 - Closing reveals only the samples that were out in an opened session, with the buyer's reasons for each.
 
 **Verdicts**

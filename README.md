@@ -10,19 +10,46 @@ Open http://127.0.0.1:8081 and sign in as that admin, who is also a senior buyer
 Anyone can also join by themselves, unless share/joining.stet says otherwise, and sees nothing until a buyer puts them on a course. Buyers can invite trainees and disable them. Admins give out roles, and can demote or disable each other.
 
 ## What's proved, and what's tested
-[NOTES.md](NOTES.md) has the rules and the open questions. `stet prove` proves these, taking Stet's own libraries on trust:
+[NOTES.md](NOTES.md) has the numbered rules and the open questions. `stet prove` proves what follows, for the server's calls that return. It takes Stet's own libraries on trust, including that sign-in finds the right person.
 
-- **Nothing that a trainee is told about a course comes from the buyer's private samples or her record of the numbers** (src/secrecy.stet). Their results come from a copy, and they get those only for a closed course that they're on. That covers their five calls about courses, and the refusals. That the numbers themselves give no hint rests on their being drawn at random, which is only tested.
-- **Only the buyer who owns a sample, or the record of a number, can look inside it** (src/main.stet, src/access.stet). The one copy that leaves her is the key that's written at closing.
-- **No mutation breaks these** (src/rules.stet): only its buyer changes a sample or a course; only its trainee changes a grade, and only while its session is open; a number that trainees have seen keeps its session and its sample; a closed course, its key and its grades never change.
-- **Consistency depends only on the grades given to samples that were graded twice or more** (src/scoring.stet), and not on any reference. Nobody who never wavered is called inconsistent, nobody gets a verdict without a repeat, and nobody is called strict or generous without a grade on that side. Gathering one trainee's grades by sample, the figures themselves, and where the lines between verdicts fall are only tested.
+**What a trainee can learn** (rules 1 and 3, src/secrecy.stet). These cover the answers and the refusals of a trainee's seven calls about courses and their name, but not how long they take.
+- Nothing that they're told comes from the buyer's private samples or her record of the numbers. Their results come from a copy, and they get those only for a closed course that they're on.
+- Nothing that they're told depends on anyone else's grades or notes.
+- Their own grades and notes from a finished session stay sealed until it's reopened or the course closes. At most they can learn which bales they graded.
+- Their list has just the courses that they're on, and they're refused any other as if it didn't exist.
 
-Two rules are checked on every change, and not proved: a number is used once in a course, and nobody is a trainee on their own course or on two of a buyer's open ones.
+That a trainee has no other call is tested, by a test that fails on any new route (src/access.tests).
 
-The rest is only tested, by `stet test --thorough --scripts`. That includes everything on the page, that the key which is published is right, and that nobody sees another trainee's grades or another buyer's courses. The tests also play out races, lost replies, stale screens and crashes.
+**The numbers** (rule 1, src/true_draw.stet). Laying out makes a draw of all 900 numbers, and hands out its first unused ones in the order that the samples were asked for, repeats or not. A session lists them in ascending order. That every order of a draw is equally likely is only tested, and another mutation that laid bales out would need this proof too.
+
+**What a buyer can see** (rules 2 and 3, src/main.stet and src/access.stet). Only the buyer who owns a sample, or the record of a number, can look inside it. The queries for a course's overview, key, progress, readiness and class or trainee results answer only its buyer, and her list has nobody else's courses. That the key is the only copy that leaves her is only tested, and so is that a refusal tells a buyer nothing of a colleague's course.
+
+**What no mutation can do,** even one that's added later (rules 4 to 9, src/rules.stet).
+- Only its buyer changes a sample or a course, and only a buyer sets someone else's name.
+- Only its trainee changes a grade, and only while its session is open.
+- Nobody is a trainee on their own course, or on two of a buyer's open ones.
+- A number is shown once in a course, and from then on keeps its session and its sample.
+- A closed course, its key and its grades never change.
+- The key that's published is true (src/true_key.stet). It has each number that was shown and not left out, once, under the sample that it was really on. Each of those samples has one entry, with the name, reference and reasons that it had at the close, and no other sample is in it.
+
+Apart from the key's truth, these limits are also checked on every change. The proofs about open courses and fresh numbers assume that the saved courses already obey them, which is checked when a new build starts. Keys that an earlier build published aren't checked again.
+
+**Grading** (src/training.stet). A grade from a trainee on the course, for a bale in the open session, is never refused and is saved as it was given. Writing a note leaves it alone.
+
+**How trainees are judged** (rules 10 to 12, src/true_results.stet and src/scoring.stet).
+- A trainee's report, and their line in the class's results, are scored from just their own saved grades, gathered by the samples of the key. The report shows their own grade and note at each number.
+- They get a verdict just when they graded two numbers that count and were on one sample. They're only called inconsistent if they gave two such numbers different grades.
+- Consistency depends only on the grades given to samples that were graded twice or more, and not on any reference.
+- The verdict is exactly the one that NOTES.md describes under Verdicts, and so are the count of pairs and the total gap that it rests on.
+- Given a repeat, someone who always hits the reference is on the mark, and someone who never gives a sample the same grade twice is inconsistent. Someone who never wavers is strict if they're always below the reference, and generous if they're always above. Nobody is called strict or generous without a grade on that side.
+
+The other figures are only tested, as are which people the class's results list, its tallies for each sample, and the warning at closing about who will get no verdict.
+
+The rest is only tested too, by `stet test --thorough --scripts`. That includes everything on the page, accounts and roles, and that a buyer's valid requests are accepted. src/model.tests plays generated courses against a plain model, and src/secrecy.tests looks for leaks through every route. The tests also play out races, lost replies, stale screens and crashes.
 
 ## Finding your way
 - src/state.stet is what's saved, src/rules.stet is how it may change, and src/access.stet is who may see it. A course's life then runs through samples, courses, laying_out, sessions, training, closing and results.
+- The src/true_*.stet files say what the claims mean, and src/proofs/ has their lemmas. proofs/found/ is kept by `stet prove`.
 - site/src/app.stet lists the screens, and share/grades.stet has the scale.
 - After changing a saved type, run `stet accept`.
 
