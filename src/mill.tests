@@ -8,7 +8,7 @@ import ./laying_out { KeyRow }
 import ./people { invited }
 import ./samples { SampleDetails, add_sample }
 import ./sessions { Floor }
-import ./state { Number }
+import ./state { Number, Title }
 import ./training { BaleId }
 
 // Meg is a senior buyer, and Ann and Bo are on her course, whose id is `id`.
@@ -27,6 +27,13 @@ pub fn new_mill() -> Mill {
   id = meg.send(Server.courses.add("Spring"))
   for trainee_id in [ann_id, bo_id] { meg.send(Server.courses.enroll(id, trainee_id)) }
   Mill { meg, ann, bo, id }
+}
+
+// Another of Meg's courses, which has just this trainee.
+pub fn Mill.another_course(self, title: Title, trainee_id: Str) -> Mill {
+  id = @meg.send(Server.courses.add(title))
+  @meg.send(Server.courses.enroll(id, trainee_id))
+  Mill { ..self, id }
 }
 
 pub fn Mill.key_row(self, name: Str) -> KeyRow {

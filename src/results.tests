@@ -129,6 +129,44 @@ test "a bale that had the wrong tag is left out of everyone's results" {
   })
 }
 
+test "someone on a second course can't look up its references in their results from the first" {
+  play(() => {
+    spring = graded_mill()
+    spring.close()
+    fall = spring.another_course("Fall", spring.trainee_id("Bo"))
+    fall.start_session(1, ["News"])
+    tab = spring.bo.open_tab("/training/{spring.id}")
+    expect not tab.received_text().contains("News")
+    expect tab.texts(css(".summary h2")) == ["Inconsistent"]
+
+    fall.finish_session(1)
+    fall.close()
+    expect becomes_true(15s, () => tab.is_visible("Why News is C."))
+  })
+}
+
+test "someone who is taken off a course can't bring its references back from another" {
+  play(() => {
+    spring = new_mill()
+    ann_id = spring.trainee_id("Ann")
+    spring.start_session(1, ["News"])
+    spring.grade(spring.ann, [("News", :reject)])
+    spring.finish_session(1)
+    spring.meg.send(Server.courses.unenroll(spring.id, ann_id))
+
+    fall = spring.another_course("Fall", ann_id)
+    fall.start_session(1, ["News"])
+    fall.finish_session(1)
+    fall.close()
+    expect spring.ann.send(Server.results.mine(fall.id)).samples.is_empty()
+    spring.meg.send(Server.courses.enroll(spring.id, ann_id))
+    expect spring.ann.send(Server.results.mine(fall.id)).samples.is_empty()
+
+    spring.close()
+    expect spring.ann.send(Server.results.mine(fall.id)).samples.size == 1
+  })
+}
+
 fn column(tab: BrowserTab, table: Str, position: Int) -> List<Text> {
   tab.texts(css(".{table} tbody td:nth-child({position})"))
 }
