@@ -108,7 +108,7 @@ pub fn hidden_marks_make_no_difference(
   call: TraineeCall,
   given: Arguments,
 ) -> ProofOnly<Bool> fails nothing {
-  claim result
+  claim if look_alike(db, other, user.id, given.course_id) { result }
 
   var real = copy db, swapped = copy db
 
@@ -117,28 +117,40 @@ pub fn hidden_marks_make_no_difference(
   swapped.answer_keys = copy other.answer_keys
 
   proof results.only_own_marks_matter(real, swapped, given.course_id, user.id)
+  proof results.only_own_marks_matter(swapped, other, given.course_id, user.id)
+  proof results.only_graded_bales_matter(real, swapped, user.id)
   proof training.only_open_marks_matter(real, swapped, given.course_id, user.id)
 
   // allow(lost-edit): the same goes here.
   (in_real, in_swapped) =
     (reply_to(user, edit real, call, given), reply_to(user, edit swapped, call, given))
-  proof_only(if look_alike(db, other, user.id, given.course_id) { identical(in_real, in_swapped) })
+  proof_only(identical(in_real, in_swapped))
 }
 
-// A trainee may see their own grades and notes in the open session, and whether they graded each
-// earlier bale. Once the course has closed they may see all of their own, and its key. This calls
-// nothing in access.stet, or a mistake there would change the rule along with the code.
+// A trainee may see their own grades and notes in the open session, and whether they graded any
+// other bale. Once the course has closed they may see all of their own, and its key. But a buyer's
+// courses share her samples, so while they're partway through another they may see only their
+// score. This calls nothing in access.stet, or a mistake there would change the rule along with the
+// code.
 spec fn look_alike(db: State, other: State, trainee_id: Str, id: Str) -> Bool {
   course = db.courses.row(id) else return true
   if not course.trainee_ids.has(trainee_id) { return true }
 
+  graded_the_same_bales = every course_id: Text {
+    every number: Number {
+      (db.marks.row((course_id, trainee_id, number))?.grade is none)
+        == (other.marks.row((course_id, trainee_id, number))?.grade is none)
+    }
+  }
+
+  if not graded_the_same_bales { return false }
+  if course.phase == :closed and results.is_partway(db, trainee_id, course.buyer_id) {
+    return results.own_score(db, id, trainee_id) == results.own_score(other, id, trainee_id)
+  }
+
   has_same_marks = every number: Number {
-    (here, there) =
-      (db.marks.row((id, trainee_id, number)), other.marks.row((id, trainee_id, number)))
     if course.phase == :closed or course.is_grading(number) {
-      here == there
-    } else {
-      (here?.grade is none) == (there?.grade is none)
+      db.marks.row((id, trainee_id, number)) == other.marks.row((id, trainee_id, number))
     }
   }
 

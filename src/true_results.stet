@@ -25,6 +25,11 @@ spec fn is_score_of(db: State, id: Str, trainee_id: Str, key: [Revealed], score:
   score == scoring.score(own_grades(db, id, trainee_id, key))
 }
 
+pub spec fn own_score(db: State, id: Str, trainee_id: Str) -> Score? {
+  key = try db.answer_keys.row(id)
+  scoring.score(own_grades(db, id, trainee_id, key.samples))
+}
+
 pub spec fn own_grades(db: State, id: Str, trainee_id: Str, key: [Revealed]) -> [Graded] {
   key.map(sample => Graded {
     reference: sample.reference,
@@ -34,6 +39,18 @@ pub spec fn own_grades(db: State, id: Str, trainee_id: Str, key: [Revealed]) -> 
 
 spec fn grades_at(db: State, id: Str, trainee_id: Str, showings: [Showing]) -> [Grade] {
   showings.filter_map(it => grade_at(db, id, trainee_id, it.number))
+}
+
+// Whether a course of this buyer's is under way, and someone is on it or has a grade waiting there.
+pub spec fn is_partway(db: State, trainee_id: Str, buyer_id: Str) -> Bool {
+  any id: Text {
+    db.courses.row(id) is some(course)
+      and course.buyer_id == buyer_id
+      and course.phase != :closed
+      and course.sessions.size > 0
+      and (course.trainee_ids.has(trainee_id)
+        or any number: Number { grade_at(db, id, trainee_id, number) is not none })
+  }
 }
 
 // Rules 10 to 12 from end to end, in terms of the buyer's record and the saved grades. A trainee

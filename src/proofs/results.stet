@@ -94,6 +94,21 @@ pub proof fn only_own_marks_matter(db: State, other: State, id: Str, trainee_id:
   }
 }
 
+pub proof fn only_graded_bales_matter(db: State, other: State, trainee_id: Str) {
+  spec graded_the_same_bales = every id: Text {
+    every number: Number {
+      (grade_at(db, id, trainee_id, number) is none)
+        == (grade_at(other, id, trainee_id, number) is none)
+    }
+  }
+
+  claim if graded_the_same_bales and identical(db.courses, other.courses) {
+    every buyer_id: Text {
+      is_partway(db, trainee_id, buyer_id) == is_partway(other, trainee_id, buyer_id)
+    }
+  }
+}
+
 proof fn same_grades_at(db: State, other: State, id: Str, trainee_id: Str, showings: [Showing]) {
   require every number: Number {
     grade_at(db, id, trainee_id, number) == grade_at(other, id, trainee_id, number)
