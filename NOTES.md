@@ -1,7 +1,8 @@
 # Notes
 
 ## Open questions
-- **May a trainee take a second course on the same samples?** They've seen those samples' reference grades in their first results, which stay open to them. Today they may, once the first course has closed, and it's for the buyer to choose other samples. The same goes for someone whom she takes off an open course, puts through another, and then adds back. Rule 4 allows that, though they return knowing the references of any samples that the two share.
+- **May a trainee take a second course on the same samples?** Today they may. Their earlier results are sealed meanwhile (rule 1), but they may remember or have copied the references, and nothing tells the buyer which samples they've seen. The alternative is to refuse those samples, so that a retake needs a new shelf.
+- **Is sealing earlier results too strict?** It goes by the buyer, whether or not the courses share a sample, since otherwise it would hint at what's on the floor. So someone who moves between her courses after grading sees only their verdict and totals until both have closed.
 - **What is the mill's grade scale?** The brief gives none. Today it's five even steps, from A (prime) to E (reject), in share/grades.stet.
 - **How far out is too far?** Today the line is half a grade on average, both for disagreeing with yourself and for leaning away from the reference.
 - **May a colleague take over a course?** Today a buyer's samples and courses are hers alone, so a course stays open if she leaves.
@@ -10,8 +11,8 @@
 There are trainees, senior buyers and admins. An admin is a senior buyer who can also give out roles.
 
 **Who may see what**
-1. Until a course closes, its trainees can't tell which numbers are repeats, which sample is under a number, or any reference grade.
-2. Only the buyer who keeps a sample can see it, or her record of which number is which. Not even an admin can. Closing a course hands a copy of its key to its trainees.
+1. Until a course closes, its trainees can't tell which numbers are repeats, which sample is under a number, or any reference grade. A buyer's courses share her samples, so from its first session until then, their results from her other courses show only the verdict and the totals. That also goes for someone who was taken off it with grades, since they could be put back.
+2. Only the buyer who keeps a sample can see it, or her record of which number is which. Not even an admin can. Closing a course hands a copy of its key to its trainees, as far as rule 1 allows.
 3. A trainee sees only the courses that they're on, and only their own grades, notes and results. Their own from a finished session stay sealed until it's reopened or the course closes. The course's buyer sees everyone's.
 4. Nobody is on two of a buyer's open courses at once, since closing one would give away the other's samples.
 

@@ -16,6 +16,7 @@ Anyone can also join by themselves, unless share/joining.stet says otherwise, an
 - Nothing that they're told comes from the buyer's private samples or her record of the numbers. Their results come from a copy, and they get those only for a closed course that they're on.
 - Nothing that they're told depends on anyone else's grades or notes.
 - Their own grades and notes from a finished session stay sealed until it's reopened or the course closes. At most they can learn which bales they graded.
+- While they're partway through one of a buyer's courses, as rule 1 says, her closed ones tell them only their score, and nothing of any one sample. Their results are sealed at no other time. From a course of very few samples, a score could still let them work a reference out.
 - Their list has just the courses that they're on, and they're refused any other as if it didn't exist.
 
 That a trainee has no other call is tested, by a test that fails on any new route (src/access.tests).
@@ -37,7 +38,7 @@ Apart from the key's truth, these limits are also checked on every change. The p
 **Grading** (src/training.stet). A grade from a trainee on the course, for a bale in the open session, is never refused and is saved as it was given. Writing a note leaves it alone.
 
 **How trainees are judged** (rules 10 to 12, src/true_results.stet and src/scoring.stet).
-- A trainee's report, and their line in the class's results, are scored from just their own saved grades, gathered by the samples of the key. The report shows their own grade and note at each number.
+- A trainee's report, and their line in the class's results, are scored from just their own saved grades, gathered by the samples of the key. Unless it's sealed, the report shows their own grade and note at each number.
 - They get a verdict just when they graded two numbers that count and were on one sample. They're only called inconsistent if they gave two such numbers different grades.
 - Consistency depends only on the grades given to samples that were graded twice or more, and not on any reference.
 - The verdict is exactly the one that NOTES.md describes under Verdicts, and so are the count of pairs and the total gap that it rests on.

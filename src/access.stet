@@ -3,6 +3,7 @@
 import calls
 import server/backend { User }
 import server/private_rows { Reader }
+import ./results
 import ./roles { Role }
 import ./state { AnswerKey, Bale, Course, Mark, Number, Sample, State }
 
@@ -138,6 +139,26 @@ pub fn Enrolled.marks(self, db: State) -> Map<Number, Mark> {
 }
 
 pub fn Enrolled.answer_key(self, db: State) -> AnswerKey { answer_key_of(db, @course_id, @course) }
+
+// Whether another course of the same buyer's is under way, which they're on or could be put back on
+// with their grades. It may have the same samples as this one, so they mustn't see this one's key.
+pub fn Enrolled.is_partway_elsewhere(self, db: State) -> Bool {
+  claim result == results.is_partway(db, @trainee_id, @course.buyer_id)
+
+  db.courses.all_with_key(it => it.buyer, @course.buyer_id).to_list().any(((id, course)) => {
+    course.phase != :closed
+      and not course.sessions.is_empty()
+      and (course.trainee_ids.has(@trainee_id) or has_graded(db, id, @trainee_id))
+  })
+}
+
+fn has_graded(db: State, course_id: Str, trainee_id: Str) -> Bool {
+  claim result == (any number: Number {
+    db.marks.row((course_id, trainee_id, number))?.grade is not none
+  })
+
+  marks_of(db, course_id, trainee_id).any((_, mark) => mark.grade is not none)
+}
 
 // ## Both
 

@@ -17,20 +17,35 @@ import ./state { AnswerKey, Course, Mark, Number, Revealed, Showing, State }
 pub data Look { session: Int, key number: Number, grade: Grade?, note: Text }
 
 pub data SampleReport { key name: Text, reference: Grade, reasons: Text, looks: List<Look> }
-pub data Report { trainee: Text, score: Score, samples: List<SampleReport>, left_out: List<Number> }
+
+// While a report `is_sealed`, it has no samples.
+pub data Report {
+  trainee: Text,
+  score: Score,
+  samples: List<SampleReport>,
+  left_out: List<Number>,
+  is_sealed: Bool = false,
+}
 
 export query mine(user: User, db: State, id: Text) -> Report {
   claim if succeeds { is_report_of(db, id, user.id, result) }
+  claim if succeeds {
+    db.courses.row(id) is some(course)
+      and result.is_sealed == is_partway(db, user.id, course.buyer_id)
+  }
 
   me = access.as_trainee(db, user, id)
   (key, marks) = (me.answer_key(db), me.marks(db))
   proof gathers_own_grades(db, id, user.id, key.samples, marks)
-  report(account.name_of(db, user.id), me.course, key, marks)
+  whole = report(account.name_of(db, user.id), me.course, key, marks)
+  if me.is_partway_elsewhere(db) { Report { ..whole, samples: [], is_sealed: true } } else { whole }
 }
 
 export query of_trainee(user: User, db: State, id: Text, trainee_id: Text) -> Report {
   claim if succeeds { access.runs_course(db, user, id) }
-  claim if succeeds { is_report_of(db, id, trainee_id, result) }
+  claim if succeeds {
+    is_report_of(db, id, trainee_id, result) and not result.is_sealed
+  }
 
   buyer = access.as_buyer(user)
   course = buyer.course(db, id)

@@ -4,8 +4,9 @@ import test_tabs { BrowserTab, css }
 import server/scenarios { becomes_true }
 import ./courses
 import ./main { play }
-import ./mill { graded_mill, new_mill }
+import ./mill { Mill, graded_mill, new_mill }
 import ./people { invited }
+import ./samples { add_sample }
 import ./training
 import ./sessions
 
@@ -138,6 +139,7 @@ test "someone on a second course can't look up its references in their results f
     tab = spring.bo.open_tab("/training/{spring.id}")
     expect not tab.received_text().contains("News")
     expect tab.texts(css(".summary h2")) == ["Inconsistent"]
+    expect tab.has_text(css(".alert"), "are sealed until that course closes")
 
     fall.finish_session(1)
     fall.close()
@@ -164,6 +166,32 @@ test "someone who is taken off a course can't bring its references back from ano
 
     spring.close()
     expect spring.ann.send(Server.results.mine(fall.id)).samples.size == 1
+  })
+}
+
+test "results aren't sealed by a course that hasn't begun, or is a colleague's, or from the buyer" {
+  play(() => {
+    spring = graded_mill()
+    spring.close()
+    bo_id = spring.trainee_id("Bo")
+    whole = spring.bo.send(Server.results.mine(spring.id))
+    expect whole.samples.size == 4
+
+    idas = Mill { ..spring, meg: invited("Ida", :buyer).0 }.another_course("Ida's", bo_id)
+    _ = add_sample(idas.meg, "Kraft", :prime)
+    idas.start_session(1, ["Kraft"])
+    fall = spring.another_course("Fall", bo_id)
+    fall.lay_out(1, ["News"])
+    expect spring.bo.send(Server.results.mine(spring.id)) == whole
+
+    fall.open_session(1)
+    expect spring.bo.send(Server.results.mine(spring.id)).is_sealed
+    expect spring.meg.send(Server.results.of_trainee(spring.id, bo_id)) == whole
+    expect not spring.ann.send(Server.results.mine(spring.id)).is_sealed
+
+    // He has graded nothing there, so there's nothing to come back to.
+    spring.meg.send(Server.courses.unenroll(fall.id, bo_id))
+    expect spring.bo.send(Server.results.mine(spring.id)) == whole
   })
 }
 

@@ -1,11 +1,16 @@
 // What it takes for a trainee's results to be true. Only proofs can use this file.
 part of results
 
-// Whether a report has a trainee's own grade and note at each number of the key, and their score.
+// Whether a report has a trainee's own score, and unless it's sealed, their own grade and note at
+// each number of the key.
 spec fn is_report_of(db: State, id: Str, trainee_id: Str, report: Report) -> Bool {
   key = db.answer_keys.row(id) else return false
   is_score_of(db, id, trainee_id, key.samples, report.score)
-    and report.samples == own_looks(db, id, trainee_id, key.samples)
+    and if report.is_sealed {
+      report.samples.is_empty()
+    } else {
+      report.samples == own_looks(db, id, trainee_id, key.samples)
+    }
 }
 
 pub spec fn own_looks(db: State, id: Str, trainee_id: Str, key: [Revealed]) -> [SampleReport] {

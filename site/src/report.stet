@@ -1,4 +1,4 @@
-// One trainee's results. They and their buyer see the same.
+// One trainee's results. They and their buyer see the same, unless the trainee's are sealed.
 import locale
 import ../../src/results { Look, Report, SampleReport }
 import ../../src/scoring { Score }
@@ -11,6 +11,11 @@ pub view TraineeReport(report: Report) {
   live others = report.samples.filter(sample => spread(sample) is none)
 
   <Summary score={report.score}/>
+  if report.is_sealed {
+    <p class="alert">
+      "You've begun another of this buyer's courses, which may use the same samples. So your grades for each sample, and its reference grade, are sealed until that course closes."
+    </p>
+  }
   if not @repeated.is_empty() {
     <section>
       <hgroup><h2>"The same bale twice"</h2><p>"The widest differences come first."</p></hgroup>
