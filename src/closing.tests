@@ -80,6 +80,16 @@ test "nothing changes a closed course's results" {
   })
 }
 
+test "a closed course's key keeps the reference of a sample whose only number was left out" {
+  play(() => {
+    mill = graded_mill()
+    mill.meg.send(Server.sessions.set_left_out(mill.id, mill.number_of("Wet"), true))
+    mill.close()
+    mill.set_reference("Wet", :reject)
+    expect mill.key_row("Wet").reference is :poor
+  })
+}
+
 test "the key has the references as they were at the close, and only the samples that were shown" {
   play(() => {
     mill = new_mill()
