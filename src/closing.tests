@@ -1,8 +1,13 @@
 import server/scenarios { kill, start }
+import ../share/grades { Grade }
 import ./account { signed_in }
+import ./courses { Overview }
+import ./laying_out { KeyRow }
 import ./main { play }
-import ./mill { graded_mill, new_mill }
-import ./sessions
+import ./mill { Mill, graded_mill, new_mill }
+import ./results { ClassResults }
+import ./samples { SampleDetails }
+import ./sessions { Progress }
 import ./training
 
 with scenarios
@@ -87,6 +92,38 @@ test "a closed course's key keeps the reference of a sample whose only number wa
     mill.close()
     mill.set_reference("Wet", :reject)
     expect mill.key_row("Wet").reference is :poor
+  })
+}
+
+// What the screens of a closed course are drawn from. They show no sample that was never out.
+fn buyers_record(mill: Mill) -> (Overview, List<KeyRow>, List<List<Progress>>, ClassResults) {
+  overview = mill.meg.send(Server.courses.overview(mill.id))
+  key = mill.meg.send(Server.laying_out.key(mill.id))
+    .filter(row => row.showings.any(showing => showing.session <= overview.sessions.size))
+  grades = overview.sessions.map(it => mill.meg.send(Server.sessions.progress(mill.id, it.number)))
+  (overview, key, grades, mill.meg.send(Server.results.of_class(mill.id)))
+}
+
+test "a closed course looks the same whatever was left out, and however its samples are edited" (
+  left_out: [Bool; 7],
+  references: [Grade; 4],
+) {
+  set_time_limit(2m)
+  play(() => {
+    mill = graded_mill()
+    for i, number in [1, 2, 3].flat_map(session => mill.floor(session).numbers) {
+      mill.meg.send(Server.sessions.set_left_out(mill.id, number, left_out[i]))
+    }
+
+    mill.close()
+    (record, report) = (buyers_record(mill), mill.ann.send(Server.results.mine(mill.id)))
+    for i, sample in mill.meg.send(Server.samples.list()) {
+      edited = SampleDetails { name: "Sample {i}", reference: references[i], reasons: "It aged." }
+      _ = mill.meg.send(Server.samples.update(sample.id, calls.Edit.of(sample.details, edited)))
+    }
+
+    expect buyers_record(mill) == record
+    expect mill.ann.send(Server.results.mine(mill.id)) == report
   })
 }
 
