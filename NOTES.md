@@ -34,7 +34,7 @@ There are trainees, senior buyers and admins. An admin is a senior buyer who can
 **Samples**
 - A buyer's samples have different names, ignoring case.
 - A sample is never deleted. A retired one can't be laid out, but stays wherever it already is.
-- A corrected reference grade applies to every session of an open course. A closed course keeps the one that it closed with.
+- A corrected reference grade applies to every session of an open course. A closed course keeps the name and the reference that it closed with, even for a bale that was left out.
 
 **Sessions**
 - Numbers are drawn at random from 100 to 999, so a course has room for 900 bales. Another course may use the same numbers.

@@ -5,7 +5,7 @@ import server/backend { User }
 import server/private_rows { Reader }
 import ./results
 import ./roles { Role }
-import ./state { AnswerKey, Bale, Course, Mark, Number, Sample, State }
+import ./state { AnswerKey, Bale, Course, Mark, Number, Revealed, Sample, State }
 
 // ## Buyers
 
@@ -95,6 +95,14 @@ pub fn Buyer.marks(self, db: State, course_id: Str, trainee_id: Str) -> Map<Numb
 
 pub fn Buyer.answer_key(self, db: State, course_id: Str) -> AnswerKey {
   answer_key_of(db, course_id, @course(db, course_id))
+}
+
+// Every sample that was out in one of her closed courses, as it stood at the close.
+pub fn Buyer.samples_at_closing(self, db: State, course_id: Str) -> List<Revealed> {
+  key = @answer_key(db, course_id)
+  key.samples + key.withheld.map(stored => {
+    copy (stored.read(@reader) else panic("a course is closed by its buyer"))
+  })
 }
 
 // ## Trainees

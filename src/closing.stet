@@ -3,11 +3,12 @@
 import calls { Seen }
 import unicode
 import server/backend { Now, User }
+import server/private_rows { Private }
 import ./access { Buyer }
 import ./courses
 import ./laying_out
 import ./results
-import ./state { AnswerKey, Number, Revealed, State }
+import ./state { AnswerKey, Number, Revealed, Sample, State }
 
 // What the buyer weighs before she closes. `untested` names those who haven't graded any sample
 // twice, and so would get no verdict.
@@ -43,9 +44,23 @@ export mutation close(user: User, now: Now, edit db: State, seen: Seen<Readiness
 
   seen.check_unchanged(readiness_of(db, buyer, id))
 
-  db.answer_keys.put(id, AnswerKey { closed_at: now, samples: samples_shown(db, buyer, id) })
+  (samples, withheld) = (samples_shown(db, buyer, id), samples_left_out(db, buyer, id))
+  db.answer_keys.put(id, AnswerKey { closed_at: now, samples, withheld })
   course.phase = :closed
   db.courses.put(id, course)
+}
+
+fn samples_left_out(db: State, buyer: Buyer, id: Str) -> List<Private<Revealed>> {
+  left_out = buyer.course(db, id).left_out
+  var withheld = List<Private<Revealed>>()
+  for sample_id, laid_out in laying_out.showings_by_sample(db, buyer, id) {
+    showings = laid_out.filter(showing => left_out.has(showing.number))
+    if showings.is_empty() { continue }
+    Sample { name, reference, reasons, .. } = buyer.sample(db, sample_id)
+    withheld.push(Private(buyer.id, Revealed { name, reference, reasons, showings }))
+  }
+
+  withheld
 }
 
 // A sample that trainees never saw stays private, even if it was waiting for the next session. So

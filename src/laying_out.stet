@@ -8,7 +8,7 @@ import server/private_rows { Private }
 import ../share/grades { Grade }
 import ./access { Buyer }
 import ./state {
-  AnswerKey, Bale, Course, Number, Showing, State, are_in_their_sessions, times_listed,
+  Bale, Course, Number, Revealed, Showing, State, are_in_their_sessions, times_listed,
 }
 
 // One of the buyer's samples, and where it comes in a course. That includes the next session.
@@ -36,13 +36,13 @@ export query key(user: User, db: State, id: Text) -> List<KeyRow> {
   })
 
   if buyer.course(db, id).phase != :closed { return rows }
-  answers = buyer.answer_key(db, id)
-  rows.map(row => as_it_closed(row, answers))
+  at_closing = buyer.samples_at_closing(db, id)
+  rows.map(row => as_it_closed(row, at_closing))
 }
 
 // A sample may have been edited since, but a closed course's key should agree with its results.
-fn as_it_closed(row: KeyRow, answers: AnswerKey) -> KeyRow {
-  revealed = answers.samples.first_where(
+fn as_it_closed(row: KeyRow, at_closing: [Revealed]) -> KeyRow {
+  revealed = at_closing.first_where(
     it => it.showings.any(showing => row.showings.has(showing))
   ) else return row
   KeyRow { ..row, name: revealed.name, reference: revealed.reference }

@@ -103,7 +103,12 @@ pub data Showing { session: Int, number: Number }
 // A sample as it stood when a course closed, and the numbers that it had there.
 pub data Revealed { name: Text, reference: Grade, reasons: Text, showings: List<Showing> }
 
-pub data AnswerKey { closed_at: Moment, samples: List<Revealed> }
+// `withheld` has what was under each number that was left out, which is for the buyer alone.
+pub data AnswerKey {
+  closed_at: Moment,
+  samples: List<Revealed>,
+  withheld: List<Private<Revealed>> = [],
+}
 
 pub type State {
   // By user id. These are shown to others, and email addresses aren't.
