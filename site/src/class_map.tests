@@ -13,3 +13,12 @@ test "the plot grows to hold the furthest that anyone can be" {
   scale = scale_for([point("Ann", each(-4.0, 4.0), 4.0)])
   expect left < scale.x(-4.0) and scale.x(4.0) < right and top < scale.y(4.0)
 }
+
+test "steady trainees' names aren't stacked up into the inconsistent part of the map" {
+  wavering = Point { ..point("Di", 1.0, 2.0), verdict: :inconsistent }
+  points = ["Ann", "Bo", "Cy", "Ed", "Flo"].map(name => point(name, 0.0)) + [wavering]
+  scale = scale_for(points)
+  for label in place_labels(points, scale) {
+    expect (label.y < scale.y(0.5)) == (label.text == "Di")
+  }
+}
