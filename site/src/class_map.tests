@@ -22,3 +22,34 @@ test "steady trainees' names aren't stacked up into the inconsistent part of the
     expect (label.y < scale.y(0.5)) == (label.text == "Di")
   }
 }
+
+// A lean and a gap in tenths of a grade, and how many trainees have them.
+data Cluster { lean: Int, gap: Int, count: Int }
+  where -40 <= lean <= 40 and 0 <= gap <= 40 and 1 <= count <= 8
+
+test "every name is inside the map, on its dot's side of the line, and clear of the others" (
+  clusters: [Cluster; 4],
+) {
+  var points = List<Point>()
+  for cluster in clusters {
+    verdict: Verdict = if cluster.gap >= 5 { :inconsistent } else { :on_the_mark }
+    for _ in 0..cluster.count {
+      dot = point("Name{points.size}", F64(cluster.lean) / 10.0, F64(cluster.gap) / 10.0)
+      points.push(Point { ..dot, verdict })
+    }
+  }
+
+  scale = scale_for(points)
+  (labels, line) = (place_labels(points, scale), scale.y(0.5))
+  expect labels.first()?.point == points.first()
+  for i, label in labels {
+    // A name's letters reach 9 units above its y.
+    if label.point.verdict is :inconsistent {
+      expect top <= label.y - 9.0 and label.y <= line
+    } else {
+      expect line <= label.y - 9.0 and label.y <= bottom + 14.0
+    }
+
+    expect labels[..i].all(other => not overlap(label, other))
+  }
+}
