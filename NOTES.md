@@ -56,3 +56,4 @@ There are trainees, senior buyers and admins. An admin is a senior buyer who can
 - Anyone else is *on the mark* if they miss by under half a grade on average, and otherwise *steady, but off the mark*.
 - Someone who graded no sample twice gets no verdict. One that rests on fewer than three repeated samples is marked as a hint.
 - A sample is flagged to the buyer if it got three grades or more, and over half of them were on one side of its reference.
+- The class's map has a dot for everyone with a verdict. It leaves off any name that has no room on its own side of the line between steady and inconsistent, and says how many.

@@ -114,6 +114,25 @@ test "the buyer closes a course, and sees who is strict and who is inconsistent"
   })
 }
 
+test "a crowded map has everyone's dot, and says how many names it has no room for" {
+  play(() => {
+    mill = graded_mill()
+    class = ["Cy", "Di", "Ed", "Flo", "Gus", "Hal"].map(name => invited(name))
+    for (_, id) in class { mill.meg.send(Server.courses.enroll(mill.id, id)) }
+    for session in [4, 5] {
+      mill.start_session(session, ["Office"])
+      for (trainee, _) in class { mill.grade(trainee, [("Office", :prime)]) }
+      mill.finish_session(session)
+    }
+
+    mill.close()
+    tab = mill.meg.open_tab("/courses/{mill.id}/results")
+    expect tab.count(css(".map circle")) == 8
+    expect tab.texts(css(".map .name")) == ["Ann", "Bo", "Cy", "Di", "Ed", "Flo"]
+    expect tab.has_text(css(".map"), "No room for 2 names")
+  })
+}
+
 test "a bale that had the wrong tag is left out of everyone's results" {
   play(() => {
     mill = graded_mill()

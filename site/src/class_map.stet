@@ -9,6 +9,7 @@ const left = 20.0
 const right = 460.0
 const top = 20.0
 const bottom = 270.0
+const band_bottom = bottom + 14.0  // A little under the axis, so that the dots on it are inside.
 const middle = (left + right) / 2.0
 
 // How many grades the plot reaches to each side, and upward.
@@ -42,19 +43,31 @@ fn scale_for(points: [Point]) -> Scale {
 
 data Label { point: Point, text: Text, x: F64, y: F64 }
 
-// A name goes just over its dot, and is lifted a line at a time until it's clear of the others.
+// A name takes the first place that's clear of the others. If there's none, it's left off.
 fn place_labels(points: [Point], scale: Scale) -> List<Label> {
   var labels = List<Label>()
   for point in points {
-    text = short_name(point.name, points)
-    var label = Label { point, text, x: scale.x(point.lean), y: scale.y(point.gap) - 11.0 }
-    while labels.any(other => overlap(label, other)) { label.y -= line_height }
-    labels.push(label)
+    (text, x) = (short_name(point.name, points), scale.x(point.lean))
+    places = heights_for(point, scale).map(y => Label { point, text, x, y })
+    clear = places.first_where(place => not labels.any(other => overlap(place, other)))
+    labels.push(copy (clear else continue))
   }
 
   labels
 }
 
+// The lines over a dot, and then those under it. They stop where steady meets inconsistent, since a
+// name on the other side would be misread.
+fn heights_for(point: Point, scale: Scale) -> List<F64> {
+  (dot, line) = (scale.y(point.gap), scale.y(0.5))
+  (highest, lowest) = if point.verdict is :inconsistent { (top, line) } else { (line, band_bottom) }
+  over = List.filled_by(most_lines, i => dot - 11.0 - F64(i) * line_height)
+  under = List.filled_by(most_lines, i => dot + 18.0 + F64(i) * line_height)
+  (over + under).filter(y => highest <= y - letter_height and y <= lowest)
+}
+
+const most_lines = 18  // in the height of the plot
+const letter_height = 10.0
 const line_height = 14.0
 const letter_width = 7.0
 
@@ -73,6 +86,7 @@ pub view ClassMap(standings: List<Standing>) {
   live points = points_of(standings)
   live scale = scale_for(@points)
   live labels = place_labels(@points, @scale)
+  live unnamed = @points.size - @labels.size
 
   <svg
     class="map"
@@ -81,15 +95,27 @@ pub view ClassMap(standings: List<Standing>) {
     aria-label="Each trainee's lean and average gap"
   >
     <Regions scale={@scale}/>
-    for label in @labels key label.point.id {
-      point = label.point
+    for point in @points {
+      (x, y) = (@scale.x(point.lean), @scale.y(point.gap))
       <g class="trainee verdict-{point.verdict.name}">
-        <line x1={label.x} y1={label.y + 3.0} x2={label.x} y2={@scale.y(point.gap)}/>
-        <circle cx={label.x} cy={@scale.y(point.gap)} r="5.5"/>
+        if @labels.first_where(label => label.point.id == point.id) is some(label) {
+          <line
+            x1={x}
+            y1={if label.y < y { label.y + 3.0 } else { label.y - letter_height }}
+            x2={x}
+            y2={y}
+          />
+        }
+        <circle cx={x} cy={y} r="5.5"/>
       </g>
     }
     for label in @labels key label.point.id {
       <text class="name" x={label.x} y={label.y}>{label.text}</text>
+    }
+    if @unnamed > 0 {
+      <text class="axis" x={right} y={top - 7.0} text-anchor="end">
+        "No room for {@unnamed.with_noun("name", "names")}"
+      </text>
     }
   </svg>
 }
@@ -107,7 +133,6 @@ view Regions(scale: Scale) {
   <text class="axis" x={right} y={bottom + 30.0} text-anchor="end">"More generous →"</text>
 }
 
-// A band runs a little under the axis, so that the dots on it are inside.
 view Band(verdict: Verdict, from: F64, to: F64, y: F64) {
-  <rect class="verdict-{verdict.name}" x={from} y={y} width={to - from} height={bottom + 14.0 - y}/>
+  <rect class="verdict-{verdict.name}" x={from} y={y} width={to - from} height={band_bottom - y}/>
 }
