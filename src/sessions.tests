@@ -211,6 +211,30 @@ test "a session opens once if the reply is lost, and not if its bales changed me
   })
 }
 
+test "a session doesn't open if a number has gone to another sample since the buyer looked"
+    with test_tabs {
+  set_time_limit(2m)
+  play(() => {
+    // With one number left, the bale that's put back has to hand its number on.
+    mill = new_mill()
+    ids = List.filled_by(31, i => samples.add_sample(mill.meg, "Sample {i}", :fair))
+    for session in 1..=29 {
+      mill.meg.send(Server.laying_out.add(mill.id, session, ids))
+      mill.open_session(session)
+      mill.finish_session(session)
+    }
+
+    mill.lay_out(30, ["News"])
+    tab = mill.meg.open_tab("/courses/{mill.id}/sessions/30")
+    tab.click("Open for grading")
+    mill.meg.send(Server.laying_out.put_back(mill.id, mill.number_of("News")))
+    mill.lay_out(30, ["Wet"])
+    tab.click("Open")
+    expect mill.meg.send(Server.courses.overview(mill.id)).sessions.size == 29
+    expect tab.has_text(css("body"), "changed since")
+  })
+}
+
 test "a trainee who opens the buyer's address is told why they can't see it" with test_tabs {
   play(() => {
     mill = new_mill()
