@@ -42,9 +42,8 @@ export query key(user: User, db: State, id: Text) -> List<KeyRow> {
 
 // A sample may have been edited since, but a closed course's key should agree with its results.
 fn as_it_closed(row: KeyRow, at_closing: [Revealed]) -> KeyRow {
-  revealed = at_closing.first_where(
-    it => it.showings.any(showing => row.showings.has(showing))
-  ) else return row
+  revealed = at_closing.first_where(it => it.showings.any(showing => row.showings.has(showing)))
+    else return row
   KeyRow { ..row, name: revealed.name, reference: revealed.reference }
 }
 

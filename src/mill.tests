@@ -50,9 +50,19 @@ pub fn Mill.lay_out(self, session: Int, names: [Str]) {
 }
 
 pub fn Mill.floor(self, session: Int) -> Floor {
-  showings = @meg.send(Server.laying_out.key(@id)).flat_map(row => copy row.showings)
-  numbers = showings.filter(showing => showing.session == session).map(showing => showing.number)
-  Floor { course_id: @id, session, numbers: numbers.sorted() }
+  bales = @meg.send(Server.laying_out.key(@id))
+    .filter_map(row => {
+      showing = try row.showings.first_where(it => it.session == session)
+      (showing.number, copy row.sample_id)
+    })
+    .sorted()
+
+  Floor {
+    course_id: @id,
+    session,
+    numbers: bales.map(it => it.0),
+    sample_ids: bales.map(it => copy it.1),
+  }
 }
 
 pub fn Mill.open_session(self, session: Int) {

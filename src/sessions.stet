@@ -9,14 +9,24 @@ import ./laying_out
 import ./state { Number, Session, State }
 
 // The next session as the buyer saw it. She has tagged the bales by that, so it mustn't open with
-// any others. Its numbers are in ascending order.
-pub data Floor { course_id: Text, session: Int, numbers: List<Number> }
+// any others. Its numbers are in ascending order, and `sample_ids` has what's under each.
+pub data Floor { course_id: Text, session: Int, numbers: List<Number>, sample_ids: List<Text> }
 
 export mutation open(user: User, now: Now, edit db: State, seen: Seen<Floor>) {
   // The order of a session's numbers says nothing about how they were laid out.
   claim if succeeds {
     db.courses.row(seen.value.course_id)?.sessions.last() is some(opened)
       and every i in 1..opened.numbers.size { opened.numbers[i - 1] <= opened.numbers[i] }
+  }
+
+  // It has just the numbers that she saw, each on the sample that she saw it on.
+  spec saw = seen.value
+  claim if succeeds {
+    db.courses.row(saw.course_id)?.sessions.last()?.numbers == saw.numbers
+      and saw.sample_ids.size == saw.numbers.size
+      and every i in 0..saw.numbers.size {
+        db.sample_under(saw.course_id, saw.numbers[i]) == saw.sample_ids[i]
+      }
   }
 
   (buyer, id) = (access.as_buyer(user), seen.value.course_id)
@@ -33,7 +43,7 @@ export mutation open(user: User, now: Now, edit db: State, seen: Seen<Floor>) {
   }
 
   prove every number in numbers { state.times_shown(course, number) == 0 }
-  seen.check_unchanged(Floor { course_id: id, session: course.next_session(), numbers })
+  seen.check_unchanged(Floor { ..seen.value, session: course.next_session(), numbers })
   if numbers.is_empty() { fail calls.invalid("Lay out at least one sample first.") }
 
   course.sessions.push(Session { opened_at: now, numbers })

@@ -6,14 +6,26 @@ import ../../src/state { Number, Showing }
 import ./grade_views { NamedGrade }
 
 // `earlier` has the times that the same sample was out before this session.
-pub data FloorBale { key number: Number, name: Text, reference: Grade, earlier: List<Showing> }
+pub data FloorBale {
+  key number: Number,
+  sample_id: Text,
+  name: Text,
+  reference: Grade,
+  earlier: List<Showing>,
+}
 
 pub fn bales_in(key: [KeyRow], session: Int) -> List<FloorBale> {
   var bales = List<FloorBale>()
   for row in key {
     number = row.showings.first_where(showing => showing.session == session)?.number else continue
     earlier = row.showings.filter(showing => showing.session < session)
-    bales.push(FloorBale { number, name: row.name, reference: row.reference, earlier })
+    bales.push(FloorBale {
+      number,
+      sample_id: row.sample_id,
+      name: row.name,
+      reference: row.reference,
+      earlier,
+    })
   }
 
   bales.sorted_by(bale => bale.number)

@@ -57,6 +57,7 @@ view OpenButton(course: Overview, session: Int, bales: List<FloorBale>) {
     course_id: course.id,
     session,
     numbers: bales.map(bale => bale.number),
+    sample_ids: bales.map(bale => copy bale.sample_id),
   })
 
   <button
