@@ -21,7 +21,7 @@ Anyone can also join by themselves, unless share/joining.stet says otherwise, an
 
 That a trainee has no other call is tested, by a test that fails on any new route (src/access.tests).
 
-**The numbers** (rule 1, src/true_draw.stet). Laying out makes a draw of all 900 numbers, and hands out its first unused ones in the order that the samples were asked for, repeats or not. A session lists them in ascending order. That every order of a draw is equally likely is only tested, and another mutation that laid bales out would need this proof too.
+**The numbers** (rule 1, src/true_draw.stet). Laying out makes a draw of all 900 numbers, and hands out its first unused ones in the order that the samples were asked for, repeats or not. A session lists them in ascending order, and opens only with the numbers that the buyer confirmed, each on the sample that she saw it on (src/sessions.stet). That every order of a draw is equally likely is only tested, and another mutation that laid bales out would need this proof too.
 
 **What a buyer can see** (rules 2 and 3, src/main.stet and src/access.stet). Only the buyer who owns a sample, or the record of a number, can look inside it. The queries for a course's overview, key, progress, readiness and class or trainee results answer only its buyer, and her list has nobody else's courses. That the key is the only copy that leaves her is only tested, and so is that a refusal tells a buyer nothing of a colleague's course.
 

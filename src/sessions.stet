@@ -36,14 +36,16 @@ export mutation open(user: User, now: Now, edit db: State, seen: Seen<Floor>) {
     fail calls.invalid("Finish session {course.sessions.size} first.")
   }
 
-  numbers = laying_out.waiting_bales(db, buyer, id).keys().sorted()
+  waiting = laying_out.waiting_bales(db, buyer, id)
+  numbers = waiting.keys().sorted()
   prove every number: Number { numbers.count_of(number) <= 1 }
   prove every number in numbers {
     not course.has_shown(number) and db.bales.row((id, number)) is not none
   }
 
   prove every number in numbers { state.times_shown(course, number) == 0 }
-  seen.check_unchanged(Floor { ..seen.value, session: course.next_session(), numbers })
+  sample_ids = numbers.map(number => copy waiting[number].sample_id)
+  seen.check_unchanged(Floor { course_id: id, session: course.next_session(), numbers, sample_ids })
   if numbers.is_empty() { fail calls.invalid("Lay out at least one sample first.") }
 
   course.sessions.push(Session { opened_at: now, numbers })
