@@ -1,4 +1,4 @@
-import server/scenarios { kill, start }
+import server/scenarios { kill, start, wait }
 import ../share/grades { Grade }
 import ./account { signed_in }
 import ./courses { Overview }
@@ -148,6 +148,9 @@ test "a course closes whole or not at all, even if the server crashes or its dis
     closing = Server.closing.close(Seen.of(mill.meg.send(Server.closing.readiness(mill.id))))
     same_call = mill.meg.with_header("idempotency-key", "closing")
     _ = simulate(() => same_call.post_call(closing))
+
+    // A close whose connection dropped may still be saving, and mustn't land between these reads.
+    wait(1m)
     is_closed = mill.ann.send(Server.training.sheet(mill.id)).course.phase is :closed
     expect is_closed != (mill.ann.send(Server.results.mine(mill.id)) fails _)
 
