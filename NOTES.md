@@ -3,9 +3,10 @@
 ## Open questions
 - **May a trainee take a second course on the same samples?** Today they may. Their earlier results are sealed meanwhile (rule 1), but they may remember or have copied the references, and nothing tells the buyer which samples they've seen. The alternative is to refuse those samples, so that a retake needs a new shelf.
 - **Is sealing earlier results too strict?** It goes by the buyer, whether or not the courses share a sample, since otherwise it would hint at what's on the floor. So someone who moves between her courses after grading sees only their verdict and totals until both have closed.
+- **Should each repeated sample count equally toward consistency?** Today each pair of grades does, so one sample that's out five times makes ten pairs, and outweighs the rest. Someone who never wavers on that one is called steady, even "on the mark", though they gave each of four other repeats two grades that are a step apart, or gave one repeat an A and an E. The alternative is to average within each sample first, which would call both inconsistent, and change the verdicts of closed courses too.
 - **What is the mill's grade scale?** The brief gives none. Today it's five even steps, from A (prime) to E (reject), in share/grades.stet.
 - **How far out is too far?** Today the line is half a grade on average, both for disagreeing with yourself and for leaning away from the reference.
-- **May a colleague take over a course?** Today a buyer's samples and courses are hers alone, so a course stays open if she leaves.
+- **May a colleague take over a course?** Today a buyer's samples and courses are hers alone, so a course stays open if she leaves. Its trainees then get no results, and those from her earlier courses stay sealed.
 
 ## Rules that must always hold
 There are trainees, senior buyers and admins. An admin is a senior buyer who can also give out roles.
@@ -41,6 +42,7 @@ There are trainees, senior buyers and admins. An admin is a senior buyer who can
 - A sample is in a session at most once.
 - A course has one session open at most, and only the next one can be laid out. The latest can be reopened until another opens or the course closes.
 - "Pick for me" takes the repeats that have been out least, and as many as there are if the shelf runs short.
+- The buyer's screens call a sample a repeat even if its earlier number was left out, though that makes no pair.
 - A trainee can skip a bale, and change or clear a grade while the session is open.
 - Until a course closes, the buyer can leave a bale out of everyone's results, as when it had the wrong tag. Trainees are told its number, but not its sample.
 

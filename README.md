@@ -30,7 +30,7 @@ That a trainee has no other call is tested, by a test that fails on any new rout
 - Only its trainee changes a grade, and only while its session is open.
 - Nobody is a trainee on their own course, or on two of a buyer's open ones.
 - A number is shown once in a course, and from then on keeps its session and its sample.
-- A closed course, its key and its grades never change.
+- A closed course, its key and its grades never change. That the buyer's screens go by that key, and not by her shelf, is only tested.
 - The key that's published is true (src/true_key.stet). It has each number that was shown and not left out, once, under the sample that it was really on. Each of those samples has one entry, with the name, reference and reasons that it had at the close, and no other sample is in it.
 
 Apart from the key's truth, these limits are also checked on every change. The proofs about open courses and fresh numbers assume that the saved courses already obey them, which is checked when a new build starts. Keys that an earlier build published aren't checked again.
