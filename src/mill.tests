@@ -7,6 +7,7 @@ import ./courses
 import ./laying_out { KeyRow }
 import ./people { invited }
 import ./samples { SampleDetails, add_sample }
+import ./scoring { read_sheet }
 import ./sessions { Floor }
 import ./state { Number, Title }
 import ./training { BaleId }
@@ -121,5 +122,29 @@ pub fn graded_mill() -> Mill {
   mill.grade(mill.ann, [("Cartons", :fair), ("News", :poor)])
   mill.grade(mill.bo, [("Cartons", :fair), ("News", :good)])
   mill.finish_session(3)
+  mill
+}
+
+// Ann has graded new samples as `sheet` says (see `read_sheet`), and the course is ready to close.
+pub fn mill_where_ann_gave(sheet: Str) -> Mill {
+  (mill, graded) = (new_mill(), read_sheet(sheet))
+  ids = List.filled_by(graded.size, i => add_sample(mill.meg, "Sample {i}", graded[i].reference))
+  for held in 0..(graded.map(it => it.grades.size).max() else 0) {
+    var grade_for = Map<Text, Grade>()
+    for i, sample in graded {
+      if sample.grades.get(held) is some(grade) { grade_for[ids[i]] = grade }
+    }
+
+    mill.meg.send(Server.laying_out.add(mill.id, held + 1, grade_for.keys()))
+    mill.open_session(held + 1)
+    floor = mill.floor(held + 1)
+    for i, number in floor.numbers {
+      bale = BaleId { course_id: mill.id, number }
+      mill.ann.send(Server.training.set_grade(bale, grade_for[floor.sample_ids[i]]))
+    }
+
+    mill.finish_session(held + 1)
+  }
+
   mill
 }

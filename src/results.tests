@@ -1,10 +1,10 @@
-// The figures here are worked out by hand from the table above `graded_mill`.
+// The figures here are worked out by hand, most of them from the table above `graded_mill`.
 import calls { Edit }
 import test_tabs { BrowserTab, css }
 import server/scenarios { becomes_true }
 import ./courses
 import ./main { play }
-import ./mill { Mill, graded_mill, new_mill }
+import ./mill { Mill, graded_mill, mill_where_ann_gave, new_mill }
 import ./people { invited }
 import ./samples { add_sample }
 import ./training
@@ -45,6 +45,43 @@ test "an inconsistent trainee sees each number that a sample had, and what they 
     showings = mill.key_row("Cartons").showings + mill.key_row("News").showings
     expect tab.texts(css(".repeated .tag")) == showings.map(showing => "{showing.number}")
     expect tab.texts(css(".repeated .looks div")) == [1, 3, 1, 2, 3].map(n => "Session {n}")
+  })
+}
+
+// Closes the course, and checks Ann's verdict and figures in her report, the class's table and the
+// map. The figures are her pairs that matched, her average gap and her lean.
+fn check_anns_results(mill: Mill, verdict: Str, figures: [Text]) {
+  mill.close()
+  anns = mill.ann.open_tab("/training/{mill.id}")
+  expect anns.texts(css(".summary h2")) == [verdict]
+  expect anns.texts(css(".stats dd:nth-of-type(1)")) == figures
+
+  megs = mill.meg.open_tab("/courses/{mill.id}/results")
+  expect column(megs, "standings", 2)[0] == verdict
+  expect [3, 4, 5].map(position => copy column(megs, "standings", position)[0]) == figures
+  height = megs.attribute(css(".map circle"), "cy")?.to_float() else panic("she has a dot")
+  line = megs.attribute(css(".map rect.verdict-strict"), "y")?.to_float() else panic("it's drawn")
+  expect (height <= line) == (verdict == "Inconsistent")
+}
+
+test "a sample that was out many times counts no more than one that was out twice" {
+  (sheet, verdict, figures) = each(
+    ("A:AAAAA B:BC C:CB D:DC C:CD", "Inconsistent", ["10 of 14", "0.80", "Level"]),
+    ("B:BCBCBC A:AA C:CC D:DD", "On the mark", ["9 of 18", "0.15", "0.25 below"]),
+    ("B:BBC C:CCD D:DDC A:AAAA", "Inconsistent", ["9 of 15", "0.50", "0.08 below"]),
+    ("B:BBC C:CCD D:DDDC A:AAAA", "On the mark", ["11 of 18", "0.46", "0.07 below"]),
+  )
+
+  play(() => check_anns_results(mill_where_ann_gave(sheet), verdict, figures.map(it => Text(it))))
+}
+
+test "a course is scored when each of 41 samples was out a different number of times" {
+  set_time_limit(5m)
+  sheet = List.filled_by(41, i => "C:B{"C".repeat(i)}").join(" ")
+  play(() => {
+    mill = mill_where_ann_gave(sheet)
+    check_anns_results(mill, "On the mark", ["10660 of 11480", "0.17", "0.05 above"])
+    expect mill.ann.open_tab("/training/{mill.id}").is_visible("from 40 repeated samples")
   })
 }
 

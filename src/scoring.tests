@@ -3,12 +3,14 @@ fn grade_of(letter: Char) -> Grade {
 }
 
 // "B:AC" is a sample whose reference is B, and that was graded A and then C.
-fn score_of(sheet: Str) -> Score {
-  score(sheet.words().list().map(word => {
+pub fn read_sheet(sheet: Str) -> List<Graded> {
+  sheet.words().list().map(word => {
     letters = word.replace(":", "").chars.list().map(grade_of)
     Graded { reference: letters[0], grades: letters[1..] }
-  }))
+  })
 }
+
+fn score_of(sheet: Str) -> Score { score(read_sheet(sheet)) }
 
 test "steady trainees are told apart by which way they miss" {
   expect score_of("A:AA C:CC D:E").verdict is :on_the_mark
