@@ -70,7 +70,10 @@ pub fn score(samples: [Graded]) -> Score {
 // "Verdicts" in NOTES.md, written a second time. It shares no helper with the code.
 pub spec fn verdict_due(samples: [Graded]) -> Verdict {
   if pairs_in(samples) == 0 { return :untested }
-  if 2 * gaps_in(samples) >= pairs_in(samples) { return :inconsistent }
+
+  repeats = repeats_in(samples)
+  parts = parts_for(repeats)
+  if 2 * sum_of_gaps(repeats, parts) >= repeats.size * parts { return :inconsistent }
 
   misses = misses_in(samples)
   if 2 * misses.sum() <= -misses.size and 2 * misses.count(miss => miss < 0) >= misses.size {
@@ -86,6 +89,23 @@ pub spec fn verdict_due(samples: [Graded]) -> Verdict {
 
 spec fn pairs_in(samples: [Graded]) -> Int { samples.sum(it => gaps_between(it.grades).size) }
 spec fn gaps_in(samples: [Graded]) -> Int { samples.sum(it => gaps_between(it.grades).sum()) }
+
+// The grades of each sample that was graded twice or more.
+spec fn repeats_in(samples: [Graded]) -> [List<Grade>] {
+  samples.map(it => it.grades).filter(grades => grades.size >= 2)
+}
+
+// A sample's gap is the average distance between every two of its grades. These are counted in
+// parts of a grade, so that they're whole numbers.
+spec fn sum_of_gaps(repeats: [List<Grade>], parts: Int) -> Int {
+  repeats.sum(grades => gaps_between(grades).sum() * (parts / max(gaps_between(grades).size, 1)))
+}
+
+// A number of parts that each sample's count of pairs divides.
+spec fn parts_for(repeats: [List<Grade>]) -> Int {
+  latest = repeats.last() else return 1
+  parts_for(repeats[..repeats.size - 1]) * gaps_between(latest).size
+}
 
 // How far apart every two of these grades are.
 spec fn gaps_between(grades: [Grade]) -> [Int] {
@@ -211,6 +231,18 @@ pub proof fn plain_cases_are_told_apart(samples: [Graded]) {
     }
   } by {
     disagreement_shows(sample.grades)
+  }
+}
+
+// No sample can outweigh the rest, however often it was out. Someone who never agrees with
+// themselves on half of their repeats is inconsistent, and someone who wavers on under an eighth of
+// them isn't.
+pub proof fn no_sample_decides_alone(samples: [Graded]) {
+  spec repeats = repeats_in(samples)
+  spec is_inconsistent = score(samples).verdict == :inconsistent
+  claim if 0 < repeats.size <= 2 * repeats.count(grades => never_agrees(grades)) { is_inconsistent }
+  claim if 8 * repeats.count(grades => not is_unwavering(grades)) < repeats.size {
+    not is_inconsistent
   }
 }
 

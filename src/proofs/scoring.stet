@@ -10,7 +10,7 @@ proof fn pairs_add_up(samples: [Graded]) {
   if samples.last() is some(last) {
     pairs_add_up(samples[..samples.size - 1])
     count_of_pairs(last.grades)
-    sum_of_gaps(last.grades)
+    distances_add_up(last.grades)
   }
 }
 
@@ -24,10 +24,10 @@ spec fn gap_from_above(grades: [Grade]) -> Int {
   grades.sum(high => grades.sum(low => steps_down(high, low)))
 }
 
-proof fn sum_of_gaps(grades: [Grade]) {
+proof fn distances_add_up(grades: [Grade]) {
   claim gaps_between(grades).sum() == gap_from_above(grades)
 
-  if grades.size > 0 { sum_of_gaps(grades[..grades.size - 1]) }
+  if grades.size > 0 { distances_add_up(grades[..grades.size - 1]) }
 }
 
 proof fn misses_add_up(samples: [Graded]) {
