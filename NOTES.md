@@ -3,7 +3,6 @@
 ## Open questions
 - **May a trainee take a second course on the same samples?** Today they may. Their earlier results are sealed meanwhile (rule 1), but they may remember or have copied the references, and nothing tells the buyer which samples they've seen. The alternative is to refuse those samples, so that a retake needs a new shelf.
 - **Is sealing earlier results too strict?** It goes by the buyer, whether or not the courses share a sample, since otherwise it would hint at what's on the floor. So someone who moves between her courses after grading sees only their verdict and totals until both have closed.
-- **Should each repeated sample count equally toward consistency?** Today each pair of grades does, so one sample that's out five times makes ten pairs, and outweighs the rest. Someone who never wavers on that one is called steady, even "on the mark", though they gave each of four other repeats two grades that are a step apart, or gave one repeat an A and an E. The alternative is to average within each sample first, which would call both inconsistent, and change the verdicts of closed courses too.
 - **What is the mill's grade scale?** The brief gives none. Today it's five even steps, from A (prime) to E (reject), in share/grades.stet.
 - **How far out is too far?** Today the line is half a grade on average, both for disagreeing with yourself and for leaning away from the reference.
 - **May a colleague take over a course?** Today a buyer's samples and courses are hers alone, so a course stays open if she leaves. Its trainees then get no results, and those from her earlier courses stay sealed.
@@ -30,6 +29,7 @@ There are trainees, senior buyers and admins. An admin is a senior buyer who can
 10. Consistency compares only a trainee's own grades for the same sample. Reference grades and other trainees play no part in it.
 11. A sample that a trainee graded once is left out of their consistency.
 12. Nobody who always gave the same sample the same grade is called inconsistent, and nobody is called steady without having graded a sample twice.
+13. Each sample that a trainee graded twice or more weighs the same in their consistency, however often it was out.
 
 ## Other rules
 **Samples**
@@ -53,9 +53,11 @@ There are trainees, senior buyers and admins. An admin is a senior buyer who can
 - Closing reveals only the samples that were out in an opened session, with the buyer's reasons for each.
 
 **Verdicts**
-- Every two grades that a trainee gave one sample are a pair. They're *inconsistent* if their pairs are half a grade apart or more on average, whatever their lean.
+- Every two grades that a trainee gave one sample are a pair. That sample's *gap* is the average distance between the two over its pairs, and the trainee's *average gap* is the average of those gaps.
+- They're *inconsistent* if that's half a grade or more, whatever their lean. It's only rounded for showing, so someone who is just under the line can read 0.50 and be steady.
 - Otherwise they're *steadily too strict* if they average half a grade or more below the reference, and at least half of their grades are below it. *Steadily too generous* is the same, but above. Samples that were graded once do count here.
 - Anyone else is *on the mark* if they miss by under half a grade on average, and otherwise *steady, but off the mark*.
 - Someone who graded no sample twice gets no verdict. One that rests on fewer than three repeated samples is marked as a hint.
+- Scores aren't saved, so these rules apply to every closed course, whenever it closed.
 - A sample is flagged to the buyer if it got three grades or more, and over half of them were on one side of its reference.
 - The class's map has a dot for everyone with a verdict. It leaves off any name that has no room on its own side of the line between steady and inconsistent, and says how many.

@@ -37,11 +37,12 @@ Apart from the key's truth, these limits are also checked on every change. The p
 
 **Grading** (src/training.stet). A grade from a trainee on the course, for a bale in the open session, is never refused and is saved as it was given. Writing a note leaves it alone.
 
-**How trainees are judged** (rules 10 to 12, src/true_results.stet and src/scoring.stet).
+**How trainees are judged** (rules 10 to 13, src/true_results.stet and src/scoring.stet).
 - A trainee's report, and their line in the class's results, are scored from just their own saved grades, gathered by the samples of the key. Unless it's sealed, the report shows their own grade and note at each number.
 - They get a verdict just when they graded two numbers that count and were on one sample. They're only called inconsistent if they gave two such numbers different grades.
 - Consistency depends only on the grades given to samples that were graded twice or more, and not on any reference.
-- The verdict is exactly the one that NOTES.md describes under Verdicts, and so are the count of pairs and the total gap that it rests on.
+- The verdict is exactly the one that NOTES.md describes under Verdicts, with nothing rounded. So is the count of pairs, and so is the average gap, which the page gets rounded down to a millionth of a grade.
+- A repeated sample counts toward consistency by its gap alone, however often it was out. Someone who never gives the same grade twice on half of their repeated samples is inconsistent, and someone who wavers on under an eighth of them isn't.
 - Given a repeat, someone who always hits the reference is on the mark, and someone who never gives a sample the same grade twice is inconsistent. Someone who never wavers is strict if they're always below the reference, and generous if they're always above. Nobody is called strict or generous without a grade on that side.
 
 The other figures are only tested, as are which people the class's results list, its tallies for each sample, and the warning at closing about who will get no verdict.

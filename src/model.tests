@@ -181,16 +181,23 @@ fn Model.check_results(self, mill: Mill, trainee: Trainee) {
       (copy shelf[it.sample].0, @references[it.sample], it.session, it.number, it.grades[trainee])
     })
 
-  var gaps = List<Int>(), misses = List<Int>()
+  var distances = Map<Sample, List<Int>>(), misses = List<Int>()
   for i, bale in counted {
     grade = bale.grades[trainee] else continue
     misses.push(Int(@references[bale.sample]) - Int(grade))
     for earlier in counted[..i].filter(it => it.sample == bale.sample) {
-      if earlier.grades[trainee] is some(other) { gaps.push((Int(other) - Int(grade)).abs()) }
+      other = earlier.grades[trainee] else continue
+      distances.get_or_insert(bale.sample, []).push((Int(other) - Int(grade)).abs())
     }
   }
 
+  // In three sessions a sample makes one pair or three, so its gap is a whole number of thirds.
+  thirds = distances.values().map(it => 3 * it.sum() / it.size)
   (consistency, lean) = (report.score.consistency, report.score.lean)
-  expect (consistency.pairs, consistency.total_gap) == (gaps.size, gaps.sum())
+  expect consistency.pairs == distances.values().sum(it => it.size)
+  expect consistency.average_gap?.units
+    == if thirds.is_empty() { none } else { 1_000_000 * thirds.sum() / (3 * thirds.size) }
+  expect (report.score.verdict is :inconsistent)
+    == (not thirds.is_empty() and 2 * thirds.sum() >= 3 * thirds.size)
   expect lean.steps_above - lean.steps_below == misses.sum()
 }

@@ -2,15 +2,19 @@
 // and whether they agree with the reference.
 part proofs/scoring
 
+import big
 import fields
 import ../share/grades { Grade }
 
 // One sample, and each grade that one trainee gave it.
 pub data Graded { reference: Grade, grades: List<Grade> }
 
-// Every two grades that a trainee gave the same sample are a pair. `total_gap` adds up how many
-// steps of the scale lie between the two.
-pub data Consistency { samples: Int, pairs: Int, differing: Int, total_gap: Int }
+// A distance on the scale, in grades. It's rounded down, so it never reaches a line too soon.
+pub type Gap = Decimal(6)
+
+// Every two grades that a trainee gave the same sample are a pair. `average_gap` is only for
+// showing, and is none if there's no pair.
+pub data Consistency { samples: Int, pairs: Int, differing: Int, average_gap: Gap? }
 
 // How many grades there were on each side of the reference, and how many steps away in all.
 pub data Lean { below: Int, equal: Int, above: Int, steps_below: Int, steps_above: Int }
@@ -28,7 +32,7 @@ pub fn score(samples: [Graded]) -> Score {
   // The verdict is just the one that's due, and so are the figures that it rests on.
   claim result.verdict == verdict_due(samples)
   claim result.consistency.pairs == pairs_in(samples)
-  claim result.consistency.total_gap == gaps_in(samples)
+  claim result.consistency.average_gap?.units == millionths_due(samples)
 
   // Nobody is called inconsistent who always gave the same sample the same grade.
   claim if every sample in samples { is_unwavering(sample.grades) } {
@@ -47,24 +51,23 @@ pub fn score(samples: [Graded]) -> Score {
     any sample in samples { has_grade_above(sample) }
   }
 
-  (consistency, lean) =
-    (consistency_of(samples.map(sample => copy sample.grades)), lean_of(samples))
+  repeated = samples.map(sample => copy sample.grades).filter(grades => grades.size >= 2)
+  (gap, lean) = (average_gap(repeated), lean_of(samples))
 
   // Each figure is the one that `verdict_due` goes by.
   proof misses_add_up(samples)
   proof pairs_add_up(samples)
-  prove consistency.pairs == pairs_in(samples)
-  prove consistency.total_gap == gaps_in(samples)
-  prove (consistency.samples == 0) == (pairs_in(samples) == 0)
-  prove (consistency.samples == 0) == (every sample in samples { sample.grades.size < 2 })
-  prove if consistency.samples > 0 { misses_in(samples).size > 0 }
-  prove pairs_in(samples) >= 0
+  proof steadiness_shows(samples)
+  prove repeated == repeats_in(samples)
+  prove (repeated.size == 0) == (pairs_in(samples) == 0)
+  prove (repeated.size == 0) == (every sample in samples { sample.grades.size < 2 })
+  prove if repeated.size > 0 { misses_in(samples).size > 0 }
   prove misses_in(samples).size == lean.below + lean.equal + lean.above
   prove misses_in(samples).count(miss => miss < 0) == lean.below
   prove misses_in(samples).count(miss => miss > 0) == lean.above
   prove misses_in(samples).sum() == lean.steps_above - lean.steps_below
   prove misses_in(samples).sum(miss => miss.abs()) == lean.steps_above + lean.steps_below
-  Score { consistency, lean, verdict: verdict_for(consistency, lean) }
+  Score { consistency: consistency_of(repeated, gap), lean, verdict: verdict_for(gap, lean) }
 }
 
 // "Verdicts" in NOTES.md, written a second time. It shares no helper with the code.
@@ -88,7 +91,14 @@ pub spec fn verdict_due(samples: [Graded]) -> Verdict {
 }
 
 spec fn pairs_in(samples: [Graded]) -> Int { samples.sum(it => gaps_between(it.grades).size) }
-spec fn gaps_in(samples: [Graded]) -> Int { samples.sum(it => gaps_between(it.grades).sum()) }
+
+// The average gap, in whole millionths of a grade.
+spec fn millionths_due(samples: [Graded]) -> Int? {
+  repeats = repeats_in(samples)
+  parts = parts_for(repeats)
+  if repeats.size * parts <= 0 { return none }
+  1_000_000 * sum_of_gaps(repeats, parts) / (repeats.size * parts)
+}
 
 // The grades of each sample that was graded twice or more.
 spec fn repeats_in(samples: [Graded]) -> [List<Grade>] {
@@ -136,20 +146,58 @@ spec fn has_grade_above(sample: Graded) -> Bool {
   any grade in sample.grades { grade.points > sample.reference.points }
 }
 
-// This is given nothing but a trainee's own grades, in a list for each sample.
-fn consistency_of(samples: [List<Grade>]) -> Consistency {
-  claim if every grades in samples { is_unwavering(grades) } { result.total_gap == 0 }
-  claim result.total_gap
-    == samples.filter(grades => grades.size >= 2).sum(grades => gap_from_above(grades))
+// An exact number of grades. Every sample's count of pairs is a factor of the denominator, so that
+// soon outgrows an Int.
+type Fraction { numerator: big.Integer, denominator: big.Integer }
+  claim 0 <= @numerator.value() <= 4 * @denominator.value() and @denominator.value() > 0
 
-  repeated = samples.filter(grades => grades.size >= 2)
+// A sample's gap is the average over its own pairs, and this is the average of those gaps. It's
+// given nothing but a trainee's own grades, in a list for each sample that they graded twice or
+// more.
+fn average_gap(repeated: [List<Grade>]) -> Fraction? {
+  proved require are_repeats(repeated)
+  claim (result is none) == repeated.is_empty()
+  claim if result is some(gap) {
+    gap.numerator.value() == sum_of_gaps(repeated, parts_for(repeated))
+      and gap.denominator.value() == repeated.size * parts_for(repeated)
+  }
+
+  if repeated.is_empty() { return none }
+  var sum = big.Integer.from_int(0), parts = big.Integer.from_int(1)
+  for done, grades in repeated {
+    invariant parts.value() == parts_for(repeated[..done]) and parts.value() > 0
+    invariant sum.value() == sum_of_gaps(repeated[..done], parts_for(repeated[..done]))
+
+    proof adding_a_gap(repeated[..done + 1])
+    proof count_of_pairs(grades)
+    proof distances_add_up(grades)
+    sum = sum.mul_int(pair_count(grades)).add(parts.mul_int(total_gap(grades)))
+    parts = parts.mul_int(pair_count(grades))
+  }
+
+  proof gaps_are_bounded(repeated)
+  Fraction { numerator: sum, denominator: parts.mul_int(repeated.size) }
+}
+
+fn Fraction.is_half_or_more(self) -> Bool { @numerator.mul_int(2).compare(@denominator) >= 0 }
+
+fn Fraction.rounded_down(self) -> Gap {
+  claim result.units == 1_000_000 * @numerator.value() / @denominator.value()
+
+  millionths = @numerator.mul_int(1_000_000).div_rem_floor(@denominator)?.quotient.to_int()
+  Gap.units(millionths else panic("an average gap is a few grades at most"))
+}
+
+fn consistency_of(repeated: [List<Grade>], gap: Fraction?) -> Consistency {
   Consistency {
     samples: repeated.size,
-    pairs: repeated.sum(grades => grades.size * (grades.size - 1) / 2),
+    pairs: repeated.sum(pair_count),
     differing: repeated.sum(differing_pairs),
-    total_gap: repeated.sum(total_gap),
+    average_gap: gap.map(it => it.rounded_down()),
   }
 }
+
+fn pair_count(grades: List<Grade>) -> Int { grades.size * (grades.size - 1) / 2 }
 
 // These two count each pair once, from its higher grade.
 fn differing_pairs(grades: List<Grade>) -> Int {
@@ -157,7 +205,6 @@ fn differing_pairs(grades: List<Grade>) -> Int {
 }
 
 fn total_gap(grades: List<Grade>) -> Int {
-  claim if is_unwavering(grades) { result == 0 }
   claim result == gap_from_above(grades)
 
   grades.sum(high => grades.sum(low => steps_down(high, low)))
@@ -187,9 +234,9 @@ fn lean_of(samples: [Graded]) -> Lean {
 // Each line is drawn at an average of half a grade. Consistency comes first, since someone who
 // doesn't agree with themselves isn't steadily anything. To be strict or generous, half of their
 // grades also have to be on that side, so that one wild miss isn't taken for a habit.
-fn verdict_for(consistency: Consistency, lean: Lean) -> Verdict {
-  if consistency.samples == 0 { return :untested }
-  if is_half_or_more(consistency.total_gap, consistency.pairs) { return :inconsistent }
+fn verdict_for(average_gap: Fraction?, lean: Lean) -> Verdict {
+  gap = average_gap else return :untested
+  if gap.is_half_or_more() { return :inconsistent }
 
   count = lean.below + lean.equal + lean.above
   net = lean.steps_above - lean.steps_below
@@ -211,6 +258,9 @@ pub proof fn only_own_repeats_count(these: [Graded], those: [Graded]) {
     == those.map(it => it.grades).filter(grades => grades.size >= 2)
   claim score(these).consistency == score(those).consistency
   claim (score(these).verdict == :inconsistent) == (score(those).verdict == :inconsistent)
+
+  steadiness_shows(these)
+  steadiness_shows(those)
 }
 
 // Wherever the lines are drawn, the plain cases must never be taken for one another.
@@ -225,12 +275,14 @@ pub proof fn plain_cases_are_told_apart(samples: [Graded]) {
   claim if is_steady and every miss in misses { miss > 0 } { verdict == :generous }
   claim if every sample in samples { never_agrees(sample.grades) } { verdict == :inconsistent }
 
-  prove every sample in samples {
-    if never_agrees(sample.grades) {
-      gaps_between(sample.grades).sum() >= gaps_between(sample.grades).size
-    }
-  } by {
-    disagreement_shows(sample.grades)
+  steadiness_shows(samples)
+  misses_add_up(samples)
+  one_sided_misses(misses)
+  prove repeats_in(samples).size > 0 and misses.size > 0
+  prove if every miss in misses { miss == 0 } { is_steady } by { hitting_is_steady(samples) }
+  prove if is_steady { verdict_due(samples) != :inconsistent }
+  prove if every sample in samples { never_agrees(sample.grades) } {
+    repeats_in(samples).count(grades => never_agrees(grades)) == repeats_in(samples).size
   }
 }
 
@@ -243,6 +295,27 @@ pub proof fn no_sample_decides_alone(samples: [Graded]) {
   claim if 0 < repeats.size <= 2 * repeats.count(grades => never_agrees(grades)) { is_inconsistent }
   claim if 8 * repeats.count(grades => not is_unwavering(grades)) < repeats.size {
     not is_inconsistent
+  }
+
+  steadiness_shows(samples)
+}
+
+// A repeated sample counts by its gap alone, and not by how often it was out. So a trainee's
+// consistency is the same if each is replaced by one with the same gap and any number of grades.
+pub proof fn repeats_weigh_the_same(these: [Graded], those: [Graded]) {
+  require have_same_gaps(repeats_in(these), repeats_in(those))
+  claim (score(these).verdict == :inconsistent) == (score(those).verdict == :inconsistent)
+  claim score(these).consistency.average_gap?.units == score(those).consistency.average_gap?.units
+
+  steadiness_shows(these)
+  steadiness_shows(those)
+  same_gaps_same_average(repeats_in(these), repeats_in(those))
+}
+
+spec fn have_same_gaps(these: [List<Grade>], those: [List<Grade>]) -> Bool {
+  these.size == those.size and every i in 0..these.size {
+    gaps_between(these[i]).sum() * gaps_between(those[i]).size
+      == gaps_between(those[i]).sum() * gaps_between(these[i]).size
   }
 }
 

@@ -39,9 +39,35 @@ test "each line is at exactly half a grade" {
   expect score_of("B:BB C:D C:B").verdict is :scattered
 }
 
+test "the average gap isn't rounded before it's compared with half a grade" {
+  // Of 4,950 pairs, 2,475 differ in the first, and 2,464 in the second. Both are shown as 0.50.
+  expect score_of("C:{"B".repeat(45)}{"C".repeat(55)}").verdict is :inconsistent
+  expect score_of("C:{"B".repeat(44)}{"C".repeat(56)}").verdict is :on_the_mark
+
+  // These are all of a course's 900 bales, and three in four samples have a gap of two thirds.
+  expect score_of("{"C:CCD ".repeat(225)}{"C:CCC ".repeat(75)}").verdict is :inconsistent
+  expect score_of("{"C:CCD ".repeat(224)}{"C:CCC ".repeat(76)}").verdict is :on_the_mark
+}
+
+type ShortList = List<Grade> where it.size <= 7
+
+test "the average gap is the plain average of each repeated sample's own" (lists: [ShortList; 5]) {
+  // Seven grades or fewer make 1, 3, 6, 10, 15 or 21 pairs, and each of those divides 210.
+  var gaps = List<Int>()
+  for grades in lists.filter(it => it.size >= 2) {
+    distances = grades.sum(a => grades.sum(b => (Int(a) - Int(b)).abs()))
+    gaps.push(210 * distances / (grades.size * (grades.size - 1)))
+  }
+
+  scored = score(lists.map(grades => Graded { reference: :fair, grades }))
+  expect (scored.verdict is :inconsistent) == (gaps.size > 0 and gaps.sum() >= 105 * gaps.size)
+  expect scored.consistency.average_gap?.units
+    == if gaps.is_empty() { none } else { 1_000_000 * gaps.sum() / (210 * gaps.size) }
+}
+
 test "a sample that was graded once counts toward the lean, and not toward consistency" {
   expect score_of("B:BBD A:E C:") == Score {
-    consistency: Consistency { samples: 1, pairs: 3, differing: 2, total_gap: 4 },
+    consistency: Consistency { samples: 1, pairs: 3, differing: 2, average_gap: 1.333333 },
     lean: Lean { below: 2, equal: 2, above: 0, steps_below: 6, steps_above: 0 },
     verdict: :inconsistent,
   }
@@ -62,7 +88,7 @@ test "the figures match a plain count over every grade and every two grades" (
   }
 
   Score { consistency, lean, .. } = score(samples)
-  expect consistency.pairs == gaps.size and consistency.total_gap == gaps.sum()
+  expect consistency.pairs == gaps.size
   expect consistency.differing == gaps.count(gap => gap > 0)
   expect lean.below == misses.count(miss => miss < 0)
     and lean.above == misses.count(miss => miss > 0)

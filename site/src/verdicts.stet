@@ -27,16 +27,11 @@ pub fn grade_count(lean: Lean) -> Int { lean.below + lean.equal + lean.above }
 
 // In grades. It's negative for someone who is strict.
 pub fn average_lean(lean: Lean) -> F64? {
-  average(lean.steps_above - lean.steps_below, grade_count(lean))
+  count = grade_count(lean)
+  if count == 0 { none } else { F64(lean.steps_above - lean.steps_below) / F64(count) }
 }
 
-pub fn average_gap(consistency: Consistency) -> F64? {
-  average(consistency.total_gap, consistency.pairs)
-}
-
-fn average(total: Int, count: Int) -> F64? {
-  if count == 0 { none } else { F64(total) / F64(count) }
-}
+pub fn average_gap(consistency: Consistency) -> F64? { F64(try consistency.average_gap) }
 
 pub fn lean_text(lean: Lean) -> Text {
   steps = average_lean(lean) else return "–"
@@ -44,7 +39,10 @@ pub fn lean_text(lean: Lean) -> Text {
   "{steps.abs().to_fixed(2)} {if steps < 0.0 { "below" } else { "above" }}"
 }
 
-pub fn gap_text(consistency: Consistency) -> Text { average_gap(consistency)?.to_fixed(2) else "–" }
+pub fn gap_text(consistency: Consistency) -> Text {
+  gap = consistency.average_gap?.round(2, :half_up) else return "–"
+  F64(gap).to_fixed(2)
+}
 
 pub fn matches_text(consistency: Consistency) -> Text {
   if consistency.pairs == 0 { return "–" }
@@ -60,7 +58,7 @@ pub view Method() {
     <div class="stack method">
       <p>
         <b>"Consistency"</b>
-        " compares only a trainee's own grades. Every two that they gave the same sample are a pair, and a sample that they graded once is left out. If their pairs are half a grade apart or more on average, they're inconsistent."
+        " compares only a trainee's own grades. Every two that they gave the same sample are a pair, and a sample that they graded once is left out. A sample's gap is the average distance between the two grades of its pairs. Their average gap is the average of those gaps, so each repeated sample counts the same, however often it was out. If that's half a grade or more, before any rounding, they're inconsistent."
       </p>
       <p>
         <b>"Lean"</b>
