@@ -144,6 +144,34 @@ test "the app picks repeats and new samples, and the tags show only their number
   })
 }
 
+test "a sample isn't a repeat while its only earlier number is left out" with test_tabs {
+  play(() => {
+    mill = new_mill()
+    mill.start_session(1, ["News", "Cartons"])
+    mill.finish_session(1)
+    first = mill.number_of("News")
+    mill.meg.send(Server.sessions.set_left_out(mill.id, first, true))
+
+    tab = mill.meg.open_tab("/courses/{mill.id}/sessions/2")
+    expect tab.texts(css("tbody td:first-child")) == ["Cartons", "News", "Office", "Wet"]
+    expect tab.texts(css("tbody td:nth-child(3)")) == ["1", "0", "0", "0"]
+    tab.type("Repeats", "2")
+    tab.type("New", "0")
+    tab.click("Pick for me")
+    expect tab.texts(css(".floor b")) == ["Cartons"]
+
+    tab.click("Lay out News")
+    news = css(".floor li", showing: "{mill.number_of("News")}")
+    expect tab.is_visible("2 bales: 1 repeat, 1 new")
+    expect tab.has_text(news, "Counts as new · {first} in session 1 was left out")
+
+    mill.meg.send(Server.sessions.set_left_out(mill.id, first, false))
+    expect becomes_true(15s, () => tab.is_visible("2 bales: 2 repeats, 0 new"))
+    expect tab.has_text(news, "Repeat of {first} in session 1")
+      and not tab.has_text(news, "left out")
+  })
+}
+
 test "the buyer watches grades come in, and is warned if someone hasn't finished" with test_tabs {
   play(() => {
     mill = new_mill()
