@@ -172,6 +172,66 @@ test "a sample isn't a repeat while its only earlier number is left out" with te
   })
 }
 
+// What became of a sample in one session.
+type Outing = on_shelf | counted | left_out
+
+test "every screen counts a sample's earlier numbers, apart from those that are left out" (
+  outings: [Outing; 3],
+) with test_tabs {
+  set_time_limit(2m)
+  play(() => {
+    // Wet is in every session, so that each can open. It's a repeat from the second on.
+    mill = new_mill()
+    var counted = List<Text>(), left_out = List<Text>(), mixes = List<Text>()
+    for i, outing in outings {
+      (session, is_out) = (i + 1, outing != :on_shelf)
+      mill.start_session(session, if is_out { ["Wet", "News"] } else { ["Wet"] })
+      mill.finish_session(session)
+      repeats = Int(session > 1) + Int(is_out and not counted.is_empty())
+      mixes.push("{repeats.with_noun("repeat", "repeats")}, {1 + Int(is_out) - repeats} new")
+      if not is_out { continue }
+
+      number = mill.number_of("News")
+      if outing is :counted {
+        counted.push("{number} in session {session}")
+      } else {
+        mill.meg.send(Server.sessions.set_left_out(mill.id, number, true))
+        left_out.push("{number} in session {session}")
+      }
+    }
+
+    tab = mill.meg.open_tab("/courses/{mill.id}")
+    expect tab.texts(css(".sessions small"))[..3].map(line => Text(line.cut_text(": ").1 else ""))
+      == mixes
+    expect tab.has_text(css(".key"), ", {1 + Int(counted.size > 1)} more than once.")
+    tab.click("Show the key")
+    expect tab.count(css(".key .tag")) == 3 + counted.size + left_out.size
+
+    tab.click("Lay out session 4")
+    expect tab.texts(css("tbody td:nth-child(3)")) == ["0", "{counted.size}", "0", "3"]
+    tab.type("New", "0")
+    tab.click("Pick for me")
+    expect tab.texts(css(".floor b")).has("News") == not counted.is_empty()
+    if counted.is_empty() { tab.click("Lay out News") }
+    expect tab.is_visible(
+      if counted.is_empty() { "2 bales: 1 repeat, 1 new" } else { "2 bales: 2 repeats, 0 new" }
+    )
+
+    row = tab.texts(css(".floor small"))[
+      tab.texts(css(".floor b")).find("News") else panic("it's out")
+    ]
+    (first, rest) = row.cut_text(" · ")
+    expect first.starts_with("Repeat of") == not counted.is_empty()
+    expect (first == "First time out") == (counted.is_empty() and left_out.is_empty())
+    expect counted.all(it => first.contains(it)) and not left_out.any(it => first.contains(it))
+    expect (rest is none) == left_out.is_empty()
+    if rest is some(note) {
+      expect note.ends_with("left out") and left_out.all(it => note.contains(it))
+      expect not counted.any(it => note.contains(it))
+    }
+  })
+}
+
 test "the buyer watches grades come in, and is warned if someone hasn't finished" with test_tabs {
   play(() => {
     mill = new_mill()
