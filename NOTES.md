@@ -31,6 +31,10 @@ There are trainees, senior buyers and admins. An admin is a senior buyer who can
 12. Nobody who always gave the same sample the same grade is called inconsistent, and nobody is called steady without having graded a sample twice.
 13. Each sample that a trainee graded twice or more weighs the same in their consistency, however often it was out.
 
+**What the buyer plans by**
+
+14. A number that's left out never makes a later bale a repeat.
+
 ## Other rules
 **Samples**
 - A buyer's samples have different names, ignoring case.
@@ -42,7 +46,8 @@ There are trainees, senior buyers and admins. An admin is a senior buyer who can
 - A sample is in a session at most once.
 - A course has one session open at most, and only the next one can be laid out. The latest can be reopened until another opens or the course closes.
 - "Pick for me" takes the repeats that have been out least, and as many as there are if the shelf runs short.
-- The buyer's screens call a sample a repeat even if its earlier number was left out, though that makes no pair.
+- A bale is a repeat if its sample has an earlier number in the course that still counts, and otherwise it's new. Its row says which earlier numbers were left out. Leaving out the bale itself doesn't change what it's called.
+- The shelf's "Times out", "Pick for me" and the key's "more than once" ignore every number that's left out, until it counts again. The key still shows them all.
 - A trainee can skip a bale, and change or clear a grade while the session is open.
 - Until a course closes, the buyer can leave a bale out of everyone's results, as when it had the wrong tag. Trainees are told its number, but not its sample.
 

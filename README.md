@@ -35,6 +35,8 @@ That a trainee has no other call is tested, by a test that fails on any new rout
 
 Apart from the key's truth, these limits are also checked on every change. The proofs about open courses and fresh numbers assume that the saved courses already obey them, which is checked when a new build starts. Keys that an earlier build published aren't checked again.
 
+**Repeats** (rule 14, site/src/floor.stet). The earlier numbers that a bale is listed as a repeat of are never ones that are left out. That it's a repeat whenever one does count is only tested, as are the shelf, the key and what the screens make of that list.
+
 **Grading** (src/training.stet). A grade from a trainee on the course, for a bale in the open session, is never refused and is saved as it was given. Writing a note leaves it alone.
 
 **How trainees are judged** (rules 10 to 13, src/true_results.stet and src/scoring.stet).

@@ -51,7 +51,7 @@ view CourseScreen(id: Text) at "/courses/{id}" in Shell {
 
 view SessionList(course: Overview, rows: List<KeyRow>) {
   live next = course.sessions.size + 1
-  live waiting = floor.bales_in(rows, @next)
+  live waiting = floor.bales_in(course, rows, @next)
 
   <section class="wide">
     <h2>"Sessions"</h2>
@@ -62,7 +62,7 @@ view SessionList(course: Overview, rows: List<KeyRow>) {
             <a href="/courses/{course.id}/sessions/{held.number}">"Session {held.number}"</a>
             <small>
               "{locale.moment_date(held.opened_at)} · "
-              {floor.describe_mix(floor.bales_in(rows, held.number))}
+              {floor.describe_mix(floor.bales_in(course, rows, held.number))}
             </small>
           </div>
           if held.is_open { <span class="status success">"Open"</span> }

@@ -1,38 +1,49 @@
 // The bales of one session, as the buyer knows them.
 import locale
 import ../../share/grades { Grade }
+import ../../src/courses { Overview }
 import ../../src/laying_out { KeyRow }
 import ../../src/state { Number, Showing }
 import ./grade_views { NamedGrade }
 
-// `earlier` has the times that the same sample was out before this session.
+// `repeat_of` and `left_out` together have the times that the same sample was out before this session.
 pub data FloorBale {
   key number: Number,
   sample_id: Text,
   name: Text,
   reference: Grade,
-  earlier: List<Showing>,
+  repeat_of: List<Showing>,
+  left_out: List<Showing>,
 }
 
-pub fn bales_in(key: [KeyRow], session: Int) -> List<FloorBale> {
-  var bales = List<FloorBale>()
-  for row in key {
-    number = row.showings.first_where(showing => showing.session == session)?.number else continue
-    earlier = row.showings.filter(showing => showing.session < session)
-    bales.push(FloorBale {
-      number,
-      sample_id: row.sample_id,
-      name: row.name,
-      reference: row.reference,
-      earlier,
-    })
+// The times that a sample was out before a session, and that still count. A number that's left out
+// makes no pair, so whatever counts repeats goes by this.
+pub fn counted_before(course: Overview, row: KeyRow, session: Int) -> List<Showing> {
+  row.showings.filter(it => it.session < session and not course.left_out.has(it.number))
+}
+
+pub fn bales_in(course: Overview, key: [KeyRow], session: Int) -> List<FloorBale> {
+  // A number that's left out never makes a later bale a repeat.
+  claim every bale in result {
+    every earlier in bale.repeat_of {
+      earlier.session < session and not course.left_out.has(earlier.number)
+    }
   }
+
+  bales = key.filter_map(row => FloorBale {
+    number: try row.showings.first_where(it => it.session == session)?.number,
+    sample_id: row.sample_id,
+    name: row.name,
+    reference: row.reference,
+    repeat_of: counted_before(course, row, session),
+    left_out: row.showings.filter(it => it.session < session and course.left_out.has(it.number)),
+  })
 
   bales.sorted_by(bale => bale.number)
 }
 
 pub fn describe_mix(bales: [FloorBale]) -> Text {
-  repeats = bales.count(bale => not bale.earlier.is_empty())
+  repeats = bales.count(bale => not bale.repeat_of.is_empty())
   "{bales.size.with_noun("bale", "bales")}: {repeats.with_noun("repeat", "repeats")}, {bales.size - repeats} new"
 }
 
@@ -45,15 +56,23 @@ pub view BaleRow(bale: FloorBale, children: view()) {
     <div>
       <b>{bale.name}</b>
       <small>
-        if bale.earlier.is_empty() {
+        if not bale.repeat_of.is_empty() {
+          <span class="repeat">"Repeat"</span> " of {list_of(bale.repeat_of)}"
+        } else if bale.left_out.is_empty() {
           "First time out"
         } else {
-          were = bale.earlier.map(showing => "{showing.number} in session {showing.session}")
-          <span class="repeat">"Repeat"</span> " of {locale.list(were)}"
+          "Counts as new"
+        }
+        if not bale.left_out.is_empty() {
+          " · {list_of(bale.left_out)} {if bale.left_out.size == 1 { "was" } else { "were" }} left out"
         }
       </small>
     </div>
     <NamedGrade grade={bale.reference}/>
     children()
   </li>
+}
+
+fn list_of(showings: [Showing]) -> Text {
+  locale.list(showings.map(showing => "{showing.number} in session {showing.session}"))
 }

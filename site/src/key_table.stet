@@ -16,7 +16,7 @@ pub view KeyTable(course: Overview, rows: List<KeyRow>) {
     })
 
   live table = data_table.table(@used, row => row.sample_id, @columns, default_sort: "name")
-  live repeated = @used.count(row => row.showings.count(showing => showing.session <= @held) > 1)
+  live repeated = @used.count(row => floor.counted_before(course, row, @held + 1).size > 1)
 
   <section class="key">
     <header>

@@ -10,7 +10,7 @@ import ./floor { BaleRow, FloorBale }
 import ./shelf { Shelf }
 
 pub view NextSession(course: Overview, rows: List<KeyRow>, session: Int) {
-  live bales = floor.bales_in(rows, session)
+  live bales = floor.bales_in(course, rows, session)
 
   <header>
     <hgroup>
@@ -48,7 +48,7 @@ pub view NextSession(course: Overview, rows: List<KeyRow>, session: Int) {
         }
       </ul>
     </section>
-    <Shelf course_id={course.id} rows={rows} session={session}/>
+    <Shelf course={course} rows={rows} session={session}/>
   </div>
 }
 

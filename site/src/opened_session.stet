@@ -16,7 +16,7 @@ pub view OpenedSession(
   held: HeldSession,
   progress: List<Progress>,
 ) {
-  live bales = floor.bales_in(rows, held.number)
+  live bales = floor.bales_in(course, rows, held.number)
 
   <header>
     <hgroup>

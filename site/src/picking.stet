@@ -1,7 +1,9 @@
 // Choosing a session's samples for the buyer.
 import fields
 import ../../share/grades { Grade }
+import ../../src/courses { Overview }
 import ../../src/laying_out { KeyRow }
+import ./floor
 
 pub data ShelfRow { sample_id: Text, name: Text, reference: Grade, times_out: Int }
 
@@ -9,14 +11,14 @@ pub ShelfRow is fields.Fields
 
 pub type Count = Int where it >= 0, "Enter a whole number, or 0."
 
-pub fn still_on_shelf(rows: [KeyRow], session: Int) -> List<ShelfRow> {
+pub fn still_on_shelf(course: Overview, rows: [KeyRow], session: Int) -> List<ShelfRow> {
   rows
     .filter(row => not row.is_retired and row.showings.all(showing => showing.session < session))
     .map(row => ShelfRow {
       sample_id: row.sample_id,
       name: row.name,
       reference: row.reference,
-      times_out: row.showings.size,
+      times_out: floor.counted_before(course, row, session).size,
     })
 }
 

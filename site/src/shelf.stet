@@ -3,13 +3,14 @@ import calls
 import icons { Icon }
 import random
 import extra/data_table
+import ../../src/courses { Overview }
 import ../../src/laying_out { KeyRow }
 import ./grade_views { GradeChip }
 import ./layout { Field }
 import ./picking { Count, ShelfRow }
 
-pub view Shelf(course_id: Str, rows: List<KeyRow>, session: Int) {
-  live available = picking.still_on_shelf(rows, session)
+pub view Shelf(course: Overview, rows: List<KeyRow>, session: Int) {
+  live available = picking.still_on_shelf(course, rows, session)
   live columns = [
     data_table.column("name", "Sample", cell_class: "wrap"),
     data_table.column("reference", "Reference"),
@@ -27,7 +28,7 @@ pub view Shelf(course_id: Str, rows: List<KeyRow>, session: Int) {
         </span>
       </p>
     } else {
-      <PickForm course_id={course_id} available={@available} session={session}/>
+      <PickForm course_id={course.id} available={@available} session={session}/>
       <data_table.Table table={@table} label="On the shelf">
         view cell(row, field) {
           match field {
@@ -37,7 +38,7 @@ pub view Shelf(course_id: Str, rows: List<KeyRow>, session: Int) {
             else => <button
               class="small"
               aria-label="Lay out {row.name}"
-              on.click={await Server.laying_out.add(course_id, session, [row.sample_id])}
+              on.click={await Server.laying_out.add(course.id, session, [row.sample_id])}
             >
               "Lay out"
             </button>

@@ -9,7 +9,7 @@ import ./layout { Shell }
 view TagsScreen(id: Text, session: Int) at "/courses/{id}/sessions/{session}/tags" in Shell {
   live course = await Server.courses.overview(id)
   live rows = await Server.laying_out.key(id)
-  live bales = floor.bales_in(@rows, session)
+  live bales = floor.bales_in(@course, @rows, session)
 
   <title>"Tags for session {session}"</title>
   <BackLink href="/courses/{id}/sessions/{session}">"Session {session}"</BackLink>
