@@ -148,3 +148,22 @@ pub fn mill_where_ann_gave(sheet: Str) -> Mill {
 
   mill
 }
+
+// A closed course of one session. Its samples and trainees are the mill's own and as many more as
+// it takes, who are invited and never sign in.
+pub fn closed_class(sample_count: Int, trainee_count: Int) -> Mill {
+  mill = new_mill()
+  for i in shelf.size..sample_count { _ = add_sample(mill.meg, "Sample {i}", :fair) }
+  for i in 2..trainee_count {
+    mill.meg.send(Server.people.invite("Trainee {i}", "trainee{i}@example.com", :trainee))
+  }
+
+  for person in mill.meg.send(Server.people.list()).filter(it => it.is_invited) {
+    mill.meg.send(Server.courses.enroll(mill.id, person.id))
+  }
+
+  mill.start_session(1, mill.meg.send(Server.samples.list()).map(it => it.details.name[..]))
+  mill.finish_session(1)
+  mill.close()
+  mill
+}
