@@ -3,6 +3,7 @@ import test_tabs { BrowserTab, css }
 import server/scenarios
 import ./main { play }
 import ./mill { closed_class }
+import ./courses
 
 with scenarios, test_tabs
 
@@ -22,4 +23,54 @@ test "the class's results are in pages on the screen, and whole on paper" {
     expect names_in(tab, ".tallies").size == 28 and names_in(tab, ".standings").size == 27
     expect not tab.has_text(css("main"), "1–25")
   })
+}
+
+// Every table in the app, and the button that has to be pressed to see it.
+table Listing | address: Str               | section: Str | row_count: Int | button: Str? {
+  standings   | "/courses/ID/results"      | ".standings" | 27             | none
+  tallies     | "/courses/ID/results"      | ".tallies"   | 28             | none
+  key         | "/courses/ID"              | ".key"       | 28             | "Show the key"
+  progress    | "/courses/ID/sessions/1"   | "main"       | 27             | none
+  shelf       | "/courses/NEXT/sessions/1" | "main"       | 28             | none
+  samples     | "/samples"                 | "main"       | 28             | none
+}
+
+type TableStep = sort | last_page | ten_rows | fifty_rows
+
+test "paper has each row of any table once, whatever was done to it on the screen" (
+  steps: [TableStep; 3],
+) {
+  set_time_limit(5m)
+  play(() => {
+    mill = closed_class(28, 27)
+    next = mill.meg.send(Server.courses.add("Fall"))
+    tab = mill.meg.open_tab("/")
+    for listing in Listing.all {
+      tab.visit(listing.address.replace("ID", mill.id).replace("NEXT", next))
+      if listing.button is some(button) { tab.click(button) }
+      for step in steps { take_step(tab, listing.section, step) }
+
+      on_screen = names_in(tab, listing.section)
+      tab.set_printing(true)
+      on_paper = names_in(tab, listing.section)
+      expect on_paper.size == listing.row_count and Set.of(on_paper).size == on_paper.size
+      expect on_paper.join("|").contains(on_screen.join("|"))
+      expect not tab.has_text(css("main"), "–{on_screen.size} of ")
+      expect tab.texts(css("main select, main nav")).is_empty()
+
+      tab.set_printing(false)
+      expect names_in(tab, listing.section) == on_screen
+    }
+  })
+}
+
+// A table that fits on one page may have no controls for paging.
+fn take_step(tab: BrowserTab, section: Str, step: TableStep) {
+  (next, size) = (css("{section} [aria-label='Next page']"), css("{section} select"))
+  match step {
+    :sort => tab.click(css("{section} th:first-child button"))
+    :last_page => while tab.count(next) > 0 and tab.is_enabled(next) { tab.click(next) }
+    :ten_rows => if tab.count(size) > 0 { tab.type(size, "10") }
+    :fifty_rows => if tab.count(size) > 0 { tab.type(size, "50") }
+  }
 }
