@@ -66,3 +66,6 @@ There are trainees, senior buyers and admins. An admin is a senior buyer who can
 - Scores aren't saved, so these rules apply to every closed course, whenever it closed.
 - A sample is flagged to the buyer if it got three grades or more, and over half of them were on one side of its reference.
 - The class's map has a dot for everyone with a verdict. It leaves off any name that has no room on its own side of the line between steady and inconsistent, and says how many.
+
+**Printing**
+- On paper a table has all of its rows, in the order that the screen has them, and no controls for paging. A search still narrows the list of samples.

@@ -5,7 +5,7 @@ A web app for training wastepaper buyers. A senior buyer keeps sample bales, eac
 ## Starting it
     ADMIN_EMAIL=you@example.com ADMIN_PASSWORD=a-long-password stet run --watch
 
-Open http://127.0.0.1:8081 and sign in as that admin, who is also a senior buyer. Add some samples, invite trainees under People, and start a course. `stet run` prints the invitations instead of mailing them. It needs Node 22.15 or later, as the tests do.
+Open http://127.0.0.1:8081 and sign in as that admin, who is also a senior buyer. Add some samples, invite trainees under People, and start a course. `stet run` prints the invitations instead of mailing them. It needs Node 22.15 or later, as the tests do. Those of printing and layout also need Chromium.
 
 Anyone can also join by themselves, unless share/joining.stet says otherwise, and sees nothing until a buyer puts them on a course. Buyers can invite trainees and disable them. Admins give out roles, and can demote or disable each other.
 

@@ -71,6 +71,7 @@ main > .back + * { margin-top: 0.5rem }
 .pick > div { flex: 0 0 5.5rem }
 
 @media print { .screen-only { display: none } }
+@media screen { .paper-only { display: none } }
 
 .verdict-on_the_mark { --verdict: var(--success); --verdict-tint: var(--success-soft) }
 .verdict-strict { --verdict: #1f5aa6; --verdict-tint: #e3eefb }

@@ -5,6 +5,7 @@ import ../../src/courses { Overview }
 import ../../src/laying_out { KeyRow }
 import ./floor { Tag }
 import ./grade_views { GradeChip }
+import ./paged_table { PagedTable }
 
 pub view KeyTable(course: Overview, rows: List<KeyRow>) {
   var is_shown = false
@@ -35,7 +36,7 @@ pub view KeyTable(course: Overview, rows: List<KeyRow>) {
       </button>
     </header>
     if @is_shown {
-      <data_table.Table table={@table} label="Which is which" cards={false} class="pin-first">
+      <PagedTable table={@table} label="Which is which" cards={false} class="pin-first">
         view cell(row, field) {
           if field == "name" {
             "{row.name}"
@@ -46,8 +47,7 @@ pub view KeyTable(course: Overview, rows: List<KeyRow>) {
             if course.left_out.has(showing.number) { <small class="muted">" left out"</small> }
           }
         }
-      </data_table.Table>
-      if @table.page_count > 1 { <data_table.Footer table={@table}/> }
+      </PagedTable>
     }
   </section>
 }

@@ -9,6 +9,7 @@ import ../../src/state { Number }
 import ./course_parts { TagsLink }
 import ./floor { BaleRow, FloorBale }
 import ./grade_views { GradeChip }
+import ./paged_table { PagedTable }
 
 pub view OpenedSession(
   course: Overview,
@@ -103,7 +104,7 @@ view ProgressTable(progress: List<Progress>, bales: List<FloorBale>, hides_grade
         </label>
       }
     </header>
-    <data_table.Table
+    <PagedTable
       table={@table}
       label="Grades"
       empty="Nobody is on this course."
@@ -121,7 +122,6 @@ view ProgressTable(progress: List<Progress>, bales: List<FloorBale>, hides_grade
           <span class="muted">"–"</span>
         }
       }
-    </data_table.Table>
-    if @table.page_count > 1 { <data_table.Footer table={@table}/> }
+    </PagedTable>
   </section>
 }

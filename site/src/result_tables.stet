@@ -5,6 +5,7 @@ import ../../share/grades { Grade }
 import ../../src/results { SampleTally, Standing }
 import ../../src/scoring { Score, Verdict }
 import ./grade_views { GradeChip }
+import ./paged_table { PagedTable }
 import ./verdicts { VerdictBadge }
 
 // The averages are here for the table to sort by.
@@ -34,7 +35,7 @@ pub view StandingTable(course_id: Str, standings: List<Standing>) {
 
   <section class="standings">
     <h2>"Trainees"</h2>
-    <data_table.Table table={@table} label="Trainees" empty="Nobody was on this course.">
+    <PagedTable table={@table} label="Trainees" empty="Nobody was on this course.">
       view cell(row, field) {
         match field {
           "name" => <a class="row-link" href="/courses/{course_id}/results/{row.id}">{row.name}</a>
@@ -50,8 +51,7 @@ pub view StandingTable(course_id: Str, standings: List<Standing>) {
           else => "{row.graded}"
         }
       }
-    </data_table.Table>
-    if @table.page_count > 1 { <data_table.Footer table={@table}/> }
+    </PagedTable>
   </section>
 }
 
@@ -69,7 +69,7 @@ pub view SampleTable(samples: List<SampleTally>) {
       <h2>"Samples"</h2>
       <p>"If most of the class missed one the same way, it may have changed on the shelf."</p>
     </hgroup>
-    <data_table.Table table={@table} label="Samples">
+    <PagedTable table={@table} label="Samples">
       view cell(sample, field) {
         match field {
           "name" => {
@@ -81,8 +81,7 @@ pub view SampleTable(samples: List<SampleTally>) {
           else => <GradeCounts given={sample.given}/>
         }
       }
-    </data_table.Table>
-    if @table.page_count > 1 { <data_table.Footer table={@table}/> }
+    </PagedTable>
   </section>
 }
 

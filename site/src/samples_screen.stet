@@ -4,6 +4,7 @@ import extra/data_table
 import ../../src/samples { ListedSample }
 import ./grade_views { NamedGrade }
 import ./layout { Shell }
+import ./paged_table { PagedTable }
 import ./sample_forms { EditSampleDialog, NewSampleDialog }
 
 view SamplesScreen() at "/samples" in Shell {
@@ -39,7 +40,7 @@ view SampleTable(shelf: List<ListedSample>) {
   var edited_id: Text? = none
 
   <data_table.Search table={@table}/>
-  <data_table.Table table={@table} label="Samples">
+  <PagedTable table={@table} label="Samples" always_has_footer>
     view cell(sample, field) {
       match field {
         "details.name" => {
@@ -51,8 +52,7 @@ view SampleTable(shelf: List<ListedSample>) {
         else => <span class="muted">{sample.details.reasons}</span>
       }
     }
-  </data_table.Table>
-  <data_table.Footer table={@table}/>
+  </PagedTable>
   if shelf.first_where(sample => sample.id == @edited_id) is some(edited) {
     <EditSampleDialog sample={edited} on.close={@edited_id = none}/>
   }

@@ -7,6 +7,7 @@ import ../../src/courses { Overview }
 import ../../src/laying_out { KeyRow }
 import ./grade_views { GradeChip }
 import ./layout { Field }
+import ./paged_table { PagedTable }
 import ./picking { Count, ShelfRow }
 
 pub view Shelf(course: Overview, rows: List<KeyRow>, session: Int) {
@@ -29,7 +30,7 @@ pub view Shelf(course: Overview, rows: List<KeyRow>, session: Int) {
       </p>
     } else {
       <PickForm course_id={course.id} available={@available} session={session}/>
-      <data_table.Table table={@table} label="On the shelf">
+      <PagedTable table={@table} label="On the shelf">
         view cell(row, field) {
           match field {
             "name" => "{row.name}"
@@ -44,8 +45,7 @@ pub view Shelf(course: Overview, rows: List<KeyRow>, session: Int) {
             </button>
           }
         }
-      </data_table.Table>
-      if @table.page_count > 1 { <data_table.Footer table={@table}/> }
+      </PagedTable>
     }
   </section>
 }
