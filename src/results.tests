@@ -85,6 +85,22 @@ test "a course is scored when each of 41 samples was out a different number of t
   })
 }
 
+test "someone who is strict only on samples that they graded once isn't told that their repeats were" {
+  play(() => {
+    mill = mill_where_ann_gave("C:CC B:C A:B D:E")
+    mill.close()
+    anns = mill.ann.open_tab("/training/{mill.id}")
+    expect anns.texts(css(".summary h2")) == ["Steadily too strict"]
+    expect anns.texts(css(".stats dd:nth-of-type(1)")) == ["1 of 1", "0.00", "0.60 below"]
+    expect anns.has_text(css(".summary"), "take this as a hint")
+
+    words = "The repeats agreed, to within half a grade on average. As a whole, the grades were below the references."
+    expect anns.has_text(css(".summary"), words)
+    expect mill.meg.open_tab("/courses/{mill.id}/results")
+      .has_text(css(".group.verdict-strict"), words)
+  })
+}
+
 test "the sample with the widest difference comes first" {
   play(() => {
     mill = graded_mill()
