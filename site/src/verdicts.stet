@@ -11,10 +11,10 @@ pub table title(verdict: Verdict) -> Str {
 }
 
 pub table meaning(verdict: Verdict) -> Str {
-  :on_the_mark  => "Repeats got much the same grade, close to the reference."
-  :strict       => "Repeats got much the same grade, but below the reference. The eye is reliable, and only the bar needs lowering."
-  :generous     => "Repeats got much the same grade, but above the reference. The eye is reliable, and only the bar needs raising."
-  :scattered    => "Repeats got much the same grade, but it missed the reference with no steady lean. Go over the samples that were furthest out."
+  :on_the_mark  => "The repeats agreed, to within half a grade on average. As a whole, the grades were close to the references."
+  :strict       => "The repeats agreed, to within half a grade on average. As a whole, the grades were below the references. The eye is reliable, and only the bar needs lowering."
+  :generous     => "The repeats agreed, to within half a grade on average. As a whole, the grades were above the references. The eye is reliable, and only the bar needs raising."
+  :scattered    => "The repeats agreed, to within half a grade on average. As a whole, the grades missed the references, with no steady lean. Go over the samples that were furthest out."
   :inconsistent => "The same sample got different grades. Moving the bar won't help, so work on a fixed routine for inspecting a bale."
   :untested     => "No sample was graded twice, so there's no telling how steady the grades are."
 }
