@@ -1,4 +1,4 @@
-import test_tabs { css }
+import test_tabs { BrowserTab, css }
 import server/scenarios { TestClient }
 import ./account { signed_in }
 import ./main { play }
@@ -90,6 +90,20 @@ test "a buyer starts a course, renames it, and changes who is on it" with test_t
     tab.visit("/")
     expect tab.texts(css(".course-cards h2")) == ["Spring"]
       and tab.is_visible("1 trainee · 0 sessions")
+  })
+}
+
+fn notices_on(tab: BrowserTab) -> List<Text> {
+  tab.texts(css("[role=alert]")).map(notice => notice.replace(" Dismiss", ""))
+}
+
+test "a refused enrollment shows only the refusal" with test_tabs {
+  play(() => {
+    mill = new_mill()
+    tab = mill.meg.open_tab("/courses/{mill.meg.send(Server.courses.add("Fall"))}")
+    tab.type("Add a trainee", "Ann")
+    tab.press("enter")
+    expect notices_on(tab) == ["Ann is still on Spring. Close it, or take them off it, first."]
   })
 }
 
