@@ -1,5 +1,5 @@
 import test_tabs { BrowserTab, css }
-import server/scenarios { TestClient }
+import server/scenarios { TestClient, wait }
 import ./account { signed_in }
 import ./main { play }
 import ./mill { graded_mill, new_mill }
@@ -104,6 +104,33 @@ test "a refused enrollment shows only the refusal" with test_tabs {
     tab.type("Add a trainee", "Ann")
     tab.press("enter")
     expect notices_on(tab) == ["Ann is still on Spring. Close it, or take them off it, first."]
+  })
+}
+
+table Refusal | message: Str {
+  on_another  | "Cy is still on Fall. Close it, or take them off it, first."
+  disabled    | "That person's account has been disabled or removed."
+  closed      | "This course has closed, so it can't be changed."
+}
+
+test "whyever an enrollment is refused, and however it was picked, that's the only notice"
+    with test_tabs {
+  (refusal, is_clicked, is_slow) =
+    (Refusal.all[each(0..Refusal.all.size)], each(false, true), each(false, true))
+  play(() => {
+    (mill, cy) = (graded_mill(), invited("Cy").1)
+    tab = mill.meg.open_tab("/courses/{mill.id}")
+    tab.type("Add a trainee", "Cy")
+    match refusal {
+      :on_another => _ = mill.another_course("Fall", cy)
+      :disabled => mill.meg.send(Server.people.set_disabled(cy, true))
+      :closed => mill.close()
+    }
+
+    if is_slow { tab.set_network(:late_request(2s)) }
+    if is_clicked { tab.click(css("[role=option]")) } else { tab.press("enter") }
+    wait(15s)
+    expect notices_on(tab) == [refusal.message]
   })
 }
 
