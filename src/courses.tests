@@ -134,6 +134,24 @@ test "whyever an enrollment is refused, and however it was picked, that's the on
   })
 }
 
+test "the next trainee can be typed and picked while the last is still being saved" with test_tabs {
+  play(() => {
+    (mill, _, _) = (new_mill(), invited("Cy"), invited("Di"))
+    tab = mill.meg.open_tab("/courses/{mill.id}")
+    tab.set_network(:late_request(2s))
+    for name in ["Cy", "Di"] {
+      tab.type("Add a trainee", name)
+      tab.press("enter")
+      expect tab.value("Add a trainee") == ""
+    }
+
+    tab.type("Add a trainee", "Ed")
+    wait(15s)
+    expect names_on(mill.meg, mill.id) == ["Ann", "Bo", "Cy", "Di"]
+    expect tab.value("Add a trainee") == "Ed" and notices_on(tab).is_empty()
+  })
+}
+
 test "a course can be deleted until its first session opens" with test_tabs {
   play(() => {
     mill = new_mill()

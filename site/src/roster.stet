@@ -62,7 +62,9 @@ view TraineePicker(course: Overview) {
     options={@matches}
     on.input={@typed = value}
     on.pick={
+      // The field is emptied first, or the page would take the search for text that a refusal lost.
       @typed = ""
+      await next_draw()
       Server.courses.enroll(course.id, value.id)
     }
   >
