@@ -1,6 +1,6 @@
 // The figures here are worked out by hand, most of them from the table above `graded_mill`.
 import calls { Edit }
-import test_tabs { BrowserTab, css }
+import test_tabs { BoundingBox, BrowserTab, css }
 import server/scenarios { becomes_true }
 import ./courses
 import ./main { play }
@@ -164,6 +164,21 @@ test "the buyer closes a course, and sees who is strict and who is inconsistent"
 
     tab.click(css(".group a", text: "Bo"))
     expect tab.texts(css("h1")) == ["Bo"] and tab.texts(css(".summary h2")) == ["Inconsistent"]
+  })
+}
+
+fn is_level_and_clear(name: BoundingBox, badge: BoundingBox) -> Bool {
+  drop = (badge.y + badge.height / 2.0) - (name.y + name.height / 2.0)
+  badge.x - (name.x + name.width) >= 6.0 and drop.abs() < 1.0
+}
+
+test "a sample's warning has room beside its name, and is level with it" {
+  play(() => {
+    mill = graded_mill()
+    mill.close()
+    tab = mill.meg.open_tab("/courses/{mill.id}/results")
+    name = tab.bounding_box(css(".tallies .name", text: "Cartons"))
+    expect is_level_and_clear(name, tab.bounding_boxes(css(".tallies .badge"))[0])
   })
 }
 

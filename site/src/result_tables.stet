@@ -73,7 +73,7 @@ pub view SampleTable(samples: List<SampleTally>) {
       view cell(sample, field) {
         match field {
           "name" => {
-            {sample.name}
+            <span class="name">{sample.name}</span>
             if drift(sample) is some(warning) { " " <span class="badge warning">{warning}</span> }
           }
           "reference" => <GradeChip grade={sample.reference}/>
