@@ -6,7 +6,7 @@ import ./courses
 import ./main { play }
 import ./mill { Mill, graded_mill, mill_where_ann_gave, new_mill }
 import ./people { invited }
-import ./samples { add_sample }
+import ./samples { SampleDetails, add_sample }
 import ./training
 import ./sessions
 
@@ -179,6 +179,34 @@ test "a sample's warning has room beside its name, and is level with it" {
     tab = mill.meg.open_tab("/courses/{mill.id}/results")
     name = tab.bounding_box(css(".tallies .name", text: "Cartons"))
     expect is_level_and_clear(name, tab.bounding_boxes(css(".tallies .badge"))[0])
+  })
+}
+
+test "any badge after a sample's name is level with it or under it, and never touches it" {
+  set_time_limit(2m)
+  play(() => {
+    mill = graded_mill()
+    news = copy mill.meg.send(Server.samples.list()).filter(it => it.details.name == "News")[0]
+    longest =
+      Edit.of(news.details, SampleDetails { ..news.details, name: "News ".repeat(15) + "pulp" })
+    _ = mill.meg.send(Server.samples.update(news.id, longest))
+    mill.close()
+    for sample in mill.meg.send(Server.samples.list()) {
+      mill.meg.send(Server.samples.set_retired(sample.id, true))
+    }
+
+    for address in ["/courses/{mill.id}/results", "/samples"] {
+      tab = mill.meg.open_tab(address)
+      for width in [1280, 700, 390] {
+        tab.resize(width, 800)
+        badges = tab.bounding_boxes(css("td:first-child .badge"))
+        names = tab.bounding_boxes(css("td:first-child :has(+ .badge)"))
+        expect names.size == badges.size and not tab.overflows_horizontally(css("html"))
+        for i, name in names {
+          expect is_level_and_clear(name, badges[i]) or badges[i].y >= name.y + name.height + 2.0
+        }
+      }
+    }
   })
 }
 
