@@ -15,6 +15,7 @@ fieldset[name=code] { display: contents }
 
 .me { color: inherit; text-decoration: none; --gap: 0.5rem; flex-wrap: nowrap }
 .row-buttons { display: flex; justify-content: flex-end; gap: 0.25rem }
+.with-badge { display: flex; flex-wrap: wrap; align-items: baseline; gap: 0.25rem 0.6rem }
 .back { display: inline-flex; align-items: center; gap: 0.35rem; color: var(--muted-foreground); text-decoration: none }
 .back:hover { color: var(--primary-text) }
 main > .back + * { margin-top: 0.5rem }

@@ -72,10 +72,10 @@ pub view SampleTable(samples: List<SampleTally>) {
     <PagedTable table={@table} label="Samples">
       view cell(sample, field) {
         match field {
-          "name" => {
+          "name" => <div class="with-badge">
             <span class="name">{sample.name}</span>
             if drift(sample) is some(warning) { " " <span class="badge warning">{warning}</span> }
-          }
+          </div>
           "reference" => <GradeChip grade={sample.reference}/>
           "times_out" => "{sample.times_out}"
           else => <GradeCounts given={sample.given}/>

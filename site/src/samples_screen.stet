@@ -43,10 +43,10 @@ view SampleTable(shelf: List<ListedSample>) {
   <PagedTable table={@table} label="Samples" always_has_footer>
     view cell(sample, field) {
       match field {
-        "details.name" => {
+        "details.name" => <div class="with-badge">
           <b class.muted={sample.is_retired}>{sample.details.name}</b>
           if sample.is_retired { " " <span class="badge">"Retired"</span> }
-        }
+        </div>
         "actions" => <SampleButtons sample={sample} on.edit={@edited_id = sample.id}/>
         "details.reference" => <NamedGrade grade={sample.details.reference}/>
         else => <span class="muted">{sample.details.reasons}</span>
