@@ -33,7 +33,7 @@ That a trainee has no other call is tested, by a test that fails on any new rout
 - A closed course, its key and its grades never change. That the buyer's screens go by that key, and not by her shelf, is only tested.
 - The key that's published is true (src/true_key.stet). It has each number that was shown and not left out, once, under the sample that it was really on. Each of those samples has one entry, with the name, reference and reasons that it had at the close, and no other sample is in it.
 
-Apart from the key's truth, these limits are also checked on every change. The proofs about open courses and fresh numbers assume that the saved courses already obey them, which is checked when a new build starts. Keys that an earlier build published aren't checked again.
+Apart from the key's truth, these limits are also checked on every change. The proofs about open courses and fresh numbers assume that the saved courses already obey them, which is checked when a new build starts. That check is proved to pass only such courses, and it's tested that the build then refuses to start on any others. Keys that an earlier build published aren't checked again.
 
 **Repeats** (rule 14, site/src/floor.stet). The earlier numbers that a bale is listed as a repeat of are never ones that are left out. That it's a repeat whenever one does count is only tested, as are the shelf, the key and what the screens make of that list.
 

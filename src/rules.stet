@@ -71,6 +71,9 @@ pub State is saved_state.Stored {
   fn invariants(before: State, after: State, edit checks: saved_state.Checks) {
     are_sound = before.courses.size() > 0 or are_all_courses_sound(after)
     checks.guard_rule("every saved course has eligible trainees and fresh numbers", are_sound)
+    proved require if before.courses.entries().is_empty() and are_sound {
+      after.keeps_trainees_apart() and after.uses_numbers_once()
+    }
   }
 }
 

@@ -1,6 +1,10 @@
 // These tests break each rule in rules.stet on purpose. The mutations never do, so nothing else
 // would notice if a rule were weakened or removed.
 
+import server/rules
+import server/scenarios { run_command }
+import ./main
+
 const buyers: [Str] = ["meg", "ida"]
 
 fn sample_of(owner: Str, reference: Grade = :good) -> Private<Sample> {
@@ -116,6 +120,56 @@ test "saved courses that break either of those rules are noticed, as they would 
   }
 
   expect not are_all_courses_sound(db)
+}
+
+// An earlier build, which had some of the same tables and none of the rules.
+type Unruly {
+  courses: store.Table<Text, Course> = store.Table(),
+  bales: store.Table<(Text, Number), Private<Bale>> = store.Table(),
+}
+
+Unruly is store.Tables
+
+Unruly is saved_state.Stored {
+  fn rules(_before: Unruly, _after: Unruly, edit _tx: saved_state.Tx) {}
+}
+
+fn save_as_earlier_build(db: State) -> u8 {
+  earlier = saved_state.Database<Unruly>.new()
+  with saved_state.Store = earlier.open() catch e { panic("{e}") } {
+    earlier.change(rules.no_caller(), (saved, _) => {
+      for (id, course) in db.courses.all().to_list() { saved.courses.put(id, course) }
+      for (key, bale) in db.bales.all().to_list() { saved.bales.put(key, bale) }
+    }) catch e {
+      panic("{e}")
+    }
+  }
+
+  0
+}
+
+type Flaw = own_trainee | on_two_courses | number_reused | number_without_sample
+
+test "a new build doesn't start on saved courses that break rule 4, 5 or 7" with scenarios {
+  flaw: Flaw? = each(none, :own_trainee, :on_two_courses, :number_reused, :number_without_sample)
+  var db = mill()
+  match flaw {
+    none => {}
+    some(:own_trainee) => change_course(edit db, course => course.trainee_ids.push("meg"))
+    some(:on_two_courses) => db.courses.put("fall", course_of("meg", ["ann"]))
+    some(:number_reused) => add_session(edit db, [111, 333])
+    some(:number_without_sample) => add_session(edit db, [444])
+  }
+
+  scenarios.run(main.main, autostart: false, other_programs: _ => save_as_earlier_build(db), () => {
+    expect run_command("", program: "earlier").exit_code == 0
+    since = scenarios.checkpoint()
+    scenarios.start([])
+    scenarios.wait(5s)
+    expect scenarios.program_is_running() == (flaw is none)
+    if flaw is not none { expect since.exit_codes() == [2] }
+    expect since.was_logged("the saved rows break its invariant") == (flaw is not none)
+  })
 }
 
 test "only its trainee changes a grade, while its session is open" {

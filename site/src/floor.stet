@@ -6,7 +6,8 @@ import ../../src/laying_out { KeyRow }
 import ../../src/state { Number, Showing }
 import ./grade_views { NamedGrade }
 
-// `repeat_of` and `left_out` together have the times that the same sample was out before this session.
+// `repeat_of` and `left_out` together have the times that the same sample was out before this
+// session.
 pub data FloorBale {
   key number: Number,
   sample_id: Text,

@@ -2,7 +2,8 @@
 import fields
 import extra/data_table { Row }
 
-// The other pages' rows are always drawn, and only hidden, since a browser may print with no warning.
+// The other pages' rows are always drawn, and only hidden, since a browser may print with no
+// warning.
 pub view PagedTable<T: fields.Fields + Owned + Copy>(
   table: data_table.table<T>,
   label: Str,
