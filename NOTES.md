@@ -1,11 +1,12 @@
 # Notes
 
 ## Open questions
-- **May a trainee take a second course on the same samples?** Today they may. Their earlier results are sealed meanwhile (rule 1), but they may remember or have copied the references, and nothing tells the buyer which samples they've seen. The alternative is to refuse those samples, so that a retake needs a new shelf.
-- **Is sealing earlier results too strict?** It goes by the buyer, whether or not the courses share a sample, since otherwise it would hint at what's on the floor. So someone who moves between her courses after grading sees only their verdict and totals until both have closed.
-- **What is the mill's grade scale?** The brief gives none. Today it's five even steps, from A (prime) to E (reject), in share/grades.stet.
-- **How far out is too far?** Today the line is half a grade on average, both for disagreeing with yourself and for leaning away from the reference.
-- **May a colleague take over a course?** Today a buyer's samples and courses are hers alone, so a course stays open if she leaves. Its trainees then get no results, and those from her earlier courses stay sealed.
+There are none. The owner has settled these:
+- **Repeated samples count equally** toward consistency (rule 13).
+- **A second course may use the same samples,** though its trainees may remember the references.
+- **Sealing goes by the buyer** (rule 1), whether or not her courses share a sample.
+- **The scale is A to E,** in five even steps, and **the lines are at half a grade,** both for consistency and for lean.
+- **Nobody takes over a colleague's course.** README.md says what an admin should do before a buyer leaves.
 
 ## Rules that must always hold
 There are trainees, senior buyers and admins. An admin is a senior buyer who can also give out roles.

@@ -9,6 +9,8 @@ Open http://127.0.0.1:8081 and sign in as that admin, who is also a senior buyer
 
 Anyone can also join by themselves, unless share/joining.stet says otherwise, and sees nothing until a buyer puts them on a course. Buyers can invite trainees and disable them. Admins give out roles, and can demote or disable each other.
 
+**Have a buyer close her courses before you demote or disable her.** Nobody else can see or close them, not even an admin. Otherwise they stay open, and so does any session that she hadn't finished. Their trainees get no results, and if the course had begun, their results from her earlier courses stay sealed, apart from the verdict and the totals. To mend that, enable her or make her a senior buyer again until she has closed them.
+
 ## What's proved, and what's tested
 [NOTES.md](NOTES.md) has the numbered rules and the open questions. `stet prove` proves what follows, for the server's calls that return. It takes Stet's own libraries on trust, including that sign-in finds the right person.
 

@@ -2,6 +2,7 @@
 import calls { Edit }
 import test_tabs { BoundingBox, BrowserTab, css }
 import server/scenarios { becomes_true }
+import ./account { signed_in }
 import ./courses
 import ./main { play }
 import ./mill { Mill, graded_mill, mill_where_ann_gave, new_mill }
@@ -307,6 +308,34 @@ test "results aren't sealed by a course that hasn't begun, or is a colleague's, 
     // He has graded nothing there, so there's nothing to come back to.
     spring.meg.send(Server.courses.unenroll(fall.id, bo_id))
     expect spring.bo.send(Server.results.mine(spring.id)) == whole
+  })
+}
+
+test "a course waits for a buyer who is demoted or disabled, and she can close it once she's back" {
+  is_demoted = each(true, false)
+  play(() => {
+    (spring, admin) = (graded_mill(), signed_in("admin"))
+    spring.close()
+    fall = spring.another_course("Fall", spring.trainee_id("Bo"))
+    fall.start_session(1, ["News"])
+    meg_id = copy admin.send(Server.people.list()).filter(it => it.name == "Meg")[0].id
+    (leave, come_back) = if is_demoted {
+      (Server.people.set_role(meg_id, :trainee), Server.people.set_role(meg_id, :buyer))
+    } else {
+      (Server.people.set_disabled(meg_id, true), Server.people.set_disabled(meg_id, false))
+    }
+
+    admin.send(leave)
+    expect Mill { ..fall, meg: admin }.close() fails e and e.kind is :not_found
+    expect fall.bo.send(Server.training.sheet(fall.id)).open is not none
+    expect fall.bo.send(Server.results.mine(fall.id)) fails e and e.kind is :forbidden
+    expect fall.bo.send(Server.results.mine(spring.id)).is_sealed
+
+    admin.send(come_back)
+    resumed = Mill { ..fall, meg: signed_in("meg") }
+    resumed.finish_session(1)
+    resumed.close()
+    expect not fall.bo.send(Server.results.mine(spring.id)).is_sealed
   })
 }
 
