@@ -16,6 +16,7 @@ test "the class's results are in pages on the screen, and whole on paper" {
   play(() => {
     mill = closed_class(28, 27)
     tab = mill.meg.open_tab("/courses/{mill.id}/results")
+    tab.resize(each(1280, 390), 800)
     expect names_in(tab, ".tallies").size == 25 and names_in(tab, ".standings").size == 25
     expect tab.has_text(css("main"), "1–25 of 28") and tab.has_text(css("main"), "1–25 of 27")
 

@@ -175,10 +175,10 @@ test "a sample isn't a repeat while its only earlier number is left out" with te
 // What became of a sample in one session.
 type Outing = on_shelf | counted | left_out
 
-test "every screen counts a sample's earlier numbers, apart from those that are left out" (
-  outings: [Outing; 3],
-) with test_tabs {
+test "every screen counts a sample's earlier numbers, apart from those that are left out"
+    with test_tabs {
   set_time_limit(2m)
+  outings = [each(0..3), each(0..3), each(0..3)].map(i => Outing.all[i])
   play(() => {
     // Wet is in every session, so that each can open. It's a repeat from the second on.
     mill = new_mill()
@@ -217,9 +217,8 @@ test "every screen counts a sample's earlier numbers, apart from those that are 
       if counted.is_empty() { "2 bales: 1 repeat, 1 new" } else { "2 bales: 2 repeats, 0 new" }
     )
 
-    row = tab.texts(css(".floor small"))[
-      tab.texts(css(".floor b")).find("News") else panic("it's out")
-    ]
+    place = tab.texts(css(".floor b")).find("News") else panic("it has been laid out")
+    row = copy tab.texts(css(".floor small"))[place]
     (first, rest) = row.cut_text(" · ")
     expect first.starts_with("Repeat of") == not counted.is_empty()
     expect (first == "First time out") == (counted.is_empty() and left_out.is_empty())
