@@ -44,15 +44,7 @@ proof fn parts_are_fine_enough(repeats: [List<Grade>]) {
   require are_repeats(repeats)
   claim is_fine_enough(repeats, parts_for(repeats))
 
-  if repeats.last() is some(last) {
-    spec earlier = repeats[..repeats.size - 1]
-    spec pairs = gaps_between(last).size
-    parts_are_fine_enough(earlier)
-    count_of_pairs(last)
-    prove pairs > 0
-    finer_parts(earlier, parts_for(earlier), pairs)
-    quotient_scales(pairs, pairs, parts_for(earlier))
-  }
+  if repeats.size > 0 { parts_are_fine_enough(repeats[..repeats.size - 1]) }
 }
 
 proof fn finer_parts(repeats: [List<Grade>], parts: Int, factor: Int) {
