@@ -1,7 +1,11 @@
 # Notes
 
 ## Open questions
-There are none. The owner has settled these:
+These are readings of the ticket about samples that change, which the owner hasn't confirmed:
+- **Does "Out so far" count stages?** It does, since "more than once" does, and would otherwise be the larger number.
+- **Can a warning be acted on if the sample has a later change?** The offer is still made, and is refused as any change that's dated too early is. She has to take the later one back first.
+
+The owner has settled these:
 - **Repeated samples count equally** toward consistency (rule 13).
 - **A second course may use the same samples,** though its trainees may remember the references.
 - **Sealing goes by the buyer** (rule 1), whether or not her courses share a sample.
@@ -9,7 +13,7 @@ There are none. The owner has settled these:
 - **Nobody takes over a colleague's course.** README.md says what an admin should do before a buyer leaves.
 
 ## Rules that must always hold
-There are trainees, senior buyers and admins. An admin is a senior buyer who can also give out roles.
+There are trainees, senior buyers and admins. An admin is a senior buyer who can also give out roles. A buyer can record that a sample has changed, which starts a new *stage* of it. In rules 10 to 14 and under Verdicts, each stage counts as a sample of its own.
 
 **Who may see what**
 1. Until a course closes, its trainees can't tell which numbers are repeats, which sample is under a number, or any reference grade. A buyer's courses share her samples, so from its first session until then, their results from her other courses show only the verdict and the totals. That also goes for someone who was taken off it with grades, since they could be put back.
@@ -36,27 +40,47 @@ There are trainees, senior buyers and admins. An admin is a senior buyer who can
 
 14. A number that's left out never makes a later bale a repeat.
 
+**Samples that change**
+
+15. Grades from either side of a recorded change are never paired, and each grade is judged against the reference that its sample had in that session.
+16. Only its buyer can see, record or take back a sample's changes. Trainees learn nothing of one until their course closes.
+17. Recording, correcting or taking back a change never alters anything that a closed course shows, to its buyer or to its trainees.
+
 ## Other rules
 **Samples**
 - A buyer's samples have different names, ignoring case.
 - A sample is never deleted. A retired one can't be laid out, but stays wherever it already is.
-- A corrected reference grade applies to every session of an open course. A closed course keeps the name and the reference that it closed with, even for a bale that was left out.
+- Editing a sample corrects the reference and reasons of its latest stage, in every session of an open course that the stage covers. All stages share the name, and are retired together.
+- A closed course keeps the names, the stages and the references that it closed with, even for a bale that was left out.
+
+**Changes**
+- A change has a reference, which may be the same as before, and reasons. A retired sample can have one too.
+- It's dated from now, or from any session that has opened in one of the buyer's open courses, whether or not the sample was in it.
+- It covers every session of her open and future courses that first opens at or after that point. That goes by the order in which things happened, even if the server's clock was set back. A bale that's waiting keeps its number, and is in the latest stage.
+- It has to be dated later than the sample's last change.
+- She can take back the latest change, after confirming, and the previous reference and reasons return.
+
+**Warnings that a sample may have changed**
+- While a course is open, each two successive numbers of one stage are compared, passing over any that's left out or whose session isn't finished. Of the trainees now on the course who graded both, three or more, and over half, have to have moved the same way.
+- A warning gives the sample, both sessions, the direction and the count, and offers to record a change from the later session. It changes no score, and never stops a course closing.
+- The course's page only counts the warnings until the key is shown.
 
 **Sessions**
 - Numbers are drawn at random from 100 to 999, so a course has room for 900 bales. Another course may use the same numbers.
 - A sample is in a session at most once.
 - A course has one session open at most, and only the next one can be laid out. The latest can be reopened until another opens or the course closes.
 - "Pick for me" takes the repeats that have been out least, and as many as there are if the shelf runs short.
-- A bale is a repeat if its sample has an earlier number in the course that still counts, and otherwise it's new. Its row says which earlier numbers were left out. Leaving out the bale itself doesn't change what it's called.
-- The shelf's "Times out", "Pick for me" and the key's "more than once" ignore every number that's left out, until it counts again. The key still shows them all.
+- A bale is a repeat if its stage has an earlier number in the course that still counts, and otherwise it's new. Its row has its stage's reference, and says which of the sample's earlier numbers it has changed since, and which were left out. Leaving out the bale itself doesn't change what it's called.
+- The shelf's "Times out", "Pick for me" and the key's "more than once" go by stage, and ignore every number that's left out, until it counts again. The key still shows them all, in a row for each stage that has been out.
 - A trainee can skip a bale, and change or clear a grade while the session is open.
 - Until a course closes, the buyer can leave a bale out of everyone's results, as when it had the wrong tag. Trainees are told its number, but not its sample.
 
 **Courses**
 - A trainee who is taken off a course loses sight of it and is left out of its results. Their grades come back if they're added again before it closes.
 - A course can be deleted until its first session opens. After that it can only be closed, between sessions.
-- Closing asks the buyer again if the course's name, its count of sessions or who would get no verdict has changed since she looked.
-- Closing reveals only the samples that were out in an opened session, with the buyer's reasons for each.
+- Closing asks the buyer again if the course's name, its count of sessions, its count of warnings or who would get no verdict has changed since she looked.
+- Closing reveals only the stages that have a number that counts, each with its own reference and reasons. Nothing in the results hints at any other.
+- Where a course counted several stages of a sample, the results label each by its first session that counts, as in "Cartons · from session 3", and the class's table has them in that order.
 
 **Verdicts**
 - Every two grades that a trainee gave one sample are a pair. That sample's *gap* is the average distance between the two over its pairs, and the trainee's *average gap* is the average of those gaps.
