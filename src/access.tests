@@ -72,6 +72,7 @@ const buyer_calls = """
   results/of_trainee results/of_class
   samples/list samples/add samples/update samples/set_retired
   sessions/open sessions/set_open sessions/set_left_out sessions/progress
+  stages/record stages/take_back
   """
 
 // The first test only prints a note about a route that it can't get to work, so this one makes
@@ -123,7 +124,10 @@ fn set_up_users(name: Str) -> Customer {
       Server.training.set_note(mill.bale(sample), calls.Edit.of("", "{name}'s note"))
     )
     buyer.send(Server.sessions.set_left_out(id, mill.number_of(sample), false))
+    mill.record_change(sample, 1, :poor, "{name}'s reasons")
     if not is_closed { continue }
+
+    mill.take_back(sample)
 
     mill.finish_session(1)
     mill.close()

@@ -6,10 +6,11 @@ import ./closing
 import ./courses
 import ./laying_out { KeyRow }
 import ./people { invited }
-import ./samples { SampleDetails, add_sample }
+import ./samples { ListedSample, SampleDetails, add_sample }
 import ./scoring { read_sheet }
 import ./sessions { Floor }
-import ./state { Number, Title }
+import ./stages { NewChange }
+import ./state { Note, Number, SessionId, Title }
 import ./training { BaleId }
 
 // Meg is a senior buyer, and Ann and Bo are on her course, whose id is `id`.
@@ -79,6 +80,12 @@ pub fn Mill.finish_session(self, session: Int) {
   @meg.send(Server.sessions.set_open(@id, session, false))
 }
 
+// A whole session, in which nobody grades anything.
+pub fn Mill.hold_session(self, session: Int, names: [Str]) {
+  @start_session(session, names)
+  @finish_session(session)
+}
+
 pub fn Mill.bale(self, name: Str) -> BaleId { BaleId { course_id: @id, number: @number_of(name) } }
 
 pub fn Mill.grade(self, trainee: TestClient, grades: [(Str, Grade)]) {
@@ -89,10 +96,24 @@ pub fn Mill.trainee_id(self, name: Str) -> Text {
   copy @meg.send(Server.courses.overview(@id)).trainees.filter(it => it.name == name)[0].id
 }
 
+pub fn Mill.sample(self, name: Str) -> ListedSample {
+  copy @meg.send(Server.samples.list()).filter(it => it.details.name == name)[0]
+}
+
 pub fn Mill.set_reference(self, name: Str, reference: Grade) {
-  sample = copy @meg.send(Server.samples.list()).filter(it => it.details.name == name)[0]
+  sample = @sample(name)
   change = Edit.of(sample.details, SampleDetails { ..sample.details, reference })
   _ = @meg.send(Server.samples.update(sample.id, change))
+}
+
+// It's dated from one of this course's sessions, or else from now.
+pub fn Mill.record_change(self, name: Str, from: Int?, reference: Grade, reasons: Note = "") {
+  session = from.map(number => SessionId { course_id: @id, session: number })
+  @meg.send(Server.stages.record(@sample(name).id, NewChange { session, reference, reasons }))
+}
+
+pub fn Mill.take_back(self, name: Str) {
+  @meg.send(Server.stages.take_back(Seen.of(@sample(name))))
 }
 
 pub fn Mill.close(self) {

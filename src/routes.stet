@@ -11,6 +11,7 @@ import ./reset
 import ./results
 import ./samples
 import ./sessions
+import ./stages
 import ./state { database }
 import ./training
 
@@ -32,6 +33,7 @@ pub fn add(edit router: backend.Router) {
   results.add_routes(edit router)
   samples.add_routes(edit router)
   sessions.add_routes(edit router)
+  stages.add_routes(edit router)
   training.add_routes(edit router)
   backend.add_sign_out(edit router, database)
   router.background(() => account_mail.send_codes(database))

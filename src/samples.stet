@@ -6,24 +6,56 @@ import server/backend { Tx, User }
 import server/private_rows { Private }
 import ../share/grades { Grade }
 import ./access { Buyer }
-import ./state { Note, Sample, State, Title }
+import ./state { Change, Note, Sample, Stage, State, Title }
 
+// The reference and the reasons are those of the sample's latest stage.
 pub data SampleDetails { name: Title, reference: Grade, reasons: Note }
-pub data ListedSample { key id: Text, details: SampleDetails, is_retired: Bool }
+
+// Where a stage begins.
+pub type Start = first | recorded(at: Moment) | session(course: Text, number: Int, at: Moment)
+
+pub data ListedStage { start: Start, reference: Grade, reasons: Text }
+
+// Its stages are oldest first.
+pub data ListedSample {
+  key id: Text,
+  details: SampleDetails,
+  is_retired: Bool,
+  stages: List<ListedStage>,
+}
 
 pub SampleDetails is fields.Fields
 pub ListedSample is fields.Fields
 
 fn SampleDetails.new(sample: Sample) -> SampleDetails {
-  SampleDetails { name: sample.name, reference: sample.reference, reasons: sample.reasons }
+  Stage { reference, reasons } = sample.stage(sample.latest_stage())
+  SampleDetails { name: sample.name, reference, reasons }
 }
 
 export query list(user: User, db: State) -> List<ListedSample> {
-  access.as_buyer(user).samples(db).map((id, sample) => ListedSample {
+  buyer = access.as_buyer(user)
+  buyer.samples(db).map((id, sample) => listed(db, buyer, id, sample))
+}
+
+pub fn listed(db: State, buyer: Buyer, id: Str, sample: Sample) -> ListedSample {
+  first = ListedStage { start: :first, reference: sample.reference, reasons: sample.reasons }
+  later = sample.changes.map(change => ListedStage {
+    start: start_of(db, buyer, change),
+    reference: change.stage.reference,
+    reasons: change.stage.reasons,
+  })
+
+  ListedSample {
     id,
     details: SampleDetails(sample),
     is_retired: sample.is_retired,
-  })
+    stages: [first] + later,
+  }
+}
+
+fn start_of(db: State, buyer: Buyer, change: Change) -> Start {
+  held = change.session else return :recorded(change.from.at)
+  :session(buyer.course(db, held.course_id).title, held.session, change.from.at)
 }
 
 export mutation add(user: User, edit db: State, edit tx: Tx, details: SampleDetails) -> Text {
@@ -45,9 +77,17 @@ export mutation update(
   saved = buyer.sample(db, id)
   details = change.over(SampleDetails(saved))
   check_name_is_free(db, buyer, id, details.name)
-  SampleDetails { name, reference, reasons } = details
-  db.samples.put((buyer.id, id), Private(buyer.id, Sample { ..saved, name, reference, reasons }))
+  db.samples.put((buyer.id, id), Private(buyer.id, corrected(saved, details)))
   details
+}
+
+fn corrected(sample: Sample, details: SampleDetails) -> Sample {
+  SampleDetails { name, reference, reasons } = details
+  if sample.changes.is_empty() { return Sample { ..sample, name, reference, reasons } }
+
+  var changes = copy sample.changes
+  changes[changes.size - 1].stage = Stage { reference, reasons }
+  Sample { ..sample, name, changes }
 }
 
 // A sample that has spoiled or been pulped is retired, so that it isn't laid out again.

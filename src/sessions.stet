@@ -1,7 +1,7 @@
 // Opening a session to the trainees, following their progress, and finishing it.
 import calls { Seen }
 import fields
-import server/backend { Now, User }
+import server/backend { Tx, User }
 import ../share/grades { Grade }
 import ./access
 import ./courses
@@ -12,7 +12,7 @@ import ./state { Number, Session, State }
 // any others. Its numbers are in ascending order, and `sample_ids` has what's under each.
 pub data Floor { course_id: Text, session: Int, numbers: List<Number>, sample_ids: List<Text> }
 
-export mutation open(user: User, now: Now, edit db: State, seen: Seen<Floor>) {
+export mutation open(user: User, edit db: State, edit tx: Tx, seen: Seen<Floor>) {
   // The order of a session's numbers says nothing about how they were laid out.
   claim if succeeds {
     db.courses.row(seen.value.course_id)?.sessions.last() is some(opened)
@@ -48,7 +48,7 @@ export mutation open(user: User, now: Now, edit db: State, seen: Seen<Floor>) {
   seen.check_unchanged(Floor { course_id: id, session: course.next_session(), numbers, sample_ids })
   if numbers.is_empty() { fail calls.invalid("Lay out at least one sample first.") }
 
-  course.sessions.push(Session { opened_at: now, numbers })
+  course.sessions.push(Session { opened_at: tx.now, numbers, stamp: tx.new_id() })
   course.phase = :grading
   db.courses.put(id, course)
 }

@@ -18,8 +18,37 @@ pub type Title = Text
 
 pub type Note = Text where it.char_count() <= 500, "Keep this to 500 characters."
 
-// A bale of wastepaper that a buyer keeps. `reasons` says why it has its reference grade.
-pub data Sample { name: Title, reference: Grade, reasons: Note, is_retired: Bool = false }
+// When something happened. Two things can share a time, and a clock can be set back, so the order
+// goes by `stamp`, which is a new id. Sessions from before there were stamps come first, by time.
+pub data Point { stamp: Text, at: Moment }
+
+pub Point is Ordered
+
+pub data SessionId { course_id: Text, session: Int }
+
+// What a sample is like until it next changes. `reasons` says why it has its reference grade.
+pub data Stage { reference: Grade, reasons: Note }
+
+// The start of a new stage. If it was dated from a session, `from` is when that first opened.
+pub data Change { from: Point, session: SessionId?, stage: Stage }
+
+// A bale of wastepaper that a buyer keeps. `reference` and `reasons` are those of its first stage,
+// and its changes are oldest first.
+pub data Sample {
+  name: Title,
+  reference: Grade,
+  reasons: Note,
+  is_retired: Bool = false,
+  changes: List<Change> = [],
+}
+
+// A stage is known by how many changes came before it.
+pub fn Sample.stage(self, index: Int) -> Stage {
+  if index == 0 { return Stage { reference: @reference, reasons: @reasons } }
+  @changes[index - 1].stage
+}
+
+pub fn Sample.latest_stage(self) -> Int { @changes.size }
 
 // What's on a bale's tag.
 pub type Number = Int where 100 <= it <= 999
@@ -28,7 +57,9 @@ pub type Number = Int where 100 <= it <= 999
 pub data Bale { sample_id: Text }
 
 // A session that has been opened. Its numbers are in ascending order.
-pub data Session { opened_at: Moment, numbers: List<Number> }
+pub data Session { opened_at: Moment, numbers: List<Number>, stamp: Text = "" }
+
+pub fn Session.opening(self) -> Point { Point { stamp: @stamp, at: @opened_at } }
 
 // While a course is `grading`, its latest session is open. No earlier one ever is.
 pub type Phase = between_sessions | grading | closed

@@ -1,0 +1,58 @@
+// Recording that a sample has changed on the shelf, which starts a new stage of it.
+import calls { Seen }
+import server/backend { Tx, User }
+import server/private_rows { Private }
+import ../share/grades { Grade }
+import ./access { Buyer }
+import ./samples { ListedSample }
+import ./state { Change, Note, Point, Sample, SessionId, Stage, State }
+
+// It's dated from now if it names no session.
+pub data NewChange { session: SessionId?, reference: Grade, reasons: Note }
+
+export mutation record(user: User, edit db: State, edit tx: Tx, id: Text, change: NewChange) {
+  buyer = access.as_buyer(user)
+  saved = buyer.sample(db, id)
+  NewChange { session, reference, reasons } = change
+  from = if session is some(held) {
+    opening_of(db, buyer, held)
+  } else {
+    Point { stamp: tx.new_id(), at: tx.now }
+  }
+
+  if saved.changes.last() is some(latest) and from <= latest.from {
+    fail calls.invalid(
+      "A change has to be dated later than this sample's last one. Choose a later point, or take that one back first.",
+      field: "session",
+    )
+  }
+
+  changes = saved.changes + [Change { from, session, stage: Stage { reference, reasons } }]
+  db.samples.put((buyer.id, id), Private(buyer.id, Sample { ..saved, changes }))
+}
+
+fn opening_of(db: State, buyer: Buyer, held: SessionId) -> Point {
+  course = buyer.course(db, held.course_id)
+  if course.phase is :closed {
+    fail calls.invalid("{course.title} has closed, so a change can't be dated from it.")
+  }
+
+  if not (1 <= held.session <= course.sessions.size) {
+    fail calls.invalid("Session {held.session} hasn't been opened.")
+  }
+
+  course.sessions[held.session - 1].opening()
+}
+
+// Takes back the sample's latest change.
+export mutation take_back(user: User, edit db: State, seen: Seen<ListedSample>) {
+  (buyer, id) = (access.as_buyer(user), seen.value.id)
+  saved = buyer.sample(db, id)
+  seen.check_unchanged(samples.listed(db, buyer, id, saved))
+  if saved.changes.is_empty() {
+    fail calls.invalid("{saved.name} has no change to take back.")
+  }
+
+  changes = saved.changes[..saved.changes.size - 1]
+  db.samples.put((buyer.id, id), Private(buyer.id, Sample { ..saved, changes }))
+}

@@ -1,0 +1,128 @@
+import calls { Edit }
+import tasks
+import server/scenarios { kill, move_clock, start }
+import ./account { signed_in }
+import ./main { play }
+import ./mill { Mill, new_mill }
+import ./people { invited }
+import ./samples { SampleDetails }
+
+with scenarios
+
+fn stages_of(mill: Mill, name: Str) -> List<(Grade, Text)> {
+  mill.sample(name).stages.map(stage => (stage.reference, copy stage.reasons))
+}
+
+// Cartons has been out in each of these sessions, and nobody has graded it.
+fn mill_after(session_count: Int) -> Mill {
+  mill = new_mill()
+  for session in 1..=session_count { mill.hold_session(session, ["Cartons"]) }
+  mill
+}
+
+test "a change starts a stage, an edit corrects only that one, and it can be taken back" {
+  play(() => {
+    mill = mill_after(1)
+    mill.record_change("Cartons", 1, :good, "Dusty")
+    mill.record_change("Cartons", none, :poor, "Got damp")
+    mill.set_reference("Cartons", :fair)
+    kill()
+    start([])
+    expect stages_of(mill, "Cartons")
+      == [(:good, "Why Cartons is B."), (:good, "Dusty"), (:fair, "Got damp")]
+    expect stages_of(mill, "News") == [(:fair, "Why News is C.")]
+
+    for reasons in ["Dusty", "Why Cartons is B."] {
+      mill.take_back("Cartons")
+      expect mill.sample("Cartons").details
+        == SampleDetails { name: "Cartons", reference: :good, reasons }
+    }
+
+    expect mill.take_back("Cartons") fails e and e.message == "Cartons has no change to take back."
+  })
+}
+
+test "a change has to be dated later than the last, whatever the clock has done" {
+  step = each(0s, -48h, 48h)
+  play(() => {
+    mill = new_mill()
+    for session in 1..=3 {
+      mill.hold_session(session, ["News"])
+      move_clock(step)
+    }
+
+    mill.record_change("Cartons", 2, :fair)
+    for session in [1, 2] {
+      expect mill.record_change("Cartons", session, :poor) fails e
+        and e.message.contains("later than this sample's last one")
+    }
+
+    for from in [some(3), none, none] {
+      mill.record_change("Cartons", from, :poor)
+      move_clock(step)
+    }
+
+    expect mill.record_change("Cartons", 3, :poor) fails e and e.kind is :invalid
+    mill.hold_session(4, ["News"])
+    mill.record_change("Cartons", 4, :reject)
+    expect stages_of(mill, "Cartons").map(it => it.0)
+      == [:good, :fair, :poor, :poor, :poor, :reject]
+  })
+}
+
+test "a change is only dated from a session that has opened in one of her open courses" {
+  play(() => {
+    mill = mill_after(1)
+    mill.lay_out(2, ["Cartons"])
+    for session in [0, 2, Int.min_value()] {
+      expect mill.record_change("Cartons", session, :poor) fails e
+        and e.message.contains("hasn't been opened")
+    }
+
+    idas = Mill { ..mill, meg: invited("Ida", :buyer).0 }
+    _ = samples.add_sample(idas.meg, "Kraft", :prime)
+    expect idas.record_change("Kraft", 1, :poor) fails e and e.kind is :not_found
+
+    mill.close()
+    expect mill.record_change("Cartons", 1, :poor) fails e
+      and e.message == "Spring has closed, so a change can't be dated from it."
+    expect stages_of(mill, "Cartons").size == 1
+  })
+}
+
+test "a trainee, another buyer and an admin can't record a change or take one back" {
+  play(() => {
+    mill = mill_after(3)
+    mill.record_change("Cartons", 3, :poor, "Got damp")
+    cartons = mill.sample("Cartons")
+    change = NewChange { session: none, reference: :reject, reasons: "" }
+    for (other, kind) in [
+      (copy mill.ann, calls.CallErrorKind.forbidden),
+      (invited("Ida", :buyer).0, calls.CallErrorKind.not_found),
+      (signed_in("admin"), calls.CallErrorKind.not_found),
+    ] {
+      expect other.send(Server.stages.record(cartons.id, change)) fails e and e.kind == kind
+      expect other.send(Server.stages.take_back(Seen.of(cartons))) fails e and e.kind == kind
+    }
+
+    expect mill.sample("Cartons") == cartons
+  })
+}
+
+test "tabs that act at the same time record a change once, and take back only the one they saw" {
+  play(() => {
+    mill = mill_after(2)
+    mill.record_change("Cartons", 1, :fair)
+    session = SessionId { course_id: mill.id, session: 2 }
+    change = NewChange { session, reference: :poor, reasons: "" }
+    id = mill.sample("Cartons").id
+    simulate(only: [], () => {
+      _ = tasks.map_index(3, _ => mill.meg.post_call(Server.stages.record(id, change)))
+      expect stages_of(mill, "Cartons").map(it => it.0) == [:good, :fair, :poor]
+
+      seen = mill.sample("Cartons")
+      _ = tasks.map_index(3, _ => mill.meg.post_call(Server.stages.take_back(Seen.of(seen))))
+      expect stages_of(mill, "Cartons").map(it => it.0) == [:good, :fair]
+    })
+  })
+}
