@@ -5,7 +5,7 @@ import server/backend { User }
 import server/private_rows { Reader }
 import ./results
 import ./roles { Role }
-import ./state { AnswerKey, Bale, Course, Mark, Number, Revealed, Sample, State }
+import ./state { AnswerKey, Bale, Course, Mark, Number, Revealed, Sample, StageId, State }
 
 // ## Buyers
 
@@ -103,6 +103,21 @@ pub fn Buyer.samples_at_closing(self, db: State, course_id: Str) -> List<Reveale
   key.samples + key.withheld.map(stored => {
     copy (stored.read(@reader) else panic("a course is closed by its buyer"))
   })
+}
+
+// The stage that each number of one of her closed courses was in at the close.
+pub fn Buyer.stages_at_closing(self, db: State, course_id: Str) -> Map<Number, StageId> {
+  if @answer_key(db, course_id).stages is some(stored) {
+    return stored.read(@reader) else panic("a course is closed by its buyer")
+  }
+
+  // It closed before any sample could change.
+  var stages = Map<Number, StageId>()
+  for number, bale in @bales(db, course_id) {
+    stages[number] = StageId { sample_id: bale.sample_id, index: 0 }
+  }
+
+  stages
 }
 
 // ## Trainees

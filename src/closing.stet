@@ -8,7 +8,7 @@ import ./access { Buyer }
 import ./courses
 import ./laying_out
 import ./results
-import ./state { AnswerKey, Number, Revealed, Sample, State }
+import ./state { AnswerKey, Number, Revealed, Showing, Stage, StageId, State }
 
 // What the buyer weighs before she closes. `untested` names those who haven't graded any sample
 // twice, and so would get no verdict.
@@ -21,7 +21,13 @@ export query readiness(user: User, db: State, id: Text) -> Readiness {
 }
 
 fn readiness_of(db: State, buyer: Buyer, id: Str) -> Readiness {
-  (course, samples) = (buyer.course(db, id), samples_shown(db, buyer, id))
+  course = buyer.course(db, id)
+  samples = if course.phase is :closed {
+    buyer.answer_key(db, id).samples
+  } else {
+    samples_shown(db, buyer, id)
+  }
+
   untested = courses.trainees_of(db, course).filter(trainee => {
     results.score(samples, buyer.marks(db, id, trainee.id)).verdict is :untested
   })
@@ -45,45 +51,43 @@ export mutation close(user: User, now: Now, edit db: State, seen: Seen<Readiness
   seen.check_unchanged(readiness_of(db, buyer, id))
 
   (samples, withheld) = (samples_shown(db, buyer, id), samples_left_out(db, buyer, id))
-  db.answer_keys.put(id, AnswerKey { closed_at: now, samples, withheld })
+  stages = Private(buyer.id, laying_out.stages_under(db, buyer, id))
+  db.answer_keys.put(id, AnswerKey { closed_at: now, samples, withheld, stages })
   course.phase = :closed
   db.courses.put(id, course)
 }
 
 fn samples_left_out(db: State, buyer: Buyer, id: Str) -> List<Private<Revealed>> {
-  left_out = buyer.course(db, id).left_out
+  (course, stages) = (buyer.course(db, id), laying_out.stages_under(db, buyer, id))
   var withheld = List<Private<Revealed>>()
-  for sample_id, laid_out in laying_out.showings_by_sample(db, buyer, id) {
-    showings = laid_out.filter(showing => left_out.has(showing.number))
+  for stage, laid_out in laying_out.showings_by_stage(course, stages) {
+    showings = laid_out.filter(showing => course.left_out.has(showing.number))
     if showings.is_empty() { continue }
-    Sample { name, reference, reasons, .. } = buyer.sample(db, sample_id)
-    withheld.push(Private(buyer.id, Revealed { name, reference, reasons, showings }))
+    withheld.push(Private(buyer.id, entry_for(db, buyer, stage, showings)))
   }
 
   withheld
 }
 
-// A sample that trainees never saw stays private, even if it was waiting for the next session. So
+// A stage that trainees never saw stays private, even if it was waiting for the next session. So
 // does what was under a number that's been left out.
 fn samples_shown(db: State, buyer: Buyer, id: Str) -> List<Revealed> {
   claim if succeeds { db.is_true_key(id, result) }
 
   course = buyer.course(db, id)
-  showings_of = laying_out.showings_by_sample(db, buyer, id)
+  showings_of = laying_out.showings_by_stage(course, laying_out.stages_under(db, buyer, id))
   var shown = List<Revealed>()
-  for sample_id, laid_out in showings_of {
+  for stage, laid_out in showings_of {
     invariant every entry in shown { db.is_true_entry(id, course, entry) }
-    invariant every entry in shown {
-      db.sample_of(id, entry) is some(done) and not _rest.has(done)
-    }
+    invariant every entry in shown { db.stage_of(id, entry) is some(done) and not _rest.has(done) }
 
     invariant every j in 0..shown.size {
-      every i in 0..j { db.sample_of(id, shown[i]) != db.sample_of(id, shown[j]) }
+      every i in 0..j { db.stage_of(id, shown[i]) != db.stage_of(id, shown[j]) }
     }
 
     invariant every number: Number {
-      if state.counts(course, number) and db.sample_under(id, number) is some(under) {
-        _rest.has(under) or any entry in shown { db.sample_of(id, entry) == under }
+      if state.counts(course, number) and db.stage_under(id, number) is some(under) {
+        _rest.has(under) or any entry in shown { db.stage_of(id, entry) == under }
       }
     }
 
@@ -97,18 +101,17 @@ fn samples_shown(db: State, buyer: Buyer, id: Str) -> List<Revealed> {
     }
 
     if showings.is_empty() { continue }
-    prove db.sample_under(id, showings[0].number) == sample_id
-    sample = buyer.sample(db, sample_id)
-    shown.push(Revealed {
-      name: sample.name,
-      reference: sample.reference,
-      reasons: sample.reasons,
-      showings,
-    })
-
-    prove db.sample_of(id, shown[shown.size - 1]) == sample_id
+    prove db.stage_under(id, showings[0].number) == stage
+    shown.push(entry_for(db, buyer, stage, showings))
+    prove db.stage_of(id, shown[shown.size - 1]) == stage
     prove db.is_true_entry(id, course, shown[shown.size - 1])
   }
 
-  shown.sorted_by(sample => unicode.name_key(sample.name))
+  shown.sorted_by(entry => (unicode.name_key(entry.name), entry.showings[0].session))
+}
+
+fn entry_for(db: State, buyer: Buyer, stage: StageId, take showings: List<Showing>) -> Revealed {
+  sample = buyer.sample(db, stage.sample_id)
+  Stage { reference, reasons } = sample.stage(stage.index)
+  Revealed { name: sample.name, reference, reasons, showings }
 }

@@ -4,7 +4,7 @@ import ./account { signed_in }
 import ./courses { Overview }
 import ./laying_out { KeyRow }
 import ./main { play }
-import ./mill { Mill, graded_mill, new_mill }
+import ./mill { Mill, damp_mill, graded_mill, new_mill }
 import ./results { ClassResults }
 import ./samples { SampleDetails }
 import ./sessions { Progress }
@@ -125,6 +125,53 @@ test "a closed course looks the same whatever was left out, and however its samp
     expect buyers_record(mill) == record
     expect mill.ann.send(Server.results.mine(mill.id)) == report
   })
+}
+
+type SessionNumber = Int where 1 <= it <= 4
+
+type ShelfStep = record(reference: Grade) | correct(reference: Grade) | take_back
+
+test "a closed course looks the same whatever changes are recorded, corrected or taken back" (
+  changed_from: [SessionNumber?; 2],
+  left_out: [Bool; 6],
+  steps: [ShelfStep; 4],
+) {
+  set_time_limit(2m)
+  play(() => {
+    mill = damp_mill()
+    for session in Set.of(changed_from.filter_map(it => it).sorted()) {
+      mill.record_change("Cartons", session, Grade.all[session], "From {session}")
+    }
+
+    for i, number in [1, 2, 3, 4].flat_map(session => mill.floor(session).numbers) {
+      mill.meg.send(Server.sessions.set_left_out(mill.id, number, left_out[i]))
+    }
+
+    mill.lay_out(5, ["Cartons"])
+    stages = buyers_stages(mill)
+    mill.close()
+    expect buyers_stages(mill) == stages
+
+    (record, report) = (buyers_record(mill), mill.ann.send(Server.results.mine(mill.id)))
+    readiness = mill.meg.send(Server.closing.readiness(mill.id))
+    for step in steps {
+      match step {
+        :record(reference) => mill.record_change("Cartons", none, reference, "It aged.")
+        :correct(reference) => mill.set_reference("Cartons", reference)
+        :take_back => if mill.sample("Cartons").stages.size > 1 { mill.take_back("Cartons") }
+      }
+
+      expect buyers_record(mill) == record
+      expect mill.ann.send(Server.results.mine(mill.id)) == report
+      expect mill.meg.send(Server.closing.readiness(mill.id)) == readiness
+    }
+  })
+}
+
+fn buyers_stages(mill: Mill) -> List<(Int, Grade, List<Showing>)> {
+  mill.key_rows("Cartons")
+    .filter(row => row.showings.any(showing => showing.session <= 4))
+    .map(row => (row.stage, row.reference, copy row.showings))
 }
 
 test "the key has the references as they were at the close, and only the samples that were shown" {

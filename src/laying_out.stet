@@ -8,87 +8,134 @@ import server/private_rows { Private }
 import ../share/grades { Grade }
 import ./access { Buyer }
 import ./state {
-  Bale, Course, Number, Revealed, Showing, State, are_in_their_sessions, times_listed,
+  Bale, Course, Number, Showing, StageId, State, are_in_their_sessions, times_listed,
 }
 
-// One of the buyer's samples, and where it comes in a course. That includes the next session.
+// One stage of one of the buyer's samples, and where it comes in a course. That includes the next
+// session. `is_current` says that a bale that's laid out now would be in this stage.
 pub data KeyRow {
-  key sample_id: Text,
+  sample_id: Text,
+  stage: Int,
   name: Text,
   reference: Grade,
   is_retired: Bool,
+  is_current: Bool,
   showings: List<Showing>,
 }
 
 pub KeyRow is fields.Fields
 
+// Every sample has a row, and so does each stage that has a number. A sample's are oldest first.
 export query key(user: User, db: State, id: Text) -> List<KeyRow> {
   claim if succeeds { access.runs_course(db, user, id) }
 
   buyer = access.as_buyer(user)
-  showings = showings_by_sample(db, buyer, id)
-  rows = buyer.samples(db).map((sample_id, sample) => KeyRow {
-    sample_id,
-    name: sample.name,
-    reference: sample.reference,
-    is_retired: sample.is_retired,
-    showings: showings.get(sample_id) else [],
+  course = buyer.course(db, id)
+  rows = if course.phase is :closed {
+    closed_key(db, buyer, id, course)
+  } else {
+    open_key(db, buyer, id, course)
+  }
+
+  rows.sorted_by(row => (row.sample_id[..], row.stage))
+}
+
+fn open_key(db: State, buyer: Buyer, id: Str, course: Course) -> List<KeyRow> {
+  shelf = buyer.samples(db)
+  var showings = showings_by_stage(course, stages_under(db, buyer, id))
+  for sample_id, sample in shelf {
+    _ = showings.get_or_insert(StageId { sample_id, index: sample.latest_stage() }, [])
+  }
+
+  showings.map((stage, laid_out) => {
+    sample = shelf[stage.sample_id]
+    KeyRow {
+      sample_id: stage.sample_id,
+      stage: stage.index,
+      name: sample.name,
+      reference: sample.stage(stage.index).reference,
+      is_retired: sample.is_retired,
+      is_current: stage.index == sample.latest_stage(),
+      showings: laid_out,
+    }
   })
-
-  if buyer.course(db, id).phase != :closed { return rows }
-  at_closing = buyer.samples_at_closing(db, id)
-  rows.map(row => as_it_closed(row, at_closing))
 }
 
-// A sample may have been edited since, but a closed course's key should agree with its results.
-fn as_it_closed(row: KeyRow, at_closing: [Revealed]) -> KeyRow {
-  revealed = at_closing.first_where(it => it.showings.any(showing => row.showings.has(showing)))
-    else return row
-  KeyRow { ..row, name: revealed.name, reference: revealed.reference }
+// A sample may have been edited or have changed since, but a closed course's key should agree with
+// its results. So this looks at none of a sample's changes.
+fn closed_key(db: State, buyer: Buyer, id: Str, course: Course) -> List<KeyRow> {
+  (shelf, at_closing) = (buyer.samples(db), buyer.samples_at_closing(db, id))
+  var showings = showings_by_stage(course, buyer.stages_at_closing(db, id))
+  for sample_id, _ in shelf {
+    _ = showings.get_or_insert(StageId { sample_id, index: 0 }, [])
+  }
+
+  showings.map((stage, laid_out) => {
+    sample = shelf[stage.sample_id]
+    revealed = at_closing.first_where(it => it.showings.any(showing => laid_out.has(showing)))
+    KeyRow {
+      sample_id: stage.sample_id,
+      stage: stage.index,
+      name: revealed?.name else sample.name,
+      reference: revealed?.reference else sample.reference,
+      is_retired: sample.is_retired,
+      is_current: false,
+      showings: laid_out,
+    }
+  })
 }
 
-// Each sample's showings are in the order of their sessions.
-pub fn showings_by_sample(db: State, buyer: Buyer, id: Str) -> Map<Text, List<Showing>> {
-  // Each number is listed once, under its own sample and with its own session.
+// The stage that each number is in, by the changes that are recorded now.
+pub fn stages_under(db: State, buyer: Buyer, id: Str) -> Map<Number, StageId> {
   claim if succeeds {
-    every sample_id, showings in result {
-      every number: Number {
-        times_listed(showings, number)
-          == if db.sample_under(id, number) == sample_id { 1 } else { 0 }
-      }
-    }
-  }
-
-  claim if succeeds {
-    every number: Number {
-      if db.sample_under(id, number) is some(sample_id) { result.has(sample_id) }
-    }
-  }
-
-  claim if succeeds {
-    db.courses.row(id) is some(held)
-      and every _, showings in result { are_in_their_sessions(held, showings) }
+    every number: Number { result.get(number) == db.stage_under(id, number) }
   }
 
   course = buyer.course(db, id)
-  bales = buyer.bales(db, id)
-  var showings = Map<Text, List<Showing>>()
-  for number, bale in bales {
-    invariant every sample_id, listed in showings {
+  var stages = Map<Number, StageId>()
+  for number, bale in buyer.bales(db, id) {
+    sample = buyer.sample(db, bale.sample_id)
+
+    // A bale that's waiting is for a session that will open after every change so far.
+    index = match course.session_of(number) {
+      some(session) => sample.stage_at(course.sessions[session - 1].opening())
+      none => sample.latest_stage()
+    }
+
+    stages[number] = StageId { sample_id: bale.sample_id, index }
+  }
+
+  stages
+}
+
+// Each stage's showings are in the order of their sessions.
+pub fn showings_by_stage(
+  course: Course,
+  stages: Map<Number, StageId>,
+) -> Map<StageId, List<Showing>> {
+  // Each number is listed once, under its own stage and with its own session.
+  claim every stage, showings in result {
+    every number: Number {
+      times_listed(showings, number) == if stages.get(number) == stage { 1 } else { 0 }
+    }
+  }
+
+  claim every _, stage in stages { result.has(stage) }
+  claim every _, showings in result { are_in_their_sessions(course, showings) }
+
+  var showings = Map<StageId, List<Showing>>()
+  for number, stage in stages {
+    invariant every listed_stage, listed in showings {
       every other: Number {
         times_listed(listed, other)
-          == if db.sample_under(id, other) == sample_id and not _rest.has(other) { 1 } else { 0 }
+          == if stages.get(other) == listed_stage and not _rest.has(other) { 1 } else { 0 }
       }
     }
 
-    invariant every other: Number {
-      if db.sample_under(id, other) is some(sample_id) {
-        _rest.has(other) or showings.has(sample_id)
-      }
-    }
+    invariant every other, its_stage in stages { _rest.has(other) or showings.has(its_stage) }
 
     session = course.session_of(number) else course.next_session()
-    edit earlier = showings.get_or_insert(bale.sample_id, [])
+    edit earlier = showings.get_or_insert(stage, [])
     earlier.push(Showing { session, number })
     earlier.sort_by(showing => showing.session)
   }

@@ -38,13 +38,19 @@ pub fn Mill.another_course(self, title: Title, trainee_id: Str) -> Mill {
   Mill { ..self, id }
 }
 
+// One for each stage, oldest first.
+pub fn Mill.key_rows(self, name: Str) -> List<KeyRow> {
+  @meg.send(Server.laying_out.key(@id)).filter(row => row.name == name)
+}
+
 pub fn Mill.key_row(self, name: Str) -> KeyRow {
-  copy @meg.send(Server.laying_out.key(@id)).filter(row => row.name == name)[0]
+  copy (@key_rows(name).last() else panic("there's no {name}"))
 }
 
 // The number that a sample was last given.
 pub fn Mill.number_of(self, name: Str) -> Number {
-  @key_row(name).showings.last()?.number else panic("{name} hasn't been laid out")
+  showings = @key_rows(name).flat_map(row => copy row.showings)
+  showings.last()?.number else panic("{name} hasn't been laid out")
 }
 
 pub fn Mill.lay_out(self, session: Int, names: [Str]) {
@@ -143,6 +149,28 @@ pub fn graded_mill() -> Mill {
   mill.grade(mill.ann, [("Cartons", :fair), ("News", :poor)])
   mill.grade(mill.bo, [("Cartons", :fair), ("News", :good)])
   mill.finish_session(3)
+  mill
+}
+
+// Four sessions have been graded, and Cartons got damp before the third. Meg has yet to record that.
+//
+//              Reference   Ann        Bo
+//     Cartons  B           B B D D    B B B B
+//     News     C           C     C    C     C
+pub fn damp_mill() -> Mill {
+  mill = new_mill()
+  for session in 1..=4 {
+    has_news = session is 1 | 4
+    mill.start_session(session, if has_news { ["Cartons", "News"] } else { ["Cartons"] })
+    mill.grade(mill.ann, [("Cartons", if session < 3 { :good } else { :poor })])
+    mill.grade(mill.bo, [("Cartons", :good)])
+    if has_news {
+      for trainee in [copy mill.ann, copy mill.bo] { mill.grade(trainee, [("News", :fair)]) }
+    }
+
+    mill.finish_session(session)
+  }
+
   mill
 }
 

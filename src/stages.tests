@@ -3,9 +3,11 @@ import tasks
 import server/scenarios { kill, move_clock, start }
 import ./account { signed_in }
 import ./main { play }
-import ./mill { Mill, new_mill }
+import ./mill { Mill, damp_mill, new_mill }
 import ./people { invited }
+import ./results
 import ./samples { SampleDetails }
+import ./sessions
 
 with scenarios
 
@@ -124,5 +126,58 @@ test "tabs that act at the same time record a change once, and take back only th
       _ = tasks.map_index(3, _ => mill.meg.post_call(Server.stages.take_back(Seen.of(seen))))
       expect stages_of(mill, "Cartons").map(it => it.0) == [:good, :fair]
     })
+  })
+}
+
+// ## In a course
+
+// The reference and the sessions of each stage of Cartons that has a number.
+fn cartons_in(mill: Mill) -> List<(Grade, List<Int>)> {
+  mill.key_rows("Cartons")
+    .filter(row => not row.showings.is_empty())
+    .map(row => (row.reference, row.showings.map(showing => showing.session)))
+}
+
+test "a change from now covers the sessions that open later, whatever the clock has done" {
+  step = each(0s, -48h, 48h)
+  play(() => {
+    mill = mill_after(1)
+    mill.start_session(2, ["Cartons"])
+    mill.lay_out(3, ["Cartons"])
+    move_clock(step)
+    mill.record_change("Cartons", none, :poor)
+    expect cartons_in(mill) == [(:good, [1, 2]), (:poor, [3])]
+
+    // Reopening a session doesn't make it a later one.
+    move_clock(step)
+    for is_open in [false, true, false] {
+      mill.meg.send(Server.sessions.set_open(mill.id, 2, is_open))
+    }
+
+    mill.open_session(3)
+    expect cartons_in(mill) == [(:good, [1, 2]), (:poor, [3])]
+  })
+}
+
+test "a change covers a course that's started later" {
+  play(() => {
+    spring = mill_after(1)
+    spring.record_change("Cartons", 1, :poor)
+    fall = spring.another_course("Fall", invited("Cy").1)
+    fall.hold_session(1, ["Cartons"])
+    expect cartons_in(fall) == [(:poor, [1])]
+  })
+}
+
+test "pairs are made within a stage, even if the change keeps the reference" {
+  (reference, steps_below) = each((Grade.poor, 0), (Grade.good, 4))
+  play(() => {
+    mill = damp_mill()
+    mill.record_change("Cartons", 3, reference)
+    mill.close()
+    score = mill.ann.send(Server.results.mine(mill.id)).score
+    expect (score.consistency.samples, score.consistency.pairs, score.consistency.differing)
+      == (3, 3, 0)
+    expect (score.lean.steps_below, score.lean.steps_above) == (steps_below, 0)
   })
 }

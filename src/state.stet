@@ -50,6 +50,10 @@ pub fn Sample.stage(self, index: Int) -> Stage {
 
 pub fn Sample.latest_stage(self) -> Int { @changes.size }
 
+pub fn Sample.stage_at(self, point: Point) -> Int { @changes.count(change => change.from <= point) }
+
+pub data StageId { sample_id: Text, index: Int }
+
 // What's on a bale's tag.
 pub type Number = Int where 100 <= it <= 999
 
@@ -131,14 +135,16 @@ pub data Mark { grade: Grade? = none, note: Note = "" }
 // One time that a sample was laid out.
 pub data Showing { session: Int, number: Number }
 
-// A sample as it stood when a course closed, and the numbers that it had there.
+// One stage of a sample as it stood when a course closed, and the numbers that it had there.
 pub data Revealed { name: Text, reference: Grade, reasons: Text, showings: List<Showing> }
 
-// `withheld` has what was under each number that was left out, which is for the buyer alone.
+// `withheld` has what was under each number that was left out, and `stages` has the stage that each
+// number was in. Both are for the buyer alone. A key from before there were stages has none.
 pub data AnswerKey {
   closed_at: Moment,
   samples: List<Revealed>,
   withheld: List<Private<Revealed>> = [],
+  stages: Private<Map<Number, StageId>>? = none,
 }
 
 pub type State {

@@ -8,32 +8,33 @@ pub spec fn State.is_true_key(self, id: Str, samples: [Revealed]) -> Bool {
 
   is_each_right = every sample in samples { @is_true_entry(id, course, sample) }
 
-  // No sample is split over two entries, where its repeats wouldn't be compared.
+  // No stage is split over two entries, where its repeats wouldn't be compared.
   is_each_whole = every j in 0..samples.size {
-    every i in 0..j { @sample_of(id, samples[i]) != @sample_of(id, samples[j]) }
+    every i in 0..j { @stage_of(id, samples[i]) != @stage_of(id, samples[j]) }
   }
 
   is_complete = every number: Number {
-    if counts(course, number) and @sample_under(id, number) is some(sample_id) {
-      any sample in samples { @sample_of(id, sample) == sample_id }
+    if counts(course, number) and @stage_under(id, number) is some(stage) {
+      any sample in samples { @stage_of(id, sample) == stage }
     }
   }
 
   is_each_right and is_each_whole and is_complete
 }
 
-// An entry describes one sample, and has just the numbers that count and were on that sample. It
-// has none twice, or a single grade would pass for a repeat.
+// An entry describes one stage of a sample, and has just the numbers that count and were in that
+// stage. It has none twice, or a single grade would pass for a repeat.
 pub spec fn State.is_true_entry(self, id: Str, course: Course, entry: Revealed) -> Bool {
-  sample_id = @sample_of(id, entry) else return false
-  sample = @kept_sample(course.buyer_id, sample_id) else return false
+  stage = @stage_of(id, entry) else return false
+  sample = @kept_sample(course.buyer_id, stage.sample_id) else return false
+  change = sample.changes.get(stage.index - 1)
   entry.name == sample.name
-    and entry.reference == sample.reference
-    and entry.reasons == sample.reasons
+    and entry.reference == (change?.stage.reference else sample.reference)
+    and entry.reasons == (change?.stage.reasons else sample.reasons)
     and are_in_their_sessions(course, entry.showings)
     and every number: Number {
       times_listed(entry.showings, number)
-        == if counts(course, number) and @sample_under(id, number) == sample_id { 1 } else { 0 }
+        == if counts(course, number) and @stage_under(id, number) == stage { 1 } else { 0 }
     }
 }
 
@@ -54,8 +55,21 @@ pub spec fn times_listed(showings: [Showing], number: Number) -> Int {
   showings.count(showing => showing.number == number)
 }
 
-pub spec fn State.sample_of(self, id: Str, entry: Revealed) -> Text? {
-  @sample_under(id, try entry.showings.first()?.number)
+pub spec fn State.stage_of(self, id: Str, entry: Revealed) -> StageId? {
+  @stage_under(id, try entry.showings.first()?.number)
+}
+
+// The sample that's under a number, and how many of its changes cover that number's session.
+pub spec fn State.stage_under(self, id: Str, number: Number) -> StageId? {
+  (course, sample_id) = (try @courses.row(id), try @sample_under(id, number))
+  sample = try @kept_sample(course.buyer_id, sample_id)
+  StageId { sample_id, index: sample.changes.count(change => covers(change, course, number)) }
+}
+
+// A change covers each session that first opens at or after its point, or has yet to open.
+pub spec fn covers(change: Change, course: Course, number: Number) -> Bool {
+  session = course.sessions.first_where(it => it.numbers.has(number)) else return true
+  Point { stamp: session.stamp, at: session.opened_at } >= change.from
 }
 
 // The id of the sample that's under a number.

@@ -59,7 +59,7 @@ pub spec fn is_partway(db: State, trainee_id: Str, buyer_id: Str) -> Bool {
 }
 
 // Rules 10 to 12 from end to end, in terms of the buyer's record and the saved grades. A trainee
-// gets a verdict just when they graded two numbers that were on one sample, and is only called
+// gets a verdict just when they graded two numbers that were on one stage of a sample, and is only called
 // inconsistent if they gave two such numbers different grades.
 pub proof fn only_true_repeats_count(
   db: State,
@@ -116,14 +116,14 @@ spec fn grade_at(db: State, id: Str, trainee_id: Str, number: Number) -> Grade? 
   db.marks.row((id, trainee_id, number))?.grade
 }
 
-// Whether two numbers that count were on one sample, and this trainee graded both.
+// Whether two numbers that count were on one stage of a sample, and this trainee graded both.
 spec fn graded_twice(db: State, id: Str, trainee_id: Str, a: Number, b: Number) -> Bool {
   course = db.courses.row(id) else return false
   a != b
     and state.counts(course, a)
     and state.counts(course, b)
-    and db.sample_under(id, a) is not none
-    and db.sample_under(id, a) == db.sample_under(id, b)
+    and db.stage_under(id, a) is not none
+    and db.stage_under(id, a) == db.stage_under(id, b)
     and grade_at(db, id, trainee_id, a) is not none
     and grade_at(db, id, trainee_id, b) is not none
 }

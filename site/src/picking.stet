@@ -13,7 +13,8 @@ pub type Count = Int where it >= 0, "Enter a whole number, or 0."
 
 pub fn still_on_shelf(course: Overview, rows: [KeyRow], session: Int) -> List<ShelfRow> {
   rows
-    .filter(row => not row.is_retired and row.showings.all(showing => showing.session < session))
+    .filter(row => row.is_current and not row.is_retired)
+    .filter(row => row.showings.all(showing => showing.session < session))
     .map(row => ShelfRow {
       sample_id: row.sample_id,
       name: row.name,

@@ -65,7 +65,7 @@ proof fn no_repeat_is_missed(
   require db.is_true_key(id, key) and graded_twice(db, id, trainee_id, a, b)
   claim any sample in own_grades(db, id, trainee_id, key) { sample.grades.size >= 2 }
 
-  if key.find_where(entry => db.sample_of(id, entry) == db.sample_under(id, a)) is some(at) {
+  if key.find_where(entry => db.stage_of(id, entry) == db.stage_under(id, a)) is some(at) {
     spec showings = key[at].showings
     prove state.times_listed(showings, a) == 1 and state.times_listed(showings, b) == 1
     two_grades_take_two_showings(db, id, trainee_id, showings)
