@@ -159,19 +159,22 @@ pub fn graded_mill() -> Mill {
 //     News     C           C     C    C     C
 pub fn damp_mill() -> Mill {
   mill = new_mill()
-  for session in 1..=4 {
-    has_news = session is 1 | 4
-    mill.start_session(session, if has_news { ["Cartons", "News"] } else { ["Cartons"] })
-    mill.grade(mill.ann, [("Cartons", if session < 3 { :good } else { :poor })])
-    mill.grade(mill.bo, [("Cartons", :good)])
-    if has_news {
-      for trainee in [copy mill.ann, copy mill.bo] { mill.grade(trainee, [("News", :fair)]) }
-    }
+  for session in 1..=4 { mill.hold_damp_session(session, () => {}) }
+  mill
+}
 
-    mill.finish_session(session)
+// `meanwhile` runs while the session is open.
+pub fn Mill.hold_damp_session(self, session: Int, meanwhile: fn()) {
+  has_news = session is 1 | 4
+  @start_session(session, if has_news { ["Cartons", "News"] } else { ["Cartons"] })
+  @grade(@ann, [("Cartons", if session < 3 { :good } else { :poor })])
+  @grade(@bo, [("Cartons", :good)])
+  if has_news {
+    for trainee in [copy @ann, copy @bo] { @grade(trainee, [("News", :fair)]) }
   }
 
-  mill
+  meanwhile()
+  @finish_session(session)
 }
 
 // Ann has graded new samples as `sheet` says (see `read_sheet`), and the course is ready to close.

@@ -16,7 +16,14 @@ import ./state { AnswerKey, Course, Mark, Number, Revealed, Showing, State }
 // One time that a sample was in front of a trainee.
 pub data Look { session: Int, key number: Number, grade: Grade?, note: Text }
 
-pub data SampleReport { key name: Text, reference: Grade, reasons: Text, looks: List<Look> }
+// One stage of a sample. `from_session` tells it from the sample's other stages, if there are any.
+pub data SampleReport {
+  name: Text,
+  from_session: Int?,
+  reference: Grade,
+  reasons: Text,
+  looks: List<Look>,
+}
 
 // While a report `is_sealed`, it has no samples.
 pub data Report {
@@ -59,6 +66,7 @@ export query of_trainee(user: User, db: State, id: Text, trainee_id: Text) -> Re
 fn report(trainee: Str, course: Course, key: AnswerKey, marks: Map<Number, Mark>) -> Report {
   samples = key.samples.map(sample => SampleReport {
     name: sample.name,
+    from_session: from_session(key.samples, sample),
     reference: sample.reference,
     reasons: sample.reasons,
     looks: sample.showings.map(showing => {
@@ -68,6 +76,13 @@ fn report(trainee: Str, course: Course, key: AnswerKey, marks: Map<Number, Mark>
   })
 
   Report { trainee, score: score(key.samples, marks), samples, left_out: course.left_out.sorted() }
+}
+
+// This goes by the key alone, so it can't hint at a stage that didn't count. A buyer's samples have
+// different names, so two entries with one name are stages of one sample.
+fn from_session(key: [Revealed], entry: Revealed) -> Int? {
+  if key.count(other => other.name == entry.name) < 2 { return none }
+  entry.showings.map(showing => showing.session).min()
 }
 
 // `marks` are one trainee's.
@@ -88,8 +103,14 @@ fn grades_for(sample: Revealed, marks: Map<Number, Mark>) -> List<Grade> {
 
 pub data Standing { key id: Text, name: Text, score: Score }
 
-// `given` has every grade that anyone gave the sample.
-pub data SampleTally { key name: Text, reference: Grade, times_out: Int, given: List<Grade> }
+// `given` has every grade that anyone gave this stage of the sample.
+pub data SampleTally {
+  name: Text,
+  from_session: Int? = none,
+  reference: Grade,
+  times_out: Int,
+  given: List<Grade>,
+}
 
 pub data ClassResults { closed_at: Moment, standings: List<Standing>, samples: List<SampleTally> }
 
@@ -116,6 +137,7 @@ export query of_class(user: User, db: State, id: Text) -> ClassResults {
   var standings = List<Standing>()
   var samples = key.samples.map(it => SampleTally {
     name: it.name,
+    from_session: from_session(key.samples, it),
     reference: it.reference,
     times_out: it.showings.size,
     given: [],

@@ -5,7 +5,7 @@ import server/scenarios { becomes_true }
 import ./account { signed_in }
 import ./courses
 import ./main { play }
-import ./mill { Mill, graded_mill, mill_where_ann_gave, new_mill }
+import ./mill { Mill, damp_mill, graded_mill, mill_where_ann_gave, new_mill }
 import ./people { invited }
 import ./samples { SampleDetails, add_sample }
 import ./training
@@ -49,14 +49,18 @@ test "an inconsistent trainee sees each number that a sample had, and what they 
   })
 }
 
-// Closes the course, and checks Ann's verdict and figures in her report, the class's table and the
-// map. The figures are her pairs that matched, her average gap and her lean.
-fn check_anns_results(mill: Mill, verdict: Str, figures: [Text]) {
+// Closes the course, and checks Ann's verdict and figures in her report. The figures are her pairs
+// that matched, her average gap and her lean.
+fn check_anns_report(mill: Mill, verdict: Str, figures: [Text]) {
   mill.close()
   anns = mill.ann.open_tab("/training/{mill.id}")
   expect anns.texts(css(".summary h2")) == [verdict]
   expect anns.texts(css(".stats dd:nth-of-type(1)")) == figures
+}
 
+// The same, and in the class's table and the map too, where she has to be the only one with a dot.
+fn check_anns_results(mill: Mill, verdict: Str, figures: [Text]) {
+  check_anns_report(mill, verdict, figures)
   megs = mill.meg.open_tab("/courses/{mill.id}/results")
   expect column(megs, "standings", 2)[0] == verdict
   expect [3, 4, 5].map(position => copy column(megs, "standings", position)[0]) == figures
@@ -336,6 +340,112 @@ test "a course waits for a buyer who is demoted or disabled, and she can close i
     resumed.finish_session(1)
     resumed.close()
     expect not fall.bo.send(Server.results.mine(spring.id)).is_sealed
+  })
+}
+
+// ## Samples that changed. The grades are in the table above `damp_mill`.
+
+// Each card's heading, reference and reasons.
+fn cards(tab: BrowserTab) -> List<Text> {
+  tab.texts(css(".samples h3, .reference .grade, .reference small"))
+}
+
+test "a trainee who rightly grades a damp sample lower is on the mark once that's recorded" {
+  play(() => {
+    mill = damp_mill()
+    mill.record_change("Cartons", 3, :poor, "Got damp")
+    check_anns_report(mill, "On the mark", ["3 of 3", "0.00", "Level"])
+
+    anns = mill.ann.open_tab("/training/{mill.id}")
+    expect anns.is_visible("from 3 repeated samples") and not anns.has_text(css(".summary"), "hint")
+    expect cards(anns) == [
+      "Cartons · from session 1", "B", "Why Cartons is B.",
+      "Cartons · from session 3", "D", "Got damp",
+      "News", "C", "Why News is C.",
+    ]
+    anns.click("How this is worked out")
+    expect anns.has_text(css(".method"), "Pairs are made only within a stage")
+
+    megs = mill.meg.open_tab("/courses/{mill.id}/results")
+    expect column(megs, "tallies", 1)
+      == ["Cartons · from session 1", "Cartons · from session 3", "News"]
+    expect column(megs, "tallies", 2) == ["B", "D", "C"]
+    expect column(megs, "tallies", 3) == ["2", "2", "2"]
+    expect megs.texts(css(".counts span")) == ["B×4", "B×2", "D×2", "C×4"]
+  })
+}
+
+test "someone who misses a change is off the mark, and one grade in each stage gets no verdict" {
+  play(() => {
+    (mill, (cy, cy_id)) = (new_mill(), invited("Cy"))
+    mill.meg.send(Server.courses.enroll(mill.id, cy_id))
+    for session in 1..=4 {
+      mill.hold_damp_session(session, () => {
+        if session is 2 | 3 {
+          mill.grade(cy, [("Cartons", if session == 2 { :good } else { :poor })])
+        }
+      })
+    }
+
+    mill.record_change("Cartons", 3, :poor, "Got damp")
+    megs = mill.meg.open_tab("/courses/{mill.id}")
+    megs.click("Close course")
+    expect megs.is_visible("There will be no verdict for Cy, who graded no sample twice.")
+    megs.click("Close and reveal")
+    expect column(megs, "standings", 2)
+      == ["On the mark", "Steady, but off the mark", "No repeats graded"]
+    expect column(megs, "standings", 4) == ["0.00", "0.00", "–"]
+    expect column(megs, "standings", 5) == ["Level", "0.67 above", "Level"]
+  })
+}
+
+test "an edit renames every stage, and corrects the reference of the latest alone" {
+  play(() => {
+    mill = damp_mill()
+    mill.record_change("Cartons", 3, :poor, "Got damp")
+    cartons = mill.sample("Cartons")
+    edited = SampleDetails { ..cartons.details, name: "Boxes", reference: :fair }
+    _ = mill.meg.send(Server.samples.update(cartons.id, Edit.of(cartons.details, edited)))
+    check_anns_report(mill, "On the mark", ["3 of 3", "0.00", "0.33 below"])
+    expect cards(mill.ann.open_tab("/training/{mill.id}"))[..6] == [
+      "Boxes · from session 1", "B", "Why Cartons is B.",
+      "Boxes · from session 3", "C", "Got damp",
+    ]
+  })
+}
+
+test "a change that's taken back before closing leaves one plain sample" {
+  play(() => {
+    mill = damp_mill()
+    mill.record_change("Cartons", 3, :poor, "Got damp")
+    mill.take_back("Cartons")
+    check_anns_report(mill, "Inconsistent", ["3 of 7", "0.67", "0.67 below"])
+    expect cards(mill.ann.open_tab("/training/{mill.id}"))
+      == ["Cartons", "B", "Why Cartons is B.", "News", "C", "Why News is C."]
+  })
+}
+
+test "stages are labeled by their first session that counts, and the table has them in that order" {
+  play(() => {
+    mill = new_mill()
+    lookalike = "Wet · from session 2"
+    _ = add_sample(mill.meg, lookalike, :prime)
+    for session in 1..=11 {
+      mill.hold_session(session, if session == 1 { ["Wet", lookalike] } else { ["Wet"] })
+      if session is 1 | 9 {
+        mill.meg.send(Server.sessions.set_left_out(mill.id, mill.number_of("Wet"), true))
+      }
+    }
+
+    mill.record_change("Wet", 9, :reject)
+    mill.record_change("Wet", 11, :fair)
+    mill.close()
+    labels = [2, 10, 11, 2].map(session => "Wet · from session {session}")
+    expect mill.ann.open_tab("/training/{mill.id}").texts(css(".samples h3")) == labels
+
+    megs = mill.meg.open_tab("/courses/{mill.id}/results")
+    expect column(megs, "tallies", 1) == labels
+    expect column(megs, "tallies", 2) == ["D", "E", "C", "A"]
   })
 }
 

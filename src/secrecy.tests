@@ -8,8 +8,11 @@ import ./laying_out
 import ./main { play }
 import ./mill { Mill, new_mill }
 import ./samples { SampleDetails }
+import ./stages { NewChange }
+import ./state { SessionId }
 import ./training { BaleId }
 import ./courses
+import ./sessions
 
 with scenarios
 
@@ -62,6 +65,36 @@ test "nobody but the buyer can tell a reference grade before the course closes" 
 
     for outsider in [copy mill.ann, admin] { try_the_rest(mill, outsider) }
     mill.finish_session(1)
+  })
+}
+
+test "nobody but the buyer can tell of a change, even after closing if its stage didn't count" {
+  set_time_limit(5m)
+  two_worlds.run(play, worlds => {
+    (mill, admin) = (new_mill(), signed_in("admin"))
+    for session in 1..=2 {
+      mill.hold_damp_session(session, () => {})
+    }
+
+    mill.start_session(3, ["Cartons"])
+    session = SessionId { course_id: mill.id, session: 3 }
+    change = NewChange { session, reference: :poor, reasons: "Got damp" }
+    cartons = mill.sample("Cartons")
+    _ = worlds.secretly(owner: mill.meg, outsiders: [mill.ann, admin], () => {
+      mill.meg.post_call(Server.stages.record(cartons.id, change))
+    })
+
+    mill.grade(mill.ann, [("Cartons", :poor)])
+    _ = mill.ann.send(Server.training.set_note(mill.bale("Cartons"), Edit.of("", "Damp")))
+    _ = mill.ann.send(Server.training.sheet(mill.id))
+    for outsider in [copy mill.ann, admin] { try_the_rest(mill, outsider) }
+
+    mill.finish_session(3)
+    mill.meg.send(Server.sessions.set_left_out(mill.id, mill.number_of("Cartons"), true))
+    mill.close()
+    report = mill.ann.send(Server.results.mine(mill.id))
+    expect report.samples.map(it => (copy it.name, it.from_session, it.reference, copy it.reasons))
+      == [("Cartons", none, :good, "Why Cartons is B."), ("News", none, :fair, "Why News is C.")]
   })
 }
 

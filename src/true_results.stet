@@ -16,6 +16,11 @@ spec fn is_report_of(db: State, id: Str, trainee_id: Str, report: Report) -> Boo
 pub spec fn own_looks(db: State, id: Str, trainee_id: Str, key: [Revealed]) -> [SampleReport] {
   key.map(sample => SampleReport {
     name: sample.name,
+    from_session: if key.count(it => it.name == sample.name) > 1 {
+      sample.showings.map(it => it.session).min()
+    } else {
+      none
+    },
     reference: sample.reference,
     reasons: sample.reasons,
     looks: sample.showings.map(showing => {
@@ -59,8 +64,8 @@ pub spec fn is_partway(db: State, trainee_id: Str, buyer_id: Str) -> Bool {
 }
 
 // Rules 10 to 12 from end to end, in terms of the buyer's record and the saved grades. A trainee
-// gets a verdict just when they graded two numbers that were on one stage of a sample, and is only called
-// inconsistent if they gave two such numbers different grades.
+// gets a verdict just when they graded two numbers that were on one stage of a sample, and is only
+// called inconsistent if they gave two such numbers different grades.
 pub proof fn only_true_repeats_count(
   db: State,
   id: Str,

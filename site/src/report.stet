@@ -20,7 +20,7 @@ pub view TraineeReport(report: Report) {
     <section>
       <hgroup><h2>"The same bale twice"</h2><p>"The widest differences come first."</p></hgroup>
       <ul class="samples repeated">
-        for sample in @repeated.sorted_by(it => -(spread(it) else 0)) {
+        for sample in @repeated.sorted_by(it => -(spread(it) else 0)) key stage_id(sample.name, sample.from_session) {
           <SampleCard sample={sample}/>
         }
       </ul>
@@ -32,7 +32,7 @@ pub view TraineeReport(report: Report) {
         <h2>"Graded once, or not at all"</h2><p>"These are left out of consistency."</p>
       </hgroup>
       <ul class="samples others">
-        for sample in @others { <SampleCard sample={sample}/> }
+        for sample in @others key stage_id(sample.name, sample.from_session) { <SampleCard sample={sample}/> }
       </ul>
     </section>
   }
@@ -42,6 +42,14 @@ pub view TraineeReport(report: Report) {
   }
   <Method/>
 }
+
+pub fn stage_label(name: Str, from_session: Int?) -> Text {
+  session = from_session else return name
+  "{name} · from session {session}"
+}
+
+// The label won't do for this, since another sample could have it as a name.
+pub fn stage_id(name: Str, from_session: Int?) -> Text { "{from_session else 0} {name}" }
 
 // How far apart a sample's highest and lowest grades are. It's none unless there are two.
 fn spread(sample: SampleReport) -> Int? {
@@ -84,7 +92,7 @@ view Summary(score: Score) {
 view SampleCard(sample: SampleReport) {
   <li class="card">
     <div class="heading">
-      <h3>{sample.name}</h3>
+      <h3>{stage_label(sample.name, sample.from_session)}</h3>
       match spread(sample) {
         none => {}
         some(0) => <span class="badge success">"Same grade"</span>

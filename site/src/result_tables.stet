@@ -6,6 +6,7 @@ import ../../src/results { SampleTally, Standing }
 import ../../src/scoring { Score, Verdict }
 import ./grade_views { GradeChip }
 import ./paged_table { PagedTable }
+import ./report { stage_id, stage_label }
 import ./verdicts { VerdictBadge }
 
 // The averages are here for the table to sort by.
@@ -62,7 +63,9 @@ pub view SampleTable(samples: List<SampleTally>) {
     data_table.column("times_out", "Times out"),
     data_table.column("given", "Grades given", has_data: false),
   ]
-  live table = data_table.table(samples, sample => sample.name, @columns, default_sort: "name")
+
+  // A sample's stages come in order, and share a name, so sorting by that keeps them so.
+  live table = data_table.table(samples, it => stage_id(it.name, it.from_session), @columns, default_sort: "name")
 
   <section class="tallies">
     <hgroup>
@@ -73,7 +76,7 @@ pub view SampleTable(samples: List<SampleTally>) {
       view cell(sample, field) {
         match field {
           "name" => <div class="with-badge">
-            <span class="name">{sample.name}</span>
+            <span class="name">{stage_label(sample.name, sample.from_session)}</span>
             if drift(sample) is some(warning) { " " <span class="badge warning">{warning}</span> }
           </div>
           "reference" => <GradeChip grade={sample.reference}/>

@@ -64,6 +64,10 @@ pub view Method() {
         <b>"Lean"</b>
         " compares each of their grades with its reference. A steady trainee is too strict if they average half a grade or more below it, and at least half of their grades are below. Too generous is the same, but above. Anyone else who is steady is on the mark, if they miss by under half a grade on average."
       </p>
+      <p>
+        <b>"Stages."</b>
+        " Wastepaper doesn't keep, so the buyer can record that a sample has changed. That starts a new stage, which counts as a sample of its own. Pairs are made only within a stage, and each grade is compared with its own stage's reference. Where a course counted several stages of a sample, each is labeled by its first session that counts."
+      </p>
     </div>
   </details>
 }
