@@ -1,6 +1,7 @@
 import calls { Edit }
 import tasks
-import server/scenarios { kill, move_clock, start }
+import test_tabs { BrowserTab, css }
+import server/scenarios { becomes_true, kill, move_clock, start }
 import ./account { signed_in }
 import ./main { play }
 import ./mill { Mill, damp_mill, new_mill }
@@ -179,5 +180,118 @@ test "pairs are made within a stage, even if the change keeps the reference" {
     expect (score.consistency.samples, score.consistency.pairs, score.consistency.differing)
       == (3, 3, 0)
     expect (score.lean.steps_below, score.lean.steps_above) == (steps_below, 0)
+  })
+}
+
+// ## Planning, through the page
+
+// Each bale of a session that has opened: its reference, and what its row says of it.
+fn floor_of(mill: Mill, session: Int) -> List<Text> {
+  tab = mill.meg.open_tab("/courses/{mill.id}/sessions/{session}")
+  if tab.count(css("details[open]")) == 0 { tab.click("Which is which") }
+  tab.texts(css(".floor .grade")) + tab.texts(css(".floor small"))
+}
+
+// The course's page with its key shown, and its results.
+fn closed_screens(mill: Mill) -> List<Text> {
+  tab = mill.meg.open_tab("/courses/{mill.id}")
+  tab.click("Show the key")
+  [tab.screen(), mill.meg.open_tab("/courses/{mill.id}/results").screen()]
+}
+
+test "a bale that's laid out keeps its number, and is new once its sample has changed"
+    with test_tabs {
+  play(() => {
+    mill = new_mill()
+    mill.hold_session(1, ["Cartons", "News"])
+    (first, news) = (mill.number_of("Cartons"), mill.number_of("News"))
+    mill.lay_out(2, ["Cartons"])
+    second = mill.number_of("Cartons")
+    tab = mill.meg.open_tab("/courses/{mill.id}/sessions/2")
+    expect tab.is_visible("1 bale: 1 repeat, 0 new")
+
+    mill.record_change("Cartons", none, :fair)
+    expect becomes_true(15s, () => tab.is_visible("1 bale: 0 repeats, 1 new"))
+    expect tab.texts(css(".floor .tag, .floor small, .floor .grade"))
+      == ["{second}", "Counts as new · The sample has changed since {first} in session 1", "C"]
+    expect tab.texts(css("tbody td:first-child")) == ["News", "Office", "Wet"]
+
+    key = mill.meg.open_tab("/courses/{mill.id}")
+    key.click("Show the key")
+    expect key.texts(css(".key tbody td")) == ["Cartons", "B", "{first}", "News", "C", "{news}"]
+
+    tab.click("Put back Cartons")
+    expect tab.texts(css("tbody td:first-child")) == ["Cartons", "News", "Office", "Wet"]
+    expect tab.texts(css("tbody .grade")) == ["C", "C", "A", "D"]
+    expect tab.texts(css("tbody td:nth-child(3)")) == ["0", "1", "0", "0"]
+    tab.type("Repeats", "2")
+    tab.type("New", "0")
+    tab.click("Pick for me")
+    expect tab.texts(css(".floor b")) == ["News"]
+  })
+}
+
+test "the key has a row for each stage, and a bale's row names every earlier number"
+    with test_tabs {
+  play(() => {
+    mill = mill_after(4)
+    numbers = mill.key_row("Cartons").showings.map(showing => "{showing.number}")
+    mill.meg.send(Server.sessions.set_left_out(mill.id, mill.floor(1).numbers[0], true))
+    mill.record_change("Cartons", 3, :poor)
+
+    tab = mill.meg.open_tab("/courses/{mill.id}")
+    expect tab.is_visible("Out so far: 2 samples, 1 more than once.")
+    expect tab.texts(css(".sessions small"))[..4].map(line => line.ends_with("1 repeat, 0 new"))
+      == [false, false, false, true]
+    tab.click("Show the key")
+    expect tab.texts(css(".key tbody td")) == [
+      "Cartons stage 1", "B", "{numbers[0]} left out", numbers[1], "", "",
+      "Cartons stage 2", "D", "", "", numbers[2], numbers[3],
+    ]
+
+    notes = [
+      "Repeat of {numbers[2]} in session 3",
+      "The sample has changed since {numbers[0]} in session 1 and {numbers[1]} in session 2",
+      "{numbers[0]} in session 1 was left out",
+    ]
+    expect floor_of(mill, 4) == ["D", notes.join(" · ")]
+  })
+}
+
+test "a change covers every open course, and one that closes keeps it when it's taken back"
+    with test_tabs {
+  play(() => {
+    spring = new_mill()
+    fall = spring.another_course("Fall", invited("Cy").1)
+    for session in 1..=2 {
+      spring.hold_session(session, ["Cartons"])
+      fall.hold_session(session, ["Cartons"])
+    }
+
+    fall.hold_session(3, ["Cartons"])
+    (first, second) =
+      ("{fall.floor(1).numbers[0]} in session 1", "{fall.floor(2).numbers[0]} in session 2")
+    spring.record_change("Cartons", 2, :fair)
+    expect [1, 2, 3].flat_map(session => floor_of(fall, session)) == [
+      "B",
+      "First time out",
+      "C",
+      "Counts as new · The sample has changed since {first}",
+      "C",
+      "Repeat of {second} · The sample has changed since {first}",
+    ]
+    expect fall.record_change("Cartons", 1, :poor) fails e and e.message.contains("later than")
+    expect spring.record_change("Cartons", 2, :poor) fails e and e.message.contains("later than")
+
+    spring.close()
+    as_it_closed = closed_screens(spring) + floor_of(spring, 1) + floor_of(spring, 2)
+    expect cartons_in(spring) == [(:good, [1]), (:fair, [2])]
+    spring.take_back("Cartons")
+    expect [1, 2, 3].flat_map(session => floor_of(fall, session)) == [
+      "B", "First time out",
+      "B", "Repeat of {first}",
+      "B", "Repeat of {first} and {second}",
+    ]
+    expect closed_screens(spring) + floor_of(spring, 1) + floor_of(spring, 2) == as_it_closed
   })
 }

@@ -6,18 +6,19 @@ import ../../src/laying_out { KeyRow }
 import ../../src/state { Number, Showing }
 import ./grade_views { NamedGrade }
 
-// `repeat_of` and `left_out` together have the times that the same sample was out before this
-// session.
+// The three lists have the times that the same sample was out before this session. Those in
+// `changed_since` were in an earlier stage, and those in `left_out` may have been in any.
 pub data FloorBale {
   key number: Number,
   sample_id: Text,
   name: Text,
   reference: Grade,
   repeat_of: List<Showing>,
+  changed_since: List<Showing>,
   left_out: List<Showing>,
 }
 
-// The times that a sample was out before a session, and that still count. A number that's left out
+// The times that a stage was out before a session, and that still count. A number that's left out
 // makes no pair, so whatever counts repeats goes by this.
 pub fn counted_before(course: Overview, row: KeyRow, session: Int) -> List<Showing> {
   row.showings.filter(it => it.session < session and not course.left_out.has(it.number))
@@ -31,16 +32,30 @@ pub fn bales_in(course: Overview, key: [KeyRow], session: Int) -> List<FloorBale
     }
   }
 
-  bales = key.filter_map(row => FloorBale {
-    number: try row.showings.first_where(it => it.session == session)?.number,
-    sample_id: row.sample_id,
-    name: row.name,
-    reference: row.reference,
-    repeat_of: counted_before(course, row, session),
-    left_out: row.showings.filter(it => it.session < session and course.left_out.has(it.number)),
+  bales = key.filter_map(row => {
+    number = try row.showings.first_where(it => it.session == session)?.number
+    changed_since = in_earlier_stages(key, row)
+    FloorBale {
+      number,
+      sample_id: row.sample_id,
+      name: row.name,
+      reference: row.reference,
+      repeat_of: counted_before(course, row, session),
+      left_out: (changed_since + row.showings).filter(it => {
+        it.session < session and course.left_out.has(it.number)
+      }),
+      changed_since,
+    }
   })
 
   bales.sorted_by(bale => bale.number)
+}
+
+fn in_earlier_stages(key: [KeyRow], row: KeyRow) -> List<Showing> {
+  if row.stage == 0 { return [] }
+  key
+    .filter(other => other.stage < row.stage and other.sample_id == row.sample_id)
+    .flat_map(other => copy other.showings)
 }
 
 pub fn describe_mix(bales: [FloorBale]) -> Text {
@@ -59,10 +74,13 @@ pub view BaleRow(bale: FloorBale, children: view()) {
       <small>
         if not bale.repeat_of.is_empty() {
           <span class="repeat">"Repeat"</span> " of {list_of(bale.repeat_of)}"
-        } else if bale.left_out.is_empty() {
+        } else if bale.left_out.is_empty() and bale.changed_since.is_empty() {
           "First time out"
         } else {
           "Counts as new"
+        }
+        if not bale.changed_since.is_empty() {
+          " · The sample has changed since {list_of(bale.changed_since)}"
         }
         if not bale.left_out.is_empty() {
           " · {list_of(bale.left_out)} {if bale.left_out.size == 1 { "was" } else { "were" }} left out"

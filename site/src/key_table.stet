@@ -1,4 +1,4 @@
-// The buyer's record of a whole course: each sample, and its number in each session.
+// The buyer's record of a whole course: each stage of each sample, and its number in each session.
 import icons { Icon }
 import extra/data_table
 import ../../src/courses { Overview }
@@ -11,6 +11,7 @@ pub view KeyTable(course: Overview, rows: List<KeyRow>) {
   var is_shown = false
   live held = course.sessions.size
   live used = rows.filter(row => row.showings.any(showing => showing.session <= @held))
+  live with_later_stages = Set.of(@used.filter(row => row.stage > 0).map(row => copy row.sample_id))
   live columns = [data_table.column("name", "Sample"), data_table.column("reference", "Reference")]
     + course.sessions.map(it => {
       data_table.column("{it.number}", "Session {it.number}", has_data: false)
@@ -40,6 +41,9 @@ pub view KeyTable(course: Overview, rows: List<KeyRow>) {
         view cell(row, field) {
           if field == "name" {
             "{row.name}"
+            if @with_later_stages.has(row.sample_id) {
+              <small class="muted">" stage {row.stage + 1}"</small>
+            }
           } else if field == "reference" {
             <GradeChip grade={row.reference}/>
           } else if row.showings.first_where(it => "{it.session}" == field) is some(showing) {
