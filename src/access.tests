@@ -72,7 +72,7 @@ const buyer_calls = """
   results/of_trainee results/of_class
   samples/list samples/add samples/update samples/set_retired
   sessions/open sessions/set_open sessions/set_left_out sessions/progress
-  stages/record stages/take_back
+  stages/sessions stages/record stages/take_back
   """
 
 // The first test only prints a note about a route that it can't get to work, so this one makes

@@ -2,6 +2,7 @@
 import calls { Edit, Seen }
 import server/scenarios { TestClient }
 import ../share/grades { Grade }
+import ../share/session_ids { SessionId }
 import ./closing
 import ./courses
 import ./laying_out { KeyRow }
@@ -10,7 +11,7 @@ import ./samples { ListedSample, SampleDetails, add_sample }
 import ./scoring { read_sheet }
 import ./sessions { Floor }
 import ./stages { NewChange }
-import ./state { Note, Number, SessionId, Title }
+import ./state { Note, Number, Title }
 import ./training { BaleId }
 
 // Meg is a senior buyer, and Ann and Bo are on her course, whose id is `id`.

@@ -2,6 +2,7 @@
 // and the test fails if any of them is sent something different.
 import server/scenarios { Reply, TestClient, anonymous }
 import server/two_worlds
+import ../share/session_ids { SessionId }
 import ./account { signed_in }
 import ./closing { Readiness }
 import ./laying_out
@@ -9,7 +10,6 @@ import ./main { play }
 import ./mill { Mill, new_mill }
 import ./samples { SampleDetails }
 import ./stages { NewChange }
-import ./state { SessionId }
 import ./training { BaleId }
 import ./courses
 import ./sessions

@@ -3,9 +3,31 @@ import calls { Seen }
 import server/backend { Tx, User }
 import server/private_rows { Private }
 import ../share/grades { Grade }
+import ../share/session_ids { SessionId }
 import ./access { Buyer }
 import ./samples { ListedSample }
-import ./state { Change, Note, Point, Sample, SessionId, Stage, State }
+import ./state { Change, Note, Point, Sample, Stage, State }
+
+pub data OpenedSession { id: SessionId, course: Text, opened_at: Moment }
+
+// The sessions that a change can be dated from. The one that opened last comes first.
+export query sessions(user: User, db: State) -> List<OpenedSession> {
+  claim if succeeds {
+    every held in result { access.runs_course(db, user, held.id.course_id) }
+  }
+
+  var opened = List<(Point, OpenedSession)>()
+  for (course_id, course) in access.as_buyer(user).courses(db) {
+    if course.phase is :closed { continue }
+    for index, session in course.sessions {
+      id = SessionId { course_id, session: index + 1 }
+      held = OpenedSession { id, course: course.title, opened_at: session.opened_at }
+      opened.push((session.opening(), held))
+    }
+  }
+
+  opened.sorted_by(it => copy it.0).reversed().map(it => copy it.1)
+}
 
 // It's dated from now if it names no session.
 pub data NewChange { session: SessionId?, reference: Grade, reasons: Note }

@@ -1,7 +1,7 @@
 import calls { Edit }
 import tasks
 import test_tabs { BrowserTab, css }
-import server/scenarios { becomes_true, kill, move_clock, start }
+import server/scenarios { becomes_true, kill, move_clock, start, wait }
 import ./account { signed_in }
 import ./main { play }
 import ./mill { Mill, damp_mill, new_mill }
@@ -293,5 +293,104 @@ test "a change covers every open course, and one that closes keeps it when it's 
       "B", "Repeat of {first} and {second}",
     ]
     expect closed_screens(spring) + floor_of(spring, 1) + floor_of(spring, 2) == as_it_closed
+  })
+}
+
+// ## The Samples page
+
+test "a buyer records changes, sees the stages, corrects the latest and takes it back"
+    with test_tabs {
+  play(() => {
+    mill = mill_after(3)
+    tab = mill.meg.open_tab("/samples")
+    expect tab.count(css(".stages")) == 0
+    for (from, grade, reasons) in [("{mill.id}/2", "good", "Dusty"), ("", "poor", "Got damp")] {
+      tab.click("Record a change to Cartons")
+      tab.type("Changed from", from)
+      tab.type("New reference grade", grade)
+      tab.type("Why it has that grade", reasons)
+      tab.click("Record")
+    }
+
+    tab.click("Edit Cartons")
+    expect tab.has_text(css("dialog"), "stage 3 only") and tab.value("Reference grade") == "poor"
+    tab.type("Reference grade", "fair")
+    tab.click("Save")
+    expect tab.texts(css(".stages .grade, .stages .muted"))
+      == ["B", "Why Cartons is B.", "B", "Dusty", "C", "Got damp"]
+    starts = tab.texts(css(".stages .start"))
+    expect starts[..2]
+      == ["Stage 1 · as first kept", "Stage 2 · from Spring, session 2 (Mar 1, 2027)"]
+    expect starts[2].starts_with("Stage 3 · from Mar 1, 2027, 9:0")
+    expect tab.texts(css(".named-grade .grade")) == ["C", "C", "A", "D"]
+
+    for answer in ["Cancel", "Take back"] {
+      expect stages_of(mill, "Cartons").size == 3
+      tab.click("Take back the latest change to Cartons")
+      tab.click(css("dialog button", text: answer))
+    }
+
+    expect tab.texts(css(".stages .muted")) == ["Why Cartons is B.", "Dusty"]
+    expect tab.texts(css(".named-grade .grade")) == ["B", "C", "A", "D"]
+  })
+}
+
+test "the form offers the opened sessions of her open courses, and says why one is too early"
+    with test_tabs {
+  play(() => {
+    spring = mill_after(1)
+    (fall, old) = (
+      spring.another_course("Fall", invited("Cy").1),
+      spring.another_course("Old", invited("Di").1),
+    )
+    old.hold_session(1, ["News"])
+    old.close()
+    fall.start_session(1, ["News"])
+    spring.hold_session(2, ["News"])
+    spring.lay_out(3, ["News"])
+    spring.record_change("Cartons", 2, :fair)
+
+    tab = spring.meg.open_tab("/samples")
+    tab.click("Record a change to Cartons")
+    expect tab.texts(css("dialog div:first-child option")).map(it => Text(it.cut_text(" (").0))
+      == ["Now", "Spring, session 2", "Fall, session 1", "Spring, session 1"]
+    tab.type("Changed from", "{fall.id}/1")
+    tab.type("New reference grade", "poor")
+    tab.click("Record")
+    expect tab.has_text(css("dialog"), "has to be dated later than this sample's last one")
+    expect stages_of(spring, "Cartons").size == 2
+  })
+}
+
+test "a change is recorded once if the reply is lost, and isn't taken back unseen" with test_tabs {
+  play(() => {
+    mill = mill_after(1)
+    tab = mill.meg.open_tab("/samples")
+    tab.click("Record a change to Cartons")
+    tab.type("New reference grade", "poor")
+    tab.set_network(:lost_reply(1))
+    tab.click("Record")
+    expect becomes_true(45s, () => tab.count(css(".stages li")) == 2)
+
+    tab.click("Take back the latest change to Cartons")
+    mill.record_change("Cartons", none, :reject)
+    wait(each(0s, 15s))
+    tab.click(css("dialog button", text: "Take back"))
+    expect tab.has_text(css("body"), "changed since")
+    expect stages_of(mill, "Cartons").map(it => it.0) == [:good, :poor, :reject]
+  })
+}
+
+test "a correction that was typed for one stage isn't saved to another" with test_tabs {
+  play(() => {
+    mill = mill_after(1)
+    mill.record_change("Cartons", none, :good, "Dusty")
+    tab = mill.meg.open_tab("/samples")
+    tab.click("Edit Cartons")
+    tab.type("Reference grade", "reject")
+    mill.take_back("Cartons")
+    wait(each(0s, 15s))
+    tab.click("Save")
+    expect stages_of(mill, "Cartons") == [(:good, "Why Cartons is B.")]
   })
 }

@@ -7,6 +7,7 @@ import server/private_rows { Private }
 import server/saved_state
 import server/store
 import ../share/grades { Grade }
+import ../share/session_ids { SessionId }
 import ./roles { Role }
 
 // A form shows the message that follows each `where`.
@@ -23,8 +24,6 @@ pub type Note = Text where it.char_count() <= 500, "Keep this to 500 characters.
 pub data Point { stamp: Text, at: Moment }
 
 pub Point is Ordered
-
-pub data SessionId { course_id: Text, session: Int }
 
 // What a sample is like until it next changes. `reasons` says why it has its reference grade.
 pub data Stage { reference: Grade, reasons: Note }

@@ -40,16 +40,23 @@ pub view EditSampleDialog(sample: ListedSample, on.close) {
 
   <dialog.Dialog aria-label="Edit sample" on.close={on.close()}>
     <h2>"Edit sample"</h2>
+
+    // What was typed for one stage mustn't be saved to another.
     <form
       edits={edit @draft}
-      key={sample.id}
+      key="{sample.id} {sample.stages.size}"
       on.submit={
         await Server.samples.update(sample.id, form)
         on.close()
       }
     >
       <SampleFields sample={edit @draft}/>
-      <p class="muted">"A change applies to your open courses. Closed ones keep their results."</p>
+      <p class="muted">
+        if sample.stages.size > 1 {
+          "This corrects the reference and reasons of stage {sample.stages.size} only. "
+        }
+        "A correction applies to your open courses, even to sessions that are over. Closed ones keep their results. If the sample itself has changed, record a change instead."
+      </p>
       <footer>
         <button type="button" on.click={on.close()}>"Cancel"</button>
         <button class="primary">"Save"</button>

@@ -6,6 +6,7 @@ import ./grade_views { NamedGrade }
 import ./layout { Shell }
 import ./paged_table { PagedTable }
 import ./sample_forms { EditSampleDialog, NewSampleDialog }
+import ./stages { ChangeDialog, StageList }
 
 view SamplesScreen() at "/samples" in Shell {
   live shelf = await Server.samples.list()
@@ -34,10 +35,11 @@ view SampleTable(shelf: List<ListedSample>) {
     data_table.column("details.name", "Sample", cell_class: "wrap"),
     data_table.column("details.reference", "Reference"),
     data_table.column("details.reasons", "Why", sortable: false, cell_class: "wrap"),
-    data_table.actions_column("Actions", width: 170),
+    data_table.actions_column("Actions", width: 290),
   ]
   live table = data_table.table(shelf, sample => sample.id, @columns, default_sort: "details.name")
   var edited_id: Text? = none
+  var changed_id: Text? = none
 
   <data_table.Search table={@table}/>
   <PagedTable table={@table} label="Samples" always_has_footer>
@@ -47,23 +49,33 @@ view SampleTable(shelf: List<ListedSample>) {
           <b class.muted={sample.is_retired}>{sample.details.name}</b>
           if sample.is_retired { " " <span class="badge">"Retired"</span> }
         </div>
-        "actions" => <SampleButtons sample={sample} on.edit={@edited_id = sample.id}/>
+        "actions" => <SampleButtons sample={sample} on.edit={@edited_id = sample.id} on.record={@changed_id = sample.id}/>
         "details.reference" => <NamedGrade grade={sample.details.reference}/>
-        else => <span class="muted">{sample.details.reasons}</span>
+        else => if sample.stages.size > 1 {
+          <StageList sample={sample}/>
+        } else {
+          <span class="muted">{sample.details.reasons}</span>
+        }
       }
     }
   </PagedTable>
   if shelf.first_where(sample => sample.id == @edited_id) is some(edited) {
     <EditSampleDialog sample={edited} on.close={@edited_id = none}/>
   }
+  if shelf.first_where(sample => sample.id == @changed_id) is some(changed) {
+    <ChangeDialog sample_id={changed.id} name={changed.details.name} from={none} on.close={@changed_id = none}/>
+  }
 }
 
-view SampleButtons(sample: ListedSample, on.edit) {
+view SampleButtons(sample: ListedSample, on.edit, on.record) {
   live verb = if sample.is_retired { "Bring back" } else { "Retire" }
 
   <div class="row-buttons">
     <button class="ghost small" aria-label="Edit {sample.details.name}" on.click={on.edit()}>
       "Edit"
+    </button>
+    <button class="ghost small" aria-label="Record a change to {sample.details.name}" on.click={on.record()}>
+      "Record a change"
     </button>
     <button
       class="ghost small"
