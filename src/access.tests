@@ -1,16 +1,19 @@
 import server/access_test { Customer }
-import server/scenarios { anonymous }
+import server/scenarios { TestClient, anonymous }
 import server/two_worlds
+import ../share/grades { Grade }
 import ./account { joined, signed_in }
 import ./main { play }
 import ./mill { Mill }
 import ./people { invited }
 import ./samples { add_sample }
 import ./secrecy { TraineeCall }
+import ./stages { NewChange }
 import ./courses
 import ./training
 import ./results
 import ./sessions
+import ./warnings
 
 // This fails if a user can see or change what's another's, or use what's only for staff. It finds
 // each export by itself.
@@ -39,7 +42,9 @@ test "only a buyer can tell what a trainee's email address is" with scenarios {
       () => admin.post_call(Server.people.invite("Ann", "amy@example.com", :trainee)),
     )
 
-    // The test can't make up arguments for this call by itself.
+    // The test can't make up arguments for these calls by itself.
+    change = NewChange { session: none, reference: :poor, reasons: "" }
+    _ = bo.post_call(Server.stages.record("none", change))
     _ = bo.post_call(Server.sessions.set_open("none", 1, true))
   })
 }
@@ -73,6 +78,7 @@ const buyer_calls = """
   samples/list samples/add samples/update samples/set_retired
   sessions/open sessions/set_open sessions/set_left_out sessions/progress
   stages/sessions stages/record stages/take_back
+  warnings/list
   """
 
 // The first test only prints a note about a route that it can't get to work, so this one makes
@@ -88,8 +94,25 @@ test "every route is a buyer's, or is in the secrecy proofs, or reads no course"
   })
 }
 
-// A customer is a buyer and her trainee, with one course closed and one under way. This is called
-// for each of two, on one server.
+// Returns its trainees.
+fn add_course_with_warning(buyer: TestClient, name: Str, sample: Str) -> List<TestClient> {
+  id = buyer.send(Server.courses.add("{name}'s damp course"))
+  class = [1, 2, 3].map(i => invited("grader{i}-{name}"))
+  for (_, trainee_id) in class { buyer.send(Server.courses.enroll(id, trainee_id)) }
+
+  mill = Mill { meg: copy buyer, ann: copy class[0].0, bo: copy class[1].0, id }
+  for session in [1, 2] {
+    mill.start_session(session, [sample])
+    for (trainee, _) in class { mill.grade(trainee, [(sample, Grade.all[session])]) }
+    mill.finish_session(session)
+  }
+
+  expect buyer.send(Server.warnings.list(id)).size == 1
+  class.map(it => copy it.0)
+}
+
+// A customer is a buyer and her trainee, with one course closed and one under way. A third has a
+// warning. This is called for each of two, on one server.
 fn set_up_users(name: Str) -> Customer {
   (signed_out, admin) = (joined("old-{name}"), signed_in("admin"))
   expect signed_out.post("/_calls/sign_out", "").status() == 204
@@ -111,6 +134,7 @@ fn set_up_users(name: Str) -> Customer {
 
   sample: Text = "{name}'s sample"
   _ = add_sample(buyer, sample, :good)
+  graders = add_course_with_warning(buyer, name, sample)
   for is_closed in [true, false] {
     id = buyer.send(Server.courses.add("{name}'s course"))
     for member in [copy trainee_id, copy leaver_id] {
@@ -124,7 +148,7 @@ fn set_up_users(name: Str) -> Customer {
       Server.training.set_note(mill.bale(sample), calls.Edit.of("", "{name}'s note"))
     )
     buyer.send(Server.sessions.set_left_out(id, mill.number_of(sample), false))
-    mill.record_change(sample, 1, :poor, "{name}'s reasons")
+    mill.record_change(sample, none, :poor, "{name}'s reasons")
     if not is_closed { continue }
 
     mill.take_back(sample)
@@ -137,7 +161,7 @@ fn set_up_users(name: Str) -> Customer {
   }
 
   Customer {
-    people: [copy buyer, colleague, copy trainee],
+    people: [copy buyer, colleague, copy trainee] + graders,
     staff: [copy admin],
     refused: [
       (signed_out, "/_calls/account/my_name"),

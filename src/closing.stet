@@ -9,10 +9,17 @@ import ./courses
 import ./laying_out
 import ./results
 import ./state { AnswerKey, Number, Revealed, Showing, Stage, StageId, State }
+import ./warnings
 
 // What the buyer weighs before she closes. `untested` names those who haven't graded any sample
 // twice, and so would get no verdict.
-pub data Readiness { course_id: Text, title: Text, session_count: Int, untested: List<Text> }
+pub data Readiness {
+  course_id: Text,
+  title: Text,
+  session_count: Int,
+  untested: List<Text>,
+  warning_count: Int = 0,
+}
 
 export query readiness(user: User, db: State, id: Text) -> Readiness {
   claim if succeeds { access.runs_course(db, user, id) }
@@ -37,6 +44,7 @@ fn readiness_of(db: State, buyer: Buyer, id: Str) -> Readiness {
     title: course.title,
     session_count: course.sessions.size,
     untested: untested.map(trainee => copy trainee.name),
+    warning_count: warnings.warnings_for(db, buyer, id).size,
   }
 }
 

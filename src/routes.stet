@@ -14,6 +14,7 @@ import ./sessions
 import ./stages
 import ./state { database }
 import ./training
+import ./warnings
 
 // To keep one user from filling the server, add `calls_per_tenant` (`stet doc OVERLOAD`).
 pub fn config() -> http.Config {
@@ -35,6 +36,7 @@ pub fn add(edit router: backend.Router) {
   sessions.add_routes(edit router)
   stages.add_routes(edit router)
   training.add_routes(edit router)
+  warnings.add_routes(edit router)
   backend.add_sign_out(edit router, database)
   router.background(() => account_mail.send_codes(database))
   router.background(() => account_mail.send_links(database))

@@ -23,6 +23,8 @@ fn try_the_rest(mill: Mill, outsider: TestClient) {
   guess = SampleDetails { name: "News", reference: :fair, reasons: "Why News is C." }
   readiness = Readiness { course_id: mill.id, title: "Spring", session_count: 1, untested: [] }
   _ = outsider.post_call(Server.samples.update(news, Edit.of(guess, guess)))
+  change = NewChange { session: none, reference: :poor, reasons: "" }
+  _ = outsider.post_call(Server.stages.record(news, change))
   _ = outsider.post_call(Server.courses.rename(mill.id, Edit.of("Spring", "Mine")))
   _ = outsider.post_call(Server.closing.close(calls.Seen.of(readiness)))
   _ = outsider.post_call(Server.training.set_note(bale, Edit.of("", "Dry")))
@@ -109,6 +111,7 @@ test "a trainee can't tell another's grade, even once the course has closed" {
     })
 
     mill.grade(mill.ann, [("News", :good)])
+    try_the_rest(mill, mill.ann)
     mill.finish_session(1)
     mill.close()
   })

@@ -84,6 +84,10 @@ pub fn Course.is_open(self, session: Int) -> Bool {
   @phase is :grading and session == @sessions.size
 }
 
+pub fn Course.is_finished(self, session: Int) -> Bool {
+  session <= @sessions.size and not @is_open(session)
+}
+
 pub fn Course.session_of(self, number: Number) -> Int? {
   @sessions.find_where(session => session.numbers.has(number)).map(index => index + 1)
 }
