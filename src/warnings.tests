@@ -1,5 +1,6 @@
 import calls { Seen }
-import server/scenarios { TestClient }
+import test_tabs { css }
+import server/scenarios { TestClient, becomes_true, wait }
 import ./account { signed_in }
 import ./closing
 import ./main { play }
@@ -129,5 +130,57 @@ test "successive numbers are compared, passing over one that's left out" {
     expect warnings_in(mill) == ["News 1-3 lower 5/5", "News 3-4 higher 4/5"]
     mill.record_change("News", 2, :poor)
     expect warnings_in(mill) == ["News 3-4 higher 4/5"]
+  })
+}
+
+// ## Through the page
+
+const one_warning = "1 warning that a sample may have changed on the shelf."
+
+test "the course's page counts a warning, shows it with the key, and records the change it offers"
+    with test_tabs {
+  play(() => {
+    class = class_that_gave(["C C C C C"])
+    mill = class.mill
+    class.grade_news(2, "D D D C C")
+    tab = mill.meg.open_tab("/courses/{mill.id}")
+    expect not tab.has_text(css("main"), "warning")
+
+    mill.finish_session(2)
+    expect becomes_true(15s, () => tab.has_text(css(".key"), one_warning))
+    tab.click("Close course")
+    expect tab.has_text(css("dialog"), one_warning)
+    expect ["News", "3 of 5", "lower"].all(secret => not tab.screen().contains(secret))
+    tab.click("Not yet")
+
+    tab.click("Show the key")
+    expect tab.texts(css(".warnings p"))
+      == ["3 of 5 graded News lower in session 2 than in session 1."]
+    tab.click("Record a change from session 2 to News")
+    expect tab.value("Changed from") == "{mill.id}/2"
+    tab.type("New reference grade", "poor")
+    tab.click("Record")
+    expect not tab.has_text(css("main"), "warning") and tab.count(css("dialog")) == 0
+    expect tab.texts(css(".key .grade")) == ["C", "D"]
+  })
+}
+
+test "closing asks again if the count of warnings has changed, and then goes ahead regardless"
+    with test_tabs {
+  play(() => {
+    mill = class_that_gave(["C C C", "D D D", "B B B"]).mill
+    tab = mill.meg.open_tab("/courses/{mill.id}")
+    tab.click("Close course")
+    expect tab.has_text(css("dialog"), "2 warnings that")
+
+    leave_out(mill, 3)
+    wait(each(0s, 15s))
+    tab.click("Close and reveal")
+    expect tab.has_text(css("body"), "changed since") and tab.has_text(css("dialog"), one_warning)
+    expect mill.meg.send(Server.courses.overview(mill.id)).phase is :between_sessions
+
+    // The warning has changed nobody's score.
+    tab.click("Close and reveal")
+    expect tab.texts(css(".group.verdict-inconsistent li")) == ["Ann", "Bo", "Cy"]
   })
 }

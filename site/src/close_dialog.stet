@@ -4,6 +4,7 @@ import locale
 import router
 import widgets/dialog
 import ../../src/closing { Readiness }
+import ./warning_list
 
 pub view CloseDialog(readiness: Readiness, on.close) {
   live decision = calls.deciding_on(readiness)
@@ -17,6 +18,12 @@ pub view CloseDialog(readiness: Readiness, on.close) {
       if not readiness.untested.is_empty() {
         <p class="alert warning">
           "There will be no verdict for {locale.list(readiness.untested)}, who graded no sample twice."
+        </p>
+      }
+      if readiness.warning_count > 0 {
+        <p class="alert warning">
+          {warning_list.count_text(readiness.warning_count)}
+          " Show the key to read more. A change that's recorded after closing won't alter these results."
         </p>
       }
       <div class="row">

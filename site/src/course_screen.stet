@@ -6,6 +6,7 @@ import widgets/dialog
 import ../../src/closing
 import ../../src/courses { Overview }
 import ../../src/laying_out { KeyRow }
+import ../../src/warnings
 import ./close_dialog { CloseDialog }
 import ./course_parts { BackLink, PhaseBadge }
 import ./floor
@@ -17,6 +18,7 @@ view CourseScreen(id: Text) at "/courses/{id}" in Shell {
   live course = await Server.courses.overview(id)
   live rows = await Server.laying_out.key(id)
   live readiness = await Server.closing.readiness(id)
+  live shelf_warnings = await Server.warnings.list(id)
   var is_renaming = false
   var is_closing = false
 
@@ -40,7 +42,7 @@ view CourseScreen(id: Text) at "/courses/{id}" in Shell {
     <SessionList course={@course} rows={@rows}/>
     <Roster course={@course}/>
   </div>
-  if not @course.sessions.is_empty() { <KeyTable course={@course} rows={@rows}/> }
+  if not @course.sessions.is_empty() { <KeyTable course={@course} rows={@rows} warnings={@shelf_warnings}/> }
   if @is_closing {
     <CloseDialog readiness={@readiness} on.close={@is_closing = false}/>
   }

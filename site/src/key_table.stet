@@ -3,11 +3,13 @@ import icons { Icon }
 import extra/data_table
 import ../../src/courses { Overview }
 import ../../src/laying_out { KeyRow }
+import ../../src/warnings { Warning }
 import ./floor { Tag }
 import ./grade_views { GradeChip }
 import ./paged_table { PagedTable }
+import ./warning_list { WarningList }
 
-pub view KeyTable(course: Overview, rows: List<KeyRow>) {
+pub view KeyTable(course: Overview, rows: List<KeyRow>, warnings: List<Warning>) {
   var is_shown = false
   live held = course.sessions.size
   live used = rows.filter(row => row.showings.any(showing => showing.session <= @held))
@@ -36,6 +38,7 @@ pub view KeyTable(course: Overview, rows: List<KeyRow>) {
         }
       </button>
     </header>
+    <WarningList course_id={course.id} warnings={warnings} is_shown={@is_shown}/>
     if @is_shown {
       <PagedTable table={@table} label="Which is which" cards={false} class="pin-first">
         view cell(row, field) {

@@ -62,7 +62,9 @@ pub view ChangeDialog(sample_id: Str, name: Str, from: SessionId?, on.close) {
   <dialog.Dialog aria-label="Record a change" on.close={on.close()}>
     <h2>"Record a change to {name}"</h2>
     if @sessions is some(sessions) {
+      // The page would otherwise bring this typing back after a reload, with the key hidden.
       <form
+        data-never-store=""
         edits={edit @draft}
         key={sample_id}
         on.submit={
