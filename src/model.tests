@@ -1,14 +1,17 @@
 // Plays generated courses on the server and on a plain model, which is written from NOTES.md and
-// shares no code with it. They have to agree on what's refused, on each sheet, and on the results.
-import calls
+// shares no code with it. They have to agree on what's refused, on each sheet, on the key and on
+// the results.
+import calls { Seen }
 import server/scenarios { TestClient, kill, start }
 import ../share/grades { Grade }
+import ../share/session_ids { SessionId }
 import ./courses
 import ./laying_out
 import ./main { play }
 import ./mill { Mill, new_mill, shelf }
 import ./results
 import ./sessions
+import ./stages { NewChange }
 import ./state { Number }
 import ./training { BaleId }
 
@@ -19,12 +22,17 @@ type Trainee = Int where 0 <= it < 2
 // `back` counts the bales that have been laid out, from the latest.
 type Back = Int where 0 <= it < 6
 
+// A session to date a change from, which may not have opened. Otherwise it's dated from now.
+type From = Int where 1 <= it <= 3
+
 type Step =
   | grade(trainee: Trainee, back: Back, grade: Grade?)
   | leave_out(back: Back, is_left_out: Bool)
   | set_open(Bool)
   | set_enrolled(trainee: Trainee, is_enrolled: Bool)
   | set_reference(sample: Sample, reference: Grade)
+  | record_change(sample: Sample, from: From?, reference: Grade)
+  | take_back(Sample)
   | lay_out(Sample)
   | put_back(Back)
   | crash
@@ -36,9 +44,20 @@ data Round { samples: [Sample; 3], grades: [Grade; 6], steps: List<Step> } where
 // `session` is past the last that was held if the bale is still waiting.
 data Bale { number: Number, sample: Sample, session: Int, grades: [Grade?; 2], is_left_out: Bool }
 
+// Time goes in ticks, and a sample's first stage is from tick 0.
+data Stage { sample: Sample, from: Int, reference: Grade }
+
+fn first_stages() -> List<Stage> {
+  List.filled_by(shelf.size, i => Stage { sample: Sample(i), from: 0, reference: shelf[i].1 })
+}
+
+// `stages` is her shelf, oldest first, and `course_stages` is a copy that's kept until the close.
 data Model {
   bales: List<Bale> = [],
-  references: List<Grade> = shelf.map(it => it.1),
+  tick: Int = 0,
+  opened_at: List<Int> = [],
+  stages: List<Stage> = first_stages(),
+  course_stages: List<Stage> = first_stages(),
   is_enrolled: [Bool; 2] = [true, true],
   held: Int = 0,
   is_open: Bool = false,
@@ -56,16 +75,21 @@ test "the server agrees with a plain model of a course" (rounds: [Round; 3], lat
       for sample in round.samples { model.take_step(mill, ids, :lay_out(sample)) }
       mill.open_session(model.held + 1)
       (model.held, model.is_open) = (model.held + 1, true)
+      model.tick += 1
+      model.opened_at.push(model.tick)
       for i, grade in round.grades { model.take_step(mill, ids, :grade(i % 2, i / 2, grade)) }
       for step in round.steps + [Step.set_open(false)] {
         model.take_step(mill, ids, step)
         for trainee in 0..2 { model.check_sheet(mill, trainee) }
       }
+
+      model.check_key(mill)
     }
 
     mill.close()
     model.is_closed = true
     for step in late { model.take_step(mill, ids, step) }
+    model.check_key(mill)
     for trainee in 0..2 { model.check_results(mill, trainee) }
     expect mill.meg.send(Server.results.of_class(mill.id)).standings.map(it => copy it.id)
       == [0, 1].filter(trainee => model.is_enrolled[trainee]).map(trainee => copy ids[trainee])
@@ -116,7 +140,26 @@ fn Model.take_step(edit self, mill: Mill, ids: [Text], step: Step) {
     }
     :set_reference(sample, reference) => {
       mill.set_reference(shelf[sample].0, reference)
-      if may_change { @references[sample] = reference }
+      @stages[@latest_stage(sample)].reference = reference
+    }
+    :record_change(sample, from, reference) => {
+      @tick += 1
+      point = if from is some(held) { @opened_at.get(held - 1).map(it => it) } else { some(@tick) }
+      is_allowed = (from is none or may_change)
+        and point is some(tick)
+        and tick > @stages[@latest_stage(sample)].from
+      session = from.map(held => SessionId { course_id: mill.id, session: held })
+      change = NewChange { session, reference, reasons: "" }
+      call = Server.stages.record(mill.sample(shelf[sample].0).id, change)
+      if attempt(mill.meg, call, is_allowed) and point is some(since) {
+        @stages.push(Stage { sample, from: since, reference })
+      }
+    }
+    :take_back(sample) => {
+      (at, seen) = (@latest_stage(sample), Seen.of(mill.sample(shelf[sample].0)))
+      if attempt(mill.meg, Server.stages.take_back(seen), @stages[at].from > 0) {
+        @stages.remove(at)
+      }
     }
     :lay_out(sample) => {
       (name, session) = (shelf[sample].0, @held + 1)
@@ -138,6 +181,33 @@ fn Model.take_step(edit self, mill: Mill, ids: [Text], step: Step) {
       start([])
     }
   }
+
+  if may_change { @course_stages = copy @stages }
+}
+
+fn Model.latest_stage(self, sample: Sample) -> Int {
+  @stages.find_last_where(it => it.sample == sample) else panic("each has a first stage")
+}
+
+fn Model.stage_of(self, bale: Bale) -> Stage {
+  opened_at = @opened_at.get(bale.session - 1) else Int.max_value()
+  @course_stages.last_where(it => it.sample == bale.sample and it.from <= opened_at)
+    else panic("each has a first stage")
+}
+
+// Each number's reference, and the first number of its stage. A closed course shows no bale that
+// was still waiting.
+fn Model.check_key(self, mill: Mill) {
+  last = if @is_closed { @held } else { @held + 1 }
+  expect mill.meg.send(Server.laying_out.key(mill.id)).flat_map(row => {
+    row.showings
+      .filter(it => it.session <= last)
+      .map(it => (it.number, row.reference, row.showings[0].number))
+  })
+    == @bales.filter(it => it.session <= last).sorted_by(it => it.sample).map(bale => {
+      stage = @stage_of(bale)
+      (bale.number, stage.reference, @bales.filter(it => @stage_of(it) == stage)[0].number)
+    })
 }
 
 fn Model.find(self, back: Back) -> Int? {
@@ -178,16 +248,23 @@ fn Model.check_results(self, mill: Mill, trainee: Trainee) {
     )
   })
     == counted.sorted_by(it => it.sample).map(it => {
-      (copy shelf[it.sample].0, @references[it.sample], it.session, it.number, it.grades[trainee])
+      (copy shelf[it.sample].0, @stage_of(it).reference, it.session, it.number, it.grades[trainee])
     })
 
-  var distances = Map<Sample, List<Int>>(), misses = List<Int>()
+  expect report.samples.flat_map(sample => sample.looks.map(_ => sample.from_session))
+    == counted.sorted_by(it => it.sample).map(bale => {
+      of_sample = counted.filter(it => it.sample == bale.sample)
+      of_stage = of_sample.filter(it => @stage_of(it) == @stage_of(bale))
+      if of_stage.size < of_sample.size { some(of_stage[0].session) } else { none }
+    })
+
+  var distances = Map<Stage, List<Int>>(), misses = List<Int>()
   for i, bale in counted {
     grade = bale.grades[trainee] else continue
-    misses.push(Int(@references[bale.sample]) - Int(grade))
-    for earlier in counted[..i].filter(it => it.sample == bale.sample) {
+    misses.push(Int(@stage_of(bale).reference) - Int(grade))
+    for earlier in counted[..i].filter(it => @stage_of(it) == @stage_of(bale)) {
       other = earlier.grades[trainee] else continue
-      distances.get_or_insert(bale.sample, []).push((Int(other) - Int(grade)).abs())
+      distances.get_or_insert(@stage_of(bale), []).push((Int(other) - Int(grade)).abs())
     }
   }
 
