@@ -1,0 +1,128 @@
+// What was saved before samples had stages still opens, and scores as it did.
+import server/members
+import server/private_rows { Private }
+import server/saved_state
+import server/scenarios { run_command }
+import server/store
+import ../share/grades { Grade }
+import ./account { signed_in }
+import ./main
+import ./mill { Mill }
+import ./results
+import ./roles { Role }
+import ./state { Bale, Mark, Number, Phase, Revealed, Showing, UserName }
+
+// The saved types that have changed, as they were then.
+data OldSample { name: Text, reference: Grade, reasons: Text, is_retired: Bool = false }
+data OldSession { opened_at: Moment, numbers: List<Number> }
+data OldKey { closed_at: Moment, samples: List<Revealed>, withheld: List<Private<Revealed>> = [] }
+
+data OldCourse {
+  buyer_id: Text,
+  title: Text,
+  trainee_ids: List<Text> = [],
+  sessions: List<OldSession> = [],
+  phase: Phase = :between_sessions,
+  left_out: List<Number> = [],
+}
+
+type OldState {
+  names: store.Table<Text, UserName> = store.Table(),
+  samples: store.Table<(Text, Text), Private<OldSample>> = store.Table(),
+  courses: store.Table<Text, OldCourse> = store.Table(),
+  bales: store.Table<(Text, Number), Private<Bale>> = store.Table(),
+  marks: store.Table<(Text, Text, Number), Mark> = store.Table(),
+  answer_keys: store.Table<Text, OldKey> = store.Table(),
+}
+
+OldState is store.Tables
+
+OldState is saved_state.Stored {
+  keeps_members = true
+  keeps_jobs = true
+
+  fn rules(_before: OldState, _after: OldState, edit _tx: saved_state.Tx) {}
+}
+
+// In both courses, Ann gave Cartons B, B and D in three sessions. The closed one has left out the
+// first of those.
+fn fill(edit db: OldState, buyer_id: Str) {
+  db.names.put("ann", "Ann")
+  cartons = OldSample { name: "Cartons", reference: :good, reasons: "Dry" }
+  db.samples.put((buyer_id, "cartons"), Private(buyer_id, cartons))
+  showings = [1, 2, 3].map(session => Showing { session, number: Number(111 * session) })
+  for id in ["closed", "open"] {
+    sessions = showings.map(it => OldSession {
+      opened_at: Moment.from_seconds(it.session),
+      numbers: [it.number],
+    })
+
+    course = OldCourse { buyer_id, title: id, trainee_ids: ["ann"], sessions }
+    db.courses.put(
+      id,
+      if id == "open" { course } else { OldCourse { ..course, phase: :closed, left_out: [111] } },
+    )
+    for showing in showings {
+      db.bales.put((id, showing.number), Private(buyer_id, Bale { sample_id: "cartons" }))
+      grade: Grade = if showing.session < 3 { :good } else { :poor }
+      db.marks.put((id, "ann", showing.number), Mark { grade })
+    }
+  }
+
+  revealed = Revealed { name: "Cartons", reference: :good, reasons: "Dry", showings: showings[1..] }
+  withheld = Private(buyer_id, Revealed { ..revealed, showings: showings[..1] })
+  db.answer_keys.put("closed", OldKey {
+    closed_at: Moment.epoch(),
+    samples: [revealed],
+    withheld: [withheld],
+  })
+}
+
+// The admin is the buyer.
+fn save_old_data() -> u8 {
+  earlier = saved_state.Database<OldState>.new()
+  with saved_state.Store = earlier.open(state.store_options) catch e { panic("{e}") } {
+    members.add_admin_from_env_with(
+      "ADMIN_EMAIL",
+      "ADMIN_PASSWORD",
+      earlier,
+      Role.admin.rank(),
+      (draft, admin) => fill(edit draft.state, admin.id),
+    ) catch e {
+      panic("{e}")
+    }
+  }
+
+  0
+}
+
+// Ann's pairs, how many of them differed, and how many steps she was below the references.
+fn figures(mill: Mill) -> (Int, Int, Int) {
+  score = mill.meg.send(Server.results.of_trainee(mill.id, "ann")).score
+  (score.consistency.pairs, score.consistency.differing, score.lean.steps_below)
+}
+
+test "samples and courses from before there were stages open, with one stage and the same scores"
+    with scenarios {
+  // A change can be dated from one of the old sessions, and one from now covers none of them.
+  cases: [(List<Int?>, (Int, Int, Int)); 3] = [
+    ([], (3, 2, 2)),
+    ([none], (3, 2, 2)),
+    ([3, none], (1, 0, 0)),
+  ]
+  (changed_from, expected) = cases[each(0..3)]
+  scenarios.run(main.main, autostart: false, other_programs: _ => save_old_data(), () => {
+    settings = "ADMIN_EMAIL=admin@example.com ADMIN_PASSWORD=a-password"
+    expect run_command(settings, program: "earlier").exit_code == 0
+    scenarios.start([])
+    admin = signed_in("admin")
+    open = Mill { meg: copy admin, ann: copy admin, bo: admin, id: "open" }
+    closed = Mill { ..open, id: "closed" }
+    expect open.sample("Cartons").stages.size == 1 and figures(closed) == (1, 1, 2)
+
+    for from in changed_from { open.record_change("Cartons", from, :poor) }
+    open.close()
+    expect figures(open) == expected and figures(closed) == (1, 1, 2)
+    expect closed.key_rows("Cartons").map(row => (row.reference, row.showings.size)) == [(:good, 3)]
+  })
+}
