@@ -91,6 +91,12 @@ pub fn stages_under(db: State, buyer: Buyer, id: Str) -> Map<Number, StageId> {
     every number: Number { result.get(number) == db.stage_under(id, number) }
   }
 
+  claim if succeeds {
+    every number: Number {
+      result.has(number) == (db.sample_under(id, number) is not none)
+    }
+  }
+
   course = buyer.course(db, id)
   var stages = Map<Number, StageId>()
   for number, bale in buyer.bales(db, id) {

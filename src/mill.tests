@@ -153,14 +153,18 @@ pub fn graded_mill() -> Mill {
   mill
 }
 
-// Four sessions have been graded, and Cartons got damp before the third. Meg has yet to record that.
+// Four sessions have been graded, and Cartons got damp before the third. Meg has yet to record
+// that.
 //
 //              Reference   Ann        Bo
 //     Cartons  B           B B D D    B B B B
 //     News     C           C     C    C     C
 pub fn damp_mill() -> Mill {
   mill = new_mill()
-  for session in 1..=4 { mill.hold_damp_session(session, () => {}) }
+  for session in 1..=4 {
+    mill.hold_damp_session(session, () => {})
+  }
+
   mill
 }
 

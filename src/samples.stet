@@ -82,10 +82,15 @@ export mutation update(
 }
 
 fn corrected(sample: Sample, details: SampleDetails) -> Sample {
+  // Only the latest stage is corrected, and no change is added, lost or moved.
+  claim result.changes.map(it => it.from) == sample.changes.map(it => it.from)
+  claim every index in 0..sample.changes.size { result.stage(index) == sample.stage(index) }
+  claim SampleDetails(result) == details
+
   SampleDetails { name, reference, reasons } = details
   if sample.changes.is_empty() { return Sample { ..sample, name, reference, reasons } }
 
-  var changes = copy sample.changes
+  var changes: List<Change> = copy sample.changes
   changes[changes.size - 1].stage = Stage { reference, reasons }
   Sample { ..sample, name, changes }
 }

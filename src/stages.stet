@@ -18,8 +18,12 @@ export query sessions(user: User, db: State) -> List<OpenedSession> {
 
   var opened = List<(Point, OpenedSession)>()
   for (course_id, course) in access.as_buyer(user).courses(db) {
+    invariant every it in opened { access.runs_course(db, user, it.1.id.course_id) }
+
     if course.phase is :closed { continue }
     for index, session in course.sessions {
+      invariant every it in opened { access.runs_course(db, user, it.1.id.course_id) }
+
       id = SessionId { course_id, session: index + 1 }
       held = OpenedSession { id, course: course.title, opened_at: session.opened_at }
       opened.push((session.opening(), held))
@@ -33,6 +37,27 @@ export query sessions(user: User, db: State) -> List<OpenedSession> {
 pub data NewChange { session: SessionId?, reference: Grade, reasons: Note }
 
 export mutation record(user: User, edit db: State, edit tx: Tx, id: Text, change: NewChange) {
+  // It adds one change, as it was given, and leaves the earlier stages and the other samples alone.
+  claim if succeeds {
+    db.samples.differs_only_at((old db).samples, (user.id, id))
+      and (old db).kept_sample(user.id, id) is some(was)
+      and db.kept_sample(user.id, id) is some(kept)
+      and kept.changes.last() is some(added)
+      and Sample { ..kept, changes: was.changes } == was
+      and kept.changes == was.changes + [added]
+      and added.stage == Stage { reference: change.reference, reasons: change.reasons }
+  }
+
+  // One that's dated from a session starts just where that opened, in an open course of hers.
+  claim if succeeds and change.session is some(named) {
+    db.courses.row(named.course_id) is some(course)
+      and course.buyer_id == user.id
+      and course.phase != :closed
+      and course.sessions.get(named.session - 1) is some(opened)
+      and db.kept_sample(user.id, id)?.changes.last()?.from
+        == Point { stamp: opened.stamp, at: opened.opened_at }
+  }
+
   buyer = access.as_buyer(user)
   saved = buyer.sample(db, id)
   NewChange { session, reference, reasons } = change
@@ -68,6 +93,15 @@ fn opening_of(db: State, buyer: Buyer, held: SessionId) -> Point {
 
 // Takes back the sample's latest change.
 export mutation take_back(user: User, edit db: State, seen: Seen<ListedSample>) {
+  claim if succeeds {
+    db.samples.differs_only_at((old db).samples, (user.id, seen.value.id))
+      and (old db).kept_sample(user.id, seen.value.id) is some(was)
+      and db.kept_sample(user.id, seen.value.id) is some(kept)
+      and was.changes.last() is some(removed)
+      and Sample { ..kept, changes: was.changes } == was
+      and kept.changes + [removed] == was.changes
+  }
+
   (buyer, id) = (access.as_buyer(user), seen.value.id)
   saved = buyer.sample(db, id)
   seen.check_unchanged(samples.listed(db, buyer, id, saved))

@@ -31,14 +31,31 @@ pub data Stage { reference: Grade, reasons: Note }
 // The start of a new stage. If it was dated from a session, `from` is when that first opened.
 pub data Change { from: Point, session: SessionId?, stage: Stage }
 
-// A bale of wastepaper that a buyer keeps. `reference` and `reasons` are those of its first stage,
-// and its changes are oldest first.
+pub type Changes = List<Change> where are_in_order(it)
+
+fn are_in_order(changes: [Change]) -> Bool {
+  claim result == (every j in 0..changes.size {
+    every i in 0..j { changes[i].from < changes[j].from }
+  })
+
+  for later in 1..changes.size {
+    invariant every j in 0..min(later, changes.size) {
+      every i in 0..j { changes[i].from < changes[j].from }
+    }
+
+    if changes[later].from <= changes[later - 1].from { return false }
+  }
+
+  true
+}
+
+// A bale of wastepaper that a buyer keeps. `reference` and `reasons` are those of its first stage.
 pub data Sample {
   name: Title,
   reference: Grade,
   reasons: Note,
   is_retired: Bool = false,
-  changes: List<Change> = [],
+  changes: Changes = [],
 }
 
 // A stage is known by how many changes came before it.

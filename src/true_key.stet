@@ -14,8 +14,8 @@ pub spec fn State.is_true_key(self, id: Str, samples: [Revealed]) -> Bool {
   }
 
   is_complete = every number: Number {
-    if counts(course, number) and @stage_under(id, number) is some(stage) {
-      any sample in samples { @stage_of(id, sample) == stage }
+    if counts(course, number) and @sample_under(id, number) is not none {
+      any sample in samples { @stage_of(id, sample) == @stage_under(id, number) }
     }
   }
 
@@ -81,4 +81,52 @@ pub spec fn State.sample_under(self, id: Str, number: Number) -> Text? {
 pub spec fn State.kept_sample(self, buyer_id: Str, sample_id: Str) -> Sample? {
   stored = try @samples.row((buyer_id, sample_id))
   stored.read(private_rows.read_as(stored.owner))
+}
+
+// Rule 15, said without counting stages. No change lies between two numbers of one entry, and an
+// entry has the reference and reasons of the last change to cover its numbers, or else the first
+// ones.
+pub proof fn no_entry_spans_a_change(
+  db: State,
+  id: Str,
+  course: Course,
+  entry: Revealed,
+  a: Number,
+  b: Number,
+  sample: Sample,
+) {
+  require db.courses.row(id) == course and db.is_true_entry(id, course, entry)
+  require times_listed(entry.showings, a) > 0 and times_listed(entry.showings, b) > 0
+  require db.sample_under(id, a) is some(sample_id)
+    and db.kept_sample(course.buyer_id, sample_id) == sample
+
+  claim db.sample_under(id, b) == db.sample_under(id, a)
+  claim every change in sample.changes { covers(change, course, a) == covers(change, course, b) }
+  claim if every change in sample.changes { not covers(change, course, a) } {
+    entry.reference == sample.reference and entry.reasons == sample.reasons
+  }
+
+  claim every change in sample.changes {
+    if covers(change, course, a) and every other in sample.changes {
+      not covers(other, course, a) or other.from <= change.from
+    } {
+      entry.reference == change.stage.reference and entry.reasons == change.stage.reasons
+    }
+  }
+
+  earliest_changes_cover(sample.changes, course, a)
+}
+
+// Changes are in order, so those that cover a number are the first few.
+proof fn earliest_changes_cover(changes: [Change], course: Course, number: Number) {
+  require every j in 0..changes.size {
+    every i in 0..j { changes[i].from < changes[j].from }
+  }
+
+  spec count = changes.count(change => covers(change, course, number))
+  claim every i in 0..changes.size { covers(changes[i], course, number) == (i < count) }
+
+  if changes.size > 0 {
+    earliest_changes_cover(changes[..changes.size - 1], course, number)
+  }
 }

@@ -42,7 +42,9 @@ view CourseScreen(id: Text) at "/courses/{id}" in Shell {
     <SessionList course={@course} rows={@rows}/>
     <Roster course={@course}/>
   </div>
-  if not @course.sessions.is_empty() { <KeyTable course={@course} rows={@rows} warnings={@shelf_warnings}/> }
+  if not @course.sessions.is_empty() {
+    <KeyTable course={@course} rows={@rows} warnings={@shelf_warnings}/>
+  }
   if @is_closing {
     <CloseDialog readiness={@readiness} on.close={@is_closing = false}/>
   }

@@ -19,7 +19,8 @@ pub view KeyTable(course: Overview, rows: List<KeyRow>, warnings: List<Warning>)
       data_table.column("{it.number}", "Session {it.number}", has_data: false)
     })
 
-  live table = data_table.table(@used, row => "{row.sample_id} {row.stage}", @columns, default_sort: "name")
+  live table =
+    data_table.table(@used, row => "{row.sample_id} {row.stage}", @columns, default_sort: "name")
   live repeated = @used.count(row => floor.counted_before(course, row, @held + 1).size > 1)
 
   <section class="key">

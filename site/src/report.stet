@@ -20,7 +20,8 @@ pub view TraineeReport(report: Report) {
     <section>
       <hgroup><h2>"The same bale twice"</h2><p>"The widest differences come first."</p></hgroup>
       <ul class="samples repeated">
-        for sample in @repeated.sorted_by(it => -(spread(it) else 0)) key stage_id(sample.name, sample.from_session) {
+        for sample in @repeated.sorted_by(it => -(spread(it) else 0))
+            key stage_id(sample.name, sample.from_session) {
           <SampleCard sample={sample}/>
         }
       </ul>
@@ -32,7 +33,9 @@ pub view TraineeReport(report: Report) {
         <h2>"Graded once, or not at all"</h2><p>"These are left out of consistency."</p>
       </hgroup>
       <ul class="samples others">
-        for sample in @others key stage_id(sample.name, sample.from_session) { <SampleCard sample={sample}/> }
+        for sample in @others key stage_id(sample.name, sample.from_session) {
+          <SampleCard sample={sample}/>
+        }
       </ul>
     </section>
   }

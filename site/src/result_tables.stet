@@ -65,7 +65,12 @@ pub view SampleTable(samples: List<SampleTally>) {
   ]
 
   // A sample's stages come in order, and share a name, so sorting by that keeps them so.
-  live table = data_table.table(samples, it => stage_id(it.name, it.from_session), @columns, default_sort: "name")
+  live table = data_table.table(
+    samples,
+    it => stage_id(it.name, it.from_session),
+    @columns,
+    default_sort: "name",
+  )
 
   <section class="tallies">
     <hgroup>

@@ -49,7 +49,11 @@ view SampleTable(shelf: List<ListedSample>) {
           <b class.muted={sample.is_retired}>{sample.details.name}</b>
           if sample.is_retired { " " <span class="badge">"Retired"</span> }
         </div>
-        "actions" => <SampleButtons sample={sample} on.edit={@edited_id = sample.id} on.record={@changed_id = sample.id}/>
+        "actions" => <SampleButtons
+          sample={sample}
+          on.edit={@edited_id = sample.id}
+          on.record={@changed_id = sample.id}
+        />
         "details.reference" => <NamedGrade grade={sample.details.reference}/>
         else => if sample.stages.size > 1 {
           <StageList sample={sample}/>
@@ -63,7 +67,12 @@ view SampleTable(shelf: List<ListedSample>) {
     <EditSampleDialog sample={edited} on.close={@edited_id = none}/>
   }
   if shelf.first_where(sample => sample.id == @changed_id) is some(changed) {
-    <ChangeDialog sample_id={changed.id} name={changed.details.name} from={none} on.close={@changed_id = none}/>
+    <ChangeDialog
+      sample_id={changed.id}
+      name={changed.details.name}
+      from={none}
+      on.close={@changed_id = none}
+    />
   }
 }
 
@@ -74,7 +83,11 @@ view SampleButtons(sample: ListedSample, on.edit, on.record) {
     <button class="ghost small" aria-label="Edit {sample.details.name}" on.click={on.edit()}>
       "Edit"
     </button>
-    <button class="ghost small" aria-label="Record a change to {sample.details.name}" on.click={on.record()}>
+    <button
+      class="ghost small"
+      aria-label="Record a change to {sample.details.name}"
+      on.click={on.record()}
+    >
       "Record a change"
     </button>
     <button
