@@ -2,6 +2,8 @@
 
 A web app for training wastepaper buyers. A senior buyer keeps sample bales, each with a reference grade, and lays some out for each session under fresh numbers. Some are repeats, and only she knows which. Trainees grade them on their phones. When she closes the course, the app separates those who are steadily too strict or too generous from those who give the same sample different grades, and shows each trainee their own grades side by side.
 
+Wastepaper doesn't keep, so on the Samples page she can record that a sample has changed, from now or from a session of an open course. That starts a new *stage*, which counts as a sample of its own. A course's page warns her when most of the class has moved the same way on one.
+
 ## Starting it
     ADMIN_EMAIL=you@example.com ADMIN_PASSWORD=a-long-password stet run --watch
 
@@ -14,8 +16,8 @@ Anyone can also join by themselves, unless share/joining.stet says otherwise, an
 ## What's proved, and what's tested
 [NOTES.md](NOTES.md) has the numbered rules and the open questions. `stet prove` proves what follows, for the server's calls that return. It takes Stet's own libraries on trust, including that sign-in finds the right person.
 
-**What a trainee can learn** (rules 1 and 3, src/secrecy.stet). These cover the answers and the refusals of a trainee's seven calls about courses and their name, but not how long they take.
-- Nothing that they're told comes from the buyer's private samples or her record of the numbers. Their results come from a copy, and they get those only for a closed course that they're on.
+**What a trainee can learn** (rules 1, 3 and 16, src/secrecy.stet). These cover the answers and the refusals of a trainee's seven calls about courses and their name, but not how long they take.
+- Nothing that they're told comes from the buyer's private samples, their changes or her record of the numbers. Their results come from a copy, and they get those only for a closed course that they're on.
 - Nothing that they're told depends on anyone else's grades or notes.
 - Their own grades and notes from a finished session stay sealed until it's reopened or the course closes. At most they can learn which bales they graded.
 - While they're partway through one of a buyer's courses, as rule 1 says, her closed ones tell them only their score, and nothing of any one sample. Their results are sealed at no other time. From a course of very few samples, a score could still let them work a reference out.
@@ -25,41 +27,46 @@ That a trainee has no other call is tested, by a test that fails on any new rout
 
 **The numbers** (rule 1, src/true_draw.stet). Laying out makes a draw of all 900 numbers, and hands out its first unused ones in the order that the samples were asked for, repeats or not. A session lists them in ascending order, and opens only with the numbers that the buyer confirmed, each on the sample that she saw it on (src/sessions.stet). That every order of a draw is equally likely is only tested, and another mutation that laid bales out would need this proof too.
 
-**What a buyer can see** (rules 2 and 3, src/main.stet and src/access.stet). Only the buyer who owns a sample, or the record of a number, can look inside it. The queries for a course's overview, key, progress, readiness and class or trainee results answer only its buyer, and her list has nobody else's courses. That the key is the only copy that leaves her is only tested, and so is that a refusal tells a buyer nothing of a colleague's course.
+**What a buyer can see** (rules 2, 3 and 16, src/main.stet and src/access.stet). Only the buyer who owns a sample, with its changes, or the record of a number, can look inside it. The queries for a course's overview, key, progress, warnings, readiness and class or trainee results answer only its buyer, and her lists of courses and sessions have nobody else's. That the key is the only copy that leaves her is only tested, and so is that a refusal tells a buyer nothing of a colleague's course.
 
-**What no mutation can do,** even one that's added later (rules 4 to 9, src/rules.stet).
-- Only its buyer changes a sample or a course, and only a buyer sets someone else's name.
+**What no mutation can do,** even one that's added later (rules 4 to 9 and 15 to 17, src/rules.stet).
+- Only its buyer changes a course or a sample, which includes recording a change or taking one back, and only a buyer sets someone else's name.
 - Only its trainee changes a grade, and only while its session is open.
 - Nobody is a trainee on their own course, or on two of a buyer's open ones.
 - A number is shown once in a course, and from then on keeps its session and its sample.
-- A closed course, its key and its grades never change. That the buyer's screens go by that key, and not by her shelf, is only tested.
-- The key that's published is true (src/true_key.stet). It has each number that was shown and not left out, once, under the sample that it was really on. Each of those samples has one entry, with the name, reference and reasons that it had at the close, and no other sample is in it.
+- A closed course, its key and its grades never change. That the buyer's screens go by that key, and not by her shelf or its changes, is only tested.
+- The key that's published is true (src/true_key.stet). It has each number that was shown and not left out, once, under the stage of the sample that it was really on. Each of those stages has one entry, with the name, reference and reasons that it had at the close, and no other stage is in it.
+- No change that was recorded at the close lies between two numbers of one entry. An entry has the reference of the last change that covers its sessions, or else the sample's first.
 
-Apart from the key's truth, these limits are also checked on every change. The proofs about open courses and fresh numbers assume that the saved courses already obey them, which is checked when a new build starts. That check is proved to pass only such courses, and it's tested that the build then refuses to start on any others. Keys that an earlier build published aren't checked again.
+Apart from those two about the key, these limits are also checked on every change. The proofs about open courses and fresh numbers assume that the saved courses already obey them, which is checked when a new build starts. That check is proved to pass only such courses, and it's tested that the build then refuses to start on any others. Keys that an earlier build published aren't checked again.
 
-**Repeats** (rule 14, site/src/floor.stet). The earlier numbers that a bale is listed as a repeat of are never ones that are left out. That it's a repeat whenever one does count is only tested, as are the shelf, the key and what the screens make of that list.
+**Repeats** (rule 14, site/src/floor.stet). The earlier numbers that a bale is listed as a repeat of are never ones that are left out. That it's a repeat just when one in its own stage does count is only tested, as are the shelf, the key and what the screens make of that list.
+
+**Changes** (src/stages.stet and src/samples.stet). Recording one adds it after the sample's others, with the reference and reasons that were given, and taking back removes just the latest. Neither touches another stage or sample. One that's dated from a session starts where that opened, in one of her open courses. A sample's changes are always in order, by their type. The function that corrects a sample leaves its earlier stages alone. That a change from now falls between the sessions that have opened and those that haven't is only tested, as is that an edit saves what that function returns.
+
+**Warnings** (src/warnings.stet). Given what each trainee gave two numbers, there's a warning just when three or more, and over half, moved the same way, and it has that direction and count. Which numbers and trainees are compared is only tested.
 
 **Grading** (src/training.stet). A grade from a trainee on the course, for a bale in the open session, is never refused and is saved as it was given. Writing a note leaves it alone.
 
-**How trainees are judged** (rules 10 to 13, src/true_results.stet and src/scoring.stet).
-- A trainee's report, and their line in the class's results, are scored from just their own saved grades, gathered by the samples of the key. Unless it's sealed, the report shows their own grade and note at each number.
+**How trainees are judged** (rules 10 to 13 and 15, src/true_results.stet and src/scoring.stet). Here each stage is a sample of its own.
+- A trainee's report, and their line in the class's results, are scored from just their own saved grades, gathered by the samples of the key. Unless it's sealed, the report shows their own grade and note at each number, and labels an entry with its first session just when the key has another of that name. So it has nothing of a stage that isn't in the key.
 - They get a verdict just when they graded two numbers that count and were on one sample. They're only called inconsistent if they gave two such numbers different grades.
 - Consistency depends only on the grades given to samples that were graded twice or more, and not on any reference.
 - The verdict is exactly the one that NOTES.md describes under Verdicts, with nothing rounded. So is the count of pairs, and so is the average gap, which the page gets rounded down to a millionth of a grade.
 - A repeated sample counts toward consistency by its gap alone, however often it was out. Someone who never gives the same grade twice on half of their repeated samples is inconsistent, and someone who wavers on under an eighth of them isn't.
 - Given a repeat, someone who always hits the reference is on the mark, and someone who never gives a sample the same grade twice is inconsistent. Someone who never wavers is strict if they're always below the reference, and generous if they're always above. Nobody is called strict or generous without a grade on that side.
 
-The other figures are only tested, as are which people the class's results list, its tallies for each sample, and the warning at closing about who will get no verdict.
+The other figures are only tested, as are which people the class's results list, its tallies and labels for each stage, and the warning at closing about who will get no verdict.
 
-The rest is only tested too, by `stet test --thorough --scripts`. That includes everything on the page, accounts and roles, and that a buyer's valid requests are accepted. src/model.tests plays generated courses against a plain model, and src/secrecy.tests looks for leaks through every route. The tests also play out races, lost replies, stale screens and crashes.
+The rest is only tested too, by `stet test --thorough --scripts`. That includes everything on the page, accounts and roles, and that a buyer's valid requests are accepted. src/model.tests plays generated courses against a plain model, src/secrecy.tests looks for leaks through every route, and src/old_data.tests opens what was saved before there were stages. The tests also play out races, lost replies, stale screens and crashes.
 
 ## Finding your way
-- src/state.stet is what's saved, src/rules.stet is how it may change, and src/access.stet is who may see it. A course's life then runs through samples, courses, laying_out, sessions, training, closing and results.
+- src/state.stet is what's saved, src/rules.stet is how it may change, and src/access.stet is who may see it. A course's life then runs through samples, stages, courses, laying_out, sessions, training, warnings, closing and results.
 - The src/true_*.stet files say what the claims mean, and src/proofs/ has their lemmas. proofs/found/ is kept by `stet prove`.
 - site/src/app.stet lists the screens, and share/grades.stet has the scale.
 - After changing a saved type, run `stet accept`.
 
-The page uses Stet's look, data tables, dialogs, menus, toasts and combobox. The list of a course's trainees is a plain combobox over a list, and not a MultiSelect, since taking someone off should ask first and not happen at a Backspace. Each data table is drawn through site/src/paged_table.stet, which adds the other pages' rows for paper. Stet has no part for charts, so the class's map is drawn by hand.
+The page uses Stet's look, data tables, dialogs, menus, toasts and combobox. The list of a course's trainees is a plain combobox over a list, and not a MultiSelect, since taking someone off should ask first and not happen at a Backspace. Each data table is drawn through site/src/paged_table.stet, which adds the other pages' rows for paper. A sample's stages and a course's warnings are plain lists, since each item is a sentence or two with nothing to sort by. Stet has no part for charts, so the class's map is drawn by hand.
 
 ## Putting it online
 Stet's pages are experimental, and `stet doc KNOWN.pages` lists their known bugs.
