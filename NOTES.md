@@ -1,9 +1,8 @@
 # Notes
 
 ## Open questions
-These are readings of the ticket about samples that change, which the owner hasn't confirmed:
-- **Does "Out so far" count stages?** It does, since "more than once" does, and would otherwise be the larger number.
-- **Can a warning be acted on if the sample has a later change?** The offer is still made, and is refused as any change that's dated too early is. She has to take the later one back first.
+This is a reading of the ticket about last time, which the owner hasn't confirmed:
+- **What if a trainee's last time was with another buyer?** The trainee sees it. But a course's results are shown to no buyer but its own (rule 3), so this course's buyer sees their last time among her own courses, or none. Only then do the two read different lines.
 
 The owner has settled these:
 - **Repeated samples count equally** toward consistency (rule 13).
@@ -11,6 +10,8 @@ The owner has settled these:
 - **Sealing goes by the buyer** (rule 1), whether or not her courses share a sample.
 - **The scale is A to E,** in five even steps, and **the lines are at half a grade,** both for consistency and for lean.
 - **Nobody takes over a colleague's course.** README.md says what an admin should do before a buyer leaves.
+- **"Out so far" counts stages,** as "more than once" does.
+- **A warning's offer is refused if the sample has a later change.** She has to take that one back first.
 
 ## Rules that must always hold
 There are trainees, senior buyers and admins. An admin is a senior buyer who can also give out roles. A buyer can record that a sample has changed, which starts a new *stage* of it. In rules 10 to 14 and under Verdicts, each stage counts as a sample of its own.
@@ -18,7 +19,7 @@ There are trainees, senior buyers and admins. An admin is a senior buyer who can
 **Who may see what**
 1. Until a course closes, its trainees can't tell which numbers are repeats, which sample is under a number, or any reference grade. A buyer's courses share her samples, so from its first session until then, their results from her other courses show only the verdict and the totals. That also goes for someone who was taken off it with grades, since they could be put back.
 2. Only the buyer who keeps a sample can see it, or her record of which number is which. Not even an admin can. Closing a course hands a copy of its key to its trainees, as far as rule 1 allows.
-3. A trainee sees only the courses that they're on, and only their own grades, notes and results. Their own from a finished session stay sealed until it's reopened or the course closes. The course's buyer sees everyone's.
+3. A trainee sees only the courses that they're on, and only their own grades, notes and results. Their own from a finished session stay sealed until it's reopened or the course closes. The course's buyer sees everyone's, and no other buyer sees any.
 4. Nobody is on two of a buyer's open courses at once, since closing one would give away the other's samples.
 
 **Who may do what**
@@ -45,6 +46,11 @@ There are trainees, senior buyers and admins. An admin is a senior buyer who can
 15. Grades from either side of a recorded change are never paired, and each grade is judged against the reference that its sample had in that session.
 16. Only its buyer can see, record or take back a sample's changes. Trainees learn nothing of one until their course closes.
 17. Recording, correcting or taking back a change never alters anything that a closed course shows, to its buyer or to its trainees.
+
+**Last time**
+
+18. Last time's verdict and figures are exactly those that the trainee's own results for that course give.
+19. An earlier course never affects this course's verdicts or figures.
 
 ## Other rules
 **Samples**
@@ -91,6 +97,14 @@ There are trainees, senior buyers and admins. An admin is a senior buyer who can
 - Scores aren't saved, so these rules apply to every closed course, whenever it closed.
 - A sample is flagged to the buyer if it got three grades or more, and over half of them were on one side of its reference.
 - The class's map has a dot for everyone with a verdict. It leaves off any name that has no room on its own side of the line between steady and inconsistent, and says how many.
+
+**Last time**
+- A trainee's *last time* is the latest course that closed before this one and gave them a verdict. That passes over one where they came out as "No repeats graded", and one that they'd been taken off. For a buyer it also passes over her colleagues' courses.
+- Courses go in the order of their closing times, by the server's clock. Of two that closed at the same moment, the one that was started later is the later, and that goes for this course too.
+- A report has a "Last time" line under its three figures, even if it's sealed or has no verdict. It gives that course's name and closing date, the verdict, the average gap and the lean, and says if the verdict was a hint. With no last time, there's no line.
+- The class's Trainees table has a "Last time" column, with that verdict and its average gap or "–", unless nobody in the class has one.
+- Both are printed and fit on a phone. Neither says whether the trainee got better or worse.
+- Last time isn't saved, so every closed course has it, whenever it closed.
 
 **Printing**
 - On paper a table has all of its rows, in the order that the screen has them, and no controls for paging. A search still narrows the list of samples.
