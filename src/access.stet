@@ -93,6 +93,11 @@ pub fn Buyer.marks(self, db: State, course_id: Str, trainee_id: Str) -> Map<Numb
   marks_of(db, course_id, trainee_id)
 }
 
+// Someone's places on her courses. She isn't told of any that they have on a colleague's.
+pub fn Buyer.enrollments(self, db: State, trainee_id: Str) -> List<Enrolled> {
+  enrollments_of(db, trainee_id).filter(it => it.course.buyer_id == @id)
+}
+
 pub fn Buyer.answer_key(self, db: State, course_id: Str) -> AnswerKey {
   answer_key_of(db, course_id, @course(db, course_id))
 }
@@ -142,6 +147,8 @@ pub fn courses_taken(db: State, user: User) -> List<(Text, Course)> {
   db.courses.all_with_key(it => it.trainee, user.id).to_list()
 }
 
+pub fn own_enrollments(db: State, user: User) -> List<Enrolled> { enrollments_of(db, user.id) }
+
 pub fn Enrolled.key(self, number: Number) -> (Text, Text, Number) {
   (@course_id, @trainee_id, number)
 }
@@ -162,6 +169,10 @@ pub fn Enrolled.marks(self, db: State) -> Map<Number, Mark> {
 }
 
 pub fn Enrolled.answer_key(self, db: State) -> AnswerKey { answer_key_of(db, @course_id, @course) }
+
+pub fn Enrolled.closed_at(self, db: State) -> Moment {
+  db.answer_keys.read(@course_id, key => key.closed_at) else panic("only a closed course is asked")
+}
 
 // Whether another course of the same buyer's is under way, which they're on or could be put back on
 // with their grades. It may have the same samples as this one, so they mustn't see this one's key.
@@ -184,6 +195,13 @@ fn has_graded(db: State, course_id: Str, trainee_id: Str) -> Bool {
 }
 
 // ## Both
+
+fn enrollments_of(db: State, trainee_id: Str) -> List<Enrolled> {
+  db.courses
+    .all_with_key(it => it.trainee, trainee_id)
+    .to_list()
+    .map(((course_id, course)) => Enrolled { trainee_id, course_id, course })
+}
 
 fn marks_of(db: State, course_id: Str, trainee_id: Str) -> Map<Number, Mark> {
   claim every number: Number {

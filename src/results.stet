@@ -7,7 +7,7 @@ import calls
 import fields
 import server/backend { User }
 import ../share/grades { Grade }
-import ./access
+import ./access { Enrolled }
 import ./account
 import ./courses
 import ./scoring { Graded, Score }
@@ -25,10 +25,14 @@ pub data SampleReport {
   looks: List<Look>,
 }
 
+// An earlier course, and how a trainee did there.
+pub data LastTime { title: Text, closed_at: Moment, score: Score }
+
 // While a report `is_sealed`, it has no samples.
 pub data Report {
   trainee: Text,
   score: Score,
+  last_time: LastTime?,
   samples: List<SampleReport>,
   left_out: List<Number>,
   is_sealed: Bool = false,
@@ -44,7 +48,8 @@ export query mine(user: User, db: State, id: Text) -> Report {
   me = access.as_trainee(db, user, id)
   (key, marks) = (me.answer_key(db), me.marks(db))
   proof gathers_own_grades(db, id, user.id, key.samples, marks)
-  whole = report(account.name_of(db, user.id), me.course, key, marks)
+  last_time = last_time_among(db, access.own_enrollments(db, user), id, key.closed_at)
+  whole = report(account.name_of(db, user.id), me.course, key, marks, last_time)
   if me.is_partway_elsewhere(db) { Report { ..whole, samples: [], is_sealed: true } } else { whole }
 }
 
@@ -60,10 +65,11 @@ export query of_trainee(user: User, db: State, id: Text, trainee_id: Text) -> Re
     else fail calls.not_found("That person wasn't on this course.")
   (key, marks) = (buyer.answer_key(db, id), buyer.marks(db, id, trainee_id))
   proof gathers_own_grades(db, id, trainee_id, key.samples, marks)
-  report(trainee.name, course, key, marks)
+  last_time = last_time_among(db, buyer.enrollments(db, trainee_id), id, key.closed_at)
+  report(trainee.name, course, key, marks, last_time)
 }
 
-fn report(trainee: Str, course: Course, key: AnswerKey, marks: Map<Number, Mark>) -> Report {
+fn report(trainee: Str, course: Course, key: AnswerKey, marks: Map<Number, Mark>, take last_time: LastTime?) -> Report {
   samples = key.samples.map(sample => SampleReport {
     name: sample.name,
     from_session: from_session(key.samples, sample),
@@ -75,7 +81,7 @@ fn report(trainee: Str, course: Course, key: AnswerKey, marks: Map<Number, Mark>
     }),
   })
 
-  Report { trainee, score: score(key.samples, marks), samples, left_out: course.left_out.sorted() }
+  Report { trainee, score: score(key.samples, marks), last_time, samples, left_out: course.left_out.sorted() }
 }
 
 // This goes by the key alone, so it can't hint at a stage that didn't count. A buyer's samples have
@@ -97,6 +103,24 @@ pub fn score(samples: [Revealed], marks: Map<Number, Mark>) -> Score {
 
 fn grades_for(sample: Revealed, marks: Map<Number, Mark>) -> List<Grade> {
   sample.showings.filter_map(showing => marks.get(showing.number)?.grade)
+}
+
+// The latest of one trainee's courses that closed before the course `id` and gave them a verdict.
+// Ids sort in the order that courses were started, which settles a tie.
+fn last_time_among(db: State, taken: [Enrolled], id: Text, closed_at: Moment) -> LastTime? {
+  earlier = taken
+    .filter(it => it.course.phase is :closed and (it.closed_at(db), it.course_id) < (closed_at, id))
+    .sorted_by(it => (it.closed_at(db), it.course_id))
+
+  for enrolled in reverse earlier {
+    key = enrolled.answer_key(db)
+    earned = score(key.samples, enrolled.marks(db))
+    if earned.verdict != :untested {
+      return LastTime { title: enrolled.course.title, closed_at: key.closed_at, score: earned }
+    }
+  }
+
+  none
 }
 
 // ## The whole class

@@ -1,16 +1,18 @@
-// One trainee's results. They and their buyer see the same, unless the trainee's are sealed.
+// One trainee's results. They and their buyer see the same, unless the trainee's are sealed or
+// their last time was with another buyer.
 import locale
-import ../../src/results { Look, Report, SampleReport }
+import ../../src/results { LastTime, Look, Report, SampleReport }
 import ../../src/scoring { Score }
 import ./floor { Tag }
 import ./grade_views { GradeChip, NamedGrade }
-import ./verdicts { Method }
+import ./verdicts { Method, VerdictBadge }
 
 pub view TraineeReport(report: Report) {
   live repeated = report.samples.filter(sample => spread(sample) is not none)
   live others = report.samples.filter(sample => spread(sample) is none)
 
   <Summary score={report.score}/>
+  if report.last_time is some(last_time) { <LastTimeLine last_time={last_time}/> }
   if report.is_sealed {
     <p class="alert">
       "You've begun another of this buyer's courses, which may use the same samples. So your grades for each sample, and its reference grade, are sealed until that course closes."
@@ -90,6 +92,25 @@ view Summary(score: Score) {
       <dd>"{@lean.below} below, {@lean.equal} equal, {@lean.above} above"</dd>
     </div>
   </dl>
+}
+
+view LastTimeLine(last_time: LastTime) {
+  live score = last_time.score
+
+  <p class="last-time">
+    <b>"Last time"</b>
+    " "
+    <span>"{last_time.title}, closed on {locale.moment_date(last_time.closed_at)}"</span>
+    " "
+    <span>
+      <VerdictBadge verdict={@score.verdict}/>
+      if verdicts.is_thin(@score.consistency) { <small class="muted">" only a hint"</small> }
+    </span>
+    " "
+    <span><span class="muted">"Average gap "</span>{verdicts.gap_text(@score.consistency)}</span>
+    " "
+    <span><span class="muted">"Lean "</span>{verdicts.lean_text(@score.lean)}</span>
+  </p>
 }
 
 view SampleCard(sample: SampleReport) {
