@@ -102,7 +102,7 @@ There are trainees, senior buyers and admins. An admin is a senior buyer who can
 - A trainee's *last time* is the latest course that closed before this one and gave them a verdict. That passes over one where they came out as "No repeats graded", and one that they'd been taken off. For a buyer it also passes over her colleagues' courses.
 - Courses go in the order of their closing times, by the server's clock. Of two that closed at the same moment, the one that was started later is the later, and that goes for this course too.
 - A report has a "Last time" line under its three figures, even if it's sealed or has no verdict. It gives that course's name and closing date, the verdict, the average gap and the lean, and says if the verdict was a hint. With no last time, there's no line.
-- The class's Trainees table has a "Last time" column, with that verdict and its average gap or "–", unless nobody in the class has one.
+- The class's Trainees table has a "Last time" column, with that verdict and its average gap or "–", unless nobody in the class has one. It sorts by the verdict.
 - Both are printed and fit on a phone. Neither says whether the trainee got better or worse.
 - Last time isn't saved, so every closed course has it, whenever it closed.
 

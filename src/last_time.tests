@@ -6,7 +6,6 @@ import ./courses
 import ./main { play }
 import ./mill { Mill, new_mill }
 import ./people { invited }
-import ./results
 import ./samples { add_sample }
 
 with scenarios, test_tabs
@@ -76,6 +75,13 @@ fn shared_line(mill: Mill, trainee: TestClient, name: Str) -> List<Text> {
   line
 }
 
+// The "Last time" column of the Trainees table, with its heading.
+fn column_of(mill: Mill) -> List<Text> {
+  tab = mill.meg.open_tab("/courses/{mill.id}/results")
+  expect tab.texts(css(".standings th:nth-child(6)")) == ["Bales graded"]
+  tab.texts(css(".standings tr > :nth-child(n + 7)"))
+}
+
 fn verdict_and_figures(tab: BrowserTab) -> List<Text> {
   tab.texts(css(".summary h2, .stats dd:nth-of-type(1)"))
 }
@@ -90,6 +96,36 @@ test "a report has last time under its figures, and a first course's has no such
 
     expect shared_line(summer, summer.bo, "Bo") == []
     expect shared_line(spring, spring.ann, "Ann") == []
+  })
+}
+
+test "the class's table has each trainee's last time, unless nobody has one" {
+  play(() => {
+    (spring, summer) = spring_and_summer()
+    expect column_of(summer) == ["Last time", "Inconsistent 1.00", "–"]
+    expect column_of(spring) == []
+
+    tab = summer.meg.open_tab("/courses/{summer.id}/results")
+    expect tab.texts(css(".group li")) == ["Ann", "Bo"] and tab.count(css(".map circle")) == 2
+    expect tab.texts(css(".group.verdict-on_the_mark li")) == ["Ann"]
+  })
+}
+
+test "the table sorts by last time's verdict, and those who have none come last" {
+  play(() => {
+    spring = new_mill()
+    run_course(spring, [(spring.ann, wavering), (spring.bo, exact)])
+    summer = spring.another_course("Summer", invited("Al").1)
+    for name in ["Ann", "Bo"] {
+      summer.meg.send(Server.courses.enroll(summer.id, spring.trainee_id(name)))
+    }
+
+    run_course(summer, [])
+    tab = summer.meg.open_tab("/courses/{summer.id}/results")
+    for order in ["Bo Ann Al", "Ann Bo Al"] {
+      tab.click(css(".standings th:last-child button"))
+      expect tab.texts(css(".standings td:first-child")).join(" ") == order
+    }
   })
 }
 
@@ -185,9 +221,35 @@ test "a trainee sees a last time with another buyer, but no buyer sees a colleag
 
     from_summer = "Last time Summer, closed on Mar 2, 2027 On the mark Average gap 0.00 Lean Level"
     expect line_in(own_report(idas, idas.ann)) == [from_summer]
-    expect line_in(buyers_copy(idas, "Ann")) == []
+    expect line_in(buyers_copy(idas, "Ann")) == [] and column_of(idas) == []
     expect line_in(own_report(fall, fall.ann))
       == ["Last time Ida's, closed on Mar 3, 2027 On the mark Average gap 0.00 Lean Level"]
     expect line_in(buyers_copy(fall, "Ann")) == [from_summer]
+    expect column_of(fall) == ["Last time", "On the mark 0.00"]
+  })
+}
+
+// The widths are those of phones, upright and sideways, and of a sheet of A4 inside its margins.
+test "the line and the column fit on a phone and on paper, even with the longest names" {
+  set_time_limit(2m)
+  play(() => {
+    (mill, (cy, cy_id)) = (new_mill(), invited("Cy {"w".repeat(97)}"))
+    earlier = mill.another_course("W".repeat(80), cy_id)
+    run_course(earlier, [(cy, "AA DD --")])
+    later = mill.another_course("Summer", cy_id)
+    run_course(later, [(cy, wavering)])
+
+    (report, class) = (own_report(later, cy), later.meg.open_tab("/courses/{later.id}/results"))
+    for (tab, part) in [(report, ".last-time"), (class, ".standings td:last-child")] {
+      for (width, is_printing) in [(320, false), (390, false), (844, false), (700, true)] {
+        tab.resize(width, 800)
+        tab.set_printing(is_printing)
+        expect tab.has_text(css(part), "Steady, but off the mark")
+        expect tab.has_text(css(part), "0.00") and not tab.overflows_horizontally(css(part))
+
+        (box, page) = (tab.bounding_box(css(part)), tab.bounding_box(css("main")))
+        expect box.x + box.width <= page.x + page.width and page.width <= F64(width)
+      }
+    }
   })
 }

@@ -69,7 +69,13 @@ export query of_trainee(user: User, db: State, id: Text, trainee_id: Text) -> Re
   report(trainee.name, course, key, marks, last_time)
 }
 
-fn report(trainee: Str, course: Course, key: AnswerKey, marks: Map<Number, Mark>, take last_time: LastTime?) -> Report {
+fn report(
+  trainee: Str,
+  course: Course,
+  key: AnswerKey,
+  marks: Map<Number, Mark>,
+  take last_time: LastTime?,
+) -> Report {
   samples = key.samples.map(sample => SampleReport {
     name: sample.name,
     from_session: from_session(key.samples, sample),
@@ -81,7 +87,13 @@ fn report(trainee: Str, course: Course, key: AnswerKey, marks: Map<Number, Mark>
     }),
   })
 
-  Report { trainee, score: score(key.samples, marks), last_time, samples, left_out: course.left_out.sorted() }
+  Report {
+    trainee,
+    score: score(key.samples, marks),
+    last_time,
+    samples,
+    left_out: course.left_out.sorted(),
+  }
 }
 
 // This goes by the key alone, so it can't hint at a stage that didn't count. A buyer's samples have
@@ -125,7 +137,7 @@ fn last_time_among(db: State, taken: [Enrolled], id: Text, closed_at: Moment) ->
 
 // ## The whole class
 
-pub data Standing { key id: Text, name: Text, score: Score }
+pub data Standing { key id: Text, name: Text, score: Score, last_time: LastTime? }
 
 // `given` has every grade that anyone gave this stage of the sample.
 pub data SampleTally {
@@ -138,6 +150,7 @@ pub data SampleTally {
 
 pub data ClassResults { closed_at: Moment, standings: List<Standing>, samples: List<SampleTally> }
 
+pub LastTime is fields.Fields
 pub Standing is fields.Fields
 pub SampleTally is fields.Fields
 
@@ -178,6 +191,7 @@ export query of_class(user: User, db: State, id: Text) -> ClassResults {
       id: trainee.id,
       name: trainee.name,
       score: score(key.samples, marks),
+      last_time: last_time_among(db, buyer.enrollments(db, trainee.id), id, key.closed_at),
     })
 
     for i, sample in key.samples { samples[i].given.extend(grades_for(sample, marks)) }

@@ -3,7 +3,7 @@
 .summary p, .reference small { margin: 0 }
 .summary p { max-width: 46rem }
 
-.last-time { display: flex; flex-wrap: wrap; align-items: baseline; gap: 0.25rem 1rem; overflow-wrap: anywhere }
+.last-time { display: flex; flex-wrap: wrap; align-items: baseline; gap: 0.25rem 1rem; max-width: none; overflow-wrap: anywhere }
 
 .samples { display: grid; grid-template-columns: repeat(auto-fill, minmax(min(19rem, 100%), 1fr)); gap: 1rem; padding: 0; list-style: none }
 .samples > li { display: flex; flex-direction: column; gap: 0.75rem; margin: 0; overflow-wrap: anywhere }

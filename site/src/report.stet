@@ -102,7 +102,7 @@ view LastTimeLine(last_time: LastTime) {
     " "
     <span>"{last_time.title}, closed on {locale.moment_date(last_time.closed_at)}"</span>
     " "
-    <span>
+    <span class="with-badge">
       <VerdictBadge verdict={@score.verdict}/>
       if verdicts.is_thin(@score.consistency) { <small class="muted">" only a hint"</small> }
     </span>

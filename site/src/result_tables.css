@@ -1,3 +1,10 @@
+/* Seven columns only fit on paper, or on a phone that's held sideways, if their words can wrap. */
+.crowded :global(:is(th, th *, td, .badge)) { white-space: normal }
+.crowded :global(th button) { text-align: inherit }
+.crowded :global(.badge) { flex: initial }
+.crowded :global(td:first-child) { min-width: 8.5rem; overflow-wrap: anywhere }
+@media print { .crowded :global(th:not([aria-sort]) svg) { display: none } }
+
 .counts { display: flex; gap: 2px; width: min(26rem, 85vw) }
 .counts span {
   flex-basis: 0;

@@ -10,7 +10,15 @@ import ./report { stage_id, stage_label }
 import ./verdicts { VerdictBadge }
 
 // The averages are here for the table to sort by.
-data StandingRow { id: Text, name: Text, score: Score, gap: F64?, lean: F64?, graded: Int }
+data StandingRow {
+  id: Text,
+  name: Text,
+  score: Score,
+  gap: F64?,
+  lean: F64?,
+  graded: Int,
+  last_time: Score?,
+}
 
 StandingRow is fields.Fields
 
@@ -22,8 +30,10 @@ pub view StandingTable(course_id: Str, standings: List<Standing>) {
     gap: verdicts.average_gap(it.score.consistency),
     lean: verdicts.average_lean(it.score.lean),
     graded: verdicts.grade_count(it.score.lean),
+    last_time: it.last_time?.score,
   })
 
+  live has_last_time = standings.any(it => it.last_time is not none)
   live columns = [
     data_table.column("name", "Trainee"),
     data_table.column("score.verdict", "Verdict"),
@@ -31,10 +41,11 @@ pub view StandingTable(course_id: Str, standings: List<Standing>) {
     data_table.column("gap", "Average gap"),
     data_table.column("lean", "Lean"),
     data_table.column("graded", "Bales graded"),
-  ]
+    data_table.column("last_time.verdict", "Last time"),
+  ].filter(column => @has_last_time or column.field != "last_time.verdict")
   live table = data_table.table(@rows, row => row.id, @columns, default_sort: "name")
 
-  <section class="standings">
+  <section class="standings" class.crowded={@has_last_time}>
     <h2>"Trainees"</h2>
     <PagedTable table={@table} label="Trainees" empty="Nobody was on this course.">
       view cell(row, field) {
@@ -49,6 +60,14 @@ pub view StandingTable(course_id: Str, standings: List<Standing>) {
           "matches" => "{verdicts.matches_text(row.score.consistency)}"
           "gap" => "{verdicts.gap_text(row.score.consistency)}"
           "lean" => "{verdicts.lean_text(row.score.lean)}"
+          "last_time.verdict" => if row.last_time is some(score) {
+            <div class="with-badge">
+              <VerdictBadge verdict={score.verdict}/>" "
+              <span>{verdicts.gap_text(score.consistency)}</span>
+            </div>
+          } else {
+            "–"
+          }
           else => "{row.graded}"
         }
       }
