@@ -1,7 +1,8 @@
 // Plays generated courses on the server and on a plain model, which is written from NOTES.md and
 // shares no code with it. They have to agree on what's refused, on each sheet, on the key and on
-// the results.
+// the results. A second model, at the end, picks a trainee's last time.
 import calls { Seen }
+import server/backend { fake_user }
 import server/scenarios { TestClient, kill, start }
 import ../share/grades { Grade }
 import ../share/session_ids { SessionId }
@@ -9,10 +10,10 @@ import ./courses
 import ./laying_out
 import ./main { play }
 import ./mill { Mill, new_mill, shelf }
-import ./results
+import ./results { LastTime }
 import ./sessions
 import ./stages { NewChange }
-import ./state { Number }
+import ./state { AnswerKey, Course, Mark, Number, Revealed, Showing, State }
 import ./training { BaleId }
 
 // Places on the mill's shelf, and of Ann and Bo.
@@ -277,4 +278,50 @@ fn Model.check_results(self, mill: Mill, trainee: Trainee) {
   expect (report.score.verdict is :inconsistent)
     == (not thirds.is_empty() and 2 * thirds.sum() >= 3 * thirds.size)
   expect lean.steps_above - lean.steps_below == misses.sum()
+}
+
+// ## Last time
+
+// There are so few that courses often close at the very same moment, which no scene can arrange.
+type Second = Int where 0 <= it < 3
+
+// A course that showed one sample twice, and what Ann gave it. She may have been taken off since.
+data Taken { closed_at: Second?, is_enrolled: Bool, first: Grade, second: Grade? }
+
+fn state_after(taken: [Taken]) -> State {
+  var db = State {}
+  showings = [Showing { session: 1, number: 111 }, Showing { session: 2, number: 222 }]
+  for started, course in taken {
+    id: Text = "{started}"
+    db.courses.put(id, Course {
+      buyer_id: "meg",
+      title: "Course {started}",
+      trainee_ids: if course.is_enrolled { ["ann"] } else { [] },
+      phase: if course.closed_at is none { :between_sessions } else { :closed },
+    })
+
+    db.marks.put((id, "ann", 111), Mark { grade: course.first })
+    db.marks.put((id, "ann", 222), Mark { grade: course.second })
+    closed_at = Moment.from_seconds(course.closed_at else continue)
+    news = Revealed { name: "News", reference: :fair, reasons: "", showings }
+    db.answer_keys.put(id, AnswerKey { closed_at, samples: [news] })
+  }
+
+  db
+}
+
+// `taken` is in the order that the courses were started.
+test "last time is the course that a walk through the closings comes to last" (taken: [Taken; 7]) {
+  (db, ann) = (state_after(taken), fake_user("ann"))
+  var last_time: LastTime? = none
+  for second in 0..3 {
+    for started, course in taken {
+      if course.closed_at != second or not course.is_enrolled { continue }
+      report = results.mine(ann, db, "{started}")
+      expect report.last_time == last_time
+      if course.second is none { continue }
+      closed_at = Moment.from_seconds(second)
+      last_time = LastTime { title: "Course {started}", closed_at, score: report.score }
+    }
+  }
 }

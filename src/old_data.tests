@@ -1,8 +1,9 @@
 // What was saved before samples had stages still opens, and scores as it did.
+import test_tabs { css }
 import server/members
 import server/private_rows { Private }
 import server/saved_state
-import server/scenarios { run_command }
+import server/scenarios { TestClient, run_command }
 import server/store
 import ../share/grades { Grade }
 import ./account { signed_in }
@@ -10,6 +11,7 @@ import ./main
 import ./mill { Mill }
 import ./results
 import ./roles { Role }
+import ./scoring { read_sheet }
 import ./state { Bale, Mark, Number, Phase, Revealed, Showing, UserName }
 
 // The saved types that have changed, as they were then.
@@ -79,7 +81,7 @@ fn fill(edit db: OldState, buyer_id: Str) {
 }
 
 // The admin is the buyer.
-fn save_old_data() -> u8 {
+fn save_old_data(add_rows: fn(edit OldState, Str)) -> u8 {
   earlier = saved_state.Database<OldState>.new()
   with saved_state.Store = earlier.open(state.store_options) catch e { panic("{e}") } {
     members.add_admin_from_env_with(
@@ -87,13 +89,21 @@ fn save_old_data() -> u8 {
       "ADMIN_PASSWORD",
       earlier,
       Role.admin.rank(),
-      (draft, admin) => fill(edit draft.state, admin.id),
+      (draft, admin) => add_rows(edit draft.state, admin.id),
     ) catch e {
       panic("{e}")
     }
   }
 
   0
+}
+
+// Returns the buyer.
+fn start_on_old_data() -> TestClient {
+  settings = "ADMIN_EMAIL=admin@example.com ADMIN_PASSWORD=a-password"
+  expect run_command(settings, program: "earlier").exit_code == 0
+  scenarios.start([])
+  signed_in("admin")
 }
 
 // Ann's pairs, how many of them differed, and how many steps she was below the references.
@@ -111,11 +121,8 @@ test "samples and courses from before there were stages open, with one stage and
     ([3, none], (1, 0, 0)),
   ]
   (changed_from, expected) = cases[each(0..3)]
-  scenarios.run(main.main, autostart: false, other_programs: _ => save_old_data(), () => {
-    settings = "ADMIN_EMAIL=admin@example.com ADMIN_PASSWORD=a-password"
-    expect run_command(settings, program: "earlier").exit_code == 0
-    scenarios.start([])
-    admin = signed_in("admin")
+  scenarios.run(main.main, autostart: false, other_programs: _ => save_old_data(fill), () => {
+    admin = start_on_old_data()
     open = Mill { meg: copy admin, ann: copy admin, bo: admin, id: "open" }
     closed = Mill { ..open, id: "closed" }
     expect open.sample("Cartons").stages.size == 1 and figures(closed) == (1, 1, 2)
@@ -125,4 +132,45 @@ test "samples and courses from before there were stages open, with one stage and
     expect figures(open) == expected and figures(closed) == (1, 1, 2)
     expect closed.key_rows("Cartons").map(row => (row.reference, row.showings.size)) == [(:good, 3)]
   })
+}
+
+// Ann wavered in Spring, which closed on January 1, and was exact in Summer.
+fn fill_two_courses(edit db: OldState, buyer_id: Str) {
+  db.names.put("ann", "Ann")
+  for day, (id, sheet) in [("Spring", "B:BD C:CC"), ("Summer", "B:BB C:CC A:AA")] {
+    db.courses.put(id, OldCourse { buyer_id, title: id, trainee_ids: ["ann"], phase: :closed })
+    var samples = List<Revealed>()
+    for i, sample in read_sheet(sheet) {
+      showings = [1, 2].map(session => Showing { session, number: Number(100 * session + i) })
+      for held, showing in showings {
+        db.marks.put((id, "ann", showing.number), Mark { grade: sample.grades[held] })
+      }
+
+      samples.push(Revealed {
+        name: "Sample {i}",
+        reference: sample.reference,
+        reasons: "",
+        showings,
+      })
+    }
+
+    db.answer_keys.put(id, OldKey { closed_at: Moment.epoch() + 12h + 24h * day, samples })
+  }
+}
+
+test "courses that closed before there was a last time have one" with scenarios, test_tabs {
+  scenarios.run(
+    main.main,
+    autostart: false,
+    other_programs: _ => save_old_data(fill_two_courses),
+    () => {
+      tab = start_on_old_data().open_tab("/courses/Summer/results")
+      expect tab.texts(css(".standings tr > :last-child")) == ["Last time", "Inconsistent 1.00"]
+      tab.click(css(".standings a"))
+      expect tab.texts(css(".summary h2, .last-time")) == [
+        "On the mark",
+        "Last time Spring, closed on Jan 1, 1970 Inconsistent only a hint Average gap 1.00 Lean 0.50 below",
+      ]
+    },
+  )
 }
