@@ -95,6 +95,8 @@ pub fn Buyer.marks(self, db: State, course_id: Str, trainee_id: Str) -> Map<Numb
 
 // Someone's places on her courses. She isn't told of any that they have on a colleague's.
 pub fn Buyer.enrollments(self, db: State, trainee_id: Str) -> List<Enrolled> {
+  claim are_enrollments(db, trainee_id, @id, result)
+
   enrollments_of(db, trainee_id).filter(it => it.course.buyer_id == @id)
 }
 
@@ -196,7 +198,32 @@ fn has_graded(db: State, course_id: Str, trainee_id: Str) -> Bool {
 
 // ## Both
 
+// Whether these are all of someone's places on courses. Given a buyer, only her courses count.
+pub spec fn are_enrollments(
+  db: State,
+  trainee_id: Str,
+  buyer_id: Text?,
+  taken: [Enrolled],
+) -> Bool {
+  are_theirs = every it in taken {
+    it.trainee_id == trainee_id
+      and db.courses.row(it.course_id) == it.course
+      and it.course.trainee_ids.has(trainee_id)
+      and (buyer_id is none or buyer_id == it.course.buyer_id)
+  }
+
+  are_theirs and every id: Text {
+    if db.courses.row(id) is some(course)
+        and course.trainee_ids.has(trainee_id)
+        and (buyer_id is none or buyer_id == course.buyer_id) {
+      any it in taken { it.course_id == id }
+    }
+  }
+}
+
 fn enrollments_of(db: State, trainee_id: Str) -> List<Enrolled> {
+  claim are_enrollments(db, trainee_id, none, result)
+
   db.courses
     .all_with_key(it => it.trainee, trainee_id)
     .to_list()

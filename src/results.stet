@@ -40,6 +40,7 @@ pub data Report {
 
 export query mine(user: User, db: State, id: Text) -> Report {
   claim if succeeds { is_report_of(db, id, user.id, result) }
+  claim if succeeds { is_last_time(db, id, user.id, none, result.last_time) }
   claim if succeeds {
     db.courses.row(id) is some(course)
       and result.is_sealed == is_partway(db, user.id, course.buyer_id)
@@ -58,6 +59,9 @@ export query of_trainee(user: User, db: State, id: Text, trainee_id: Text) -> Re
   claim if succeeds {
     is_report_of(db, id, trainee_id, result) and not result.is_sealed
   }
+
+  claim if succeeds { is_last_time(db, id, trainee_id, user.id, result.last_time) }
+  claim if succeeds { is_hers_to_see(db, user, id, trainee_id, result.last_time) }
 
   buyer = access.as_buyer(user)
   course = buyer.course(db, id)
@@ -120,13 +124,27 @@ fn grades_for(sample: Revealed, marks: Map<Number, Mark>) -> List<Grade> {
 // The latest of one trainee's courses that closed before the course `id` and gave them a verdict.
 // Ids sort in the order that courses were started, which settles a tie.
 fn last_time_among(db: State, taken: [Enrolled], id: Text, closed_at: Moment) -> LastTime? {
+  proved require db.answer_keys.row(id)?.closed_at == closed_at
+  claim succeeds and every trainee_id: Text {
+    every buyer_id: Text? {
+      if access.are_enrollments(db, trainee_id, buyer_id, taken) {
+        is_last_time(db, id, trainee_id, buyer_id, result)
+      }
+    }
+  }
+
   earlier = taken
     .filter(it => it.course.phase is :closed and (it.closed_at(db), it.course_id) < (closed_at, id))
     .sorted_by(it => (it.closed_at(db), it.course_id))
 
-  for enrolled in reverse earlier {
-    key = enrolled.answer_key(db)
-    earned = score(key.samples, enrolled.marks(db))
+  for at, enrolled in reverse earlier {
+    invariant every later in at + 1..earlier.size {
+      own_score(db, earlier[later].course_id, earlier[later].trainee_id)?.verdict == :untested
+    }
+
+    (key, marks) = (enrolled.answer_key(db), enrolled.marks(db))
+    proof gathers_own_grades(db, enrolled.course_id, enrolled.trainee_id, key.samples, marks)
+    earned = score(key.samples, marks)
     if earned.verdict != :untested {
       return LastTime { title: enrolled.course.title, closed_at: key.closed_at, score: earned }
     }
@@ -169,6 +187,13 @@ export query of_class(user: User, db: State, id: Text) -> ClassResults {
       and result.standings.map(it => it.id) == courses.trainees_of(db, course).map(it => it.id)
   }
 
+  claim if succeeds {
+    every standing in result.standings {
+      is_last_time(db, id, standing.id, user.id, standing.last_time)
+        and is_hers_to_see(db, user, id, standing.id, standing.last_time)
+    }
+  }
+
   buyer = access.as_buyer(user)
   key = buyer.answer_key(db, id)
   var standings = List<Standing>()
@@ -183,6 +208,7 @@ export query of_class(user: User, db: State, id: Text) -> ClassResults {
   for trainee in courses.trainees_of(db, buyer.course(db, id)) {
     invariant every standing in standings {
       is_score_of(db, id, standing.id, key.samples, standing.score)
+        and is_last_time(db, id, standing.id, user.id, standing.last_time)
     }
 
     marks = buyer.marks(db, id, trainee.id)

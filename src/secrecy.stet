@@ -119,18 +119,40 @@ pub fn hidden_marks_make_no_difference(
   proof results.only_own_marks_matter(real, swapped, given.course_id, user.id)
   proof results.only_own_marks_matter(swapped, other, given.course_id, user.id)
   proof results.only_graded_bales_matter(real, swapped, user.id)
+  prove every id: Text {
+    results.own_score(swapped, id, user.id) == results.own_score(other, id, user.id)
+  } by {
+    results.only_own_marks_matter(swapped, other, id, user.id)
+  }
+
+  prove if results.have_same_history(db, other, user.id) {
+    results.have_same_history(real, swapped, user.id)
+  }
+
   proof training.only_open_marks_matter(real, swapped, given.course_id, user.id)
 
   // allow(lost-edit): the same goes here.
   (in_real, in_swapped) =
     (reply_to(user, edit real, call, given), reply_to(user, edit swapped, call, given))
+  if in_real is :report(here) and in_swapped is :report(there) {
+    prove results.is_last_time(real, given.course_id, user.id, none, here.last_time)
+    prove results.is_last_time(swapped, given.course_id, user.id, none, there.last_time)
+    proof results.only_history_matters(
+      real, swapped, given.course_id, user.id, here.last_time, there.last_time,
+    )
+    prove if look_alike(db, other, user.id, given.course_id) {
+      identical(here.last_time, there.last_time)
+    }
+  }
+
   proof_only(identical(in_real, in_swapped))
 }
 
 // A trainee may see their own grades and notes in the open session, and whether they graded any
 // other bale. Once the course has closed they may see all of their own, and its key. But a buyer's
 // courses share her samples, so while they're partway through another they may see only their
-// score. This calls nothing in access.stet, or a mistake there would change the rule along with the
+// score. A closed course may also tell them when each of their closed ones closed, and their score
+// there. This calls nothing in access.stet, or a mistake there would change the rule along with the
 // code.
 spec fn look_alike(db: State, other: State, trainee_id: Str, id: Str) -> Bool {
   course = db.courses.row(id) else return true
@@ -144,6 +166,10 @@ spec fn look_alike(db: State, other: State, trainee_id: Str, id: Str) -> Bool {
   }
 
   if not graded_the_same_bales { return false }
+  if course.phase == :closed and not results.have_same_history(db, other, trainee_id) {
+    return false
+  }
+
   if course.phase == :closed and results.is_partway(db, trainee_id, course.buyer_id) {
     return results.own_score(db, id, trainee_id) == results.own_score(other, id, trainee_id)
   }

@@ -51,6 +51,82 @@ spec fn grades_at(db: State, id: Str, trainee_id: Str, showings: [Showing]) -> [
   showings.filter_map(it => grade_at(db, id, trainee_id, it.number))
 }
 
+// Whether `shown` is a trainee's last time before the course `id`. Given a buyer, only her courses
+// count.
+pub spec fn is_last_time(
+  db: State,
+  id: Str,
+  trainee_id: Str,
+  buyer_id: Text?,
+  shown: LastTime?,
+) -> Bool {
+  last_time = shown else return every other: Text {
+    not gave_earlier_verdict(db, id, trainee_id, buyer_id, other)
+  }
+
+  any latest: Text {
+    gave_earlier_verdict(db, id, trainee_id, buyer_id, latest)
+      and is_result_of(db, latest, trainee_id, last_time)
+      and every other: Text {
+        if gave_earlier_verdict(db, id, trainee_id, buyer_id, other) {
+          other == latest or closed_before(db, other, latest)
+        }
+      }
+  }
+}
+
+spec fn gave_earlier_verdict(
+  db: State,
+  id: Str,
+  trainee_id: Str,
+  buyer_id: Text?,
+  other: Str,
+) -> Bool {
+  db.courses.row(other) is some(course)
+    and course.phase == :closed
+    and course.trainee_ids.has(trainee_id)
+    and (buyer_id is none or buyer_id == course.buyer_id)
+    and closed_before(db, other, id)
+    and own_score(db, other, trainee_id) is some(earned)
+    and earned.verdict != :untested
+}
+
+// A course that was started later has a greater id.
+spec fn closed_before(db: State, id: Str, other: Str) -> Bool {
+  first = db.answer_keys.row(id) else return false
+  second = db.answer_keys.row(other) else return false
+  first.closed_at < second.closed_at or (first.closed_at == second.closed_at and id < other)
+}
+
+// Whether this has a course's name and closing time, and the score in the trainee's report there.
+spec fn is_result_of(db: State, id: Str, trainee_id: Str, last_time: LastTime) -> Bool {
+  db.courses.row(id)?.title == last_time.title
+    and db.answer_keys.row(id)?.closed_at == last_time.closed_at
+    and own_score(db, id, trainee_id) == last_time.score
+}
+
+// A buyer is never shown anything of a colleague's course, nor this course over again.
+spec fn is_hers_to_see(db: State, user: User, id: Str, trainee_id: Str, shown: LastTime?) -> Bool {
+  last_time = shown else return true
+  any other: Text {
+    other != id
+      and access.runs_course(db, user, other)
+      and is_result_of(db, other, trainee_id, last_time)
+  }
+}
+
+// Whether two States agree on when each of a trainee's closed courses closed, and on their score.
+pub spec fn have_same_history(db: State, other: State, trainee_id: Str) -> Bool {
+  every id: Text {
+    if db.courses.row(id) is some(course)
+        and course.phase == :closed
+        and course.trainee_ids.has(trainee_id) {
+      db.answer_keys.row(id)?.closed_at == other.answer_keys.row(id)?.closed_at
+        and own_score(db, id, trainee_id) == own_score(other, id, trainee_id)
+    }
+  }
+}
+
 // Whether a course of this buyer's is under way, and someone is on it or has a grade waiting there.
 pub spec fn is_partway(db: State, trainee_id: Str, buyer_id: Str) -> Bool {
   any id: Text {

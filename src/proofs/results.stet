@@ -109,6 +109,35 @@ pub proof fn only_graded_bales_matter(db: State, other: State, trainee_id: Str) 
   }
 }
 
+pub proof fn only_history_matters(
+  db: State,
+  other: State,
+  id: Str,
+  trainee_id: Str,
+  here: LastTime?,
+  there: LastTime?,
+) {
+  spec is_closed_and_theirs = db.courses.row(id) is some(course)
+    and course.phase == :closed
+    and course.trainee_ids.has(trainee_id)
+  spec are_alike = is_closed_and_theirs
+    and identical(db.courses, other.courses)
+    and have_same_history(db, other, trainee_id)
+
+  claim if are_alike
+      and is_last_time(db, id, trainee_id, none, here)
+      and is_last_time(other, id, trainee_id, none, there) {
+    identical(here, there)
+  }
+
+  prove every earlier: Text {
+    if are_alike {
+      gave_earlier_verdict(db, id, trainee_id, none, earlier)
+        == gave_earlier_verdict(other, id, trainee_id, none, earlier)
+    }
+  }
+}
+
 proof fn same_grades_at(db: State, other: State, id: Str, trainee_id: Str, showings: [Showing]) {
   require every number: Number {
     grade_at(db, id, trainee_id, number) == grade_at(other, id, trainee_id, number)
