@@ -1,6 +1,6 @@
 # The Same Bale Twice
 
-A web app for training wastepaper buyers. A senior buyer keeps sample bales, each with a reference grade, and lays some out for each session under fresh numbers. Some are repeats, and only she knows which. Trainees grade them on their phones. When she closes the course, the app separates those who are steadily too strict or too generous from those who give the same sample different grades, and shows each trainee their own grades side by side.
+A web app for training wastepaper buyers. A senior buyer keeps sample bales, each with a reference grade, and lays some out for each session under fresh numbers. Some are repeats, and only she knows which. Trainees grade them on their phones. When she closes the course, the app separates those who are steadily too strict or too generous from those who give the same sample different grades, and shows each trainee their own grades side by side. Anyone who has had a verdict before also sees how they did last time, as does she if she ran that course.
 
 Wastepaper doesn't keep, so on the Samples page she can record that a sample has changed, from now or from a session of an open course. That starts a new *stage*, which counts as a sample of its own. A course's page warns her when most of the class has moved the same way on one.
 
@@ -20,7 +20,8 @@ Anyone can also join by themselves, unless share/joining.stet says otherwise, an
 - Nothing that they're told comes from the buyer's private samples, their changes or her record of the numbers. Their results come from a copy, and they get those only for a closed course that they're on.
 - Nothing that they're told depends on anyone else's grades or notes.
 - Their own grades and notes from a finished session stay sealed until it's reopened or the course closes. At most they can learn which bales they graded.
-- While they're partway through one of a buyer's courses, as rule 1 says, her closed ones tell them only their score, and nothing of any one sample. Their results are sealed at no other time. From a course of very few samples, a score could still let them work a reference out.
+- While they're partway through one of a buyer's courses, as rule 1 says, her closed ones tell them only their score and their last time, and nothing of any one sample. Their results are sealed at no other time. From a course of very few samples, a score could still let them work a reference out.
+- Last time can tell them only the names and closing times of closed courses that they're on, and their own scores there.
 - Their list has just the courses that they're on, and they're refused any other as if it didn't exist.
 
 That a trainee has no other call is tested, by a test that fails on any new route (src/access.tests).
@@ -58,7 +59,15 @@ Apart from those two about the key, these limits are also checked on every chang
 
 The other figures are only tested, as are which people the class's results list, its tallies and labels for each stage, and the warning at closing about who will get no verdict.
 
-The rest is only tested too, by `stet test --thorough --scripts`. That includes everything on the page, accounts and roles, and that a buyer's valid requests are accepted. src/model.tests plays generated courses against a plain model, src/secrecy.tests looks for leaks through every route, and src/old_data.tests opens what was saved before there were stages. The tests also play out races, lost replies, stale screens and crashes.
+**Last time** (rules 3, 18 and 19, src/true_results.stet).
+- A trainee's report has the latest course that they're on, that closed before this one and that gave them a verdict, and has none just when there's no such course. Closing times decide, and then the courses' ids. That ids are in the order that courses were started is Stet's promise, and is taken on trust.
+- The buyer's copy and the class's results have the same, but chosen from her own courses, so they never have a colleague's.
+- It has that course's name and closing time, and exactly the score that the trainee's report there has.
+- This course's score comes from its own key and grades alone, as above, so no earlier course affects it.
+
+The line and the column are only tested, including the word on a hint, and that they fit on a phone and on paper.
+
+The rest is only tested too, by `stet test --thorough --scripts`. That includes everything on the page, accounts and roles, and that a buyer's valid requests are accepted. src/model.tests plays generated courses and histories against plain models, src/secrecy.tests looks for leaks through every route, and src/old_data.tests opens what was saved before there were stages or a last time. The tests also play out races, lost replies, stale screens and crashes.
 
 ## Finding your way
 - src/state.stet is what's saved, src/rules.stet is how it may change, and src/access.stet is who may see it. A course's life then runs through samples, stages, courses, laying_out, sessions, training, warnings, closing and results.
