@@ -14,36 +14,40 @@ Anyone can also join by themselves, unless share/joining.stet says otherwise, an
 **Have a buyer close her courses before you demote or disable her.** Nobody else can see or close them, not even an admin. Otherwise they stay open, and so does any session that she hadn't finished. Their trainees get no results, and if the course had begun, their results from her earlier courses stay sealed, apart from the verdict and the totals. To mend that, enable her or make her a senior buyer again until she has closed them.
 
 ## What's proved, and what's tested
-[NOTES.md](NOTES.md) has the numbered rules and the open questions. `stet prove` proves what follows, for the server's calls that return. It takes Stet's own libraries on trust, including that sign-in finds the right person.
+[NOTES.md](NOTES.md) has the numbered rules and the open questions. `stet prove` proves what follows, for the server's calls that return. It takes Stet's own libraries on trust, including that sign-in finds the right person. Apart from giving a grade and listing a trainee's courses, it's only tested that a valid request is accepted.
+
+A course's *key* says which numbers were on which sample, and closing the course publishes a copy. A number *counts* if trainees were shown it and it isn't left out. A trainee's *score* is their verdict and its figures.
 
 **What a trainee can learn** (rules 1, 3 and 16, src/secrecy.stet). These cover the answers and the refusals of a trainee's seven calls about courses and their name, but not how long they take.
 - Nothing that they're told comes from the buyer's private samples, their changes or her record of the numbers. Their results come from a copy, and they get those only for a closed course that they're on.
 - Nothing that they're told depends on anyone else's grades or notes.
 - Their own grades and notes from a finished session stay sealed until it's reopened or the course closes. At most they can learn which bales they graded.
-- While they're partway through one of a buyer's courses, as rule 1 says, her closed ones tell them only their score and their last time, and nothing of any one sample. Their results are sealed at no other time. From a course of very few samples, a score could still let them work a reference out.
+- While they're partway through one of a buyer's courses, as rule 1 says, their results from her closed ones are sealed. Those then have only their score, their last time and the numbers that were left out, and nothing of any one sample. Results are sealed at no other time. From a course of very few samples, a score could still let them work a reference out.
 - Last time can tell them only the names and closing times of closed courses that they're on, and their own scores there.
 - Their list has just the courses that they're on, and they're refused any other as if it didn't exist.
 
 That a trainee has no other call is tested, by a test that fails on any new route (src/access.tests).
 
-**The numbers** (rule 1, src/true_draw.stet). Laying out makes a draw of all 900 numbers, and hands out its first unused ones in the order that the samples were asked for, repeats or not. A session lists them in ascending order, and opens only with the numbers that the buyer confirmed, each on the sample that she saw it on (src/sessions.stet). That every order of a draw is equally likely is only tested, and another mutation that laid bales out would need this proof too.
+**The numbers** (rule 1, src/true_draw.stet). Laying out shuffles all 900 numbers, and hands out the first unused ones in the order that the samples were asked for, repeats or not. A session lists them in ascending order, and opens only with the numbers that the buyer confirmed, each on the sample that she saw it on (src/sessions.stet). It's only tested that the shuffle is fair, and that each sample that was asked for is in the session just once. Any new way to lay bales out would need this proof too.
 
 **What a buyer can see** (rules 2, 3 and 16, src/main.stet and src/access.stet). Only the buyer who owns a sample, with its changes, or the record of a number, can look inside it. The queries for a course's overview, key, progress, warnings, readiness and class or trainee results answer only its buyer, and her lists of courses and sessions have nobody else's. That the key is the only copy that leaves her is only tested, and so is that a refusal tells a buyer nothing of a colleague's course.
 
-**What no mutation can do,** even one that's added later (rules 4 to 9 and 15 to 17, src/rules.stet).
-- Only its buyer changes a course or a sample, which includes recording a change or taking one back, and only a buyer sets someone else's name.
+**What every call has to keep to,** even one that's added later (rules 4 to 9 and 15 to 17, src/rules.stet).
+- Only its buyer changes a course or a sample, which includes recording a change or taking one back, and only a buyer sets someone else's name. But any buyer can withdraw a trainee's invitation before it's accepted, which drops them from every course's list and results.
 - Only its trainee changes a grade, and only while its session is open.
 - Nobody is a trainee on their own course, or on two of a buyer's open ones.
 - A number is shown once in a course, and from then on keeps its session and its sample.
-- A closed course, its key and its grades never change. That the buyer's screens go by that key, and not by her shelf or its changes, is only tested.
-- The key that's published is true (src/true_key.stet). It has each number that was shown and not left out, once, under the stage of the sample that it was really on. Each of those stages has one entry, with the name, reference and reasons that it had at the close, and no other stage is in it.
+- A closed course, its key and its grades never change, though its trainees can still change their names. That the buyer's screens go by that key, and not by her shelf or its changes, is only tested.
+- The key that's published is true (src/true_key.stet). It has each number that counts, once, under the stage of the sample that it was really on. Each of those stages has one entry, with the name, reference and reasons that it had at the close, and no other stage is in it.
 - No change that was recorded at the close lies between two numbers of one entry. An entry has the reference of the last change that covers its sessions, or else the sample's first.
 
-Apart from those two about the key, these limits are also checked on every change. The proofs about open courses and fresh numbers assume that the saved courses already obey them, which is checked when a new build starts. That check is proved to pass only such courses, and it's tested that the build then refuses to start on any others. Keys that an earlier build published aren't checked again.
+All but the last two are also checked whenever anything is saved. The proofs about who is on a course and about showing a number once assume that the saved courses already obey those rules. A new build checks that as it starts. The check is proved, and refusing to start if it fails is only tested. Keys that an earlier build published aren't checked again.
 
-**Repeats** (rule 14, site/src/floor.stet). The earlier numbers that a bale is listed as a repeat of are never ones that are left out. That it's a repeat just when one in its own stage does count is only tested, as are the shelf, the key and what the screens make of that list.
+**The order of events.** The proofs about stages and last time go by what's saved about when each session opened, each change began and each course closed. That this matches what really happened is only tested.
 
-**Changes** (src/stages.stet and src/samples.stet). Recording one adds it after the sample's others, with the reference and reasons that were given, and taking back removes just the latest. Neither touches another stage or sample. One that's dated from a session starts where that opened, in one of her open courses. A sample's changes are always in order, by their type. The function that corrects a sample leaves its earlier stages alone. That a change from now falls between the sessions that have opened and those that haven't is only tested, as is that an edit saves what that function returns.
+**Repeats** (rule 14, site/src/floor.stet). A bale is never listed as a repeat of a number that's left out. That it's a repeat just when an earlier number of its stage counts is only tested, as are the shelf, the key and what the screens make of that list.
+
+**Changes** (src/stages.stet and src/samples.stet). Recording one adds it after the sample's others, with the reference and reasons that were given, and taking back removes just the latest. Neither touches another stage or sample. One that's dated from a session starts where that opened, in one of her open courses. A sample's changes are always in order, by their type. An edit corrects only the stage that's the latest when it arrives, and saving the correction is only tested. If another tab has just recorded or taken back a change, that may not be the stage that she saw ([REVIEWS.md](REVIEWS.md), bug 1).
 
 **Warnings** (src/warnings.stet). Given what each trainee gave two numbers, there's a warning just when three or more, and over half, moved the same way, and it has that direction and count. Which numbers and trainees are compared is only tested.
 
@@ -57,7 +61,7 @@ Apart from those two about the key, these limits are also checked on every chang
 - A repeated sample counts toward consistency by its gap alone, however often it was out. Someone who never gives the same grade twice on half of their repeated samples is inconsistent, and someone who wavers on under an eighth of them isn't.
 - Given a repeat, someone who always hits the reference is on the mark, and someone who never gives a sample the same grade twice is inconsistent. Someone who never wavers is strict if they're always below the reference, and generous if they're always above. Nobody is called strict or generous without a grade on that side.
 
-The other figures are only tested, as are which people the class's results list, its tallies and labels for each stage, and the warning at closing about who will get no verdict.
+The other figures are only tested, including the lean, the pairs that matched and whether a verdict is a hint. So are who is listed in the class's results and under what name, the tallies and labels there for each stage, and the warning at closing about who will get no verdict.
 
 **Last time** (rules 3, 18 and 19, src/true_results.stet).
 - A trainee's report has the latest course that they're on, that closed before this one and that gave them a verdict, and has none just when there's no such course. Closing times decide, and then the courses' ids. That ids are in the order that courses were started is Stet's promise, and is taken on trust.
@@ -67,7 +71,7 @@ The other figures are only tested, as are which people the class's results list,
 
 The line and the column are only tested, including the word on a hint, and that they fit on a phone and on paper.
 
-The rest is only tested too, by `stet test --thorough --scripts`. That includes everything on the page, accounts and roles, and that a buyer's valid requests are accepted. src/model.tests plays generated courses and histories against plain models, src/secrecy.tests looks for leaks through every route, and src/old_data.tests opens what was saved before there were stages or a last time. The tests also play out races, lost replies, stale screens and crashes.
+The rest is only tested too, by `stet test --thorough --scripts`. That includes accounts, roles and the rest of the page. src/model.tests plays generated courses and histories against plain models, src/secrecy.tests looks for leaks through every route, and src/old_data.tests opens what was saved before there were stages or a last time. The tests also play out races, lost replies, stale screens and crashes.
 
 ## Finding your way
 - src/state.stet is what's saved, src/rules.stet is how it may change, and src/access.stet is who may see it. A course's life then runs through samples, stages, courses, laying_out, sessions, training, warnings, closing and results.
