@@ -31,3 +31,35 @@ I saw each of these. README.md or NOTES.md already names the last four.
 - All 900 numbers, as two sessions of 450 and as 900 sessions of one sample, with three trainees. Each screen opened within a second.
 - The page's proved rule about repeats, with numbers left out and counted again, a change, and taking that back after the close.
 - Names with markup, Arabic, a line break or a NUL, and one that looks like a stage's label. None broke a screen. A course name of 80 letters with no space makes several screens scroll sideways on a phone.
+
+## 2027-01-09, a second look, at b032e6e
+I looked where the review above didn't, with the built server, Chromium and two earlier builds. I found three small bugs, and numbered them after its two, which I didn't try again. I found no wrong verdict and no lost grade.
+
+### Bugs
+**3. Two samples can have names that look exactly alike.**
+- *Input.* On the Samples page add "Old News", and then "Old News" with two spaces between the words. Lay out one in session 1, and the other in session 2.
+- *Right answer.* The second name is refused, as "old news" with a space after it is. NOTES.md says that a buyer's samples have different names, and the name is all that she has to find a bale by when she ties its tag on.
+- *What it did.* Both were added, and both read "Old News" on the Samples page. For session 2, the floor said that Old News was out for the first time, and the shelf beside it said that Old News had been out once. The class's results had two rows called "Old News".
+
+**4. Editing a sample still rewrites the key of a course that an early build closed.**
+- *Input.* With the build at 34a7fec, lay out Office, whose reference is A, in just one session. Leave its number out, and close the course. Start today's build on that data, and edit Office to the name Ledger and reference E. Show the closed course's key.
+- *Right answer.* It still has Office and A. NOTES.md says that a closed course keeps the names and references that it closed with, "even for a bale that was left out", and makes no exception for older courses.
+- *What it did.* The key had Ledger and E for that number. The results didn't change. A course that was closed by the build at 994ca00 kept Office and A.
+
+**5. The class's map cuts a long name off, on paper and on a phone.**
+- *Input.* Close a course that has María José Rodríguez de la Fuente, who is steady and 2.00 below, and another María who gets a verdict. Print the results on upright A4, or open them 390 pixels wide.
+- *Right answer.* Her name is whole, or is left off and counted, as NOTES.md says of a name that has no room.
+- *What it did.* It ran off the left edge, and the paper had "ía José Rodríguez de la Fuente". On a wide screen it ran into the group beside the map. The tables had it whole.
+
+### For the owner to decide
+- **Someone who is taken off a course with only notes can read its references, and come back.** Ann wrote a note in Summer's first session, and gave no grade. Once she was taken off, her Spring results were unsealed, with the references of the same samples. She was put back, and graded them in that same session. Rule 1 allows this, since it only seals for someone who has grades.
+- **Typing a trainee's whole name and pressing Enter can add someone else.** "Ann" and Enter put Joanna on the course, and not Ann. Joanna's account was the older one. The list of trainees does show who was added.
+- **A lean that's halfway between two hundredths can be rounded down.** 66 steps over 80 grades read "0.82 above", though a gap's half is rounded up. No verdict depends on it.
+
+### What else I tried
+- Eight courses of 60 trainees, 30 of them grading at once, with changes, skipped bales and left-out numbers. I compared all 480 rows of the Trainees table, last time included, with a separate model in exact fractions. They agreed, apart from two leans that were rounded as above. A shelf of 600 samples opened and searched within a second.
+- Upgrading the data of both earlier builds in the middle of a session, with their pages still open. Grading went on, a change could be dated from an old session, and last time was right. The old builds then refused to start on the new data.
+- A shared computer: signing out in another tab, Back, and a trainee signing in next. Also a buyer who is demoted, disabled or changes her password with her samples or key on the screen. None of them could be seen afterward.
+- Results that were open, or were reached by Back while offline, as the next course began. Neither showed a reference. A trainee's open page was sent nothing when a change was recorded, a bale was laid out or a number was left out.
+- A buyer inviting or withdrawing someone of her own rank or above, or inviting an address that's in use. Also a disabled person's link, and an ADMIN_EMAIL that's a trainee's. All were refused.
+- Typing while a slow save runs, closing a course that an open "Record a change" names, odd counts for "Pick for me", a shelf that shrinks under its second page, odd addresses, ten tabs at once, printed tags, and the draw across restarts.
