@@ -394,3 +394,72 @@ test "a correction that was typed for one stage isn't saved to another" with tes
     expect stages_of(mill, "Cartons") == [(:good, "Why Cartons is B.")]
   })
 }
+
+// Kraft is B with no reasons, and was out in session 1.
+fn mill_with_kraft() -> Mill {
+  mill = new_mill()
+  _ = samples.add_sample(mill.meg, "Kraft", :good)
+  mill.hold_session(1, ["Kraft"])
+  mill
+}
+
+fn type_correction(mill: Mill, name: Str, reference: Grade) -> BrowserTab {
+  tab = mill.meg.open_tab("/samples")
+  tab.click("Edit Kraft")
+  tab.type("Name on the shelf", name)
+  tab.type("Reference grade", reference.name)
+  tab
+}
+
+// The tab is offline while `meanwhile` runs, and until Save has been pressed.
+fn save_after(tab: BrowserTab, meanwhile: fn()) {
+  tab.set_network(:offline)
+  meanwhile()
+  tab.click("Save")
+  tab.set_network(:ok)
+  wait(20s)
+}
+
+fn says_refused(tab: BrowserTab) -> Bool { tab.has_text(css("[role=alert]"), "wasn't saved") }
+
+test "a correction is refused whole if its change was taken back, and can be typed afresh"
+    with test_tabs {
+  play(() => {
+    mill = mill_with_kraft()
+    mill.record_change("Kraft", none, :good)
+    tab = type_correction(mill, "Liner", :reject)
+    save_after(tab, () => mill.take_back("Kraft"))
+    expect mill.key_rows("Kraft").map(row => (row.reference, row.showings.size)) == [(:good, 1)]
+    expect stages_of(mill, "Kraft") == [(:good, "")] and says_refused(tab)
+
+    tab.click("Cancel")
+    tab.click("Edit Kraft")
+    tab.type("Reference grade", "reject")
+    tab.click("Save")
+    expect stages_of(mill, "Kraft") == [(:reject, "")]
+  })
+}
+
+test "a correction is refused if a change has just been recorded" with test_tabs {
+  play(() => {
+    mill = mill_with_kraft()
+    tab = type_correction(mill, "Kraft", :prime)
+    save_after(tab, () => mill.record_change("Kraft", none, :good))
+    expect stages_of(mill, "Kraft") == [(:good, ""), (:good, "")] and says_refused(tab)
+  })
+}
+
+test "a correction is refused if its change was replaced by one just like it" with test_tabs {
+  from = each(none, some(1))
+  play(() => {
+    mill = mill_with_kraft()
+    mill.record_change("Kraft", from, :good)
+    tab = type_correction(mill, "Kraft", :prime)
+    save_after(tab, () => {
+      mill.take_back("Kraft")
+      mill.record_change("Kraft", from, :good)
+    })
+
+    expect stages_of(mill, "Kraft") == [(:good, ""), (:good, "")] and says_refused(tab)
+  })
+}
