@@ -4,7 +4,7 @@ import test_tabs { BrowserTab, css }
 import server/scenarios { becomes_true, kill, move_clock, start, wait }
 import ./account { signed_in }
 import ./main { play }
-import ./mill { Mill, damp_mill, new_mill }
+import ./mill { Mill, damp_mill, new_mill, shelf }
 import ./people { invited }
 import ./results
 import ./samples { SampleDetails }
@@ -461,5 +461,64 @@ test "a correction is refused if its change was replaced by one just like it" wi
     })
 
     expect stages_of(mill, "Kraft") == [(:good, ""), (:good, "")] and says_refused(tab)
+  })
+}
+
+// What another tab does to Kraft. Each change that it records is B with no reasons.
+type Elsewhere = record_from_now | record_from_session | take_back
+
+// Tells Kraft's stages apart, by giving each a number that no other has had.
+data History { stages: List<Int> = [0], recorded: Int = 0 }
+
+// A step that the rules don't allow is skipped.
+fn History.follow(edit self, mill: Mill, step: Elsewhere) {
+  if step is :take_back {
+    if @stages.size == 1 { return }
+    mill.take_back("Kraft")
+    _ = @stages.pop()
+  } else if step is :record_from_now or @stages.size == 1 {
+    mill.record_change("Kraft", if step is :record_from_session { 1 } else { none }, :good)
+    @recorded += 1
+    @stages.push(@recorded)
+  }
+}
+
+// The tab is offline for the steps, or hears of each, or hears only of where they ended.
+type Hearing = nothing | each_step | the_outcome
+
+test "a correction is saved just when the stage that it was typed for is the latest" (
+  before: [Elsewhere?; 2],
+  meanwhile: [Elsewhere?; 3],
+  hearing: Hearing,
+) with test_tabs {
+  set_time_limit(3m)
+  play(() => {
+    mill = mill_with_kraft()
+    var history = History {}
+    for step in before { history.follow(mill, step else continue) }
+    typed_for = history.stages.last()
+    tab = type_correction(mill, "Liner", :reject)
+
+    if hearing != :each_step { tab.set_network(:offline, optional: true) }
+    for step in meanwhile {
+      history.follow(mill, step else continue)
+      if hearing is :each_step { wait(5s) }
+    }
+
+    if hearing is :the_outcome {
+      tab.set_network(:ok)
+      wait(20s)
+    }
+
+    tab.click("Save")
+    tab.set_network(:ok)
+    wait(20s)
+
+    is_due = history.stages.last() == typed_for
+    due = history.stages.map(it => if is_due and it == typed_for { Grade.reject } else { :good })
+    kraft = copy mill.meg.send(Server.samples.list())[shelf.size]
+    expect kraft.stages.map(stage => stage.reference) == due
+    expect kraft.details.name == if is_due { "Liner" } else { "Kraft" }
+    expect says_refused(tab) == not is_due
   })
 }
