@@ -52,11 +52,16 @@ There are trainees, senior buyers and admins. An admin is a senior buyer who can
 18. Last time's verdict and figures are exactly those that the trainee's own results for that course give.
 19. An earlier course never affects this course's verdicts or figures.
 
+**Corrections**
+
+20. A correction only ever changes the stage that it was typed for.
+
 ## Other rules
 **Samples**
 - A buyer's samples have different names, ignoring case.
 - A sample is never deleted. A retired one can't be laid out, but stays wherever it already is.
 - Editing a sample corrects the reference and reasons of its latest stage, in every session of an open course that the stage covers. All stages share the name, and are retired together.
+- Once she has begun to type an edit, it's for the stage that the dialog then showed. If that isn't the latest when the save arrives, all of it is refused with a notice, the name too, and the dialog keeps her typing until she cancels. A change that's taken back and recorded again is another stage.
 - A closed course keeps the names, the stages and the references that it closed with, even for a bale that was left out.
 
 **Changes**

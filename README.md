@@ -47,7 +47,7 @@ All but the last two are also checked whenever anything is saved. The proofs abo
 
 **Repeats** (rule 14, site/src/floor.stet). A bale is never listed as a repeat of a number that's left out. That it's a repeat just when an earlier number of its stage counts is only tested, as are the shelf, the key and what the screens make of that list.
 
-**Changes** (src/stages.stet and src/samples.stet). Recording one adds it after the sample's others, with the reference and reasons that were given, and taking back removes just the latest. Neither touches another stage or sample. One that's dated from a session starts where that opened, in one of her open courses. A sample's changes are always in order, by their type. An edit corrects only the stage that's the latest when it arrives, and saving the correction is only tested. If another tab has just recorded or taken back a change, that may not be the stage that she saw ([REVIEWS.md](REVIEWS.md), bug 1).
+**Changes** (src/stages.stet and src/samples.stet). Recording one adds it after the sample's others, with the reference and reasons that were given, and taking back removes just the latest. Neither touches another stage or sample. One that's dated from a session starts where that opened, in one of her open courses. A sample's changes are always in order, by their type. An edit names a stage by its place and its change's id. It's only saved if that stage is the latest, and it changes no other stage or sample (rule 20). That the dialog names the stage that she typed for, and that a new change gets an id that no other has had, is only tested.
 
 **Warnings** (src/warnings.stet). Given what each trainee gave two numbers, there's a warning just when three or more, and over half, moved the same way, and it has that direction and count. Which numbers and trainees are compared is only tested.
 

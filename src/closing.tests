@@ -119,7 +119,8 @@ test "a closed course looks the same whatever was left out, and however its samp
     (record, report) = (buyers_record(mill), mill.ann.send(Server.results.mine(mill.id)))
     for i, sample in mill.meg.send(Server.samples.list()) {
       edited = SampleDetails { name: "Sample {i}", reference: references[i], reasons: "It aged." }
-      _ = mill.meg.send(Server.samples.update(sample.id, calls.Edit.of(sample.details, edited)))
+      change = calls.Edit.of(sample.details, edited)
+      _ = mill.meg.send(Server.samples.update(sample.id, sample.latest, change))
     }
 
     expect buyers_record(mill) == record

@@ -110,7 +110,7 @@ pub fn Mill.sample(self, name: Str) -> ListedSample {
 pub fn Mill.set_reference(self, name: Str, reference: Grade) {
   sample = @sample(name)
   change = Edit.of(sample.details, SampleDetails { ..sample.details, reference })
-  _ = @meg.send(Server.samples.update(sample.id, change))
+  _ = @meg.send(Server.samples.update(sample.id, sample.latest, change))
 }
 
 // It's dated from one of this course's sessions, or else from now.

@@ -194,7 +194,7 @@ test "any badge after a sample's name is level with it or under it, and never to
     news = copy mill.meg.send(Server.samples.list()).filter(it => it.details.name == "News")[0]
     longest =
       Edit.of(news.details, SampleDetails { ..news.details, name: "News ".repeat(15) + "pulp" })
-    _ = mill.meg.send(Server.samples.update(news.id, longest))
+    _ = mill.meg.send(Server.samples.update(news.id, news.latest, longest))
     mill.close()
     for sample in mill.meg.send(Server.samples.list()) {
       mill.meg.send(Server.samples.set_retired(sample.id, true))
@@ -405,7 +405,8 @@ test "an edit renames every stage, and corrects the reference of the latest alon
     mill.record_change("Cartons", 3, :poor, "Got damp")
     cartons = mill.sample("Cartons")
     edited = SampleDetails { ..cartons.details, name: "Boxes", reference: :fair }
-    _ = mill.meg.send(Server.samples.update(cartons.id, Edit.of(cartons.details, edited)))
+    change = Edit.of(cartons.details, edited)
+    _ = mill.meg.send(Server.samples.update(cartons.id, cartons.latest, change))
     check_anns_report(mill, "On the mark", ["3 of 3", "0.00", "0.33 below"])
     expect cards(mill.ann.open_tab("/training/{mill.id}"))[..6] == [
       "Boxes · from session 1", "B", "Why Cartons is B.",

@@ -6,7 +6,7 @@ import server/backend { Tx, User }
 import server/private_rows { Private }
 import ../share/grades { Grade }
 import ./access { Buyer }
-import ./state { Change, Note, Sample, Stage, State, Title }
+import ./state { Change, Note, Sample, Stage, StageIdentity, State, Title }
 
 // The reference and the reasons are those of the sample's latest stage.
 pub data SampleDetails { name: Title, reference: Grade, reasons: Note }
@@ -22,6 +22,7 @@ pub data ListedSample {
   details: SampleDetails,
   is_retired: Bool,
   stages: List<ListedStage>,
+  latest: StageIdentity,
 }
 
 pub SampleDetails is fields.Fields
@@ -50,6 +51,7 @@ pub fn listed(db: State, buyer: Buyer, id: Str, sample: Sample) -> ListedSample 
     details: SampleDetails(sample),
     is_retired: sample.is_retired,
     stages: [first] + later,
+    latest: sample.latest_identity(),
   }
 }
 
@@ -71,21 +73,43 @@ export mutation update(
   user: User,
   edit db: State,
   id: Text,
+  typed_for: StageIdentity,
   change: Edit<SampleDetails>,
 ) -> SampleDetails {
+  // It's only saved if the stage that it was typed for is the latest, and it changes no other.
+  claim if succeeds {
+    db.samples.differs_only_at((old db).samples, (user.id, id))
+      and (old db).kept_sample(user.id, id) is some(was)
+      and db.kept_sample(user.id, id) is some(kept)
+      and typed_for.index == was.changes.size
+      and typed_for.change_id == was.changes.last()?.id
+      and is_corrected(was, kept, result)
+  }
+
   buyer = access.as_buyer(user)
   saved = buyer.sample(db, id)
+  if typed_for != saved.latest_identity() {
+    fail calls.invalid(
+      "This wasn't saved, since the stage that it was typed for is no longer the sample's latest. Cancel, and edit the sample afresh."
+    )
+  }
+
   details = change.over(SampleDetails(saved))
   check_name_is_free(db, buyer, id, details.name)
   db.samples.put((buyer.id, id), Private(buyer.id, corrected(saved, details)))
   details
 }
 
+// Only the latest stage is corrected, and no change is added, lost, moved or replaced.
+spec fn is_corrected(was: Sample, kept: Sample, details: SampleDetails) -> Bool {
+  kept.changes.map(it => it.from) == was.changes.map(it => it.from)
+    and kept.changes.map(it => it.id) == was.changes.map(it => it.id)
+    and SampleDetails(kept) == details
+    and every index in 0..was.changes.size { kept.stage(index) == was.stage(index) }
+}
+
 fn corrected(sample: Sample, details: SampleDetails) -> Sample {
-  // Only the latest stage is corrected, and no change is added, lost or moved.
-  claim result.changes.map(it => it.from) == sample.changes.map(it => it.from)
-  claim every index in 0..sample.changes.size { result.stage(index) == sample.stage(index) }
-  claim SampleDetails(result) == details
+  claim is_corrected(sample, result, details)
 
   SampleDetails { name, reference, reasons } = details
   if sample.changes.is_empty() { return Sample { ..sample, name, reference, reasons } }

@@ -72,13 +72,15 @@ test "an edit is refused if it's out of date, takes another's name or isn't the 
   play(() => {
     (meg, admin) = (invited("meg", :buyer).0, signed_in("admin"))
     (id, _) = (add_sample(meg, "Cartons", :good), add_sample(meg, "News", :good))
+    stage = copy meg.send(Server.samples.list())[0].latest
     seen = SampleDetails { name: "Cartons", reference: :good, reasons: "" }
-    renaming = Server.samples.update(id, Edit.of(seen, SampleDetails { ..seen, name: "News" }))
+    renaming =
+      Server.samples.update(id, stage, Edit.of(seen, SampleDetails { ..seen, name: "News" }))
     expect meg.send(renaming) fails e and e.message.contains("already have a sample")
     expect admin.send(renaming) fails e and e.kind is :not_found
     expect admin.send(Server.samples.set_retired(id, true)) fails e and e.kind is :not_found
 
-    _ = meg.send(Server.samples.update(id, Edit.of(seen, SampleDetails {
+    _ = meg.send(Server.samples.update(id, stage, Edit.of(seen, SampleDetails {
       ..seen,
       reference: :fair,
     })))

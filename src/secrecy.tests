@@ -22,7 +22,9 @@ fn try_the_rest(mill: Mill, outsider: TestClient) {
   bale = BaleId { course_id: mill.id, number: mill.floor(1).numbers[0] }
   guess = SampleDetails { name: "News", reference: :fair, reasons: "Why News is C." }
   readiness = Readiness { course_id: mill.id, title: "Spring", session_count: 1, untested: [] }
-  _ = outsider.post_call(Server.samples.update(news, Edit.of(guess, guess)))
+  _ = outsider.post_call(
+    Server.samples.update(news, mill.sample("News").latest, Edit.of(guess, guess))
+  )
   change = NewChange { session: none, reference: :poor, reasons: "" }
   _ = outsider.post_call(Server.stages.record(news, change))
   _ = outsider.post_call(Server.courses.rename(mill.id, Edit.of("Spring", "Mine")))
@@ -62,7 +64,7 @@ test "nobody but the buyer can tell a reference grade before the course closes" 
     news = copy mill.meg.send(Server.samples.list())[1]
     change = Edit.of(news.details, SampleDetails { ..news.details, reference: :good })
     _ = worlds.secretly(owner: mill.meg, outsiders: [mill.ann, admin], () => {
-      mill.meg.post_call(Server.samples.update(news.id, change))
+      mill.meg.post_call(Server.samples.update(news.id, news.latest, change))
     })
 
     for outsider in [copy mill.ann, admin] { try_the_rest(mill, outsider) }

@@ -74,7 +74,8 @@ export mutation record(user: User, edit db: State, edit tx: Tx, id: Text, change
     )
   }
 
-  changes = saved.changes + [Change { from, session, stage: Stage { reference, reasons } }]
+  stage = Stage { reference, reasons }
+  changes = saved.changes + [Change { from, session, stage, id: tx.new_id() }]
   db.samples.put((buyer.id, id), Private(buyer.id, Sample { ..saved, changes }))
 }
 

@@ -420,7 +420,9 @@ fn save_after(tab: BrowserTab, meanwhile: fn()) {
   wait(20s)
 }
 
-fn says_refused(tab: BrowserTab) -> Bool { tab.has_text(css("[role=alert]"), "wasn't saved") }
+fn says_refused(tab: BrowserTab) -> Bool {
+  tab.count(css("dialog [role=alert]"), showing: "wasn't saved") == 1
+}
 
 test "a correction is refused whole if its change was taken back, and can be typed afresh"
     with test_tabs {
@@ -461,6 +463,53 @@ test "a correction is refused if its change was replaced by one just like it" wi
     })
 
     expect stages_of(mill, "Kraft") == [(:good, ""), (:good, "")] and says_refused(tab)
+  })
+}
+
+test "a change isn't taken back in place of one just like it" {
+  play(() => {
+    mill = mill_with_kraft()
+    mill.record_change("Kraft", 1, :good)
+    seen = Seen.of(mill.sample("Kraft"))
+    mill.take_back("Kraft")
+    mill.record_change("Kraft", 1, :good)
+    expect mill.meg.send(Server.stages.take_back(seen)) fails e and e.code == "changed_elsewhere"
+  })
+}
+
+test "a correction that races a take-back is never saved to the stage before" {
+  play(() => {
+    mill = mill_with_kraft()
+    mill.record_change("Kraft", none, :good)
+    kraft = mill.sample("Kraft")
+    change = Edit.of(kraft.details, SampleDetails { ..kraft.details, reference: :reject })
+    simulate(only: [], () => {
+      _ = tasks.map_index(2, tab => if tab == 0 {
+        mill.meg.post_call(Server.stages.take_back(Seen.of(kraft)))
+      } else {
+        mill.meg.post_call(Server.samples.update(kraft.id, kraft.latest, change))
+      })
+
+      expect stages_of(mill, "Kraft").map(it => it.0) is [:good] | [:good, :reject]
+    })
+  })
+}
+
+test "a correction is saved once if its reply is lost, and beside another tab's renaming"
+    with test_tabs {
+  play(() => {
+    mill = mill_with_kraft()
+    mill.record_change("Kraft", none, :good)
+    tab = mill.meg.open_tab("/samples")
+    tab.click("Edit Kraft")
+    tab.type("Reference grade", "reject")
+    type_correction(mill, "Liner", :good).click("Save")
+    expect becomes_true(15s, () => tab.value("Name on the shelf") == "Liner")
+    tab.click("Save")  // The form stops this press, to show her the new name.
+    tab.set_network(:lost_reply(1))
+    tab.click("Save")
+    expect becomes_true(45s, () => tab.count(css("dialog")) == 0)
+    expect stages_of(mill, "Liner") == [(:good, ""), (:reject, "")]
   })
 }
 

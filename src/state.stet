@@ -29,7 +29,8 @@ pub Point is Ordered
 pub data Stage { reference: Grade, reasons: Note }
 
 // The start of a new stage. If it was dated from a session, `from` is when that first opened.
-pub data Change { from: Point, session: SessionId?, stage: Stage }
+// `id` tells it from one just like it that was taken back. An earlier build's is blank.
+pub data Change { from: Point, session: SessionId?, stage: Stage, id: Text = "" }
 
 pub type Changes = List<Change> where are_in_order(it)
 
@@ -65,6 +66,13 @@ pub fn Sample.stage(self, index: Int) -> Stage {
 }
 
 pub fn Sample.latest_stage(self) -> Int { @changes.size }
+
+// Another stage may take the place of one that's taken back, but it never has the same identity.
+pub data StageIdentity { index: Int, change_id: Text? }
+
+pub fn Sample.latest_identity(self) -> StageIdentity {
+  StageIdentity { index: @latest_stage(), change_id: @changes.last()?.id }
+}
 
 pub fn Sample.stage_at(self, point: Point) -> Int { @changes.count(change => change.from <= point) }
 

@@ -36,24 +36,32 @@ pub view NewSampleDialog(on.close) {
 }
 
 pub view EditSampleDialog(sample: ListedSample, on.close) {
-  var draft = Draft.of(sample.details)
+  // Once she has begun to type, the dialog stays with that stage, even if it's no longer the
+  // latest.
+  var begun_on: ListedSample? = none
+  live shown = if @begun_on is some(begun) and begun.latest != sample.latest {
+    begun
+  } else {
+    sample
+  }
+
+  var draft = Draft.of(@shown.details)
 
   <dialog.Dialog aria-label="Edit sample" on.close={on.close()}>
     <h2>"Edit sample"</h2>
-
-    // What was typed for one stage mustn't be saved to another.
     <form
       edits={edit @draft}
-      key="{sample.id} {sample.stages.size}"
+      key="{sample.id} {@shown.latest.index} {@shown.latest.change_id else ""}"
+      on.input={@begun_on = @shown}
       on.submit={
-        await Server.samples.update(sample.id, form)
+        await Server.samples.update(sample.id, @shown.latest, form)
         on.close()
       }
     >
       <SampleFields sample={edit @draft}/>
       <p class="muted">
-        if sample.stages.size > 1 {
-          "This corrects the reference and reasons of stage {sample.stages.size} only. "
+        if @shown.stages.size > 1 {
+          "This corrects the reference and reasons of stage {@shown.stages.size} only. "
         }
         "A correction applies to your open courses, even to sessions that are over. Closed ones keep their results. If the sample itself has changed, record a change instead."
       </p>
