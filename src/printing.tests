@@ -1,9 +1,13 @@
 // The tables, on the screen and on paper. Printing needs Chromium.
-import test_tabs { BrowserTab, css }
+import test_tabs { BoundingBox, BrowserTab, css }
 import server/scenarios
 import ./main { play }
-import ./mill { closed_class, new_mill }
+import ../share/grades { Grade }
+import ./mill { Mill, closed_class, new_mill }
+import ./samples { add_sample }
+import ./training { BaleId }
 import ./courses
+import ./laying_out
 
 with scenarios, test_tabs
 
@@ -92,5 +96,106 @@ test "a table with no rows still says so" {
     mill.finish_session(1)
     mill.close()
     expect mill.meg.open_tab("/courses/{mill.id}/results").is_visible("Nobody was on this course.")
+  })
+}
+
+// ## Wide tables
+
+const a4_width = 700  // upright, and inside its margins
+
+fn print(tab: BrowserTab) {
+  tab.resize(a4_width, 1000)
+  tab.set_printing(true)
+}
+
+// A cell's text, with the first cell of its row and the heading of its column.
+data Cell { row: Text, column: Text, text: Text }
+
+Cell is Ordered
+
+// What a reader finds in a section's tables. It leaves out blank cells, and any that are cut off.
+fn cells_in(tab: BrowserTab, section: Str) -> List<Cell> {
+  (headings, names, cells) = (
+    placed(tab, "{section} th"),
+    placed(tab, "{section} td:first-child"),
+    placed(tab, "{section} td:not(:first-child)"),
+  )
+
+  page = tab.bounding_box(css("main"))
+  cells.filter_map(((text, box)) => {
+    if text.is_empty() or box.x + box.width > page.x + page.width + 0.5 { return none }
+    row = try names.first_where(it => (it.1.y - box.y).abs() < 1.0)
+    column = try headings.last_where(it => (it.1.x - box.x).abs() < 1.0 and it.1.y < box.y)
+    Cell { row: row.0, column: column.0, text }
+  })
+}
+
+fn placed(tab: BrowserTab, selector: Str) -> List<(Text, BoundingBox)> {
+  (texts, boxes) = (tab.texts(css(selector)), tab.bounding_boxes(css(selector)))
+  expect texts.size == boxes.size
+  List.filled_by(texts.size, i => (copy texts[i], boxes[i]))
+}
+
+// The first session has every sample, and the others have the first three. Ann grades the first
+// session, from A to E and round again. Returns her grades.
+fn hold_sessions(mill: Mill, session_count: Int) -> List<Cell> {
+  ids = mill.meg.send(Server.samples.list()).map(it => copy it.id)
+  var grades = List<Cell>()
+  for session in 1..=session_count {
+    mill.meg.send(
+      Server.laying_out.add(mill.id, session, if session == 1 { ids } else { ids[..3] })
+    )
+    mill.open_session(session)
+    for i, number in mill.floor(session).numbers {
+      if session > 1 { break }
+      grade = Grade.all[i % 5]
+      mill.ann.send(Server.training.set_grade(BaleId { course_id: mill.id, number }, grade))
+      grades.push(Cell { row: "Ann", column: "{number}", text: "{grade.letter}" })
+    }
+
+    mill.finish_session(session)
+  }
+
+  grades
+}
+
+fn check_printed_key(mill: Mill) {
+  numbers = mill.meg.send(Server.laying_out.key(mill.id)).flat_map(row => {
+    row.showings.map(it => Cell {
+      row: row.name,
+      column: "Session {it.session}",
+      text: "{it.number}",
+    })
+  })
+
+  tab = mill.meg.open_tab("/courses/{mill.id}")
+  print(tab)
+  expect tab.texts(css(".key :is(td, .tag)")).is_empty()
+  tab.click("Show the key")
+  printed = cells_in(tab, ".key").filter(cell => cell.column != "Reference")
+  expect printed.size == numbers.size and printed.sorted() == numbers.sorted()
+}
+
+fn check_printed_grades(mill: Mill, grades: [Cell]) {
+  tab = mill.meg.open_tab("/courses/{mill.id}/sessions/1")
+  print(tab)
+  expect anns_cells(tab) == grades.map(cell => Cell { ..cell, text: "✓" })
+  expect tab.texts(css("table .grade")).is_empty() and not tab.is_visible(css(".floor"))
+  tab.click("Show the grades")
+  expect anns_cells(tab) == grades
+}
+
+fn anns_cells(tab: BrowserTab) -> List<Cell> {
+  cells_in(tab, "main").filter(cell => cell.row == "Ann" and cell.column != "Graded")
+}
+
+test "paper has all of a key of 20 sessions, and of the grades for 30 bales" {
+  set_time_limit(2m)
+  is_key = each(true, false)
+  play(() => {
+    mill = new_mill()
+    for i in 4..30 { _ = add_sample(mill.meg, "Sample {i}", :fair) }
+    grades = hold_sessions(mill, 20)
+    if is_key { check_printed_key(mill) } else { check_printed_grades(mill, grades) }
   })
 }
