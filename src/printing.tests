@@ -3,11 +3,13 @@ import test_tabs { BoundingBox, BrowserTab, css }
 import server/scenarios
 import ./main { play }
 import ../share/grades { Grade }
-import ./mill { Mill, closed_class, new_mill }
+import ./mill { Mill, closed_class, new_mill, shelf }
+import ./people { invited }
 import ./samples { add_sample }
 import ./training { BaleId }
 import ./courses
 import ./laying_out
+import ./sessions
 
 with scenarios, test_tabs
 
@@ -40,15 +42,18 @@ table Listing | address: Str               | section: Str | row_count: Int | but
   samples     | "/samples"                 | "main"       | 28             | none
 }
 
+fn open_listing(mill: Mill, listing: Listing) -> BrowserTab {
+  next = mill.meg.send(Server.courses.add("Fall"))
+  mill.meg.open_tab(listing.address.replace("ID", mill.id).replace("NEXT", next))
+}
+
 type TableStep = sort | next_page | ten_rows | fifty_rows
 
 test "paper has each row of any table once, whatever was done to it on the screen" {
   set_time_limit(5m)
   listing = Listing.all[each(0..Listing.all.size)]
   play(() => {
-    mill = closed_class(28, 27)
-    next = mill.meg.send(Server.courses.add("Fall"))
-    tab = mill.meg.open_tab(listing.address.replace("ID", mill.id).replace("NEXT", next))
+    tab = open_listing(closed_class(28, 27), listing)
     for first in TableStep.all {
       for second in TableStep.all {
         if listing.button is some(button) { tab.click(button) }
@@ -197,5 +202,50 @@ test "paper has all of a key of 20 sessions, and of the grades for 30 bales" {
     for i in 4..30 { _ = add_sample(mill.meg, "Sample {i}", :fair) }
     grades = hold_sessions(mill, 20)
     if is_key { check_printed_key(mill) } else { check_printed_grades(mill, grades) }
+  })
+}
+
+type SampleCount = Int where 5 <= it <= 45
+type SessionCount = Int where 1 <= it <= 25
+
+test "paper has each number with its sample and session, and each grade with its bale" (
+  sample_count: SampleCount,
+  session_count: SessionCount,
+) {
+  set_time_limit(3m)
+  play(() => {
+    mill = new_mill()
+    for i in shelf.size..sample_count { _ = add_sample(mill.meg, "Sample {i}", :fair) }
+    grades = hold_sessions(mill, session_count)
+    check_printed_key(mill)
+    check_printed_grades(mill, grades)
+  })
+}
+
+test "no cell of any table is off the paper or cut short, even with the longest names" {
+  set_time_limit(3m)
+  (word, size) = (each("WWWW ", "WWWWW"), each(2, 6, 12, 30))
+  play(() => {
+    (mill, (_, cy)) = (new_mill(), invited("Cy {word.repeat(19)}WW"))
+    mill.meg.send(Server.courses.enroll(mill.id, cy))
+    _ = add_sample(mill.meg, word.repeat(16), :fair, word.repeat(100))
+    for i in shelf.size + 1..size { _ = add_sample(mill.meg, "Sample {i}", :fair) }
+    _ = hold_sessions(mill, size)
+    for number in mill.floor(size).numbers {
+      mill.meg.send(Server.sessions.set_left_out(mill.id, number, true))
+    }
+
+    mill.close()
+    mill.record_change(word.repeat(16), none, :poor, word.repeat(100))
+    for listing in Listing.all {
+      tab = open_listing(mill, listing)
+      if listing.button is some(button) { tab.click(button) }
+      print(tab)
+      cells = css("{listing.section} :is(th, td)")
+      right_edge = tab.bounding_boxes(cells).map(box => box.x + box.width).max() else panic("none")
+      expect (listing, right_edge <= F64(a4_width) + 0.5) == (listing, true)
+      expect (listing, tab.overflows_horizontally(cells)) == (listing, false)
+      tab.close()
+    }
   })
 }
