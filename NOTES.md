@@ -56,6 +56,10 @@ There are trainees, senior buyers and admins. An admin is a senior buyer who can
 
 20. A correction only ever changes the stage that it was typed for.
 
+**Paper**
+
+21. Paper has every row and column of a table.
+
 ## Other rules
 **Samples**
 - A buyer's samples have different names, ignoring case.
@@ -113,3 +117,5 @@ There are trainees, senior buyers and admins. An admin is a senior buyer who can
 
 **Printing**
 - On paper a table has all of its rows, in the order that the screen has them, and no controls for paging. A search still narrows the list of samples.
+- It has all of its columns too, and a long word is broken to make room. A key of more than 8 sessions, or the grades of more than 12 bales, is printed in parts of that many. Each part repeats the first two columns, and a part of the key has only the stages that were out in its sessions.
+- A key or grades that are hidden on the screen are hidden on paper.

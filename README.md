@@ -71,7 +71,7 @@ The other figures are only tested, including the lean, the pairs that matched an
 
 The line and the column are only tested, including the word on a hint, and that they fit on a phone and on paper.
 
-The rest is only tested too, by `stet test --thorough --scripts`. That includes accounts, roles and the rest of the page. src/model.tests plays generated courses and histories against plain models, src/secrecy.tests looks for leaks through every route, and src/old_data.tests opens what was saved before there were stages or a last time. The tests also play out races, lost replies, stale screens and crashes.
+The rest is only tested too, by `stet test --thorough --scripts`. That includes accounts, roles and the rest of the page. src/model.tests plays generated courses and histories against plain models, src/secrecy.tests looks for leaks through every route, and src/old_data.tests opens what was saved before there were stages or a last time. src/printing.tests checks that every table fits the width of upright A4 (rule 21), though it doesn't split a page into sheets. The tests also play out races, lost replies, stale screens and crashes.
 
 ## Finding your way
 - src/state.stet is what's saved, src/rules.stet is how it may change, and src/access.stet is who may see it. A course's life then runs through samples, stages, courses, laying_out, sessions, training, warnings, closing and results.
@@ -79,7 +79,7 @@ The rest is only tested too, by `stet test --thorough --scripts`. That includes 
 - site/src/app.stet lists the screens, and share/grades.stet has the scale.
 - After changing a saved type, run `stet accept`.
 
-The page uses Stet's look, data tables, dialogs, menus, toasts and combobox. The list of a course's trainees is a plain combobox over a list, and not a MultiSelect, since taking someone off should ask first and not happen at a Backspace. Each data table is drawn through site/src/paged_table.stet, which adds the other pages' rows for paper. A sample's stages and a course's warnings are plain lists, since each item is a sentence or two with nothing to sort by. Stet has no part for charts, so the class's map is drawn by hand.
+The page uses Stet's look, data tables, dialogs, menus, toasts and combobox. The list of a course's trainees is a plain combobox over a list, and not a MultiSelect, since taking someone off should ask first and not happen at a Backspace. Each data table is drawn through site/src/paged_table.stet, which adds the other pages' rows for paper. A data table loses columns on paper if it's far too wide, so site/src/wide_table.stet prints a wide key or wide grades as several plain tables. A sample's stages and a course's warnings are plain lists, since each item is a sentence or two with nothing to sort by. Stet has no part for charts, so the class's map is drawn by hand.
 
 ## Putting it online
 Stet's pages are experimental, and `stet doc KNOWN.pages` lists their known bugs.

@@ -74,6 +74,9 @@ main > .back + * { margin-top: 0.5rem }
 @media print { .screen-only { display: none } }
 @media screen { .paper-only { display: none } }
 
+/* A long word in a name or in the reasons would otherwise push the last columns off the sheet. */
+@media print { td:first-child, td.wrap { min-width: 5.5rem; overflow-wrap: anywhere } }
+
 .verdict-on_the_mark { --verdict: var(--success); --verdict-tint: var(--success-soft) }
 .verdict-strict { --verdict: #1f5aa6; --verdict-tint: #e3eefb }
 .verdict-generous { --verdict: var(--warning); --verdict-tint: var(--warning-soft) }

@@ -32,14 +32,14 @@ test "the class's results are in pages on the screen, and whole on paper" {
   })
 }
 
-// Every table in the app, and the button that has to be pressed to see it.
-table Listing | address: Str               | section: Str | row_count: Int | button: Str? {
-  standings   | "/courses/ID/results"      | ".standings" | 27             | none
-  tallies     | "/courses/ID/results"      | ".tallies"   | 28             | none
-  key         | "/courses/ID"              | ".key"       | 28             | "Show the key"
-  progress    | "/courses/ID/sessions/1"   | "main"       | 27             | none
-  shelf       | "/courses/NEXT/sessions/1" | "main"       | 28             | none
-  samples     | "/samples"                 | "main"       | 28             | none
+// Every table in the app, how many parts it's printed in, and the button that shows it.
+table Listing | address: Str               | section: Str | row_count: Int | parts: Int | button: Str? {
+  standings   | "/courses/ID/results"      | ".standings" | 27             | 1          | none
+  tallies     | "/courses/ID/results"      | ".tallies"   | 28             | 1          | none
+  key         | "/courses/ID"              | ".key"       | 28             | 1          | "Show the key"
+  progress    | "/courses/ID/sessions/1"   | "main"       | 27             | 3          | none
+  shelf       | "/courses/NEXT/sessions/1" | "main"       | 28             | 1          | none
+  samples     | "/samples"                 | "main"       | 28             | 1          | none
 }
 
 fn open_listing(mill: Mill, listing: Listing) -> BrowserTab {
@@ -49,7 +49,7 @@ fn open_listing(mill: Mill, listing: Listing) -> BrowserTab {
 
 type TableStep = sort | next_page | ten_rows | fifty_rows
 
-test "paper has each row of any table once, whatever was done to it on the screen" {
+test "paper has each row of any table once in each part, whatever was done to it on the screen" {
   set_time_limit(5m)
   listing = Listing.all[each(0..Listing.all.size)]
   play(() => {
@@ -68,8 +68,11 @@ test "paper has each row of any table once, whatever was done to it on the scree
 fn check_paper(tab: BrowserTab, listing: Listing) {
   on_screen = names_in(tab, listing.section)
   tab.set_printing(true)
-  on_paper = names_in(tab, listing.section)
-  expect on_paper.size == listing.row_count and Set.of(on_paper).size == on_paper.size
+  printed = names_in(tab, listing.section)
+  expect printed.size == listing.row_count * listing.parts
+  on_paper = printed[..listing.row_count]
+  expect Set.of(on_paper).size == on_paper.size
+  expect printed.chunks(listing.row_count).all(part => part == on_paper)
   expect on_paper.join("|").contains(on_screen.join("|"))
   expect not tab.has_text(css("main"), "–{on_screen.size} of ")
   expect tab.texts(css("main select, main nav")).is_empty()
@@ -224,7 +227,7 @@ test "paper has each number with its sample and session, and each grade with its
 
 test "no cell of any table is off the paper or cut short, even with the longest names" {
   set_time_limit(3m)
-  (word, size) = (each("WWWW ", "WWWWW"), each(2, 6, 12, 30))
+  (word, size) = (each("WWWW ", "WWWWW"), each(2, 8, 12, 30))
   play(() => {
     (mill, (_, cy)) = (new_mill(), invited("Cy {word.repeat(19)}WW"))
     mill.meg.send(Server.courses.enroll(mill.id, cy))
@@ -247,5 +250,16 @@ test "no cell of any table is off the paper or cut short, even with the longest 
       expect (listing, tab.overflows_horizontally(cells)) == (listing, false)
       tab.close()
     }
+  })
+}
+
+test "a wide table with no rows still says so on paper" {
+  play(() => {
+    mill = closed_class(13, 2)
+    empty = Mill { ..mill, id: mill.meg.send(Server.courses.add("Fall")) }
+    empty.start_session(1, mill.meg.send(Server.samples.list()).map(it => it.details.name[..]))
+    tab = mill.meg.open_tab("/courses/{empty.id}/sessions/1")
+    print(tab)
+    expect tab.is_visible("Nobody is on this course.")
   })
 }

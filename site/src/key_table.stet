@@ -6,8 +6,8 @@ import ../../src/laying_out { KeyRow }
 import ../../src/warnings { Warning }
 import ./floor { Tag }
 import ./grade_views { GradeChip }
-import ./paged_table { PagedTable }
 import ./warning_list { WarningList }
+import ./wide_table { WideTable }
 
 pub view KeyTable(course: Overview, rows: List<KeyRow>, warnings: List<Warning>) {
   var is_shown = false
@@ -41,7 +41,13 @@ pub view KeyTable(course: Overview, rows: List<KeyRow>, warnings: List<Warning>)
     </header>
     <WarningList course_id={course.id} warnings={warnings} is_shown={@is_shown}/>
     if @is_shown {
-      <PagedTable table={@table} label="Which is which" cards={false} class="pin-first">
+      <WideTable
+        table={@table}
+        label="Which is which"
+        across={8}
+        is_blank={was_not_out}
+        class="pin-first"
+      >
         view cell(row, field) {
           if field == "name" {
             "{row.name}"
@@ -55,7 +61,11 @@ pub view KeyTable(course: Overview, rows: List<KeyRow>, warnings: List<Warning>)
             if course.left_out.has(showing.number) { <small class="muted">" left out"</small> }
           }
         }
-      </PagedTable>
+      </WideTable>
     }
   </section>
+}
+
+fn was_not_out(row: KeyRow, session: Str) -> Bool {
+  row.showings.all(it => "{it.session}" != session)
 }

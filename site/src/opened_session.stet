@@ -9,7 +9,7 @@ import ../../src/state { Number }
 import ./course_parts { TagsLink }
 import ./floor { BaleRow, FloorBale }
 import ./grade_views { GradeChip }
-import ./paged_table { PagedTable }
+import ./wide_table { WideTable }
 
 pub view OpenedSession(
   course: Overview,
@@ -104,11 +104,12 @@ view ProgressTable(progress: List<Progress>, bales: List<FloorBale>, hides_grade
         </label>
       }
     </header>
-    <PagedTable
+    <WideTable
       table={@table}
       label="Grades"
       empty="Nobody is on this course."
-      cards={false}
+      across={12}
+      is_blank={(_, _) => false}
       class="pin-first progress"
     >
       view cell(row, field) {
@@ -122,6 +123,6 @@ view ProgressTable(progress: List<Progress>, bales: List<FloorBale>, hides_grade
           <span class="muted">"–"</span>
         }
       }
-    </PagedTable>
+    </WideTable>
   </section>
 }

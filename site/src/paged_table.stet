@@ -3,7 +3,7 @@ import fields
 import extra/data_table { Row }
 
 // The other pages' rows are always drawn, and only hidden, since a browser may print with no
-// warning.
+// warning. A caller that draws the table another way for paper turns `is_printed` off.
 pub view PagedTable<T: fields.Fields + Owned + Copy>(
   table: data_table.table<T>,
   label: Str,
@@ -11,20 +11,32 @@ pub view PagedTable<T: fields.Fields + Owned + Copy>(
   empty: Str = "",
   cards: Bool = true,
   always_has_footer: Bool = false,
+  is_printed: Bool = true,
   ...div,
 ) {
   live rows = table.matching_rows()
   live page_end = table.offset + table.positions.size
 
-  <data_table.Table table={table} label={label} empty={empty} cards={cards} ...>
+  <data_table.Table
+    table={table}
+    label={label}
+    empty={empty}
+    cards={cards}
+    class.screen-only={not is_printed}
+    ...
+  >
     view body() {
-      <OtherRows table={table} records={@rows[..table.offset]} cell={cell}/>
+      if is_printed {
+        <OtherRows table={table} records={@rows[..table.offset]} cell={cell}/>
+      }
       <data_table.Rows table={table}>
         view row(index, row) {
           <data_table.TableRow table={table} index={index} row={row} cell={cell}/>
         }
       </data_table.Rows>
-      <OtherRows table={table} records={@rows[@page_end..]} cell={cell}/>
+      if is_printed {
+        <OtherRows table={table} records={@rows[@page_end..]} cell={cell}/>
+      }
     }
   </data_table.Table>
   if always_has_footer or table.page_count > 1 {
