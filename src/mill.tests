@@ -113,6 +113,12 @@ pub fn Mill.set_reference(self, name: Str, reference: Grade) {
   _ = @meg.send(Server.samples.update(sample.id, sample.latest, change))
 }
 
+pub fn Mill.rename(self, name: Str, new_name: Title) {
+  sample = @sample(name)
+  change = Edit.of(sample.details, SampleDetails { ..sample.details, name: new_name })
+  _ = @meg.send(Server.samples.update(sample.id, sample.latest, change))
+}
+
 // It's dated from one of this course's sessions, or else from now.
 pub fn Mill.record_change(self, name: Str, from: Int?, reference: Grade, reasons: Note = "") {
   session = from.map(number => SessionId { course_id: @id, session: number })

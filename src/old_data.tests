@@ -9,10 +9,12 @@ import ../share/grades { Grade }
 import ./account { signed_in }
 import ./main
 import ./mill { Mill }
+import ./laying_out
 import ./results
 import ./roles { Role }
 import ./scoring { read_sheet }
 import ./state { Bale, Mark, Number, Phase, Revealed, Showing, UserName }
+import ./samples
 
 // The saved types that have changed, as they were then.
 data OldSample { name: Text, reference: Grade, reasons: Text, is_retired: Bool = false }
@@ -171,6 +173,67 @@ test "courses that closed before there was a last time have one" with scenarios,
         "On the mark",
         "Last time Spring, closed on Jan 1, 1970 Inconsistent only a hint Average gap 1.00 Lean 0.50 below",
       ]
+    },
+  )
+}
+
+// A closed course had "Old News", and the same with two spaces.
+fn fill_with_clash(edit db: OldState, buyer_id: Str) {
+  var revealed = List<Revealed>()
+  for i, name in ["Old News", "Old  News"] {
+    (id, number) = ("news {i}", Number(100 + i))
+    db.samples.put((buyer_id, id), Private(buyer_id, OldSample {
+      name,
+      reference: :good,
+      reasons: "",
+    }))
+
+    db.bales.put(("closed", number), Private(buyer_id, Bale { sample_id: id }))
+    db.marks.put(("closed", "ann", number), Mark { grade: :fair })
+    revealed.push(Revealed {
+      name,
+      reference: :good,
+      reasons: "",
+      showings: [Showing { session: 1, number }],
+    })
+  }
+
+  sessions: List<OldSession> = [OldSession { opened_at: Moment.epoch(), numbers: [100, 101] }]
+  db.names.put("ann", "Ann")
+  db.courses.put("closed", OldCourse {
+    buyer_id,
+    title: "Spring",
+    trainee_ids: ["ann"],
+    sessions,
+    phase: :closed,
+  })
+
+  db.answer_keys.put("closed", OldKey { closed_at: Moment.epoch(), samples: revealed })
+}
+
+test "samples whose names already clash keep them, and can be corrected or renamed" with scenarios {
+  scenarios.run(
+    main.main,
+    autostart: false,
+    other_programs: _ => save_old_data(fill_with_clash),
+    () => {
+      admin = start_on_old_data()
+      mill = Mill { meg: copy admin, ann: copy admin, bo: copy admin, id: "closed" }
+      class = admin.send(Server.results.of_class("closed"))
+      expect class.samples.map(it => copy it.name).sorted() == ["Old  News", "Old News"]
+
+      for name in ["Old News", "Old  News"] { mill.set_reference(name, :poor) }
+      for taken in ["Old News", "Old   News", "old  news"] {
+        expect mill.rename("Old  News", taken) fails e and e.field == "name"
+      }
+
+      mill.rename("Old  News", "Wet News")
+      expect admin.send(Server.samples.list())
+          .map(it => (copy it.details.name, it.details.reference))
+        == [("Old News", :poor), ("Wet News", :poor)]
+      expect admin.send(Server.results.of_class("closed")) == class
+      expect admin.send(Server.laying_out.key("closed")).map(row => (copy row.name, row.reference))
+        == [("Old News", :good), ("Old  News", :good)]
     },
   )
 }

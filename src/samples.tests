@@ -88,3 +88,30 @@ test "an edit is refused if it's out of date, takes another's name or isn't the 
     expect meg.send(renaming) fails e and e.code == "changed_elsewhere"
   })
 }
+
+const name_is_taken = "You already have a sample with that name."
+
+test "a name that differs only in its white space is refused, when adding or renaming"
+    with test_tabs {
+  name = each("Old  News", "Old\u{a0}News", "Old\tNews")
+  play(() => {
+    meg = invited("meg", :buyer).0
+    for kept in ["Old News", "Cartons"] { _ = add_sample(meg, kept, :good) }
+    tab = meg.open_tab("/samples")
+    for (opener, saver, closer) in [
+      ("Add samples", "Add", "Done"), ("Edit Cartons", "Save", "Cancel"),
+    ] {
+      tab.click(opener)
+      tab.type("Name on the shelf", name)
+      tab.type("Reference grade", "fair")
+      tab.click(saver)
+      expect tab.is_visible(name_is_taken)
+      tab.click(closer)
+    }
+
+    _ = add_sample(meg, "OldNews", :good)
+    _ = add_sample(signed_in("admin"), "Old News", :good)
+    expect meg.send(Server.samples.list()).map(it => copy it.details.name)
+      == ["Old News", "Cartons", "OldNews"]
+  })
+}
