@@ -115,3 +115,50 @@ test "a name that differs only in its white space is refused, when adding or ren
       == ["Old News", "Cartons", "OldNews"]
   })
 }
+
+// Every character that Unicode calls white space.
+const spaces = "\t\n\u{b}\u{c}\r \u{85}\u{a0}\u{1680}\u{2000}\u{2001}\u{2002}\u{2003}\u{2004}\u{2005}\u{2006}\u{2007}\u{2008}\u{2009}\u{200a}\u{2028}\u{2029}\u{202f}\u{205f}\u{3000}"
+
+type SpaceIndex = Int where 0 <= it < 25
+type Words = old_news | oldnews | old_wet_news
+
+// One way to type some words. The gap goes between them, and may go around them too.
+data Spelling { words: Words, gap: (SpaceIndex, SpaceIndex?), is_padded: Bool, is_upper: Bool }
+
+fn Spelling.text(self) -> Text {
+  chars = spaces.chars.list()
+  gap: Text = "{chars[@gap.0]}{@gap.1.map(i => "{chars[i]}") else ""}"
+  words = if @is_upper { @words.name.upper_ascii() } else { Text(@words.name) }
+  name = words.replace("_", gap)
+  if @is_padded { "{gap}{name}{gap}" } else { name }
+}
+
+// Each step adds a sample, or else renames the first.
+test "a name is refused just when another of her samples has the same words" (
+  steps: [(Spelling, Bool); 12],
+) {
+  play(() => {
+    meg = invited("meg", :buyer).0
+    var kept = List<Spelling>()
+    for (spelling, renames) in steps {
+      is_renaming = renames and not kept.is_empty()
+      is_free = kept[Int(is_renaming)..].all(other => other.words != spelling.words)
+      details = SampleDetails { name: spelling.text(), reference: :good, reasons: "" }
+      reply = if is_renaming {
+        first = copy meg.send(Server.samples.list())[0]
+        meg.post_call(
+          Server.samples.update(first.id, first.latest, Edit.of(first.details, details))
+        )
+      } else {
+        meg.post_call(Server.samples.add(details))
+      }
+
+      expect reply.status() == if is_free { 200 } else { 400 }
+      if is_free and is_renaming { kept[0] = spelling }
+      if is_free and not is_renaming { kept.push(spelling) }
+    }
+
+    expect meg.send(Server.samples.list()).map(it => Text(it.details.name))
+      == kept.map(it => it.text())
+  })
+}
