@@ -62,7 +62,8 @@ There are trainees, senior buyers and admins. An admin is a senior buyer who can
 
 ## Other rules
 **Samples**
-- A buyer's samples have different names, ignoring case.
+- A buyer can't add a sample, or rename one, with a name that another of hers has. That ignores case and white space at the ends, and any other run of white space counts as one space. A name is saved as it was typed.
+- Samples whose names already clash keep them, and can be corrected so long as the name is left exactly as it is.
 - A sample is never deleted. A retired one can't be laid out, but stays wherever it already is.
 - Editing a sample corrects the reference and reasons of its latest stage, in every session of an open course that the stage covers. All stages share the name, and are retired together.
 - Once she has begun to type an edit, it's for the stage that the dialog then showed. If that isn't the latest when the save arrives, all of it is refused with a notice, the name too, and the dialog keeps her typing until she cancels. A change that's taken back and recorded again is another stage.

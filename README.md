@@ -13,6 +13,9 @@ Anyone can also join by themselves, unless share/joining.stet says otherwise, an
 
 **Have a buyer close her courses before you demote or disable her.** Nobody else can see or close them, not even an admin. Otherwise they stay open, and so does any session that she hadn't finished. Their trainees get no results, and if the course had begun, their results from her earlier courses stay sealed, apart from the verdict and the totals. To mend that, enable her or make her a senior buyer again until she has closed them.
 
+## Known limits
+- **Two samples' names can still look alike.** A name is only refused if it matches another apart from case, white space and how an accent was typed. One that has an invisible character, or a Cyrillic О for an O, is let through. Names that clashed before white space was compared are kept until she renames one.
+
 ## What's proved, and what's tested
 [NOTES.md](NOTES.md) has the numbered rules and the open questions. `stet prove` proves what follows, for the server's calls that return. It takes Stet's own libraries on trust, including that sign-in finds the right person. Apart from giving a grade and listing a trainee's courses, it's only tested that a valid request is accepted.
 

@@ -95,7 +95,9 @@ export mutation update(
   }
 
   details = change.over(SampleDetails(saved))
-  check_name_is_free(db, buyer, id, details.name)
+
+  // An earlier build let some names clash, and those samples can keep theirs.
+  if details.name != saved.name { check_name_is_free(db, buyer, id, details.name) }
   db.samples.put((buyer.id, id), Private(buyer.id, corrected(saved, details)))
   details
 }
@@ -128,10 +130,16 @@ export mutation set_retired(user: User, edit db: State, id: Text, is_retired: Bo
 
 // The buyer finds a sample on the shelf by its name, so two with one name would get mixed up.
 fn check_name_is_free(db: State, buyer: Buyer, id: Str, name: Str) {
-  wanted = unicode.name_key(name)
+  wanted = name_key(name)
   for other_id, other in buyer.samples(db) {
-    if other_id != id and unicode.name_key(other.name) == wanted {
+    if other_id != id and name_key(other.name) == wanted {
       fail calls.invalid("You already have a sample with that name.", field: "name")
     }
   }
+}
+
+// A page shows any run of white space as one space.
+fn name_key(name: Str) -> Text {
+  key = unicode.name_key(name)
+  unicode.split_where(key, c => c.is_space()).filter(word => not word.is_empty()).join(" ")
 }
