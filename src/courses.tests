@@ -93,6 +93,27 @@ test "a buyer starts a course, renames it, and changes who is on it" with test_t
   })
 }
 
+test "a whole name is suggested first, and then names that begin with what was typed"
+    with test_tabs {
+  play(() => {
+    for name in ["Joanna", "Annabel", "Anna"] { _ = invited(name) }
+    meg = invited("Meg", :buyer).0
+    id = meg.send(Server.courses.add("Spring"))
+    tab = meg.open_tab("/courses/{id}")
+    tab.type("Add a trainee", "ann")
+    expect suggested(tab) == ["annabel", "anna", "joanna"]
+    tab.type("Add a trainee", "anna")
+    expect suggested(tab) == ["anna", "annabel", "joanna"]
+    tab.press("enter")
+    expect names_on(meg, id) == ["Anna"]
+  })
+}
+
+// The first part of each suggestion's address.
+fn suggested(tab: BrowserTab) -> List<Text> {
+  tab.texts(css("[role=option] small")).map(address => Text(address.cut('@').0))
+}
+
 fn notices_on(tab: BrowserTab) -> List<Text> {
   tab.texts(css("[role=alert]")).map(notice => notice.replace(" Dismiss", ""))
 }
