@@ -109,6 +109,41 @@ test "a whole name is suggested first, and then names that begin with what was t
   })
 }
 
+// Where each is due among the suggestions for "Zoë".
+table Candidate   | full_name: Str | login: Str | group: Int? {
+  whole           | "Zoë"          | "person"   | 0
+  capitals        | "ZOË"          | "person"   | 0
+  padded          | " Zoë "        | "person"   | 0
+  separate_accent | "Zoe\u{308}"   | "person"   | 0
+  first_name      | "Zoë Park"     | "person"   | 1
+  longer          | "zoëlla"       | "person"   | 1
+  inside          | "Mazoë"        | "person"   | 2
+  last_name       | "Kim Zoë"      | "person"   | 2
+  no_accent       | "Zoe"          | "person"   | 2
+  address         | "Kim"          | "zoe"      | 2
+  stranger        | "Zo"           | "person"   | none
+}
+
+test "whoever has been invited, suggestions are in three groups, each in the order of the accounts" (
+  candidates: [Candidate; 8],
+) with test_tabs {
+  play(() => {
+    meg = invited("Meg", :buyer).0
+    var groups = List.filled(3, List<Text>())
+    for i, candidate in candidates {
+      login: Text = "{candidate.login}{i}"
+      meg.send(Server.people.invite(candidate.full_name, "{login}@example.com", :trainee))
+      if candidate.group is some(group) { groups[group].push(login) }
+    }
+
+    tab = meg.open_tab("/courses/{meg.send(Server.courses.add("Spring"))}")
+    for typed in ["Zoë", "zoë", "ZOË"] {
+      tab.type("Add a trainee", typed)
+      expect suggested(tab) == groups[0] + groups[1] + groups[2]
+    }
+  })
+}
+
 // The first part of each suggestion's address.
 fn suggested(tab: BrowserTab) -> List<Text> {
   tab.texts(css("[role=option] small")).map(address => Text(address.cut('@').0))
