@@ -92,6 +92,7 @@ There are trainees, senior buyers and admins. An admin is a senior buyer who can
 - Until a course closes, the buyer can leave a bale out of everyone's results, as when it had the wrong tag. Trainees are told its number, but not its sample.
 
 **Courses**
+- "Add a trainee" suggests first anyone whose whole name is what was typed, then those whose name begins with it, and then anyone else who has it in their name or address. Each group is in the order of the accounts, and Enter adds the first. Case, and white space at the ends, make no difference to the groups. A name that only matches without its accents is in the last one.
 - A trainee who is taken off a course loses sight of it and is left out of its results. Their grades come back if they're added again before it closes.
 - A course can be deleted until its first session opens. After that it can only be closed, between sessions.
 - Closing asks the buyer again if the course's name, its count of sessions, its count of warnings or who would get no verdict has changed since she looked.

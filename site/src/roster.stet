@@ -2,6 +2,7 @@
 import avatar { Avatar }
 import icons { Icon }
 import text_search
+import unicode
 import widgets/combobox
 import widgets/dialog
 import ../../src/courses { Overview, Trainee }
@@ -51,7 +52,7 @@ view TraineePicker(course: Overview) {
       and not person.is_me
       and not course.trainees.any(trainee => trainee.id == person.id)
       and text_search.contains("{person.name} {person.email}", @typed)
-  })
+  }).sorted_by(person => rank(person.name, @typed))
 
   <combobox.Combobox
     aria-label="Add a trainee"
@@ -73,4 +74,10 @@ view TraineePicker(course: Overview) {
     }
   </combobox.Combobox>
   <small class="muted">"Not listed? Invite them under " <a href="/people">"People"</a> "."</small>
+}
+
+// Enter picks the first suggestion, so a whole name comes before one that only begins the same way.
+fn rank(name: Str, typed: Str) -> Int {
+  (key, wanted) = (unicode.name_key(name), unicode.name_key(typed))
+  if key == wanted { 0 } else if key.starts_with(wanted) { 1 } else { 2 }
 }
