@@ -5,25 +5,33 @@ import server/scenarios
 import ../share/grades { Grade }
 import ./account
 import ./main { play }
-import ./mill { new_mill }
+import ./mill { Mill, new_mill }
 import ./state { UserName }
 
 with scenarios, test_tabs
 
-// Three samples have one reference, and each is out twice. Each trainee always gives one grade.
-fn results_of(reference: Grade, first: (UserName, Grade), second: (UserName, Grade)) -> BrowserTab {
+// Three samples have one reference, and each was out twice. Each trainee always gave one grade.
+fn closed_mill(reference: Grade, anns: Grade, bos: Grade) -> Mill {
   (mill, samples) = (new_mill(), ["Cartons", "News", "Office"])
   for sample in samples { mill.set_reference(sample, reference) }
-  _ = mill.ann.send(Server.account.set_name(Edit.of("Ann", first.0)))
-  _ = mill.bo.send(Server.account.set_name(Edit.of("Bo", second.0)))
   for session in [1, 2] {
     mill.start_session(session, samples)
-    mill.grade(mill.ann, samples.map(sample => (sample, first.1)))
-    mill.grade(mill.bo, samples.map(sample => (sample, second.1)))
+    mill.grade(mill.ann, samples.map(sample => (sample, anns)))
+    mill.grade(mill.bo, samples.map(sample => (sample, bos)))
     mill.finish_session(session)
   }
 
   mill.close()
+  mill
+}
+
+// The class's results, once Ann and Bo have taken these names.
+fn results_as(mill: Mill, anns: UserName, bos: UserName) -> BrowserTab {
+  for (trainee, name) in [(copy mill.ann, anns), (copy mill.bo, bos)] {
+    change = Edit.of(UserName(trainee.send(Server.account.my_name())), name)
+    _ = trainee.send(Server.account.set_name(change))
+  }
+
   mill.meg.open_tab("/courses/{mill.id}/results")
 }
 
@@ -46,8 +54,46 @@ test "a long name near either edge is whole and inside the map" {
   (reference, grade) = each((Grade.good, Grade.poor), (Grade.poor, Grade.good))
   play(() => {
     long = "María José Rodríguez de la Fuente"
-    tab = results_of(reference, (long, grade), ("María López", reference))
+    tab = results_as(closed_mill(reference, grade, reference), long, "María López")
     expect tab.texts(css(".map .name")) == [long, "María López"]
     check_names_are_inside(tab)
+  })
+}
+
+// The last is one character, which some fonts draw as wide as a dozen.
+const letters: [Str] = ["W", "i", "é", "de la ", "Щ", "漢", "😀", "﷽"]
+
+type Length = Int where 1 <= it <= 97
+
+// Both trainees are called Jo, so the map needs their whole names.
+fn jo(letter: Str, length: Length) -> UserName {
+  "Jo {letter.repeat(length).first_chars(length).trim()}"
+}
+
+test "any name is whole, inside the map and clear of the other, or else is left off and counted" (
+  grades: [Grade; 3],
+  lengths: [Length; 8],
+) {
+  set_time_limit(3m)
+  play(() => {
+    mill = closed_mill(grades[0], grades[1], grades[2])
+    for i, letter in letters {
+      // There's always room for Bo's, which has 20 characters.
+      (anns, bos) = (jo(letter, lengths[i]), jo(letter, 17))
+      tab = results_as(mill, anns, bos)
+      check_names_are_inside(tab)
+
+      shown = tab.texts(css(".map .name"))
+      if tab.has_text(css(".map"), "No room for 1 name") {
+        expect shown == [bos] and lengths[i] > 17
+      } else {
+        expect shown.sorted() == [Text(anns), Text(bos)].sorted()
+        boxes = tab.bounding_boxes(css(".map .name"))
+        is_stacked = (boxes[0].y - boxes[1].y).abs() > 0.7 * boxes[0].height
+        expect is_stacked or not boxes[0].overlaps(boxes[1])
+      }
+
+      tab.close()
+    }
   })
 }
