@@ -107,7 +107,7 @@ There are trainees, senior buyers and admins. An admin is a senior buyer who can
 - Someone who graded no sample twice gets no verdict. One that rests on fewer than three repeated samples is marked as a hint.
 - Scores aren't saved, so these rules apply to every closed course, whenever it closed.
 - A sample is flagged to the buyer if it got three grades or more, and over half of them were on one side of its reference.
-- The class's map has a dot for everyone with a verdict. It leaves off any name that has no room on its own side of the line between steady and inconsistent, and says how many.
+- The class's map has a dot for everyone with a verdict. A name is whole and inside the map, and is moved in from the edge if need be. The map leaves off any name that's wider than it is, or has no room on its own side of the line between steady and inconsistent, and says how many.
 
 **Last time**
 - A trainee's *last time* is the latest course that closed before this one and gave them a verdict. That passes over one where they came out as "No repeats graded", and one that they'd been taken off. For a buyer it also passes over her colleagues' courses.

@@ -82,7 +82,7 @@ The rest is only tested too, by `stet test --thorough --scripts`. That includes 
 - site/src/app.stet lists the screens, and share/grades.stet has the scale.
 - After changing a saved type, run `stet accept`.
 
-The page uses Stet's look, data tables, dialogs, menus, toasts and combobox. The list of a course's trainees is a plain combobox over a list, and not a MultiSelect, since taking someone off should ask first and not happen at a Backspace. Each data table is drawn through site/src/paged_table.stet, which adds the other pages' rows for paper. A data table loses columns on paper if it's far too wide, so site/src/wide_table.stet prints a wide key or wide grades as several plain tables. A sample's stages and a course's warnings are plain lists, since each item is a sentence or two with nothing to sort by. Stet has no part for charts, so the class's map is drawn by hand.
+The page uses Stet's look, data tables, dialogs, menus, toasts and combobox. The list of a course's trainees is a plain combobox over a list, and not a MultiSelect, since taking someone off should ask first and not happen at a Backspace. Each data table is drawn through site/src/paged_table.stet, which adds the other pages' rows for paper. A data table loses columns on paper if it's far too wide, so site/src/wide_table.stet prints a wide key or wide grades as several plain tables. A sample's stages and a course's warnings are plain lists, since each item is a sentence or two with nothing to sort by. Stet has no part for charts, so the class's map is drawn by hand. It sets each name's width, so that the name fits in any font.
 
 ## Putting it online
 Stet's pages are experimental, and `stet doc KNOWN.pages` lists their known bugs.

@@ -1,5 +1,6 @@
 // The class in one picture. Across is how a trainee leans from the reference, and up is how much
 // they disagree with themselves, so steady trainees lie along the bottom.
+import unicode
 import ../../src/results { Standing }
 import ../../src/scoring { Verdict }
 import ./verdicts
@@ -41,14 +42,19 @@ fn scale_for(points: [Point]) -> Scale {
   scale
 }
 
-data Label { point: Point, text: Text, x: F64, y: F64 }
+data Label { point: Point, text: Text, x: F64, y: F64, width: F64 }
 
-// A name takes the first place that's clear of the others. If there's none, it's left off.
+// A name is centered on its dot, or as nearly as the plot's edges allow, and takes the first line
+// that's clear of the others. If there's none, or it's wider than the plot, it's left off.
 fn place_labels(points: [Point], scale: Scale) -> List<Label> {
   var labels = List<Label>()
   for point in points {
-    (text, x) = (short_name(point.name, points), scale.x(point.lean))
-    places = heights_for(point, scale).map(y => Label { point, text, x, y })
+    text = unicode.words(short_name(point.name, points)).join(" ")
+    width = text.char_list().sum(letter_width)
+    if width > right - left { continue }
+
+    x = max(left + width / 2.0, min(scale.x(point.lean), right - width / 2.0))
+    places = heights_for(point, scale).map(y => Label { point, text, x, y, width })
     clear = places.first_where(place => not labels.any(other => overlap(place, other)))
     labels.push(copy (clear else continue))
   }
@@ -69,10 +75,19 @@ fn heights_for(point: Point, scale: Scale) -> List<F64> {
 const most_lines = 18  // in the height of the plot
 const letter_height = 10.0
 const line_height = 14.0
-const letter_width = 7.0
+
+// Fonts differ, so this is only a guess. Each name is stretched or squeezed to the sum of these.
+fn letter_width(letter: Char) -> F64 {
+  match letter {
+    '\'' | 'i' | 'j' | 'l' => 3.0
+    ' ' | '.' | '-' | 'I' | 'f' | 'í' | 'r' | 't' => 3.5
+    'M' | 'W' | 'm' | 'w' => 10.5
+    else => if unicode.is_upper(letter) { 8.5 } else { 7.0 * F64(unicode.char_width(letter)) }
+  }
+}
 
 fn overlap(a: Label, b: Label) -> Bool {
-  room = F64(a.text.char_count() + b.text.char_count()) * letter_width / 2.0
+  room = (a.width + b.width) / 2.0 + letter_width(' ')
   (a.x - b.x).abs() < room and (a.y - b.y).abs() < line_height - 1.0
 }
 
@@ -110,7 +125,15 @@ pub view ClassMap(standings: List<Standing>) {
       </g>
     }
     for label in @labels key label.point.id {
-      <text class="name" x={label.x} y={label.y}>{label.text}</text>
+      <text
+        class="name"
+        x={label.x}
+        y={label.y}
+        textLength={label.width}
+        lengthAdjust="spacingAndGlyphs"
+      >
+        {label.text}
+      </text>
     }
     if @unnamed > 0 {
       <text class="axis" x={right} y={top - 7.0} text-anchor="end">

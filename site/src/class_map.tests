@@ -23,18 +23,19 @@ test "steady trainees' names aren't stacked up into the inconsistent part of the
   }
 }
 
-// A lean and a gap in tenths of a grade, and how many trainees have them.
-data Cluster { lean: Int, gap: Int, count: Int }
-  where -40 <= lean <= 40 and 0 <= gap <= 40 and 1 <= count <= 8
+// A lean and a gap in tenths of a grade, how many trainees have them, and how long their names are.
+data Cluster { lean: Int, gap: Int, count: Int, name_length: Int }
+  where -40 <= lean <= 40 and 0 <= gap <= 40 and 1 <= count <= 8 and 0 <= name_length <= 50
 
-test "every name is inside the map, on its dot's side of the line, and clear of the others" (
+test "every name is inside the map, over or under its dot, on its side of the line, and clear of the others" (
   clusters: [Cluster; 4],
 ) {
   var points = List<Point>()
   for cluster in clusters {
     verdict: Verdict = if cluster.gap >= 5 { :inconsistent } else { :on_the_mark }
     for _ in 0..cluster.count {
-      dot = point("Name{points.size}", F64(cluster.lean) / 10.0, F64(cluster.gap) / 10.0)
+      name: Text = "Name{points.size}{"e".repeat(cluster.name_length)}"
+      dot = point(name, F64(cluster.lean) / 10.0, F64(cluster.gap) / 10.0)
       points.push(Point { ..dot, verdict })
     }
   }
@@ -43,6 +44,9 @@ test "every name is inside the map, on its dot's side of the line, and clear of 
   (labels, line) = (place_labels(points, scale), scale.y(0.5))
   expect labels.first()?.point == points.first()
   for i, label in labels {
+    (start, end) = (label.x - label.width / 2.0, label.x + label.width / 2.0)
+    expect left <= start < scale.x(label.point.lean) < end <= right
+
     // A name's letters reach 9 units above its y.
     if label.point.verdict is :inconsistent {
       expect top <= label.y - 9.0 and label.y <= line
