@@ -93,6 +93,22 @@ fn take_step(tab: BrowserTab, section: Str, step: TableStep) {
   }
 }
 
+test "Rows per page stays once it has put every row on one page, but isn't printed" {
+  set_time_limit(2m)
+  play(() => {
+    mill = closed_class(53, 2)
+    tab = mill.meg.open_tab("/courses/{mill.id}/results")
+    tab.type(css(".tallies select"), "100")
+    expect names_in(tab, ".tallies").size == 53 and tab.has_text(css(".tallies"), "Rows per page")
+    tab.set_printing(true)
+    expect names_in(tab, ".tallies").size == 53 and not tab.has_text(css("main"), "Rows per page")
+
+    tab.set_printing(false)
+    tab.type(css(".tallies select"), "25")
+    expect tab.has_text(css(".tallies"), "1–25 of 53")
+  })
+}
+
 test "a table with no rows still says so" {
   play(() => {
     mill = new_mill()
