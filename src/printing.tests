@@ -109,6 +109,45 @@ test "Rows per page stays once it has put every row on one page, but isn't print
   })
 }
 
+const page_sizes = [10, 25, 50, 100]
+
+fn check_page_size(tab: BrowserTab, section: Str, size: Int, row_count: Int) {
+  expect tab.has_text(css(section), "Rows per page")
+  expect tab.value(css("{section} .screen-only select")) == "{size}"
+  expect names_in(tab, section).size == min(size, row_count)
+}
+
+test "in every table, any size can be picked after any other" {
+  set_time_limit(3m)
+  listing = Listing.all[each(0..Listing.all.size)]
+  play(() => {
+    tab = open_listing(closed_class(28, 27), listing)
+    if listing.button is some(button) { tab.click(button) }
+    for size in page_sizes.flat_map(first => page_sizes.flat_map(second => [first, second])) {
+      tab.type(css("{listing.section} select"), "{size}")
+      check_page_size(tab, listing.section, size, listing.row_count)
+      if listing is :key {
+        for button in ["Hide the key", "Show the key"] { tab.click(button) }
+        check_page_size(tab, listing.section, size, listing.row_count)
+      }
+    }
+  })
+}
+
+test "a size can still be picked once the table has shrunk to one page" {
+  set_time_limit(2m)
+  first = each(10, 50, 100)
+  play(() => {
+    tab = open_listing(closed_class(26, 2), :shelf)
+    tab.type(css("main select"), "{first}")
+    tab.click("Lay out Cartons")
+    for size in [25, 10, 25, 100] {
+      tab.type(css("main select"), "{size}")
+      check_page_size(tab, "main", size, 25)
+    }
+  })
+}
+
 test "a table with no rows still says so" {
   play(() => {
     mill = new_mill()
