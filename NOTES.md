@@ -117,7 +117,8 @@ There are trainees, senior buyers and admins. An admin is a senior buyer who can
 - Both are printed and fit on a phone. Neither says whether the trainee got better or worse.
 - Last time isn't saved, so every closed course has it, whenever it closed.
 
-**Printing**
+**Tables and printing**
+- A table has controls for paging if it has several pages, and keeps them once a size has been picked. The Samples page always has them.
 - On paper a table has all of its rows, in the order that the screen has them, and no controls for paging. A search still narrows the list of samples.
 - It has all of its columns too, and a long word is broken to make room. A key of more than 8 sessions, or the grades of more than 12 bales, is printed in parts of that many. Each part repeats the first two columns, and a part of the key has only the stages that were out in its sessions.
 - A key or grades that are hidden on the screen are hidden on paper.

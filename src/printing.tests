@@ -81,15 +81,13 @@ fn check_paper(tab: BrowserTab, listing: Listing) {
   expect names_in(tab, listing.section) == on_screen
 }
 
-// A table that fits on one page may have no controls for paging.
 fn take_step(tab: BrowserTab, section: Str, step: TableStep) {
   (next, size) = (css("{section} [aria-label='Next page']"), css("{section} select"))
-  has_pages = tab.has_text(css(section), "Rows per page")
   match step {
     :sort => tab.click(css("{section} th:first-child button"))
-    :next_page => if has_pages and tab.is_enabled(next) { tab.click(next) }
-    :ten_rows => if has_pages { tab.type(size, "10") }
-    :fifty_rows => if has_pages { tab.type(size, "50") }
+    :next_page => if tab.is_enabled(next) { tab.click(next) }
+    :ten_rows => tab.type(size, "10")
+    :fifty_rows => tab.type(size, "50")
   }
 }
 
@@ -113,7 +111,7 @@ const page_sizes = [10, 25, 50, 100]
 
 fn check_page_size(tab: BrowserTab, section: Str, size: Int, row_count: Int) {
   expect tab.has_text(css(section), "Rows per page")
-  expect tab.value(css("{section} .screen-only select")) == "{size}"
+  expect tab.value(css("{section} .screen-only:not(:has(table)) select")) == "{size}"
   expect names_in(tab, section).size == min(size, row_count)
 }
 

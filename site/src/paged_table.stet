@@ -17,6 +17,9 @@ pub view PagedTable<T: fields.Fields + Owned + Copy>(
   live rows = table.matching_rows()
   live page_end = table.offset + table.positions.size
 
+  // The table keeps its size while this view is away, as it is when the key is hidden.
+  var has_picked_size = table.shown_query.page_size != data_table.Query {}.page_size
+
   <data_table.Table
     table={table}
     label={label}
@@ -39,8 +42,8 @@ pub view PagedTable<T: fields.Fields + Owned + Copy>(
       }
     }
   </data_table.Table>
-  if always_has_footer or table.page_count > 1 {
-    <data_table.Footer table={table} class="screen-only"/>
+  if always_has_footer or @has_picked_size or table.page_count > 1 {
+    <data_table.Footer table={table} class="screen-only" on.change={@has_picked_size = true}/>
   }
 }
 
