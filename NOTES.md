@@ -1,8 +1,8 @@
 # Notes
 
 ## Open questions
-This is a reading of the ticket about last time, which the owner hasn't confirmed:
-- **What if a trainee's last time was with another buyer?** The trainee sees it. But a course's results are shown to no buyer but its own (rule 3), so this course's buyer sees their last time among her own courses, or none. Only then do the two read different lines.
+This is a reading of the ticket about "Add a trainee", which the owner hasn't confirmed:
+- **Do accents count in ranking the suggestions?** The ticket only says to ignore case, so they do. Typing "jose" still finds José, but among the other matches, after Josefa. That way "Rene" never adds René in place of Rene.
 
 The owner has settled these:
 - **Repeated samples count equally** toward consistency (rule 13).
@@ -12,6 +12,7 @@ The owner has settled these:
 - **Nobody takes over a colleague's course.** README.md says what an admin should do before a buyer leaves.
 - **"Out so far" counts stages,** as "more than once" does.
 - **A warning's offer is refused if the sample has a later change.** She has to take that one back first.
+- **A trainee sees a last time with another buyer,** and a buyer sees only her own courses (rule 3).
 
 ## Rules that must always hold
 There are trainees, senior buyers and admins. An admin is a senior buyer who can also give out roles. A buyer can record that a sample has changed, which starts a new *stage* of it. In rules 10 to 14 and under Verdicts, each stage counts as a sample of its own.
@@ -68,6 +69,7 @@ There are trainees, senior buyers and admins. An admin is a senior buyer who can
 - Editing a sample corrects the reference and reasons of its latest stage, in every session of an open course that the stage covers. All stages share the name, and are retired together.
 - Once she has begun to type an edit, it's for the stage that the dialog then showed. If that isn't the latest when the save arrives, all of it is refused with a notice, the name too, and the dialog keeps her typing until she cancels. A change that's taken back and recorded again is another stage.
 - A closed course keeps the names, the stages and the references that it closed with, even for a bale that was left out.
+- The exception is a course that was closed by a build before a5b7c75. If all of a sample's numbers there were left out, the buyer's key and session pages show the name and the first stage's reference that it has now. Its results don't change.
 
 **Changes**
 - A change has a reference, which may be the same as before, and reasons. A retired sample can have one too.

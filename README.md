@@ -15,6 +15,7 @@ Anyone can also join by themselves, unless share/joining.stet says otherwise, an
 
 ## Known limits
 - **Two samples' names can still look alike.** A name is only refused if it matches another apart from case, white space and how an accent was typed. One that has an invisible character, or a Cyrillic О for an O, is let through. Names that clashed before white space was compared are kept until she renames one.
+- **A course that an early build closed has no copy of a sample whose numbers were all left out.** That's any build before a5b7c75. Editing such a sample changes its name and reference in that course's key and session pages, which only the buyer sees. The results don't change.
 
 ## What's proved, and what's tested
 [NOTES.md](NOTES.md) has the numbered rules and the open questions. `stet prove` proves what follows, for the server's calls that return. It takes Stet's own libraries on trust, including that sign-in finds the right person. Apart from giving a grade and listing a trainee's courses, it's only tested that a valid request is accepted.
@@ -40,7 +41,7 @@ That a trainee has no other call is tested, by a test that fails on any new rout
 - Only its trainee changes a grade, and only while its session is open.
 - Nobody is a trainee on their own course, or on two of a buyer's open ones.
 - A number is shown once in a course, and from then on keeps its session and its sample.
-- A closed course, its key and its grades never change, though its trainees can still change their names. That the buyer's screens go by that key, and not by her shelf or its changes, is only tested.
+- A closed course, its key and its grades never change, though its trainees can still change their names. That the buyer's screens go by that key, and not by her shelf or its changes, is only tested, and has one exception under Known limits.
 - The key that's published is true (src/true_key.stet). It has each number that counts, once, under the stage of the sample that it was really on. Each of those stages has one entry, with the name, reference and reasons that it had at the close, and no other stage is in it.
 - No change that was recorded at the close lies between two numbers of one entry. An entry has the reference of the last change that covers its sessions, or else the sample's first.
 

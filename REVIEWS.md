@@ -1,5 +1,7 @@
 # Reviews
 
+Bugs 1, 2, 3 and 5 have since been fixed, and so has the order of the suggestions in "Add a trainee". The owner has settled the question about last time, and has left the other findings as they are.
+
 ## 2027-01-09, at 2423f76
 I used the built server with Chromium, and scenes that aren't committed. I found two bugs, both narrow. I found no leak of a repeat or a reference beyond the gaps below, and no wrong verdict.
 

@@ -47,12 +47,14 @@ view TraineeRow(course: Overview, trainee: Trainee) {
 view TraineePicker(course: Overview) {
   var typed = ""
   live everyone = Server.people.list()
-  live matches = (@everyone else []).filter(person => {
-    not person.is_disabled
-      and not person.is_me
-      and not course.trainees.any(trainee => trainee.id == person.id)
-      and text_search.contains("{person.name} {person.email}", @typed)
-  }).sorted_by(person => rank(person.name, @typed))
+  live matches = (@everyone else [])
+    .filter(person => {
+      not person.is_disabled
+        and not person.is_me
+        and not course.trainees.any(trainee => trainee.id == person.id)
+        and text_search.contains("{person.name} {person.email}", @typed)
+    })
+    .sorted_by(person => rank(person.name, @typed))
 
   <combobox.Combobox
     aria-label="Add a trainee"

@@ -36,8 +36,7 @@ pub view NewSampleDialog(on.close) {
 }
 
 pub view EditSampleDialog(sample: ListedSample, on.close) {
-  // Once she has begun to type, the dialog stays with that stage, even if it's no longer the
-  // latest.
+  // Once she has begun to type for a stage, the dialog stays with it, whatever other tabs do.
   var begun_on: ListedSample? = none
   live shown = if @begun_on is some(begun) and begun.latest != sample.latest {
     begun
