@@ -149,6 +149,7 @@ fn set_up_users(name: Str) -> Customer {
     )
     buyer.send(Server.sessions.set_left_out(id, mill.number_of(sample), false))
     mill.record_change(sample, none, :poor, "{name}'s reasons")
+    mill.set_reference(sample, :poor)
     if not is_closed { continue }
 
     mill.take_back(sample)
