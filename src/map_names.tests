@@ -70,22 +70,23 @@ fn jo(letter: Str, length: Length) -> UserName {
   "Jo {letter.repeat(length).first_chars(length).trim()}"
 }
 
-test "any name is whole, inside the map and clear of the other, or else is left off and counted" (
-  grades: [Grade; 3],
-  lengths: [Length; 8],
-) {
+test "any name is whole, inside the map and clear of the other, or else is left off and counted" {
   set_time_limit(3m)
+
+  // The reference, Ann's grade and Bo's. Her dot is at either edge, or on his in the middle.
+  grades: [Grade; 3] = each([:prime, :reject, :fair], [:poor, :good, :good], [:fair, :fair, :fair])
+  length: Length = each(1, 28, 45, 97)
   play(() => {
     mill = closed_mill(grades[0], grades[1], grades[2])
-    for i, letter in letters {
+    for letter in letters {
       // There's always room for Bo's, which has 20 characters.
-      (anns, bos) = (jo(letter, lengths[i]), jo(letter, 17))
+      (anns, bos) = (jo(letter, length), jo(letter, 17))
       tab = results_as(mill, anns, bos)
       check_names_are_inside(tab)
 
       shown = tab.texts(css(".map .name"))
       if tab.has_text(css(".map"), "No room for 1 name") {
-        expect shown == [bos] and lengths[i] > 17
+        expect shown == [bos] and length > 17
       } else {
         expect shown.sorted() == [Text(anns), Text(bos)].sorted()
         boxes = tab.bounding_boxes(css(".map .name"))

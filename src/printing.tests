@@ -261,14 +261,11 @@ test "paper has all of a key of 20 sessions, and of the grades for 30 bales" {
   })
 }
 
-type SampleCount = Int where 5 <= it <= 45
-type SessionCount = Int where 1 <= it <= 25
-
-test "paper has each number with its sample and session, and each grade with its bale" (
-  sample_count: SampleCount,
-  session_count: SessionCount,
-) {
+test "paper has each number with its sample and session, and each grade with its bale" {
   set_time_limit(3m)
+
+  // These are on both sides of where a table gets its second part, and its third.
+  (sample_count, session_count) = each((5, 1), (12, 8), (13, 9), (24, 16), (25, 17), (45, 25))
   play(() => {
     mill = new_mill()
     for i in shelf.size..sample_count { _ = add_sample(mill.meg, "Sample {i}", :fair) }
