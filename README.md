@@ -18,11 +18,11 @@ Anyone can also join by themselves, unless share/joining.stet says otherwise, an
 - **A course that an early build closed has no copy of a sample whose numbers were all left out.** That's any build before a5b7c75. Editing such a sample changes its name and reference in that course's key and session pages, which only the buyer sees. The results don't change.
 
 ## What's proved, and what's tested
-[NOTES.md](NOTES.md) has the numbered rules and the open questions. `stet prove` proves what follows, for the server's calls that return. It takes Stet's own libraries on trust, including that sign-in finds the right person. Apart from giving a grade and listing a trainee's courses, it's only tested that a valid request is accepted.
+[NOTES.md](NOTES.md) has the numbered rules. `stet prove` proves what follows, for the server's calls that return. It takes Stet's own libraries on trust, including that sign-in finds the right person. Apart from giving a grade and listing a trainee's courses, it's only tested that a valid request is accepted.
 
 A course's *key* says which numbers were on which sample, and closing the course publishes a copy. A number *counts* if trainees were shown it and it isn't left out. A trainee's *score* is their verdict and its figures.
 
-**What a trainee can learn** (rules 1, 3 and 16, src/secrecy.stet). These cover the answers and the refusals of a trainee's seven calls about courses and their name, but not how long they take.
+**What a trainee can learn** (rules 1 and 3, src/secrecy.stet). These cover the answers and the refusals of a trainee's seven calls about courses and their name, but not how long they take.
 - Nothing that they're told comes from the buyer's private samples, their changes or her record of the numbers. Their results come from a copy, and they get those only for a closed course that they're on.
 - Nothing that they're told depends on anyone else's grades or notes.
 - Their own grades and notes from a finished session stay sealed until it's reopened or the course closes. At most they can learn which bales they graded.
@@ -34,9 +34,9 @@ That a trainee has no other call is tested, by a test that fails on any new rout
 
 **The numbers** (rule 1, src/true_draw.stet). Laying out shuffles all 900 numbers, and hands out the first unused ones in the order that the samples were asked for, repeats or not. A session lists them in ascending order, and opens only with the numbers that the buyer confirmed, each on the sample that she saw it on (src/sessions.stet). It's only tested that the shuffle is fair, and that each sample that was asked for is in the session just once. Any new way to lay bales out would need this proof too.
 
-**What a buyer can see** (rules 2, 3 and 16, src/main.stet and src/access.stet). Only the buyer who owns a sample, with its changes, or the record of a number, can look inside it. The queries for a course's overview, key, progress, warnings, readiness and class or trainee results answer only its buyer, and her lists of courses and sessions have nobody else's. That the key is the only copy that leaves her is only tested, and so is that a refusal tells a buyer nothing of a colleague's course.
+**What a buyer can see** (rules 2 and 3, src/main.stet and src/access.stet). Only the buyer who owns a sample, with its changes, or the record of a number, can look inside it. The queries for a course's overview, key, progress, warnings, readiness and class or trainee results answer only its buyer, and her lists of courses and sessions have nobody else's. That the key is the only copy that leaves her is only tested, and so is that a refusal tells a buyer nothing of a colleague's course.
 
-**What every call has to keep to,** even one that's added later (rules 4 to 9 and 15 to 17, src/rules.stet).
+**What every call has to keep to,** even one that's added later (rules 4 to 9 and 13, src/rules.stet).
 - Only its buyer changes a course or a sample, which includes recording a change or taking one back, and only a buyer sets someone else's name. But any buyer can withdraw a trainee's invitation before it's accepted, which drops them from every course's list and results.
 - Only its trainee changes a grade, and only while its session is open.
 - Nobody is a trainee on their own course, or on two of a buyer's open ones.
@@ -49,15 +49,15 @@ All but the last two are also checked whenever anything is saved. The proofs abo
 
 **The order of events.** The proofs about stages and last time go by what's saved about when each session opened, each change began and each course closed. That this matches what really happened is only tested.
 
-**Repeats** (rule 14, site/src/floor.stet). A bale is never listed as a repeat of a number that's left out. That it's a repeat just when an earlier number of its stage counts is only tested, as are the shelf, the key and what the screens make of that list.
+**Repeats** (rule 15, site/src/floor.stet). A bale is never listed as a repeat of a number that's left out. That it's a repeat just when an earlier number of its stage counts is only tested, as are the shelf, the key and what the screens make of that list.
 
-**Changes** (src/stages.stet and src/samples.stet). Recording one adds it after the sample's others, with the reference and reasons that were given, and taking back removes just the latest. Neither touches another stage or sample. One that's dated from a session starts where that opened, in one of her open courses. A sample's changes are always in order, by their type. An edit names a stage by its place and its change's id. It's only saved if that stage is the latest, and it changes no other stage or sample (rule 20). That the dialog names the stage that she typed for, and that a new change gets an id that no other has had, is only tested.
+**Changes** (src/stages.stet and src/samples.stet). Recording one adds it after the sample's others, with the reference and reasons that were given, and taking back removes just the latest. Neither touches another stage or sample. One that's dated from a session starts where that opened, in one of her open courses. A sample's changes are always in order, by their type. An edit names a stage by its place and its change's id. It's only saved if that stage is the latest, and it changes no other stage or sample (rule 16). That the dialog names the stage that she typed for, and that a new change gets an id that no other has had, is only tested.
 
 **Warnings** (src/warnings.stet). Given what each trainee gave two numbers, there's a warning just when three or more, and over half, moved the same way, and it has that direction and count. Which numbers and trainees are compared is only tested.
 
 **Grading** (src/training.stet). A grade from a trainee on the course, for a bale in the open session, is never refused and is saved as it was given. Writing a note leaves it alone.
 
-**How trainees are judged** (rules 10 to 13 and 15, src/true_results.stet and src/scoring.stet). Here each stage is a sample of its own.
+**How trainees are judged** (rules 10 to 13, src/true_results.stet and src/scoring.stet). Here each stage is a sample of its own.
 - A trainee's report, and their line in the class's results, are scored from just their own saved grades, gathered by the samples of the key. Unless it's sealed, the report shows their own grade and note at each number, and labels an entry with its first session just when the key has another of that name. So it has nothing of a stage that isn't in the key.
 - They get a verdict just when they graded two numbers that count and were on one sample. They're only called inconsistent if they gave two such numbers different grades.
 - Consistency depends only on the grades given to samples that were graded twice or more, and not on any reference.
@@ -67,7 +67,7 @@ All but the last two are also checked whenever anything is saved. The proofs abo
 
 The other figures are only tested, including the lean, the pairs that matched and whether a verdict is a hint. So are who is listed in the class's results and under what name, the tallies and labels there for each stage, and the warning at closing about who will get no verdict.
 
-**Last time** (rules 3, 18 and 19, src/true_results.stet).
+**Last time** (rules 3 and 14, src/true_results.stet).
 - A trainee's report has the latest course that they're on, that closed before this one and that gave them a verdict, and has none just when there's no such course. Closing times decide, and then the courses' ids. That ids are in the order that courses were started is Stet's promise, and is taken on trust.
 - The buyer's copy and the class's results have the same, but chosen from her own courses, so they never have a colleague's.
 - It has that course's name and closing time, and exactly the score that the trainee's report there has.
@@ -75,7 +75,7 @@ The other figures are only tested, including the lean, the pairs that matched an
 
 The line and the column are only tested, including the word on a hint, and that they fit on a phone and on paper.
 
-The rest is only tested too, by `stet test --thorough --scripts`. That includes accounts, roles and the rest of the page. src/model.tests plays generated courses and histories against plain models, src/secrecy.tests looks for leaks through every route, and src/old_data.tests opens what was saved before there were stages or a last time. src/printing.tests checks that every table fits the width of upright A4 (rule 21), though it doesn't split a page into sheets. The tests also play out races, lost replies, stale screens and crashes.
+The rest is only tested too, by `stet test --thorough --scripts`. That includes accounts, roles and the rest of the page. src/model.tests plays generated courses and histories against plain models, src/secrecy.tests looks for leaks through every route, and src/old_data.tests opens what was saved before there were stages or a last time. src/printing.tests checks that every table fits the width of upright A4 (rule 17), though it doesn't split a page into sheets. The tests also play out races, lost replies, stale screens and crashes.
 
 ## Finding your way
 - src/state.stet is what's saved, src/rules.stet is how it may change, and src/access.stet is who may see it. A course's life then runs through samples, stages, courses, laying_out, sessions, training, warnings, closing and results.

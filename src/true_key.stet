@@ -83,7 +83,7 @@ pub spec fn State.kept_sample(self, buyer_id: Str, sample_id: Str) -> Sample? {
   stored.read(private_rows.read_as(stored.owner))
 }
 
-// Rule 15, said without counting stages. No change lies between two numbers of one entry, and an
+// Rule 13, said without counting stages. No change lies between two numbers of one entry, and an
 // entry has the reference and reasons of the last change to cover its numbers, or else the first
 // ones.
 pub proof fn no_entry_spans_a_change(

@@ -139,7 +139,7 @@ pub spec fn is_partway(db: State, trainee_id: Str, buyer_id: Str) -> Bool {
   }
 }
 
-// Rules 10 to 12 from end to end, in terms of the buyer's record and the saved grades. A trainee
+// Rules 10 and 11 from end to end, in terms of the buyer's record and the saved grades. A trainee
 // gets a verdict just when they graded two numbers that were on one stage of a sample, and is only
 // called inconsistent if they gave two such numbers different grades.
 pub proof fn only_true_repeats_count(
