@@ -16,6 +16,12 @@ Anyone can also join by themselves, unless share/joining.stet says otherwise, an
 ## Known limits
 - **Two samples' names can still look alike.** A name is only refused if it matches another apart from case, white space and how an accent was typed. One that has an invisible character, or a Cyrillic О for an O, is let through. Names that clashed before white space was compared are kept until she renames one.
 - **A course that an early build closed has no copy of a sample whose numbers were all left out.** That's any build before a5b7c75. Editing such a sample changes its name and reference in that course's key and session pages, which only the buyer sees. The results don't change.
+- **Any buyer can withdraw or rename an invited trainee,** even one who is on a colleague's course. Inviting them again renames them, and withdrawing drops them from every course's list and results. Neither is possible once they've accepted.
+- **Two trainees can have one name.** They can rename themselves even after a course closes, and its results don't say who is who.
+- **Someone who is taken off a course with no grades can read their earlier results, and be put back.** Those results may have the references of the samples that they then grade.
+- **A sealed score from very few samples can give a reference away.** Someone who gave the only sample C twice, and reads "1.00 below", knows that it's B.
+- **Setting the server's clock back between two closings can swap last time,** so that the later course counts as the earlier one.
+- **A lean that's halfway between two hundredths can be rounded down,** so 0.825 reads 0.82. No verdict depends on that.
 
 ## What's proved, and what's tested
 [NOTES.md](NOTES.md) has the numbered rules. `stet prove` proves what follows, for the server's calls that return. It takes Stet's own libraries on trust, including that sign-in finds the right person. Apart from giving a grade and listing a trainee's courses, it's only tested that a valid request is accepted.
@@ -26,7 +32,7 @@ A course's *key* says which numbers were on which sample, and closing the course
 - Nothing that they're told comes from the buyer's private samples, their changes or her record of the numbers. Their results come from a copy, and they get those only for a closed course that they're on.
 - Nothing that they're told depends on anyone else's grades or notes.
 - Their own grades and notes from a finished session stay sealed until it's reopened or the course closes. At most they can learn which bales they graded.
-- While they're partway through one of a buyer's courses, as rule 1 says, their results from her closed ones are sealed. Those then have only their score, their last time and the numbers that were left out, and nothing of any one sample. Results are sealed at no other time. From a course of very few samples, a score could still let them work a reference out.
+- While they're partway through one of a buyer's courses, as rule 1 says, their results from her closed ones are sealed. Those then have only their score, their last time and the numbers that were left out, and nothing of any one sample. Results are sealed at no other time.
 - Last time can tell them only the names and closing times of closed courses that they're on, and their own scores there.
 - Their list has just the courses that they're on, and they're refused any other as if it didn't exist.
 
@@ -37,7 +43,7 @@ That a trainee has no other call is tested, by a test that fails on any new rout
 **What a buyer can see** (rules 2 and 3, src/main.stet and src/access.stet). Only the buyer who owns a sample, with its changes, or the record of a number, can look inside it. The queries for a course's overview, key, progress, warnings, readiness and class or trainee results answer only its buyer, and her lists of courses and sessions have nobody else's. That the key is the only copy that leaves her is only tested, and so is that a refusal tells a buyer nothing of a colleague's course.
 
 **What every call has to keep to,** even one that's added later (rules 4 to 9 and 13, src/rules.stet).
-- Only its buyer changes a course or a sample, which includes recording a change or taking one back, and only a buyer sets someone else's name. But any buyer can withdraw a trainee's invitation before it's accepted, which drops them from every course's list and results.
+- Only its buyer changes a course or a sample, which includes recording a change or taking one back, and only a buyer sets someone else's name.
 - Only its trainee changes a grade, and only while its session is open.
 - Nobody is a trainee on their own course, or on two of a buyer's open ones.
 - A number is shown once in a course, and from then on keeps its session and its sample.
