@@ -147,7 +147,7 @@ fn set_up_users(name: Str) -> Customer {
     _ = trainee.send(
       Server.training.set_note(mill.bale(sample), calls.Edit.of("", "{name}'s note"))
     )
-    buyer.send(Server.sessions.set_left_out(id, mill.number_of(sample), false))
+    mill.set_left_out(mill.number_of(sample), false)
     mill.record_change(sample, none, :poor, "{name}'s reasons")
     mill.set_reference(sample, :poor)
     if not is_closed { continue }

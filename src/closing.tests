@@ -88,7 +88,7 @@ test "nothing changes a closed course's results" {
 test "a closed course's key keeps the reference of a sample whose only number was left out" {
   play(() => {
     mill = graded_mill()
-    mill.meg.send(Server.sessions.set_left_out(mill.id, mill.number_of("Wet"), true))
+    mill.leave_out(mill.number_of("Wet"))
     mill.close()
     mill.set_reference("Wet", :reject)
     expect mill.key_row("Wet").reference is :poor
@@ -112,7 +112,7 @@ test "a closed course looks the same whatever was left out, and however its samp
   play(() => {
     mill = graded_mill()
     for i, number in [1, 2, 3].flat_map(session => mill.floor(session).numbers) {
-      mill.meg.send(Server.sessions.set_left_out(mill.id, number, left_out[i]))
+      mill.set_left_out(number, left_out[i])
     }
 
     mill.close()
@@ -145,7 +145,7 @@ test "a closed course looks the same whatever changes are recorded, corrected or
     }
 
     for i, number in [1, 2, 3, 4].flat_map(session => mill.floor(session).numbers) {
-      mill.meg.send(Server.sessions.set_left_out(mill.id, number, left_out[i]))
+      mill.set_left_out(number, left_out[i])
     }
 
     mill.lay_out(5, ["Cartons"])

@@ -7,6 +7,7 @@ import ./main { play }
 import ./mill { Mill, new_mill }
 import ./people { invited }
 import ./samples { add_sample }
+import ./screens { a4_width, column }
 
 with scenarios, test_tabs
 
@@ -76,7 +77,7 @@ fn shared_line(mill: Mill, trainee: TestClient, name: Str) -> List<Text> {
 }
 
 // The "Last time" column of the Trainees table, with its heading.
-fn column_of(mill: Mill) -> List<Text> {
+fn last_time_column(mill: Mill) -> List<Text> {
   tab = mill.meg.open_tab("/courses/{mill.id}/results")
   expect tab.texts(css(".standings th:nth-child(6)")) == ["Bales graded"]
   tab.texts(css(".standings tr > :nth-child(n + 7)"))
@@ -102,8 +103,8 @@ test "a report has last time under its figures, and a first course's has no such
 test "the class's table has each trainee's last time, unless nobody has one" {
   play(() => {
     (spring, summer) = spring_and_summer()
-    expect column_of(summer) == ["Last time", "Inconsistent 1.00", "–"]
-    expect column_of(spring) == []
+    expect last_time_column(summer) == ["Last time", "Inconsistent 1.00", "–"]
+    expect last_time_column(spring) == []
 
     tab = summer.meg.open_tab("/courses/{summer.id}/results")
     expect tab.texts(css(".group li")) == ["Ann", "Bo"] and tab.count(css(".map circle")) == 2
@@ -124,7 +125,7 @@ test "the table sorts by last time's verdict, and those who have none come last"
     tab = summer.meg.open_tab("/courses/{summer.id}/results")
     for order in ["Bo Ann Al", "Ann Bo Al"] {
       tab.click(css(".standings th:last-child button"))
-      expect tab.texts(css(".standings td:first-child")).join(" ") == order
+      expect column(tab, ".standings", 1).join(" ") == order
     }
   })
 }
@@ -221,11 +222,11 @@ test "a trainee sees a last time with another buyer, but no buyer sees a colleag
 
     from_summer = "Last time Summer, closed on Mar 2, 2027 On the mark Average gap 0.00 Lean Level"
     expect line_in(own_report(idas, idas.ann)) == [from_summer]
-    expect line_in(buyers_copy(idas, "Ann")) == [] and column_of(idas) == []
+    expect line_in(buyers_copy(idas, "Ann")) == [] and last_time_column(idas) == []
     expect line_in(own_report(fall, fall.ann))
       == ["Last time Ida's, closed on Mar 3, 2027 On the mark Average gap 0.00 Lean Level"]
     expect line_in(buyers_copy(fall, "Ann")) == [from_summer]
-    expect column_of(fall) == ["Last time", "On the mark 0.00"]
+    expect last_time_column(fall) == ["Last time", "On the mark 0.00"]
   })
 }
 
@@ -241,7 +242,7 @@ test "the line and the column fit on a phone and on paper, even with the longest
 
     (report, class) = (own_report(later, cy), later.meg.open_tab("/courses/{later.id}/results"))
     for (tab, part) in [(report, ".last-time"), (class, ".standings td:last-child")] {
-      for (width, is_printing) in [(320, false), (390, false), (844, false), (700, true)] {
+      for (width, is_printing) in [(320, false), (390, false), (844, false), (a4_width, true)] {
         tab.resize(width, 800)
         tab.set_printing(is_printing)
         expect tab.has_text(css(part), "Steady, but off the mark")

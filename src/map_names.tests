@@ -6,6 +6,7 @@ import ../share/grades { Grade }
 import ./account
 import ./main { play }
 import ./mill { Mill, new_mill }
+import ./screens { a4_width }
 import ./state { UserName }
 
 with scenarios, test_tabs
@@ -37,7 +38,7 @@ fn results_as(mill: Mill, anns: UserName, bos: UserName) -> BrowserTab {
 
 // On a phone, a wide screen and upright A4.
 fn check_names_are_inside(tab: BrowserTab) {
-  for (width, is_printing) in [(390, false), (1280, false), (700, true)] {
+  for (width, is_printing) in [(390, false), (1280, false), (a4_width, true)] {
     tab.resize(width, 800)
     tab.set_printing(is_printing)
     map = tab.bounding_box(css(".map"))

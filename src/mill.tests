@@ -93,6 +93,12 @@ pub fn Mill.hold_session(self, session: Int, names: [Str]) {
   @finish_session(session)
 }
 
+pub fn Mill.set_left_out(self, number: Number, is_left_out: Bool) {
+  @meg.send(Server.sessions.set_left_out(@id, number, is_left_out))
+}
+
+pub fn Mill.leave_out(self, number: Number) { @set_left_out(number, true) }
+
 pub fn Mill.bale(self, name: Str) -> BaleId { BaleId { course_id: @id, number: @number_of(name) } }
 
 pub fn Mill.grade(self, trainee: TestClient, grades: [(Str, Grade)]) {

@@ -6,16 +6,12 @@ import ../share/grades { Grade }
 import ./mill { Mill, closed_class, new_mill, shelf }
 import ./people { invited }
 import ./samples { add_sample }
+import ./screens { a4_width, column, print }
 import ./training { BaleId }
 import ./courses
 import ./laying_out
-import ./sessions
 
 with scenarios, test_tabs
-
-fn names_in(tab: BrowserTab, table: Str) -> List<Text> {
-  tab.texts(css("{table} tbody td:first-child"))
-}
 
 test "the class's results are in pages on the screen, and whole on paper" {
   set_time_limit(2m)
@@ -23,11 +19,11 @@ test "the class's results are in pages on the screen, and whole on paper" {
     mill = closed_class(28, 27)
     tab = mill.meg.open_tab("/courses/{mill.id}/results")
     tab.resize(each(1280, 390), 800)
-    expect names_in(tab, ".tallies").size == 25 and names_in(tab, ".standings").size == 25
+    expect column(tab, ".tallies", 1).size == 25 and column(tab, ".standings", 1).size == 25
     expect tab.has_text(css("main"), "1–25 of 28") and tab.has_text(css("main"), "1–25 of 27")
 
     tab.set_printing(true)
-    expect names_in(tab, ".tallies").size == 28 and names_in(tab, ".standings").size == 27
+    expect column(tab, ".tallies", 1).size == 28 and column(tab, ".standings", 1).size == 27
     expect not tab.has_text(css("main"), "1–25")
   })
 }
@@ -66,9 +62,9 @@ test "paper has each row of any table once in each part, whatever was done to it
 }
 
 fn check_paper(tab: BrowserTab, listing: Listing) {
-  on_screen = names_in(tab, listing.section)
+  on_screen = column(tab, listing.section, 1)
   tab.set_printing(true)
-  printed = names_in(tab, listing.section)
+  printed = column(tab, listing.section, 1)
   expect printed.size == listing.row_count * listing.parts
   on_paper = printed[..listing.row_count]
   expect Set.of(on_paper).size == on_paper.size
@@ -78,7 +74,7 @@ fn check_paper(tab: BrowserTab, listing: Listing) {
   expect tab.texts(css("main select, main nav")).is_empty()
 
   tab.set_printing(false)
-  expect names_in(tab, listing.section) == on_screen
+  expect column(tab, listing.section, 1) == on_screen
 }
 
 fn take_step(tab: BrowserTab, section: Str, step: TableStep) {
@@ -97,9 +93,9 @@ test "Rows per page stays once it has put every row on one page, but isn't print
     mill = closed_class(53, 2)
     tab = mill.meg.open_tab("/courses/{mill.id}/results")
     tab.type(css(".tallies select"), "100")
-    expect names_in(tab, ".tallies").size == 53 and tab.has_text(css(".tallies"), "Rows per page")
+    expect column(tab, ".tallies", 1).size == 53 and tab.has_text(css(".tallies"), "Rows per page")
     tab.set_printing(true)
-    expect names_in(tab, ".tallies").size == 53 and not tab.has_text(css("main"), "Rows per page")
+    expect column(tab, ".tallies", 1).size == 53 and not tab.has_text(css("main"), "Rows per page")
 
     tab.set_printing(false)
     tab.type(css(".tallies select"), "25")
@@ -112,7 +108,7 @@ const page_sizes = [10, 25, 50, 100]
 fn check_page_size(tab: BrowserTab, section: Str, size: Int, row_count: Int) {
   expect tab.has_text(css(section), "Rows per page")
   expect tab.value(css("{section} .screen-only:not(:has(table)) select")) == "{size}"
-  expect names_in(tab, section).size == min(size, row_count)
+  expect column(tab, section, 1).size == min(size, row_count)
 }
 
 test "in every table, any size can be picked after any other" {
@@ -162,13 +158,6 @@ test "a table with no rows still says so" {
 
 // ## Wide tables
 
-const a4_width = 700  // upright, and inside its margins
-
-fn print(tab: BrowserTab) {
-  tab.resize(a4_width, 1000)
-  tab.set_printing(true)
-}
-
 // A cell's text, with the first cell of its row and the heading of its column.
 data Cell { row: Text, column: Text, text: Text }
 
@@ -186,8 +175,8 @@ fn cells_in(tab: BrowserTab, section: Str) -> List<Cell> {
   cells.filter_map(((text, box)) => {
     if text.is_empty() or box.x + box.width > page.x + page.width + 0.5 { return none }
     row = try names.first_where(it => (it.1.y - box.y).abs() < 1.0)
-    column = try headings.last_where(it => (it.1.x - box.x).abs() < 1.0 and it.1.y < box.y)
-    Cell { row: row.0, column: column.0, text }
+    heading = try headings.last_where(it => (it.1.x - box.x).abs() < 1.0 and it.1.y < box.y)
+    Cell { row: row.0, column: heading.0, text }
   })
 }
 
@@ -284,9 +273,7 @@ test "no cell of any table is off the paper or cut short, even with the longest 
     _ = add_sample(mill.meg, word.repeat(16), :fair, word.repeat(100))
     for i in shelf.size + 1..size { _ = add_sample(mill.meg, "Sample {i}", :fair) }
     _ = hold_sessions(mill, size)
-    for number in mill.floor(size).numbers {
-      mill.meg.send(Server.sessions.set_left_out(mill.id, number, true))
-    }
+    for number in mill.floor(size).numbers { mill.leave_out(number) }
 
     mill.close()
     mill.record_change(word.repeat(16), none, :poor, word.repeat(100))

@@ -8,6 +8,7 @@ import ./main { play }
 import ./mill { Mill, damp_mill, graded_mill, mill_where_ann_gave, new_mill }
 import ./people { invited }
 import ./samples { SampleDetails, add_sample }
+import ./screens { a4_width, column }
 import ./training
 import ./sessions
 
@@ -62,8 +63,8 @@ fn check_anns_report(mill: Mill, verdict: Str, figures: [Text]) {
 fn check_anns_results(mill: Mill, verdict: Str, figures: [Text]) {
   check_anns_report(mill, verdict, figures)
   megs = mill.meg.open_tab("/courses/{mill.id}/results")
-  expect column(megs, "standings", 2)[0] == verdict
-  expect [3, 4, 5].map(position => copy column(megs, "standings", position)[0]) == figures
+  expect column(megs, ".standings", 2)[0] == verdict
+  expect [3, 4, 5].map(position => copy column(megs, ".standings", position)[0]) == figures
   height = megs.attribute(css(".map circle"), "cy")?.to_float() else panic("she has a dot")
   line = megs.attribute(css(".map rect.verdict-strict"), "y")?.to_float() else panic("it's drawn")
   expect (height <= line) == (verdict == "Inconsistent")
@@ -155,15 +156,15 @@ test "the buyer closes a course, and sees who is strict and who is inconsistent"
     expect tab.texts(css(".map .name")) == ["Ann", "Bo"]
     expect dot(tab, "strict") == (118.0, 270.0) and dot(tab, "inconsistent") == (167.0, 62.0)
 
-    expect column(tab, "standings", 3) == ["4 of 4", "0 of 2", "–"]
-    expect column(tab, "standings", 4) == ["0.00", "1.50", "–"]
-    expect column(tab, "standings", 5) == ["0.83 below", "0.50 below", "–"]
-    expect column(tab, "standings", 6) == ["6", "6", "0"]
+    expect column(tab, ".standings", 3) == ["4 of 4", "0 of 2", "–"]
+    expect column(tab, ".standings", 4) == ["0.00", "1.50", "–"]
+    expect column(tab, ".standings", 5) == ["0.83 below", "0.50 below", "–"]
+    expect column(tab, ".standings", 6) == ["6", "6", "0"]
 
-    expect column(tab, "tallies", 1)
+    expect column(tab, ".tallies", 1)
       == ["Cartons Mostly graded lower", "News Mostly graded lower", "Office", "Wet"]
-    expect column(tab, "tallies", 2) == ["B", "C", "A", "D"]
-    expect column(tab, "tallies", 3) == ["2", "3", "1", "1"]
+    expect column(tab, ".tallies", 2) == ["B", "C", "A", "D"]
+    expect column(tab, ".tallies", 3) == ["2", "3", "1", "1"]
     expect tab.texts(css(".counts span"))
       == ["A×1", "C×3", "B×1", "C×1", "D×3", "A×1", "E×1", "D×1"]
 
@@ -202,7 +203,7 @@ test "any badge after a sample's name is level with it or under it, and never to
 
     for address in ["/courses/{mill.id}/results", "/samples"] {
       tab = mill.meg.open_tab(address)
-      for width in [1280, 700, 390] {
+      for width in [1280, a4_width, 390] {
         tab.resize(width, 800)
         badges = tab.bounding_boxes(css("td:first-child .badge"))
         names = tab.bounding_boxes(css("td:first-child :has(+ .badge)"))
@@ -367,10 +368,10 @@ test "a trainee who rightly grades a damp sample lower is on the mark once that'
     expect anns.has_text(css(".method"), "Pairs are made only within a stage")
 
     megs = mill.meg.open_tab("/courses/{mill.id}/results")
-    expect column(megs, "tallies", 1)
+    expect column(megs, ".tallies", 1)
       == ["Cartons · from session 1", "Cartons · from session 3", "News"]
-    expect column(megs, "tallies", 2) == ["B", "D", "C"]
-    expect column(megs, "tallies", 3) == ["2", "2", "2"]
+    expect column(megs, ".tallies", 2) == ["B", "D", "C"]
+    expect column(megs, ".tallies", 3) == ["2", "2", "2"]
     expect megs.texts(css(".counts span")) == ["B×4", "B×2", "D×2", "C×4"]
   })
 }
@@ -392,10 +393,10 @@ test "someone who misses a change is off the mark, and one grade in each stage g
     megs.click("Close course")
     expect megs.is_visible("There will be no verdict for Cy, who graded no sample twice.")
     megs.click("Close and reveal")
-    expect column(megs, "standings", 2)
+    expect column(megs, ".standings", 2)
       == ["On the mark", "Steady, but off the mark", "No repeats graded"]
-    expect column(megs, "standings", 4) == ["0.00", "0.00", "–"]
-    expect column(megs, "standings", 5) == ["Level", "0.67 above", "Level"]
+    expect column(megs, ".standings", 4) == ["0.00", "0.00", "–"]
+    expect column(megs, ".standings", 5) == ["Level", "0.67 above", "Level"]
   })
 }
 
@@ -433,9 +434,7 @@ test "stages are labeled by their first session that counts, and the table has t
     _ = add_sample(mill.meg, lookalike, :prime)
     for session in 1..=11 {
       mill.hold_session(session, if session == 1 { ["Wet", lookalike] } else { ["Wet"] })
-      if session is 1 | 9 {
-        mill.meg.send(Server.sessions.set_left_out(mill.id, mill.number_of("Wet"), true))
-      }
+      if session is 1 | 9 { mill.leave_out(mill.number_of("Wet")) }
     }
 
     mill.record_change("Wet", 9, :reject)
@@ -445,13 +444,9 @@ test "stages are labeled by their first session that counts, and the table has t
     expect mill.ann.open_tab("/training/{mill.id}").texts(css(".samples h3")) == labels
 
     megs = mill.meg.open_tab("/courses/{mill.id}/results")
-    expect column(megs, "tallies", 1) == labels
-    expect column(megs, "tallies", 2) == ["D", "E", "C", "A"]
+    expect column(megs, ".tallies", 1) == labels
+    expect column(megs, ".tallies", 2) == ["D", "E", "C", "A"]
   })
-}
-
-fn column(tab: BrowserTab, table: Str, position: Int) -> List<Text> {
-  tab.texts(css(".{table} tbody td:nth-child({position})"))
 }
 
 fn dot(tab: BrowserTab, verdict: Str) -> (F64?, F64?) {

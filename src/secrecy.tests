@@ -12,7 +12,6 @@ import ./samples { SampleDetails }
 import ./stages { NewChange }
 import ./training { BaleId }
 import ./courses
-import ./sessions
 
 with scenarios
 
@@ -94,7 +93,7 @@ test "nobody but the buyer can tell of a change, even after closing if its stage
     for outsider in [copy mill.ann, admin] { try_the_rest(mill, outsider) }
 
     mill.finish_session(3)
-    mill.meg.send(Server.sessions.set_left_out(mill.id, mill.number_of("Cartons"), true))
+    mill.leave_out(mill.number_of("Cartons"))
     mill.close()
     report = mill.ann.send(Server.results.mine(mill.id))
     expect report.samples.map(it => (copy it.name, it.from_session, it.reference, copy it.reasons))

@@ -5,6 +5,7 @@ import ./courses
 import ./main { play }
 import ./mill { new_mill, shelf }
 import ./samples
+import ./screens { column }
 
 with scenarios
 
@@ -99,10 +100,10 @@ test "a buyer lays out a session with a repeat, opens it and finishes it" with t
     mill.start_session(1, ["News", "Wet"])
     (first, tab) = (mill.number_of("News"), mill.meg.open_tab("/courses/{mill.id}"))
     tab.click("Lay out session 2")
-    expect tab.texts(css("tbody td:nth-child(3)")) == ["0", "1", "0", "1"]
+    expect column(tab, "main", 3) == ["0", "1", "0", "1"]
     for name in ["News", "Office", "Cartons", "Wet"] { tab.click("Lay out {name}") }
     tab.click("Put back Wet")
-    expect tab.texts(css("tbody td:first-child")) == ["Wet"]
+    expect column(tab, "main", 1) == ["Wet"]
     expect tab.is_visible("3 bales: 1 repeat, 2 new") and tab.is_disabled("Open for grading")
     expect tab.texts(css(".floor .tag")) == mill.floor(2).numbers.map(number => "{number}")
     news = css(".floor li", showing: "{mill.number_of("News")}")
@@ -150,11 +151,11 @@ test "a sample isn't a repeat while its only earlier number is left out" with te
     mill.start_session(1, ["News", "Cartons"])
     mill.finish_session(1)
     first = mill.number_of("News")
-    mill.meg.send(Server.sessions.set_left_out(mill.id, first, true))
+    mill.leave_out(first)
 
     tab = mill.meg.open_tab("/courses/{mill.id}/sessions/2")
-    expect tab.texts(css("tbody td:first-child")) == ["Cartons", "News", "Office", "Wet"]
-    expect tab.texts(css("tbody td:nth-child(3)")) == ["1", "0", "0", "0"]
+    expect column(tab, "main", 1) == ["Cartons", "News", "Office", "Wet"]
+    expect column(tab, "main", 3) == ["1", "0", "0", "0"]
     tab.type("Repeats", "2")
     tab.type("New", "0")
     tab.click("Pick for me")
@@ -165,7 +166,7 @@ test "a sample isn't a repeat while its only earlier number is left out" with te
     expect tab.is_visible("2 bales: 1 repeat, 1 new")
     expect tab.has_text(news, "Counts as new · {first} in session 1 was left out")
 
-    mill.meg.send(Server.sessions.set_left_out(mill.id, first, false))
+    mill.set_left_out(first, false)
     expect becomes_true(15s, () => tab.is_visible("2 bales: 2 repeats, 0 new"))
     expect tab.has_text(news, "Repeat of {first} in session 1")
       and not tab.has_text(news, "left out")
@@ -195,7 +196,7 @@ test "every screen counts a sample's earlier numbers, apart from those that are 
       if outing is :counted {
         counted.push("{number} in session {session}")
       } else {
-        mill.meg.send(Server.sessions.set_left_out(mill.id, number, true))
+        mill.leave_out(number)
         left_out.push("{number} in session {session}")
       }
     }
@@ -208,7 +209,7 @@ test "every screen counts a sample's earlier numbers, apart from those that are 
     expect tab.count(css(".key .tag")) == 3 + counted.size + left_out.size
 
     tab.click("Lay out session 4")
-    expect tab.texts(css("tbody td:nth-child(3)")) == ["0", "{counted.size}", "0", "3"]
+    expect column(tab, "main", 3) == ["0", "{counted.size}", "0", "3"]
     tab.type("New", "0")
     tab.click("Pick for me")
     expect tab.texts(css(".floor b")).has("News") == not counted.is_empty()
@@ -241,13 +242,13 @@ test "the buyer watches grades come in, and is warned if someone hasn't finished
     tab = mill.meg.open_tab("/courses/{mill.id}/sessions/2")
     mill.grade(mill.ann, [("News", :good), ("Wet", :poor)])
     mill.grade(mill.bo, [("Wet", :reject)])
-    expect becomes_true(15s, () => tab.texts(css("tbody td:nth-child(2)")) == ["2 of 2", "1 of 2"])
+    expect becomes_true(15s, () => column(tab, "main", 2) == ["2 of 2", "1 of 2"])
 
     (news, wet) = if mill.number_of("News") < mill.number_of("Wet") { (3, 4) } else { (4, 3) }
-    expect tab.texts(css("tbody td:nth-child({news})")) == ["✓", "–"] and not tab.is_visible("News")
+    expect column(tab, "main", news) == ["✓", "–"] and not tab.is_visible("News")
     tab.click("Show the grades")
-    expect tab.texts(css("tbody td:nth-child({news})")) == ["B", "–"]
-    expect tab.texts(css("tbody td:nth-child({wet})")) == ["D", "E"]
+    expect column(tab, "main", news) == ["B", "–"]
+    expect column(tab, "main", wet) == ["D", "E"]
 
     tab.click("Finish session")
     expect tab.is_visible("There are still bales to be graded by Bo.")

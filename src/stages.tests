@@ -8,6 +8,7 @@ import ./mill { Mill, damp_mill, new_mill, shelf }
 import ./people { invited }
 import ./results
 import ./samples { SampleDetails }
+import ./screens { column }
 import ./sessions
 
 with scenarios
@@ -214,16 +215,16 @@ test "a bale that's laid out keeps its number, and is new once its sample has ch
     expect becomes_true(15s, () => tab.is_visible("1 bale: 0 repeats, 1 new"))
     expect tab.texts(css(".floor .tag, .floor small, .floor .grade"))
       == ["{second}", "Counts as new · The sample has changed since {first} in session 1", "C"]
-    expect tab.texts(css("tbody td:first-child")) == ["News", "Office", "Wet"]
+    expect column(tab, "main", 1) == ["News", "Office", "Wet"]
 
     key = mill.meg.open_tab("/courses/{mill.id}")
     key.click("Show the key")
     expect key.texts(css(".key tbody td")) == ["Cartons", "B", "{first}", "News", "C", "{news}"]
 
     tab.click("Put back Cartons")
-    expect tab.texts(css("tbody td:first-child")) == ["Cartons", "News", "Office", "Wet"]
+    expect column(tab, "main", 1) == ["Cartons", "News", "Office", "Wet"]
     expect tab.texts(css("tbody .grade")) == ["C", "C", "A", "D"]
-    expect tab.texts(css("tbody td:nth-child(3)")) == ["0", "1", "0", "0"]
+    expect column(tab, "main", 3) == ["0", "1", "0", "0"]
     tab.type("Repeats", "2")
     tab.type("New", "0")
     tab.click("Pick for me")
@@ -236,7 +237,7 @@ test "the key has a row for each stage, and a bale's row names every earlier num
   play(() => {
     mill = mill_after(4)
     numbers = mill.key_row("Cartons").showings.map(showing => "{showing.number}")
-    mill.meg.send(Server.sessions.set_left_out(mill.id, mill.floor(1).numbers[0], true))
+    mill.leave_out(mill.floor(1).numbers[0])
     mill.record_change("Cartons", 3, :poor)
 
     tab = mill.meg.open_tab("/courses/{mill.id}")

@@ -68,10 +68,6 @@ fn warnings_in(mill: Mill) -> List<Text> {
   })
 }
 
-fn leave_out(mill: Mill, session: Int) {
-  mill.meg.send(Server.sessions.set_left_out(mill.id, mill.floor(session).numbers[0], true))
-}
-
 test "there's a warning only while the later session is finished and the course is open" {
   play(() => {
     class = class_that_gave(["C C C C C"])
@@ -101,7 +97,7 @@ test "a warning goes with a recorded change, a left-out number or one of those w
     closing = Server.closing.close(Seen.of(mill.meg.send(Server.closing.readiness(mill.id))))
     match remedy {
       :record_change => mill.record_change("News", 2, :poor)
-      :leave_out(session) => leave_out(mill, session)
+      :leave_out(session) => mill.leave_out(mill.floor(session).numbers[0])
       :take_off => mill.meg.send(Server.courses.unenroll(mill.id, mill.trainee_id("Cy")))
     }
 
@@ -126,7 +122,7 @@ test "successive numbers are compared, passing over one that's left out" {
   play(() => {
     mill = class_that_gave(["C C C C C", "D D D C C", "D D D D D", "B B C C D"]).mill
     expect warnings_in(mill) == ["News 1-2 lower 3/5", "News 3-4 higher 4/5"]
-    leave_out(mill, 2)
+    mill.leave_out(mill.floor(2).numbers[0])
     expect warnings_in(mill) == ["News 1-3 lower 5/5", "News 3-4 higher 4/5"]
     mill.record_change("News", 2, :poor)
     expect warnings_in(mill) == ["News 3-4 higher 4/5"]
@@ -173,7 +169,7 @@ test "closing asks again if the count of warnings has changed, and then goes ahe
     tab.click("Close course")
     expect tab.has_text(css("dialog"), "2 warnings that")
 
-    leave_out(mill, 3)
+    mill.leave_out(mill.floor(3).numbers[0])
     wait(each(0s, 15s))
     tab.click("Close and reveal")
     expect tab.has_text(css("body"), "changed since") and tab.has_text(css("dialog"), one_warning)
