@@ -1,7 +1,6 @@
 import server/access_test { Customer }
 import server/scenarios { TestClient, anonymous }
 import server/two_worlds
-import ../share/grades { Grade }
 import ./account { joined, signed_in }
 import ./main { play }
 import ./mill { Mill }
@@ -101,14 +100,10 @@ fn add_course_with_warning(buyer: TestClient, name: Str, sample: Str) -> List<Te
   for (_, trainee_id) in class { buyer.send(Server.courses.enroll(id, trainee_id)) }
 
   mill = Mill { meg: copy buyer, ann: copy class[0].0, bo: copy class[1].0, id }
-  for session in [1, 2] {
-    mill.start_session(session, [sample])
-    for (trainee, _) in class { mill.grade(trainee, [(sample, Grade.all[session])]) }
-    mill.finish_session(session)
-  }
-
+  trainees = class.map(it => copy it.0)
+  mill.hold_sessions(trainees, ["{sample}: BC BC BC"])
   expect buyer.send(Server.warnings.list(id)).size == 1
-  class.map(it => copy it.0)
+  trainees
 }
 
 // A customer is a buyer and her trainee, with one course closed and one under way. A third has a

@@ -1,7 +1,6 @@
 // How each trainee did last time. The figures are worked out by hand.
 import test_tabs { BrowserTab, css }
 import server/scenarios { TestClient, wait }
-import ../share/grades { Grade }
 import ./courses
 import ./main { play }
 import ./mill { Mill, new_mill }
@@ -11,32 +10,17 @@ import ./screens { a4_width, column }
 
 with scenarios, test_tabs
 
-// What a trainee gives each of these samples in a course's first session, and then in its second.
-// Cartons has reference B, News has C and Office has A.
+// What one trainee gives in a course of two sessions. Cartons is B, News is C and Office is A.
+const wavering: List<Text> = ["Cartons: BD", "News: CC", "Office: --"]
+const exact: List<Text> = ["Cartons: BB", "News: CC", "Office: AA"]
+const strict: List<Text> = ["Cartons: CC", "News: DD", "Office: BB"]
+const generous: List<Text> = ["Cartons: AA", "News: BB", "Office: --"]
+const one_bale: List<Text> = ["Cartons: B-", "News: --", "Office: --"]
 const names: [Str] = ["Cartons", "News", "Office"]
-const wavering = "BD CC --"
-const exact = "BB CC AA"
-const strict = "CC DD BB"
-const generous = "AA BB --"
-const one_bale = "B- -- --"
-
-fn hold_sessions(mill: Mill, sheets: [(TestClient, Str)]) {
-  for held in 0..2 {
-    mill.start_session(held + 1, names)
-    for (trainee, sheet) in sheets {
-      for i, letters in sheet.words().list() {
-        grade = Grade.all.first_where(it => it.letter == letters[held..held + 1]) else continue
-        mill.grade(trainee, [(names[i], grade)])
-      }
-    }
-
-    mill.finish_session(held + 1)
-  }
-}
 
 // Holds its sessions and closes it. A day then passes, so the first to close does so on March 1.
-fn run_course(mill: Mill, sheets: [(TestClient, Str)]) {
-  hold_sessions(mill, sheets)
+fn run_course(mill: Mill, trainees: [TestClient], rows: [Text]) {
+  mill.hold_sessions(trainees, rows)
   mill.close()
   wait(24h)
 }
@@ -46,11 +30,11 @@ fn spring_and_summer() -> (Mill, Mill) {
   spring = new_mill()
   (ann_id, bo_id) = (spring.trainee_id("Ann"), spring.trainee_id("Bo"))
   spring.meg.send(Server.courses.unenroll(spring.id, bo_id))
-  run_course(spring, [(spring.ann, wavering)])
+  run_course(spring, [spring.ann], wavering)
 
   summer = spring.another_course("Summer", ann_id)
   summer.meg.send(Server.courses.enroll(summer.id, bo_id))
-  run_course(summer, [(summer.ann, exact), (summer.bo, strict)])
+  run_course(summer, summer.class, ["Cartons: BB CC", "News: CC DD", "Office: AA BB"])
   (spring, summer)
 }
 
@@ -115,13 +99,13 @@ test "the class's table has each trainee's last time, unless nobody has one" {
 test "the table sorts by last time's verdict, and those who have none come last" {
   play(() => {
     spring = new_mill()
-    run_course(spring, [(spring.ann, wavering), (spring.bo, exact)])
+    run_course(spring, spring.class, ["Cartons: BD BB", "News: CC CC", "Office: -- AA"])
     summer = spring.another_course("Summer", invited("Al").1)
     for name in ["Ann", "Bo"] {
       summer.meg.send(Server.courses.enroll(summer.id, spring.trainee_id(name)))
     }
 
-    run_course(summer, [])
+    run_course(summer, [], names.map(name => "{name}: --"))
     tab = summer.meg.open_tab("/courses/{summer.id}/results")
     for order in ["Bo Ann Al", "Ann Bo Al"] {
       tab.click(css(".standings th:last-child button"))
@@ -134,7 +118,7 @@ test "a third course has the second as last time, and the second still has the f
   play(() => {
     summer = spring_and_summer().1
     fall = summer.another_course("Fall", summer.trainee_id("Ann"))
-    run_course(fall, [(fall.ann, strict)])
+    run_course(fall, [fall.ann], strict)
     expect verdict_and_figures(own_report(fall, fall.ann))[0] == "Steadily too strict"
     expect shared_line(fall, fall.ann, "Ann")
       == ["Last time Summer, closed on Mar 2, 2027 On the mark Average gap 0.00 Lean Level"]
@@ -146,11 +130,11 @@ test "a course that gave no verdict has a last time, and is passed over afterwar
   play(() => {
     (spring, (cy, cy_id)) = (new_mill(), invited("Cy"))
     spring.meg.send(Server.courses.enroll(spring.id, cy_id))
-    run_course(spring, [(cy, generous)])
+    run_course(spring, [cy], generous)
     summer = spring.another_course("Summer", cy_id)
-    run_course(summer, [(cy, one_bale)])
+    run_course(summer, [cy], one_bale)
     fall = spring.another_course("Fall", cy_id)
-    run_course(fall, [(cy, exact)])
+    run_course(fall, [cy], exact)
 
     expect verdict_and_figures(own_report(summer, cy))[0] == "No repeats graded"
     for course in [summer, fall] {
@@ -166,9 +150,9 @@ test "last time goes by when courses closed, and not by when they were started" 
     (mill, (ed, ed_id)) = (new_mill(), invited("Ed"))
     late = Mill { ..mill, id: mill.meg.send(Server.courses.add("Late")) }
     early = mill.another_course("Early", ed_id)
-    run_course(early, [(ed, strict)])
+    run_course(early, [ed], strict)
     mill.meg.send(Server.courses.enroll(late.id, ed_id))
-    run_course(late, [(ed, exact)])
+    run_course(late, [ed], exact)
 
     expect shared_line(late, ed, "Ed") == [
       "Last time Early, closed on Mar 1, 2027 Steadily too strict Average gap 0.00 Lean 1.00 below",
@@ -190,7 +174,7 @@ test "a sealed report has last time, and nothing of that course's samples" {
   play(() => {
     summer = spring_and_summer().1
     fall = summer.another_course("Fall", summer.trainee_id("Ann"))
-    hold_sessions(fall, [(fall.ann, strict)])
+    fall.hold_sessions([fall.ann], strict)
     anns = own_report(summer, summer.ann)
     expect anns.has_text(css(".alert"), "are sealed") and line_in(anns) == [anns_spring]
     expect names.all(name => not anns.received_text().contains(name))
@@ -201,11 +185,11 @@ test "a course that someone was taken off isn't their last time, though their gr
   play(() => {
     spring = new_mill()
     ann_id = spring.trainee_id("Ann")
-    hold_sessions(spring, [(spring.ann, wavering)])
+    spring.hold_sessions([spring.ann], wavering)
     spring.meg.send(Server.courses.unenroll(spring.id, ann_id))
     spring.close()
     summer = spring.another_course("Summer", ann_id)
-    run_course(summer, [(summer.ann, exact)])
+    run_course(summer, [summer.ann], exact)
     expect shared_line(summer, summer.ann, "Ann") == []
   })
 }
@@ -216,9 +200,9 @@ test "a trainee sees a last time with another buyer, but no buyer sees a colleag
     ann_id = summer.trainee_id("Ann")
     idas = Mill { ..summer, meg: invited("Ida", :buyer).0 }.another_course("Ida's", ann_id)
     for name in names { _ = add_sample(idas.meg, name, :fair) }
-    run_course(idas, [(idas.ann, "CC CC CC")])
+    run_course(idas, [idas.ann], names.map(name => "{name}: CC"))
     fall = summer.another_course("Fall", ann_id)
-    run_course(fall, [(fall.ann, strict)])
+    run_course(fall, [fall.ann], strict)
 
     from_summer = "Last time Summer, closed on Mar 2, 2027 On the mark Average gap 0.00 Lean Level"
     expect line_in(own_report(idas, idas.ann)) == [from_summer]
@@ -236,9 +220,9 @@ test "the line and the column fit on a phone and on paper, even with the longest
   play(() => {
     (mill, (cy, cy_id)) = (new_mill(), invited("Cy {"w".repeat(97)}"))
     earlier = mill.another_course("W".repeat(80), cy_id)
-    run_course(earlier, [(cy, "AA DD --")])
+    run_course(earlier, [cy], ["Cartons: AA", "News: DD", "Office: --"])
     later = mill.another_course("Summer", cy_id)
-    run_course(later, [(cy, wavering)])
+    run_course(later, [cy], wavering)
 
     (report, class) = (own_report(later, cy), later.meg.open_tab("/courses/{later.id}/results"))
     for (tab, part) in [(report, ".last-time"), (class, ".standings td:last-child")] {

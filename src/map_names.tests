@@ -5,23 +5,18 @@ import server/scenarios
 import ../share/grades { Grade }
 import ./account
 import ./main { play }
-import ./mill { Mill, new_mill }
+import ./mill { Mill, mill_that_gave }
 import ./screens { a4_width }
 import ./state { UserName }
 
 with scenarios, test_tabs
 
-// Three samples have one reference, and each was out twice. Each trainee always gave one grade.
-fn closed_mill(reference: Grade, anns: Grade, bos: Grade) -> Mill {
-  (mill, samples) = (new_mill(), ["Cartons", "News", "Office"])
-  for sample in samples { mill.set_reference(sample, reference) }
-  for session in [1, 2] {
-    mill.start_session(session, samples)
-    mill.grade(mill.ann, samples.map(sample => (sample, anns)))
-    mill.grade(mill.bo, samples.map(sample => (sample, bos)))
-    mill.finish_session(session)
-  }
-
+// A closed course in which three samples have one reference, and each was out twice. `words` has
+// what Ann and Bo gave every one of them.
+fn steady_pair(reference: Grade, words: Str) -> Mill {
+  samples = ["Cartons", "News", "Office"]
+  mill = mill_that_gave(samples.map(name => "{name}: {words}"))
+  for name in samples { mill.set_reference(name, reference) }
   mill.close()
   mill
 }
@@ -52,10 +47,10 @@ fn check_names_are_inside(tab: BrowserTab) {
 }
 
 test "a long name near either edge is whole and inside the map" {
-  (reference, grade) = each((Grade.good, Grade.poor), (Grade.poor, Grade.good))
+  (reference, words) = each((Grade.good, "DD BB"), (Grade.poor, "BB DD"))
   play(() => {
     long = "María José Rodríguez de la Fuente"
-    tab = results_as(closed_mill(reference, grade, reference), long, "María López")
+    tab = results_as(steady_pair(reference, words), long, "María López")
     expect tab.texts(css(".map .name")) == [long, "María López"]
     check_names_are_inside(tab)
   })
@@ -74,11 +69,11 @@ fn jo(letter: Str, length: Length) -> UserName {
 test "any name is whole, inside the map and clear of the other, or else is left off and counted" {
   set_time_limit(3m)
 
-  // The reference, Ann's grade and Bo's. Her dot is at either edge, or on his in the middle.
-  grades: [Grade; 3] = each([:prime, :reject, :fair], [:poor, :good, :good], [:fair, :fair, :fair])
+  // Ann's dot is at either edge, or on Bo's in the middle.
+  (reference, words) = each((Grade.prime, "EE CC"), (Grade.poor, "BB BB"), (Grade.fair, "CC CC"))
   length: Length = each(1, 28, 45, 97)
   play(() => {
-    mill = closed_mill(grades[0], grades[1], grades[2])
+    mill = steady_pair(reference, words)
     for letter in letters {
       // There's always room for Bo's, which has 20 characters.
       (anns, bos) = (jo(letter, length), jo(letter, 17))

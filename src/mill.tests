@@ -1,21 +1,27 @@
 // A small mill for scenes to start from.
 import calls { Edit, Seen }
 import server/scenarios { TestClient }
-import ../share/grades { Grade }
+import ../share/grades { Grade, grade_of }
 import ../share/session_ids { SessionId }
 import ./closing
 import ./courses
 import ./laying_out { KeyRow }
 import ./people { invited }
 import ./samples { ListedSample, SampleDetails, add_sample }
-import ./scoring { read_sheet }
 import ./sessions { Floor }
 import ./stages { NewChange }
 import ./state { Note, Number, Title }
 import ./training { BaleId }
 
-// Meg is a senior buyer, and Ann and Bo are on her course, whose id is `id`.
-pub data Mill { meg: TestClient, ann: TestClient, bo: TestClient, id: Text }
+// Meg is a senior buyer, and Ann and Bo are on her course, whose id is `id`. `class` has those two,
+// and then anyone whom `mill_that_gave` added.
+pub data Mill {
+  meg: TestClient,
+  ann: TestClient,
+  bo: TestClient,
+  id: Text,
+  class: List<TestClient> = [],
+}
 
 pub const shelf: List<(Text, Grade)> = [
   ("Cartons", :good), ("News", :fair), ("Office", :prime), ("Wet", :poor),
@@ -29,7 +35,24 @@ pub fn new_mill() -> Mill {
 
   id = meg.send(Server.courses.add("Spring"))
   for trainee_id in [ann_id, bo_id] { meg.send(Server.courses.enroll(id, trainee_id)) }
-  Mill { meg, ann, bo, id }
+  Mill { class: [copy ann, copy bo], meg, ann, bo, id }
+}
+
+// Invites a trainee, and puts them on the course.
+pub fn Mill.add_trainee(self, name: Str) -> TestClient {
+  (trainee, id) = invited(name)
+  @meg.send(Server.courses.enroll(@id, id))
+  trainee
+}
+
+// Adds samples with reference C, from "Sample 4" on, until Meg has this many.
+pub fn Mill.stock_up_to(self, count: Int) {
+  for i in @sample_names().size..count { _ = add_sample(@meg, "Sample {i}", :fair) }
+}
+
+// Oldest first.
+pub fn Mill.sample_names(self) -> List<Text> {
+  @meg.send(Server.samples.list()).map(it => Text(it.details.name))
 }
 
 // Another of Meg's courses, which has just this trainee.
@@ -48,14 +71,17 @@ pub fn Mill.key_row(self, name: Str) -> KeyRow {
   copy (@key_rows(name).last() else panic("there's no {name}"))
 }
 
+pub fn Mill.number_of(self, name: Str) -> Number { latest_number(@key_rows(name), name) }
+
 // The number that a sample was last given.
-pub fn Mill.number_of(self, name: Str) -> Number {
-  showings = @key_rows(name).flat_map(row => copy row.showings)
+fn latest_number(key: [KeyRow], name: Str) -> Number {
+  showings = key.filter(row => row.name == name).flat_map(row => copy row.showings)
   showings.last()?.number else panic("{name} hasn't been laid out")
 }
 
-pub fn Mill.lay_out(self, session: Int, names: [Str]) {
-  @meg.send(Server.laying_out.add(@id, session, names.map(name => copy @key_row(name).sample_id)))
+pub fn Mill.lay_out(self, session: Int, names: [Text]) {
+  ids = Map.of(@meg.send(Server.samples.list()), it => (Text(it.details.name), copy it.id))
+  @meg.send(Server.laying_out.add(@id, session, names.map(name => copy ids[name])))
 }
 
 pub fn Mill.floor(self, session: Int) -> Floor {
@@ -78,7 +104,7 @@ pub fn Mill.open_session(self, session: Int) {
   @meg.send(Server.sessions.open(Seen.of(@floor(session))))
 }
 
-pub fn Mill.start_session(self, session: Int, names: [Str]) {
+pub fn Mill.start_session(self, session: Int, names: [Text]) {
   @lay_out(session, names)
   @open_session(session)
 }
@@ -88,7 +114,7 @@ pub fn Mill.finish_session(self, session: Int) {
 }
 
 // A whole session, in which nobody grades anything.
-pub fn Mill.hold_session(self, session: Int, names: [Str]) {
+pub fn Mill.hold_session(self, session: Int, names: [Text]) {
   @start_session(session, names)
   @finish_session(session)
 }
@@ -139,90 +165,84 @@ pub fn Mill.close(self) {
   @meg.send(Server.closing.close(Seen.of(@meg.send(Server.closing.readiness(@id)))))
 }
 
-// Three sessions have been graded, and the course is ready to close.
+// ## Graded courses
 //
-//              Reference   Ann      Bo
-//     Cartons  B           C C      A C
-//     News     C           D D D    C - B
-//     Office   A           A        E
-//     Wet      D           -        D
+// A course is written as a row for each sample, as in "News: D.D C.-". Each word is one trainee's,
+// and has a letter for each session. That's their grade, or "-" if they skipped the bale, or "." if
+// the sample wasn't out. So there, News was out in sessions 1 and 3. The first trainee gave it D
+// both times, and the second gave it C and then skipped it. A row can leave off its last dots.
+
+data Row { name: Text, words: List<List<Char>> }
+
+fn read_row(text: Str) -> Row {
+  (name, rest) = text.cut_last(':')
+  words = rest else panic("a row has a colon")
+  Row { name, words: words.words().list().map(word => word.chars.list()) }
+}
+
+// Holds the course's next sessions, and leaves it ready to close.
+pub fn Mill.hold_sessions(self, trainees: [TestClient], rows: [Text]) {
+  course = rows.map(row => read_row(row))
+  next = @meg.send(Server.courses.overview(@id)).sessions.size + 1
+  for place in 0..(course.map(row => row.words[0].size).max() else 0) {
+    out = course.filter(row => (row.words[0].get(place) else '.') != '.')
+    @start_session(next + place, out.map(row => copy row.name))
+    @grade_rows(trainees, out, place)
+    @finish_session(next + place)
+  }
+}
+
+// Grades just the open session, so each word is one letter.
+pub fn Mill.grade_session(self, trainees: [TestClient], rows: [Text]) {
+  @grade_rows(trainees, rows.map(row => read_row(row)), 0)
+}
+
+// Each trainee goes by the letter at this place in their word.
+fn Mill.grade_rows(self, trainees: [TestClient], rows: [Row], place: Int) {
+  key = @meg.send(Server.laying_out.key(@id))
+  for row in rows {
+    bale = BaleId { course_id: @id, number: latest_number(key, row.name) }
+    for i, word in row.words {
+      if word[place] == '-' { continue }
+      trainees[i].send(Server.training.set_grade(bale, grade_of(word[place])))
+    }
+  }
+}
+
+// A new mill that has held these sessions. The words are Ann's, Bo's, Cy's, Di's, Ed's and Flo's.
+pub fn mill_that_gave(rows: [Text]) -> Mill {
+  var mill = new_mill()
+  for i in 2..read_row(rows[0]).words.size {
+    mill.class.push(mill.add_trainee(["Cy", "Di", "Ed", "Flo"][i - 2]))
+  }
+
+  mill.hold_sessions(mill.class, rows)
+  mill
+}
+
+// Cartons has been out in each of these sessions, and nobody has graded it.
+pub fn mill_after(session_count: Int) -> Mill {
+  mill_that_gave(["Cartons: {"-".repeat(session_count)}"])
+}
+
+// Ann is steadily too strict, and Bo is inconsistent.
 pub fn graded_mill() -> Mill {
-  mill = new_mill()
-  mill.start_session(1, ["Cartons", "News"])
-  mill.grade(mill.ann, [("Cartons", :fair), ("News", :poor)])
-  mill.grade(mill.bo, [("Cartons", :prime), ("News", :fair)])
-  mill.finish_session(1)
-
-  mill.start_session(2, ["News", "Office", "Wet"])
-  mill.grade(mill.ann, [("News", :poor), ("Office", :prime)])
-  mill.grade(mill.bo, [("Office", :reject), ("Wet", :poor)])
-  mill.finish_session(2)
-
-  mill.start_session(3, ["Cartons", "News"])
-  mill.grade(mill.ann, [("Cartons", :fair), ("News", :poor)])
-  mill.grade(mill.bo, [("Cartons", :fair), ("News", :good)])
-  mill.finish_session(3)
-  mill
+  mill_that_gave([
+    "Cartons: C.C A.C",
+    "News:    DDD C-B",
+    "Office:  .A. .E.",
+    "Wet:     .-. .D.",
+  ])
 }
 
-// Four sessions have been graded, and Cartons got damp before the third. Meg has yet to record
-// that.
-//
-//              Reference   Ann        Bo
-//     Cartons  B           B B D D    B B B B
-//     News     C           C     C    C     C
-pub fn damp_mill() -> Mill {
-  mill = new_mill()
-  for session in 1..=4 {
-    mill.hold_damp_session(session, () => {})
-  }
-
-  mill
-}
-
-// `meanwhile` runs while the session is open.
-pub fn Mill.hold_damp_session(self, session: Int, meanwhile: fn()) {
-  has_news = session is 1 | 4
-  @start_session(session, if has_news { ["Cartons", "News"] } else { ["Cartons"] })
-  @grade(@ann, [("Cartons", if session < 3 { :good } else { :poor })])
-  @grade(@bo, [("Cartons", :good)])
-  if has_news {
-    for trainee in [copy @ann, copy @bo] { @grade(trainee, [("News", :fair)]) }
-  }
-
-  meanwhile()
-  @finish_session(session)
-}
-
-// Ann has graded new samples as `sheet` says (see `read_sheet`), and the course is ready to close.
-pub fn mill_where_ann_gave(sheet: Str) -> Mill {
-  (mill, graded) = (new_mill(), read_sheet(sheet))
-  ids = List.filled_by(graded.size, i => add_sample(mill.meg, "Sample {i}", graded[i].reference))
-  for held in 0..(graded.map(it => it.grades.size).max() else 0) {
-    var grade_for = Map<Text, Grade>()
-    for i, sample in graded {
-      if sample.grades.get(held) is some(grade) { grade_for[ids[i]] = grade }
-    }
-
-    mill.meg.send(Server.laying_out.add(mill.id, held + 1, grade_for.keys()))
-    mill.open_session(held + 1)
-    floor = mill.floor(held + 1)
-    for i, number in floor.numbers {
-      bale = BaleId { course_id: mill.id, number }
-      mill.ann.send(Server.training.set_grade(bale, grade_for[floor.sample_ids[i]]))
-    }
-
-    mill.finish_session(held + 1)
-  }
-
-  mill
-}
+// Cartons got damp before session 3, which only Ann noticed. Meg has yet to record that.
+pub fn damp_mill() -> Mill { mill_that_gave(["Cartons: BBDD BBBB", "News: C..C C..C"]) }
 
 // A closed course of one session. Its samples and trainees are the mill's own and as many more as
 // it takes, who are invited and never sign in.
 pub fn closed_class(sample_count: Int, trainee_count: Int) -> Mill {
   mill = new_mill()
-  for i in shelf.size..sample_count { _ = add_sample(mill.meg, "Sample {i}", :fair) }
+  mill.stock_up_to(sample_count)
   for i in 2..trainee_count {
     mill.meg.send(Server.people.invite("Trainee {i}", "trainee{i}@example.com", :trainee))
   }
@@ -231,8 +251,7 @@ pub fn closed_class(sample_count: Int, trainee_count: Int) -> Mill {
     mill.meg.send(Server.courses.enroll(mill.id, person.id))
   }
 
-  mill.start_session(1, mill.meg.send(Server.samples.list()).map(it => it.details.name[..]))
-  mill.finish_session(1)
+  mill.hold_session(1, mill.sample_names())
   mill.close()
   mill
 }

@@ -4,10 +4,8 @@ import server/scenarios
 import ./main { play }
 import ../share/grades { Grade }
 import ./mill { Mill, closed_class, new_mill, shelf }
-import ./people { invited }
 import ./samples { add_sample }
 import ./screens { a4_width, column, print }
-import ./training { BaleId }
 import ./courses
 import ./laying_out
 
@@ -186,28 +184,14 @@ fn placed(tab: BrowserTab, selector: Str) -> List<(Text, BoundingBox)> {
   List.filled_by(texts.size, i => (copy texts[i], boxes[i]))
 }
 
-// The first session has every sample, and the others have the first three. Ann grades the first
-// session, from A to E and round again. Returns her grades.
-fn hold_sessions(mill: Mill, session_count: Int) -> List<Cell> {
-  ids = mill.meg.send(Server.samples.list()).map(it => copy it.id)
-  var grades = List<Cell>()
-  for session in 1..=session_count {
-    mill.meg.send(
-      Server.laying_out.add(mill.id, session, if session == 1 { ids } else { ids[..3] })
-    )
-    mill.open_session(session)
-    for i, number in mill.floor(session).numbers {
-      if session > 1 { break }
-      grade = Grade.all[i % 5]
-      mill.ann.send(Server.training.set_grade(BaleId { course_id: mill.id, number }, grade))
-      grades.push(Cell { row: "Ann", column: "{number}", text: "{grade.letter}" })
-    }
-
-    mill.finish_session(session)
-  }
-
-  grades
+// The first session has every sample, and the others have the first three. Ann grades only the
+// first session, from A to E and round again.
+fn wide_course(mill: Mill, session_count: Int) -> List<Text> {
+  (names, later) = (mill.sample_names(), "-".repeat(session_count - 1))
+  List.filled_by(names.size, i => "{names[i]}: {anns_letter(i)}{if i < 3 { later } else { "" }}")
 }
+
+fn anns_letter(sample: Int) -> Text { Grade.all[sample % 5].letter }
 
 fn check_printed_key(mill: Mill) {
   numbers = mill.meg.send(Server.laying_out.key(mill.id)).flat_map(row => {
@@ -226,7 +210,16 @@ fn check_printed_key(mill: Mill) {
   expect printed.size == numbers.size and printed.sorted() == numbers.sorted()
 }
 
-fn check_printed_grades(mill: Mill, grades: [Cell]) {
+fn check_printed_grades(mill: Mill) {
+  key = mill.meg.send(Server.laying_out.key(mill.id))
+  grades = List
+    .filled_by(key.size, i => Cell {
+      row: "Ann",
+      column: "{key[i].showings[0].number}",
+      text: anns_letter(i),
+    })
+    .sorted()
+
   tab = mill.meg.open_tab("/courses/{mill.id}/sessions/1")
   print(tab)
   expect anns_cells(tab) == grades.map(cell => Cell { ..cell, text: "✓" })
@@ -244,9 +237,9 @@ test "paper has all of a key of 20 sessions, and of the grades for 30 bales" {
   is_key = each(true, false)
   play(() => {
     mill = new_mill()
-    for i in 4..30 { _ = add_sample(mill.meg, "Sample {i}", :fair) }
-    grades = hold_sessions(mill, 20)
-    if is_key { check_printed_key(mill) } else { check_printed_grades(mill, grades) }
+    mill.stock_up_to(30)
+    mill.hold_sessions([mill.ann], wide_course(mill, 20))
+    if is_key { check_printed_key(mill) } else { check_printed_grades(mill) }
   })
 }
 
@@ -257,10 +250,10 @@ test "paper has each number with its sample and session, and each grade with its
   (sample_count, session_count) = each((5, 1), (12, 8), (13, 9), (24, 16), (25, 17), (45, 25))
   play(() => {
     mill = new_mill()
-    for i in shelf.size..sample_count { _ = add_sample(mill.meg, "Sample {i}", :fair) }
-    grades = hold_sessions(mill, session_count)
+    mill.stock_up_to(sample_count)
+    mill.hold_sessions([mill.ann], wide_course(mill, session_count))
     check_printed_key(mill)
-    check_printed_grades(mill, grades)
+    check_printed_grades(mill)
   })
 }
 
@@ -268,11 +261,11 @@ test "no cell of any table is off the paper or cut short, even with the longest 
   set_time_limit(3m)
   (word, size) = (each("WWWW ", "WWWWW"), each(2, 8, 12, 30))
   play(() => {
-    (mill, (_, cy)) = (new_mill(), invited("Cy {word.repeat(19)}WW"))
-    mill.meg.send(Server.courses.enroll(mill.id, cy))
+    mill = new_mill()
+    _ = mill.add_trainee("Cy {word.repeat(19)}WW")
     _ = add_sample(mill.meg, word.repeat(16), :fair, word.repeat(100))
-    for i in shelf.size + 1..size { _ = add_sample(mill.meg, "Sample {i}", :fair) }
-    _ = hold_sessions(mill, size)
+    mill.stock_up_to(size)
+    mill.hold_sessions([mill.ann], wide_course(mill, size))
     for number in mill.floor(size).numbers { mill.leave_out(number) }
 
     mill.close()
@@ -294,7 +287,7 @@ test "a wide table with no rows still says so on paper" {
   play(() => {
     mill = closed_class(13, 2)
     empty = Mill { ..mill, id: mill.meg.send(Server.courses.add("Fall")) }
-    empty.start_session(1, mill.meg.send(Server.samples.list()).map(it => it.details.name[..]))
+    empty.start_session(1, mill.sample_names())
     tab = mill.meg.open_tab("/courses/{empty.id}/sessions/1")
     print(tab)
     expect tab.is_visible("Nobody is on this course.")

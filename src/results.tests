@@ -1,11 +1,11 @@
-// The figures here are worked out by hand, most of them from the table above `graded_mill`.
+// The figures here are worked out by hand, most of them from the rows in `graded_mill`.
 import calls { Edit }
 import test_tabs { BoundingBox, BrowserTab, css }
 import server/scenarios { becomes_true }
 import ./account { signed_in }
 import ./courses
 import ./main { play }
-import ./mill { Mill, damp_mill, graded_mill, mill_where_ann_gave, new_mill }
+import ./mill { Mill, damp_mill, graded_mill, mill_that_gave, new_mill }
 import ./people { invited }
 import ./samples { SampleDetails, add_sample }
 import ./screens { a4_width, column }
@@ -71,21 +71,43 @@ fn check_anns_results(mill: Mill, verdict: Str, figures: [Text]) {
 }
 
 test "a sample that was out many times counts no more than one that was out twice" {
-  (sheet, verdict, figures) = each(
-    ("A:AAAAA B:BC C:CB D:DC C:CD", "Inconsistent", ["10 of 14", "0.80", "Level"]),
-    ("B:BCBCBC A:AA C:CC D:DD", "On the mark", ["9 of 18", "0.15", "0.25 below"]),
-    ("B:BBC C:CCD D:DDC A:AAAA", "Inconsistent", ["9 of 15", "0.50", "0.08 below"]),
-    ("B:BBC C:CCD D:DDDC A:AAAA", "On the mark", ["11 of 18", "0.46", "0.07 below"]),
-  )
-
-  play(() => check_anns_results(mill_where_ann_gave(sheet), verdict, figures.map(it => Text(it))))
+  cases: [(List<Text>, Str, List<Text>); 4] = [
+    (
+      ["Office: AAAAA", "Cartons: BC", "News: CB", "Wet: DC", "Kraft: CD"],
+      "Inconsistent",
+      ["10 of 14", "0.80", "Level"],
+    ),
+    (
+      ["Cartons: BCBCBC", "Office: AA", "News: CC", "Wet: DD"],
+      "On the mark",
+      ["9 of 18", "0.15", "0.25 below"],
+    ),
+    (
+      ["Cartons: BBC", "News: CCD", "Wet: DDC", "Office: AAAA"],
+      "Inconsistent",
+      ["9 of 15", "0.50", "0.08 below"],
+    ),
+    (
+      ["Cartons: BBC", "News: CCD", "Wet: DDDC", "Office: AAAA"],
+      "On the mark",
+      ["11 of 18", "0.46", "0.07 below"],
+    ),
+  ]
+  (rows, verdict, figures) = cases[each(0..4)]
+  play(() => {
+    mill = new_mill()
+    _ = add_sample(mill.meg, "Kraft", :fair)
+    mill.hold_sessions([mill.ann], rows)
+    check_anns_results(mill, verdict, figures)
+  })
 }
 
 test "a course is scored when each of 41 samples was out a different number of times" {
   set_time_limit(5m)
-  sheet = List.filled_by(41, i => "C:B{"C".repeat(i)}").join(" ")
   play(() => {
-    mill = mill_where_ann_gave(sheet)
+    mill = new_mill()
+    mill.stock_up_to(45)
+    mill.hold_sessions([mill.ann], List.filled_by(41, i => "Sample {4 + i}: B{"C".repeat(i)}"))
     check_anns_results(mill, "On the mark", ["10660 of 11480", "0.17", "0.05 above"])
     expect mill.ann.open_tab("/training/{mill.id}").is_visible("from 40 repeated samples")
   })
@@ -93,7 +115,7 @@ test "a course is scored when each of 41 samples was out a different number of t
 
 test "someone who is strict only on samples that they graded once isn't told that their repeats were" {
   play(() => {
-    mill = mill_where_ann_gave("C:CC B:C A:B D:E")
+    mill = mill_that_gave(["News: CC", "Cartons: C", "Office: B", "Wet: E"])
     mill.close()
     anns = mill.ann.open_tab("/training/{mill.id}")
     expect anns.texts(css(".summary h2")) == ["Steadily too strict"]
@@ -140,7 +162,7 @@ test "a trainee who graded no repeat gets no verdict, but has their note and the
 test "the buyer closes a course, and sees who is strict and who is inconsistent" {
   play(() => {
     mill = graded_mill()
-    mill.meg.send(Server.courses.enroll(mill.id, invited("Cy").1))
+    _ = mill.add_trainee("Cy")
     tab = mill.meg.open_tab("/courses/{mill.id}")
     tab.click("Close course")
     expect tab.is_visible("There will be no verdict for Cy, who graded no sample twice.")
@@ -219,14 +241,8 @@ test "any badge after a sample's name is level with it or under it, and never to
 test "a crowded map has everyone's dot, and says how many names it has no room for" {
   play(() => {
     mill = graded_mill()
-    class = ["Cy", "Di", "Ed", "Flo", "Gus", "Hal"].map(name => invited(name))
-    for (_, id) in class { mill.meg.send(Server.courses.enroll(mill.id, id)) }
-    for session in [4, 5] {
-      mill.start_session(session, ["Office"])
-      for (trainee, _) in class { mill.grade(trainee, [("Office", :prime)]) }
-      mill.finish_session(session)
-    }
-
+    class = ["Cy", "Di", "Ed", "Flo", "Gus", "Hal"].map(name => mill.add_trainee(name))
+    mill.hold_sessions(class, ["Office: AA AA AA AA AA AA"])
     mill.close()
     tab = mill.meg.open_tab("/courses/{mill.id}/results")
     expect tab.count(css(".map circle")) == 8
@@ -344,7 +360,7 @@ test "a course waits for a buyer who is demoted or disabled, and she can close i
   })
 }
 
-// ## Samples that changed. The grades are in the table above `damp_mill`.
+// ## Samples that changed. The grades are in `damp_mill`.
 
 // Each card's heading, reference and reasons.
 fn cards(tab: BrowserTab) -> List<Text> {
@@ -378,16 +394,7 @@ test "a trainee who rightly grades a damp sample lower is on the mark once that'
 
 test "someone who misses a change is off the mark, and one grade in each stage gets no verdict" {
   play(() => {
-    (mill, (cy, cy_id)) = (new_mill(), invited("Cy"))
-    mill.meg.send(Server.courses.enroll(mill.id, cy_id))
-    for session in 1..=4 {
-      mill.hold_damp_session(session, () => {
-        if session is 2 | 3 {
-          mill.grade(cy, [("Cartons", if session == 2 { :good } else { :poor })])
-        }
-      })
-    }
-
+    mill = mill_that_gave(["Cartons: BBDD BBBB -BD-", "News: C..C C..C -..-"])
     mill.record_change("Cartons", 3, :poor, "Got damp")
     megs = mill.meg.open_tab("/courses/{mill.id}")
     megs.click("Close course")

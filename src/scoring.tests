@@ -1,6 +1,4 @@
-fn grade_of(letter: Char) -> Grade {
-  Grade.all.first_where(grade => grade.letter == "{letter}") else panic("there's no such grade")
-}
+import ../share/grades { grade_of }
 
 // "B:AC" is a sample whose reference is B, and that was graded A and then C.
 pub fn read_sheet(sheet: Str) -> List<Graded> {

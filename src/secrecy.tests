@@ -7,7 +7,7 @@ import ./account { signed_in }
 import ./closing { Readiness }
 import ./laying_out
 import ./main { play }
-import ./mill { Mill, new_mill }
+import ./mill { Mill, mill_that_gave, new_mill }
 import ./samples { SampleDetails }
 import ./stages { NewChange }
 import ./training { BaleId }
@@ -74,11 +74,7 @@ test "nobody but the buyer can tell a reference grade before the course closes" 
 test "nobody but the buyer can tell of a change, even after closing if its stage didn't count" {
   set_time_limit(5m)
   two_worlds.run(play, worlds => {
-    (mill, admin) = (new_mill(), signed_in("admin"))
-    for session in 1..=2 {
-      mill.hold_damp_session(session, () => {})
-    }
-
+    (mill, admin) = (mill_that_gave(["Cartons: BB BB", "News: C C"]), signed_in("admin"))
     mill.start_session(3, ["Cartons"])
     session = SessionId { course_id: mill.id, session: 3 }
     change = NewChange { session, reference: :poor, reasons: "Got damp" }

@@ -78,7 +78,7 @@ test "a course uses each of the 900 numbers once, and then says that they've run
   set_time_limit(2m)
   play(() => {
     mill = new_mill()
-    for i in shelf.size..100 { _ = samples.add_sample(mill.meg, "Sample {i}", :fair) }
+    mill.stock_up_to(100)
     ids = mill.meg.send(Server.laying_out.key(mill.id)).map(row => copy row.sample_id)
     for session in 1..=9 {
       mill.meg.send(Server.laying_out.add(mill.id, session, ids))

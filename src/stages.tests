@@ -4,7 +4,7 @@ import test_tabs { BrowserTab, css }
 import server/scenarios { becomes_true, kill, move_clock, start, wait }
 import ./account { signed_in }
 import ./main { play }
-import ./mill { Mill, damp_mill, new_mill, shelf }
+import ./mill { Mill, damp_mill, mill_after, new_mill, shelf }
 import ./people { invited }
 import ./results
 import ./samples { SampleDetails }
@@ -15,13 +15,6 @@ with scenarios
 
 fn stages_of(mill: Mill, name: Str) -> List<(Grade, Text)> {
   mill.sample(name).stages.map(stage => (stage.reference, copy stage.reasons))
-}
-
-// Cartons has been out in each of these sessions, and nobody has graded it.
-fn mill_after(session_count: Int) -> Mill {
-  mill = new_mill()
-  for session in 1..=session_count { mill.hold_session(session, ["Cartons"]) }
-  mill
 }
 
 test "a change starts a stage, an edit corrects only that one, and it can be taken back" {

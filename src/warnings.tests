@@ -1,63 +1,25 @@
 import calls { Seen }
 import test_tabs { css }
 import server/scenarios { TestClient, becomes_true, wait }
+import ../share/grades { grade_of }
 import ./account { signed_in }
 import ./closing
 import ./main { play }
-import ./mill { Mill, new_mill }
-import ./people { invited }
+import ./mill { Mill, mill_that_gave }
 import ./sessions
 
 with scenarios
 
 // Each trainee gave C, and then the grade that's their letter here.
 fn shift_to(letters: Str) -> (Direction, Int, Int)? {
-  moves = letters.words()
-    .list()
-    .map(letter => Move { from: :fair, to: grade_for(letter) else panic("no such grade") })
+  moves = letters.replace(" ", "").chars.list().map(it => Move { from: :fair, to: grade_of(it) })
   shift_in(moves).map(it => (it.direction, it.moved, it.graded_both))
 }
-
-fn grade_for(letter: Str) -> Grade? { Grade.all.first_where(grade => grade.letter == letter) }
 
 expect shift_to("D E D") == (:lower, 3, 3)
 expect shift_to("A B B D D") == (:higher, 3, 5)
 expect shift_to("D D D D C C C") == (:lower, 4, 7)
 expect shift_to(each("", "D D", "E E C", "D D D C C C", "D D D B B B", "D D B B C")) is none
-
-// The mill, and everyone on its course.
-data Class { mill: Mill, trainees: List<TestClient> }
-
-fn class_of(size: Int) -> Class {
-  mill = new_mill()
-  var trainees: List<TestClient> = [copy mill.ann, copy mill.bo]
-  for name in ["Cy", "Di", "Ed", "Flo"][..size - 2] {
-    (trainee, id) = invited(name)
-    mill.meg.send(Server.courses.enroll(mill.id, id))
-    trainees.push(trainee)
-  }
-
-  Class { mill, trainees }
-}
-
-// Opens a session of News, which each trainee gives their letter, or skips if that's "-".
-fn Class.grade_news(self, session: Int, letters: Str) {
-  @mill.start_session(session, ["News"])
-  for i, letter in letters.words().list() {
-    if grade_for(letter) is some(grade) { @mill.grade(@trainees[i], [("News", grade)]) }
-  }
-}
-
-// A finished session for each line of letters.
-fn class_that_gave(sessions: [Str]) -> Class {
-  class = class_of(sessions[0].words().list().size)
-  for i, letters in sessions {
-    class.grade_news(i + 1, letters)
-    class.mill.finish_session(i + 1)
-  }
-
-  class
-}
 
 fn warnings_in(mill: Mill) -> List<Text> {
   warnings = mill.meg.send(Server.warnings.list(mill.id))
@@ -70,9 +32,9 @@ fn warnings_in(mill: Mill) -> List<Text> {
 
 test "there's a warning only while the later session is finished and the course is open" {
   play(() => {
-    class = class_that_gave(["C C C C C"])
-    mill = class.mill
-    class.grade_news(2, "D D D C C")
+    mill = mill_that_gave(["News: C C C C C"])
+    mill.start_session(2, ["News"])
+    mill.grade_session(mill.class, ["News: D D D C C"])
     expect warnings_in(mill) == []
     mill.finish_session(2)
     mill.lay_out(3, ["News"])
@@ -93,7 +55,7 @@ type Remedy = record_change | leave_out(session: Int) | take_off
 test "a warning goes with a recorded change, a left-out number or one of those who moved" {
   remedy: Remedy = each(:record_change, :leave_out(1), :leave_out(2), :take_off)
   play(() => {
-    mill = class_that_gave(["C C C C C", "D D D C C"]).mill
+    mill = mill_that_gave(["News: CD CD CD CC CC"])
     closing = Server.closing.close(Seen.of(mill.meg.send(Server.closing.readiness(mill.id))))
     match remedy {
       :record_change => mill.record_change("News", 2, :poor)
@@ -108,19 +70,15 @@ test "a warning goes with a recorded change, a left-out number or one of those w
 
 test "a warning counts just those who graded both numbers" {
   play(() => {
-    (first, second, is_warned) = each(
-      ("C C C C C C", "D D D C C C", false),
-      ("C C C C C C", "D D D C C -", true),
-      ("C C C C C -", "D D D C C D", true),
-    )
-    mill = class_that_gave([first, second]).mill
+    (flos, is_warned) = each(("CC", false), ("C-", true), ("-D", true))
+    mill = mill_that_gave(["News: CD CD CD CC CC {flos}"])
     expect warnings_in(mill) == if is_warned { ["News 1-2 lower 3/5"] } else { [] }
   })
 }
 
 test "successive numbers are compared, passing over one that's left out" {
   play(() => {
-    mill = class_that_gave(["C C C C C", "D D D C C", "D D D D D", "B B C C D"]).mill
+    mill = mill_that_gave(["News: CDDB CDDB CDDC CCDC CCDD"])
     expect warnings_in(mill) == ["News 1-2 lower 3/5", "News 3-4 higher 4/5"]
     mill.leave_out(mill.floor(2).numbers[0])
     expect warnings_in(mill) == ["News 1-3 lower 5/5", "News 3-4 higher 4/5"]
@@ -136,9 +94,9 @@ const one_warning = "1 warning that a sample may have changed on the shelf."
 test "the course's page counts a warning, shows it with the key, and records the change it offers"
     with test_tabs {
   play(() => {
-    class = class_that_gave(["C C C C C"])
-    mill = class.mill
-    class.grade_news(2, "D D D C C")
+    mill = mill_that_gave(["News: C C C C C"])
+    mill.start_session(2, ["News"])
+    mill.grade_session(mill.class, ["News: D D D C C"])
     tab = mill.meg.open_tab("/courses/{mill.id}")
     expect not tab.has_text(css("main"), "warning")
 
@@ -164,7 +122,7 @@ test "the course's page counts a warning, shows it with the key, and records the
 test "closing asks again if the count of warnings has changed, and then goes ahead regardless"
     with test_tabs {
   play(() => {
-    mill = class_that_gave(["C C C", "D D D", "B B B"]).mill
+    mill = mill_that_gave(["News: CDB CDB CDB"])
     tab = mill.meg.open_tab("/courses/{mill.id}")
     tab.click("Close course")
     expect tab.has_text(css("dialog"), "2 warnings that")
