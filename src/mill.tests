@@ -139,6 +139,11 @@ pub fn Mill.sample(self, name: Str) -> ListedSample {
   copy @meg.send(Server.samples.list()).filter(it => it.details.name == name)[0]
 }
 
+// The reference and reasons of each of a sample's stages, oldest first.
+pub fn Mill.stages_of(self, name: Str) -> List<(Grade, Text)> {
+  @sample(name).stages.map(stage => (stage.reference, copy stage.reasons))
+}
+
 pub fn Mill.set_reference(self, name: Str, reference: Grade) {
   sample = @sample(name)
   change = Edit.of(sample.details, SampleDetails { ..sample.details, reference })

@@ -1,4 +1,4 @@
-import calls { Edit }
+// Recording a change and taking one back, and which sessions a change covers.
 import tasks
 import test_tabs { BrowserTab, css }
 import server/scenarios { becomes_true, kill, move_clock, start, wait }
@@ -13,10 +13,6 @@ import ./sessions
 
 with scenarios
 
-fn stages_of(mill: Mill, name: Str) -> List<(Grade, Text)> {
-  mill.sample(name).stages.map(stage => (stage.reference, copy stage.reasons))
-}
-
 test "a change starts a stage, an edit corrects only that one, and it can be taken back" {
   play(() => {
     mill = mill_after(1)
@@ -25,9 +21,9 @@ test "a change starts a stage, an edit corrects only that one, and it can be tak
     mill.set_reference("Cartons", :fair)
     kill()
     start([])
-    expect stages_of(mill, "Cartons")
+    expect mill.stages_of("Cartons")
       == [(:good, "Why Cartons is B."), (:good, "Dusty"), (:fair, "Got damp")]
-    expect stages_of(mill, "News") == [(:fair, "Why News is C.")]
+    expect mill.stages_of("News") == [(:fair, "Why News is C.")]
 
     for reasons in ["Dusty", "Why Cartons is B."] {
       mill.take_back("Cartons")
@@ -62,8 +58,7 @@ test "a change has to be dated later than the last, whatever the clock has done"
     expect mill.record_change("Cartons", 3, :poor) fails e and e.kind is :invalid
     mill.hold_session(4, ["News"])
     mill.record_change("Cartons", 4, :reject)
-    expect stages_of(mill, "Cartons").map(it => it.0)
-      == [:good, :fair, :poor, :poor, :poor, :reject]
+    expect mill.stages_of("Cartons").map(it => it.0) == [:good, :fair, :poor, :poor, :poor, :reject]
   })
 }
 
@@ -83,7 +78,7 @@ test "a change is only dated from a session that has opened in one of her open c
     mill.close()
     expect mill.record_change("Cartons", 1, :poor) fails e
       and e.message == "Spring has closed, so a change can't be dated from it."
-    expect stages_of(mill, "Cartons").size == 1
+    expect mill.stages_of("Cartons").size == 1
   })
 }
 
@@ -115,12 +110,23 @@ test "tabs that act at the same time record a change once, and take back only th
     id = mill.sample("Cartons").id
     simulate(only: [], () => {
       _ = tasks.map_index(3, _ => mill.meg.post_call(Server.stages.record(id, change)))
-      expect stages_of(mill, "Cartons").map(it => it.0) == [:good, :fair, :poor]
+      expect mill.stages_of("Cartons").map(it => it.0) == [:good, :fair, :poor]
 
       seen = mill.sample("Cartons")
       _ = tasks.map_index(3, _ => mill.meg.post_call(Server.stages.take_back(Seen.of(seen))))
-      expect stages_of(mill, "Cartons").map(it => it.0) == [:good, :fair]
+      expect mill.stages_of("Cartons").map(it => it.0) == [:good, :fair]
     })
+  })
+}
+
+test "a change isn't taken back in place of one just like it" {
+  play(() => {
+    mill = mill_after(1)
+    mill.record_change("Cartons", 1, :good)
+    seen = Seen.of(mill.sample("Cartons"))
+    mill.take_back("Cartons")
+    mill.record_change("Cartons", 1, :good)
+    expect mill.meg.send(Server.stages.take_back(seen)) fails e and e.code == "changed_elsewhere"
   })
 }
 
@@ -319,7 +325,7 @@ test "a buyer records changes, sees the stages, corrects the latest and takes it
     expect tab.texts(css(".named-grade .grade")) == ["C", "C", "A", "D"]
 
     for answer in ["Cancel", "Take back"] {
-      expect stages_of(mill, "Cartons").size == 3
+      expect mill.stages_of("Cartons").size == 3
       tab.click("Take back the latest change to Cartons")
       tab.click(css("dialog button", text: answer))
     }
@@ -352,7 +358,7 @@ test "the form offers the opened sessions of her open courses, and says why one 
     tab.type("New reference grade", "poor")
     tab.click("Record")
     expect tab.has_text(css("dialog"), "has to be dated later than this sample's last one")
-    expect stages_of(spring, "Cartons").size == 2
+    expect spring.stages_of("Cartons").size == 2
   })
 }
 
@@ -371,197 +377,6 @@ test "a change is recorded once if the reply is lost, and isn't taken back unsee
     wait(each(0s, 15s))
     tab.click(css("dialog button", text: "Take back"))
     expect tab.has_text(css("body"), "changed since")
-    expect stages_of(mill, "Cartons").map(it => it.0) == [:good, :poor, :reject]
-  })
-}
-
-test "a correction that was typed for one stage isn't saved to another" with test_tabs {
-  play(() => {
-    mill = mill_after(1)
-    mill.record_change("Cartons", none, :good, "Dusty")
-    tab = mill.meg.open_tab("/samples")
-    tab.click("Edit Cartons")
-    tab.type("Reference grade", "reject")
-    mill.take_back("Cartons")
-    wait(each(0s, 15s))
-    tab.click("Save")
-    expect stages_of(mill, "Cartons") == [(:good, "Why Cartons is B.")]
-  })
-}
-
-// Kraft is B with no reasons, and was out in session 1.
-fn mill_with_kraft() -> Mill {
-  mill = new_mill()
-  _ = samples.add_sample(mill.meg, "Kraft", :good)
-  mill.hold_session(1, ["Kraft"])
-  mill
-}
-
-fn type_correction(mill: Mill, name: Str, reference: Grade) -> BrowserTab {
-  tab = mill.meg.open_tab("/samples")
-  tab.click("Edit Kraft")
-  tab.type("Name on the shelf", name)
-  tab.type("Reference grade", reference.name)
-  tab
-}
-
-// The tab is offline while `meanwhile` runs, and until Save has been pressed.
-fn save_after(tab: BrowserTab, meanwhile: fn()) {
-  tab.set_network(:offline)
-  meanwhile()
-  tab.click("Save")
-  tab.set_network(:ok)
-  wait(20s)
-}
-
-fn says_refused(tab: BrowserTab) -> Bool {
-  tab.count(css("dialog [role=alert]"), showing: "wasn't saved") == 1
-}
-
-test "a correction is refused whole if its change was taken back, and can be typed afresh"
-    with test_tabs {
-  play(() => {
-    mill = mill_with_kraft()
-    mill.record_change("Kraft", none, :good)
-    tab = type_correction(mill, "Liner", :reject)
-    save_after(tab, () => mill.take_back("Kraft"))
-    expect mill.key_rows("Kraft").map(row => (row.reference, row.showings.size)) == [(:good, 1)]
-    expect stages_of(mill, "Kraft") == [(:good, "")] and says_refused(tab)
-
-    tab.click("Cancel")
-    tab.click("Edit Kraft")
-    tab.type("Reference grade", "reject")
-    tab.click("Save")
-    expect stages_of(mill, "Kraft") == [(:reject, "")]
-  })
-}
-
-test "a correction is refused if a change has just been recorded" with test_tabs {
-  play(() => {
-    mill = mill_with_kraft()
-    tab = type_correction(mill, "Kraft", :prime)
-    save_after(tab, () => mill.record_change("Kraft", none, :good))
-    expect stages_of(mill, "Kraft") == [(:good, ""), (:good, "")] and says_refused(tab)
-  })
-}
-
-test "a correction is refused if its change was replaced by one just like it" with test_tabs {
-  from = each(none, some(1))
-  play(() => {
-    mill = mill_with_kraft()
-    mill.record_change("Kraft", from, :good)
-    tab = type_correction(mill, "Kraft", :prime)
-    save_after(tab, () => {
-      mill.take_back("Kraft")
-      mill.record_change("Kraft", from, :good)
-    })
-
-    expect stages_of(mill, "Kraft") == [(:good, ""), (:good, "")] and says_refused(tab)
-  })
-}
-
-test "a change isn't taken back in place of one just like it" {
-  play(() => {
-    mill = mill_with_kraft()
-    mill.record_change("Kraft", 1, :good)
-    seen = Seen.of(mill.sample("Kraft"))
-    mill.take_back("Kraft")
-    mill.record_change("Kraft", 1, :good)
-    expect mill.meg.send(Server.stages.take_back(seen)) fails e and e.code == "changed_elsewhere"
-  })
-}
-
-test "a correction that races a take-back is never saved to the stage before" {
-  play(() => {
-    mill = mill_with_kraft()
-    mill.record_change("Kraft", none, :good)
-    kraft = mill.sample("Kraft")
-    change = Edit.of(kraft.details, SampleDetails { ..kraft.details, reference: :reject })
-    simulate(only: [], () => {
-      _ = tasks.map_index(2, tab => if tab == 0 {
-        mill.meg.post_call(Server.stages.take_back(Seen.of(kraft)))
-      } else {
-        mill.meg.post_call(Server.samples.update(kraft.id, kraft.latest, change))
-      })
-
-      expect stages_of(mill, "Kraft").map(it => it.0) is [:good] | [:good, :reject]
-    })
-  })
-}
-
-test "a correction is saved once if its reply is lost, and beside another tab's renaming"
-    with test_tabs {
-  play(() => {
-    mill = mill_with_kraft()
-    mill.record_change("Kraft", none, :good)
-    tab = mill.meg.open_tab("/samples")
-    tab.click("Edit Kraft")
-    tab.type("Reference grade", "reject")
-    type_correction(mill, "Liner", :good).click("Save")
-    expect becomes_true(15s, () => tab.value("Name on the shelf") == "Liner")
-    tab.click("Save")  // The form stops this press, to show her the new name.
-    tab.set_network(:lost_reply(1))
-    tab.click("Save")
-    expect becomes_true(45s, () => tab.count(css("dialog")) == 0)
-    expect stages_of(mill, "Liner") == [(:good, ""), (:reject, "")]
-  })
-}
-
-// What another tab does to Kraft. Each change that it records is B with no reasons.
-type Elsewhere = record_from_now | record_from_session | take_back
-
-// Tells Kraft's stages apart, by giving each a number that no other has had.
-data History { stages: List<Int> = [0], recorded: Int = 0 }
-
-// A step that the rules don't allow is skipped.
-fn History.follow(edit self, mill: Mill, step: Elsewhere) {
-  if step is :take_back {
-    if @stages.size == 1 { return }
-    mill.take_back("Kraft")
-    _ = @stages.pop()
-  } else if step is :record_from_now or @stages.size == 1 {
-    mill.record_change("Kraft", if step is :record_from_session { 1 } else { none }, :good)
-    @recorded += 1
-    @stages.push(@recorded)
-  }
-}
-
-// The tab is offline for the steps, or hears of each, or hears only of where they ended.
-type Hearing = nothing | each_step | the_outcome
-
-test "a correction is saved just when the stage that it was typed for is the latest" (
-  before: [Elsewhere?; 2],
-  meanwhile: [Elsewhere?; 3],
-  hearing: Hearing,
-) with test_tabs {
-  set_time_limit(3m)
-  play(() => {
-    mill = mill_with_kraft()
-    var history = History {}
-    for step in before { history.follow(mill, step else continue) }
-    typed_for = history.stages.last()
-    tab = type_correction(mill, "Liner", :reject)
-
-    if hearing != :each_step { tab.set_network(:offline, optional: true) }
-    for step in meanwhile {
-      history.follow(mill, step else continue)
-      if hearing is :each_step { wait(5s) }
-    }
-
-    if hearing is :the_outcome {
-      tab.set_network(:ok)
-      wait(20s)
-    }
-
-    tab.click("Save")
-    tab.set_network(:ok)
-    wait(20s)
-
-    is_due = history.stages.last() == typed_for
-    due = history.stages.map(it => if is_due and it == typed_for { Grade.reject } else { :good })
-    kraft = copy mill.meg.send(Server.samples.list())[shelf.size]
-    expect kraft.stages.map(stage => stage.reference) == due
-    expect kraft.details.name == if is_due { "Liner" } else { "Kraft" }
-    expect says_refused(tab) == not is_due
+    expect mill.stages_of("Cartons").map(it => it.0) == [:good, :poor, :reject]
   })
 }
