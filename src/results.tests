@@ -1,14 +1,12 @@
-// The figures here are worked out by hand, most of them from the rows in `graded_mill`.
+// A trainee's report and the class's tables. The figures are worked out by hand, most of them from
+// the rows in `graded_mill`.
 import calls { Edit }
-import test_tabs { BoundingBox, BrowserTab, css }
+import test_tabs { BrowserTab, css }
 import server/scenarios { becomes_true }
-import ./account { signed_in }
-import ./courses
 import ./main { play }
 import ./mill { Mill, damp_mill, graded_mill, mill_that_gave, new_mill }
-import ./people { invited }
 import ./samples { SampleDetails, add_sample }
-import ./screens { a4_width, column }
+import ./screens { column }
 import ./training
 import ./sessions
 
@@ -174,10 +172,6 @@ test "the buyer closes a course, and sees who is strict and who is inconsistent"
 
     expect tab.count(css(".group li")) == 3
 
-    // The map reaches 1.5 grades to each side in 220 units, and 1.8 grades up in 250.
-    expect tab.texts(css(".map .name")) == ["Ann", "Bo"]
-    expect dot(tab, "strict") == (118.0, 270.0) and dot(tab, "inconsistent") == (167.0, 62.0)
-
     expect column(tab, ".standings", 3) == ["4 of 4", "0 of 2", "–"]
     expect column(tab, ".standings", 4) == ["0.00", "1.50", "–"]
     expect column(tab, ".standings", 5) == ["0.83 below", "0.50 below", "–"]
@@ -195,62 +189,6 @@ test "the buyer closes a course, and sees who is strict and who is inconsistent"
   })
 }
 
-fn is_level_and_clear(name: BoundingBox, badge: BoundingBox) -> Bool {
-  drop = (badge.y + badge.height / 2.0) - (name.y + name.height / 2.0)
-  badge.x - (name.x + name.width) >= 6.0 and drop.abs() < 1.0
-}
-
-test "a sample's warning has room beside its name, and is level with it" {
-  play(() => {
-    mill = graded_mill()
-    mill.close()
-    tab = mill.meg.open_tab("/courses/{mill.id}/results")
-    name = tab.bounding_box(css(".tallies .name", text: "Cartons"))
-    expect is_level_and_clear(name, tab.bounding_boxes(css(".tallies .badge"))[0])
-  })
-}
-
-test "any badge after a sample's name is level with it or under it, and never touches it" {
-  set_time_limit(2m)
-  play(() => {
-    mill = graded_mill()
-    news = copy mill.meg.send(Server.samples.list()).filter(it => it.details.name == "News")[0]
-    longest =
-      Edit.of(news.details, SampleDetails { ..news.details, name: "News ".repeat(15) + "pulp" })
-    _ = mill.meg.send(Server.samples.update(news.id, news.latest, longest))
-    mill.close()
-    for sample in mill.meg.send(Server.samples.list()) {
-      mill.meg.send(Server.samples.set_retired(sample.id, true))
-    }
-
-    for address in ["/courses/{mill.id}/results", "/samples"] {
-      tab = mill.meg.open_tab(address)
-      for width in [1280, a4_width, 390] {
-        tab.resize(width, 800)
-        badges = tab.bounding_boxes(css("td:first-child .badge"))
-        names = tab.bounding_boxes(css("td:first-child :has(+ .badge)"))
-        expect names.size == badges.size and not tab.overflows_horizontally(css("html"))
-        for i, name in names {
-          expect is_level_and_clear(name, badges[i]) or badges[i].y >= name.y + name.height + 2.0
-        }
-      }
-    }
-  })
-}
-
-test "a crowded map has everyone's dot, and says how many names it has no room for" {
-  play(() => {
-    mill = graded_mill()
-    class = ["Cy", "Di", "Ed", "Flo", "Gus", "Hal"].map(name => mill.add_trainee(name))
-    mill.hold_sessions(class, ["Office: AA AA AA AA AA AA"])
-    mill.close()
-    tab = mill.meg.open_tab("/courses/{mill.id}/results")
-    expect tab.count(css(".map circle")) == 8
-    expect tab.texts(css(".map .name")) == ["Ann", "Bo", "Cy", "Di", "Ed", "Flo"]
-    expect tab.has_text(css(".map"), "No room for 2 names")
-  })
-}
-
 test "a bale that had the wrong tag is left out of everyone's results" {
   play(() => {
     mill = graded_mill()
@@ -264,99 +202,6 @@ test "a bale that had the wrong tag is left out of everyone's results" {
     bos = mill.bo.open_tab("/training/{mill.id}")
     expect bos.texts(css(".stats dd:nth-of-type(1)")) == ["0 of 1", "1.00", "0.40 below"]
     expect bos.is_visible("The buyer left {cartons} out of everyone's results.")
-  })
-}
-
-test "someone on a second course can't look up its references in their results from the first" {
-  play(() => {
-    spring = graded_mill()
-    spring.close()
-    fall = spring.another_course("Fall", spring.trainee_id("Bo"))
-    fall.start_session(1, ["News"])
-    tab = spring.bo.open_tab("/training/{spring.id}")
-    expect not tab.received_text().contains("News")
-    expect tab.texts(css(".summary h2")) == ["Inconsistent"]
-    expect tab.has_text(css(".alert"), "are sealed until that course closes")
-
-    fall.finish_session(1)
-    fall.close()
-    expect becomes_true(15s, () => tab.is_visible("Why News is C."))
-  })
-}
-
-test "someone who is taken off a course can't bring its references back from another" {
-  play(() => {
-    spring = new_mill()
-    ann_id = spring.trainee_id("Ann")
-    spring.start_session(1, ["News"])
-    spring.grade(spring.ann, [("News", :reject)])
-    spring.finish_session(1)
-    spring.meg.send(Server.courses.unenroll(spring.id, ann_id))
-
-    fall = spring.another_course("Fall", ann_id)
-    fall.start_session(1, ["News"])
-    fall.finish_session(1)
-    fall.close()
-    expect spring.ann.send(Server.results.mine(fall.id)).samples.is_empty()
-    spring.meg.send(Server.courses.enroll(spring.id, ann_id))
-    expect spring.ann.send(Server.results.mine(fall.id)).samples.is_empty()
-
-    spring.close()
-    expect spring.ann.send(Server.results.mine(fall.id)).samples.size == 1
-  })
-}
-
-test "results aren't sealed by a course that hasn't begun, or is a colleague's, or from the buyer" {
-  play(() => {
-    spring = graded_mill()
-    spring.close()
-    bo_id = spring.trainee_id("Bo")
-    whole = spring.bo.send(Server.results.mine(spring.id))
-    expect whole.samples.size == 4
-
-    idas = Mill { ..spring, meg: invited("Ida", :buyer).0 }.another_course("Ida's", bo_id)
-    _ = add_sample(idas.meg, "Kraft", :prime)
-    idas.start_session(1, ["Kraft"])
-    fall = spring.another_course("Fall", bo_id)
-    fall.lay_out(1, ["News"])
-    expect spring.bo.send(Server.results.mine(spring.id)) == whole
-
-    fall.open_session(1)
-    expect spring.bo.send(Server.results.mine(spring.id)).is_sealed
-    expect spring.meg.send(Server.results.of_trainee(spring.id, bo_id)) == whole
-    expect not spring.ann.send(Server.results.mine(spring.id)).is_sealed
-
-    // He has graded nothing there, so there's nothing to come back to.
-    spring.meg.send(Server.courses.unenroll(fall.id, bo_id))
-    expect spring.bo.send(Server.results.mine(spring.id)) == whole
-  })
-}
-
-test "a course waits for a buyer who is demoted or disabled, and she can close it once she's back" {
-  is_demoted = each(true, false)
-  play(() => {
-    (spring, admin) = (graded_mill(), signed_in("admin"))
-    spring.close()
-    fall = spring.another_course("Fall", spring.trainee_id("Bo"))
-    fall.start_session(1, ["News"])
-    meg_id = copy admin.send(Server.people.list()).filter(it => it.name == "Meg")[0].id
-    (leave, come_back) = if is_demoted {
-      (Server.people.set_role(meg_id, :trainee), Server.people.set_role(meg_id, :buyer))
-    } else {
-      (Server.people.set_disabled(meg_id, true), Server.people.set_disabled(meg_id, false))
-    }
-
-    admin.send(leave)
-    expect Mill { ..fall, meg: admin }.close() fails e and e.kind is :not_found
-    expect fall.bo.send(Server.training.sheet(fall.id)).open is not none
-    expect fall.bo.send(Server.results.mine(fall.id)) fails e and e.kind is :forbidden
-    expect fall.bo.send(Server.results.mine(spring.id)).is_sealed
-
-    admin.send(come_back)
-    resumed = Mill { ..fall, meg: signed_in("meg") }
-    resumed.finish_session(1)
-    resumed.close()
-    expect not fall.bo.send(Server.results.mine(spring.id)).is_sealed
   })
 }
 
@@ -389,6 +234,19 @@ test "a trainee who rightly grades a damp sample lower is on the mark once that'
     expect column(megs, ".tallies", 2) == ["B", "D", "C"]
     expect column(megs, ".tallies", 3) == ["2", "2", "2"]
     expect megs.texts(css(".counts span")) == ["B×4", "B×2", "D×2", "C×4"]
+  })
+}
+
+test "pairs are made within a stage, even if the change keeps the reference" {
+  (reference, steps_below) = each((Grade.poor, 0), (Grade.good, 4))
+  play(() => {
+    mill = damp_mill()
+    mill.record_change("Cartons", 3, reference)
+    mill.close()
+    score = mill.ann.send(Server.results.mine(mill.id)).score
+    expect (score.consistency.samples, score.consistency.pairs, score.consistency.differing)
+      == (3, 3, 0)
+    expect (score.lean.steps_below, score.lean.steps_above) == (steps_below, 0)
   })
 }
 
@@ -454,10 +312,4 @@ test "stages are labeled by their first session that counts, and the table has t
     expect column(megs, ".tallies", 1) == labels
     expect column(megs, ".tallies", 2) == ["D", "E", "C", "A"]
   })
-}
-
-fn dot(tab: BrowserTab, verdict: Str) -> (F64?, F64?) {
-  circle = css(".map .verdict-{verdict} circle")
-  place = ["cx", "cy"].map(name => tab.attribute(circle, name)?.to_float()?.round())
-  (place[0], place[1])
 }

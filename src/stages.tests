@@ -4,9 +4,8 @@ import test_tabs { BrowserTab, css }
 import server/scenarios { becomes_true, kill, move_clock, start, wait }
 import ./account { signed_in }
 import ./main { play }
-import ./mill { Mill, damp_mill, mill_after, new_mill, shelf }
+import ./mill { Mill, mill_after, new_mill, shelf }
 import ./people { invited }
-import ./results
 import ./samples { SampleDetails }
 import ./screens { column }
 import ./sessions
@@ -167,19 +166,6 @@ test "a change covers a course that's started later" {
     fall = spring.another_course("Fall", invited("Cy").1)
     fall.hold_session(1, ["Cartons"])
     expect cartons_in(fall) == [(:poor, [1])]
-  })
-}
-
-test "pairs are made within a stage, even if the change keeps the reference" {
-  (reference, steps_below) = each((Grade.poor, 0), (Grade.good, 4))
-  play(() => {
-    mill = damp_mill()
-    mill.record_change("Cartons", 3, reference)
-    mill.close()
-    score = mill.ann.send(Server.results.mine(mill.id)).score
-    expect (score.consistency.samples, score.consistency.pairs, score.consistency.differing)
-      == (3, 3, 0)
-    expect (score.lean.steps_below, score.lean.steps_above) == (steps_below, 0)
   })
 }
 

@@ -1,3 +1,5 @@
+// The sums that place the map's names. src/class_map.tests has the map as it's drawn.
+
 fn point(name: Str, lean: F64, gap: F64 = 0.0) -> Point {
   Point { id: name, name, verdict: :on_the_mark, lean, gap }
 }

@@ -1,15 +1,49 @@
-// The names on the class's map, as Chromium draws them.
+// The class's map, on the results page. site/src/class_map.tests has the sums that place its names.
 import calls { Edit }
 import test_tabs { BrowserTab, css }
 import server/scenarios
 import ../share/grades { Grade }
 import ./account
 import ./main { play }
-import ./mill { Mill, mill_that_gave }
+import ./mill { Mill, graded_mill, mill_that_gave }
 import ./screens { a4_width }
 import ./state { UserName }
 
 with scenarios, test_tabs
+
+fn dot(tab: BrowserTab, verdict: Str) -> (F64?, F64?) {
+  circle = css(".map .verdict-{verdict} circle")
+  place = ["cx", "cy"].map(name => tab.attribute(circle, name)?.to_float()?.round())
+  (place[0], place[1])
+}
+
+test "everyone with a verdict has a dot, at their lean and their average gap" {
+  play(() => {
+    mill = graded_mill()
+    _ = mill.add_trainee("Cy")
+    mill.close()
+    tab = mill.meg.open_tab("/courses/{mill.id}/results")
+
+    // The map reaches 1.5 grades to each side in 220 units, and 1.8 grades up in 250.
+    expect tab.texts(css(".map .name")) == ["Ann", "Bo"]
+    expect dot(tab, "strict") == (118.0, 270.0) and dot(tab, "inconsistent") == (167.0, 62.0)
+  })
+}
+
+test "a crowded map has everyone's dot, and says how many names it has no room for" {
+  play(() => {
+    mill = graded_mill()
+    class = ["Cy", "Di", "Ed", "Flo", "Gus", "Hal"].map(name => mill.add_trainee(name))
+    mill.hold_sessions(class, ["Office: AA AA AA AA AA AA"])
+    mill.close()
+    tab = mill.meg.open_tab("/courses/{mill.id}/results")
+    expect tab.count(css(".map circle")) == 8
+    expect tab.texts(css(".map .name")) == ["Ann", "Bo", "Cy", "Di", "Ed", "Flo"]
+    expect tab.has_text(css(".map"), "No room for 2 names")
+  })
+}
+
+// ## Names, as Chromium draws them
 
 // A closed course in which three samples have one reference, and each was out twice. `words` has
 // what Ann and Bo gave every one of them.
