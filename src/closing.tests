@@ -85,16 +85,6 @@ test "nothing changes a closed course's results" {
   })
 }
 
-test "a closed course's key keeps the reference of a sample whose only number was left out" {
-  play(() => {
-    mill = graded_mill()
-    mill.leave_out(mill.number_of("Wet"))
-    mill.close()
-    mill.set_reference("Wet", :reject)
-    expect mill.key_row("Wet").reference is :poor
-  })
-}
-
 // What the screens of a closed course are drawn from. They show no sample that was never out.
 fn buyers_record(mill: Mill) -> (Overview, List<KeyRow>, List<List<Progress>>, ClassResults) {
   overview = mill.meg.send(Server.courses.overview(mill.id))

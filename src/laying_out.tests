@@ -1,8 +1,9 @@
 import tasks
+import test_tabs { css }
 import server/scenarios
 import ./account { signed_in }
 import ./main { play }
-import ./mill { new_mill }
+import ./mill { new_mill, shelf }
 import ./samples { add_sample }
 
 with scenarios
@@ -91,6 +92,24 @@ test "a bale can be put back on the shelf before its session opens" {
   })
 }
 
+test "a course uses each of the 900 numbers once, and then says that they've run out" {
+  set_time_limit(2m)
+  play(() => {
+    mill = new_mill()
+    mill.stock_up_to(100)
+    ids = mill.meg.send(Server.laying_out.key(mill.id)).map(row => copy row.sample_id)
+    for session in 1..=9 {
+      mill.meg.send(Server.laying_out.add(mill.id, session, ids))
+      mill.open_session(session)
+      mill.finish_session(session)
+    }
+
+    showings = mill.meg.send(Server.laying_out.key(mill.id)).flat_map(row => copy row.showings)
+    expect Set.of(showings.map(showing => showing.number)).size == 900
+    expect mill.lay_out(10, ["News"]) fails e and e.message.contains("used every number")
+  })
+}
+
 test "nothing is laid out if a sample is retired or someone else's, or the session isn't next" {
   play(() => {
     mill = new_mill()
@@ -117,5 +136,24 @@ test "only the course's buyer can read its key or change what's laid out" {
       expect other.send(Server.laying_out.put_back(mill.id, mill.number_of("News"))) fails e
         and e.kind == kind
     }
+  })
+}
+
+test "the app picks repeats and new samples, and the tags show only their numbers" with test_tabs {
+  play(() => {
+    mill = new_mill()
+    mill.start_session(1, ["News", "Wet"])
+    mill.meg.send(Server.samples.set_retired(mill.key_row("Office").sample_id, true))
+    tab = mill.meg.open_tab("/courses/{mill.id}/sessions/2")
+    tab.type("Repeats", "1")
+    tab.click("Pick for me")
+    expect tab.is_visible("2 bales: 1 repeat, 1 new")
+    tab.type("Repeats", "0")
+    tab.click("Pick for me")
+    expect tab.is_visible("There are none of those left on the shelf.")
+
+    tab.click("Print tags")
+    expect tab.texts(css(".tags b")) == mill.floor(2).numbers.map(number => "{number}")
+    expect shelf.all(((name, _)) => not tab.has_text(css("main"), name))
   })
 }

@@ -1,4 +1,5 @@
-// What was saved before samples had stages still opens, and scores as it did.
+// What earlier builds saved still opens, and shows what it did. That includes data from before
+// there were stages or a last time, and samples whose names clash.
 import test_tabs { css }
 import server/members
 import server/private_rows { Private }

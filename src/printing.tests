@@ -1,11 +1,11 @@
-// The tables, on the screen and on paper. Printing needs Chromium.
+// Rule 17: paper has every row and column of a table. These tests need Chromium.
 import test_tabs { BoundingBox, BrowserTab, css }
 import server/scenarios
 import ./main { play }
 import ../share/grades { Grade }
-import ./mill { Mill, closed_class, new_mill, shelf }
+import ./mill { Mill, closed_class, new_mill }
 import ./samples { add_sample }
-import ./screens { a4_width, column, print }
+import ./screens { Listing, a4_width, column, open_listing, print }
 import ./courses
 import ./laying_out
 
@@ -24,21 +24,6 @@ test "the class's results are in pages on the screen, and whole on paper" {
     expect column(tab, ".tallies", 1).size == 28 and column(tab, ".standings", 1).size == 27
     expect not tab.has_text(css("main"), "1–25")
   })
-}
-
-// Every table in the app, how many parts it's printed in, and the button that shows it.
-table Listing | address: Str               | section: Str | row_count: Int | parts: Int | button: Str? {
-  standings   | "/courses/ID/results"      | ".standings" | 27             | 1          | none
-  tallies     | "/courses/ID/results"      | ".tallies"   | 28             | 1          | none
-  key         | "/courses/ID"              | ".key"       | 28             | 1          | "Show the key"
-  progress    | "/courses/ID/sessions/1"   | "main"       | 27             | 3          | none
-  shelf       | "/courses/NEXT/sessions/1" | "main"       | 28             | 1          | none
-  samples     | "/samples"                 | "main"       | 28             | 1          | none
-}
-
-fn open_listing(mill: Mill, listing: Listing) -> BrowserTab {
-  next = mill.meg.send(Server.courses.add("Fall"))
-  mill.meg.open_tab(listing.address.replace("ID", mill.id).replace("NEXT", next))
 }
 
 type TableStep = sort | next_page | ten_rows | fifty_rows
@@ -83,75 +68,6 @@ fn take_step(tab: BrowserTab, section: Str, step: TableStep) {
     :ten_rows => tab.type(size, "10")
     :fifty_rows => tab.type(size, "50")
   }
-}
-
-test "Rows per page stays once it has put every row on one page, but isn't printed" {
-  set_time_limit(2m)
-  play(() => {
-    mill = closed_class(53, 2)
-    tab = mill.meg.open_tab("/courses/{mill.id}/results")
-    tab.type(css(".tallies select"), "100")
-    expect column(tab, ".tallies", 1).size == 53 and tab.has_text(css(".tallies"), "Rows per page")
-    tab.set_printing(true)
-    expect column(tab, ".tallies", 1).size == 53 and not tab.has_text(css("main"), "Rows per page")
-
-    tab.set_printing(false)
-    tab.type(css(".tallies select"), "25")
-    expect tab.has_text(css(".tallies"), "1–25 of 53")
-  })
-}
-
-const page_sizes = [10, 25, 50, 100]
-
-fn check_page_size(tab: BrowserTab, section: Str, size: Int, row_count: Int) {
-  expect tab.has_text(css(section), "Rows per page")
-  expect tab.value(css("{section} .screen-only:not(:has(table)) select")) == "{size}"
-  expect column(tab, section, 1).size == min(size, row_count)
-}
-
-test "in every table, any size can be picked after any other" {
-  set_time_limit(3m)
-  listing = Listing.all[each(0..Listing.all.size)]
-  play(() => {
-    tab = open_listing(closed_class(28, 27), listing)
-    if listing.button is some(button) { tab.click(button) }
-    for size in page_sizes.flat_map(first => page_sizes.flat_map(second => [first, second])) {
-      tab.type(css("{listing.section} select"), "{size}")
-      check_page_size(tab, listing.section, size, listing.row_count)
-      if listing is :key {
-        for button in ["Hide the key", "Show the key"] { tab.click(button) }
-        check_page_size(tab, listing.section, size, listing.row_count)
-      }
-    }
-  })
-}
-
-test "a size can still be picked once the table has shrunk to one page" {
-  set_time_limit(2m)
-  first = each(10, 50, 100)
-  play(() => {
-    tab = open_listing(closed_class(26, 2), :shelf)
-    tab.type(css("main select"), "{first}")
-    tab.click("Lay out Cartons")
-    for size in [25, 10, 25, 100] {
-      tab.type(css("main select"), "{size}")
-      check_page_size(tab, "main", size, 25)
-    }
-  })
-}
-
-test "a table with no rows still says so" {
-  play(() => {
-    mill = new_mill()
-    for name in ["Ann", "Bo"] {
-      mill.meg.send(Server.courses.unenroll(mill.id, mill.trainee_id(name)))
-    }
-
-    mill.start_session(1, ["News"])
-    mill.finish_session(1)
-    mill.close()
-    expect mill.meg.open_tab("/courses/{mill.id}/results").is_visible("Nobody was on this course.")
-  })
 }
 
 // ## Wide tables

@@ -3,26 +3,11 @@ import server/scenarios { becomes_true, wait }
 import ./account { signed_in }
 import ./courses
 import ./main { play }
-import ./mill { new_mill, shelf }
+import ./mill { new_mill }
 import ./samples
 import ./screens { column }
 
 with scenarios
-
-test "a repeat comes back under a new number, and the key says where it has been" {
-  play(() => {
-    mill = new_mill()
-    mill.start_session(1, ["News", "Wet"])
-    first = mill.number_of("News")
-    mill.finish_session(1)
-    mill.start_session(2, ["News", "Office"])
-    showings = mill.key_row("News").showings
-    expect showings.map(showing => showing.session) == [1, 2]
-    expect showings[0].number == first and showings[1].number != first
-    expect mill.meg.send(Server.laying_out.put_back(mill.id, first)) fails e
-      and e.message.contains("already been shown")
-  })
-}
 
 test "a session opens once, with the bales that the buyer saw, after the last has finished" {
   play(() => {
@@ -74,24 +59,6 @@ test "only the course's buyer opens, watches or finishes a session, or leaves a 
   })
 }
 
-test "a course uses each of the 900 numbers once, and then says that they've run out" {
-  set_time_limit(2m)
-  play(() => {
-    mill = new_mill()
-    mill.stock_up_to(100)
-    ids = mill.meg.send(Server.laying_out.key(mill.id)).map(row => copy row.sample_id)
-    for session in 1..=9 {
-      mill.meg.send(Server.laying_out.add(mill.id, session, ids))
-      mill.open_session(session)
-      mill.finish_session(session)
-    }
-
-    showings = mill.meg.send(Server.laying_out.key(mill.id)).flat_map(row => copy row.showings)
-    expect Set.of(showings.map(showing => showing.number)).size == 900
-    expect mill.lay_out(10, ["News"]) fails e and e.message.contains("used every number")
-  })
-}
-
 // ## Through the page
 
 test "a buyer lays out a session with a repeat, opens it and finishes it" with test_tabs {
@@ -126,112 +93,6 @@ test "a buyer lays out a session with a repeat, opens it and finishes it" with t
   })
 }
 
-test "the app picks repeats and new samples, and the tags show only their numbers" with test_tabs {
-  play(() => {
-    mill = new_mill()
-    mill.start_session(1, ["News", "Wet"])
-    mill.meg.send(Server.samples.set_retired(mill.key_row("Office").sample_id, true))
-    tab = mill.meg.open_tab("/courses/{mill.id}/sessions/2")
-    tab.type("Repeats", "1")
-    tab.click("Pick for me")
-    expect tab.is_visible("2 bales: 1 repeat, 1 new")
-    tab.type("Repeats", "0")
-    tab.click("Pick for me")
-    expect tab.is_visible("There are none of those left on the shelf.")
-
-    tab.click("Print tags")
-    expect tab.texts(css(".tags b")) == mill.floor(2).numbers.map(number => "{number}")
-    expect shelf.all(((name, _)) => not tab.has_text(css("main"), name))
-  })
-}
-
-test "a sample isn't a repeat while its only earlier number is left out" with test_tabs {
-  play(() => {
-    mill = new_mill()
-    mill.start_session(1, ["News", "Cartons"])
-    mill.finish_session(1)
-    first = mill.number_of("News")
-    mill.leave_out(first)
-
-    tab = mill.meg.open_tab("/courses/{mill.id}/sessions/2")
-    expect column(tab, "main", 1) == ["Cartons", "News", "Office", "Wet"]
-    expect column(tab, "main", 3) == ["1", "0", "0", "0"]
-    tab.type("Repeats", "2")
-    tab.type("New", "0")
-    tab.click("Pick for me")
-    expect tab.texts(css(".floor b")) == ["Cartons"]
-
-    tab.click("Lay out News")
-    news = css(".floor li", showing: "{mill.number_of("News")}")
-    expect tab.is_visible("2 bales: 1 repeat, 1 new")
-    expect tab.has_text(news, "Counts as new · {first} in session 1 was left out")
-
-    mill.set_left_out(first, false)
-    expect becomes_true(15s, () => tab.is_visible("2 bales: 2 repeats, 0 new"))
-    expect tab.has_text(news, "Repeat of {first} in session 1")
-      and not tab.has_text(news, "left out")
-  })
-}
-
-// What became of a sample in one session.
-type Outing = on_shelf | counted | left_out
-
-test "every screen counts a sample's earlier numbers, apart from those that are left out"
-    with test_tabs {
-  set_time_limit(2m)
-  outings = [each(0..3), each(0..3), each(0..3)].map(i => Outing.all[i])
-  play(() => {
-    // Wet is in every session, so that each can open. It's a repeat from the second on.
-    mill = new_mill()
-    var counted = List<Text>(), left_out = List<Text>(), mixes = List<Text>()
-    for i, outing in outings {
-      (session, is_out) = (i + 1, outing != :on_shelf)
-      mill.start_session(session, if is_out { ["Wet", "News"] } else { ["Wet"] })
-      mill.finish_session(session)
-      repeats = Int(session > 1) + Int(is_out and not counted.is_empty())
-      mixes.push("{repeats.with_noun("repeat", "repeats")}, {1 + Int(is_out) - repeats} new")
-      if not is_out { continue }
-
-      number = mill.number_of("News")
-      if outing is :counted {
-        counted.push("{number} in session {session}")
-      } else {
-        mill.leave_out(number)
-        left_out.push("{number} in session {session}")
-      }
-    }
-
-    tab = mill.meg.open_tab("/courses/{mill.id}")
-    expect tab.texts(css(".sessions small"))[..3].map(line => Text(line.cut_text(": ").1 else ""))
-      == mixes
-    expect tab.has_text(css(".key"), ", {1 + Int(counted.size > 1)} more than once.")
-    tab.click("Show the key")
-    expect tab.count(css(".key .tag")) == 3 + counted.size + left_out.size
-
-    tab.click("Lay out session 4")
-    expect column(tab, "main", 3) == ["0", "{counted.size}", "0", "3"]
-    tab.type("New", "0")
-    tab.click("Pick for me")
-    expect tab.texts(css(".floor b")).has("News") == not counted.is_empty()
-    if counted.is_empty() { tab.click("Lay out News") }
-    expect tab.is_visible(
-      if counted.is_empty() { "2 bales: 1 repeat, 1 new" } else { "2 bales: 2 repeats, 0 new" }
-    )
-
-    place = tab.texts(css(".floor b")).find("News") else panic("it has been laid out")
-    row = copy tab.texts(css(".floor small"))[place]
-    (first, rest) = row.cut_text(" · ")
-    expect first.starts_with("Repeat of") == not counted.is_empty()
-    expect (first == "First time out") == (counted.is_empty() and left_out.is_empty())
-    expect counted.all(it => first.contains(it)) and not left_out.any(it => first.contains(it))
-    expect (rest is none) == left_out.is_empty()
-    if rest is some(note) {
-      expect note.ends_with("left out") and left_out.all(it => note.contains(it))
-      expect not counted.any(it => note.contains(it))
-    }
-  })
-}
-
 test "the buyer watches grades come in, and is warned if someone hasn't finished" with test_tabs {
   play(() => {
     mill = new_mill()
@@ -256,25 +117,6 @@ test "the buyer watches grades come in, and is warned if someone hasn't finished
     expect tab.is_visible("Reopen session") and not tab.is_visible("News")
     tab.click("Which is which")
     expect tab.is_visible("News")
-  })
-}
-
-test "the course's key has each sample's number in each session that's been held" with test_tabs {
-  play(() => {
-    mill = new_mill()
-    mill.start_session(1, ["News", "Wet"])
-    (first_news, wet) = (mill.number_of("News"), mill.number_of("Wet"))
-    mill.finish_session(1)
-    mill.start_session(2, ["News"])
-    mill.lay_out(3, ["Wet", "Office"])
-
-    tab = mill.meg.open_tab("/courses/{mill.id}")
-    expect tab.is_visible("Out so far: 2 samples, 1 more than once.") and not tab.is_visible("News")
-    tab.click("Show the key")
-    expect tab.texts(css(".key tbody td")) == [
-      "News", "C", "{first_news}", "{mill.number_of("News")}",
-      "Wet", "D", "{wet}", "",
-    ]
   })
 }
 

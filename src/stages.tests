@@ -1,13 +1,13 @@
 // Recording a change and taking one back, and which sessions a change covers.
 import tasks
-import test_tabs { BrowserTab, css }
+import test_tabs { css }
 import server/scenarios { becomes_true, kill, move_clock, start, wait }
 import ./account { signed_in }
 import ./main { play }
-import ./mill { Mill, mill_after, new_mill, shelf }
+import ./mill { Mill, mill_after, new_mill }
 import ./people { invited }
 import ./samples { SampleDetails }
-import ./screens { column }
+import ./screens { floor_of }
 import ./sessions
 
 with scenarios
@@ -169,79 +169,11 @@ test "a change covers a course that's started later" {
   })
 }
 
-// ## Planning, through the page
-
-// Each bale of a session that has opened: its reference, and what its row says of it.
-fn floor_of(mill: Mill, session: Int) -> List<Text> {
-  tab = mill.meg.open_tab("/courses/{mill.id}/sessions/{session}")
-  if tab.count(css("details[open]")) == 0 { tab.click("Which is which") }
-  tab.texts(css(".floor .grade")) + tab.texts(css(".floor small"))
-}
-
 // The course's page with its key shown, and its results.
 fn closed_screens(mill: Mill) -> List<Text> {
   tab = mill.meg.open_tab("/courses/{mill.id}")
   tab.click("Show the key")
   [tab.screen(), mill.meg.open_tab("/courses/{mill.id}/results").screen()]
-}
-
-test "a bale that's laid out keeps its number, and is new once its sample has changed"
-    with test_tabs {
-  play(() => {
-    mill = new_mill()
-    mill.hold_session(1, ["Cartons", "News"])
-    (first, news) = (mill.number_of("Cartons"), mill.number_of("News"))
-    mill.lay_out(2, ["Cartons"])
-    second = mill.number_of("Cartons")
-    tab = mill.meg.open_tab("/courses/{mill.id}/sessions/2")
-    expect tab.is_visible("1 bale: 1 repeat, 0 new")
-
-    mill.record_change("Cartons", none, :fair)
-    expect becomes_true(15s, () => tab.is_visible("1 bale: 0 repeats, 1 new"))
-    expect tab.texts(css(".floor .tag, .floor small, .floor .grade"))
-      == ["{second}", "Counts as new · The sample has changed since {first} in session 1", "C"]
-    expect column(tab, "main", 1) == ["News", "Office", "Wet"]
-
-    key = mill.meg.open_tab("/courses/{mill.id}")
-    key.click("Show the key")
-    expect key.texts(css(".key tbody td")) == ["Cartons", "B", "{first}", "News", "C", "{news}"]
-
-    tab.click("Put back Cartons")
-    expect column(tab, "main", 1) == ["Cartons", "News", "Office", "Wet"]
-    expect tab.texts(css("tbody .grade")) == ["C", "C", "A", "D"]
-    expect column(tab, "main", 3) == ["0", "1", "0", "0"]
-    tab.type("Repeats", "2")
-    tab.type("New", "0")
-    tab.click("Pick for me")
-    expect tab.texts(css(".floor b")) == ["News"]
-  })
-}
-
-test "the key has a row for each stage, and a bale's row names every earlier number"
-    with test_tabs {
-  play(() => {
-    mill = mill_after(4)
-    numbers = mill.key_row("Cartons").showings.map(showing => "{showing.number}")
-    mill.leave_out(mill.floor(1).numbers[0])
-    mill.record_change("Cartons", 3, :poor)
-
-    tab = mill.meg.open_tab("/courses/{mill.id}")
-    expect tab.is_visible("Out so far: 2 samples, 1 more than once.")
-    expect tab.texts(css(".sessions small"))[..4].map(line => line.ends_with("1 repeat, 0 new"))
-      == [false, false, false, true]
-    tab.click("Show the key")
-    expect tab.texts(css(".key tbody td")) == [
-      "Cartons stage 1", "B", "{numbers[0]} left out", numbers[1], "", "",
-      "Cartons stage 2", "D", "", "", numbers[2], numbers[3],
-    ]
-
-    notes = [
-      "Repeat of {numbers[2]} in session 3",
-      "The sample has changed since {numbers[0]} in session 1 and {numbers[1]} in session 2",
-      "{numbers[0]} in session 1 was left out",
-    ]
-    expect floor_of(mill, 4) == ["D", notes.join(" · ")]
-  })
 }
 
 test "a change covers every open course, and one that closes keeps it when it's taken back"
