@@ -4,6 +4,7 @@ import server/scenarios
 import ./laying_out
 import ./main { play }
 import ./mill { graded_mill, mill_after, new_mill }
+import ./samples { add_sample }
 import ./screens { floor_of }
 
 with scenarios
@@ -76,5 +77,38 @@ test "a closed course's key keeps the reference of a sample whose only number wa
     mill.close()
     mill.set_reference("Wet", :reject)
     expect mill.key_row("Wet").reference is :poor
+  })
+}
+
+test "a closed course's key has no bale that was still waiting, and no later edit of the shelf"
+    with test_tabs {
+  play(() => {
+    mill = mill_after(2)
+    mill.record_change("Cartons", 2, :poor)
+    mill.lay_out(3, ["Cartons", "Wet"])
+    numbers = [1, 2].map(session => "{mill.floor(session).numbers[0]}")
+    mill.close()
+    _ = add_sample(mill.meg, "Kraft", :good)
+    mill.take_back("Cartons")
+    mill.rename("Cartons", "Boxes")
+
+    tab = mill.meg.open_tab("/courses/{mill.id}")
+    expect tab.is_visible("Out so far: 2 samples, 0 more than once.")
+    tab.click("Show the key")
+    expect tab.texts(css(".key th")) == ["Sample", "Reference", "Session 1", "Session 2"]
+    expect tab.texts(css(".key tbody td")) == [
+      "Cartons stage 1", "B", numbers[0], "",
+      "Cartons stage 2", "D", "", numbers[1],
+    ]
+    tab.visit("/courses/{mill.id}/sessions/3")
+    expect tab.is_visible("This course has no session 3.")
+
+    // The page hides the rows that have no number in a session, but they're still sent.
+    key = mill.meg.send(Server.laying_out.key(mill.id))
+    expect key.map(row => (copy row.name, row.stage, row.reference, row.showings.size)) == [
+      ("Cartons", 0, :good, 1), ("Cartons", 1, :poor, 2), ("News", 0, :fair, 0),
+      ("Office", 0, :prime, 0), ("Wet", 0, :poor, 1), ("Kraft", 0, :good, 0),
+    ]
+    expect key.all(row => not row.is_current)
   })
 }

@@ -109,6 +109,21 @@ test "a whole name is suggested first, and then names that begin with what was t
   })
 }
 
+test "accents count in the order of the suggestions, though not in who is found" with test_tabs {
+  play(() => {
+    mill = new_mill()
+    for (name, login) in [("José", "first"), ("Josefa", "second")] {
+      mill.meg.send(Server.people.invite(name, "{login}@example.com", :trainee))
+    }
+
+    tab = mill.meg.open_tab("/courses/{mill.id}")
+    tab.type("Add a trainee", "jose")
+    expect suggested(tab) == ["second", "first"]
+    tab.type("Add a trainee", "josé")
+    expect suggested(tab) == ["first", "second"]
+  })
+}
+
 // Where each is due among the suggestions for "Zoë".
 table Candidate   | full_name: Str | login: Str | group: Int? {
   whole           | "Zoë"          | "person"   | 0

@@ -1,5 +1,6 @@
 // What earlier builds saved still opens, and shows what it did. That includes data from before
-// there were stages or a last time, and samples whose names clash.
+// there were stages or a last time, a key with no copy of what was left out, and samples whose
+// names clash.
 import test_tabs { css }
 import server/members
 import server/private_rows { Private }
@@ -174,6 +175,41 @@ test "courses that closed before there was a last time have one" with scenarios,
         "On the mark",
         "Last time Spring, closed on Jan 1, 1970 Inconsistent only a hint Average gap 1.00 Lean 0.50 below",
       ]
+    },
+  )
+}
+
+// A course has left out the only number that Office had, and its key has nothing withheld.
+fn fill_with_no_copy(edit db: OldState, buyer_id: Str) {
+  office = OldSample { name: "Office", reference: :prime, reasons: "" }
+  db.samples.put((buyer_id, "office"), Private(buyer_id, office))
+  db.bales.put(("closed", 111), Private(buyer_id, Bale { sample_id: "office" }))
+  db.courses.put("closed", OldCourse {
+    buyer_id,
+    title: "Spring",
+    sessions: [OldSession { opened_at: Moment.epoch(), numbers: [111] }],
+    phase: :closed,
+    left_out: [111],
+  })
+
+  db.answer_keys.put("closed", OldKey { closed_at: Moment.epoch(), samples: [] })
+}
+
+test "a key with no copy of a sample shows the name and first reference that it has now"
+    with scenarios {
+  scenarios.run(
+    main.main,
+    autostart: false,
+    other_programs: _ => save_old_data(fill_with_no_copy),
+    () => {
+      admin = start_on_old_data()
+      mill = Mill { meg: copy admin, ann: copy admin, bo: copy admin, id: "closed" }
+      mill.set_reference("Office", :reject)
+      mill.record_change("Office", none, :fair)
+      mill.rename("Office", "Ledger")
+      expect mill.key_rows("Ledger").map(row => (row.reference, row.showings.size))
+        == [(:reject, 1)]
+      expect admin.send(Server.results.of_class("closed")).samples.is_empty()
     },
   )
 }

@@ -1,9 +1,10 @@
 // The tables on the screen, and their controls for paging. printing.tests has them on paper.
 import test_tabs { BrowserTab, css }
-import server/scenarios
+import server/scenarios { becomes_true }
 import ./courses
 import ./main { play }
 import ./mill { closed_class, new_mill }
+import ./samples { add_sample }
 import ./screens { Listing, column, open_listing }
 
 with scenarios, test_tabs
@@ -60,6 +61,24 @@ test "a size can still be picked once the table has shrunk to one page" {
       tab.type(css("main select"), "{size}")
       check_page_size(tab, "main", size, 25)
     }
+  })
+}
+
+test "a search narrows the samples on paper too, and their controls for paging always stay" {
+  play(() => {
+    mill = new_mill()
+    krafts = List.filled_by(30, i => "Kraft {i + 1}")
+    for name in krafts { _ = add_sample(mill.meg, name, :good) }
+    tab = mill.meg.open_tab("/samples")
+    tab.type(css("input[type=search]"), "kraft")
+    expect becomes_true(5s, () => tab.has_text(css("main"), "1–25 of 30"))
+    tab.set_printing(true)
+    expect column(tab, "main", 1) == krafts
+
+    tab.set_printing(false)
+    tab.type(css("input[type=search]"), "wet")
+    expect becomes_true(5s, () => tab.has_text(css("main"), "1–1 of 1"))
+    expect tab.has_text(css("main"), "Rows per page")
   })
 }
 

@@ -3,7 +3,7 @@ import test_tabs { BoundingBox, BrowserTab, css }
 import server/scenarios
 import ./main { play }
 import ../share/grades { Grade }
-import ./mill { Mill, closed_class, new_mill }
+import ./mill { Mill, closed_class, mill_that_gave, new_mill }
 import ./samples { add_sample }
 import ./screens { Listing, a4_width, column, open_listing, print }
 import ./courses
@@ -170,6 +170,29 @@ test "paper has each number with its sample and session, and each grade with its
     mill.hold_sessions([mill.ann], wide_course(mill, session_count))
     check_printed_key(mill)
     check_printed_grades(mill)
+  })
+}
+
+test "each part of a printed key has just the stages that were out in its sessions" {
+  play(() => {
+    mill = mill_that_gave(["Cartons: ---------", "News: -"])
+    numbers = mill.key_row("Cartons").showings.map(showing => "{showing.number}")
+    mill.record_change("Cartons", 8, :poor)
+    mill.leave_out(mill.number_of("Cartons"))
+    tab = mill.meg.open_tab("/courses/{mill.id}")
+    tab.click("Show the key")
+    print(tab)
+
+    (first, second) = (".key .part:first-child", ".key .part:last-child")
+    expect tab.count(css(".key .part")) == 2
+    expect tab.texts(css("{first} th"))[2..] == List.filled_by(8, i => "Session {i + 1}")
+    expect column(tab, first, 1) == ["Cartons stage 1", "Cartons stage 2", "News"]
+    expect [1, 2, 3].map(row => tab.texts(css("{first} tr:nth-child({row}) .tag")).join(" "))
+      == [numbers[..7].join(" "), numbers[7], "{mill.number_of("News")}"]
+    expect tab.texts(css("{second} :is(th, td)")) == [
+      "Sample", "Reference", "Session 9",
+      "Cartons stage 2", "D", "{numbers[8]} left out",
+    ]
   })
 }
 

@@ -172,6 +172,24 @@ test "an edit is refused if it's out of date, takes another's name or isn't the 
   })
 }
 
+test "the dialog follows a change until she has typed, and then corrects the new stage"
+    with test_tabs {
+  play(() => {
+    mill = new_mill()
+    _ = add_sample(mill.meg, "Kraft", :good)
+    tab = mill.meg.open_tab("/samples")
+    tab.click("Edit Kraft")
+    mill.record_change("Kraft", none, :poor, "Got damp")
+    expect becomes_true(15s, () => tab.has_text(css("dialog"), "stage 2 only"))
+    expect tab.value("Reference grade") == "poor"
+    expect tab.value("Why it has that grade") == "Got damp"
+
+    tab.type("Reference grade", "reject")
+    tab.click("Save")
+    expect mill.stages_of("Kraft") == [(:good, ""), (:reject, "Got damp")]
+  })
+}
+
 test "a correction that was typed for one stage isn't saved to another" with test_tabs {
   play(() => {
     mill = mill_after(1)

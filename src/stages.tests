@@ -7,7 +7,7 @@ import ./main { play }
 import ./mill { Mill, mill_after, new_mill }
 import ./people { invited }
 import ./samples { SampleDetails }
-import ./screens { floor_of }
+import ./screens { column, floor_of }
 import ./sessions
 
 with scenarios
@@ -169,6 +169,22 @@ test "a change covers a course that's started later" {
   })
 }
 
+test "a retired sample stays retired when it changes, and is brought back in its new stage"
+    with test_tabs {
+  play(() => {
+    mill = mill_after(2)
+    shelf_tab = mill.meg.open_tab("/samples")
+    shelf_tab.click("Retire Cartons")
+    mill.record_change("Cartons", none, :poor)
+    tab = mill.meg.open_tab("/courses/{mill.id}/sessions/3")
+    expect mill.sample("Cartons").is_retired and column(tab, "main", 1) == ["News", "Office", "Wet"]
+
+    shelf_tab.click("Bring back Cartons")
+    expect becomes_true(15s, () => column(tab, "main", 1) == ["Cartons", "News", "Office", "Wet"])
+    expect column(tab, "main", 2)[0] == "D" and column(tab, "main", 3)[0] == "0"
+  })
+}
+
 // The course's page with its key shown, and its results.
 fn closed_screens(mill: Mill) -> List<Text> {
   tab = mill.meg.open_tab("/courses/{mill.id}")
@@ -277,6 +293,20 @@ test "the form offers the opened sessions of her open courses, and says why one 
     tab.click("Record")
     expect tab.has_text(css("dialog"), "has to be dated later than this sample's last one")
     expect spring.stages_of("Cartons").size == 2
+  })
+}
+
+test "a change that was typed and not recorded doesn't come back after a reload" with test_tabs {
+  play(() => {
+    tab = new_mill().meg.open_tab("/samples")
+    tab.click("Record a change to Cartons")
+    tab.type("New reference grade", "poor")
+    tab.type("Why it has that grade", "Got damp")
+    tab.reload()
+    expect not tab.screen().contains("Got damp")
+
+    tab.click("Record a change to Cartons")
+    expect tab.value("New reference grade") == "" and tab.value("Why it has that grade") == ""
   })
 }
 

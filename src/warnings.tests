@@ -5,7 +5,9 @@ import ../share/grades { grade_of }
 import ./account { signed_in }
 import ./closing
 import ./main { play }
-import ./mill { Mill, mill_that_gave }
+import ./mill { Mill, mill_that_gave, new_mill }
+import ./samples { add_sample }
+import ./screens { column }
 import ./sessions
 
 with scenarios
@@ -136,5 +138,30 @@ test "closing asks again if the count of warnings has changed, and then goes ahe
     // The warning has changed nobody's score.
     tab.click("Close and reveal")
     expect tab.texts(css(".group.verdict-inconsistent li")) == ["Ann", "Bo", "Cy"]
+  })
+}
+
+test "warnings are in the order of their samples' names, whatever the case, and change no score"
+    with test_tabs {
+  play(() => {
+    mill = new_mill()
+    _ = add_sample(mill.meg, "kraft", :fair)
+    class = mill.class + [mill.add_trainee("Cy")]
+    mill.hold_sessions(class, ["News: CD CD CD", "kraft: CB CB CB"])
+    tab = mill.meg.open_tab("/courses/{mill.id}")
+    tab.click("Show the key")
+    expect tab.texts(css(".warnings p")) == [
+      "3 of 3 graded kraft higher in session 2 than in session 1.",
+      "3 of 3 graded News lower in session 2 than in session 1.",
+    ]
+
+    tab.click("Close course")
+    tab.click("Close and reveal")
+    for position, cell in ["Inconsistent few repeats", "0 of 2", "1.00", "Level", "4"] {
+      expect column(tab, ".standings", position + 2) == [cell, cell, cell]
+    }
+
+    // Just half of each sample's grades were on one side, so neither is flagged.
+    expect column(tab, ".tallies", 1) == ["kraft", "News"]
   })
 }
