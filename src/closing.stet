@@ -5,8 +5,8 @@ import unicode
 import server/backend { Now, User }
 import server/private_rows { Private }
 import ./access { Buyer }
+import ./course_key
 import ./courses
-import ./laying_out
 import ./results
 import ./state { AnswerKey, Number, Revealed, Showing, Stage, StageId, State }
 import ./warnings
@@ -59,16 +59,16 @@ export mutation close(user: User, now: Now, edit db: State, seen: Seen<Readiness
   seen.check_unchanged(readiness_of(db, buyer, id))
 
   (samples, withheld) = (samples_shown(db, buyer, id), samples_left_out(db, buyer, id))
-  stages = Private(buyer.id, laying_out.stages_under(db, buyer, id))
+  stages = Private(buyer.id, course_key.stages_under(db, buyer, id))
   db.answer_keys.put(id, AnswerKey { closed_at: now, samples, withheld, stages })
   course.phase = :closed
   db.courses.put(id, course)
 }
 
 fn samples_left_out(db: State, buyer: Buyer, id: Str) -> List<Private<Revealed>> {
-  (course, stages) = (buyer.course(db, id), laying_out.stages_under(db, buyer, id))
+  course = buyer.course(db, id)
   var withheld = List<Private<Revealed>>()
-  for stage, laid_out in laying_out.showings_by_stage(course, stages) {
+  for stage, laid_out in course_key.current_showings(db, buyer, id) {
     showings = laid_out.filter(showing => course.left_out.has(showing.number))
     if showings.is_empty() { continue }
     withheld.push(Private(buyer.id, entry_for(db, buyer, stage, showings)))
@@ -83,7 +83,7 @@ fn samples_shown(db: State, buyer: Buyer, id: Str) -> List<Revealed> {
   claim if succeeds { db.is_true_key(id, result) }
 
   course = buyer.course(db, id)
-  showings_of = laying_out.showings_by_stage(course, laying_out.stages_under(db, buyer, id))
+  showings_of = course_key.current_showings(db, buyer, id)
   var shown = List<Revealed>()
   for stage, laid_out in showings_of {
     invariant every entry in shown { db.is_true_entry(id, course, entry) }

@@ -1,8 +1,9 @@
 import server/scenarios { kill, start, wait }
 import ../share/grades { Grade }
 import ./account { signed_in }
+import ./course_key { KeyRow }
 import ./courses { Overview }
-import ./laying_out { KeyRow }
+import ./laying_out
 import ./main { play }
 import ./mill { Mill, damp_mill, graded_mill, new_mill }
 import ./results { ClassResults }

@@ -1,152 +1,18 @@
-// Laying samples out under fresh numbers, and the buyer's private record of which is which.
+// Laying samples out under fresh numbers.
 part true_draw
 
 import calls
-import fields
 import server/backend { After, Tx, User }
 import server/private_rows { Private }
-import ../share/grades { Grade }
 import ./access { Buyer }
-import ./state {
-  Bale, Course, Number, Showing, StageId, State, are_in_their_sessions, times_listed,
-}
+import ./course_key { KeyRow }
+import ./state { Bale, Course, Number, State }
 
-// One stage of one of the buyer's samples, and where it comes in a course. That includes the next
-// session. `is_current` says that a bale that's laid out now would be in this stage.
-pub data KeyRow {
-  sample_id: Text,
-  stage: Int,
-  name: Text,
-  reference: Grade,
-  is_retired: Bool,
-  is_current: Bool,
-  showings: List<Showing>,
-}
-
-pub KeyRow is fields.Fields
-
-// Every sample has a row, and so does each stage that has a number. A sample's are oldest first.
+// course_key.stet builds this. It's exported from here, since that's the call's address.
 export query key(user: User, db: State, id: Text) -> List<KeyRow> {
   claim if succeeds { access.runs_course(db, user, id) }
 
-  buyer = access.as_buyer(user)
-  course = buyer.course(db, id)
-  rows = if course.phase is :closed {
-    closed_key(db, buyer, id, course)
-  } else {
-    open_key(db, buyer, id, course)
-  }
-
-  rows.sorted_by(row => (row.sample_id[..], row.stage))
-}
-
-fn open_key(db: State, buyer: Buyer, id: Str, course: Course) -> List<KeyRow> {
-  shelf = buyer.samples(db)
-  var showings = showings_by_stage(course, stages_under(db, buyer, id))
-  for sample_id, sample in shelf {
-    _ = showings.get_or_insert(StageId { sample_id, index: sample.latest_stage() }, [])
-  }
-
-  showings.map((stage, laid_out) => {
-    sample = shelf[stage.sample_id]
-    KeyRow {
-      sample_id: stage.sample_id,
-      stage: stage.index,
-      name: sample.name,
-      reference: sample.stage(stage.index).reference,
-      is_retired: sample.is_retired,
-      is_current: stage.index == sample.latest_stage(),
-      showings: laid_out,
-    }
-  })
-}
-
-// A sample may have been edited or have changed since, but a closed course's key should agree with
-// its results. So this looks at none of a sample's changes.
-fn closed_key(db: State, buyer: Buyer, id: Str, course: Course) -> List<KeyRow> {
-  (shelf, at_closing) = (buyer.samples(db), buyer.samples_at_closing(db, id))
-  var showings = showings_by_stage(course, buyer.stages_at_closing(db, id))
-  for sample_id, _ in shelf {
-    _ = showings.get_or_insert(StageId { sample_id, index: 0 }, [])
-  }
-
-  showings.map((stage, laid_out) => {
-    sample = shelf[stage.sample_id]
-    revealed = at_closing.first_where(it => it.showings.any(showing => laid_out.has(showing)))
-    KeyRow {
-      sample_id: stage.sample_id,
-      stage: stage.index,
-      name: revealed?.name else sample.name,
-      reference: revealed?.reference else sample.reference,
-      is_retired: sample.is_retired,
-      is_current: false,
-      showings: laid_out,
-    }
-  })
-}
-
-// The stage that each number is in, by the changes that are recorded now.
-pub fn stages_under(db: State, buyer: Buyer, id: Str) -> Map<Number, StageId> {
-  claim if succeeds {
-    every number: Number { result.get(number) == db.stage_under(id, number) }
-  }
-
-  claim if succeeds {
-    every number: Number {
-      result.has(number) == (db.sample_under(id, number) is not none)
-    }
-  }
-
-  course = buyer.course(db, id)
-  var stages = Map<Number, StageId>()
-  for number, bale in buyer.bales(db, id) {
-    sample = buyer.sample(db, bale.sample_id)
-
-    // A bale that's waiting is for a session that will open after every change so far.
-    index = match course.session_of(number) {
-      some(session) => sample.stage_at(course.sessions[session - 1].opening())
-      none => sample.latest_stage()
-    }
-
-    stages[number] = StageId { sample_id: bale.sample_id, index }
-  }
-
-  stages
-}
-
-// Each stage's showings are in the order of their sessions.
-pub fn showings_by_stage(
-  course: Course,
-  stages: Map<Number, StageId>,
-) -> Map<StageId, List<Showing>> {
-  // Each number is listed once, under its own stage and with its own session.
-  claim every stage, showings in result {
-    every number: Number {
-      times_listed(showings, number) == if stages.get(number) == stage { 1 } else { 0 }
-    }
-  }
-
-  claim every _, stage in stages { result.has(stage) }
-  claim every _, showings in result { are_in_their_sessions(course, showings) }
-
-  var showings = Map<StageId, List<Showing>>()
-  for number, stage in stages {
-    invariant every listed_stage, listed in showings {
-      every other: Number {
-        times_listed(listed, other)
-          == if stages.get(other) == listed_stage and not _rest.has(other) { 1 } else { 0 }
-      }
-    }
-
-    invariant every other, its_stage in stages { _rest.has(other) or showings.has(its_stage) }
-
-    session = course.session_of(number) else course.next_session()
-    edit earlier = showings.get_or_insert(stage, [])
-    earlier.push(Showing { session, number })
-    earlier.sort_by(showing => showing.session)
-  }
-
-  showings
+  course_key.rows(db, access.as_buyer(user), id)
 }
 
 // Adds samples to the next session. Their numbers are drawn at random, and before anything is known

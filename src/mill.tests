@@ -4,8 +4,9 @@ import server/scenarios { TestClient }
 import ../share/grades { Grade, grade_of }
 import ../share/session_ids { SessionId }
 import ./closing
+import ./course_key { KeyRow }
 import ./courses
-import ./laying_out { KeyRow }
+import ./laying_out
 import ./people { invited }
 import ./samples { ListedSample, SampleDetails, add_sample }
 import ./sessions { Floor }

@@ -3,8 +3,8 @@ import unicode
 import server/backend { User }
 import ../share/grades { Grade }
 import ./access { Buyer }
+import ./course_key
 import ./courses
-import ./laying_out
 import ./state { Number, State }
 
 // What one trainee gave two successive numbers of a stage.
@@ -36,9 +36,8 @@ pub fn warnings_for(db: State, buyer: Buyer, id: Str) -> List<Warning> {
   if course.phase is :closed { return [] }
 
   class = courses.trainees_of(db, course).map(trainee => buyer.marks(db, id, trainee.id))
-  stages = laying_out.stages_under(db, buyer, id)
   var warnings = List<Warning>()
-  for stage, laid_out in laying_out.showings_by_stage(course, stages) {
+  for stage, laid_out in course_key.current_showings(db, buyer, id) {
     compared = laid_out.filter(it => {
       course.is_finished(it.session) and not course.left_out.has(it.number)
     })

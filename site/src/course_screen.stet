@@ -4,8 +4,9 @@ import locale
 import router
 import widgets/dialog
 import ../../src/closing
+import ../../src/course_key { KeyRow }
 import ../../src/courses { Overview }
-import ../../src/laying_out { KeyRow }
+import ../../src/laying_out
 import ../../src/warnings
 import ./close_dialog { CloseDialog }
 import ./course_parts { BackLink, PhaseBadge }

@@ -1,8 +1,8 @@
 // The bales of one session, as the buyer knows them.
 import locale
 import ../../share/grades { Grade }
+import ../../src/course_key { KeyRow }
 import ../../src/courses { Overview }
-import ../../src/laying_out { KeyRow }
 import ../../src/state { Number, Showing }
 import ./grade_views { NamedGrade }
 

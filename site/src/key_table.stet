@@ -1,8 +1,8 @@
 // The buyer's record of a whole course: each stage of each sample, and its number in each session.
 import icons { Icon }
 import extra/data_table
+import ../../src/course_key { KeyRow }
 import ../../src/courses { Overview }
-import ../../src/laying_out { KeyRow }
 import ../../src/warnings { Warning }
 import ./floor { Tag }
 import ./grade_views { GradeChip }

@@ -2,8 +2,9 @@
 import calls
 import icons { Icon }
 import widgets/dialog
+import ../../src/course_key { KeyRow }
 import ../../src/courses { Overview }
-import ../../src/laying_out { KeyRow }
+import ../../src/laying_out
 import ../../src/sessions { Floor }
 import ./course_parts { TagsLink }
 import ./floor { BaleRow, FloorBale }

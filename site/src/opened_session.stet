@@ -2,8 +2,8 @@
 import locale
 import extra/data_table
 import widgets/dialog
+import ../../src/course_key { KeyRow }
 import ../../src/courses { HeldSession, Overview }
-import ../../src/laying_out { KeyRow }
 import ../../src/sessions { Progress }
 import ../../src/state { Number }
 import ./course_parts { TagsLink }

@@ -1,8 +1,8 @@
 // Choosing a session's samples for the buyer.
 import fields
 import ../../share/grades { Grade }
+import ../../src/course_key { KeyRow }
 import ../../src/courses { Overview }
-import ../../src/laying_out { KeyRow }
 import ./floor
 
 pub data ShelfRow { sample_id: Text, name: Text, reference: Grade, times_out: Int }

@@ -3,8 +3,9 @@ import calls
 import icons { Icon }
 import random
 import extra/data_table
+import ../../src/course_key { KeyRow }
 import ../../src/courses { Overview }
-import ../../src/laying_out { KeyRow }
+import ../../src/laying_out
 import ./grade_views { GradeChip }
 import ./layout { Field }
 import ./paged_table { PagedTable }
