@@ -28,7 +28,7 @@ pub fn rows(db: State, buyer: Buyer, id: Str) -> List<KeyRow> {
     return list_rows(
       shelf,
       current_showings(db, buyer, id),
-      sample => sample.latest_stage(),
+      sample => sample.latest_stage_index(),
       (sample, index, _) => as_it_is_now(sample, index),
     )
   }
@@ -79,7 +79,7 @@ fn as_it_is_now(sample: Sample, index: Int) -> Heading {
   Heading {
     name: sample.name,
     reference: sample.stage(index).reference,
-    is_current: index == sample.latest_stage(),
+    is_current: index == sample.latest_stage_index(),
   }
 }
 
@@ -119,8 +119,8 @@ pub fn stages_under(db: State, buyer: Buyer, id: Str) -> Map<Number, StageId> {
 
     // A bale that's waiting is for a session that will open after every change so far.
     index = match course.session_of(number) {
-      some(session) => sample.stage_at(course.sessions[session - 1].opening())
-      none => sample.latest_stage()
+      some(session) => sample.stage_index_at(course.sessions[session - 1].opening())
+      none => sample.latest_stage_index()
     }
 
     stages[number] = StageId { sample_id: bale.sample_id, index }

@@ -6,7 +6,7 @@ import server/backend { Tx, User }
 import server/private_rows { Private }
 import ../share/grades { Grade }
 import ./access { Buyer }
-import ./state { Change, Note, Sample, Stage, StageIdentity, State, Title }
+import ./state { Change, Note, Sample, Stage, State, Title }
 
 // The reference and the reasons are those of the sample's latest stage.
 pub data SampleDetails { name: Title, reference: Grade, reasons: Note }
@@ -16,21 +16,29 @@ pub type Start = first | recorded(at: Moment) | session(course: Text, number: In
 
 pub data ListedStage { start: Start, reference: Grade, reasons: Text }
 
+// The stage that a correction is typed for. Its index alone won't do, since another stage may take
+// the place of one that's taken back. The first stage has no change, and so no `change_id`.
+pub data CorrectionTarget { index: Int, change_id: Text? }
+
 // Its stages are oldest first.
 pub data ListedSample {
   key id: Text,
   details: SampleDetails,
   is_retired: Bool,
   stages: List<ListedStage>,
-  latest: StageIdentity,
+  latest: CorrectionTarget,
 }
 
 pub SampleDetails is fields.Fields
 pub ListedSample is fields.Fields
 
 fn SampleDetails.new(sample: Sample) -> SampleDetails {
-  Stage { reference, reasons } = sample.stage(sample.latest_stage())
+  Stage { reference, reasons } = sample.stage(sample.latest_stage_index())
   SampleDetails { name: sample.name, reference, reasons }
+}
+
+fn CorrectionTarget.new(sample: Sample) -> CorrectionTarget {
+  CorrectionTarget { index: sample.latest_stage_index(), change_id: sample.changes.last()?.id }
 }
 
 export query list(user: User, db: State) -> List<ListedSample> {
@@ -39,23 +47,23 @@ export query list(user: User, db: State) -> List<ListedSample> {
 }
 
 pub fn listed(db: State, buyer: Buyer, id: Str, sample: Sample) -> ListedSample {
-  first = ListedStage { start: :first, reference: sample.reference, reasons: sample.reasons }
-  later = sample.changes.map(change => ListedStage {
-    start: start_of(db, buyer, change),
-    reference: change.stage.reference,
-    reasons: change.stage.reasons,
+  stages = List.filled_by(sample.latest_stage_index() + 1, index => {
+    Stage { reference, reasons } = sample.stage(index)
+    ListedStage { start: start_of(db, buyer, sample, index), reference, reasons }
   })
 
   ListedSample {
     id,
     details: SampleDetails(sample),
     is_retired: sample.is_retired,
-    stages: [first] + later,
-    latest: sample.latest_identity(),
+    stages,
+    latest: CorrectionTarget(sample),
   }
 }
 
-fn start_of(db: State, buyer: Buyer, change: Change) -> Start {
+fn start_of(db: State, buyer: Buyer, sample: Sample, index: Int) -> Start {
+  if index == 0 { return :first }
+  change = sample.changes[index - 1]
   held = change.session else return :recorded(change.from.at)
   :session(buyer.course(db, held.course_id).title, held.session, change.from.at)
 }
@@ -73,7 +81,7 @@ export mutation update(
   user: User,
   edit db: State,
   id: Text,
-  typed_for: StageIdentity,
+  typed_for: CorrectionTarget,
   change: Edit<SampleDetails>,
 ) -> SampleDetails {
   // It's only saved if the stage that it was typed for is the latest, and it changes no other.
@@ -88,7 +96,7 @@ export mutation update(
 
   buyer = access.as_buyer(user)
   saved = buyer.sample(db, id)
-  if typed_for != saved.latest_identity() {
+  if typed_for != CorrectionTarget(saved) {
     fail calls.invalid(
       "This wasn't saved, since the stage that it was typed for is no longer the sample's latest. Cancel, and edit the sample afresh."
     )

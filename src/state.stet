@@ -59,23 +59,19 @@ pub data Sample {
   changes: Changes = [],
 }
 
-// A stage is known by how many changes came before it.
+// A stage's index is how many changes came before it.
 pub fn Sample.stage(self, index: Int) -> Stage {
   if index == 0 { return Stage { reference: @reference, reasons: @reasons } }
   @changes[index - 1].stage
 }
 
-pub fn Sample.latest_stage(self) -> Int { @changes.size }
+pub fn Sample.latest_stage_index(self) -> Int { @changes.size }
 
-// Another stage may take the place of one that's taken back, but it never has the same identity.
-pub data StageIdentity { index: Int, change_id: Text? }
-
-pub fn Sample.latest_identity(self) -> StageIdentity {
-  StageIdentity { index: @latest_stage(), change_id: @changes.last()?.id }
+pub fn Sample.stage_index_at(self, point: Point) -> Int {
+  @changes.count(change => change.from <= point)
 }
 
-pub fn Sample.stage_at(self, point: Point) -> Int { @changes.count(change => change.from <= point) }
-
+// One stage of one sample.
 pub data StageId { sample_id: Text, index: Int }
 
 // What's on a bale's tag.

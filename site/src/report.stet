@@ -23,7 +23,7 @@ pub view TraineeReport(report: Report) {
       <hgroup><h2>"The same bale twice"</h2><p>"The widest differences come first."</p></hgroup>
       <ul class="samples repeated">
         for sample in @repeated.sorted_by(it => -(spread(it) else 0))
-            key stage_id(sample.name, sample.from_session) {
+            key row_key(sample.name, sample.from_session) {
           <SampleCard sample={sample}/>
         }
       </ul>
@@ -35,7 +35,7 @@ pub view TraineeReport(report: Report) {
         <h2>"Graded once, or not at all"</h2><p>"These are left out of consistency."</p>
       </hgroup>
       <ul class="samples others">
-        for sample in @others key stage_id(sample.name, sample.from_session) {
+        for sample in @others key row_key(sample.name, sample.from_session) {
           <SampleCard sample={sample}/>
         }
       </ul>
@@ -53,8 +53,9 @@ pub fn stage_label(name: Str, from_session: Int?) -> Text {
   "{name} · from session {session}"
 }
 
-// The label won't do for this, since another sample could have it as a name.
-pub fn stage_id(name: Str, from_session: Int?) -> Text { "{from_session else 0} {name}" }
+// Tells a stage's card or row from the others. The label won't do for this, since another sample
+// could have it as a name.
+pub fn row_key(name: Str, from_session: Int?) -> Text { "{from_session else 0} {name}" }
 
 // How far apart a sample's highest and lowest grades are. It's none unless there are two.
 fn spread(sample: SampleReport) -> Int? {

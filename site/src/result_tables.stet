@@ -6,7 +6,7 @@ import ../../src/results { SampleTally, Standing }
 import ../../src/scoring { Score, Verdict }
 import ./grade_views { GradeChip }
 import ./paged_table { PagedTable }
-import ./report { stage_id, stage_label }
+import ./report { row_key, stage_label }
 import ./verdicts { VerdictBadge }
 
 // The averages are here for the table to sort by.
@@ -86,7 +86,7 @@ pub view SampleTable(samples: List<SampleTally>) {
   // A sample's stages come in order, and share a name, so sorting by that keeps them so.
   live table = data_table.table(
     samples,
-    it => stage_id(it.name, it.from_session),
+    it => row_key(it.name, it.from_session),
     @columns,
     default_sort: "name",
   )

@@ -50,7 +50,7 @@ pub view EditSampleDialog(sample: ListedSample, on.close) {
     <h2>"Edit sample"</h2>
     <form
       edits={edit @draft}
-      key="{sample.id} {@shown.latest.index} {@shown.latest.change_id else ""}"
+      key={(sample.id, @shown.latest)}
       on.input={@begun_on = @shown}
       on.submit={
         await Server.samples.update(sample.id, @shown.latest, form)
