@@ -1,9 +1,9 @@
 // The dialogs that add samples and edit one.
 import editing { Draft }
 import widgets/dialog
-import ../../share/grades { Grade }
 import ../../src/samples { ListedSample, SampleDetails }
 import ./layout { Field }
+import ./stages { StageFields }
 
 // This stays open, since a buyer usually enters a whole shelf at once.
 pub view NewSampleDialog(on.close) {
@@ -74,19 +74,9 @@ pub view EditSampleDialog(sample: ListedSample, on.close) {
 
 view SampleFields(edit sample: Draft<SampleDetails>) {
   <Field label="Name on the shelf" id="sample-name" value={edit @sample.name} required autofocus/>
-  <div>
-    <label>
-      "Reference grade"
-      <select value={edit @sample.reference} required>
-        <option value="">"Choose a grade"</option>
-        for grade in Grade.all {
-          <option value={grade.name}>{grade.label()}</option>
-        }
-      </select>
-    </label>
-  </div>
-  <div>
-    <label>"Why it has that grade" <textarea value={edit @sample.reasons}></textarea></label>
-    <small class="muted">"Trainees read this with their results."</small>
-  </div>
+  <StageFields
+    grade_label="Reference grade"
+    reference={edit @sample.reference}
+    reasons={edit @sample.reasons}
+  />
 }

@@ -1,4 +1,4 @@
-// A sample's stages, and the dialog that starts a new one.
+// A sample's stages, the dialog that starts a new one, and the fields that describe one.
 import calls
 import editing { Draft }
 import locale
@@ -7,6 +7,7 @@ import ../../share/grades { Grade }
 import ../../share/session_ids { SessionId }
 import ../../src/samples { ListedSample, Start }
 import ../../src/stages { NewChange }
+import ../../src/state { Note }
 import ./grade_views { GradeChip }
 
 pub view StageList(sample: ListedSample) {
@@ -88,21 +89,11 @@ pub view ChangeDialog(sample_id: Str, name: Str, from: SessionId?, on.close) {
             "It covers every session of your open and future courses that first opens from then on."
           </small>
         </div>
-        <div>
-          <label>
-            "New reference grade"
-            <select value={edit @draft.reference} required>
-              <option value="">"Choose a grade"</option>
-              for grade in Grade.all {
-                <option value={grade.name}>{grade.label()}</option>
-              }
-            </select>
-          </label>
-        </div>
-        <div>
-          <label>"Why it has that grade" <textarea value={edit @draft.reasons}></textarea></label>
-          <small class="muted">"Trainees read this with their results."</small>
-        </div>
+        <StageFields
+          grade_label="New reference grade"
+          reference={edit @draft.reference}
+          reasons={edit @draft.reasons}
+        />
         <footer>
           <button type="button" on.click={on.close()}>"Cancel"</button>
           <button class="primary">"Record"</button>
@@ -110,4 +101,22 @@ pub view ChangeDialog(sample_id: Str, name: Str, from: SessionId?, on.close) {
       </form>
     }
   </dialog.Dialog>
+}
+
+pub view StageFields(grade_label: Str, edit reference: Draft<Grade>, edit reasons: Draft<Note>) {
+  <div>
+    <label>
+      {grade_label}
+      <select value={edit @reference} required>
+        <option value="">"Choose a grade"</option>
+        for grade in Grade.all {
+          <option value={grade.name}>{grade.label()}</option>
+        }
+      </select>
+    </label>
+  </div>
+  <div>
+    <label>"Why it has that grade" <textarea value={edit @reasons}></textarea></label>
+    <small class="muted">"Trainees read this with their results."</small>
+  </div>
 }
