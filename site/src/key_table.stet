@@ -9,6 +9,10 @@ import ./grade_views { GradeChip }
 import ./warning_list { WarningList }
 import ./wide_table { WideTable }
 
+// This many fit on upright A4 beside the longest name, with a tag and "left out" in each column,
+// and leave a little room for a wider font.
+const sessions_across = 8
+
 pub view KeyTable(course: Overview, rows: List<KeyRow>, warnings: List<Warning>) {
   var is_shown = false
   live held = course.sessions.size
@@ -44,7 +48,7 @@ pub view KeyTable(course: Overview, rows: List<KeyRow>, warnings: List<Warning>)
       <WideTable
         table={@table}
         label="Which is which"
-        across={8}
+        across={sessions_across}
         is_blank={was_not_out}
         class="pin-first"
       >

@@ -89,6 +89,10 @@ view FinishButton(course_id: Str, held: HeldSession, progress: List<Progress>) {
   </button>
 }
 
+// This many fit on upright A4 beside the longest name, and leave some room for a wider font. A
+// bale's column has only a number and grades, so it's narrower than a session's in the key.
+const bales_across = 12
+
 view ProgressTable(progress: List<Progress>, bales: List<FloorBale>, hides_grades: Bool) {
   var is_peeking = false
   live columns = [data_table.column("name", "Trainee"), data_table.column("graded", "Graded")]
@@ -108,8 +112,7 @@ view ProgressTable(progress: List<Progress>, bales: List<FloorBale>, hides_grade
       table={@table}
       label="Grades"
       empty="Nobody is on this course."
-      across={12}
-      is_blank={(_, _) => false}
+      across={bales_across}
       class="pin-first progress"
     >
       view cell(row, field) {

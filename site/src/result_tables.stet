@@ -75,7 +75,7 @@ pub view StandingTable(course_id: Str, standings: List<Standing>) {
   </section>
 }
 
-pub view SampleTable(samples: List<SampleTally>) {
+pub view TallyTable(samples: List<SampleTally>) {
   live columns = [
     data_table.column("name", "Sample", cell_class: "wrap"),
     data_table.column("reference", "Reference"),

@@ -8,7 +8,7 @@ import ./class_map { ClassMap }
 import ./course_parts { BackLink }
 import ./layout { Shell }
 import ./report { TraineeReport }
-import ./result_tables { SampleTable, StandingTable }
+import ./result_tables { StandingTable, TallyTable }
 import ./verdicts { Method }
 
 view ClassScreen(id: Text) at "/courses/{id}/results" in Shell {
@@ -40,7 +40,7 @@ view ClassScreen(id: Text) at "/courses/{id}/results" in Shell {
     <ClassMap standings={@class.standings}/>
   </div>
   <StandingTable course_id={id} standings={@class.standings}/>
-  <SampleTable samples={@class.samples}/>
+  <TallyTable samples={@class.samples}/>
   <Method/>
 }
 

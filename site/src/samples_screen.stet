@@ -4,7 +4,7 @@ import extra/data_table
 import ../../src/samples { ListedSample }
 import ./grade_views { NamedGrade }
 import ./layout { Shell }
-import ./paged_table { PagedTable }
+import ./paged_table { WholeTable }
 import ./sample_forms { EditSampleDialog, NewSampleDialog }
 import ./stages { ChangeDialog, StageList }
 
@@ -25,12 +25,12 @@ view SamplesScreen() at "/samples" in Shell {
   if @shelf.is_empty() {
     <p class="empty">"Add each bale that you keep for training, with its reference grade."</p>
   } else {
-    <SampleTable shelf={@shelf}/>
+    <KeptSampleTable shelf={@shelf}/>
   }
   if @is_adding { <NewSampleDialog on.close={@is_adding = false}/> }
 }
 
-view SampleTable(shelf: List<ListedSample>) {
+view KeptSampleTable(shelf: List<ListedSample>) {
   live columns = [
     data_table.column("details.name", "Sample", cell_class: "wrap"),
     data_table.column("details.reference", "Reference"),
@@ -42,7 +42,7 @@ view SampleTable(shelf: List<ListedSample>) {
   var changed_id: Text? = none
 
   <data_table.Search table={@table}/>
-  <PagedTable table={@table} label="Samples" always_has_footer>
+  <WholeTable table={@table} label="Samples">
     view cell(sample, field) {
       match field {
         "details.name" => <div class="with-badge">
@@ -62,7 +62,10 @@ view SampleTable(shelf: List<ListedSample>) {
         }
       }
     }
-  </PagedTable>
+  </WholeTable>
+
+  // This is always there, since it also says how many samples a search has found.
+  <data_table.Footer table={@table} class="screen-only"/>
   if shelf.first_where(sample => sample.id == @edited_id) is some(edited) {
     <EditSampleDialog sample={edited} on.close={@edited_id = none}/>
   }

@@ -2,15 +2,16 @@
 // If there are more than fit `across` a sheet, paper gets it in parts, one under another.
 import fields
 import extra/data_table { Column }
-import ./paged_table { PagedTable }
+import ./paged_table { AllRows, PageRows, PagingIfNeeded }
 
-// A part repeats the first two columns, and leaves out any row that `is_blank` all across it.
+// A part repeats the first two columns. If cells can be blank, pass `is_blank`, and a part then
+// leaves out any row that's blank all across it.
 pub view WideTable<T: fields.Fields + Owned + Copy>(
   table: data_table.table<T>,
   label: Str,
   across: Size,
-  is_blank: fn(T, Str) -> Bool,
   cell: view(T, Text),
+  is_blank: (fn(T, Str) -> Bool)? = none,
   empty: Str = "",
   ...div,
 ) {
@@ -24,22 +25,35 @@ pub view WideTable<T: fields.Fields + Owned + Copy>(
         <Part
           label={label}
           columns={table.visible_columns[..2] + part}
-          records={@rows.filter(record => not part.all(column => is_blank(record, column.field)))}
+          records={rows_in(part, @rows, is_blank)}
           cell={cell}
         />
       }
       if @rows.is_empty() { <p class="muted">{empty}</p> }
     </div>
   }
-  <PagedTable
+  <data_table.Table
     table={table}
     label={label}
-    cell={cell}
     empty={empty}
     cards={false}
-    is_printed={@fits}
+    class.screen-only={not @fits}
     ...
-  />
+  >
+    view body() {
+      if @fits {
+        <AllRows table={table} cell={cell}/>
+      } else {
+        <PageRows table={table} cell={cell}/>
+      }
+    }
+  </data_table.Table>
+  <PagingIfNeeded table={table}/>
+}
+
+fn rows_in<T: Owned + Copy>(part: [Column], rows: [T], is_blank: (fn(T, Str) -> Bool)?) -> List<T> {
+  is_blank_at = is_blank else return rows
+  rows.filter(record => not part.all(column => is_blank_at(record, column.field)))
 }
 
 view Part<T: Owned + Copy>(
