@@ -1,15 +1,35 @@
 # The Same Bale Twice
 
-A web app for training wastepaper buyers. A senior buyer keeps sample bales, each with a reference grade, and lays some out for each session under fresh numbers. Some are repeats, and only she knows which. Trainees grade them on their phones. When she closes the course, the app separates those who are steadily too strict or too generous from those who give the same sample different grades, and shows each trainee their own grades side by side. Anyone who has had a verdict before also sees how they did last time, as does she if she ran that course.
+This is a web app for training the people who buy wastepaper for a paper mill. It shows whether a trainee agrees with their own earlier judgment.
 
-Wastepaper doesn't keep, so on the Samples page she can record that a sample has changed, from now or from a session of an open course. That starts a new *stage*, which counts as a sample of its own. A course's page warns her when most of the class has moved the same way on one.
+A senior buyer keeps sample bales, and gives each a reference grade from A, the best, to E. For each session of a course she lays some out under fresh numbers, and the trainees grade them on their phones. Some of the bales are repeats, and only her *key* says which. When she closes the course, each trainee gets a verdict. That tells those who are steadily too strict or too generous from those who give the same sample different grades.
 
-## Starting it
-    ADMIN_EMAIL=you@example.com ADMIN_PASSWORD=a-long-password stet run --watch
+## A first course
+This example has one sample and one trainee, and you play both parts. You need Stet, and Node 22.15 or later. Start the server from this folder:
 
-Open http://127.0.0.1:8081 and sign in as that admin, who is also a senior buyer. Add some samples, invite trainees under People, and start a course. `stet run` prints the invitations instead of mailing them. It needs Node 22.15 or later, as the tests do. Those of printing and layout also need Chromium.
+    ADMIN_EMAIL=you@example.com ADMIN_PASSWORD=a-long-password stet run
 
-Anyone can also join by themselves, unless share/joining.stet says otherwise, and sees nothing until a buyer puts them on a course. Buyers can invite trainees and disable them. Admins give out roles, and can demote or disable each other.
+1. Open http://127.0.0.1:8080, and sign in with that address and password. You're an admin, which also makes you a senior buyer.
+2. Go to **Samples** and press **Add samples**. Enter the name Cartons, choose grade B, and press **Add** and then **Done**.
+3. Go to **People**, enter the name Ann and the email ann@example.com, and press **Invite**. No mail is set up, so the server prints the invitation in its terminal. Find the link there that begins `http://127.0.0.1:8080/reset#`.
+4. Open that link in a private window, which will be Ann's. Choose a password, press **Set password** and then **Sign in with it**, and sign in as ann@example.com.
+5. In your own window, go to **Courses**, type Spring and press **Start course**. Type Ann where it says "Add a trainee by name", and press Enter.
+6. Press **Lay out session 1**, and then **Lay out** beside Cartons, which gets a random number. Press **Open for grading**, and then **Open**.
+7. In Ann's window, open **Spring**. She sees only the bale's number. Give it grade C.
+8. In your window, press **Finish session**, and go back to **Spring**.
+9. Do steps 6 to 8 again for session 2. Cartons comes back under another number, and Ann gives it C again.
+10. Press **Close course**, and then **Close and reveal**.
+
+Your window now has the class's results, and Ann's has her report. Her verdict is **Steadily too strict**. She agreed with herself, so her average gap is 0.00, but her lean is 1.00 below the reference. The report calls that a hint, since it rests on fewer than three repeated samples. Had she given C and then B, she would be **Inconsistent**.
+
+Press Ctrl-C to stop the server. It keeps what you entered in the folder data/.
+
+## Running a real course
+Use several samples in each session. **Pick for me** chooses a mix of repeats and new ones, and **Print tags** prints the numbers to tie on the bales. A trainee who has had a verdict before also sees how they did last time.
+
+Wastepaper doesn't keep, so the buyer can record on the Samples page that a sample has changed. That starts a new *stage*, which counts as a sample of its own. A course's page warns her when most of the class has moved the same way on one. [NOTES.md](NOTES.md) has the exact rules for all of this.
+
+Buyers can invite trainees and disable them. Admins can also give out roles, and demote or disable each other. Anyone can join by themselves, unless share/joining.stet says otherwise, but they see nothing until a buyer puts them on a course.
 
 **Have a buyer close her courses before you demote or disable her.** Nobody else can see or close them, not even an admin. Otherwise they stay open, and so does any session that she hadn't finished. Their trainees get no results, and if the course had begun, their results from her earlier courses stay sealed, apart from the verdict and the totals. To mend that, enable her or make her a senior buyer again until she has closed them.
 
@@ -24,72 +44,36 @@ Anyone can also join by themselves, unless share/joining.stet says otherwise, an
 - **A lean that's halfway between two hundredths can be rounded down,** so 0.825 reads 0.82. No verdict depends on that.
 
 ## What's proved, and what's tested
-[NOTES.md](NOTES.md) has the numbered rules. `stet prove` proves what follows, for the server's calls that return. It takes Stet's own libraries on trust, including that sign-in finds the right person. Apart from giving a grade and listing a trainee's courses, it's only tested that a valid request is accepted.
+`stet prove` proves the following for every call that returns. It takes Stet's own libraries on trust, including that sign-in finds the right person. The rules' numbers are those in NOTES.md.
 
-A course's *key* says which numbers were on which sample, and closing the course publishes a copy. A number *counts* if trainees were shown it and it isn't left out. A trainee's *score* is their verdict and its figures.
+- **Trainees can't look the answers up** (rules 1 and 3). Nothing that they're told depends on anyone else's grades, or comes from the buyer's samples or her key, apart from the copy that closing publishes. Their earlier grades and results are sealed as those rules say. This doesn't cover how long a call takes, and it's only tested that a trainee has no other calls.
+- **A bale's number doesn't depend on whether it's a repeat** (rule 1). The numbers are handed out from a shuffle. That the shuffle is fair is only tested.
+- **Only its buyer can look inside a sample or under a number,** and her queries about a course answer nobody else (rule 2). It's only tested that nothing else leaks a copy, and that a refusal says nothing of a colleague's course.
+- **Every change that's saved keeps rules 4 to 8,** and never alters a closed course, its key or its grades (rule 9). That assumes sound data to begin with, which a new build checks as it starts. That a closed course's screens go by its key is only tested.
+- **The key that closing publishes is true** (rule 13). Each number that was shown and isn't left out is under the stage that it was on, with that stage's reference. This goes by the saved order of sessions and changes, and it's only tested that this is the order in which they happened.
+- **A trainee's verdict, count of pairs and average gap are those that NOTES.md describes,** and use nobody's grades but their own (rules 10 to 12). The lean that's shown and the other figures are only tested.
+- **Last time is the right course by the saved closing times,** and has the score that the trainee got there (rule 14). A buyer is never shown a colleague's.
+- **A number that's left out is never listed as one that a bale repeats** (rule 15). The rest of finding repeats is only tested.
+- **A correction changes no stage but the one that it names** (rule 16). That the dialog names the one that she typed for is only tested.
+- **A grade is always accepted** from a trainee on the course, for a bale in the open session. That other valid requests are accepted is, for the most part, only tested.
 
-**What a trainee can learn** (rules 1 and 3, src/secrecy.stet). These cover the answers and the refusals of a trainee's seven calls about courses and their name, but not how long they take.
-- Nothing that they're told comes from the buyer's private samples, their changes or her record of the numbers. Their results come from a copy, and they get those only for a closed course that they're on.
-- Nothing that they're told depends on anyone else's grades or notes.
-- Their own grades and notes from a finished session stay sealed until it's reopened or the course closes. At most they can learn which bales they graded.
-- While they're partway through one of a buyer's courses, as rule 1 says, their results from her closed ones are sealed. Those then have only their score, their last time and the numbers that were left out, and nothing of any one sample. Results are sealed at no other time.
-- Last time can tell them only the names and closing times of closed courses that they're on, and their own scores there.
-- Their list has just the courses that they're on, and they're refused any other as if it didn't exist.
+Take everything else as only tested. That includes accounts and roles, which bales get a warning, the screens and printing (rule 17). The tests play generated courses against plain models, look for leaks through every route, open what earlier builds saved, and play out races, lost replies and crashes.
 
-That a trainee has no other call is tested, by a test that fails on any new route (src/access.tests).
+## Working on it
+Run `stet prove --thorough` and then `stet test --thorough --scripts` before a change lands. The tests of layout and printing need Chromium. After changing a saved type, run `stet accept`. [AGENTS.md](AGENTS.md) lists what else to watch for.
 
-**The numbers** (rule 1, src/true_draw.stet). Laying out shuffles all 900 numbers, and hands out the first unused ones in the order that the samples were asked for, repeats or not. A session lists them in ascending order, and opens only with the numbers that the buyer confirmed, each on the sample that she saw it on (src/sessions.stet). It's only tested that the shuffle is fair, and that each sample that was asked for is in the session just once. Any new way to lay bales out would need this proof too.
+`stet run --watch` rebuilds as you edit, and serves the page on port 8081. A printed invitation still has port 8080, so change that before you open it.
 
-**What a buyer can see** (rules 2 and 3, src/main.stet and src/access.stet). Only the buyer who owns a sample, with its changes, or the record of a number, can look inside it. The queries for a course's overview, key, progress, warnings, readiness and class or trainee results answer only its buyer, and her lists of courses and sessions have nobody else's. That the key is the only copy that leaves her is only tested, and so is that a refusal tells a buyer nothing of a colleague's course.
+- The server is in src/. There, state.stet is what's saved, rules.stet is how it may change, and access.stet is who may see it. A course's life then runs through samples, stages, courses, laying_out, course_key, sessions, training, warnings, closing, scoring and results.
+- The src/true_*.stet files say what the claims mean, and src/proofs/ has their lemmas. src/secrecy.stet has the proofs about trainees, and `stet prove` keeps proofs/found/.
+- A module's tests are beside it, under the same name. A subject that spans modules has a file of its own in src/, such as sealing.tests, repeats.tests or printing.tests. src/readme.tests plays the example above.
+- The page is in site/, and site/src/app.stet lists its screens. share/grades.stet has the scale.
 
-**What every call has to keep to,** even one that's added later (rules 4 to 9 and 13, src/rules.stet).
-- Only its buyer changes a course or a sample, which includes recording a change or taking one back, and only a buyer sets someone else's name.
-- Only its trainee changes a grade, and only while its session is open.
-- Nobody is a trainee on their own course, or on two of a buyer's open ones.
-- A number is shown once in a course, and from then on keeps its session and its sample.
-- A closed course, its key and its grades never change, though its trainees can still change their names. That the buyer's screens go by that key, and not by her shelf or its changes, is only tested, and has one exception under Known limits.
-- The key that's published is true (src/true_key.stet). It has each number that counts, once, under the stage of the sample that it was really on. Each of those stages has one entry, with the name, reference and reasons that it had at the close, and no other stage is in it.
-- No change that was recorded at the close lies between two numbers of one entry. An entry has the reference of the last change that covers its sessions, or else the sample's first.
-
-All but the last two are also checked whenever anything is saved. The proofs about who is on a course and about showing a number once assume that the saved courses already obey those rules. A new build checks that as it starts. The check is proved, and refusing to start if it fails is only tested. Keys that an earlier build published aren't checked again.
-
-**The order of events.** The proofs about stages and last time go by what's saved about when each session opened, each change began and each course closed. That this matches what really happened is only tested.
-
-**Repeats** (rule 15, site/src/floor.stet). A bale is never listed as a repeat of a number that's left out. That it's a repeat just when an earlier number of its stage counts is only tested, as are the shelf, the key and what the screens make of that list.
-
-**Changes** (src/stages.stet and src/samples.stet). Recording one adds it after the sample's others, with the reference and reasons that were given, and taking back removes just the latest. Neither touches another stage or sample. One that's dated from a session starts where that opened, in one of her open courses. A sample's changes are always in order, by their type. An edit names a stage by its place and its change's id. It's only saved if that stage is the latest, and it changes no other stage or sample (rule 16). That the dialog names the stage that she typed for, and that a new change gets an id that no other has had, is only tested.
-
-**Warnings** (src/warnings.stet). Given what each trainee gave two numbers, there's a warning just when three or more, and over half, moved the same way, and it has that direction and count. Which numbers and trainees are compared is only tested.
-
-**Grading** (src/training.stet). A grade from a trainee on the course, for a bale in the open session, is never refused and is saved as it was given. Writing a note leaves it alone.
-
-**How trainees are judged** (rules 10 to 13, src/true_results.stet and src/scoring.stet). Here each stage is a sample of its own.
-- A trainee's report, and their line in the class's results, are scored from just their own saved grades, gathered by the samples of the key. Unless it's sealed, the report shows their own grade and note at each number, and labels an entry with its first session just when the key has another of that name. So it has nothing of a stage that isn't in the key.
-- They get a verdict just when they graded two numbers that count and were on one sample. They're only called inconsistent if they gave two such numbers different grades.
-- Consistency depends only on the grades given to samples that were graded twice or more, and not on any reference.
-- The verdict is exactly the one that NOTES.md describes under Verdicts, with nothing rounded. So is the count of pairs, and so is the average gap, which the page gets rounded down to a millionth of a grade.
-- A repeated sample counts toward consistency by its gap alone, however often it was out. Someone who never gives the same grade twice on half of their repeated samples is inconsistent, and someone who wavers on under an eighth of them isn't.
-- Given a repeat, someone who always hits the reference is on the mark, and someone who never gives a sample the same grade twice is inconsistent. Someone who never wavers is strict if they're always below the reference, and generous if they're always above. Nobody is called strict or generous without a grade on that side.
-
-The other figures are only tested, including the lean, the pairs that matched and whether a verdict is a hint. So are who is listed in the class's results and under what name, the tallies and labels there for each stage, and the warning at closing about who will get no verdict.
-
-**Last time** (rules 3 and 14, src/true_results.stet).
-- A trainee's report has the latest course that they're on, that closed before this one and that gave them a verdict, and has none just when there's no such course. Closing times decide, and then the courses' ids. That ids are in the order that courses were started is Stet's promise, and is taken on trust.
-- The buyer's copy and the class's results have the same, but chosen from her own courses, so they never have a colleague's.
-- It has that course's name and closing time, and exactly the score that the trainee's report there has.
-- This course's score comes from its own key and grades alone, as above, so no earlier course affects it.
-
-The line and the column are only tested, including the word on a hint, and that they fit on a phone and on paper.
-
-The rest is only tested too, by `stet test --thorough --scripts`. That includes accounts, roles and the rest of the page. src/model.tests plays generated courses and histories against plain models, src/secrecy.tests looks for leaks through every route, and src/old_data.tests opens what was saved before there were stages or a last time. src/printing.tests checks that every table fits the width of upright A4 (rule 17), though it doesn't split a page into sheets. The tests also play out races, lost replies, stale screens and crashes.
-
-## Finding your way
-- src/state.stet is what's saved, src/rules.stet is how it may change, and src/access.stet is who may see it. A course's life then runs through samples, stages, courses, laying_out, sessions, training, warnings, closing and results.
-- The src/true_*.stet files say what the claims mean, and src/proofs/ has their lemmas. proofs/found/ is kept by `stet prove`.
-- site/src/app.stet lists the screens, and share/grades.stet has the scale.
-- After changing a saved type, run `stet accept`.
-
-The page uses Stet's look, data tables, dialogs, menus, toasts and combobox. The list of a course's trainees is a plain combobox over a list, and not a MultiSelect, since taking someone off should ask first and not happen at a Backspace. Each data table is drawn through site/src/paged_table.stet, which adds the other pages' rows for paper. A data table loses columns on paper if it's far too wide, so site/src/wide_table.stet prints a wide key or wide grades as several plain tables. A sample's stages and a course's warnings are plain lists, since each item is a sentence or two with nothing to sort by. Stet has no part for charts, so the class's map is drawn by hand. It sets each name's width, so that the name fits in any font.
+The page uses Stet's look, data tables, dialogs, menus, toasts and combobox. It leaves Stet's parts in these places:
+- A course's trainees are a combobox over a list, and not a MultiSelect, since taking someone off should ask first and not happen at a Backspace.
+- A wide key or wide grades are printed as several plain tables, since a data table that's far too wide loses columns on paper.
+- A sample's stages and a course's warnings are plain lists, since each item is a sentence or two with nothing to sort by.
+- The class's map is drawn by hand, since Stet has no part for charts.
 
 ## Putting it online
 Stet's pages are experimental, and `stet doc KNOWN.pages` lists their known bugs.
